@@ -1,0 +1,182 @@
+// Reads measurements as a surveyor writes them, such as 2 ft 6 1/2 in or 3 drawers half full.
+import scan
+import unicode
+import ./lengths { Fraction, Length, PositiveLength, Unit, inch, mm }
+
+// Something that a person wrote and has to correct.
+pub data Mistake { message: Text }
+
+pub fn mistake(message: Str) -> Mistake { Mistake { message } }
+
+table BuiltIn | ticks: PositiveLength | other_names: Str {
+  mm          | mm                    | "millimeter millimeters millimetre millimetres"
+  cm          | 10 * mm               | "centimeter centimeters centimetre centimetres"
+  m           | 1000 * mm             | "meter meters metre metres"
+  inch        | inch                  | "inch inches \" \u{2033} ”"
+  ft          | 12 * inch             | "foot feet lf ' ′ ’"
+  yd          | 36 * inch             | "yard yards"
+}
+
+const reserved_words = ["full", "half", "half-full", "linear"]
+const digits = ascii_set("0123456789")
+const blanks = ascii_set(" \t")
+
+// The units that a survey can use, by each of their names.
+pub type Units { by_name: Map<Text, Unit> }
+
+pub fn Units.new() -> Units {
+  var by_name = Map<Text, Unit>()
+  for built_in in BuiltIn.all {
+    symbol = if built_in is :inch { "in" } else { built_in.name }
+    unit = Unit { singular: symbol, plural: symbol, length: built_in.ticks }
+    by_name[symbol] = unit
+    for name in built_in.other_names.words() { by_name[name] = unit }
+  }
+
+  Units { by_name }
+}
+
+// Adds a unit. `names` is a word, or a word and its irregular plural, as in shelf/shelves.
+pub fn Units.define(edit self, names: Str, length: PositiveLength) {
+  (first, second) = names.cut('/')
+  singular = first.trim()
+  plural = if second is some(given) { copy given.trim() } else { regular_plural(singular) }
+  keys = [unicode.name_key(singular), unicode.name_key(plural)]
+  for key in keys {
+    if key.is_empty() or not key.char_list().all(is_word_character) {
+      fail mistake("a unit's name is one word, of letters and hyphens")
+    }
+
+    if @by_name.has(key) or reserved_words.any(word => word == key) {
+      fail mistake("'{key}' already has a meaning")
+    }
+  }
+
+  for key in keys { @by_name[key] = Unit { singular, plural, length } }
+}
+
+fn regular_plural(word: Str) -> Text {
+  if ["s", "x", "ch", "sh"].any(end => word.ends_with(end)) { "{word}es" } else { "{word}s" }
+}
+
+// A length, and the last unit that it was written in.
+pub data Measurement { length: Length, unit: Unit }
+
+// Reads one or more amounts with their units, and adds them up.
+pub fn Units.read(self, text: Str) -> Measurement {
+  var input = scan.new(text), total: Length = 0
+  loop {
+    term = @read_term(edit input) catch lengths.Inexact(why) { fail mistake(why.message) }
+    total = lengths.add(total, term.length) catch why { fail mistake(why.message) }
+    if input.skip_to_token() is none { return Measurement { length: total, unit: term.unit } }
+    _ = input.eat("+")
+  }
+}
+
+fn Units.read_term(self, edit input: scan.Scanner) -> Measurement {
+  amount = read_number(edit input) else fail expected("a number", input)
+  is_half_full = eat_word(edit input, "half-full")
+  _ = eat_word(edit input, "linear")
+  unit = @read_unit(edit input)
+  fullness = if is_half_full { one_half } else { read_fullness(edit input) }
+  Measurement { length: lengths.scale(lengths.scale(unit.length, amount), fullness), unit }
+}
+
+fn Units.read_unit(self, edit input: scan.Scanner) -> Unit {
+  input.skip_while(blanks)
+  if input.peek() is some(mark) and not is_word_character(mark) {
+    unit = @by_name.get("{mark}") else fail expected("a unit", input)
+    _ = input.eat("{mark}")
+    return unit
+  }
+
+  name = input.eat_chars_while(is_word_character)
+  if name.is_empty() { fail expected("a unit", input) }
+  @by_name.get(unicode.name_key(name))
+    else fail mistake("'{name}' isn't a unit yet: define it above, as in 'unit drawer: 26 in'")
+}
+
+const one = Fraction { numerator: 1, denominator: 1 }
+const one_half = Fraction { numerator: 1, denominator: 2 }
+
+// Reads "half full", "3/4 full" or "80% full". If none of them comes next, the unit is full.
+fn read_fullness(edit input: scan.Scanner) -> Fraction {
+  if eat_word(edit input, "half-full") { return one_half }
+
+  // A number here may also begin the next term, as in 2 ft 6 in.
+  var ahead = input
+  share = read_number(edit ahead) else return one
+  is_percent = ahead.eat_token("%")
+  if not eat_word(edit ahead, "full") { return one }
+  input = ahead
+
+  denominator =
+    share.denominator.checked_mul(if is_percent { 100 } else { 1 }) else fail too_many_digits()
+  if share.numerator > denominator { fail mistake("nothing can be more than full") }
+  Fraction { numerator: share.numerator, denominator }
+}
+
+// Reads a percentage, such as 12.5%, and returns the number before the sign.
+pub fn read_percent(text: Str) -> Fraction {
+  var input = scan.new(text)
+  percent = read_number(edit input) else fail expected("a percentage", input)
+  if not input.eat_token("%") { fail expected("%", input) }
+  if input.skip_to_token() is not none { fail expected("nothing after %", input) }
+  percent
+}
+
+// Reads 3, 2.5, 3/4, 6 1/2 or "half". Returns none if no number comes next.
+fn read_number(edit input: scan.Scanner) -> Fraction? {
+  if eat_word(edit input, "half") { return one_half }
+  if read_simple_fraction(edit input) is some(fraction) { return fraction }
+
+  whole = input.eat_word(digits)
+  if whole.is_empty() { return none }
+  if input.eat(".") {
+    decimals = input.eat_while(digits)
+    if decimals.is_empty() { fail expected("a digit", input) }
+    denominator = Int(10).checked_pow(decimals.size) else fail too_many_digits()
+    return Fraction { numerator: to_number("{whole}{decimals}"), denominator }
+  }
+
+  part = read_simple_fraction(edit input) else Fraction { numerator: 0, denominator: 1 }
+  numerator = i128(to_number(whole)) * part.denominator + part.numerator
+  Fraction { ..part, numerator: Int.of(numerator) else fail too_many_digits() }
+}
+
+// Reads a fraction such as 3/4. If none comes next, it consumes nothing.
+fn read_simple_fraction(edit input: scan.Scanner) -> Fraction? {
+  var ahead = input
+  above = ahead.eat_word(digits)
+  if above.is_empty() or not ahead.eat("/") { return none }
+  below = ahead.eat_while(digits)
+  if below.is_empty() { fail expected("a digit", ahead) }
+  denominator = lengths.Denominator.of(to_number(below)) else fail mistake("that divides by zero")
+  input = ahead
+  Fraction { numerator: to_number(above), denominator }
+}
+
+fn to_number(text: Str) -> Int { text.parse_digits(10) else fail too_many_digits() }
+
+fn too_many_digits() -> Mistake { mistake("that number has too many digits") }
+
+// Consumes the next word if it's this one, in any case.
+fn eat_word(edit input: scan.Scanner, word: Str) -> Bool {
+  var ahead = input
+  ahead.skip_while(blanks)
+  if not ahead.eat_chars_while(is_word_character).equals_no_case_ascii(word) { return false }
+  input = ahead
+  true
+}
+
+fn is_word_character(c: Char) -> Bool { unicode.is_letter(c) or c == '-' }
+
+fn expected(what: Str, input: scan.Scanner) -> Mistake {
+  place = if input.rest.is_blank() {
+    "after '{input.text.trim()}'"
+  } else {
+    "at '{input.rest.trim()}'"
+  }
+
+  mistake("expected {what} {place}")
+}

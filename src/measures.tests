@@ -1,0 +1,82 @@
+fn office_units() -> Units {
+  var units = Units.new()
+  units.define("drawer", 26 * inch)
+  units.define("Box", 15 * inch)
+  units.define("shelf/shelves", 36 * inch)
+  units
+}
+
+// Returns the length in millimeters, or what's wrong with the text.
+fn convert(text: Str) -> Text {
+  measurement = office_units().read(text) catch e { return e.message }
+  lengths.write_mm(measurement.length)
+}
+
+test "metric and imperial lengths" {
+  expect convert(each("1.2 m", "120cm", "1200 MM", "1 metre 20 cm")) == "1200 mm"
+  expect convert(each("1 ft", "12 in", "1 linear foot", "1 lf", "1/3 yd", "1'")) == "304.8 mm"
+  expect convert("0 in") == "0 mm"
+}
+
+test "feet and inches add up" {
+  expect convert(each("2 ft 6 1/2 in", "2' 6.5\"", "2′6 1/2\u{2033}", "2ft + 13/2 in"))
+    == "774.7 mm"
+  expect convert("2 ft 1/2 in") == "622.3 mm"
+}
+
+test "drawers and boxes may be partly full" {
+  expect convert(each("1 drawer half full", "1 half-full drawer", "1/2 drawer", "half drawer"))
+    == "330.2 mm"
+  expect convert(each("3 drawers half-full", "1 drawer + 1 drawer 50% full", "1 1/2 Drawers"))
+    == "990.6 mm"
+  expect convert("1 drawer 1/3 full") == "220 2/15 mm"
+  expect convert("2 boxes 3/4 full 1 in") == "596.9 mm"
+  expect convert("2 shelves") == "1828.8 mm"
+}
+
+test "what can't be read in just one way is refused" {
+  expect convert("") == "expected a number after ''"
+  expect convert("2 ft 6") == "expected a unit after '2 ft 6'"
+  expect convert("2 ft +") == "expected a number after '2 ft +'"
+  expect convert("-2 ft") == "expected a number at '-2 ft'"
+  expect convert("2'-6\"") == "expected a number at '-6\"'"
+  expect convert("1,200 mm") == "expected a unit at ',200 mm'"
+  expect convert("1 200 mm") == "expected a unit at '200 mm'"
+  expect convert("2. ft") == "expected a digit at 'ft'"
+  expect convert("1/0 ft") == "that divides by zero"
+  expect convert("1 drawer 120% full") == "nothing can be more than full"
+  expect convert("2 bins") == "'bins' isn't a unit yet: define it above, as in 'unit drawer: 26 in'"
+}
+
+test "extreme numbers are refused, and not rounded" {
+  expect convert("1000000 m") == "1000000000 mm"
+  expect convert(each("1000001 m", "1000000 m 1 mm")) == "that's longer than 1,000 km"
+  expect convert(each("1/11 in", "0.33333333333 ft")) == lengths.Inexact.too_fine.message
+  expect convert(
+    each(
+      "99999999999999999999 mm",
+      "0.0000000000000000001 mm",
+      "9223372036854775807 1/2 mm",
+      "1 mm 0.000000000000000001% full",
+    )
+  ) == "that number has too many digits"
+}
+
+test "a unit can't be redefined, or named so that it can't be read" {
+  var units = office_units()
+  expect units.define(
+    each("DRAWER", "in", "full", "tray/boxes", "big box", "a4", ""),
+    mm,
+  ) fails Mistake { .. }
+}
+
+test "a percentage needs its sign" {
+  expect read_percent("12.5 %") == Fraction { numerator: 125, denominator: 10 }
+  expect read_percent(each("12", "%", "-5%", "5% a year")) fails Mistake { .. }
+}
+
+test "a length reads back as it was written" (length: Length) {
+  units = office_units()
+  expect units.read(lengths.write_mm(length)).length == length
+  expect units.read(units.read("1 drawer").unit.write(length)).length == length
+}
