@@ -1,0 +1,202 @@
+// Reads a survey. Each line has the form `keyword name: details`, as README.md describes.
+import unicode
+import ./lengths { PositiveLength, Unit }
+import ./measures { Mistake, Units, mistake }
+import ./surveys { Department, Entry, Growth, Run, Shelf, Survey }
+
+// `line_number` is none if the survey as a whole lacks something.
+pub data InvalidSurvey { line_number: Size?, message: Text }
+
+type Keyword = unit | crate | cabinet | department | run | from
+
+// The distance between the permitted breaks in a line's files.
+data Step { length: PositiveLength, unit: Frozen<Unit> }
+
+// The run that `from` lines are added to, and its step for the lines that give none.
+data OpenRun { run: Frozen<Run>, step: Step? }
+
+type Reader {
+  units: Units,
+  crate_length: PositiveLength? = none,
+  cabinets: List<Text> = [],
+  shelves: List<Shelf> = [],
+  entries: List<Entry> = [],
+  department: Department? = none,
+  open_run: OpenRun? = none,
+  first_lines: Map<(Keyword, Text), Size> = Map(),  // where each name was introduced
+}
+
+pub fn parse(text: Str) -> Survey {
+  var reader = Reader { units: Units.new() }
+  for index, line in text.lines() {
+    reader.read_line(line, index + 1) catch e {
+      fail InvalidSurvey { line_number: index + 1, message: e.message }
+    }
+  }
+
+  crate_length = reader.crate_length else fail lacks("the crates' length, as in 'crate: 1 m'")
+  if reader.shelves.is_empty() { fail lacks("a new cabinet, as in 'cabinet A: 5 x 900 mm'") }
+  Survey {
+    crate_length,
+    cabinets: take reader.cabinets,
+    shelves: take reader.shelves,
+    entries: take reader.entries,
+  }
+}
+
+fn lacks(what: Str) -> InvalidSurvey {
+  InvalidSurvey { line_number: none, message: "the survey needs {what}" }
+}
+
+fn Reader.read_line(edit self, raw_line: Str, line_number: Size) {
+  // Spreadsheets and word processors put tabs and no-break spaces where people see a space.
+  spaced = raw_line.replace("\t", " ").replace("\u{a0}", " ")
+  line = unicode.trim(spaced)
+  if line.char_list().any(c => c.is_unsafe_to_print()) {
+    fail mistake("the line has a control character")
+  }
+
+  if line.is_empty() or line.starts_with("#") { return }
+
+  (head, some(details)) = line.cut_last(':') else fail mistake("expected 'keyword name: details'")
+  (first_word, rest) = head.cut(' ')
+  keyword = Keyword.from_name(first_word.lower_ascii())
+    else fail mistake("a line begins with unit, crate, cabinet, department, run or from")
+  name = unicode.trim(rest else "")
+  if keyword is not :crate and name.is_empty() { fail mistake("expected a name before the colon") }
+
+  match keyword {
+    :unit => @units.define(name, @read_positive(details))
+    :crate => @read_crate(name, details)
+    :cabinet => {
+      @introduce(keyword, name, line_number)
+      @read_cabinet(name, details)
+    }
+    :department => {
+      @introduce(keyword, name, line_number)
+      @read_department(name, details)
+    }
+    :run => @read_run(name, details, line_number)
+    :from => @read_entry(name, details, line_number)
+  }
+}
+
+// Refuses a name that's used twice. Two cabinets with one name would be one cabinet to the movers.
+fn Reader.introduce(edit self, keyword: Keyword, name: Str, line_number: Size) {
+  key = (keyword, unicode.name_key(name.words().list().join(" ")))
+  if @first_lines.get(key) is some(first) {
+    fail mistake("{keyword.name} {name} is already on line {first}")
+  }
+
+  @first_lines[key] = line_number
+}
+
+fn Reader.read_positive(self, text: Str) -> PositiveLength { positive(@units.read(text).length) }
+
+fn positive(length: Int) -> PositiveLength {
+  PositiveLength.of(length) else fail mistake("that length can't be zero")
+}
+
+fn Reader.read_crate(edit self, name: Str, details: Str) {
+  if not name.is_empty() or @crate_length is not none {
+    fail mistake("there's one size of crate, which is given once, as in 'crate: 1 m'")
+  }
+
+  @crate_length = @read_positive(details)
+}
+
+// Reads shelves such as "4 x 900 mm, 600 mm".
+fn Reader.read_cabinet(edit self, name: Str, details: Str) {
+  cabinet = @cabinets.size
+  var number: Size = 0
+  for group in details.replace("×", "x").lower_ascii().split(',') {
+    (count, width_text) = split_count(group)
+    width = @read_positive(width_text)
+    @shelves.reserve(count)
+    for _ in 0..count {
+      number += 1
+      @shelves.push(Shelf { cabinet, number, width })
+    }
+  }
+
+  @cabinets.push(name)
+}
+
+// Splits "4 x 900 mm" into its count and its width. The count may be left out.
+fn split_count(group: Str) -> (u32, Str) {
+  (before, some(width)) = group.cut('x') else return (1, group)
+  digits = before.trim()
+  if not digits.bytes.all(byte => byte.is_digit()) { return (1, group) }  // as in "2 boxes"
+  if digits.parse_digits(10) is some(number) and u32.of(number) is some(count) and count > 0 {
+    return (count, width)
+  }
+
+  fail mistake("'{digits}' isn't a possible number of shelves")
+}
+
+fn Reader.read_department(edit self, name: Str, details: Str) {
+  // There's no default, so that a slip can't put private files in a shared cabinet.
+  is_separate = match details.trim().lower_ascii() {
+    "separate" => true
+    "shared" => false
+    else => fail mistake("a department is either 'separate' or 'shared'")
+  }
+
+  @department = Department { name, is_separate }
+  @open_run = none
+}
+
+// Reads "growth 20%", which may be followed by ", break every 2 in".
+fn Reader.read_run(edit self, name: Str, details: Str, line_number: Size) {
+  department = copy (@department else fail mistake("a run needs a department line above it"))
+  @introduce(:run, "{name} of {department.name}", line_number)
+
+  (growth_clause, break_clause) = details.cut(',')
+  percent =
+    strip_words(growth_clause, "growth") else fail mistake("expected growth, as in 'growth 20%'")
+  run = Run { department, name, growth: read_growth(percent) }
+  step = if break_clause is some(clause) { @read_step(clause) } else { none }
+  @open_run = OpenRun { run: Frozen.of(run), step }
+}
+
+fn read_growth(text: Str) -> Growth {
+  percent = measures.read_percent(text)
+  hundredths = i128(percent.numerator) * 100
+  if hundredths % percent.denominator != 0 { fail mistake("growth has at most two decimals") }
+  Growth.of(hundredths / percent.denominator) else fail mistake("that growth is too large")
+}
+
+// Reads "break every 2 in", or "no breaks", which gives none.
+fn Reader.read_step(self, clause: Str) -> Step? {
+  if strip_words(clause, "no breaks") == "" { return none }
+  text = strip_words(clause, "break every")
+    else fail mistake("after the comma, expected 'no breaks' or a step, as in 'break every 2 in'")
+  measurement = @units.read(text)
+  Step { length: positive(measurement.length), unit: Frozen.of(measurement.unit) }
+}
+
+// Reads a length, which may be followed by its own rule for breaks.
+fn Reader.read_entry(edit self, origin: Str, details: Str, line_number: Size) {
+  open_run = @open_run else fail mistake("files need a run line above them")
+  (length_text, break_clause) = details.cut(',')
+  measurement = @units.read(length_text)
+  given_step = if break_clause is some(clause) { @read_step(clause) } else { open_run.step }
+
+  // An empty drawer has nothing to move.
+  length = PositiveLength.of(measurement.length) else return
+  step = given_step else Step { length, unit: Frozen.of(measurement.unit) }
+  @entries.push(Entry {
+    run: open_run.run,
+    origin,
+    line_number,
+    length,
+    step: step.length,
+    step_unit: step.unit,
+  })
+}
+
+// Returns what follows these words, in any case, or none if the clause begins with others.
+fn strip_words(clause: Str, words: Str) -> Str? {
+  text = clause.trim()
+  if text.first_bytes(words.size).equals_no_case_ascii(words) { text[words.size..] } else { none }
+}

@@ -1,0 +1,99 @@
+import ./lengths { inch, mm }
+
+const building = "crate: 1 m\ncabinet A: 900 mm\n"
+const up_to_a_run = "{building}department Legal: separate\nrun Wills: growth 0%\n"
+
+fn complaint(text: Str) -> Text {
+  _ = parse(text) catch e {
+    return if e.line_number is some(number) { "{number}: {e.message}" } else { e.message }
+  }
+
+  "accepted"
+}
+
+test "cabinets have shelves of several widths" {
+  survey =
+    parse("unit box: 1 ft\ncrate: 2 boxes\ncabinet A: 2 x 900 mm, 1 m\nCabinet B 2: 1×80cm, 1 box")
+  expect survey.crate_length == 24 * inch
+  expect survey.cabinets == ["A", "B 2"]
+  expect survey.shelves.map(shelf => (shelf.cabinet, shelf.number, shelf.width))
+    == [(0, 1, 900 * mm), (0, 2, 900 * mm), (0, 3, 1000 * mm), (1, 1, 800 * mm), (1, 2, 12 * inch)]
+}
+
+test "files belong to the run and the department above them" {
+  survey = parse(
+    building + """
+      # A comment
+      department Legal: separate
+        run Wills: growth 12.5%, break every 2 in
+          from Room #1, rack: top: 3 ft
+          from Safe: 1 ft, no breaks
+          from Empty drawer: 0 in
+      department Sales: shared
+        run Wills: growth 0%
+          from Desk: 5 in
+          from Floor: 1 m, break every 5 cm
+      """
+  )
+  expect survey.entries.map(entry => (entry.line_number, entry.origin, entry.length, entry.step))
+    == [
+      (6, "Room #1, rack: top", 36 * inch, 2 * inch),
+      (7, "Safe", 12 * inch, 12 * inch),
+      (11, "Desk", 5 * inch, 5 * inch),
+      (12, "Floor", 1000 * mm, 50 * mm),
+    ]
+  legal = Department { name: "Legal", is_separate: true }
+  sales = Department { name: "Sales", is_separate: false }
+  expect survey.entries[1].run.value == Run { department: legal, name: "Wills", growth: 1250 }
+  expect survey.entries[2].run.value == Run { department: sales, name: "Wills", growth: 0 }
+}
+
+test "a file from Windows or a spreadsheet is read" {
+  expect parse("\u{feff}crate:\t1\u{a0}m\r\ncabinet\tA: 1 m\r\n").crate_length == 1000 * mm
+}
+
+test "a survey needs crates and shelves" {
+  expect complaint("") == "the survey needs the crates' length, as in 'crate: 1 m'"
+  expect complaint("crate: 1 m") == "the survey needs a new cabinet, as in 'cabinet A: 5 x 900 mm'"
+  expect complaint(each("crate: 0 m", "cabinet A: 2 x 0 mm", "unit box: 0 in"))
+    == "1: that length can't be zero"
+  expect complaint("cabinet A: 0 x 1 m") == "1: '0' isn't a possible number of shelves"
+  expect complaint("cabinet A: 9999999999 x 1 m")
+    == "1: '9999999999' isn't a possible number of shelves"
+  expect complaint("cabinet A: 2 x 1,200 mm") == "1: expected a unit after '1'"
+  expect complaint("{building}crate: 2 m").starts_with("3: there's one size of crate")
+}
+
+test "a department has to say whether it's separate" {
+  expect complaint("department Legal separate") == "1: expected 'keyword name: details'"
+  expect complaint(each("department Legal:", "department Legal: seperate"))
+    == "1: a department is either 'separate' or 'shared'"
+}
+
+test "a name can't be used twice, however it's typed" {
+  expect complaint("cabinet North 1: 1 m\ncabinet NORTH  1: 1 m")
+    == "2: cabinet NORTH  1 is already on line 1"
+  expect complaint("{up_to_a_run}department legal: shared")
+    == "5: department legal is already on line 3"
+  expect complaint("{up_to_a_run}run Wills: growth 1%")
+    == "5: run Wills of Legal is already on line 4"
+}
+
+test "lines out of place are refused" {
+  expect complaint("run Wills: growth 0%") == "1: a run needs a department line above it"
+  expect complaint("{up_to_a_run}department Sales: shared\nfrom Desk: 1 in")
+    == "6: files need a run line above them"
+  expect complaint("Desk: 1 in").starts_with("1: a line begins with unit,")
+  expect complaint("from: 1 in") == "1: expected a name before the colon"
+  expect complaint(each("cabinet \u{1b}[2J: 1 m", "# old Mac\rcrate: 1 m"))
+    == "1: the line has a control character"
+}
+
+test "unclear growth and breaks are refused" {
+  expect complaint("{up_to_a_run}run Deeds:") == "5: expected growth, as in 'growth 20%'"
+  expect complaint("{up_to_a_run}run Deeds: growth 1.234%") == "5: growth has at most two decimals"
+  expect complaint("{up_to_a_run}run Deeds: growth 99999999%") == "5: that growth is too large"
+  expect complaint("{up_to_a_run}from Desk: 1 ft, break every 0 in")
+    == "5: that length can't be zero"
+  expect complaint("{up_to_a_run}from Desk: 1 ft, 6 in").starts_with("5: after the comma, expected")
+}

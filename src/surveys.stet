@@ -1,0 +1,33 @@
+// What the planner knows about a move: the files, the crates and the new shelves.
+import ./lengths { PositiveLength, Unit }
+
+pub data Department { name: Text, is_separate: Bool }
+
+// Growth is counted in hundredths of a percent.
+pub type Growth = u32
+pub const hundred_percent = 10_000
+
+// An ordered series of files, such as contracts from A to Z.
+pub data Run { department: Department, name: Text, growth: Growth }
+
+// The files at one place in the old office, which are one line of the survey. They may be split at
+// each multiple of `step` from their start, and nowhere else. If they can't be split, `step` is at
+// least their length.
+pub data Entry {
+  run: Frozen<Run>,
+  origin: Text,
+  line_number: Size,
+  length: PositiveLength,
+  step: PositiveLength,
+  step_unit: Frozen<Unit>,  // Labels give the points where it's split in this unit.
+}
+
+// `cabinet` is an index into the survey's cabinets, and `number` counts from 1 in that cabinet.
+pub data Shelf { cabinet: Size, number: Size, width: PositiveLength }
+
+pub data Survey {
+  crate_length: PositiveLength,
+  cabinets: List<Text>,
+  shelves: List<Shelf>,  // in the order that they're filled
+  entries: List<Entry>,  // in filing order
+}
