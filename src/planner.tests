@@ -1,4 +1,5 @@
 import ./lengths { mm }
+import ./small_office { Office, fits_cabinet, fits_shelf }
 import ./survey_file
 
 // Returns each piece as "origin from-to crate/shelf", in millimeters and with shelves from 1.
@@ -100,4 +101,47 @@ test "the largest lengths and growth don't overflow" {
     from b: 1 m
     """)
     == ["a 0-1000000000 1/1", "b 0-1000 2/2"]
+}
+
+test "a plan keeps every rule, and no other arrangement needs fewer shelves" (office: Office) {
+  blocks = office.blocks()
+  survey = survey_file.parse(office.survey_text())
+  pieces = plan(survey) catch e {
+    var too_long = blocks.filter(block => office.is_too_long(block)).map(block => block.place)
+    too_long.dedup()
+    expect e.entries.map(index => Int(index)) == too_long
+    return
+  }
+
+  // Each piece has to be made of the next few whole blocks.
+  var placed = List<(small_office.Block, Piece)>()
+  for piece in pieces {
+    var at: Int = piece.from
+    while at < piece.to {
+      block = blocks[placed.size]
+      expect block.place == piece.entry and block.from * mm == at
+      placed.push((block, piece))
+      at += block.length * mm
+    }
+
+    expect at == piece.to
+  }
+
+  expect placed.size == blocks.size
+  expect pieces.map(piece => piece.crate).is_sorted()
+    and pieces.map(piece => piece.shelf).is_sorted()
+  for crate in placed.chunks_by(pair => pair.1.crate) {
+    expect crate.sum(pair => pair.0.length) <= office.crate
+    expect crate.all(pair => pair.1.shelf == crate[0].1.shelf)
+  }
+
+  for shelf in placed.chunks_by(pair => pair.1.shelf) {
+    expect fits_shelf(shelf.map(pair => pair.0), office.slot(shelf[0].1.shelf).width)
+  }
+
+  for cabinet in placed.chunks_by(pair => office.slot(pair.1.shelf).cabinet) {
+    expect fits_cabinet(cabinet.map(pair => pair.0))
+  }
+
+  expect (pieces.last().map(piece => piece.shelf + 1) else 0) == office.fewest_shelves()
 }
