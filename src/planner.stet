@@ -12,6 +12,8 @@ pub data Piece { entry: Size, run: Frozen<Run>, from: Length, to: Length, crate:
 
 pub fn Piece.length(self) -> Int { @to - @from }
 
+pub fn Piece.room(self) -> i128 { room_for(@length(), @run.value) }
+
 // The entries that can't be split small enough for a crate or for any shelf, by their indexes.
 pub data TooLong { entries: List<Size> }
 

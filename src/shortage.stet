@@ -1,0 +1,73 @@
+// Tells the planner what's lacking when the files don't fit.
+import ./lengths { write_mm }
+import ./planner { Piece, TooLong }
+import ./surveys { Survey }
+import ./wording { room_rounded_up, shelf_count }
+
+// Returns what to add, or none if every piece has one of the building's shelves.
+pub fn report(survey: Survey, pieces: [Piece]) -> Text? {
+  start = try pieces.find_where(piece => piece.shelf >= survey.shelves.size)
+  left_over = pieces[start..]
+  width = planner.widest_shelf(survey)
+  count = shelves_spanned(left_over)
+  files = wording.total_length(left_over)
+  grown = room_rounded_up(left_over.sum(piece => piece.room()))
+  line_number = survey.entries[left_over[0].entry].line_number
+
+  var text = "The files don't fit: {write_mm(i128(width) * count)} of shelving is lacking, "
+  text.add("as {shelf_count(count)} of {write_mm(width)}.\n")
+  text.add("{files} of files have no shelf, and need {grown} with their growth.\n")
+  text.add("They begin on line {line_number}: {wording.origin(survey, left_over[0])}.\n")
+  text.add("Add new cabinets after the last one, with:\n")
+  for group in cabinet_groups(left_over) {
+    text.add("  {shelf_count(shelves_spanned(group))} for {owners(group)}\n")
+  }
+
+  empty = survey.shelves.size - pieces[..start].chunks_by(piece => piece.shelf).size
+  if empty > 0 {
+    text.add(
+      "Left empty, for being too narrow or to keep departments apart: {shelf_count(empty)}.\n"
+    )
+  }
+
+  text
+}
+
+// No lacking shelf is passed over, since any block of files fits on an empty one.
+fn shelves_spanned(pieces: [Piece]) -> Int { pieces[pieces.size - 1].shelf - pieces[0].shelf + 1 }
+
+// Splits the pieces wherever a new cabinet has to begin.
+fn cabinet_groups(pieces: [Piece]) -> List<[Piece]> {
+  pieces.chunks_by(piece => {
+    department = piece.run.department
+    if department.is_separate { some(department.name) } else { none }
+  })
+}
+
+fn owners(group: [Piece]) -> Text {
+  departments = group.chunks_by(piece => piece.run.department).map(same => same[0].run.department)
+  names = departments.map(department => department.name).join(", ")
+  if departments[0].is_separate { "{names} alone" } else { names }
+}
+
+// Explains the entries that no number of crates and shelves of these sizes would hold.
+pub fn report_too_long(survey: Survey, too_long: TooLong) -> Text {
+  widest = planner.widest_shelf(survey)
+  var text = "The files don't fit. Allow more breaks in these, or get longer crates or shelves:\n"
+  for index in too_long.entries {
+    entry = survey.entries[index]
+    block = planner.longest_block(entry)
+    start = "  line {entry.line_number}: {entry.origin}: {write_mm(block)} without a break"
+    if block > survey.crate_length {
+      text.add("{start} is {write_mm(block - survey.crate_length)} too long for a crate\n")
+    }
+
+    room = planner.room_for(block, entry.run.value)
+    if room > planner.room_on(widest) {
+      text.add("{start} needs a shelf of {room_rounded_up(room)} with its growth, ")
+      text.add("and the widest is {write_mm(widest)}\n")
+    }
+  }
+
+  text
+}

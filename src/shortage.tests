@@ -1,0 +1,90 @@
+import ./small_office { Office }
+import ./survey_file
+
+fn advice(text: Str) -> Text? {
+  survey = survey_file.parse(text)
+  pieces = planner.plan(survey) catch e { return report_too_long(survey, e) }
+  report(survey, pieces)
+}
+
+test "nothing is lacking when the files just fit, or there are none" {
+  start = "crate: 1 m\ncabinet A: 600 mm\ndepartment Sales: shared\nrun Orders: growth 20%\n"
+  expect advice(each("{start}from Desk: 500 mm", copy start)) is none
+}
+
+test "a shortage says how much to add, and for whom" {
+  expect advice("""
+    crate: 1 m
+    cabinet A: 100 mm, 900 mm
+    department Legal: separate
+    run Wills: growth 10%, break every 1 ft
+    from Rack: 5 ft
+    department Sales: shared
+    run Orders: growth 0%
+    from Desk: 100 mm
+    department Post: shared
+    run Letters: growth 0%
+    from Tray: 100 mm
+    """)
+    == """
+      The files don't fit: 2700 mm of shelving is lacking, as 3 shelves of 900 mm.
+      1114.4 mm of files have no shelf, and need 1206 mm with their growth.
+      They begin on line 5: Rack, from 2 ft to 4 ft.
+      Add new cabinets after the last one, with:
+        2 shelves for Legal alone
+        1 shelf for Sales, Post
+      Left empty, for being too narrow or to keep departments apart: 1 shelf.
+
+      """
+}
+
+test "files that are too long say by how much" {
+  expect advice("""
+    crate: 800 mm
+    cabinet A: 900 mm
+    department Sales: shared
+    run Orders: growth 0%
+    from Rack: 9 ft, break every 32 in
+    run Quotes: growth 20%
+    from Desk: 751 mm
+    """)
+    == """
+      The files don't fit. Allow more breaks in these, or get longer crates or shelves:
+        line 5: Rack: 812.8 mm without a break is 12.8 mm too long for a crate
+        line 7: Desk: 751 mm without a break needs a shelf of 902 mm with its growth, and the widest is 900 mm
+
+      """
+}
+
+test "adding what's reported is enough, and any one shelf less isn't" (office: Office) {
+  if office.blocks().any(block => office.is_too_long(block)) { return }
+  lacking = office.fewest_shelves() - office.shelves.size
+  text = advice(office.survey_text()) else {
+    expect lacking <= 0
+    return
+  }
+
+  expect text.contains(": {lacking * office.widest()} mm of shelving is lacking, as {lacking} shel")
+  counts = text.lines().filter(line => line.starts_with("  ")).map(line => {
+    line.words().first()?.to_int() else panic("each line of the list begins with a count")
+  })
+
+  expect counts.sum() == lacking
+  expect advice(with_cabinets(office, counts)) is none
+  for index in 0..counts.size {
+    var fewer = copy counts
+    fewer[index] -= 1
+    expect advice(with_cabinets(office, fewer)) is not none
+  }
+}
+
+fn with_cabinets(office: Office, counts: [Int]) -> Text {
+  var text = office.survey_text()
+  for index, count in counts {
+    if count > 0 {
+      text.add("cabinet New {index}: {count} x {office.widest()} mm\n")
+    }
+  }
+
+  text
+}
