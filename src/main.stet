@@ -4,11 +4,14 @@ import io
 import system
 import ./labels
 import ./planner
+import ./shelf_list
 import ./shortage
 import ./survey_file
+import ./surveys { Survey }
 
 // Moves surveyed paper files into numbered crates and onto metric shelves.
 type Command =
+  | plan(survey: cli.FileOrDash)  // list what each shelf will hold, and any shelving that's lacking
   | labels(survey: cli.FileOrDash)  // print a label for each crate
 
 Command is cli.Cli
@@ -20,8 +23,19 @@ const output_lost: u8 = 3
 // What a run prints on standard output and on standard error, and its exit code.
 data Outcome { output: Text = "", complaint: Text? = none, exit_code: u8 = 0 }
 
-fn respond(text: Str) -> Outcome {
-  survey = survey_file.parse(text)
+fn show_plan(survey: Survey) -> Outcome {
+  pieces = planner.plan(survey) catch too_long {
+    return Outcome { output: shortage.report_too_long(survey, too_long), exit_code: does_not_fit }
+  }
+
+  list = shelf_list.write(survey, pieces)
+  lacking = shortage.report(survey, pieces) else return Outcome { output: list }
+  Outcome { output: "{list}\n{lacking}", exit_code: does_not_fit }
+}
+
+// No label is printed until everything fits, since more shelves could change them. The reason goes
+// to standard error, to keep it away from the printer.
+fn show_labels(survey: Survey) -> Outcome {
   pieces = planner.plan(survey) catch too_long {
     return Outcome {
       complaint: shortage.report_too_long(survey, too_long),
@@ -29,7 +43,6 @@ fn respond(text: Str) -> Outcome {
     }
   }
 
-  // No label is printed until everything fits, since more shelves would change them.
   if shortage.report(survey, pieces) is some(lacking) {
     return Outcome { complaint: lacking, exit_code: does_not_fit }
   }
@@ -43,15 +56,20 @@ fn report_error(exit_code: u8, message: Str) -> u8 {
 
 fn main() -> u8 {
   command = cli.read<Command>("reshelve") catch e { return cli.report(e) }
-  :labels(file) = command
+  :plan(file) | :labels(file) = command
   bytes = io.reader_or_stdin(file.path()).read_all() catch e {
     return report_error(bad_input, "{e}")
   }
 
   text = bytes.utf8() else return report_error(bad_input, "the survey isn't UTF-8 text")
-  outcome = respond(text) catch e {
+  survey = survey_file.parse(text) catch e {
     place = if e.line_number is some(number) { "line {number}: " } else { "" }
     return report_error(bad_input, "{place}{e.message}")
+  }
+
+  outcome = match command {
+    :plan(_) => show_plan(survey)
+    :labels(_) => show_labels(survey)
   }
 
   io.with_stdout(add => add(outcome.output)) catch e {

@@ -3,6 +3,7 @@ import tasks
 import server/scenarios { CommandResult, run_command, start_command }
 
 const example: Str = embed "../examples/office.txt"
+const example_plan: Str = embed "../test/office.plan"
 const example_labels: Str = embed "../test/office.labels"
 
 const too_small = """
@@ -38,6 +39,43 @@ test "no label is printed if the files don't fit" with scenarios {
   })
 }
 
+test "a plan lists every shelf" with scenarios {
+  with_tool(() => {
+    expect run_command("plan office.txt") == CommandResult { stdout: example_plan }
+    expect run_command("plan -", input: "crate: 1 m\ncabinet A: 1 m").stdout == """
+      Cabinet  Shelf    Width  Files  Growth    Spare  Crates  Holds
+      A            1  1000 mm   0 mm    0 mm  1000 mm  none
+
+      0 mm of files and 0 mm of growth take 0 crates and 0 shelves.
+      The building has 1 shelf, 1000 mm in all.
+
+      """
+  })
+}
+
+test "a plan that doesn't fit says what's lacking" with scenarios {
+  stdout = """
+    Cabinet    Shelf   Width     Files  Growth   Spare  Crates  Holds
+    A              1  900 mm  609.6 mm    0 mm  290 mm  1       Sales: Orders
+    (lacking)      1  900 mm  609.6 mm    0 mm  290 mm  2       Sales: Orders
+
+    1219.2 mm of files and 0 mm of growth take 2 crates and 2 shelves.
+    The building has 1 shelf, 900 mm in all.
+
+    The files don't fit: 900 mm of shelving is lacking, as 1 shelf of 900 mm.
+    609.6 mm of files have no shelf, and need 610 mm with their growth.
+    They begin on line 5: Rack, from 2 ft to the end.
+    Add new cabinets after the last one, with:
+      1 shelf for Sales
+
+    """
+  with_tool(() => {
+    expect run_command("plan -", input: too_small) == CommandResult { exit_code: 1, stdout }
+    unbroken = run_command("plan -", input: too_small.replace("every 1 ft", "every 3 ft"))
+    expect unbroken.exit_code == 1 and unbroken.stdout.contains("needs a shelf of 915 mm")
+  })
+}
+
 fn refused(message: Str) -> CommandResult {
   CommandResult { exit_code: 2, stderr: "reshelve: {message}\n" }
 }
@@ -70,7 +108,7 @@ test "a damaged survey doesn't crash or hang the program" (position: u16, new_ch
   rest = if new_character is some(c) { "{c}{example[index + 1..]}" } else { "" }
   text = "{example[..index]}{rest}"
   _ = tasks.isolated(limits: tasks.Limits { cpu: :total(5s), memory: 1 << 28 }, () => {
-    outcome = respond(text) catch _ { return bad_input }
-    outcome.exit_code
+    survey = survey_file.parse(text) catch _ { return bad_input }
+    max(show_plan(survey).exit_code, show_labels(survey).exit_code)
   })
 }

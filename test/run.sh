@@ -20,6 +20,8 @@ expect_text() {
 
 here=$(dirname "$0")
 cp "$here/../examples/office.txt" office.txt
+expect_exit 0 "$PROGRAM" plan office.txt
+diff "$here/office.plan" out
 expect_exit 0 "$PROGRAM" labels office.txt
 diff "$here/office.labels" out
 
