@@ -112,7 +112,6 @@ fn Reader.read_cabinet(edit self, name: Str, details: Str) {
   for group in details.replace("×", "x").lower_ascii().split(',') {
     (count, width_text) = split_count(group)
     width = @read_positive(width_text)
-    @shelves.reserve(count)
     for _ in 0..count {
       number += 1
       @shelves.push(Shelf { cabinet, number, width })
