@@ -20,6 +20,11 @@ pub table Inexact | message: Str {
 
 // Multiplies a length by a fraction. It fails rather than round.
 pub fn scale(length: Length, factor: Fraction) -> Length {
+  claim if succeeds { result * factor.denominator == length * factor.numerator }
+  claim succeeds
+    == (length * factor.numerator % factor.denominator == 0
+      and length * factor.numerator <= max_length * factor.denominator)
+
   product = i128(length) * factor.numerator
   if product % factor.denominator != 0 { fail Inexact.too_fine }
   ticks = product / factor.denominator

@@ -2,8 +2,11 @@
 //
 // Shelves and crates are filled in order, each as far as the rules allow. That reaches the end of
 // the files soonest, since stopping early on one shelf never leaves less for the ones after it.
+part proofs/planner
+
 import ./lengths { Length, PositiveLength }
-import ./surveys { Department, Entry, Run, Survey, hundred_percent }
+import ./rules
+import ./surveys { Department, Entry, Run, Shelf, Survey, hundred_percent }
 
 // The files between two points of an entry, which travel together. `entry` and `shelf` are indexes
 // into the survey's lists, and crates count from 1. A shelf past the end of the list is one that
@@ -28,6 +31,9 @@ pub fn room_on(width: Length) -> i128 { i128(width) * hundred_percent }
 pub fn longest_block(entry: Entry) -> PositiveLength { min(entry.step, entry.length) }
 
 pub fn widest_shelf(survey: Survey) -> Length {
+  claim every shelf in survey.shelves { shelf.width <= result }
+  claim result == 0 or any shelf in survey.shelves { shelf.width == result }
+
   var widest: Length = 0
   for shelf in survey.shelves { widest = max(widest, shelf.width) }
   widest
@@ -42,20 +48,73 @@ pub fn may_share_cabinet(a: Department, b: Department) -> Bool {
   a == b or not (a.is_separate or b.is_separate)
 }
 
-// Returns the pieces in filing order.
-pub fn plan(survey: Survey) -> List<Piece> {
-  widest = widest_shelf(survey)
+fn find_too_long(survey: Survey, widest: Length) -> List<Size> {
+  claim result.is_empty()
+    == every entry in survey.entries { can_move(entry, survey.crate_length, widest) }
+
   var too_long = List<Size>()
   for index, entry in survey.entries {
     if not can_move(entry, survey.crate_length, widest) { too_long.push(index) }
   }
 
+  too_long
+}
+
+// Returns the pieces in filing order.
+pub fn plan(survey: Survey) -> List<Piece> {
+  claim succeeds == every entry in survey.entries { rules.is_movable(survey, entry) }
+  claim if succeeds {
+    rules.covers_up_to(survey.entries, result, survey.entries.size, 0)
+      and rules.keeps_order(result)
+      and rules.numbers_crates(result)
+  }
+
+  claim if succeeds {
+    every piece in result { rules.is_permitted_part(survey.entries, piece) }
+  }
+
+  claim if succeeds {
+    rules.total_length(result) == survey.entries.sum(entry => entry.length)
+  }
+
+  claim if succeeds {
+    every crate: Int { rules.crate_load(result, crate) <= survey.crate_length }
+  }
+
+  claim if succeeds {
+    every index, shelf in survey.shelves { rules.shelf_load(result, index) <= shelf.width * 10_000 }
+  }
+
+  claim if succeeds { rules.keeps_apart(survey.shelves, result) }
+
+  widest = widest_shelf(survey)
+  too_long = find_too_long(survey, widest)
   if not too_long.is_empty() { fail TooLong { entries: too_long } }
 
   var packer = Packer {}
   for index, entry in survey.entries {
+    invariant is_sound(packer, survey)
+    invariant rules.covers_up_to(survey.entries, packer.pieces, index, 0)
+    invariant rules.total_length(packer.pieces) == survey.entries[..index].sum(each => each.length)
+
     var from: Length = 0
-    while from < entry.length { from = packer.add_piece(survey, widest, index, from) }
+    while from < entry.length {
+      invariant is_sound(packer, survey)
+      invariant from == entry.length or (from < entry.length and from % entry.step == 0)
+      invariant if from == entry.length {
+        rules.covers_up_to(survey.entries, packer.pieces, index + 1, 0)
+      } else {
+        rules.covers_up_to(survey.entries, packer.pieces, index, from)
+      }
+
+      invariant rules.total_length(packer.pieces)
+        == survey.entries[..index].sum(each => each.length) + from
+
+      spec before = packer.pieces
+      piece = packer.add_piece(survey, widest, index, from)
+      proof adding_covers(survey.entries, before, piece)
+      from = piece.to
+    }
   }
 
   take packer.pieces
@@ -67,51 +126,96 @@ type Packer {
   on_shelf: i128 = 0,    // the room that's taken on the last shelf
 }
 
-// Adds the longest piece of an entry that can start at `from`, and returns where it ends.
-fn Packer.add_piece(
-  edit self,
-  survey: Survey,
-  widest: Length,
-  index: Size,
-  from: Length,
-) -> Length {
+// Adds and returns the longest piece of an entry that can start at `from`.
+fn Packer.add_piece(edit self, survey: Survey, widest: Length, index: Size, from: Length) -> Piece {
+  proved require is_sound(self, survey), index < survey.entries.size
+  proved require from < survey.entries[index].length and from % survey.entries[index].step == 0
+  proved require longest_block(survey.entries[index]) <= survey.crate_length
+  claim is_sound(self, survey) and @pieces == old @pieces + [result]
+  claim result.entry == index
+    and result.from == from
+    and rules.is_permitted_part(survey.entries, result)
+
   entry = survey.entries[index]
   block = min(entry.step, entry.length - from)
+  last = @pieces.last()
+  (shelf, on_shelf) = find_shelf(survey, widest, last, @on_shelf, entry.run.value, block)
 
-  var shelf: Size = 0, crate: Size = 0
-  if @pieces.last() is some(last) {
-    shelf = last.shelf
-    crate = last.crate
-    if not may_share_cabinet(last.run.department, entry.run.department) {
-      shelf = next_cabinet(survey, shelf)
-      @on_shelf = 0
+  // A crate holds one run's files for one shelf, so that it's unpacked in one place.
+  is_same_crate = last is some(before)
+    and before.shelf == shelf
+    and before.run == entry.run
+    and @in_crate + block <= survey.crate_length
+  last_crate = last?.crate else 0
+  crate = if is_same_crate { last_crate } else { last_crate + 1 }
+  in_crate = if is_same_crate { @in_crate } else { 0 }
+
+  free_room = room_on(width_of(survey, widest, shelf)) - on_shelf
+  to = find_end(entry, from, survey.crate_length - in_crate, free_room)
+  piece = Piece { entry: index, run: entry.run, from, to, crate, shelf }
+
+  proof adding_keeps_order(@pieces, piece)
+  proof adding_fits_crate(@pieces, piece, in_crate, survey.crate_length)
+  proof adding_fits_shelf(survey.shelves, @pieces, piece, on_shelf)
+  proof adding_keeps_apart(survey.shelves, @pieces, piece)
+  @pieces.push(piece)
+  @in_crate = in_crate + piece.length()
+  @on_shelf = on_shelf + piece.room()
+  piece
+}
+
+// Returns the first shelf that can take a block of a run's files after the piece `last`, and the
+// room that's already taken on it. `taken` is the room that's taken on the shelf of `last`.
+fn find_shelf(
+  survey: Survey,
+  widest: Length,
+  last: Piece?,
+  taken: i128,
+  run: Run,
+  block: Int,
+) -> (Size, i128) {
+  claim result.1 + rules.grown(block, run.growth) <= width_of(survey, widest, result.0) * 10_000
+  claim if last is some(before) {
+    result.0 >= before.shelf
+      and result.1 == (if result.0 == before.shelf { taken } else { 0 })
+      and (may_share_cabinet(before.run.department, run.department)
+        or not rules.is_in_cabinet_with(survey.shelves, before.shelf, result.0))
+  } else {
+    result.1 == 0
+  }
+
+  var shelf: Size = 0, on_shelf: i128 = 0
+  if last is some(before) {
+    if may_share_cabinet(before.run.department, run.department) {
+      shelf = before.shelf
+      on_shelf = taken
+    } else {
+      shelf = next_cabinet(survey.shelves, before.shelf)
     }
   }
 
-  while @on_shelf + room_for(block, entry.run.value) > room_on(width_of(survey, widest, shelf)) {
+  spec first = shelf
+  spec on_first = on_shelf
+  while on_shelf + room_for(block, run) > room_on(width_of(survey, widest, shelf)) {
+    invariant shelf >= first and on_shelf == if shelf == first { on_first } else { 0 }
+
     shelf += 1
-    @on_shelf = 0
+    on_shelf = 0
   }
 
-  // A crate holds one run's files for one shelf, so that it's unpacked in one place.
-  is_same_load = @pieces.last() is some(last) and last.shelf == shelf and last.run == entry.run
-  if not is_same_load or @in_crate + block > survey.crate_length {
-    crate += 1
-    @in_crate = 0
-  }
-
-  free_room = room_on(width_of(survey, widest, shelf)) - @on_shelf
-  space = min(survey.crate_length - @in_crate, Int(free_room / room_for(1, entry.run.value)))
-  to = last_break(entry, from + space)
-
-  @pieces.push(Piece { entry: index, run: entry.run, from, to, crate, shelf })
-  @in_crate += to - from
-  @on_shelf += room_for(to - from, entry.run.value)
-  to
+  (shelf, on_shelf)
 }
 
-// Returns the last permitted break in an entry that isn't past `limit`.
-fn last_break(entry: Entry, limit: Int) -> Length {
+// Returns the last permitted break in an entry whose files from `from` fit both the crate and the
+// shelf.
+fn find_end(entry: Entry, from: Length, free_in_crate: Int, free_room: i128) -> Length {
+  spec block = min(entry.step, entry.length - from)
+  proved require from < entry.length and from % entry.step == 0
+  proved require block <= free_in_crate and rules.grown(block, entry.run.growth) <= free_room
+  claim from < result <= entry.length and (result == entry.length or result % entry.step == 0)
+  claim result - from <= free_in_crate and rules.grown(result - from, entry.run.growth) <= free_room
+
+  limit = from + min(free_in_crate, Int(free_room / room_for(1, entry.run.value)))
   if limit >= entry.length { entry.length } else { limit - limit % entry.step }
 }
 
@@ -120,8 +224,11 @@ fn width_of(survey: Survey, widest: Length, shelf: Size) -> Length {
 }
 
 // Returns the first shelf after this one's cabinet. Each lacking shelf counts as a cabinet.
-fn next_cabinet(survey: Survey, shelf: Size) -> Size {
-  shelves = survey.shelves
+fn next_cabinet(shelves: surveys.Shelves, shelf: Size) -> Size {
+  claim result > shelf
+  claim every later in result..shelves.size { shelves[later].cabinet > shelves[shelf].cabinet }
+
+  proof cabinets_rise(shelves)
   var next = shelf + 1
   while next < shelves.size and shelves[next].cabinet == shelves[shelf].cabinet { next += 1 }
   next

@@ -25,9 +25,12 @@ pub data Entry {
 // `cabinet` is an index into the survey's cabinets, and `number` counts from 1 in that cabinet.
 pub data Shelf { cabinet: Size, number: Size, width: PositiveLength }
 
+// A cabinet's shelves are next to each other in the list.
+pub type Shelves = List<Shelf> where every i in 1..it.size { it[i - 1].cabinet <= it[i].cabinet }
+
 pub data Survey {
   crate_length: PositiveLength,
   cabinets: List<Text>,
-  shelves: List<Shelf>,  // in the order that they're filled
+  shelves: Shelves,      // in the order that they're filled
   entries: List<Entry>,  // in filing order
 }

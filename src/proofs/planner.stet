@@ -1,0 +1,101 @@
+// Why a plan keeps its rules: each of them still holds when one more piece is added.
+part of planner
+
+// The pieces so far keep the rules, and the packer's running totals are right.
+spec fn is_sound(packer: Packer, survey: Survey) -> Bool {
+  pieces = packer.pieces
+  rules.keeps_order(pieces)
+    and rules.numbers_crates(pieces)
+    and rules.keeps_apart(survey.shelves, pieces)
+    and (every piece in pieces { rules.is_permitted_part(survey.entries, piece) })
+    and fits_crates(pieces, survey.crate_length)
+    and fits_shelves(pieces, survey.shelves)
+    and if pieces.last() is some(last) {
+      packer.in_crate == rules.crate_load(pieces, last.crate)
+        and packer.on_shelf == rules.shelf_load(pieces, last.shelf)
+    }
+}
+
+spec fn fits_crates(pieces: [Piece], crate_length: Int) -> Bool {
+  every crate: Int { rules.crate_load(pieces, crate) <= crate_length }
+}
+
+spec fn fits_shelves(pieces: [Piece], shelves: [Shelf]) -> Bool {
+  every index, shelf in shelves { rules.shelf_load(pieces, index) <= shelf.width * 10_000 }
+}
+
+proof fn adding_covers(entries: [Entry], pieces: [Piece], piece: Piece) {
+  require rules.covers_up_to(entries, pieces, piece.entry, piece.from), piece.entry < entries.size
+  claim if piece.to == entries[piece.entry].length {
+    rules.covers_up_to(entries, pieces + [piece], piece.entry + 1, 0)
+  } else {
+    rules.covers_up_to(entries, pieces + [piece], piece.entry, piece.to)
+  }
+
+  claim rules.total_length(pieces + [piece]) == rules.total_length(pieces) + piece.to - piece.from
+}
+
+proof fn adding_keeps_order(pieces: [Piece], piece: Piece) {
+  require rules.keeps_order(pieces), rules.numbers_crates(pieces)
+  require if pieces.last() is some(last) {
+    rules.is_in_order(last, piece) and piece.crate <= last.crate + 1
+  } else {
+    piece.crate == 1
+  }
+
+  claim rules.keeps_order(pieces + [piece]) and rules.numbers_crates(pieces + [piece])
+}
+
+proof fn adding_fits_crate(pieces: [Piece], piece: Piece, load: Int, crate_length: Int) {
+  require rules.keeps_order(pieces), fits_crates(pieces, crate_length)
+  require if pieces.last() is some(last) and last.crate >= piece.crate {
+    load == rules.crate_load(pieces, piece.crate)
+  } else {
+    load == 0
+  }
+
+  require load + piece.to - piece.from <= crate_length
+  claim fits_crates(pieces + [piece], crate_length)
+  claim rules.crate_load(pieces + [piece], piece.crate) == load + piece.to - piece.from
+
+  prove load == rules.crate_load(pieces, piece.crate)
+}
+
+proof fn adding_fits_shelf(shelves: [Shelf], pieces: [Piece], piece: Piece, load: Int) {
+  spec new_load = load + rules.grown(piece.to - piece.from, piece.run.growth)
+
+  require rules.keeps_order(pieces), fits_shelves(pieces, shelves)
+  require if pieces.last() is some(last) and last.shelf >= piece.shelf {
+    load == rules.shelf_load(pieces, piece.shelf)
+  } else {
+    load == 0
+  }
+
+  require if piece.shelf < shelves.size { new_load <= shelves[piece.shelf].width * 10_000 }
+
+  claim fits_shelves(pieces + [piece], shelves)
+  claim rules.shelf_load(pieces + [piece], piece.shelf) == new_load
+
+  prove load == rules.shelf_load(pieces, piece.shelf)
+}
+
+// Any piece in the new piece's cabinet shares it with the last piece too, so the last piece is the
+// only one that the planner has to look at.
+proof fn adding_keeps_apart(shelves: surveys.Shelves, pieces: [Piece], piece: Piece) {
+  require rules.keeps_order(pieces), rules.keeps_apart(shelves, pieces)
+  require if pieces.last() is some(last) {
+    last.shelf <= piece.shelf
+      and (may_share_cabinet(last.run.department, piece.run.department)
+        or not rules.is_in_cabinet_with(shelves, last.shelf, piece.shelf))
+  }
+
+  claim rules.keeps_apart(shelves, pieces + [piece])
+
+  cabinets_rise(shelves)
+}
+
+proof fn cabinets_rise(shelves: surveys.Shelves) {
+  claim every i in 0..shelves.size {
+    every j in i..shelves.size { shelves[i].cabinet <= shelves[j].cabinet }
+  }
+}

@@ -1,0 +1,92 @@
+// The rules that every plan is proved to keep. They share no code with the planner.
+import ./planner { Piece }
+import ./surveys { Entry, Shelf, Survey }
+
+// The piece is some of its entry's files, and ends at a permitted break.
+pub spec fn is_permitted_part(entries: [Entry], piece: Piece) -> Bool {
+  entry = entries.get(piece.entry) else return false
+  piece.run == entry.run
+    and piece.from < piece.to <= entry.length
+    and (piece.to == entry.length or piece.to % entry.step == 0)
+}
+
+// The files that come straight after this piece are those at `from` in this entry.
+pub spec fn leads_to(entries: [Entry], piece: Piece, entry: Int, from: Int) -> Bool {
+  own = entries.get(piece.entry) else return false
+  if piece.to == own.length {
+    entry == piece.entry + 1 and from == 0
+  } else {
+    entry == piece.entry and from == piece.to
+  }
+}
+
+// The pieces are all of the files before `from` in this entry, in order, with no gap or repeat.
+pub spec fn covers_up_to(entries: [Entry], pieces: [Piece], entry: Int, from: Int) -> Bool {
+  if pieces.size == 0 { return entry == 0 and from == 0 }
+  pieces[0].entry == 0
+    and pieces[0].from == 0
+    and leads_to(entries, pieces[pieces.size - 1], entry, from)
+    and every i in 1..pieces.size {
+      leads_to(entries, pieces[i - 1], pieces[i].entry, pieces[i].from)
+    }
+}
+
+// Later files never go into an earlier crate or onto an earlier shelf, and a crate holds one run's
+// files for one shelf.
+pub spec fn keeps_order(pieces: [Piece]) -> Bool {
+  every i in 0..pieces.size {
+    every j in i..pieces.size { is_in_order(pieces[i], pieces[j]) }
+  }
+}
+
+pub spec fn is_in_order(earlier: Piece, later: Piece) -> Bool {
+  earlier.crate <= later.crate
+    and earlier.shelf <= later.shelf
+    and if earlier.crate == later.crate {
+      earlier.shelf == later.shelf and earlier.run == later.run
+    }
+}
+
+// The crates are numbered from 1, and no number is left out.
+pub spec fn numbers_crates(pieces: [Piece]) -> Bool {
+  every i in 0..pieces.size {
+    if i == 0 { pieces[i].crate == 1 } else { pieces[i].crate <= pieces[i - 1].crate + 1 }
+  }
+}
+
+pub spec fn total_length(pieces: [Piece]) -> Int { pieces.sum(piece => piece.to - piece.from) }
+
+pub spec fn crate_load(pieces: [Piece], crate: Int) -> Int {
+  pieces.sum(piece => if piece.crate == crate { piece.to - piece.from } else { 0 })
+}
+
+// Returns 10,000 times the length that these files will have once they've grown.
+pub spec fn grown(length: Int, growth: Int) -> Int { length * (10_000 + growth) }
+
+pub spec fn shelf_load(pieces: [Piece], shelf: Int) -> Int {
+  pieces.sum(piece => {
+    if piece.shelf == shelf { grown(piece.to - piece.from, piece.run.growth) } else { 0 }
+  })
+}
+
+pub spec fn is_in_cabinet_with(shelves: [Shelf], a: Int, b: Int) -> Bool {
+  0 <= a < shelves.size and 0 <= b < shelves.size and shelves[a].cabinet == shelves[b].cabinet
+}
+
+// Whatever is in a cabinet with a separate department's files belongs to that department.
+pub spec fn keeps_apart(shelves: [Shelf], pieces: [Piece]) -> Bool {
+  every a in pieces {
+    every b in pieces {
+      if a.run.department.is_separate and is_in_cabinet_with(shelves, a.shelf, b.shelf) {
+        b.run.department == a.run.department
+      }
+    }
+  }
+}
+
+// The entry's longest stretch without a break fits a crate, and fits some shelf once it has grown.
+pub spec fn is_movable(survey: Survey, entry: Entry) -> Bool {
+  block = min(entry.step, entry.length)
+  block <= survey.crate_length
+    and any shelf in survey.shelves { grown(block, entry.run.growth) <= shelf.width * 10_000 }
+}
