@@ -62,6 +62,7 @@ fn find_too_long(survey: Survey, widest: Length) -> List<Size> {
 
 // Returns the pieces in filing order.
 pub fn plan(survey: Survey) -> List<Piece> {
+  claim terminates
   claim succeeds == every entry in survey.entries { rules.is_movable(survey, entry) }
   claim if succeeds {
     rules.covers_up_to(survey.entries, result, survey.entries.size, 0)
@@ -86,6 +87,11 @@ pub fn plan(survey: Survey) -> List<Piece> {
   }
 
   claim if succeeds { rules.keeps_apart(survey.shelves, result) }
+
+  // However growth is counted, nobody arrives with files that are too long for their shelf today.
+  claim if succeeds {
+    every index, shelf in survey.shelves { rules.length_on_shelf(result, index) <= shelf.width }
+  }
 
   widest = widest_shelf(survey)
   too_long = find_too_long(survey, widest)
@@ -117,6 +123,12 @@ pub fn plan(survey: Survey) -> List<Piece> {
     }
   }
 
+  prove every index, shelf in survey.shelves {
+    rules.length_on_shelf(packer.pieces, index) <= shelf.width
+  } by {
+    growth_only_adds(packer.pieces, index)
+  }
+
   take packer.pieces
 }
 
@@ -130,7 +142,8 @@ type Packer {
 fn Packer.add_piece(edit self, survey: Survey, widest: Length, index: Size, from: Length) -> Piece {
   proved require is_sound(self, survey), index < survey.entries.size
   proved require from < survey.entries[index].length and from % survey.entries[index].step == 0
-  proved require longest_block(survey.entries[index]) <= survey.crate_length
+  proved require can_move(survey.entries[index], survey.crate_length, widest)
+  claim terminates
   claim is_sound(self, survey) and @pieces == old @pieces + [result]
   claim result.entry == index
     and result.from == from
@@ -174,6 +187,8 @@ fn find_shelf(
   run: Run,
   block: Int,
 ) -> (Size, i128) {
+  proved require rules.grown(block, run.growth) <= widest * 10_000
+  claim terminates
   claim result.1 + rules.grown(block, run.growth) <= width_of(survey, widest, result.0) * 10_000
   claim if last is some(before) {
     result.0 >= before.shelf
@@ -197,6 +212,7 @@ fn find_shelf(
   spec first = shelf
   spec on_first = on_shelf
   while on_shelf + room_for(block, run) > room_on(width_of(survey, widest, shelf)) {
+    decreases (max(survey.shelves.size - shelf, 0), if on_shelf == 0 { 0 } else { 1 })
     invariant shelf >= first and on_shelf == if shelf == first { on_first } else { 0 }
 
     shelf += 1

@@ -60,6 +60,10 @@ pub spec fn crate_load(pieces: [Piece], crate: Int) -> Int {
   pieces.sum(piece => if piece.crate == crate { piece.to - piece.from } else { 0 })
 }
 
+pub spec fn length_on_shelf(pieces: [Piece], shelf: Int) -> Int {
+  pieces.sum(piece => if piece.shelf == shelf { piece.to - piece.from } else { 0 })
+}
+
 // Returns 10,000 times the length that these files will have once they've grown.
 pub spec fn grown(length: Int, growth: Int) -> Int { length * (10_000 + growth) }
 

@@ -99,3 +99,8 @@ proof fn cabinets_rise(shelves: surveys.Shelves) {
     every j in i..shelves.size { shelves[i].cabinet <= shelves[j].cabinet }
   }
 }
+
+proof fn growth_only_adds(pieces: [Piece], shelf: Int) {
+  require every piece in pieces { piece.from <= piece.to }
+  claim rules.length_on_shelf(pieces, shelf) * 10_000 <= rules.shelf_load(pieces, shelf)
+}
