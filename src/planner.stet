@@ -100,6 +100,8 @@ pub fn plan(survey: Survey) -> List<Piece> {
   var packer = Packer {}
   for index, entry in survey.entries {
     invariant is_sound(packer, survey)
+
+    // The pieces so far are exactly the entries before this one.
     invariant rules.covers_up_to(survey.entries, packer.pieces, index, 0)
     invariant rules.total_length(packer.pieces) == survey.entries[..index].sum(each => each.length)
 
@@ -116,9 +118,7 @@ pub fn plan(survey: Survey) -> List<Piece> {
       invariant rules.total_length(packer.pieces)
         == survey.entries[..index].sum(each => each.length) + from
 
-      spec before = packer.pieces
       piece = packer.add_piece(survey, widest, index, from)
-      proof adding_covers(survey.entries, before, piece)
       from = piece.to
     }
   }
@@ -167,7 +167,6 @@ fn Packer.add_piece(edit self, survey: Survey, widest: Length, index: Size, from
   to = find_end(entry, from, survey.crate_length - in_crate, free_room)
   piece = Piece { entry: index, run: entry.run, from, to, crate, shelf }
 
-  proof adding_keeps_order(@pieces, piece)
   proof adding_fits_crate(@pieces, piece, in_crate, survey.crate_length)
   proof adding_fits_shelf(survey.shelves, @pieces, piece, on_shelf)
   proof adding_keeps_apart(survey.shelves, @pieces, piece)
@@ -209,11 +208,8 @@ fn find_shelf(
     }
   }
 
-  spec first = shelf
-  spec on_first = on_shelf
   while on_shelf + room_for(block, run) > room_on(width_of(survey, widest, shelf)) {
     decreases (max(survey.shelves.size - shelf, 0), if on_shelf == 0 { 0 } else { 1 })
-    invariant shelf >= first and on_shelf == if shelf == first { on_first } else { 0 }
 
     shelf += 1
     on_shelf = 0
@@ -244,7 +240,6 @@ fn next_cabinet(shelves: surveys.Shelves, shelf: Size) -> Size {
   claim result > shelf
   claim every later in result..shelves.size { shelves[later].cabinet > shelves[shelf].cabinet }
 
-  proof cabinets_rise(shelves)
   var next = shelf + 1
   while next < shelves.size and shelves[next].cabinet == shelves[shelf].cabinet { next += 1 }
   next

@@ -24,28 +24,6 @@ spec fn fits_shelves(pieces: [Piece], shelves: [Shelf]) -> Bool {
   every index, shelf in shelves { rules.shelf_load(pieces, index) <= shelf.width * 10_000 }
 }
 
-proof fn adding_covers(entries: [Entry], pieces: [Piece], piece: Piece) {
-  require rules.covers_up_to(entries, pieces, piece.entry, piece.from), piece.entry < entries.size
-  claim if piece.to == entries[piece.entry].length {
-    rules.covers_up_to(entries, pieces + [piece], piece.entry + 1, 0)
-  } else {
-    rules.covers_up_to(entries, pieces + [piece], piece.entry, piece.to)
-  }
-
-  claim rules.total_length(pieces + [piece]) == rules.total_length(pieces) + piece.to - piece.from
-}
-
-proof fn adding_keeps_order(pieces: [Piece], piece: Piece) {
-  require rules.keeps_order(pieces), rules.numbers_crates(pieces)
-  require if pieces.last() is some(last) {
-    rules.is_in_order(last, piece) and piece.crate <= last.crate + 1
-  } else {
-    piece.crate == 1
-  }
-
-  claim rules.keeps_order(pieces + [piece]) and rules.numbers_crates(pieces + [piece])
-}
-
 proof fn adding_fits_crate(pieces: [Piece], piece: Piece, load: Int, crate_length: Int) {
   require rules.keeps_order(pieces), fits_crates(pieces, crate_length)
   require if pieces.last() is some(last) and last.crate >= piece.crate {
