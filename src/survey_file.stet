@@ -58,7 +58,7 @@ fn Reader.read_line(edit self, raw_line: Str, line_number: Size) {
 
   if line.is_empty() or line.starts_with("#") { return }
 
-  (head, some(details)) = line.cut_last(':') else fail mistake("expected 'keyword name: details'")
+  (head, some(details)) = line.cut(':') else fail mistake("expected 'keyword name: details'")
   (first_word, rest) = head.cut(' ')
   keyword = Keyword.from_name(first_word.lower_ascii())
     else fail mistake("a line begins with unit, crate, cabinet, department, run or from")

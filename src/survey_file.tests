@@ -26,7 +26,7 @@ test "files belong to the run and the department above them" {
       # A comment
       department Legal: separate
         run Wills: growth 12.5%, break every 2 in
-          from Room #1, rack: top: 3 ft
+          from Room #1, top rack: 3 ft
           from Safe: 1 ft, no breaks
           from Empty drawer: 0 in
       department Sales: shared
@@ -37,7 +37,7 @@ test "files belong to the run and the department above them" {
   )
   expect survey.entries.map(entry => (entry.line_number, entry.origin, entry.length, entry.step))
     == [
-      (6, "Room #1, rack: top", 36 * inch, 2 * inch),
+      (6, "Room #1, top rack", 36 * inch, 2 * inch),
       (7, "Safe", 12 * inch, 12 * inch),
       (11, "Desk", 5 * inch, 5 * inch),
       (12, "Floor", 1000 * mm, 50 * mm),
@@ -96,4 +96,11 @@ test "unclear growth and breaks are refused" {
   expect complaint("{up_to_a_run}from Desk: 1 ft, break every 0 in")
     == "5: that length can't be zero"
   expect complaint("{up_to_a_run}from Desk: 1 ft, 6 in").starts_with("5: after the comma, expected")
+}
+
+test "a remark after a line is refused, and never read as its details" {
+  expect complaint("department Legal: separate # was: shared")
+    == "1: a department is either 'separate' or 'shared'"
+  expect complaint("{up_to_a_run}from Desk: 2 ft # was: 3 ft")
+    == "5: expected a number at '# was: 3 ft'"
 }
