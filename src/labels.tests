@@ -74,3 +74,18 @@ test "movers who follow the printed labels keep every rule" (office: Office) {
 
   expect cabinets.all((_, contents) => fits_cabinet(contents))
 }
+
+test "partly full boxes are counted as the movers see them" {
+  survey = survey_file.parse("""
+    unit box: 16 in
+    crate: 16 in
+    cabinet A: 1 m
+    department Sales: shared
+    run Orders: growth 0%
+    from Cellar: 3 half-full boxes, break every 1 half-full box
+    """)
+  expect write(survey, planner.plan(survey)).lines().filter(line => line.starts_with("From")) == [
+    "From   Cellar, the first 2 part-full boxes (406.4 mm)",
+    "From   Cellar, from 2 part-full boxes to the end (203.2 mm)",
+  ]
+}

@@ -79,7 +79,14 @@ fn Units.read_term(self, edit input: scan.Scanner) -> Measurement {
   _ = eat_word(edit input, "linear")
   unit = @read_unit(edit input)
   fullness = if is_half_full { one_half } else { read_fullness(edit input) }
-  Measurement { length: lengths.scale(lengths.scale(unit.length, amount), fullness), unit }
+  length_of_one = lengths.scale(unit.length, fullness)
+  length = lengths.scale(length_of_one, amount)
+  if length_of_one == 0 or length_of_one == unit.length { return Measurement { length, unit } }
+
+  // Otherwise, a label would call the first of several half-full boxes "the first 0.5 boxes".
+  singular = "part-full {unit.singular}"
+  plural = "part-full {unit.plural}"
+  Measurement { length, unit: Unit { singular, plural, length: length_of_one } }
 }
 
 fn Units.read_unit(self, edit input: scan.Scanner) -> Unit {
