@@ -14,3 +14,18 @@
 5. My files are only split where I allowed it.
 6. A department that's marked separate never shares a cabinet with another.
 7. If I'm told that shelving is lacking, it really is, and adding that much is enough.
+
+## Other rules
+- A crate holds one run's files, for one shelf. Crates are numbered from 1 through the whole move.
+- Runs may share a shelf, and so may shared departments. Each run's room for growth comes straight after its files.
+- Files that fit a shelf today, but wouldn't after their growth, don't go on it.
+- A shelf that's too narrow for the next files stays empty, since later files can't jump ahead.
+- What's lacking is counted in whole shelves, as wide as the building's widest, in new cabinets after the last. Adding shelves to an earlier cabinet may take fewer.
+- Files with no break that are too long for a crate or for every shelf are all listed, and no plan is made.
+- `labels` says what's lacking on standard error, and `plan` says it on standard output.
+- Lengths of files are printed exactly, with a fraction where a decimal won't do, as in 220 2/15 mm. Growth is rounded up to a millimeter, and spare room and positions on a shelf are rounded down.
+- A length that can't be kept exactly is refused, never rounded. Six decimals of an inch or a millimeter always can, as can a third, seventh, ninth or 64th. One length is at most 1,000 km, and growth has at most two decimals.
+- "3 drawers half full" means that all three are.
+- A `from` line of length zero is accepted and gets no crate, and a department with no files takes no cabinet.
+- Two cabinets, two departments, or two runs of one department can't have the same name, whatever its case or spacing. A place may be named more than once.
+- Reading stops at the survey's first mistake, and gives its line.
