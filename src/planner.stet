@@ -33,6 +33,7 @@ pub fn longest_block(entry: Entry) -> PositiveLength { min(entry.step, entry.len
 pub fn widest_shelf(survey: Survey) -> Length {
   claim every shelf in survey.shelves { shelf.width <= result }
   claim result == 0 or any shelf in survey.shelves { shelf.width == result }
+  claim result == rules.widest(survey.shelves)
 
   var widest: Length = 0
   for shelf in survey.shelves { widest = max(widest, shelf.width) }
@@ -82,10 +83,7 @@ pub fn plan(survey: Survey) -> List<Piece> {
     every crate: Int { rules.crate_load(result, crate) <= survey.crate_length }
   }
 
-  claim if succeeds {
-    every index, shelf in survey.shelves { rules.shelf_load(result, index) <= shelf.width * 10_000 }
-  }
-
+  claim if succeeds { rules.fits_shelves(survey.shelves, result) }
   claim if succeeds { rules.keeps_apart(survey.shelves, result) }
 
   // However growth is counted, nobody arrives with files that are too long for their shelf today.
@@ -141,6 +139,7 @@ type Packer {
 // Adds and returns the longest piece of an entry that can start at `from`.
 fn Packer.add_piece(edit self, survey: Survey, widest: Length, index: Size, from: Length) -> Piece {
   proved require is_sound(self, survey), index < survey.entries.size
+  proved require widest == rules.widest(survey.shelves)
   proved require from < survey.entries[index].length and from % survey.entries[index].step == 0
   proved require can_move(survey.entries[index], survey.crate_length, widest)
   claim terminates

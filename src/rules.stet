@@ -73,8 +73,32 @@ pub spec fn shelf_load(pieces: [Piece], shelf: Int) -> Int {
   })
 }
 
+pub spec fn widest(shelves: [Shelf]) -> Int {
+  claim every shelf in shelves { shelf.width <= result }
+  claim result == 0 or any shelf in shelves { shelf.width == result }
+
+  last = shelves.last() else return 0
+  max(widest(shelves[..shelves.size - 1]), last.width)
+}
+
+// Past the building's last shelf come those that it lacks, each as wide as its widest.
+pub spec fn width_at(shelves: [Shelf], shelf: Int) -> Int {
+  if 0 <= shelf < shelves.size { shelves[shelf].width } else { widest(shelves) }
+}
+
+// No shelf is overfilled once its files have grown, whether the building has it or lacks it.
+pub spec fn fits_shelves(shelves: [Shelf], pieces: [Piece]) -> Bool {
+  every shelf: Size {
+    shelf_load(pieces, shelf) <= width_at(shelves, shelf) * 10_000
+  }
+}
+
+// Each lacking shelf counts as a cabinet of its own.
 pub spec fn is_in_cabinet_with(shelves: [Shelf], a: Int, b: Int) -> Bool {
-  0 <= a < shelves.size and 0 <= b < shelves.size and shelves[a].cabinet == shelves[b].cabinet
+  a == b
+    or (0 <= a < shelves.size
+      and 0 <= b < shelves.size
+      and shelves[a].cabinet == shelves[b].cabinet)
 }
 
 // Whatever is in a cabinet with a separate department's files belongs to that department.

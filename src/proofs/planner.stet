@@ -9,7 +9,7 @@ spec fn is_sound(packer: Packer, survey: Survey) -> Bool {
     and rules.keeps_apart(survey.shelves, pieces)
     and (every piece in pieces { rules.is_permitted_part(survey.entries, piece) })
     and fits_crates(pieces, survey.crate_length)
-    and fits_shelves(pieces, survey.shelves)
+    and rules.fits_shelves(survey.shelves, pieces)
     and if pieces.last() is some(last) {
       packer.in_crate == rules.crate_load(pieces, last.crate)
         and packer.on_shelf == rules.shelf_load(pieces, last.shelf)
@@ -18,10 +18,6 @@ spec fn is_sound(packer: Packer, survey: Survey) -> Bool {
 
 spec fn fits_crates(pieces: [Piece], crate_length: Int) -> Bool {
   every crate: Int { rules.crate_load(pieces, crate) <= crate_length }
-}
-
-spec fn fits_shelves(pieces: [Piece], shelves: [Shelf]) -> Bool {
-  every index, shelf in shelves { rules.shelf_load(pieces, index) <= shelf.width * 10_000 }
 }
 
 proof fn adding_fits_crate(pieces: [Piece], piece: Piece, load: Int, crate_length: Int) {
@@ -42,16 +38,16 @@ proof fn adding_fits_crate(pieces: [Piece], piece: Piece, load: Int, crate_lengt
 proof fn adding_fits_shelf(shelves: [Shelf], pieces: [Piece], piece: Piece, load: Int) {
   spec new_load = load + rules.grown(piece.to - piece.from, piece.run.growth)
 
-  require rules.keeps_order(pieces), fits_shelves(pieces, shelves)
+  require rules.keeps_order(pieces), rules.fits_shelves(shelves, pieces)
   require if pieces.last() is some(last) and last.shelf >= piece.shelf {
     load == rules.shelf_load(pieces, piece.shelf)
   } else {
     load == 0
   }
 
-  require if piece.shelf < shelves.size { new_load <= shelves[piece.shelf].width * 10_000 }
+  require new_load <= rules.width_at(shelves, piece.shelf) * 10_000
 
-  claim fits_shelves(pieces + [piece], shelves)
+  claim rules.fits_shelves(shelves, pieces + [piece])
   claim rules.shelf_load(pieces + [piece], piece.shelf) == new_load
 
   prove load == rules.shelf_load(pieces, piece.shelf)
