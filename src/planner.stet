@@ -85,6 +85,7 @@ pub fn plan(survey: Survey) -> List<Piece> {
 
   claim if succeeds { rules.fits_shelves(survey.shelves, result) }
   claim if succeeds { rules.keeps_apart(survey.shelves, result) }
+  claim if succeeds { rules.wastes_no_shelf(survey, result) }
 
   // However growth is counted, nobody arrives with files that are too long for their shelf today.
   claim if succeeds {
@@ -169,6 +170,7 @@ fn Packer.add_piece(edit self, survey: Survey, widest: Length, index: Size, from
   proof adding_fits_crate(@pieces, piece, in_crate, survey.crate_length)
   proof adding_fits_shelf(survey.shelves, @pieces, piece, on_shelf)
   proof adding_keeps_apart(survey.shelves, @pieces, piece)
+  proof adding_wastes_no_shelf(survey, @pieces, piece, @on_shelf)
   @pieces.push(piece)
   @in_crate = in_crate + piece.length()
   @on_shelf = on_shelf + piece.room()
@@ -185,6 +187,7 @@ fn find_shelf(
   run: Run,
   block: Int,
 ) -> (Size, i128) {
+  proved require widest == rules.widest(survey.shelves)
   proved require rules.grown(block, run.growth) <= widest * 10_000
   claim terminates
   claim result.1 + rules.grown(block, run.growth) <= width_of(survey, widest, result.0) * 10_000
@@ -195,6 +198,10 @@ fn find_shelf(
         or not rules.is_in_cabinet_with(survey.shelves, before.shelf, result.0))
   } else {
     result.1 == 0
+  }
+
+  claim every passed in (last?.shelf else 0)..result.0 {
+    is_closed(survey, last, taken, run, rules.grown(block, run.growth), passed)
   }
 
   var shelf: Size = 0, on_shelf: i128 = 0
@@ -237,6 +244,7 @@ fn width_of(survey: Survey, widest: Length, shelf: Size) -> Length {
 // Returns the first shelf after this one's cabinet. Each lacking shelf counts as a cabinet.
 fn next_cabinet(shelves: surveys.Shelves, shelf: Size) -> Size {
   claim result > shelf
+  claim every between in shelf..result { rules.is_in_cabinet_with(shelves, shelf, between) }
   claim every later in result..shelves.size { shelves[later].cabinet > shelves[shelf].cabinet }
 
   var next = shelf + 1

@@ -112,6 +112,36 @@ pub spec fn keeps_apart(shelves: [Shelf], pieces: [Piece]) -> Bool {
   }
 }
 
+// Returns the room that the piece's files need as far as their first permitted break.
+pub spec fn least_room(entries: [Entry], piece: Piece) -> Int {
+  entry = entries.get(piece.entry) else return 0
+  grown(min(entry.step, entry.length - piece.from), piece.run.growth)
+}
+
+pub spec fn must_be_apart(a: Piece, b: Piece) -> Bool {
+  a.run.department != b.run.department
+    and (a.run.department.is_separate or b.run.department.is_separate)
+}
+
+// After the pieces `before`, not even the start of this piece may go on the shelf.
+pub spec fn has_no_place(survey: Survey, before: [Piece], piece: Piece, shelf: Int) -> Bool {
+  needed = shelf_load(before, shelf) + least_room(survey.entries, piece)
+  needed > width_at(survey.shelves, shelf) * 10_000
+    or (before.last() is some(last)
+      and must_be_apart(last, piece)
+      and is_in_cabinet_with(survey.shelves, last.shelf, shelf))
+}
+
+// No shelf is left behind, or passed over, while the next files could go on it.
+pub spec fn wastes_no_shelf(survey: Survey, pieces: [Piece]) -> Bool {
+  every i in 0..pieces.size { takes_first_place(survey, pieces[..i], pieces[i]) }
+}
+
+pub spec fn takes_first_place(survey: Survey, before: [Piece], piece: Piece) -> Bool {
+  start = before.last()?.shelf else 0
+  every shelf in start..piece.shelf { has_no_place(survey, before, piece, shelf) }
+}
+
 // The entry's longest stretch without a break fits a crate, and fits some shelf once it has grown.
 pub spec fn is_movable(survey: Survey, entry: Entry) -> Bool {
   block = min(entry.step, entry.length)

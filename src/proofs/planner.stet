@@ -7,6 +7,7 @@ spec fn is_sound(packer: Packer, survey: Survey) -> Bool {
   rules.keeps_order(pieces)
     and rules.numbers_crates(pieces)
     and rules.keeps_apart(survey.shelves, pieces)
+    and rules.wastes_no_shelf(survey, pieces)
     and (every piece in pieces { rules.is_permitted_part(survey.entries, piece) })
     and fits_crates(pieces, survey.crate_length)
     and rules.fits_shelves(survey.shelves, pieces)
@@ -66,6 +67,47 @@ proof fn adding_keeps_apart(shelves: surveys.Shelves, pieces: [Piece], piece: Pi
   claim rules.keeps_apart(shelves, pieces + [piece])
 
   cabinets_rise(shelves)
+}
+
+// A run's files that need this room can't go on the shelf, going only by the last piece and the
+// room that's taken on its shelf.
+spec fn is_closed(
+  survey: Survey,
+  last: Piece?,
+  taken: Int,
+  run: Run,
+  room: Int,
+  shelf: Int,
+) -> Bool {
+  width = rules.width_at(survey.shelves, shelf) * 10_000
+  before = last else return room > width
+  (if shelf == before.shelf { taken } else { 0 }) + room > width
+    or (not may_share_cabinet(before.run.department, run.department)
+      and rules.is_in_cabinet_with(survey.shelves, before.shelf, shelf))
+}
+
+proof fn adding_wastes_no_shelf(survey: Survey, pieces: [Piece], piece: Piece, taken: Int) {
+  spec room = rules.least_room(survey.entries, piece)
+
+  require rules.keeps_order(pieces), rules.wastes_no_shelf(survey, pieces)
+  require if pieces.last() is some(last) { taken == rules.shelf_load(pieces, last.shelf) }
+  require every shelf in (pieces.last()?.shelf else 0)..piece.shelf {
+    is_closed(survey, pieces.last(), taken, piece.run.value, room, shelf)
+  }
+
+  claim rules.wastes_no_shelf(survey, pieces + [piece])
+
+  prove every shelf in (pieces.last()?.shelf else 0)..piece.shelf {
+    rules.has_no_place(survey, pieces, piece, shelf)
+  } by {
+    prove is_closed(survey, pieces.last(), taken, piece.run.value, room, shelf)
+    prove if pieces.last() is some(last) and shelf > last.shelf {
+      rules.shelf_load(pieces, shelf) == 0
+    }
+  }
+
+  prove rules.takes_first_place(survey, pieces, piece)
+  prove every i in 0..=pieces.size { identical((pieces + [piece])[..i], pieces[..i]) }
 }
 
 proof fn cabinets_rise(shelves: surveys.Shelves) {
