@@ -2,7 +2,7 @@
 //
 // Shelves and crates are filled in order, each as far as the rules allow. That reaches the end of
 // the files soonest, since stopping early on one shelf never leaves less for the ones after it.
-part proofs/planner
+part proofs/planner, proofs/fewest_shelves
 
 import ./lengths { Length, PositiveLength }
 import ./rules
@@ -86,6 +86,9 @@ pub fn plan(survey: Survey) -> List<Piece> {
   claim if succeeds { rules.fits_shelves(survey.shelves, result) }
   claim if succeeds { rules.keeps_apart(survey.shelves, result) }
   claim if succeeds { rules.wastes_no_shelf(survey, result) }
+  claim if succeeds {
+    rules.is_arrangement(survey, result) and rules.needs_fewest_shelves(survey, result)
+  }
 
   // However growth is counted, nobody arrives with files that are too long for their shelf today.
   claim if succeeds {
@@ -128,6 +131,7 @@ pub fn plan(survey: Survey) -> List<Piece> {
     growth_only_adds(packer.pieces, index)
   }
 
+  proof wasting_none_needs_fewest(survey, packer.pieces)
   take packer.pieces
 }
 

@@ -148,3 +148,32 @@ pub spec fn is_movable(survey: Survey, entry: Entry) -> Bool {
   block <= survey.crate_length
     and any shelf in survey.shelves { grown(block, entry.run.growth) <= shelf.width * 10_000 }
 }
+
+// The pieces are a way to shelve all of the files, in order and within the rules. Anyone may have
+// made it: it may split the files at other breaks, leave gaps and ignore the crates.
+pub spec fn is_arrangement(survey: Survey, pieces: [Piece]) -> Bool {
+  covers_up_to(survey.entries, pieces, survey.entries.size, 0)
+    and (every piece in pieces { is_permitted_part(survey.entries, piece) })
+    and shelves_rise(pieces)
+    and fits_shelves(survey.shelves, pieces)
+    and keeps_apart(survey.shelves, pieces)
+}
+
+pub spec fn shelves_rise(pieces: [Piece]) -> Bool {
+  every i in 0..pieces.size {
+    every j in i..pieces.size { pieces[i].shelf <= pieces[j].shelf }
+  }
+}
+
+// Counts the shelves from the building's first to the last that's used, with any that stay empty.
+pub spec fn shelves_needed(pieces: [Piece]) -> Int {
+  last = pieces.last() else return 0
+  last.shelf + 1
+}
+
+// No arrangement of the files needs fewer shelves than these pieces do.
+pub spec fn needs_fewest_shelves(survey: Survey, pieces: [Piece]) -> Bool {
+  every rival: List<Piece> {
+    if is_arrangement(survey, rival) { shelves_needed(pieces) <= shelves_needed(rival) }
+  }
+}

@@ -1,0 +1,126 @@
+// Why no arrangement needs fewer shelves than one that wastes none. Follow ours and a rival through
+// the files together. At each point, ours is on an earlier shelf, or on the same one with no more
+// of it taken. So it's no further on at the end.
+part of planner
+
+proof fn wasting_none_needs_fewest(survey: Survey, ours: [Piece]) {
+  require rules.is_arrangement(survey, ours), rules.wastes_no_shelf(survey, ours)
+  claim rules.needs_fewest_shelves(survey, ours)
+
+  prove every rival: List<Piece> {
+    if rules.is_arrangement(survey, rival) {
+      rules.shelves_needed(ours) <= rules.shelves_needed(rival)
+    }
+  } by {
+    if ours.size > 0 and rival.size > 0 {
+      never_behind(survey, ours, rival, ours.size - 1, rival.size - 1)
+    }
+  }
+}
+
+// Some files are in both pieces.
+spec fn overlap(a: Piece, b: Piece) -> Bool {
+  a.entry == b.entry and a.from < b.to and b.from < a.to
+}
+
+// Returns the room that's taken on the shelf of pieces[i], up to a point in that piece's entry.
+spec fn taken_at(pieces: [Piece], i: Int, point: Int) -> Int {
+  piece = pieces.get(i) else return 0
+  rules.shelf_load(pieces[..i], piece.shelf) + rules.grown(point - piece.from, piece.run.growth)
+}
+
+spec fn is_level_or_ahead(ours: [Piece], rival: [Piece], i: Int, j: Int, point: Int) -> Bool {
+  0 <= i < ours.size
+    and 0 <= j < rival.size
+    and ours[i].shelf <= rival[j].shelf
+    and if ours[i].shelf == rival[j].shelf { taken_at(ours, i, point) <= taken_at(rival, j, point) }
+}
+
+// Where the files that two pieces have in common end, ours is level with the rival or ahead of it.
+proof fn never_behind(survey: Survey, ours: [Piece], rival: [Piece], i: Int, j: Int) {
+  require rules.is_arrangement(survey, ours), rules.wastes_no_shelf(survey, ours)
+  require rules.is_arrangement(survey, rival)
+  require 0 <= i < ours.size, 0 <= j < rival.size, overlap(ours[i], rival[j])
+  decreases i + j
+  claim is_level_or_ahead(ours, rival, i, j, min(ours[i].to, rival[j].to))
+
+  point = max(ours[i].from, rival[j].from)
+  follows_the_one_before(survey, ours, i)
+  follows_the_one_before(survey, rival, j)
+
+  // The files just before the point are in these pieces.
+  our_last = if ours[i].from == point { i - 1 } else { i }
+  their_last = if rival[j].from == point { j - 1 } else { j }
+  prove (our_last < 0) == (their_last < 0)
+  if our_last >= 0 {
+    prove overlap(ours[our_last], rival[their_last])
+    never_behind(survey, ours, rival, our_last, their_last)
+  }
+
+  if ours[i].from == point {
+    // If the rival had put these files on an earlier shelf, they'd have had a place there in ours.
+    prove rules.takes_first_place(survey, ours[..i], ours[i])
+    prove if our_last >= 0 { ours[our_last].shelf <= rival[j].shelf }
+    load_before(survey, ours, i, rival[j].shelf)
+    load_before(survey, rival, j, rival[j].shelf)
+    prove rules.shelf_load(ours[..i], rival[j].shelf) <= taken_at(rival, j, point)
+    fits_so_far(survey, rival, j)
+    reaches_next_break(point, rival[j].to, survey.entries[ours[i].entry])
+    prove taken_at(rival, j, point) + rules.least_room(survey.entries, ours[i])
+      <= taken_at(rival, j, rival[j].to)
+    if our_last >= 0 {
+      cabinets_rise(survey.shelves)
+      prove if rules.must_be_apart(ours[our_last], ours[i]) {
+        not rules.is_in_cabinet_with(survey.shelves, rival[their_last].shelf, rival[j].shelf)
+      }
+    }
+
+    prove not rules.has_no_place(survey, ours[..i], ours[i], rival[j].shelf)
+  } else {
+    load_before(survey, rival, j, rival[j].shelf)
+  }
+
+  prove is_level_or_ahead(ours, rival, i, j, point)
+}
+
+proof fn follows_the_one_before(survey: Survey, pieces: [Piece], i: Int) {
+  require rules.is_arrangement(survey, pieces), 0 <= i < pieces.size
+  claim rules.is_permitted_part(survey.entries, pieces[i])
+  claim pieces[i].from % survey.entries[pieces[i].entry].step == 0
+  claim if i == 0 {
+    pieces[i].entry == 0 and pieces[i].from == 0
+  } else {
+    rules.is_permitted_part(survey.entries, pieces[i - 1])
+      and rules.leads_to(survey.entries, pieces[i - 1], pieces[i].entry, pieces[i].from)
+      and pieces[i - 1].shelf <= pieces[i].shelf
+  }
+}
+
+// The pieces before this one take no room on any shelf after the last of theirs.
+proof fn load_before(survey: Survey, pieces: [Piece], i: Int, shelf: Int) {
+  require rules.is_arrangement(survey, pieces), 0 <= i < pieces.size
+  require if i > 0 { pieces[i - 1].shelf <= shelf }
+  claim rules.shelf_load(pieces[..i], shelf) >= 0
+  claim rules.shelf_load(pieces[..i], shelf)
+    == if i > 0 and pieces[i - 1].shelf == shelf {
+      taken_at(pieces, i - 1, pieces[i - 1].to)
+    } else {
+      0
+    }
+}
+
+proof fn fits_so_far(survey: Survey, pieces: [Piece], i: Int) {
+  require rules.is_arrangement(survey, pieces), 0 <= i < pieces.size
+  claim taken_at(pieces, i, pieces[i].to)
+    <= rules.width_at(survey.shelves, pieces[i].shelf) * 10_000
+
+  prove taken_at(pieces, i, pieces[i].to) == rules.shelf_load(pieces[..i + 1], pieces[i].shelf)
+  prove rules.shelf_load(pieces[i + 1..], pieces[i].shelf) >= 0
+  prove rules.shelf_load(pieces[..i + 1], pieces[i].shelf)
+    <= rules.shelf_load(pieces, pieces[i].shelf)
+}
+
+proof fn reaches_next_break(from: Int, to: Int, entry: Entry) {
+  require 0 <= from < to, from % entry.step == 0, to == entry.length or to % entry.step == 0
+  claim to - from >= min(entry.step, entry.length - from)
+}
