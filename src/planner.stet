@@ -85,10 +85,7 @@ pub fn plan(survey: Survey) -> List<Piece> {
 
   claim if succeeds { rules.fits_shelves(survey.shelves, result) }
   claim if succeeds { rules.keeps_apart(survey.shelves, result) }
-  claim if succeeds { rules.wastes_no_shelf(survey, result) }
-  claim if succeeds {
-    rules.is_arrangement(survey, result) and rules.needs_fewest_shelves(survey, result)
-  }
+  claim if succeeds { rules.is_best_arrangement(survey, result) }
 
   // However growth is counted, nobody arrives with files that are too long for their shelf today.
   claim if succeeds {

@@ -177,3 +177,9 @@ pub spec fn needs_fewest_shelves(survey: Survey, pieces: [Piece]) -> Bool {
     if is_arrangement(survey, rival) { shelves_needed(pieces) <= shelves_needed(rival) }
   }
 }
+
+pub spec fn is_best_arrangement(survey: Survey, pieces: [Piece]) -> Bool {
+  is_arrangement(survey, pieces)
+    and wastes_no_shelf(survey, pieces)
+    and needs_fewest_shelves(survey, pieces)
+}

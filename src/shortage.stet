@@ -1,15 +1,49 @@
 // Tells the planner what's lacking when the files don't fit.
-import ./lengths { write_mm }
+part proofs/shortage
+
+import ./lengths { Length, write_mm }
 import ./planner { Piece, TooLong }
+import ./rules
 import ./surveys { Survey }
 import ./wording { room_rounded_up, shelf_count }
 
+// The building lacks `count` shelves of this width, for the pieces from `start` on.
+data Shortage { start: Size, count: Int, width: Length }
+
+// Returns none if every piece has one of the building's shelves.
+fn find(survey: Survey, pieces: [Piece]) -> Shortage? {
+  proved require rules.is_best_arrangement(survey, pieces)
+  claim (result is none) == every piece in pieces { piece.shelf < survey.shelves.size }
+  claim if result is some(shortage) {
+    shortage.width == rules.widest(survey.shelves)
+      and shortage.count == rules.shelves_needed(pieces) - survey.shelves.size
+      and shortage.start < pieces.size
+      and every i, piece in pieces {
+        (i >= shortage.start) == (piece.shelf >= survey.shelves.size)
+      }
+  }
+
+  // Nobody is told to buy a shelf that they could do without.
+  claim if result is some(shortage) {
+    shortage.count > 0 and every rival: List<Piece> {
+      if rules.is_arrangement(survey, rival) {
+        rules.shelves_needed(rival) >= survey.shelves.size + shortage.count
+      }
+    }
+  }
+
+  start = try pieces.find_where(piece => piece.shelf >= survey.shelves.size)
+  proof uses_each_lacking_shelf(survey, pieces, start)
+  Shortage { start, count: shelves_spanned(pieces[start..]), width: planner.widest_shelf(survey) }
+}
+
 // Returns what to add, or none if every piece has one of the building's shelves.
 pub fn report(survey: Survey, pieces: [Piece]) -> Text? {
-  start = try pieces.find_where(piece => piece.shelf >= survey.shelves.size)
+  proved require rules.is_best_arrangement(survey, pieces)
+  claim (result is none) == every piece in pieces { piece.shelf < survey.shelves.size }
+
+  Shortage { start, count, width } = try find(survey, pieces)
   left_over = pieces[start..]
-  width = planner.widest_shelf(survey)
-  count = shelves_spanned(left_over)
   files = wording.total_length(left_over)
   grown = room_rounded_up(left_over.sum(piece => piece.room()))
   line_number = survey.entries[left_over[0].entry].line_number

@@ -124,3 +124,14 @@ proof fn reaches_next_break(from: Int, to: Int, entry: Entry) {
   require 0 <= from < to, from % entry.step == 0, to == entry.length or to % entry.step == 0
   claim to - from >= min(entry.step, entry.length - from)
 }
+
+pub proof fn start_fits_shelf(survey: Survey, pieces: [Piece], i: Int) {
+  require rules.is_arrangement(survey, pieces), 0 <= i < pieces.size
+  claim rules.least_room(survey.entries, pieces[i])
+    <= rules.width_at(survey.shelves, pieces[i].shelf) * 10_000
+
+  follows_the_one_before(survey, pieces, i)
+  load_before(survey, pieces, i, pieces[i].shelf)
+  fits_so_far(survey, pieces, i)
+  reaches_next_break(pieces[i].from, pieces[i].to, survey.entries[pieces[i].entry])
+}
