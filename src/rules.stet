@@ -183,3 +183,19 @@ pub spec fn is_best_arrangement(survey: Survey, pieces: [Piece]) -> Bool {
     and wastes_no_shelf(survey, pieces)
     and needs_fewest_shelves(survey, pieces)
 }
+
+// `larger` is the same survey with new cabinets after the last, which have these numbers of
+// shelves. Their shelves may be wider than `width`, and any of them may be bought as several
+// smaller cabinets.
+pub spec fn adds_cabinets(survey: Survey, larger: Survey, sizes: [Int], width: Int) -> Bool {
+  first = survey.shelves.size
+  identical(larger.entries, survey.entries)
+    and larger.crate_length == survey.crate_length
+    and larger.shelves.size >= first + sizes.sum()
+    and survey.shelves.is_prefix_of(larger.shelves)
+    and (every shelf in first..larger.shelves.size { larger.shelves[shelf].width >= width })
+    and every k in 0..sizes.size {
+      shelf = first + sizes[..k].sum()
+      not is_in_cabinet_with(larger.shelves, shelf - 1, shelf)
+    }
+}

@@ -8,7 +8,12 @@ import ./surveys { Survey }
 import ./wording { room_rounded_up, shelf_count }
 
 // The building lacks `count` shelves of this width, for the pieces from `start` on.
-data Shortage { start: Size, count: Int, width: Length }
+data Shortage { start: Size, count: Int, width: Length, cabinets: List<NewCabinet> }
+
+// A cabinet to add: how many shelves it has, and the pieces that go on them.
+data NewCabinet { size: Int, pieces: [Piece] }
+
+spec fn Shortage.cabinet_sizes(self) -> [Int] { @cabinets.map(cabinet => cabinet.size) }
 
 // Returns none if every piece has one of the building's shelves.
 fn find(survey: Survey, pieces: [Piece]) -> Shortage? {
@@ -32,9 +37,31 @@ fn find(survey: Survey, pieces: [Piece]) -> Shortage? {
     }
   }
 
+  // The list of cabinets adds up to that figure, and the files fit any building that gets them.
+  claim if result is some(shortage) {
+    shortage.cabinet_sizes().sum() == shortage.count
+      and (every cabinet in shortage.cabinets { cabinet.size > 0 })
+      and every larger: Survey {
+        if rules.adds_cabinets(survey, larger, shortage.cabinet_sizes(), shortage.width) {
+          rules.is_arrangement(larger, pieces)
+            and rules.shelves_needed(pieces) <= larger.shelves.size
+        }
+      }
+  }
+
   start = try pieces.find_where(piece => piece.shelf >= survey.shelves.size)
+  left_over = pieces[start..]
+  cabinets = cabinet_groups(left_over)
+    .map(group => NewCabinet { size: shelves_spanned(group), pieces: group })
   proof uses_each_lacking_shelf(survey, pieces, start)
-  Shortage { start, count: shelves_spanned(pieces[start..]), width: planner.widest_shelf(survey) }
+  prove identical(cabinets.map(cabinet => cabinet.size), group_sizes(left_over))
+  proof cabinets_are_enough(survey, pieces, start)
+  Shortage {
+    start,
+    count: shelves_spanned(left_over),
+    width: planner.widest_shelf(survey),
+    cabinets,
+  }
 }
 
 // Returns what to add, or none if every piece has one of the building's shelves.
@@ -42,7 +69,7 @@ pub fn report(survey: Survey, pieces: [Piece]) -> Text? {
   proved require rules.is_best_arrangement(survey, pieces)
   claim (result is none) == every piece in pieces { piece.shelf < survey.shelves.size }
 
-  Shortage { start, count, width } = try find(survey, pieces)
+  Shortage { start, count, width, cabinets } = try find(survey, pieces)
   left_over = pieces[start..]
   files = wording.total_length(left_over)
   grown = room_rounded_up(left_over.sum(piece => piece.room()))
@@ -53,8 +80,8 @@ pub fn report(survey: Survey, pieces: [Piece]) -> Text? {
   text.add("{files} of files have no shelf, and need {grown} with their growth.\n")
   text.add("They begin on line {line_number}: {wording.origin(survey, left_over[0])}.\n")
   text.add("Add new cabinets after the last one, with:\n")
-  for group in cabinet_groups(left_over) {
-    text.add("  {shelf_count(shelves_spanned(group))} for {owners(group)}\n")
+  for cabinet in cabinets {
+    text.add("  {shelf_count(cabinet.size)} for {owners(cabinet.pieces)}\n")
   }
 
   empty = survey.shelves.size - pieces[..start].chunks_by(piece => piece.shelf).size
@@ -71,11 +98,12 @@ pub fn report(survey: Survey, pieces: [Piece]) -> Text? {
 fn shelves_spanned(pieces: [Piece]) -> Int { pieces[pieces.size - 1].shelf - pieces[0].shelf + 1 }
 
 // Splits the pieces wherever a new cabinet has to begin.
-fn cabinet_groups(pieces: [Piece]) -> List<[Piece]> {
-  pieces.chunks_by(piece => {
-    department = piece.run.department
-    if department.is_separate { some(department.name) } else { none }
-  })
+fn cabinet_groups(pieces: [Piece]) -> List<[Piece]> { pieces.chunks_by(piece => sole_owner(piece)) }
+
+// Returns the department that has this piece's cabinet to itself, or none if it may be shared.
+fn sole_owner(piece: Piece) -> Str? {
+  department = piece.run.department
+  if department.is_separate { department.name } else { none }
 }
 
 fn owners(group: [Piece]) -> Text {
@@ -104,4 +132,17 @@ pub fn report_too_long(survey: Survey, too_long: TooLong) -> Text {
   }
 
   text
+}
+
+// Whoever adds the cabinets that they were told to, and runs the program again, lacks nothing.
+pub proof fn adding_is_enough(survey: Survey, larger: Survey) {
+  claim if planner.plan(survey) returns pieces
+      and find(survey, pieces) returns some(shortage)
+      and rules.adds_cabinets(survey, larger, shortage.cabinet_sizes(), shortage.width) {
+    // `plan` accepts every survey whose entries are movable.
+    (every entry in larger.entries { rules.is_movable(larger, entry) })
+      and if planner.plan(larger) returns again {
+        every piece in again { piece.shelf < larger.shelves.size }
+      }
+  }
 }

@@ -57,7 +57,7 @@ proof fn adding_fits_shelf(shelves: [Shelf], pieces: [Piece], piece: Piece, load
 // Any piece in the new piece's cabinet shares it with the last piece too, so the last piece is the
 // only one that the planner has to look at.
 proof fn adding_keeps_apart(shelves: surveys.Shelves, pieces: [Piece], piece: Piece) {
-  require rules.keeps_order(pieces), rules.keeps_apart(shelves, pieces)
+  require rules.shelves_rise(pieces), rules.keeps_apart(shelves, pieces)
   require if pieces.last() is some(last) {
     last.shelf <= piece.shelf
       and (may_share_cabinet(last.run.department, piece.run.department)
@@ -110,7 +110,26 @@ proof fn adding_wastes_no_shelf(survey: Survey, pieces: [Piece], piece: Piece, t
   prove every i in 0..=pieces.size { identical((pieces + [piece])[..i], pieces[..i]) }
 }
 
-proof fn cabinets_rise(shelves: surveys.Shelves) {
+pub proof fn neighbors_apart_is_enough(shelves: surveys.Shelves, pieces: [Piece]) {
+  require rules.shelves_rise(pieces)
+  require every i in 1..pieces.size {
+    if rules.must_be_apart(pieces[i - 1], pieces[i]) {
+      not rules.is_in_cabinet_with(shelves, pieces[i - 1].shelf, pieces[i].shelf)
+    }
+  }
+
+  decreases pieces.size
+  claim rules.keeps_apart(shelves, pieces)
+
+  if pieces.last() is some(last) {
+    before = pieces[..pieces.size - 1]
+    neighbors_apart_is_enough(shelves, before)
+    adding_keeps_apart(shelves, before, last)
+    prove identical(before + [last], pieces)
+  }
+}
+
+pub proof fn cabinets_rise(shelves: surveys.Shelves) {
   claim every i in 0..shelves.size {
     every j in i..shelves.size { shelves[i].cabinet <= shelves[j].cabinet }
   }
