@@ -6,8 +6,9 @@ import ./wording
 
 const cut_line = "-".repeat(72)
 
-// Every piece has to be on one of the building's shelves.
 pub fn write(survey: Survey, pieces: [Piece]) -> Text {
+  proved require every piece in pieces { piece.shelf < survey.shelves.size }
+
   last = pieces.last() else return ""
   var text = ""
   for on_shelf in pieces.chunks_by(piece => piece.shelf) {

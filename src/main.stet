@@ -4,6 +4,7 @@ import io
 import system
 import ./labels
 import ./planner
+import ./rules
 import ./shelf_list
 import ./shortage
 import ./survey_file
@@ -24,6 +25,8 @@ const output_lost: u8 = 3
 data Outcome { output: Text = "", complaint: Text? = none, exit_code: u8 = 0 }
 
 fn show_plan(survey: Survey) -> Outcome {
+  claim result.exit_code == if rules.can_fit(survey) { 0 } else { does_not_fit }
+
   pieces = planner.plan(survey) catch too_long {
     return Outcome { output: shortage.report_too_long(survey, too_long), exit_code: does_not_fit }
   }
@@ -36,6 +39,10 @@ fn show_plan(survey: Survey) -> Outcome {
 // No label is printed until everything fits, since more shelves could change them. The reason goes
 // to standard error, to keep it away from the printer.
 fn show_labels(survey: Survey) -> Outcome {
+  claim result.exit_code == if rules.can_fit(survey) { 0 } else { does_not_fit }
+  claim (result.complaint is none) == rules.can_fit(survey)
+  claim rules.can_fit(survey) or result.output.is_empty()
+
   pieces = planner.plan(survey) catch too_long {
     return Outcome {
       complaint: shortage.report_too_long(survey, too_long),

@@ -199,3 +199,10 @@ pub spec fn adds_cabinets(survey: Survey, larger: Survey, sizes: [Int], width: I
       not is_in_cabinet_with(larger.shelves, shelf - 1, shelf)
     }
 }
+
+// There's some way to crate the files and to put them all on the building's own shelves.
+pub spec fn can_fit(survey: Survey) -> Bool {
+  (every entry in survey.entries { is_movable(survey, entry) }) and any pieces: List<Piece> {
+    is_arrangement(survey, pieces) and shelves_needed(pieces) <= survey.shelves.size
+  }
+}
