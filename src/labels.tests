@@ -1,71 +1,32 @@
-import ./small_office { Office, fits_cabinet, fits_shelf }
+import ./movers
+import ./small_office { Office, SmallOffice, fits_cabinet, fits_shelf, grown, length_of, mm }
 import ./survey_file
 
-fn numbers_in(line: Str) -> List<Int> {
-  var spaced = ""
-  for byte in line.bytes {
-    spaced.push(if byte is '0'..='9' { byte } else { ' ' })
+// The office has to have enough shelves.
+fn check_labels(office: Office) {
+  survey = survey_file.parse(office.survey_text())
+  crates = movers.follow_labels(office, write(survey, planner.plan(survey)))
+  expect crates.flat_map(crate => crate.blocks) == office.blocks()
+  expect crates.map(crate => crate.slot).is_sorted()
+
+  slots = office.slots()
+  var shelved = List.filled(slots.size, List<small_office.Block>())
+  for crate in crates {
+    expect length_of(crate.blocks) <= office.crate_length()
+
+    // A crate follows its own run's files directly, and stands clear of any other run's growth.
+    before = shelved[crate.slot]
+    run = crate.blocks[0].run
+    start = grown(before.filter(block => block.run != run))
+      + length_of(before.filter(block => block.run == run)) * 10_000
+    expect crate.is_at_left_end == before.is_empty()
+    expect crate.position == start / (10_000 * mm) * mm
+
+    // However the label's figure is rounded, the files and their growth end inside the shelf.
+    expect crate.position * 10_000 + grown(crate.blocks) <= slots[crate.slot].width * 10_000
+    shelved[crate.slot].extend(crate.blocks)
   }
 
-  spaced.words().filter_map(word => word.to_int())
-}
-
-test "movers who follow the printed labels keep every rule" (office: Office) {
-  blocks = office.blocks()
-  if blocks.any(block => office.is_too_long(block)) { return }
-
-  // The office gets the shelves that it lacks, so that there are labels to read.
-  var text = office.survey_text(), slots = office.slots()
-  for index in slots.size..max(slots.size, office.fewest_shelves()) {
-    slots.push(office.slot(index))
-    text.add("cabinet C{slots[index].cabinet}: {slots[index].width} mm\n")
-  }
-
-  survey = survey_file.parse(text)
-  labels =
-    write(survey, planner.plan(survey)).split_text("{cut_line}\n").filter(label => label != "")
-  var shelved = List.filled(slots.size, List<small_office.Block>()), moved = 0, last_slot = 0
-  for index, label in labels {
-    lines = label.lines()
-    expect lines[0] == "CRATE {index + 1} of {labels.size}"
-
-    first = moved
-    for line in lines[2..lines.size - 1] {
-      numbers = numbers_in(line)
-      from = if line.contains(", from ") { numbers[1] } else { 0 }
-      to = from + numbers[numbers.size - 1]
-      if line.contains("the first") { expect numbers[1] == to }
-      if numbers.size == 4 { expect numbers[2] == to }
-      var at = from
-      while at < to {
-        expect blocks[moved].place == numbers[0] and blocks[moved].from == at
-        at += blocks[moved].length
-        moved += 1
-      }
-
-      expect at == to
-    }
-
-    crate = blocks[first..moved]
-    expect lines[1].ends_with(", {crate.sum(block => block.length)} mm")
-    expect crate.sum(block => block.length) <= office.crate
-
-    destination = numbers_in(lines[lines.size - 1])
-    slot = slots.find_where(
-      each => each.cabinet == destination[0] and each.number == destination[1]
-    ) else panic("the label names no shelf")
-    expect slot >= last_slot
-    last_slot = slot
-
-    // The files stand clear of those before them, and inside the shelf.
-    expect (destination.size == 2) == shelved[slot].is_empty()
-    position = destination.get(3) else 0
-    expect position >= shelved[slot].sum(block => block.length)
-    expect position + crate.sum(block => block.length) <= slots[slot].width
-    shelved[slot].extend(crate)
-  }
-
-  expect moved == blocks.size
   var cabinets = Map<Int, List<small_office.Block>>()
   for index, slot in slots {
     expect fits_shelf(shelved[index], slot.width)
@@ -73,6 +34,36 @@ test "movers who follow the printed labels keep every rule" (office: Office) {
   }
 
   expect cabinets.all((_, contents) => fits_cabinet(contents))
+}
+
+test "movers who follow the printed labels keep every rule" (small: SmallOffice) {
+  office = small.office()
+  if office.blocks().any(block => office.is_too_long(block)) { return }
+
+  // The office gets the shelves that it lacks, so that there are labels to read.
+  check_labels(office.with_more_shelves(office.fewest_shelves() - office.shelves.size))
+}
+
+test "each run on a shelf stands clear of the growth of all the runs before it" {
+  survey = survey_file.parse("""
+    crate: 100 mm
+    cabinet A: 1 m
+    department Sales: shared
+    run Orders: growth 50%
+    from Desk: 200 mm, break every 100 mm
+    run Quotes: growth 12.5%
+    from Tray: 100 mm
+    department Post: shared
+    run Quotes: growth 12.5%
+    from Rack: 200 mm, break every 100 mm
+    """)
+  expect write(survey, planner.plan(survey)).lines().filter(line => line.starts_with("To")) == [
+    "To     cabinet A, shelf 1, at the left end",
+    "To     cabinet A, shelf 1, after crate 1, 100 mm from the left",
+    "To     cabinet A, shelf 1, after crate 2, 300 mm from the left",
+    "To     cabinet A, shelf 1, after crate 3, 412 mm from the left",
+    "To     cabinet A, shelf 1, after crate 4, 512 mm from the left",
+  ]
 }
 
 test "partly full boxes are counted as the movers see them" {

@@ -1,5 +1,5 @@
 import ./lengths { mm }
-import ./small_office { Office, fits_cabinet, fits_shelf }
+import ./small_office { SmallOffice, fits_cabinet, fits_shelf }
 import ./survey_file
 
 // Returns each piece as "origin from-to crate/shelf", in millimeters and with shelves from 1.
@@ -103,7 +103,8 @@ test "the largest lengths and growth don't overflow" {
     == ["a 0-1000000000 1/1", "b 0-1000 2/2"]
 }
 
-test "a plan keeps every rule, and no other arrangement needs fewer shelves" (office: Office) {
+test "a plan keeps every rule, and no other arrangement needs fewer shelves" (small: SmallOffice) {
+  office = small.office()
   blocks = office.blocks()
   survey = survey_file.parse(office.survey_text())
   pieces = plan(survey) catch e {
@@ -116,22 +117,24 @@ test "a plan keeps every rule, and no other arrangement needs fewer shelves" (of
   // Each piece has to be made of the next few whole blocks.
   var placed = List<(small_office.Block, Piece)>()
   for piece in pieces {
-    var at: Int = piece.from
-    while at < piece.to {
+    expect piece.from % mm == 0 and piece.to % mm == 0
+    var at = piece.from / mm * small_office.mm
+    end = piece.to / mm * small_office.mm
+    while at < end {
       block = blocks[placed.size]
-      expect block.place == piece.entry and block.from * mm == at
+      expect block.place == piece.entry and block.from == at
       placed.push((block, piece))
-      at += block.length * mm
+      at += block.length
     }
 
-    expect at == piece.to
+    expect at == end
   }
 
   expect placed.size == blocks.size
   expect pieces.map(piece => piece.crate).is_sorted()
     and pieces.map(piece => piece.shelf).is_sorted()
   for crate in placed.chunks_by(pair => pair.1.crate) {
-    expect crate.sum(pair => pair.0.length) <= office.crate
+    expect crate.sum(pair => pair.0.length) <= office.crate_length()
     expect crate.all(pair => pair.1.shelf == crate[0].1.shelf)
   }
 

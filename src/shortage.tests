@@ -1,4 +1,4 @@
-import ./small_office { Office }
+import ./small_office { Office, SmallOffice, mm }
 import ./survey_file
 
 fn advice(text: Str) -> Text? {
@@ -56,7 +56,8 @@ test "files that are too long say by how much" {
       """
 }
 
-test "adding what's reported is enough, and any one shelf less isn't" (office: Office) {
+test "adding what's reported is enough, and any one shelf less isn't" (small: SmallOffice) {
+  office = small.office()
   if office.blocks().any(block => office.is_too_long(block)) { return }
   lacking = office.fewest_shelves() - office.shelves.size
   text = advice(office.survey_text()) else {
@@ -64,7 +65,9 @@ test "adding what's reported is enough, and any one shelf less isn't" (office: O
     return
   }
 
-  expect text.contains(": {lacking * office.widest()} mm of shelving is lacking, as {lacking} shel")
+  expect text.contains(
+    ": {lacking * office.widest() / mm} mm of shelving is lacking, as {lacking} shel"
+  )
   counts = text.lines().filter(line => line.starts_with("  ")).map(line => {
     line.words().first()?.to_int() else panic("each line of the list begins with a count")
   })
@@ -82,7 +85,7 @@ fn with_cabinets(office: Office, counts: [Int]) -> Text {
   var text = office.survey_text()
   for index, count in counts {
     if count > 0 {
-      text.add("cabinet New {index}: {count} x {office.widest()} mm\n")
+      text.add("cabinet New {index}: {count} x {office.widest() / mm} mm\n")
     }
   }
 

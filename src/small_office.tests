@@ -1,5 +1,7 @@
 // Small offices for generated tests, and a slow model of the rules that uses none of the program's
-// code. All lengths are whole millimeters.
+// code. An office is drawn in whole millimeters, and the model counts in exact parts of one.
+
+pub const mm = 1_260_000_000
 
 pub type Short = Int where 1 <= it <= 6
 pub type Wide = Int where 3 <= it <= 12
@@ -15,25 +17,29 @@ pub data Files { start: Start, length: Wide, step: Short? }
 pub data NewShelf { starts_cabinet: Bool, width: Wide }
 pub type SomeFiles = List<Files> where it.size <= 8
 pub type SomeShelves = List<NewShelf> where 1 <= it.size <= 12
-pub data Office { crate: Wide, shelves: SomeShelves, files: SomeFiles }
+pub data SmallOffice { crate: Wide, shelves: SomeShelves, files: SomeFiles }
 
-// Files with no permitted break inside them. `place` is an index into the office's files.
-pub data Block {
-  place: Int,
-  from: Int,
-  length: Int,
-  percent: Int,
-  department: Int,
-  is_separate: Bool,
+pub data Office { crate: Wide, shelves: List<NewShelf>, files: List<Files> }
+
+pub fn SmallOffice.office(self) -> Office {
+  Office { crate: @crate, shelves: @shelves, files: @files }
 }
 
+// Growth is in hundredths of a percent.
+pub data Run { department: Text, is_separate: Bool, name: Text, growth: Int }
+
+// Files with no permitted break inside them. `place` is an index into the office's files.
+pub data Block { place: Int, from: Int, length: Int, run: Run }
+
 pub data Slot { cabinet: Int, number: Int, width: Int }
+
+pub fn Slot.address(self) -> Text { "cabinet C{@cabinet}, shelf {@number}, " }
 
 pub fn Office.survey_text(self) -> Text {
   var text = "crate: {@crate} mm"
   for slot in @slots() {
     text.add(if slot.number == 1 { "\ncabinet C{slot.cabinet}: " } else { ", " })
-    text.add("{slot.width} mm")
+    text.add("{slot.width / mm} mm")
   }
 
   text.add("\ndepartment First: shared\nrun First: growth 0%\n")
@@ -62,13 +68,15 @@ pub fn Office.slots(self) -> List<Slot> {
     }
 
     number += 1
-    slots.push(Slot { cabinet, number, width: shelf.width })
+    slots.push(Slot { cabinet, number, width: shelf.width * mm })
   }
 
   slots
 }
 
-pub fn Office.widest(self) -> Int { @shelves.map(shelf => Int(shelf.width)).max() else 0 }
+pub fn Office.widest(self) -> Int { @shelves.map(shelf => shelf.width * mm).max() else 0 }
+
+pub fn Office.crate_length(self) -> Int { @crate * mm }
 
 // Past the last shelf, there are as many more of the widest as it takes, each in its own cabinet.
 pub fn Office.slot(self, index: Int) -> Slot {
@@ -76,36 +84,51 @@ pub fn Office.slot(self, index: Int) -> Slot {
 }
 
 pub fn Office.blocks(self) -> List<Block> {
-  var blocks = List<Block>(), percent = 0, department = -1, is_separate = false
+  var blocks = List<Block>()
+  var run = Run { department: "First", is_separate: false, name: "First", growth: 0 }
   for place, files in @files {
-    if files.start is :new_run(growth) | :new_department(growth, _) { percent = growth.percent }
-    if files.start is :new_department(_, separate) {
-      department = place
-      is_separate = separate
+    if files.start is :new_run(growth) | :new_department(growth, _) {
+      run = Run { ..run, name: "R{place}", growth: growth.percent * 100 }
+    }
+
+    if files.start is :new_department(_, is_separate) {
+      run = Run { ..run, department: "D{place}", is_separate }
     }
 
     for at in 0..files.length {
       if at == 0 or (files.step is some(step) and at % step == 0) {
-        blocks.push(Block { place, from: at, length: 0, percent, department, is_separate })
+        blocks.push(Block { place, from: at * mm, length: 0, run })
       }
 
-      blocks[blocks.size - 1].length += 1
+      blocks[blocks.size - 1].length += mm
     }
   }
 
   blocks
 }
 
-pub fn fits_shelf(blocks: [Block], width: Int) -> Bool {
-  blocks.sum(block => block.length * (100 + block.percent)) <= width * 100
+pub fn length_of(blocks: [Block]) -> Int { blocks.sum(block => block.length) }
+
+// Returns 10,000 times the length that the blocks will have once they've grown.
+pub fn grown(blocks: [Block]) -> Int {
+  blocks.sum(block => block.length * (10_000 + block.run.growth))
 }
 
+pub fn fits_shelf(blocks: [Block], width: Int) -> Bool { grown(blocks) <= width * 10_000 }
+
 pub fn fits_cabinet(blocks: [Block]) -> Bool {
-  blocks.all(a => not a.is_separate or blocks.all(b => b.department == a.department))
+  blocks.all(a => not a.run.is_separate or blocks.all(b => b.run.department == a.run.department))
 }
 
 pub fn Office.is_too_long(self, block: Block) -> Bool {
-  block.length > @crate or not fits_shelf([block], @widest())
+  block.length > @crate_length() or not fits_shelf([block], @widest())
+}
+
+// Adds shelves like the widest, each in a cabinet of its own.
+pub fn Office.with_more_shelves(self, count: Int) -> Office {
+  widest = @shelves.max_by(shelf => shelf.width) else panic("an office has a shelf")
+  more = List.filled(max(count, 0), NewShelf { starts_cabinet: true, width: widest.width })
+  Office { ..self, shelves: @shelves + more }
 }
 
 // Tries every way to put the blocks on the shelves in order, and returns the fewest shelves, from

@@ -1,0 +1,98 @@
+// Reads printed labels as the movers would, and finds the files that they name in an office of the
+// model. It uses none of the program's code.
+import ./small_office { Block, Office, length_of, mm }
+
+// `slot` is an index into the office's slots, and `position` is from that shelf's left end.
+pub data Crate { number: Int, blocks: List<Block>, slot: Int, is_at_left_end: Bool, position: Int }
+
+pub fn follow_labels(office: Office, text: Str) -> List<Crate> {
+  blocks = office.blocks()
+  slots = office.slots()
+  labels = text.split_text("{"-".repeat(72)}\n").filter(label => label != "")
+  var crates = List<Crate>()
+  for index, label in labels {
+    lines = label.lines()
+    expect lines[0] == "CRATE {index + 1} of {labels.size}"
+
+    var packed = List<Block>()
+    for line in lines[2..lines.size - 1] {
+      expect line.starts_with(if packed.is_empty() { "From   " } else { "then   " })
+      packed.extend(fetch(blocks, line[7..]))
+    }
+
+    run = packed[0].run
+    expect packed.all(block => block.run == run)
+    title = "{run.department}{if run.is_separate { " (separate)" } else { "" }}: {run.name}"
+    expect read_mm(after(lines[1], "Files  {title}, ")) == length_of(packed)
+
+    destination = after(lines[lines.size - 1], "To     ")
+    slot = slots.find_where(each => destination.starts_with(each.address()))
+      else panic("no shelf is {destination}")
+    place = after(destination, slots[slot].address())
+    is_at_left_end = place == "at the left end"
+    position = if is_at_left_end {
+      0
+    } else {
+      read_mm(before(after(place, "after crate {index}, "), " from the left"))
+    }
+
+    crates.push(Crate { number: index + 1, blocks: packed, slot, is_at_left_end, position })
+  }
+
+  crates
+}
+
+// Returns the blocks that a line such as "P3, from 2 mm to the end (4 mm)" names. It has to begin
+// and end at permitted breaks.
+fn fetch(blocks: [Block], line: Str) -> List<Block> {
+  (source, some(stated)) = before(line, ")").cut_text(" (") else panic("no length in {line}")
+  (place, part) = source.cut_text(", ")
+  here = blocks.filter(block => "P{block.place}" == place)
+  var from = 0, to = length_of(here)
+  if part is some(words) {
+    if words.strip_prefix("the first ") is some(end) {
+      to = read_mm(end)
+    } else {
+      (start, some(end)) = after(words, "from ").cut_text(" to ") else panic("no end in {line}")
+      from = read_mm(start)
+      if end != "the end" { to = read_mm(end) }
+    }
+  }
+
+  taken = here.filter(block => from <= block.from < to)
+  expect taken[0].from == from and length_of(taken) == to - from
+  expect read_mm(stated) == to - from
+  taken
+}
+
+pub fn read_mm(text: Str) -> Int { times(before(text, " mm"), mm) }
+
+// Multiplies a unit by a printed number, such as 2, 2.5, 1/3 or 2 1/3. That has to be exact.
+fn times(number: Str, unit: Int) -> Int {
+  if number.cut(' ') is (whole, some(fraction)) {
+    return times(whole, unit) + times(fraction, unit)
+  }
+
+  (above, below) = if number.cut('/') is (top, some(bottom)) {
+    (digits(top), digits(bottom))
+  } else {
+    (digits(number.replace(".", "")), Int(10).pow(number.cut('.').1?.size else 0))
+  }
+
+  expect i128(unit) * above % below == 0
+  Int(i128(unit) * above / below)
+}
+
+fn digits(text: Str) -> Int { text.parse_digits(10) else panic("'{text}' isn't a number") }
+
+pub fn after(text: Str, start: Str) -> Str {
+  from text
+
+  text.strip_prefix(start) else panic("'{text}' doesn't begin with '{start}'")
+}
+
+pub fn before(text: Str, end: Str) -> Str {
+  from text
+
+  text.strip_suffix(end) else panic("'{text}' doesn't end with '{end}'")
+}
