@@ -13,16 +13,18 @@ pub table Growth | percent: Int {
 }
 
 pub type Start = same_run | new_run(Growth) | new_department(Growth, Bool)
-pub data Files { start: Start, length: Wide, step: Short? }
+pub data SmallFiles { start: Start, length: Wide, step: Short? }
 pub data NewShelf { starts_cabinet: Bool, width: Wide }
-pub type SomeFiles = List<Files> where it.size <= 8
+pub type SomeFiles = List<SmallFiles> where it.size <= 8
 pub type SomeShelves = List<NewShelf> where 1 <= it.size <= 12
 pub data SmallOffice { crate: Wide, shelves: SomeShelves, files: SomeFiles }
 
+pub data Files { start: Start, length: Size, step: Short? }
 pub data Office { crate: Wide, shelves: List<NewShelf>, files: List<Files> }
 
 pub fn SmallOffice.office(self) -> Office {
-  Office { crate: @crate, shelves: @shelves, files: @files }
+  files = @files.map(each => Files { start: each.start, length: each.length, step: each.step })
+  Office { crate: @crate, shelves: @shelves, files }
 }
 
 // Growth is in hundredths of a percent.
@@ -122,6 +124,16 @@ pub fn fits_cabinet(blocks: [Block]) -> Bool {
 
 pub fn Office.is_too_long(self, block: Block) -> Bool {
   block.length > @crate_length() or not fits_shelf([block], @widest())
+}
+
+// Empties the places whose files could go in no crate or on no shelf, so that there's a plan.
+pub fn Office.without_too_long(self) -> Office {
+  var office = self
+  for block in @blocks() {
+    if @is_too_long(block) { office.files[block.place].length = 0 }
+  }
+
+  office
 }
 
 // Adds shelves like the widest, each in a cabinet of its own.
