@@ -1,18 +1,34 @@
 // Reads printed labels as the movers would, and finds the files that they name in an office of the
-// model. It uses none of the program's code.
+// model. The reading uses none of the program's code.
+import ./labels
+import ./planner
+import ./survey_file
 import ./small_office { Block, Office, length_of, mm }
 
 // `slot` is an index into the office's slots, and `position` is from that shelf's left end.
 pub data Crate { number: Int, blocks: List<Block>, slot: Int, is_at_left_end: Bool, position: Int }
 
+// Returns the crate's department if that's separate, and otherwise "".
+pub fn Crate.sole_owner(self) -> Text {
+  run = @blocks[0].run
+  if run.is_separate { run.department } else { "" }
+}
+
+// Gives the office more shelves than it could lack, and follows the labels that it then gets.
+pub fn move_with_room_to_spare(office: Office) -> List<Crate> {
+  roomy = office.with_more_shelves(office.blocks().size)
+  survey = survey_file.parse(roomy.survey_text())
+  follow_labels(roomy, labels.write(survey, planner.plan(survey)))
+}
+
 pub fn follow_labels(office: Office, text: Str) -> List<Crate> {
   blocks = office.blocks()
   slots = office.slots()
-  labels = text.split_text("{"-".repeat(72)}\n").filter(label => label != "")
+  printed = text.split_text("{"-".repeat(72)}\n").filter(label => label != "")
   var crates = List<Crate>()
-  for index, label in labels {
+  for index, label in printed {
     lines = label.lines()
-    expect lines[0] == "CRATE {index + 1} of {labels.size}"
+    expect lines[0] == "CRATE {index + 1} of {printed.size}"
 
     var packed = List<Block>()
     for line in lines[2..lines.size - 1] {
@@ -63,6 +79,10 @@ fn fetch(blocks: [Block], line: Str) -> List<Block> {
   expect taken[0].from == from and length_of(taken) == to - from
   expect read_mm(stated) == to - from
   taken
+}
+
+pub fn counted(count: Int, one: Str, many: Str) -> Text {
+  "{count} {if count == 1 { one } else { many }}"
 }
 
 pub fn read_mm(text: Str) -> Int { times(before(text, " mm"), mm) }

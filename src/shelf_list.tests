@@ -1,5 +1,4 @@
-import ./labels
-import ./movers { Crate, after, before, read_mm }
+import ./movers { Crate, after, before, counted, read_mm }
 import ./small_office { Block, Office, SmallOffice, grown, length_of, mm }
 import ./survey_file
 
@@ -38,16 +37,9 @@ fn check_row(line: Str, cabinet: Str, number: Int, width: Int, crates: [Crate]) 
   expect row[7..].join("|") == runs.join("; ")
 }
 
-fn counted(count: Int, one: Str, many: Str) -> Text {
-  "{count} {if count == 1 { one } else { many }}"
-}
-
 // The table has to describe what movers would leave on the shelves, once any that lack are added.
 fn check_table(office: Office) {
-  roomy = office.with_more_shelves(office.blocks().size)
-  larger = survey_file.parse(roomy.survey_text())
-  crates = movers.follow_labels(roomy, labels.write(larger, planner.plan(larger)))
-
+  crates = movers.move_with_room_to_spare(office)
   survey = survey_file.parse(office.survey_text())
   text = write(survey, planner.plan(survey))
   lines = text.lines()

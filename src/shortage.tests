@@ -1,4 +1,5 @@
-import ./small_office { Office, SmallOffice, mm }
+import ./movers { after, before, counted, read_mm }
+import ./small_office { Office, SmallOffice, grown, length_of, mm }
 import ./survey_file
 
 fn advice(text: Str) -> Text? {
@@ -90,4 +91,54 @@ fn with_cabinets(office: Office, counts: [Int]) -> Text {
   }
 
   text
+}
+
+fn shelves(count: Int) -> Text { counted(count, "shelf", "shelves") }
+
+// The report has to describe what movers would put on the added shelves.
+fn check_report(office: Office) {
+  crates = movers.move_with_room_to_spare(office)
+  left_over = crates.filter(crate => crate.slot >= office.shelves.size)
+  text = advice(office.survey_text())
+  expect (text is none) == left_over.is_empty()
+  lines = (text else return).lines()
+
+  count = Set.of(left_over.map(crate => crate.slot)).size
+  (total, some(width)) = after(lines[0], "The files don't fit: ")
+      .cut_text(" of shelving is lacking, as {shelves(count)} of ")
+    else panic("{lines[0]}")
+  expect read_mm(before(width, ".")) == office.widest()
+  expect read_mm(total) == count * office.widest()
+
+  blocks = left_over.flat_map(crate => crate.blocks)
+  (files, some(room)) =
+    lines[1].cut_text(" of files have no shelf, and need ") else panic("{lines[1]}")
+  expect read_mm(files) == length_of(blocks)
+  expect read_mm(before(room, " with their growth.")) == grown(blocks).ceil_div(10_000 * mm) * mm
+
+  place = "P{blocks[0].place}"
+  index = office.survey_text().lines().find_where(line => line.starts_with("from {place}:"))
+    else panic("no line has {place}")
+  expect lines[2].starts_with("They begin on line {index + 1}: {place}")
+
+  var rest: List<Text> = ["Add new cabinets after the last one, with:"]
+  for group in left_over.chunks_by(crate => crate.sole_owner()) {
+    var names = group.map(crate => crate.blocks[0].run.department)
+    names.dedup()
+    size = shelves(Set.of(group.map(crate => crate.slot)).size)
+    rest.push(
+      "  {size} for {names.join(", ")}{if group[0].sole_owner() == "" { "" } else { " alone" }}"
+    )
+  }
+
+  empty = office.shelves.size - (Set.of(crates.map(crate => crate.slot)).size - count)
+  if empty > 0 {
+    rest.push("Left empty, for being too narrow or to keep departments apart: {shelves(empty)}.")
+  }
+
+  expect lines[3..].join("\n") == rest.join("\n")
+}
+
+test "every figure in the report agrees with the survey and the labels" (small: SmallOffice) {
+  check_report(small.office().without_too_long())
 }
