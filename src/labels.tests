@@ -1,5 +1,6 @@
 import ./movers
-import ./small_office { Office, SmallOffice, fits_cabinet, fits_shelf, grown, length_of, mm }
+import ./office_model { Office, fits_cabinet, fits_shelf, grown, length_of, mm }
+import ./small_office { SmallOffice }
 import ./survey_file
 
 // The office has to have enough shelves.
@@ -10,9 +11,9 @@ fn check_labels(office: Office) {
   expect crates.map(crate => crate.slot).is_sorted()
 
   slots = office.slots()
-  var shelved = List.filled(slots.size, List<small_office.Block>())
+  var shelved = List.filled(slots.size, List<office_model.Block>())
   for crate in crates {
-    expect length_of(crate.blocks) <= office.crate_length()
+    expect length_of(crate.blocks) <= office.crate.length
 
     // A crate follows its own run's files directly, and stands clear of any other run's growth.
     before = shelved[crate.slot]
@@ -27,7 +28,7 @@ fn check_labels(office: Office) {
     shelved[crate.slot].extend(crate.blocks)
   }
 
-  var cabinets = Map<Int, List<small_office.Block>>()
+  var cabinets = Map<Int, List<office_model.Block>>()
   for index, slot in slots {
     expect fits_shelf(shelved[index], slot.width)
     cabinets.get_or_insert(slot.cabinet, []).extend(shelved[index])

@@ -1,9 +1,9 @@
 // Reads printed labels as the movers would, and finds the files that they name in an office of the
 // model. The reading uses none of the program's code.
 import ./labels
+import ./office_model { Block, Office, Unit, length_of, mm }
 import ./planner
 import ./survey_file
-import ./small_office { Block, Office, length_of, mm }
 
 // `slot` is an index into the office's slots, and `position` is from that shelf's left end.
 pub data Crate { number: Int, blocks: List<Block>, slot: Int, is_at_left_end: Bool, position: Int }
@@ -64,14 +64,15 @@ fn fetch(blocks: [Block], line: Str) -> List<Block> {
   (source, some(stated)) = before(line, ")").cut_text(" (") else panic("no length in {line}")
   (place, part) = source.cut_text(", ")
   here = blocks.filter(block => "P{block.place}" == place)
+  unit = here[0].unit
   var from = 0, to = length_of(here)
   if part is some(words) {
     if words.strip_prefix("the first ") is some(end) {
-      to = read_mm(end)
+      to = read_in(end, unit)
     } else {
       (start, some(end)) = after(words, "from ").cut_text(" to ") else panic("no end in {line}")
-      from = read_mm(start)
-      if end != "the end" { to = read_mm(end) }
+      from = read_in(start, unit)
+      if end != "the end" { to = read_in(end, unit) }
     }
   }
 
@@ -83,6 +84,11 @@ fn fetch(blocks: [Block], line: Str) -> List<Block> {
 
 pub fn counted(count: Int, one: Str, many: Str) -> Text {
   "{count} {if count == 1 { one } else { many }}"
+}
+
+fn read_in(text: Str, unit: Unit) -> Int {
+  if text == "1 {unit.singular}" { return unit.length }
+  times(before(text, " {unit.plural}"), unit.length)
 }
 
 pub fn read_mm(text: Str) -> Int { times(before(text, " mm"), mm) }

@@ -1,5 +1,6 @@
 import ./lengths { mm }
-import ./small_office { SmallOffice, fits_cabinet, fits_shelf }
+import ./office_model { fits_cabinet, fits_shelf }
+import ./small_office { SmallOffice }
 import ./survey_file
 
 // Returns each piece as "origin from-to crate/shelf", in millimeters and with shelves from 1.
@@ -115,11 +116,11 @@ test "a plan keeps every rule, and no other arrangement needs fewer shelves" (sm
   }
 
   // Each piece has to be made of the next few whole blocks.
-  var placed = List<(small_office.Block, Piece)>()
+  var placed = List<(office_model.Block, Piece)>()
   for piece in pieces {
     expect piece.from % mm == 0 and piece.to % mm == 0
-    var at = piece.from / mm * small_office.mm
-    end = piece.to / mm * small_office.mm
+    var at = piece.from / mm * office_model.mm
+    end = piece.to / mm * office_model.mm
     while at < end {
       block = blocks[placed.size]
       expect block.place == piece.entry and block.from == at
@@ -134,7 +135,7 @@ test "a plan keeps every rule, and no other arrangement needs fewer shelves" (sm
   expect pieces.map(piece => piece.crate).is_sorted()
     and pieces.map(piece => piece.shelf).is_sorted()
   for crate in placed.chunks_by(pair => pair.1.crate) {
-    expect crate.sum(pair => pair.0.length) <= office.crate_length()
+    expect crate.sum(pair => pair.0.length) <= office.crate.length
     expect crate.all(pair => pair.1.shelf == crate[0].1.shelf)
   }
 

@@ -1,5 +1,6 @@
 import ./movers { Crate, after, before, counted, read_mm }
-import ./small_office { Block, Office, SmallOffice, grown, length_of, mm }
+import ./office_model { Block, Office, grown, length_of, mm }
+import ./small_office { SmallOffice }
 import ./survey_file
 
 fn cells(line: Str) -> List<Str> {

@@ -1,5 +1,6 @@
 import ./movers { after, before, counted, read_mm }
-import ./small_office { Office, SmallOffice, grown, length_of, mm }
+import ./office_model { Office, grown, length_of, mm }
+import ./small_office { SmallOffice }
 import ./survey_file
 
 fn advice(text: Str) -> Text? {

@@ -1,0 +1,184 @@
+// An office for generated tests, and a slow model of the rules that uses none of the program's
+// code.
+
+pub const mm = 1_260_000_000  // The model counts lengths in these exact parts of a millimeter.
+
+// A unit as labels name it.
+pub data Unit { singular: Text, plural: Text, length: Int }
+
+// What a surveyor writes, the length that it means, and the unit that it ends in.
+pub data Measure { text: Text, length: Int, unit: Unit }
+
+pub fn whole_mm(count: Int) -> Measure {
+  unit = Unit { singular: "mm", plural: "mm", length: mm }
+  Measure { text: "{count} mm", length: count * mm, unit }
+}
+
+// Growth is in hundredths of a percent.
+pub data RunLine { growth: Int, step: Measure? }
+
+pub type Start = same_run | new_run(RunLine) | new_department(RunLine, Bool)
+pub type Breaks = like_run | no_breaks | step(Measure)
+pub data Files { start: Start, measure: Measure, breaks: Breaks }
+pub data NewShelf { starts_cabinet: Bool, width: Measure }
+
+// `units` is the lines that define the office's own units.
+pub data Office { units: Text = "", crate: Measure, shelves: List<NewShelf>, files: List<Files> }
+
+pub data Run { department: Text, is_separate: Bool, name: Text, growth: Int }
+
+// Files with no permitted break inside them. `place` is an index into the office's files, and
+// labels count that place's files in `unit`.
+pub data Block { place: Int, from: Int, length: Int, run: Run, unit: Unit }
+
+pub data Slot { cabinet: Int, number: Int, width: Int }
+
+pub fn Slot.address(self) -> Text { "cabinet C{@cabinet}, shelf {@number}, " }
+
+pub fn Office.survey_text(self) -> Text {
+  var text = "{@units}crate: {@crate.text}\n"
+  var first = 0
+  for cabinet in @slots().chunks_by(slot => slot.cabinet) {
+    widths = @shelves[first..first + cabinet.size].map(shelf => shelf.width.text)
+    groups = widths.chunks_by(width => width).map(same => {
+      if same.size == 1 { same[0] } else { "{same.size} x {same[0]}" }
+    })
+
+    text.add("cabinet C{cabinet[0].cabinet}: {groups.join(", ")}\n")
+    first += cabinet.size
+  }
+
+  text.add("department First: shared\nrun First: growth 0%\n")
+  for place, files in @files {
+    if files.start is :new_department(_, is_separate) {
+      text.add("department D{place}: {if is_separate { "separate" } else { "shared" }}\n")
+    }
+
+    if files.start is :new_run(line) | :new_department(line, _) {
+      decimals = if line.growth % 100 == 0 { "" } else { ".{(line.growth % 100).zero_pad(2)}" }
+      breaks = if line.step is some(step) { ", break every {step.text}" } else { "" }
+      text.add("run R{place}: growth {line.growth / 100}{decimals}%{breaks}\n")
+    }
+
+    breaks = match files.breaks {
+      :like_run => ""
+      :no_breaks => ", no breaks"
+      :step(step) => ", break every {step.text}"
+    }
+
+    text.add("from P{place}: {files.measure.text}{breaks}\n")
+  }
+
+  text
+}
+
+pub fn Office.slots(self) -> List<Slot> {
+  var slots = List<Slot>(), cabinet = 0, number = 0
+  for index, shelf in @shelves {
+    if index > 0 and shelf.starts_cabinet {
+      cabinet += 1
+      number = 0
+    }
+
+    number += 1
+    slots.push(Slot { cabinet, number, width: shelf.width.length })
+  }
+
+  slots
+}
+
+pub fn Office.widest(self) -> Int { @shelves.map(shelf => shelf.width.length).max() else 0 }
+
+// Past the last shelf, there are as many more of the widest as it takes, each in its own cabinet.
+pub fn Office.slot(self, index: Int) -> Slot {
+  @slots().get(index) else Slot { cabinet: 100 + index, number: 1, width: @widest() }
+}
+
+pub fn Office.blocks(self) -> List<Block> {
+  var blocks = List<Block>(), run_step: Measure? = none
+  var run = Run { department: "First", is_separate: false, name: "First", growth: 0 }
+  for place, files in @files {
+    if files.start is :new_run(line) | :new_department(line, _) {
+      run = Run { ..run, name: "R{place}", growth: line.growth }
+      run_step = line.step
+    }
+
+    if files.start is :new_department(_, is_separate) {
+      run = Run { ..run, department: "D{place}", is_separate }
+    }
+
+    step = match files.breaks {
+      :like_run => run_step else files.measure
+      :no_breaks => files.measure
+      :step(own) => own
+    }
+
+    var from = 0
+    while from < files.measure.length {
+      length = min(step.length, files.measure.length - from)
+      blocks.push(Block { place, from, length, run, unit: step.unit })
+      from += length
+    }
+  }
+
+  blocks
+}
+
+pub fn length_of(blocks: [Block]) -> Int { blocks.sum(block => block.length) }
+
+// Returns 10,000 times the length that the blocks will have once they've grown.
+pub fn grown(blocks: [Block]) -> Int {
+  blocks.sum(block => block.length * (10_000 + block.run.growth))
+}
+
+pub fn fits_shelf(blocks: [Block], width: Int) -> Bool { grown(blocks) <= width * 10_000 }
+
+pub fn fits_cabinet(blocks: [Block]) -> Bool {
+  blocks.all(a => not a.run.is_separate or blocks.all(b => b.run.department == a.run.department))
+}
+
+pub fn Office.is_too_long(self, block: Block) -> Bool {
+  block.length > @crate.length or not fits_shelf([block], @widest())
+}
+
+// Empties the places whose files could go in no crate or on no shelf, so that there's a plan.
+pub fn Office.without_too_long(self) -> Office {
+  var office = self
+  for block in @blocks() {
+    if @is_too_long(block) { office.files[block.place].measure = whole_mm(0) }
+  }
+
+  office
+}
+
+// Adds shelves like the widest, each in a cabinet of its own.
+pub fn Office.with_more_shelves(self, count: Int) -> Office {
+  widest = @shelves.max_by(shelf => shelf.width.length) else panic("an office has a shelf")
+  more = List.filled(max(count, 0), NewShelf { starts_cabinet: true, width: widest.width })
+  Office { ..self, shelves: @shelves + more }
+}
+
+// Tries every way to put the blocks on the shelves in order, and returns the fewest shelves, from
+// the first, that any of them needs. No block may be too long.
+pub fn Office.fewest_shelves(self) -> Int {
+  blocks = @blocks()
+
+  // Each pair is the first block in the current cabinet, and the first that has no shelf yet.
+  var reachable = Set.of([(0, 0)]), count = 0
+  while not reachable.any(((_, start)) => start == blocks.size) {
+    slot = @slot(count)
+    var next = Set<(Int, Int)>()
+    for (cabinet_start, start) in reachable {
+      first = if slot.number == 1 { start } else { cabinet_start }
+      for end in start..=blocks.size {
+        if not fits_shelf(blocks[start..end], slot.width) { break }
+        if fits_cabinet(blocks[first..end]) { _ = next.add((first, end)) }
+      }
+    }
+
+    reachable = next
+    count += 1
+  }
+
+  count
+}
