@@ -1,3 +1,4 @@
+import ./measured_office { MeasuredOffice }
 import ./movers
 import ./office_model { Office, fits_cabinet, fits_shelf, grown, length_of, mm }
 import ./small_office { SmallOffice }
@@ -43,6 +44,11 @@ test "movers who follow the printed labels keep every rule" (small: SmallOffice)
 
   // The office gets the shelves that it lacks, so that there are labels to read.
   check_labels(office.with_more_shelves(office.fewest_shelves() - office.shelves.size))
+}
+
+test "the labels hold exactly what was surveyed, whatever its units" (measured: MeasuredOffice) {
+  office = measured.office()
+  check_labels(office.with_more_shelves(office.blocks().size))
 }
 
 test "each run on a shelf stands clear of the growth of all the runs before it" {

@@ -1,3 +1,4 @@
+import ./measured_office { MeasuredOffice }
 import ./movers { Crate, after, before, counted, read_mm }
 import ./office_model { Block, Office, grown, length_of, mm }
 import ./small_office { SmallOffice }
@@ -71,6 +72,10 @@ fn check_table(office: Office) {
 
 test "every figure in the table agrees with the survey and the labels" (small: SmallOffice) {
   check_table(small.office().without_too_long())
+}
+
+test "the table agrees with the survey and the labels in any units" (measured: MeasuredOffice) {
+  check_table(measured.office())
 }
 
 test "a hair of growth takes a whole millimeter from the spare room" {

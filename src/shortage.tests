@@ -1,3 +1,4 @@
+import ./measured_office { MeasuredOffice }
 import ./movers { after, before, counted, read_mm }
 import ./office_model { Office, grown, length_of, mm }
 import ./small_office { SmallOffice }
@@ -142,4 +143,8 @@ fn check_report(office: Office) {
 
 test "every figure in the report agrees with the survey and the labels" (small: SmallOffice) {
   check_report(small.office().without_too_long())
+}
+
+test "the report agrees with the survey and the labels in any units" (measured: MeasuredOffice) {
+  check_report(measured.office())
 }
