@@ -206,3 +206,15 @@ pub spec fn can_fit(survey: Survey) -> Bool {
     is_arrangement(survey, pieces) and shelves_needed(pieces) <= survey.shelves.size
   }
 }
+
+// Each piece follows its own run's files directly. Any other run begins where all the files before
+// it on the shelf will end once they've grown. Positions are 10,000 times a length.
+pub spec fn stands_in_place(pieces: [Piece], positions: [i128]) -> Bool {
+  positions.size == pieces.size and every i, piece in pieces {
+    if i > 0 and pieces[i - 1].shelf == piece.shelf and pieces[i - 1].run == piece.run {
+      positions[i] == positions[i - 1] + (pieces[i - 1].to - pieces[i - 1].from) * 10_000
+    } else {
+      positions[i] == shelf_load(pieces[..i], piece.shelf)
+    }
+  }
+}

@@ -24,7 +24,7 @@ spec fn overlap(a: Piece, b: Piece) -> Bool {
 }
 
 // Returns the room that's taken on the shelf of pieces[i], up to a point in that piece's entry.
-spec fn taken_at(pieces: [Piece], i: Int, point: Int) -> Int {
+pub spec fn taken_at(pieces: [Piece], i: Int, point: Int) -> Int {
   piece = pieces.get(i) else return 0
   rules.shelf_load(pieces[..i], piece.shelf) + rules.grown(point - piece.from, piece.run.growth)
 }
@@ -97,7 +97,7 @@ proof fn follows_the_one_before(survey: Survey, pieces: [Piece], i: Int) {
 }
 
 // The pieces before this one take no room on any shelf after the last of theirs.
-proof fn load_before(survey: Survey, pieces: [Piece], i: Int, shelf: Int) {
+pub proof fn load_before(survey: Survey, pieces: [Piece], i: Int, shelf: Int) {
   require rules.is_arrangement(survey, pieces), 0 <= i < pieces.size
   require if i > 0 { pieces[i - 1].shelf <= shelf }
   claim rules.shelf_load(pieces[..i], shelf) >= 0
@@ -109,7 +109,7 @@ proof fn load_before(survey: Survey, pieces: [Piece], i: Int, shelf: Int) {
     }
 }
 
-proof fn fits_so_far(survey: Survey, pieces: [Piece], i: Int) {
+pub proof fn fits_so_far(survey: Survey, pieces: [Piece], i: Int) {
   require rules.is_arrangement(survey, pieces), 0 <= i < pieces.size
   claim taken_at(pieces, i, pieces[i].to)
     <= rules.width_at(survey.shelves, pieces[i].shelf) * 10_000
