@@ -23,7 +23,7 @@ type Reader {
   entries: List<Entry> = [],
   department: Department? = none,
   open_run: OpenRun? = none,
-  first_lines: Map<(Keyword, Text), Size> = Map(),  // where each name was introduced
+  first_lines: Map<(Keyword, Text, Text?), Size> = Map(),  // where each name was introduced
 }
 
 pub fn parse(text: Str) -> Survey {
@@ -82,10 +82,18 @@ fn Reader.read_line(edit self, raw_line: Str, line_number: Size) {
 }
 
 // Refuses a name that's used twice. Two cabinets with one name would be one cabinet to the movers.
-fn Reader.introduce(edit self, keyword: Keyword, name: Str, line_number: Size) {
-  key = (keyword, unicode.name_key(name.words().list().join(" ")))
+// A run's name only has to differ from the others of its `owner`, which is its department.
+fn Reader.introduce(
+  edit self,
+  keyword: Keyword,
+  name: Str,
+  line_number: Size,
+  take owner: Text? = none,
+) {
+  key = (keyword, unicode.name_key(name.words().list().join(" ")), owner)
   if @first_lines.get(key) is some(first) {
-    fail mistake("{keyword.name} {name} is already on line {first}")
+    whose = if owner is some(department) { " of {department}" } else { "" }
+    fail mistake("{keyword.name} {name}{whose} is already on line {first}")
   }
 
   @first_lines[key] = line_number
@@ -148,7 +156,7 @@ fn Reader.read_department(edit self, name: Str, details: Str) {
 // Reads "growth 20%", which may be followed by ", break every 2 in".
 fn Reader.read_run(edit self, name: Str, details: Str, line_number: Size) {
   department = copy (@department else fail mistake("a run needs a department line above it"))
-  @introduce(:run, "{name} of {department.name}", line_number)
+  @introduce(:run, name, line_number, owner: department.name)
 
   (growth_clause, break_clause) = details.cut(',')
   percent =

@@ -79,6 +79,16 @@ test "a name can't be used twice, however it's typed" {
     == "5: run Wills of Legal is already on line 4"
 }
 
+test "runs of different departments aren't taken for one another" {
+  expect complaint("""
+    {building}department Trustees: shared
+    run Minutes of Board: growth 0%
+    department Board of Trustees: shared
+    run Minutes: growth 0%
+    """)
+    == "accepted"
+}
+
 test "lines out of place are refused" {
   expect complaint("run Wills: growth 0%") == "1: a run needs a department line above it"
   expect complaint("{up_to_a_run}department Sales: shared\nfrom Desk: 1 in")
