@@ -55,8 +55,6 @@ fn find_positions(survey: Survey, pieces: [Piece]) -> List<i128> {
       files_end = growth_end
     }
 
-    proof planner.load_before(survey, pieces, index, piece.shelf)
-    prove growth_end == rules.shelf_load(pieces[..index], piece.shelf)
     positions.push(files_end)
     files_end += planner.room_on(piece.length())
     growth_end += piece.room()

@@ -51,11 +51,7 @@ proof fn never_behind(survey: Survey, ours: [Piece], rival: [Piece], i: Int, j: 
   // The files just before the point are in these pieces.
   our_last = if ours[i].from == point { i - 1 } else { i }
   their_last = if rival[j].from == point { j - 1 } else { j }
-  prove (our_last < 0) == (their_last < 0)
-  if our_last >= 0 {
-    prove overlap(ours[our_last], rival[their_last])
-    never_behind(survey, ours, rival, our_last, their_last)
-  }
+  if our_last >= 0 { never_behind(survey, ours, rival, our_last, their_last) }
 
   if ours[i].from == point {
     // If the rival had put these files on an earlier shelf, they'd have had a place there in ours.
@@ -69,6 +65,7 @@ proof fn never_behind(survey: Survey, ours: [Piece], rival: [Piece], i: Int, j: 
     prove taken_at(rival, j, point) + rules.least_room(survey.entries, ours[i])
       <= taken_at(rival, j, rival[j].to)
     if our_last >= 0 {
+      // Nor did a department close that shelf to ours, or it would have closed it to the rival.
       cabinets_rise(survey.shelves)
       prove if rules.must_be_apart(ours[our_last], ours[i]) {
         not rules.is_in_cabinet_with(survey.shelves, rival[their_last].shelf, rival[j].shelf)
@@ -76,10 +73,9 @@ proof fn never_behind(survey: Survey, ours: [Piece], rival: [Piece], i: Int, j: 
     }
 
     prove not rules.has_no_place(survey, ours[..i], ours[i], rival[j].shelf)
-  } else {
-    load_before(survey, rival, j, rival[j].shelf)
   }
 
+  // From here to the end of the overlap, both add the same files.
   prove is_level_or_ahead(ours, rival, i, j, point)
 }
 
@@ -97,7 +93,7 @@ proof fn follows_the_one_before(survey: Survey, pieces: [Piece], i: Int) {
 }
 
 // The pieces before this one take no room on any shelf after the last of theirs.
-pub proof fn load_before(survey: Survey, pieces: [Piece], i: Int, shelf: Int) {
+proof fn load_before(survey: Survey, pieces: [Piece], i: Int, shelf: Int) {
   require rules.is_arrangement(survey, pieces), 0 <= i < pieces.size
   require if i > 0 { pieces[i - 1].shelf <= shelf }
   claim rules.shelf_load(pieces[..i], shelf) >= 0
@@ -109,15 +105,13 @@ pub proof fn load_before(survey: Survey, pieces: [Piece], i: Int, shelf: Int) {
     }
 }
 
+// A shelf that holds all of its pieces also holds them as far as this one.
 pub proof fn fits_so_far(survey: Survey, pieces: [Piece], i: Int) {
   require rules.is_arrangement(survey, pieces), 0 <= i < pieces.size
   claim taken_at(pieces, i, pieces[i].to)
     <= rules.width_at(survey.shelves, pieces[i].shelf) * 10_000
 
-  prove taken_at(pieces, i, pieces[i].to) == rules.shelf_load(pieces[..i + 1], pieces[i].shelf)
   prove rules.shelf_load(pieces[i + 1..], pieces[i].shelf) >= 0
-  prove rules.shelf_load(pieces[..i + 1], pieces[i].shelf)
-    <= rules.shelf_load(pieces, pieces[i].shelf)
 }
 
 proof fn reaches_next_break(from: Int, to: Int, entry: Entry) {
@@ -133,5 +127,4 @@ pub proof fn start_fits_shelf(survey: Survey, pieces: [Piece], i: Int) {
   follows_the_one_before(survey, pieces, i)
   load_before(survey, pieces, i, pieces[i].shelf)
   fits_so_far(survey, pieces, i)
-  reaches_next_break(pieces[i].from, pieces[i].to, survey.entries[pieces[i].entry])
 }

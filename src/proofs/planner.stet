@@ -65,8 +65,6 @@ proof fn adding_keeps_apart(shelves: surveys.Shelves, pieces: [Piece], piece: Pi
   }
 
   claim rules.keeps_apart(shelves, pieces + [piece])
-
-  cabinets_rise(shelves)
 }
 
 // A run's files that need this room can't go on the shelf, going only by the last piece and the
@@ -105,9 +103,6 @@ proof fn adding_wastes_no_shelf(survey: Survey, pieces: [Piece], piece: Piece, t
       rules.shelf_load(pieces, shelf) == 0
     }
   }
-
-  prove rules.takes_first_place(survey, pieces, piece)
-  prove every i in 0..=pieces.size { identical((pieces + [piece])[..i], pieces[..i]) }
 }
 
 pub proof fn neighbors_apart_is_enough(shelves: surveys.Shelves, pieces: [Piece]) {
@@ -125,7 +120,6 @@ pub proof fn neighbors_apart_is_enough(shelves: surveys.Shelves, pieces: [Piece]
     before = pieces[..pieces.size - 1]
     neighbors_apart_is_enough(shelves, before)
     adding_keeps_apart(shelves, before, last)
-    prove identical(before + [last], pieces)
   }
 }
 

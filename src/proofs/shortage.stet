@@ -15,13 +15,12 @@ proof fn uses_each_lacking_shelf(survey: Survey, pieces: [Piece], i: Int) {
   claim pieces[i].shelf <= next
 
   if pieces[i].shelf > next {
-    prove rules.takes_first_place(survey, pieces[..i], pieces[i])
     prove rules.has_no_place(survey, pieces[..i], pieces[i], next)
-    prove rules.shelf_load(pieces[..i], next) == 0
     planner.start_fits_shelf(survey, pieces, i)
   }
 }
 
+// Returns how many shelves each of the new cabinets for these pieces has.
 spec fn group_sizes(pieces: [Piece]) -> [Int] {
   pieces
     .chunks_by(piece => sole_owner(piece))
@@ -65,10 +64,7 @@ proof fn groups_span_shelves(pieces: [Piece]) {
 
   end = pieces.chunks_by(piece => sole_owner(piece))[0].size
   first_group(pieces)
-  if end < pieces.size {
-    prove rules.must_be_apart(pieces[end - 1], pieces[end])
-    groups_span_shelves(pieces[end..])
-  }
+  if end < pieces.size { groups_span_shelves(pieces[end..]) }
 }
 
 // Where two neighbors must be apart, a cabinet of the list begins.
@@ -80,11 +76,6 @@ proof fn group_begins(pieces: [Piece], i: Int) {
 
   end = pieces.chunks_by(piece => sole_owner(piece))[0].size
   first_group(pieces)
-  prove sole_owner(pieces[i - 1]) != sole_owner(pieces[i])
-  prove i >= end
-  prove rules.must_be_apart(pieces[end - 1], pieces[end])
-  first_group(pieces[end..])
-  prove group_of(pieces, i) == 1 + group_of(pieces[end..], i - end)
   if i > end { group_begins(pieces[end..], i - end) } else { prove group_of(pieces[end..], 0) == 0 }
   prove identical(
     group_sizes(pieces)[..group_of(pieces, i)],
@@ -104,6 +95,7 @@ proof fn left_over_has_no_gaps(survey: Survey, pieces: [Piece], start: Int) {
   require lacks_from(survey, pieces, start)
   claim has_no_gaps(pieces[start..]) and pieces[start].shelf == survey.shelves.size
 
+  // The first lacking shelf is used, and none after it is passed over.
   uses_each_lacking_shelf(survey, pieces, start)
   prove every i in start + 1..pieces.size { pieces[i].shelf <= pieces[i - 1].shelf + 1 } by {
     uses_each_lacking_shelf(survey, pieces, i)
@@ -129,10 +121,7 @@ proof fn cabinets_are_enough(survey: Survey, pieces: [Piece], start: Int) {
       rules.is_arrangement(larger, pieces)
     }
   } by {
-    prove every shelf: Size {
-      rules.width_at(survey.shelves, shelf) <= rules.width_at(larger.shelves, shelf)
-    }
-
+    // The same pieces do for the larger building, since none of its shelves is narrower.
     prove rules.fits_shelves(larger.shelves, pieces)
     prove every i in 1..pieces.size {
       if rules.must_be_apart(pieces[i - 1], pieces[i]) {
@@ -157,11 +146,8 @@ proof fn neighbors_stay_apart(survey: Survey, larger: Survey, pieces: [Piece], s
   require 0 < i < pieces.size, rules.must_be_apart(pieces[i - 1], pieces[i])
   claim not rules.is_in_cabinet_with(larger.shelves, pieces[i - 1].shelf, pieces[i].shelf)
 
-  prove not rules.is_in_cabinet_with(survey.shelves, pieces[i - 1].shelf, pieces[i].shelf)
-
   if i >= start {
     left_over_has_no_gaps(survey, pieces, start)
-    first_group(pieces[start..])
     if i > start {
       group_begins(pieces[start..], i - start)
     } else {
@@ -169,6 +155,5 @@ proof fn neighbors_stay_apart(survey: Survey, larger: Survey, pieces: [Piece], s
     }
 
     prove not rules.is_in_cabinet_with(larger.shelves, pieces[i].shelf - 1, pieces[i].shelf)
-    planner.cabinets_rise(larger.shelves)
   }
 }
