@@ -24,6 +24,7 @@
 - Files with no break that are too long for a crate or for every shelf are all listed, and no plan is made.
 - `labels` says what's lacking on standard error, and `plan` says it on standard output.
 - Lengths of files are printed exactly, with a fraction where a decimal won't do, as in 220 2/15 mm. Growth is rounded up to a millimeter, and spare room and positions on a shelf are rounded down.
+- The total growth is rounded up once, so it can be less than the sum of the shelves' rounded figures.
 - A length that can't be kept exactly is refused, never rounded. Six decimals of an inch or a millimeter always can, as can a third, seventh, ninth or 64th. One length is at most 1,000 km, and growth has at most two decimals.
 - "3 drawers half full" means that all three are.
 - A `from` line of length zero is accepted and gets no crate, and a department with no files takes no cabinet.

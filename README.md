@@ -55,21 +55,46 @@ write `break every 1 half-full box`, or give each box a line.
 
 ## What's proved, and what's tested
 
-Proved, for every survey once it has been read (`plan` in src/planner.stet, and src/rules.stet):
-- The plan has all of the files once, in their order, through the crates and onto the shelves, and
-  their lengths add up to exactly the surveyed total.
-- No crate is overfilled, and none of the building's shelves is, today or after the expected growth.
+Proved, for every survey once it has been read. src/rules.stet defines the terms.
+
+Of the plan (`plan` in src/planner.stet):
+- It has all of the files once, in their order, through the crates and onto the shelves, and their
+  lengths add up to exactly the surveyed total.
+- No crate is overfilled. Nor is any shelf after the expected growth, including those that are lacking.
 - Files are only split at permitted breaks.
-- A separate department never shares one of the building's cabinets.
+- A separate department never shares one of the building's cabinets, or a lacking shelf.
+- No shelf is left behind or passed over while the next files could go on it.
 - Planning comes to an end, and only refuses a survey if some files with no break in them are too
   long for a crate, or with their growth for every shelf.
 
+Of the shelving that's lacking (src/shortage.stet, and `show_plan` and `show_labels` in src/main.stet):
+- It really is lacking. No way of shelving the files within these rules, wherever it breaks them,
+  needs fewer added shelves. That's for the same order of files and of shelves, and for shelves
+  that are as wide as the building's widest and go in new cabinets after the last.
+- It's enough. The listed cabinets add up to the number of shelves, and if you add them in that order
+  after the last and plan again, everything fits. You may buy wider shelves, or several smaller
+  cabinets in place of one.
+- Both commands find that the files fit exactly when there's such a way to fit them with no added
+  shelf. Otherwise no labels are made.
+
+Of the positions on a shelf (`find_positions` in src/labels.stet):
+- A run begins exactly where the files before it will end once they've grown, its own files follow
+  one another with no gap, and nothing overhangs the shelf.
+
 It's also proved that multiplying a unit by an amount never rounds.
 
+The proofs start after the survey is read, and stop before a figure is rounded or put into words. A
+label's position is rounded down, so it can be up to a millimeter short of the proved one.
+
 Only tested:
-- Reading the survey, with the sizes of the units, and printing the labels and the reports.
-- That the shelving which is said to be lacking is enough, and that no arrangement in the same order
-  needs fewer added shelves. Small offices are compared with an exhaustive search.
+- Reading the survey, with the sizes of the units, and printing the labels, the table, the totals and
+  the reports. Generated offices are followed from the survey's text to the printed labels, table and
+  shortage, and each figure and its rounding is compared with a separate model. Some are in whole
+  millimeters, and others mix metric units, feet and inches, fractions and partly full drawers.
+- That the printed shortage is the proved one. Small offices are compared with an exhaustive search,
+  and planned again with the printed cabinets added.
+- Which files are listed as too long, and the program's output streams and exit code. The figures for
+  files that are too long, and the messages for a survey's mistakes, have fixed examples only.
 - That the program doesn't crash. Overflow and indexes that aren't proved are checked as it runs.
 - Size: a survey of 200,000 drawers takes about a second and 200 MB. Memory grows with the number of
   lines, shelves and crates.
