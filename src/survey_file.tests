@@ -114,3 +114,12 @@ test "a remark after a line is refused, and never read as its details" {
   expect complaint("{up_to_a_run}from Desk: 2 ft # was: 3 ft")
     == "5: expected a number at '# was: 3 ft'"
 }
+
+test "shelves with no comma between them aren't taken for one wide shelf" {
+  widths = each("4 x 900 mm + 600 mm", "900 mm\t600 mm", "1 m 800 mm", "3 ft 30 in")
+  expect complaint("crate: 1 m\ncabinet A: {widths}").starts_with("2: ")
+}
+
+test "two sizes of crate aren't taken for one long crate" {
+  expect complaint("crate: 800 mm 600 mm\ncabinet A: 1 m").starts_with("1: ")
+}
