@@ -123,3 +123,67 @@ test "shelves with no comma between them aren't taken for one wide shelf" {
 test "two sizes of crate aren't taken for one long crate" {
   expect complaint("crate: 800 mm 600 mm\ncabinet A: 1 m").starts_with("1: ")
 }
+
+table Measure | word: Str | length: Int {
+  millimeters | "mm"      | mm
+  centimeters | "cm"      | 10 * mm
+  meters      | "m"       | 1000 * mm
+  inches      | "in"      | inch
+  feet        | "ft"      | 12 * inch
+  yards       | "yd"      | 36 * inch
+}
+
+fn Measure.write(self, length: Int) -> Text {
+  Unit { singular: @word, plural: @word, length: @length }.write(length)
+}
+
+table Separator | text: Str {
+  comma         | ", "
+  space         | " "
+  tab           | "\t"
+  plus          | " + "
+}
+
+type Small = Int where 1 <= it <= 4
+data Shelves { separator: Separator, count: Small, measure: Measure, size: Small }
+
+// Every shelf is at least a foot wide, so none could be the inches of the one before it.
+fn Shelves.width(self) -> Int { @size * (12 * inch).round_up(@measure.length) }
+
+test "a cabinet has just the shelves that were meant, or is refused" (
+  first: Shelves,
+  rest: List<Shelves>,
+) {
+  var text = "crate: 1 m\ncabinet A: ", widths = List<Int>()
+  for index, same in [first] + rest {
+    if index > 0 { text.add(same.separator.text) }
+    if same.count > 1 { text.add("{same.count} x ") }
+    text.add(same.measure.write(same.width()))
+    widths.grow_by(same.count, same.width())
+  }
+
+  if rest.all(same => same.separator is :comma) {
+    expect parse(text).shelves.map(shelf => Int(shelf.width)) == widths
+  } else {
+    expect complaint(text).starts_with("2: ")
+  }
+}
+
+test "a length that's repeated in any unit is refused, and never counted twice" (
+  quarters: u8,
+  measure: Measure,
+  first: Measure,
+  second: Measure,
+) {
+  length = (Int(quarters) + 1) * measure.length / 4
+  start = each(
+    "crate:",
+    "unit box:",
+    "{up_to_a_run}from Desk:",
+    "{up_to_a_run}from Desk: 1 m, break every",
+  )
+
+  line = "{start.lines().size}: "
+  expect not complaint("{start} {first.write(length)}").starts_with(line)
+  expect complaint("{start} {first.write(length)} {second.write(length)}").starts_with(line)
+}
