@@ -46,7 +46,8 @@ A survey is a text file, with a line `keyword name: details` for each thing.
 A name can't have a colon in it. Indentation is ignored, and so is a line that begins with `#`.
 
 **Lengths** are in mm, cm, m, in, ft, yd or your own units: `1.2 m`, `2' 6 1/2"`, `12 linear feet`,
-`1/3 drawer`, `3 half-full drawers`, `2 boxes + 1 box 80% full`.
+`1/3 drawer`, `3 half-full drawers`, `2 boxes + 1 box 80% full`. Two lengths need a `+` between them,
+unless they're parts of one, as in `1 m 20 cm`. A shelf's width is one figure, or feet and inches.
 
 **Breaks.** A crate or a shelf may end between any two `from` lines. To allow breaks inside a line,
 add `, break every LENGTH` to it or to its run, and to exempt a line, add `, no breaks`. That's a

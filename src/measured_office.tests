@@ -114,14 +114,24 @@ fn Sum.measure(self) -> Measure {
 }
 
 // Most crates and shelves have a usual size, so that most files fit them.
-pub type Width = narrow | wide | yard | other(Sum)
+pub type Width = narrow | wide | yard | other(Term)
 
 fn Width.measure(self) -> Measure {
   match self {
     :narrow => office_model.whole_mm(600)
     :wide => Measure { text: "1.2 m", length: 1200 * mm, unit: plain("m", 1000 * mm) }
     :yard => Measure { text: "3 ft", length: 36 * inch, unit: plain("ft", 12 * inch) }
-    :other(sum) => sum.measure()
+    :other(term) => term.measure()
+  }
+}
+
+// Unlike a shelf's width, a crate's length may be a sum.
+pub type CrateLength = like_shelf(Width) | sum(Sum)
+
+fn CrateLength.measure(self) -> Measure {
+  match self {
+    :like_shelf(width) => width.measure()
+    :sum(sum) => sum.measure()
   }
 }
 
@@ -135,7 +145,7 @@ pub data MeasuredRun { owner: Owner, growth: Hundredths, step: Term?, lines: Lin
 pub data SameShelves { starts_cabinet: Bool, count: Copies, width: Width }
 pub type Runs = List<MeasuredRun> where it.size <= 5
 pub type Shelving = List<SameShelves> where 1 <= it.size <= 8
-pub data MeasuredOffice { crate: Width, shelving: Shelving, runs: Runs }
+pub data MeasuredOffice { crate: CrateLength, shelving: Shelving, runs: Runs }
 
 // Any place whose files are too long for a crate or for every shelf is left empty.
 pub fn MeasuredOffice.office(self) -> Office {

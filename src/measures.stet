@@ -8,29 +8,34 @@ pub data Mistake { message: Text }
 
 pub fn mistake(message: Str) -> Mistake { Mistake { message } }
 
-table BuiltIn | ticks: PositiveLength | other_names: Str {
-  mm          | mm                    | "millimeter millimeters millimetre millimetres"
-  cm          | 10 * mm               | "centimeter centimeters centimetre centimetres"
-  m           | 1000 * mm             | "meter meters metre metres"
-  inch        | inch                  | "inch inches \" \u{2033} ”"
-  ft          | 12 * inch             | "foot feet lf ' ′ ’"
-  yd          | 36 * inch             | "yard yards"
+type System = metric | imperial
+
+table BuiltIn | ticks: PositiveLength | system: System | other_names: Str {
+  mm          | mm                    | :metric        | "millimeter millimeters millimetre millimetres"
+  cm          | 10 * mm               | :metric        | "centimeter centimeters centimetre centimetres"
+  m           | 1000 * mm             | :metric        | "meter meters metre metres"
+  inch        | inch                  | :imperial      | "inch inches \" \u{2033} ”"
+  ft          | 12 * inch             | :imperial      | "foot feet lf ' ′ ’"
+  yd          | 36 * inch             | :imperial      | "yard yards"
 }
 
 const reserved_words = ["full", "half", "half-full", "linear"]
 const digits = ascii_set("0123456789")
 const blanks = ascii_set(" \t")
 
+// `built_in` is none for one of the survey's own units, such as a drawer.
+data KnownUnit { unit: Unit, built_in: BuiltIn? }
+
 // The units that a survey can use, by each of their names.
-pub type Units { by_name: Map<Text, Unit> }
+pub type Units { by_name: Map<Text, KnownUnit> }
 
 pub fn Units.new() -> Units {
-  var by_name = Map<Text, Unit>()
+  var by_name = Map<Text, KnownUnit>()
   for built_in in BuiltIn.all {
     symbol = if built_in is :inch { "in" } else { built_in.name }
     unit = Unit { singular: symbol, plural: symbol, length: built_in.ticks }
-    by_name[symbol] = unit
-    for name in built_in.other_names.words() { by_name[name] = unit }
+    by_name[symbol] = KnownUnit { unit, built_in }
+    for name in built_in.other_names.words() { by_name[name] = KnownUnit { unit, built_in } }
   }
 
   Units { by_name }
@@ -52,7 +57,8 @@ pub fn Units.define(edit self, names: Str, length: PositiveLength) {
     }
   }
 
-  for key in keys { @by_name[key] = Unit { singular, plural, length } }
+  unit = Unit { singular, plural, length }
+  for key in keys { @by_name[key] = KnownUnit { unit, built_in: none } }
 }
 
 fn regular_plural(word: Str) -> Text {
@@ -62,34 +68,79 @@ fn regular_plural(word: Str) -> Text {
 // A length, and the last unit that it was written in.
 pub data Measurement { length: Length, unit: Unit }
 
+// One amount of one unit, such as "3 boxes half full" or the "6 in" of "2 ft 6 in".
+data Term { length: Length, unit: Unit, built_in: BuiltIn? }
+
 // Reads one or more amounts with their units, and adds them up.
-pub fn Units.read(self, text: Str) -> Measurement {
-  var input = scan.new(text), total: Length = 0
-  loop {
-    term = @read_term(edit input) catch lengths.Inexact(why) { fail mistake(why.message) }
+pub fn Units.read(self, text: Str) -> Measurement { add_up(@read_terms(text)) }
+
+// Reads one shelf's width. That's never a sum, or a lost comma would make two shelves a wide one.
+pub fn Units.read_width(self, text: Str) -> Length {
+  terms = @read_terms(text)
+  is_feet_and_inches = terms is [feet, inches]
+    and feet.built_in == :ft
+    and inches.built_in == :inch
+    and is_remainder(inches, feet)
+  if terms.size > 1 and not is_feet_and_inches {
+    fail mistake("put a comma between shelves, and give each one width, as in '1.2 m, 2 ft 6 in'")
+  }
+
+  add_up(terms).length
+}
+
+fn add_up(terms: [Term]) -> Measurement {
+  var total: Length = 0
+  for term in terms {
     total = lengths.add(total, term.length) catch why { fail mistake(why.message) }
-    if input.skip_to_token() is none { return Measurement { length: total, unit: term.unit } }
-    _ = input.eat("+")
+  }
+
+  Measurement { length: total, unit: terms[terms.size - 1].unit }
+}
+
+fn Units.read_terms(self, text: Str) -> List<Term> {
+  var input = scan.new(text), terms = List<Term>()
+  loop {
+    follows_plus = not terms.is_empty() and input.eat("+")
+    term = @read_term(edit input) catch lengths.Inexact(why) { fail mistake(why.message) }
+    if not follows_plus
+        and terms.last() is some(before)
+        and before.built_in is not none
+        and term.built_in is not none
+        and not is_remainder(term, before) {
+      fail mistake("that's two lengths: give one, or put a + between them to add them up")
+    }
+
+    terms.push(term)
+    if input.skip_to_token() is none { return terms }
   }
 }
 
-fn Units.read_term(self, edit input: scan.Scanner) -> Measurement {
+// The term is what's left over after a whole number of a larger unit, as in 2 ft 6 in or 1 m 20 cm.
+fn is_remainder(term: Term, before: Term) -> Bool {
+  (some(small), some(large)) = (term.built_in, before.built_in) else return false
+  small.system == large.system
+    and small.ticks < large.ticks
+    and before.length % large.ticks == 0
+    and term.length < large.ticks
+}
+
+fn Units.read_term(self, edit input: scan.Scanner) -> Term {
   amount = read_number(edit input) else fail expected("a number", input)
   is_half_full = eat_word(edit input, "half-full")
   _ = eat_word(edit input, "linear")
-  unit = @read_unit(edit input)
+  KnownUnit { unit, built_in } = @read_unit(edit input)
   fullness = if is_half_full { one_half } else { read_fullness(edit input) }
   length_of_one = lengths.scale(unit.length, fullness)
   length = lengths.scale(length_of_one, amount)
-  if length_of_one == 0 or length_of_one == unit.length { return Measurement { length, unit } }
+  if length_of_one == 0 or length_of_one == unit.length { return Term { length, unit, built_in } }
 
   // Otherwise, a label would call the first of several half-full boxes "the first 0.5 boxes".
   singular = "part-full {unit.singular}"
   plural = "part-full {unit.plural}"
-  Measurement { length, unit: Unit { singular, plural, length: length_of_one } }
+  Term { length, unit: Unit { singular, plural, length: length_of_one }, built_in }
 }
 
-fn Units.read_unit(self, edit input: scan.Scanner) -> Unit {
+fn Units.read_unit(self, edit input: scan.Scanner) -> KnownUnit {
   input.skip_while(blanks)
   if input.peek() is some(mark) and not is_word_character(mark) {
     unit = @by_name.get("{mark}") else fail expected("a unit", input)

@@ -24,6 +24,13 @@ test "feet and inches add up" {
   expect convert("2 ft 1/2 in") == "622.3 mm"
 }
 
+test "lengths that aren't parts of one need a plus between them" {
+  expect convert(
+    each("3 ft 2 ft", "2 ft 914 mm", "1 m 1 in", "1 ft 12 in", "1.5 ft 1 in", "1 in 1 ft")
+  ) == "that's two lengths: give one, or put a + between them to add them up"
+  expect convert(each("3 ft + 2 ft", "1 yd 1 ft + 12 in", "4 boxes", "2 boxes 30 in")) == "1524 mm"
+}
+
 test "drawers and boxes may be partly full" {
   expect convert(each("1 drawer half full", "1 half-full drawer", "1/2 drawer", "half drawer"))
     == "330.2 mm"

@@ -119,7 +119,7 @@ fn Reader.read_cabinet(edit self, name: Str, details: Str) {
   var number: Size = 0
   for group in details.replace("×", "x").lower_ascii().split(',') {
     (count, width_text) = split_count(group)
-    width = @read_positive(width_text)
+    width = positive(@units.read_width(width_text))
     for _ in 0..count {
       number += 1
       @shelves.push(Shelf { cabinet, number, width })
