@@ -41,6 +41,11 @@ test "drawers and boxes may be partly full" {
   expect convert("2 shelves") == "1828.8 mm"
 }
 
+test "a shelf that's measured in two units and half full holds half of both" {
+  expect convert(each("30 in half full", "2 ft 6 in half full", "2' 6\" 1/2 full")) == "381 mm"
+  expect convert("1 m 20 cm 50% full") == "600 mm"
+}
+
 test "what can't be read in just one way is refused" {
   expect convert("") == "expected a number after ''"
   expect convert("2 ft 6") == "expected a unit after '2 ft 6'"
