@@ -92,3 +92,39 @@ test "a length reads back as it was written" (length: Length) {
   expect units.read(lengths.write_mm(length)).length == length
   expect units.read(units.read("1 drawer").unit.write(length)).length == length
 }
+
+type Count = Int where 0 <= it <= 4000
+type Percent = Int where 0 <= it <= 100
+
+// A number of millimeters or inches, which is written in that unit and in any of the two above it.
+data Written { count: Count, is_metric: Bool, uses_large: Bool, uses_middle: Bool }
+
+fn Written.length(self) -> Int {
+  @count * if @is_metric { mm } else { inch }
+}
+
+fn Written.text(self) -> Text {
+  sizes = if @is_metric { [1000, 10, 1] } else { [36, 12, 1] }
+  names = if @is_metric { ["m", "cm", "mm"] } else { ["yd", "ft", "in"] }
+  var parts = List<Text>(), left: Int = @count
+  for index, is_used in [@uses_large, @uses_middle, true] {
+    if not is_used { continue }
+    parts.push("{left / sizes[index]} {names[index]}")
+    left %= sizes[index]
+  }
+
+  parts.join(" ")
+}
+
+test "a fullness covers all of its length, however that's written, and no other length" (
+  other: Written,
+  shelf: Written,
+  percent: Percent,
+) {
+  text = "{shelf.text()} {percent}% full"
+  length = shelf.length() * percent / 100
+  expect convert(text) == lengths.write_mm(length)
+  expect convert("1 box {text}") == lengths.write_mm(15 * inch + length)
+  expect convert(each("{other.text()} + {text}", "{text} + {other.text()}"))
+    == lengths.write_mm(other.length() + length)
+}
