@@ -26,7 +26,7 @@
 - Lengths of files are printed exactly, with a fraction where a decimal won't do, as in 220 2/15 mm. Growth is rounded up to a millimeter, and spare room and positions on a shelf are rounded down.
 - The total growth is rounded up once, so it can be less than the sum of the shelves' rounded figures.
 - A length that can't be kept exactly is refused, never rounded. Six decimals of an inch or a millimeter always can, as can a third, seventh, ninth or 64th. One length is at most 1,000 km, and growth has at most two decimals.
-- "3 drawers half full" means that all three are.
+- "3 drawers half full" means that all three are, and "2 ft 6 in half full" is half of 30 in. A fullness doesn't reach back past a `+`, or past one of the survey's own units.
 - A `from` line of length zero is accepted and gets no crate, and a department with no files takes no cabinet.
 - Two cabinets, two departments, or two runs of one department can't have the same name, whatever its case or spacing. A place may be named more than once.
 - Reading stops at the survey's first mistake, and gives its line.

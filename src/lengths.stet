@@ -13,6 +13,8 @@ pub type Numerator = Int where it >= 0
 pub type Denominator = Int where it >= 1
 pub data Fraction { numerator: Numerator, denominator: Denominator }
 
+pub fn Fraction.is_whole(self) -> Bool { @numerator % @denominator == 0 }
+
 pub table Inexact | message: Str {
   too_long        | "that's longer than 1,000 km"
   too_fine        | "that can't be kept exactly: use fewer decimals, or a simple fraction such as 1/3"

@@ -69,7 +69,7 @@ fn regular_plural(word: Str) -> Text {
 pub data Measurement { length: Length, unit: Unit }
 
 // One amount of one unit, such as "3 boxes half full" or the "6 in" of "2 ft 6 in".
-data Term { length: Length, unit: Unit, built_in: BuiltIn? }
+data Term { amount: Fraction, unit: Unit, built_in: BuiltIn?, fullness: Fraction }
 
 // Reads one or more amounts with their units, and adds them up.
 pub fn Units.read(self, text: Str) -> Measurement { add_up(@read_terms(text)) }
@@ -89,25 +89,45 @@ pub fn Units.read_width(self, text: Str) -> Length {
 }
 
 fn add_up(terms: [Term]) -> Measurement {
-  var total: Length = 0
-  for term in terms {
-    total = lengths.add(total, term.length) catch why { fail mistake(why.message) }
+  {
+    var total: Length = 0
+    for term in terms { total = lengths.add(total, term.length()) }
+    Measurement { length: total, unit: terms[terms.size - 1].counted_unit() }
+  } catch why {
+    fail mistake(why.message)
   }
+}
 
-  Measurement { length: total, unit: terms[terms.size - 1].unit }
+fn Term.length_of_one(self) -> Length { lengths.scale(@unit.length, @fullness) }
+
+fn Term.length(self) -> Length { lengths.scale(@length_of_one(), @amount) }
+
+fn Term.counted_unit(self) -> Unit {
+  length = @length_of_one()
+  if length == 0 or length == @unit.length { return @unit }
+
+  // Otherwise, a label would call the first of several half-full boxes "the first 0.5 boxes".
+  Unit { singular: "part-full {@unit.singular}", plural: "part-full {@unit.plural}", length }
 }
 
 fn Units.read_terms(self, text: Str) -> List<Term> {
   var input = scan.new(text), terms = List<Term>()
+  var start = 0  // the first of the terms that make up one length, as 2 ft and 6 in do
   loop {
     follows_plus = not terms.is_empty() and input.eat("+")
-    term = @read_term(edit input) catch lengths.Inexact(why) { fail mistake(why.message) }
+    term = @read_term(edit input)
     if not follows_plus
         and terms.last() is some(before)
         and before.built_in is not none
-        and term.built_in is not none
-        and not is_remainder(term, before) {
-      fail mistake("that's two lengths: give one, or put a + between them to add them up")
+        and term.built_in is not none {
+      if not is_remainder(term, before) {
+        fail mistake("that's two lengths: give one, or put a + between them to add them up")
+      }
+
+      // In "2 ft 6 in half full", the feet are half full too.
+      for edit earlier in terms[start..] { earlier.fullness = term.fullness }
+    } else {
+      start = terms.size
     }
 
     terms.push(term)
@@ -120,8 +140,9 @@ fn is_remainder(term: Term, before: Term) -> Bool {
   (some(small), some(large)) = (term.built_in, before.built_in) else return false
   small.system == large.system
     and small.ticks < large.ticks
-    and before.length % large.ticks == 0
-    and term.length < large.ticks
+    and before.amount.is_whole()
+    and before.fullness == one
+    and term.amount.numerator / term.amount.denominator < large.ticks / small.ticks
 }
 
 fn Units.read_term(self, edit input: scan.Scanner) -> Term {
@@ -130,14 +151,7 @@ fn Units.read_term(self, edit input: scan.Scanner) -> Term {
   _ = eat_word(edit input, "linear")
   KnownUnit { unit, built_in } = @read_unit(edit input)
   fullness = if is_half_full { one_half } else { read_fullness(edit input) }
-  length_of_one = lengths.scale(unit.length, fullness)
-  length = lengths.scale(length_of_one, amount)
-  if length_of_one == 0 or length_of_one == unit.length { return Term { length, unit, built_in } }
-
-  // Otherwise, a label would call the first of several half-full boxes "the first 0.5 boxes".
-  singular = "part-full {unit.singular}"
-  plural = "part-full {unit.plural}"
-  Term { length, unit: Unit { singular, plural, length: length_of_one }, built_in }
+  Term { amount, unit, built_in, fullness }
 }
 
 fn Units.read_unit(self, edit input: scan.Scanner) -> KnownUnit {
