@@ -87,3 +87,21 @@ test "partly full boxes are counted as the movers see them" {
     "From   Cellar, from 2 part-full boxes to the end (203.2 mm)",
   ]
 }
+
+test "a label doesn't count full boxes where the boxes are partly full" {
+  survey = survey_file.parse("""
+    unit box: 15 in
+    crate: 800 mm
+    cabinet A: 3 m
+    department Sales: shared
+    run Orders: growth 0%, break every 1 box
+    from Cellar: 5 boxes 80% full
+    from Attic: 2 boxes + 1 box 80% full
+    """)
+  expect write(survey, planner.plan(survey)).lines().filter(line => line.starts_with("From")) == [
+    "From   Cellar, the first 762 mm (762 mm)",
+    "From   Cellar, from 762 mm to the end (762 mm)",
+    "From   Attic, the first 2 boxes (762 mm)",
+    "From   Attic, from 2 boxes to the end (304.8 mm)",
+  ]
+}
