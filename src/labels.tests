@@ -1,4 +1,4 @@
-import ./measured_office { MeasuredOffice }
+import ./measured_office { Cellar, MeasuredOffice }
 import ./movers
 import ./office_model { Office, fits_cabinet, fits_shelf, grown, length_of, mm }
 import ./small_office { SmallOffice }
@@ -49,6 +49,10 @@ test "movers who follow the printed labels keep every rule" (small: SmallOffice)
 test "the labels hold exactly what was surveyed, whatever its units" (measured: MeasuredOffice) {
   office = measured.office()
   check_labels(office.with_more_shelves(office.blocks().size))
+}
+
+test "movers who count the boxes on a label get the right files" (cellar: Cellar) {
+  check_labels(cellar.office())
 }
 
 test "each run on a shelf stands clear of the growth of all the runs before it" {

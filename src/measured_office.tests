@@ -1,6 +1,6 @@
 // Offices as they're really surveyed: in feet and inches, fractions, and partly full drawers. Each
 // measurement is drawn as numbers, from which its text and its length are worked out separately.
-import ./office_model { Breaks, Files, Measure, NewShelf, Office, RunLine, Start, Unit, mm }
+import ./office_model { Breaks, Files, Measure, NewShelf, Office, Pile, RunLine, Start, Unit, mm }
 
 const inch = mm * 254 / 10
 
@@ -100,8 +100,17 @@ fn count_things(count: Count, thing: Thing, fullness: Fullness) -> Measure {
   }
 
   prefix = if length < thing.length { "part-full " } else { "" }
-  unit = Unit { singular: "{prefix}{thing.singular}", plural: "{prefix}{thing.plural}", length }
-  Measure { text: "{count.words} {words}", length: share(length, count.above, count.below), unit }
+  container: Text? = if thing is :drawer | :box | :shelf { thing.singular } else { none }
+  singular = "{prefix}{thing.singular}"
+  unit = Unit { singular, plural: "{prefix}{thing.plural}", length, container }
+
+  // One and a half boxes are two boxes to the movers.
+  total = share(length, count.above, count.below)
+  piles = List.filled_by(total.ceil_div(length), index => {
+    Pile { length: min(length, total - index * length), container, capacity: length }
+  })
+
+  Measure { text: "{count.words} {words}", length: total, unit, piles }
 }
 
 pub data Sum { first: Term, second: Term? }
@@ -109,8 +118,19 @@ pub data Sum { first: Term, second: Term? }
 fn Sum.measure(self) -> Measure {
   first = @first.measure()
   second = @second?.measure() else return first
-  text = "{first.text} + {second.text}"
-  Measure { text, length: first.length + second.length, unit: second.unit }
+  plus(first, second)
+}
+
+fn plus(first: Measure, second: Measure) -> Measure {
+  loose = first.length - first.piles.sum(pile => pile.length)
+  var piles = copy first.piles
+  if loose > 0 { piles.push(Pile { length: loose }) }
+  Measure {
+    text: "{first.text} + {second.text}",
+    length: first.length + second.length,
+    unit: second.unit,
+    piles: piles + second.piles,
+  }
 }
 
 // Most crates and shelves have a usual size, so that most files fit them.
@@ -178,4 +198,32 @@ fn MeasuredRun.files(self) -> List<Files> {
   }
 
   files
+}
+
+// One place that has mostly boxes, however full, and may be split every so many boxes. Offices in
+// general seldom have the same container in a line and in its step.
+pub data Boxes { count: Count, fullness: Fullness }
+pub type Stored = boxes(Boxes) | full_boxes(Count) | other(Term)
+pub type Stores = List<Stored> where it.size <= 3
+pub data Cellar { first: Stored, rest: Stores, step: Stored }
+
+fn Stored.measure(self) -> Measure {
+  match self {
+    :boxes(boxes) => count_things(boxes.count, :box, boxes.fullness)
+    :full_boxes(count) => count_things(count, :box, :full)
+    :other(term) => term.measure()
+  }
+}
+
+// A crate holds just one step, so that every permitted break is on a label.
+pub fn Cellar.office(self) -> Office {
+  var measure = @first.measure()
+  for stored in @rest { measure = plus(measure, stored.measure()) }
+  step = @step.measure()
+  Office {
+    units: own_units,
+    crate: step,
+    shelves: [NewShelf { starts_cabinet: true, width: office_model.whole_mm(20_000) }],
+    files: [Files { start: :same_run, measure, breaks: :step(step) }],
+  }
 }

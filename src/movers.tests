@@ -1,7 +1,7 @@
 // Reads printed labels as the movers would, and finds the files that they name in an office of the
 // model. The reading uses none of the program's code.
 import ./labels
-import ./office_model { Block, Office, Unit, length_of, mm }
+import ./office_model { Block, Office, Pile, Unit, length_of, mm }
 import ./planner
 import ./survey_file
 
@@ -33,7 +33,7 @@ pub fn follow_labels(office: Office, text: Str) -> List<Crate> {
     var packed = List<Block>()
     for line in lines[2..lines.size - 1] {
       expect line.starts_with(if packed.is_empty() { "From   " } else { "then   " })
-      packed.extend(fetch(blocks, line[7..]))
+      packed.extend(fetch(office, blocks, line[7..]))
     }
 
     run = packed[0].run
@@ -60,19 +60,20 @@ pub fn follow_labels(office: Office, text: Str) -> List<Crate> {
 
 // Returns the blocks that a line such as "P3, from 2 mm to the end (4 mm)" names. It has to begin
 // and end at permitted breaks.
-fn fetch(blocks: [Block], line: Str) -> List<Block> {
+fn fetch(office: Office, blocks: [Block], line: Str) -> List<Block> {
   (source, some(stated)) = before(line, ")").cut_text(" (") else panic("no length in {line}")
   (place, part) = source.cut_text(", ")
   here = blocks.filter(block => "P{block.place}" == place)
   unit = here[0].unit
+  piles = office.files[here[0].place].measure.piles
   var from = 0, to = length_of(here)
   if part is some(words) {
     if words.strip_prefix("the first ") is some(end) {
-      to = read_in(end, unit)
+      to = find_point(end, unit, piles)
     } else {
       (start, some(end)) = after(words, "from ").cut_text(" to ") else panic("no end in {line}")
-      from = read_in(start, unit)
-      if end != "the end" { to = read_in(end, unit) }
+      from = find_point(start, unit, piles)
+      if end != "the end" { to = find_point(end, unit, piles) }
     }
   }
 
@@ -80,6 +81,35 @@ fn fetch(blocks: [Block], line: Str) -> List<Block> {
   expect taken[0].from == from and length_of(taken) == to - from
   expect read_mm(stated) == to - from
   taken
+}
+
+// Returns the length of the files before a point such as "2 boxes". If the place has boxes, movers
+// count those, however much is in them.
+fn find_point(text: Str, unit: Unit, piles: [Pile]) -> Int {
+  if unit.container is none or not piles.any(pile => pile.container == unit.container) {
+    return read_in(text, unit)
+  }
+
+  // They should only have to measure if there's something besides a row of the step's boxes.
+  if text.ends_with(" mm") {
+    expect piles.any(pile => pile.container != unit.container or pile.length != unit.length)
+    return read_mm(text)
+  }
+
+  var left = read_in(text, unit), passed = 0
+  for pile in piles {
+    if pile.container == unit.container {
+      if left <= unit.length {
+        return passed + Int(i128(pile.capacity) * left / unit.length)
+      }
+
+      left -= unit.length
+    }
+
+    passed += pile.length
+  }
+
+  panic("there aren't {text}")
 }
 
 pub fn counted(count: Int, one: Str, many: Str) -> Text {

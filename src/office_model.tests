@@ -3,11 +3,15 @@
 
 pub const mm = 1_260_000_000  // The model counts lengths in these exact parts of a millimeter.
 
-// A unit as labels name it.
-pub data Unit { singular: Text, plural: Text, length: Int }
+// A unit as labels name it. `container` is what movers would count, if it's a box or the like.
+pub data Unit { singular: Text, plural: Text, length: Int, container: Text? = none }
 
-// What a surveyor writes, the length that it means, and the unit that it ends in.
-pub data Measure { text: Text, length: Int, unit: Unit }
+// Files as the movers find them: loose, or in one container that holds `capacity` at this fullness.
+pub data Pile { length: Int, container: Text? = none, capacity: Int = 0 }
+
+// What a surveyor writes, the length that it means, and the unit that it ends in. `piles` is what's
+// there, in order, and may leave out loose files at the end.
+pub data Measure { text: Text, length: Int, unit: Unit, piles: List<Pile> = [] }
 
 pub fn whole_mm(count: Int) -> Measure {
   unit = Unit { singular: "mm", plural: "mm", length: mm }
