@@ -66,7 +66,32 @@ fn regular_plural(word: Str) -> Text {
 }
 
 // A length, and the last unit that it was written in.
-pub data Measurement { length: Length, unit: Unit }
+pub type Measurement { pub length: Length, pub unit: Unit, terms: List<Term> }
+
+// A step of one box is a full box's length. So "the first 2 boxes" would mislead movers if, up to
+// the last break, these files' boxes are filled differently from the step's or follow other files.
+pub fn Measurement.would_be_miscounted_in(self, step: Measurement) -> Bool {
+  require @length > 0, step.length > 0
+
+  counted = step.terms[step.terms.size - 1]
+  if counted.built_in is not none or not @terms.any(term => term.unit == counted.unit) {
+    return false
+  }
+
+  var countable = 0
+  {
+    for term in @terms {
+      if term.unit != counted.unit or term.length_of_one() != counted.length_of_one() { break }
+      countable += term.length()
+      if not term.amount.is_whole() { break }
+    }
+  } catch _ {
+    panic("a measurement's terms have been added up once already")
+  }
+
+  last_break = (@length - 1) / step.length * step.length
+  last_break > countable
+}
 
 // One amount of one unit, such as "3 boxes half full" or the "6 in" of "2 ft 6 in".
 data Term { amount: Fraction, unit: Unit, built_in: BuiltIn?, fullness: Fraction }
@@ -88,11 +113,12 @@ pub fn Units.read_width(self, text: Str) -> Length {
   add_up(terms).length
 }
 
-fn add_up(terms: [Term]) -> Measurement {
+fn add_up(take terms: List<Term>) -> Measurement {
   {
     var total: Length = 0
     for term in terms { total = lengths.add(total, term.length()) }
-    Measurement { length: total, unit: terms[terms.size - 1].counted_unit() }
+    unit = terms[terms.size - 1].counted_unit()
+    Measurement { length: total, unit, terms }
   } catch why {
     fail mistake(why.message)
   }

@@ -1,7 +1,7 @@
 // Reads a survey. Each line has the form `keyword name: details`, as README.md describes.
 import unicode
 import ./lengths { PositiveLength, Unit }
-import ./measures { Mistake, Units, mistake }
+import ./measures { Measurement, Mistake, Units, mistake }
 import ./surveys { Department, Entry, Growth, Run, Shelf, Survey }
 
 // `line_number` is none if the survey as a whole lacks something.
@@ -10,13 +10,14 @@ pub data InvalidSurvey { line_number: Size?, message: Text }
 type Keyword = unit | crate | cabinet | department | run | from
 
 // The distance between the permitted breaks in a line's files.
-data Step { length: PositiveLength, unit: Frozen<Unit> }
+data Step { length: PositiveLength, unit: Frozen<Unit>, as_written: Frozen<Measurement> }
 
 // The run that `from` lines are added to, and its step for the lines that give none.
 data OpenRun { run: Frozen<Run>, step: Step? }
 
 type Reader {
   units: Units,
+  millimeters: Frozen<Unit> = Frozen.of(Unit { singular: "mm", plural: "mm", length: lengths.mm }),
   crate_length: PositiveLength? = none,
   cabinets: List<Text> = [],
   shelves: List<Shelf> = [],
@@ -179,7 +180,11 @@ fn Reader.read_step(self, clause: Str) -> Step? {
   text = strip_words(clause, "break every")
     else fail mistake("after the comma, expected 'no breaks' or a step, as in 'break every 2 in'")
   measurement = @units.read(text)
-  Step { length: positive(measurement.length), unit: Frozen.of(measurement.unit) }
+  Step {
+    length: positive(measurement.length),
+    unit: Frozen.of(measurement.unit),
+    as_written: Frozen.of(measurement),
+  }
 }
 
 // Reads a length, which may be followed by its own rule for breaks.
@@ -191,14 +196,20 @@ fn Reader.read_entry(edit self, origin: Str, details: Str, line_number: Size) {
 
   // An empty drawer has nothing to move.
   length = PositiveLength.of(measurement.length) else return
-  step = given_step else Step { length, unit: Frozen.of(measurement.unit) }
+  step_unit = if given_step is some(step)
+      and not measurement.would_be_miscounted_in(step.as_written.value) {
+    step.unit
+  } else {
+    @millimeters
+  }
+
   @entries.push(Entry {
     run: open_run.run,
     origin,
     line_number,
     length,
-    step: step.length,
-    step_unit: step.unit,
+    step: given_step?.length else length,
+    step_unit,
   })
 }
 
