@@ -79,6 +79,11 @@ test "a name can't be used twice, however it's typed" {
     == "5: run Wills of Legal is already on line 4"
 }
 
+test "names that look the same are the same" {
+  name = each("A\u{202f}1", "A\u{2009}1", "A 1\u{200b}")
+  expect complaint("cabinet A 1: 1 m\ncabinet {name}: 1 m").ends_with(" is already on line 1")
+}
+
 test "runs of different departments aren't taken for one another" {
   expect complaint("""
     {building}department Trustees: shared
