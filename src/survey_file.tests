@@ -84,6 +84,31 @@ test "names that look the same are the same" {
   expect complaint("cabinet A 1: 1 m\ncabinet {name}: 1 m").ends_with(" is already on line 1")
 }
 
+test "no kind of space or invisible character makes a new name" {
+  (start, details) = each(
+    ("cabinet", "1 m"),
+    ("department", "shared"),
+    ("department Legal: shared\nrun", "growth 0%"),
+  )
+
+  first = "{start} North 1: {details}\n{start.lines().last() else start}"
+  for code in 0..=0x10ffff {
+    c = Char.of(u32(code)) else continue
+    if c.is_unsafe_to_print() { continue }  // These are refused anywhere.
+    names: List<Text> = if c.is_space() {
+      ["North{c}1", "North {c}1", "{c}North 1{c}"]
+    } else if unicode.is_default_ignorable(c) {
+      ["Nor{c}th 1", "North {c} 1", "{c} North 1{c}"]
+    } else {
+      continue
+    }
+
+    for name in names {
+      expect complaint("{first} {name}: {details}").contains(" is already on ")
+    }
+  }
+}
+
 test "runs of different departments aren't taken for one another" {
   expect complaint("""
     {building}department Trustees: shared
