@@ -28,5 +28,5 @@
 - A length that can't be kept exactly is refused, never rounded. Six decimals of an inch or a millimeter always can, as can a third, seventh, ninth or 64th. One length is at most 1,000 km, and growth has at most two decimals.
 - "3 drawers half full" means that all three are, and "2 ft 6 in half full" is half of 30 in. A fullness doesn't reach back past a `+`, or past one of the survey's own units.
 - A `from` line of length zero is accepted and gets no crate, and a department with no files takes no cabinet.
-- Two cabinets, two departments, or two runs of one department can't have the same name, whatever its case or spacing. A place may be named more than once.
+- Two cabinets, two departments, or two runs of one department can't have the same name, whatever its case, the kind or number of spaces between its words, or any invisible characters. A place may be named more than once.
 - Reading stops at the survey's first mistake, and gives its line.

@@ -91,13 +91,23 @@ fn Reader.introduce(
   line_number: Size,
   take owner: Text? = none,
 ) {
-  key = (keyword, unicode.name_key(name.words().list().join(" ")), owner)
+  key = (keyword, as_seen(name), owner)
   if @first_lines.get(key) is some(first) {
     whose = if owner is some(department) { " of {department}" } else { "" }
     fail mistake("{keyword.name} {name}{whose} is already on line {first}")
   }
 
   @first_lines[key] = line_number
+}
+
+// Reduces a name to what a reader would tell it by: its visible words, in any case.
+fn as_seen(name: Str) -> Text {
+  var visible = ""
+  for c in name.chars {
+    if not unicode.is_default_ignorable(c) { visible.push_char(c) }
+  }
+
+  unicode.name_key(unicode.words(visible).join(" "))
 }
 
 fn Reader.read_positive(self, text: Str) -> PositiveLength { positive(@units.read(text).length) }
