@@ -82,6 +82,13 @@ test "a unit can't be redefined, or named so that it can't be read" {
   ) fails Mistake { .. }
 }
 
+test "a unit has the same plural in any case" {
+  (singular, plural) = each(("BOX", "BOXES"), ("Pouch", "pouches"), ("CASE", "cases"))
+  var units = Units.new()
+  units.define(singular, mm)
+  expect units.read("3 {plural}").length == 3 * mm
+}
+
 test "a percentage needs its sign" {
   expect read_percent("12.5 %") == Fraction { numerator: 125, denominator: 10 }
   expect read_percent(each("12", "%", "-5%", "5% a year")) fails Mistake { .. }
