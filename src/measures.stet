@@ -62,7 +62,8 @@ pub fn Units.define(edit self, names: Str, length: PositiveLength) {
 }
 
 fn regular_plural(word: Str) -> Text {
-  if ["s", "x", "ch", "sh"].any(end => word.ends_with(end)) { "{word}es" } else { "{word}s" }
+  lower = word.lower_ascii()
+  if ["s", "x", "ch", "sh"].any(end => lower.ends_with(end)) { "{word}es" } else { "{word}s" }
 }
 
 // A length, and the last unit that it was written in.
