@@ -29,6 +29,15 @@ fn check_labels(office: Office) {
     shelved[crate.slot].extend(crate.blocks)
   }
 
+  // No crate is begun while the one before could take the next files to the same shelf.
+  for index in 1..crates.size {
+    full = crates[index - 1]
+    next = crates[index].blocks[0]
+    if full.slot == crates[index].slot and full.blocks[0].run == next.run {
+      expect length_of(full.blocks) + next.length > office.crate.length
+    }
+  }
+
   var cabinets = Map<Int, List<office_model.Block>>()
   for index, slot in slots {
     expect fits_shelf(shelved[index], slot.width)
