@@ -168,13 +168,15 @@ pub type Shelving = List<SameShelves> where 1 <= it.size <= 8
 pub data MeasuredOffice { crate: CrateLength, shelving: Shelving, runs: Runs }
 
 // Any place whose files are too long for a crate or for every shelf is left empty.
-pub fn MeasuredOffice.office(self) -> Office {
+pub fn MeasuredOffice.office(self) -> Office { @as_drawn().without_too_long() }
+
+pub fn MeasuredOffice.as_drawn(self) -> Office {
   shelves = @shelving.flat_map(same => List.filled_by(same.count, index => {
     NewShelf { starts_cabinet: same.starts_cabinet and index == 0, width: same.width.measure() }
   }))
 
   files = @runs.flat_map(run => run.files())
-  Office { units: own_units, crate: @crate.measure(), shelves, files }.without_too_long()
+  Office { units: own_units, crate: @crate.measure(), shelves, files }
 }
 
 fn MeasuredRun.files(self) -> List<Files> {

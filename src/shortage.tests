@@ -148,3 +148,40 @@ test "every figure in the report agrees with the survey and the labels" (small: 
 test "the report agrees with the survey and the labels in any units" (measured: MeasuredOffice) {
   check_report(measured.office())
 }
+
+test "files that are too long are all listed, with the right figures" (measured: MeasuredOffice) {
+  office = measured.as_drawn()
+  survey = office.survey_text()
+  places = office.blocks().chunks_by(block => block.place).map(same => same[0])
+  too_long = places.filter(block => office.is_too_long(block))
+  if too_long.is_empty() { return }
+
+  lines = (advice(survey) else panic("nothing is reported")).lines()
+  var next = 1
+  for block in too_long {
+    index = survey.lines().find_where(line => line.starts_with("from P{block.place}:"))
+      else panic("no line has P{block.place}")
+    start = "  line {index + 1}: P{block.place}: "
+    if block.length > office.crate.length {
+      (length, excess) = figures(after(lines[next], start), " without a break is ")
+      expect read_mm(length) == block.length
+      expect read_mm(before(excess, " too long for a crate")) == block.length - office.crate.length
+      next += 1
+    }
+
+    if grown([block]) > office.widest() * 10_000 {
+      (length, rest) = figures(after(lines[next], start), " without a break needs a shelf of ")
+      (needed, widest) = figures(rest, " with its growth, and the widest is ")
+      expect read_mm(length) == block.length and read_mm(widest) == office.widest()
+      expect read_mm(needed) == grown([block]).ceil_div(10_000 * mm) * mm
+      next += 1
+    }
+  }
+
+  expect next == lines.size
+}
+
+fn figures(text: Str, between: Str) -> (Text, Text) {
+  (first, some(second)) = text.cut_text(between) else panic("'{text}' has no '{between}'")
+  (first, second)
+}
