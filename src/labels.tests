@@ -64,6 +64,16 @@ test "movers who count the boxes on a label get the right files" (cellar: Cellar
   check_labels(cellar.office())
 }
 
+test "a break in the loose files after some boxes isn't given as one more box" {
+  check_labels(
+    Cellar {
+      first: :full_boxes(:two),
+      rest: [:other(:centimeters(406))],
+      step: :full_boxes(:one),
+    }.office()
+  )
+}
+
 test "each run on a shelf stands clear of the growth of all the runs before it" {
   survey = survey_file.parse("""
     crate: 100 mm

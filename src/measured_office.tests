@@ -122,15 +122,16 @@ fn Sum.measure(self) -> Measure {
 }
 
 fn plus(first: Measure, second: Measure) -> Measure {
-  loose = first.length - first.piles.sum(pile => pile.length)
-  var piles = copy first.piles
-  if loose > 0 { piles.push(Pile { length: loose }) }
   Measure {
     text: "{first.text} + {second.text}",
     length: first.length + second.length,
     unit: second.unit,
-    piles: piles + second.piles,
+    piles: piles_of(first) + piles_of(second),
   }
+}
+
+fn piles_of(measure: Measure) -> List<Pile> {
+  if measure.piles.is_empty() { [Pile { length: measure.length }] } else { measure.piles }
 }
 
 // Most crates and shelves have a usual size, so that most files fit them.

@@ -10,7 +10,7 @@ pub data Unit { singular: Text, plural: Text, length: Int, container: Text? = no
 pub data Pile { length: Int, container: Text? = none, capacity: Int = 0 }
 
 // What a surveyor writes, the length that it means, and the unit that it ends in. `piles` is what's
-// there, in order, and may leave out loose files at the end.
+// there, in order, and may be empty if all of the files are loose.
 pub data Measure { text: Text, length: Int, unit: Unit, piles: List<Pile> = [] }
 
 pub fn whole_mm(count: Int) -> Measure {
