@@ -98,18 +98,19 @@ pub fn Measurement.would_be_miscounted_in(self, step: Measurement) -> Bool {
 data Term { amount: Fraction, unit: Unit, built_in: BuiltIn?, fullness: Fraction }
 
 // Reads one or more amounts with their units, and adds them up.
-pub fn Units.read(self, text: Str) -> Measurement { add_up(@read_terms(text)) }
+pub fn Units.read(self, text: Str) -> Measurement {
+  add_up(@read_terms(text, "that's two lengths: give one, or put a + between them to add them up"))
+}
 
 // Reads one shelf's width. That's never a sum, or a lost comma would make two shelves a wide one.
 pub fn Units.read_width(self, text: Str) -> Length {
-  terms = @read_terms(text)
+  advice = "put a comma between shelves, and give each one width, as in '1.2 m, 2 ft 6 in'"
+  terms = @read_terms(text, advice)
   is_feet_and_inches = terms is [feet, inches]
     and feet.built_in == :ft
     and inches.built_in == :inch
     and is_remainder(inches, feet)
-  if terms.size > 1 and not is_feet_and_inches {
-    fail mistake("put a comma between shelves, and give each one width, as in '1.2 m, 2 ft 6 in'")
-  }
+  if terms.size > 1 and not is_feet_and_inches { fail mistake(advice) }
 
   add_up(terms).length
 }
@@ -137,7 +138,8 @@ fn Term.counted_unit(self) -> Unit {
   Unit { singular: "part-full {@unit.singular}", plural: "part-full {@unit.plural}", length }
 }
 
-fn Units.read_terms(self, text: Str) -> List<Term> {
+// `advice` is the message for two lengths that stand side by side and aren't parts of one.
+fn Units.read_terms(self, text: Str, advice: Str) -> List<Term> {
   var input = scan.new(text), terms = List<Term>()
   var start = 0  // the first of the terms that make up one length, as 2 ft and 6 in do
   loop {
@@ -147,9 +149,7 @@ fn Units.read_terms(self, text: Str) -> List<Term> {
         and terms.last() is some(before)
         and before.built_in is not none
         and term.built_in is not none {
-      if not is_remainder(term, before) {
-        fail mistake("that's two lengths: give one, or put a + between them to add them up")
-      }
+      if not is_remainder(term, before) { fail mistake(advice) }
 
       // In "2 ft 6 in half full", the feet are half full too.
       for edit earlier in terms[start..] { earlier.fullness = term.fullness }

@@ -147,7 +147,7 @@ test "a remark after a line is refused, and never read as its details" {
 
 test "shelves with no comma between them aren't taken for one wide shelf" {
   widths = each("4 x 900 mm + 600 mm", "900 mm\t600 mm", "1 m 800 mm", "3 ft 30 in")
-  expect complaint("crate: 1 m\ncabinet A: {widths}").starts_with("2: ")
+  expect complaint("crate: 1 m\ncabinet A: {widths}").starts_with("2: put a comma between")
 }
 
 test "two sizes of crate aren't taken for one long crate" {
