@@ -53,7 +53,7 @@ unless they're parts of one, as in `1 m 20 cm`. A shelf's width is one figure, o
 add `, break every LENGTH` to it or to its run, and to exempt a line, add `, no breaks`. That's a
 length of files, counted from the start of the line's. So to break between boxes that are half full,
 write `break every 1 half-full box`, or give each box a line. Labels give a break in its step's unit,
-or in millimeters where counting the line's boxes would lead to another spot.
+or in millimeters where counting the line's boxes could lead to another spot.
 
 ## What's proved, and what's tested
 

@@ -1,4 +1,4 @@
-import ./measured_office { Cellar, MeasuredOffice }
+import ./measured_office { Boxes, Cellar, MeasuredOffice }
 import ./movers
 import ./office_model { Office, fits_cabinet, fits_shelf, grown, length_of, mm }
 import ./small_office { SmallOffice }
@@ -72,6 +72,16 @@ test "a break in the loose files after some boxes isn't given as one more box" {
       step: :full_boxes(:one),
     }.office()
   )
+}
+
+test "three quarters of a fuller box isn't counted as a half-full box" {
+  cellar = Cellar {
+    first: :boxes(Boxes { count: :two, fullness: :half_full }),
+    rest: [:boxes(Boxes { count: :decimal, fullness: :two_thirds_full })],
+    step: :boxes(Boxes { count: :half, fullness: :half_full }),
+  }
+
+  check_labels(cellar.office())
 }
 
 test "each run on a shelf stands clear of the growth of all the runs before it" {

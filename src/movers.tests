@@ -92,7 +92,8 @@ fn find_point(text: Str, unit: Unit, piles: [Pile]) -> Int {
 
   // They should only have to measure if there's something besides a row of the step's boxes.
   if text.ends_with(" mm") {
-    expect piles.any(pile => pile.container != unit.container or pile.length != unit.length)
+    whole = Pile { length: unit.length, container: unit.container, capacity: unit.length }
+    expect piles.any(pile => pile != whole)
     return read_mm(text)
   }
 
