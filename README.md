@@ -46,8 +46,9 @@ A survey is a text file, with a line `keyword name: details` for each thing.
 A name can't have a colon in it. Indentation is ignored, and so is a line that begins with `#`.
 
 **Lengths** are in mm, cm, m, in, ft, yd or your own units: `1.2 m`, `2' 6 1/2"`, `12 linear feet`,
-`1/3 drawer`, `3 half-full drawers`, `2 boxes + 1 box 80% full`. Two lengths need a `+` between them,
-unless they're parts of one, as in `1 m 20 cm`. A shelf's width is one figure, or feet and inches.
+`1/3 drawer`, `3 half-full drawers`, `2 boxes + 1 box 80% full`. Two metric or imperial lengths need a
+`+` between them, unless they're parts of one, as in `1 m 20 cm`. A shelf's width is one figure, or
+feet and inches.
 
 **Breaks.** A crate or a shelf may end between any two `from` lines. To allow breaks inside a line,
 add `, break every LENGTH` to it or to its run, and to exempt a line, add `, no breaks`. That's a
@@ -93,10 +94,14 @@ Only tested:
   the reports. Generated offices are followed from the survey's text to the printed labels, table and
   shortage, and each figure and its rounding is compared with a separate model. Some are in whole
   millimeters, and others mix metric units, feet and inches, fractions and partly full drawers.
+  Where a label counts boxes, the model counts the ones that are there.
 - That the printed shortage is the proved one. Small offices are compared with an exhaustive search,
   and planned again with the printed cabinets added.
-- Which files are listed as too long, and the program's output streams and exit code. The figures for
-  files that are too long, and the messages for a survey's mistakes, have fixed examples only.
+- That each crate is filled as far as it can be, and which files are listed as too long, and by how much.
+- That two cabinets or departments can't have the same name. The proofs tell cabinets apart by their
+  place in the survey, while movers go by the name.
+- The program's output streams and exit code, and the messages for a survey's mistakes. These have
+  fixed examples only.
 - That the program doesn't crash. Overflow and indexes that aren't proved are checked as it runs.
 - Size: a survey of 200,000 drawers takes about a second and 200 MB. Memory grows with the number of
   lines, shelves and crates.
