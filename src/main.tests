@@ -102,6 +102,54 @@ test "a reader that goes away ends the tool with 141" with scenarios {
   })
 }
 
+// Returns a survey whose files begin on line 7.
+fn sales_office(files: Str, shelves: Str = "3 x 900 mm") -> Text {
+  """
+    unit drawer: 26 in
+    unit box: 15 in
+    crate: 800 mm
+    cabinet A: {shelves}
+    department Sales: shared
+    run Orders: growth 0%
+    {files}
+    """
+}
+
+test "boxes that are partly full go into the crates whole" with scenarios {
+  stdout = """
+    ------------------------------------------------------------------------
+    CRATE 1 of 3
+    Files  Sales: Orders, 609.6 mm
+    From   Basement, the first 2 part-full boxes (609.6 mm)
+    To     cabinet A, shelf 1, at the left end
+    ------------------------------------------------------------------------
+    CRATE 2 of 3
+    Files  Sales: Orders, 609.6 mm
+    From   Basement, from 2 part-full boxes to 4 part-full boxes (609.6 mm)
+    To     cabinet A, shelf 2, at the left end
+    ------------------------------------------------------------------------
+    CRATE 3 of 3
+    Files  Sales: Orders, 304.8 mm
+    From   Basement, from 4 part-full boxes to the end (304.8 mm)
+    To     cabinet A, shelf 3, at the left end
+    ------------------------------------------------------------------------
+
+    """
+  with_tool(() => {
+    survey =
+      sales_office("from Basement: 5 boxes 80% full, break every {each("1 box", "1 box 80% full")}")
+    expect run_command("labels -", input: survey) == CommandResult { stdout }
+  })
+}
+
+test "boxes that no one step would keep whole are refused" with scenarios {
+  with_tool(() => {
+    survey = sales_office("from Basement: 1 box half full + 2 boxes, break every 1 box")
+    expect run_command("labels -", input: survey)
+      == refused("line 7: to break between boxes here, give each part its own line")
+  })
+}
+
 // Changes one character of the example, or cuts it short there.
 test "a damaged survey doesn't crash or hang the program" (position: u16, new_character: Char?) {
   index = Int(position) % example.size
