@@ -61,7 +61,7 @@ test "the labels hold exactly what was surveyed, whatever its units" (measured: 
 }
 
 test "movers who count the boxes on a label get the right files" (cellar: Cellar) {
-  check_labels(cellar.office())
+  for office in [cellar.office()] + cellar.between_boxes() { check_labels(office.without_uneven()) }
 }
 
 test "a break in the loose files after some boxes isn't given as one more box" {
@@ -69,7 +69,7 @@ test "a break in the loose files after some boxes isn't given as one more box" {
     Cellar {
       first: :full_boxes(:two),
       rest: [:other(:centimeters(406))],
-      step: :full_boxes(:one),
+      step: :boxes(Boxes { count: :one, fullness: :percent_full(100) }),
     }.office()
   )
 }

@@ -110,7 +110,9 @@ fn count_things(count: Count, thing: Thing, fullness: Fullness) -> Measure {
     Pile { length: min(length, total - index * length), container, capacity: length }
   })
 
-  Measure { text: "{count.words} {words}", length: total, unit, piles }
+  is_plain = container is not none and fullness is :full and count.below == 1
+  plain_count: Int? = if is_plain { count.above } else { none }
+  Measure { text: "{count.words} {words}", length: total, unit, piles, plain_count }
 }
 
 pub data Sum { first: Term, second: Term? }
@@ -127,6 +129,7 @@ fn plus(first: Measure, second: Measure) -> Measure {
     length: first.length + second.length,
     unit: second.unit,
     piles: piles_of(first) + piles_of(second),
+    parts: first.amounts() + [second],
   }
 }
 
@@ -168,8 +171,8 @@ pub type Runs = List<MeasuredRun> where it.size <= 5
 pub type Shelving = List<SameShelves> where 1 <= it.size <= 8
 pub data MeasuredOffice { crate: CrateLength, shelving: Shelving, runs: Runs }
 
-// Any place whose files are too long for a crate or for every shelf is left empty.
-pub fn MeasuredOffice.office(self) -> Office { @as_drawn().without_too_long() }
+// Any place that's uneven, or too long for a crate or for every shelf, is left empty.
+pub fn MeasuredOffice.office(self) -> Office { @as_drawn().without_uneven().without_too_long() }
 
 pub fn MeasuredOffice.as_drawn(self) -> Office {
   shelves = @shelving.flat_map(same => List.filled_by(same.count, index => {
@@ -208,25 +211,51 @@ fn MeasuredRun.files(self) -> List<Files> {
 pub data Boxes { count: Count, fullness: Fullness }
 pub type Stored = boxes(Boxes) | full_boxes(Count) | other(Term)
 pub type Stores = List<Stored> where it.size <= 3
-pub data Cellar { first: Stored, rest: Stores, step: Stored }
+pub type Container = Thing where it is :box | :drawer | :shelf
 
-fn Stored.measure(self) -> Measure {
+pub data Cellar {
+  first: Stored,
+  rest: Stores,
+  step: Stored,
+  container: Container = :box,
+  is_step_of_run: Bool = false,
+}
+
+fn Stored.measure(self, container: Container) -> Measure {
   match self {
-    :boxes(boxes) => count_things(boxes.count, :box, boxes.fullness)
-    :full_boxes(count) => count_things(count, :box, :full)
+    :boxes(boxes) => count_things(boxes.count, container, boxes.fullness)
+    :full_boxes(count) => count_things(count, container, :full)
     :other(term) => term.measure()
   }
 }
 
 // A crate holds just one step, so that every permitted break is on a label.
 pub fn Cellar.office(self) -> Office {
-  var measure = @first.measure()
-  for stored in @rest { measure = plus(measure, stored.measure()) }
-  step = @step.measure()
+  var measure = @first.measure(@container)
+  for stored in @rest { measure = plus(measure, stored.measure(@container)) }
+  step = @step.measure(@container)
+  crate = if measure.boxes_in(step) is some(count) {
+    length = count * measure.amounts()[0].unit.length
+    Measure { text: "{length}/{mm} mm", length, unit: plain("mm", mm) }
+  } else {
+    step
+  }
+
+  files = if @is_step_of_run {
+    Files { start: :new_run(RunLine { growth: 0, step }), measure, breaks: :like_run }
+  } else {
+    Files { start: :same_run, measure, breaks: :step(step) }
+  }
+
   Office {
     units: own_units,
-    crate: step,
+    crate,
     shelves: [NewShelf { starts_cabinet: true, width: office_model.whole_mm(20_000) }],
-    files: [Files { start: :same_run, measure, breaks: :step(step) }],
+    files: [files],
   }
+}
+
+// The same place, with breaks allowed after each box, or after every second or third.
+pub fn Cellar.between_boxes(self) -> List<Office> {
+  [Count.one, :two, :three].map(count => Cellar { ..self, step: :full_boxes(count) }.office())
 }

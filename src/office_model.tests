@@ -11,7 +11,45 @@ pub data Pile { length: Int, container: Text? = none, capacity: Int = 0 }
 
 // What a surveyor writes, the length that it means, and the unit that it ends in. `piles` is what's
 // there, in order, and may be empty if all of the files are loose.
-pub data Measure { text: Text, length: Int, unit: Unit, piles: List<Pile> = [] }
+pub data Measure {
+  text: Text,
+  length: Int,
+  unit: Unit,
+  piles: List<Pile> = [],
+  parts: List<Measure> = [],  // what's added up, if it's a sum
+  plain_count: Int? = none,   // if it's just a whole number of containers, with no fullness
+}
+
+pub fn Measure.amounts(self) -> List<Measure> {
+  if @parts.is_empty() { [self] } else { @parts }
+}
+
+// Returns how many of a line's containers go between two breaks, or none if the step is a length.
+pub fn Measure.boxes_in(self, step: Measure) -> Int? {
+  if @piles.any(pile => pile.container == step.unit.container) { step.plain_count } else { none }
+}
+
+// The line is one amount of the container, or a whole number of it and at most one's worth more.
+fn Measure.is_row_of(self, container: Text?) -> Bool {
+  first = @amounts()[0]
+  first.unit.container == container
+    and (@parts.is_empty()
+      or (first.piles.all(pile => pile.length == pile.capacity)
+        and @length - first.length <= first.piles[0].length))
+}
+
+// Returns the lengths between a line's permitted breaks, and the unit that labels count them in.
+fn Measure.split(self, step: Measure) -> (List<Int>, Unit) {
+  count = @boxes_in(step) else {
+    size = @length.ceil_div(step.length)
+    return (List.filled_by(size, i => min(step.length, @length - i * step.length)), step.unit)
+  }
+
+  first = @amounts()[0]
+  var boxes = first.piles.map(pile => pile.length)
+  if @length > first.length { boxes.push(@length - first.length) }
+  (boxes.chunks(count).map(group => group.sum()), first.unit)
+}
 
 pub fn whole_mm(count: Int) -> Measure {
   unit = Unit { singular: "mm", plural: "mm", length: mm }
@@ -98,29 +136,60 @@ pub fn Office.slot(self, index: Int) -> Slot {
   @slots().get(index) else Slot { cabinet: 100 + index, number: 1, width: @widest() }
 }
 
+// Returns each place's step, or none where it has no breaks.
+fn Office.steps(self) -> List<Measure?> {
+  var steps = List<Measure?>(), run_step: Measure? = none
+  for files in @files {
+    if files.start is :new_run(line) | :new_department(line, _) { run_step = line.step }
+    steps.push(match files.breaks {
+      :like_run => run_step
+      :no_breaks => none
+      :step(own) => own
+    })
+  }
+
+  steps
+}
+
+// Returns the places whose step counts boxes, but which aren't a row of them.
+pub fn Office.uneven_places(self) -> List<Int> {
+  var places = List<Int>()
+  for place, given in @steps() {
+    step = given else continue
+    line = @files[place].measure
+    if line.boxes_in(step) is not none and not line.is_row_of(step.unit.container) {
+      places.push(place)
+    }
+  }
+
+  places
+}
+
+// Empties the places that would be refused as uneven, so that the survey can be read.
+pub fn Office.without_uneven(self) -> Office {
+  var office = self
+  for place in @uneven_places() { office.files[place].measure = whole_mm(0) }
+  office
+}
+
 pub fn Office.blocks(self) -> List<Block> {
-  var blocks = List<Block>(), run_step: Measure? = none
+  steps = @steps()
+  var blocks = List<Block>()
   var run = Run { department: "First", is_separate: false, name: "First", growth: 0 }
   for place, files in @files {
     if files.start is :new_run(line) | :new_department(line, _) {
       run = Run { ..run, name: "R{place}", growth: line.growth }
-      run_step = line.step
     }
 
     if files.start is :new_department(_, is_separate) {
       run = Run { ..run, department: "D{place}", is_separate }
     }
 
-    step = match files.breaks {
-      :like_run => run_step else files.measure
-      :no_breaks => files.measure
-      :step(own) => own
-    }
-
+    if files.measure.length == 0 { continue }
+    (lengths, unit) = files.measure.split(steps[place] else files.measure)
     var from = 0
-    while from < files.measure.length {
-      length = min(step.length, files.measure.length - from)
-      blocks.push(Block { place, from, length, run, unit: step.unit })
+    for length in lengths {
+      blocks.push(Block { place, from, length, run, unit })
       from += length
     }
   }

@@ -1,4 +1,6 @@
 import ./lengths { inch, mm }
+import ./measured_office { Cellar, MeasuredOffice }
+import ./office_model { Office }
 
 const building = "crate: 1 m\ncabinet A: 900 mm\n"
 const up_to_a_run = "{building}department Legal: separate\nrun Wills: growth 0%\n"
@@ -216,4 +218,42 @@ test "a length that's repeated in any unit is refused, and never counted twice" 
   line = "{start.lines().size}: "
   expect not complaint("{start} {first.write(length)}").starts_with(line)
   expect complaint("{start} {first.write(length)} {second.write(length)}").starts_with(line)
+}
+
+// This goes by the boxes that are there, and not by the rule for which lines are accepted.
+test "where breaks are allowed between boxes, none is inside one" (cellar: Cellar) {
+  office = each(cellar.between_boxes())
+  piles = office.files[0].measure.piles
+  if not piles.any(pile => pile.container == cellar.container.singular) { return }
+
+  survey = parse(office.survey_text()) catch _ { return }
+  step = survey.entries[0].step * (office_model.mm / mm)
+  var start = 0
+  for pile in piles {
+    next_break = (start / step + 1) * step
+    expect next_break >= start + pile.length
+    start += pile.length
+  }
+}
+
+fn check_uneven(office: Office) {
+  text = office.survey_text()
+  place = office.uneven_places().first() else {
+    expect complaint(text) == "accepted"
+    return
+  }
+
+  index = text.lines().find_where(line => line.starts_with("from P{place}:"))
+    else panic("no line has P{place}")
+  message = complaint(text)
+  expect message.starts_with("{index + 1}: ") and message.ends_with("give each part its own line")
+}
+
+test "a line is refused just when its step counts boxes and it isn't a row of them" (
+  cellar: Cellar,
+  measured: MeasuredOffice,
+) {
+  for office in [cellar.office(), measured.as_drawn()] + cellar.between_boxes() {
+    check_uneven(office)
+  }
 }
