@@ -51,10 +51,18 @@ A name can't have a colon in it. Indentation is ignored, and so is a line that b
 feet and inches.
 
 **Breaks.** A crate or a shelf may end between any two `from` lines. To allow breaks inside a line,
-add `, break every LENGTH` to it or to its run, and to exempt a line, add `, no breaks`. That's a
-length of files, counted from the start of the line's. So to break between boxes that are half full,
-write `break every 1 half-full box`, or give each box a line. Labels give a break in its step's unit,
-or in millimeters where counting the line's boxes could lead to another spot.
+add `, break every STEP` to it or to its run, and to exempt a line, add `, no breaks`.
+- A step **counts boxes** if it's just a whole number of one of your own units, with no fullness, and
+  the line's length uses that unit. So `5 boxes 80% full, break every 1 box` breaks between the five
+  boxes, and the same goes for drawers. The line has to be one amount of that unit, as `2 1/2 boxes`
+  is, or a whole number of it and then a rest that's no longer than the files in one of them, as in
+  `2 boxes + 1 box 80% full`. Any other is refused unless its length is zero, so give each part of
+  `6 in + 2 boxes` its own line.
+- Any other step is **a length of files**, counted from the start of the line's: `2 in`, `1/4 drawer`,
+  `1 half-full box`, or `1 box` on a line in feet.
+
+Labels give a break in its step's unit, or in millimeters where counting the line's boxes could lead
+to another spot.
 
 ## What's proved, and what's tested
 
@@ -95,6 +103,8 @@ Only tested:
   shortage, and each figure and its rounding is compared with a separate model. Some are in whole
   millimeters, and others mix metric units, feet and inches, fractions and partly full drawers.
   Where a label counts boxes, the model counts the ones that are there.
+- That a step which counts boxes never splits one, and which lines it refuses. The plan is proved to
+  break only at multiples of a line's step, and finding that step is tested on generated rows of boxes.
 - That the printed shortage is the proved one. Small offices are compared with an exhaustive search,
   and planned again with the printed cabinets added.
 - That each crate is filled as far as it can be, and which files are listed as too long, and by how much.

@@ -127,7 +127,7 @@ test "a label doesn't count full boxes where the boxes are partly full" {
     crate: 800 mm
     cabinet A: 3 m
     department Sales: shared
-    run Orders: growth 0%, break every 1 box
+    run Orders: growth 0%, break every 1 box 100% full
     from Cellar: 5 boxes 80% full
     from Attic: 2 boxes + 1 box 80% full
     """)

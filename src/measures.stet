@@ -69,15 +69,41 @@ fn regular_plural(word: Str) -> Text {
 // A length, and the last unit that it was written in.
 pub type Measurement { pub length: Length, pub unit: Unit, terms: List<Term> }
 
-// A step of one box is a full box's length. So "the first 2 boxes" would mislead movers if, up to
-// the last break, these files' boxes are filled differently from the step's or follow other files.
+// Where a step counts these files' boxes, returns that many of them, as full as they are here.
+// Returns none if the step is right as a length. Breaks are evenly spaced, so it fails unless the
+// files are a row of like boxes.
+pub fn Measurement.step_between_boxes(self, step: Measurement) -> Measurement? {
+  require @length > 0
+
+  [counted] = step.terms[..] else return none
+  if not counted.is_plain_count() or not @uses(counted.unit) { return none }
+  if not @is_row_of(counted.unit) {
+    fail mistake("to break between {counted.unit.plural} here, give each part its own line")
+  }
+
+  fullness = try @terms[0].fullness
+  add_up([Term { ..counted, fullness }])
+}
+
+fn Measurement.uses(self, unit: Unit) -> Bool { @terms.any(term => term.unit == unit) }
+
+// It's one amount of the unit, or a whole number of it and a rest that's no more than one holds.
+fn Measurement.is_row_of(self, unit: Unit) -> Bool {
+  row = @terms[0]
+  if row.unit != unit { return false }
+  if @terms.size == 1 { return true }
+  (row.amount.is_whole() and @length - row.length() <= row.length_of_one()) catch _ {
+    panic("a measurement's terms have been added up once already")
+  }
+}
+
+// A step of half a box is a length. So "the first 2 boxes" would mislead movers if, up to the last
+// break, these files' boxes are filled differently from the step's or follow other files.
 pub fn Measurement.would_be_miscounted_in(self, step: Measurement) -> Bool {
   require @length > 0, step.length > 0
 
   counted = step.terms[step.terms.size - 1]
-  if counted.built_in is not none or not @terms.any(term => term.unit == counted.unit) {
-    return false
-  }
+  if counted.built_in is not none or not @uses(counted.unit) { return false }
 
   var countable = 0
   {
@@ -95,7 +121,12 @@ pub fn Measurement.would_be_miscounted_in(self, step: Measurement) -> Bool {
 }
 
 // One amount of one unit, such as "3 boxes half full" or the "6 in" of "2 ft 6 in".
-data Term { amount: Fraction, unit: Unit, built_in: BuiltIn?, fullness: Fraction }
+data Term { amount: Fraction, unit: Unit, built_in: BuiltIn?, fullness: Fraction? }
+
+// It's a whole number of one of the survey's own units, and doesn't say how full they are.
+fn Term.is_plain_count(self) -> Bool {
+  @built_in is none and @amount.is_whole() and @fullness is none
+}
 
 // Reads one or more amounts with their units, and adds them up.
 pub fn Units.read(self, text: Str) -> Measurement {
@@ -126,7 +157,7 @@ fn add_up(take terms: List<Term>) -> Measurement {
   }
 }
 
-fn Term.length_of_one(self) -> Length { lengths.scale(@unit.length, @fullness) }
+fn Term.length_of_one(self) -> Length { lengths.scale(@unit.length, @fullness else one) }
 
 fn Term.length(self) -> Length { lengths.scale(@length_of_one(), @amount) }
 
@@ -168,7 +199,7 @@ fn is_remainder(term: Term, before: Term) -> Bool {
   small.system == large.system
     and small.ticks < large.ticks
     and before.amount.is_whole()
-    and before.fullness == one
+    and (before.fullness else one) == one
     and term.amount.numerator / term.amount.denominator < large.ticks / small.ticks
 }
 
@@ -198,15 +229,15 @@ fn Units.read_unit(self, edit input: scan.Scanner) -> KnownUnit {
 const one = Fraction { numerator: 1, denominator: 1 }
 const one_half = Fraction { numerator: 1, denominator: 2 }
 
-// Reads "half full", "3/4 full" or "80% full". If none of them comes next, the unit is full.
-fn read_fullness(edit input: scan.Scanner) -> Fraction {
+// Reads "half full", "3/4 full" or "80% full". Returns none if none of them comes next.
+fn read_fullness(edit input: scan.Scanner) -> Fraction? {
   if eat_word(edit input, "half-full") { return one_half }
 
   // A number here may also begin the next term, as in 2 ft 6 in.
   var ahead = input
-  share = read_number(edit ahead) else return one
+  share = try read_number(edit ahead)
   is_percent = ahead.eat_token("%")
-  if not eat_word(edit ahead, "full") { return one }
+  if not eat_word(edit ahead, "full") { return none }
   input = ahead
 
   denominator =

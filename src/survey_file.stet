@@ -12,6 +12,14 @@ type Keyword = unit | crate | cabinet | department | run | from
 // The distance between the permitted breaks in a line's files.
 data Step { length: PositiveLength, unit: Frozen<Unit>, as_written: Frozen<Measurement> }
 
+fn Step.new(take measurement: Measurement) -> Step {
+  Step {
+    length: positive(measurement.length),
+    unit: Frozen.of(measurement.unit),
+    as_written: Frozen.of(measurement),
+  }
+}
+
 // The run that `from` lines are added to, and its step for the lines that give none.
 data OpenRun { run: Frozen<Run>, step: Step? }
 
@@ -189,12 +197,7 @@ fn Reader.read_step(self, clause: Str) -> Step? {
   if strip_words(clause, "no breaks") == "" { return none }
   text = strip_words(clause, "break every")
     else fail mistake("after the comma, expected 'no breaks' or a step, as in 'break every 2 in'")
-  measurement = @units.read(text)
-  Step {
-    length: positive(measurement.length),
-    unit: Frozen.of(measurement.unit),
-    as_written: Frozen.of(measurement),
-  }
+  Step(@units.read(text))
 }
 
 // Reads a length, which may be followed by its own rule for breaks.
@@ -202,10 +205,15 @@ fn Reader.read_entry(edit self, origin: Str, details: Str, line_number: Size) {
   open_run = @open_run else fail mistake("files need a run line above them")
   (length_text, break_clause) = details.cut(',')
   measurement = @units.read(length_text)
-  given_step = if break_clause is some(clause) { @read_step(clause) } else { open_run.step }
+  var given_step = if break_clause is some(clause) { @read_step(clause) } else { open_run.step }
 
   // An empty drawer has nothing to move.
   length = PositiveLength.of(measurement.length) else return
+  if given_step is some(step)
+      and measurement.step_between_boxes(step.as_written.value) is some(boxes) {
+    given_step = Step(boxes)
+  }
+
   step_unit = if given_step is some(step)
       and not measurement.would_be_miscounted_in(step.as_written.value) {
     step.unit

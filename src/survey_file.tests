@@ -220,6 +220,39 @@ test "a length that's repeated in any unit is refused, and never counted twice" 
   expect complaint("{start} {first.write(length)} {second.write(length)}").starts_with(line)
 }
 
+// Returns the step that a line of files gets, or the survey's mistake.
+fn step_of(details: Str) -> Text {
+  text = "unit box: 100 mm\nunit drawer: 500 mm\n{up_to_a_run}from Cellar: {details}"
+  entry = (parse(text) catch e { return e.message }).entries.first() else return "no files"
+  lengths.write_mm(entry.step)
+}
+
+test "a whole number of boxes counts the boxes that are there" {
+  line = each("4 half-full boxes", "4 1/2 boxes 50% full", "4 boxes half full + 2 cm + 30 mm")
+  expect step_of("{line}, break every 3 BOXES") == "150 mm"
+  line_of_full =
+    each("2 1/2 boxes", "2 boxes + 1 box 80% full", "2 boxes + 1 box", "0 boxes + 1 cm")
+  expect step_of("{line_of_full}, break every 1 box") == "100 mm"
+}
+
+test "any other step is a length of files" {
+  step = each("1 box 100% full", "2 half-full boxes", "1/5 drawer", "1 box + 0 mm", "10 cm")
+  expect step_of("6 in + 2 boxes half full + 1 drawer, break every {step}") == "100 mm"
+  expect step_of("{each("3 ft", "2 drawers half full")}, break every 1 box") == "100 mm"
+}
+
+test "boxes that aren't in one row need lines of their own, unless there are no files" {
+  line = each(
+    "6 in + 2 boxes",
+    "2 boxes half full + 50.001 mm",
+    "1 1/2 boxes + 1 mm",
+    "2 boxes 0% full + 1 mm",
+  )
+  expect step_of("{line}, break every 1 box")
+    == "to break between boxes here, give each part its own line"
+  expect step_of("{each("0 in + 0 boxes", "3 boxes 0% full")}, break every 1 box") == "no files"
+}
+
 // This goes by the boxes that are there, and not by the rule for which lines are accepted.
 test "where breaks are allowed between boxes, none is inside one" (cellar: Cellar) {
   office = each(cellar.between_boxes())
