@@ -50,6 +50,9 @@ A name can't have a colon in it. Indentation is ignored, and so is a line that b
 `+` between them, unless they're parts of one, as in `1 m 20 cm`. A shelf's width is one figure, or
 feet and inches.
 
+**Shelves** have commas between them. Each is a width, or a count and a width: `600 mm`, `4 x 900 mm`,
+`24 shelves of 900 mm` or `1 shelf of 600 mm`. A count is digits alone, so write 1,200 as `1200`.
+
 **Breaks.** A crate or a shelf may end between any two `from` lines. To allow breaks inside a line,
 add `, break every STEP` to it or to its run, and to exempt a line, add `, no breaks`.
 - A step **counts boxes** if it's just a whole number of one of your own units, with no fullness, and

@@ -150,6 +150,36 @@ test "boxes that no one step would keep whole are refused" with scenarios {
   })
 }
 
+test "a cabinet's shelves can be counted in words" with scenarios {
+  survey = "unit shelf/shelves: 3 ft\n" + sales_office(
+    "from Rack: 2 shelves half full, break every 1 shelf",
+    "21 shelves of 900 mm, 1 Shelf of 600 mm, 2 x 1 m",
+  )
+
+  var stdout = """
+    Cabinet  Shelf    Width     Files  Growth    Spare  Crates  Holds
+    A            1   900 mm  457.2 mm    0 mm   442 mm  1       Sales: Orders
+    A            2   900 mm  457.2 mm    0 mm   442 mm  2       Sales: Orders
+
+    """
+  for number in 3..=21 {
+    stdout.add("A           {"{number}".pad_start(2)}   900 mm      0 mm    0 mm   900 mm  none\n")
+  }
+
+  stdout.add("""
+    A           22   600 mm      0 mm    0 mm   600 mm  none
+    A           23  1000 mm      0 mm    0 mm  1000 mm  none
+    A           24  1000 mm      0 mm    0 mm  1000 mm  none
+
+    914.4 mm of files and 0 mm of growth take 2 crates and 2 shelves.
+    The building has 24 shelves, 21500 mm in all.
+
+    """)
+  with_tool(() => {
+    expect run_command("plan -", input: survey) == CommandResult { stdout }
+  })
+}
+
 // Changes one character of the example, or cuts it short there.
 test "a damaged survey doesn't crash or hang the program" (position: u16, new_character: Char?) {
   index = Int(position) % example.size

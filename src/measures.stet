@@ -20,7 +20,7 @@ table BuiltIn | ticks: PositiveLength | system: System | other_names: Str {
 }
 
 const reserved_words = ["full", "half", "half-full", "linear"]
-const digits = ascii_set("0123456789")
+pub const digits = ascii_set("0123456789")
 const blanks = ascii_set(" \t")
 
 // `built_in` is none for one of the survey's own units, such as a drawer.
@@ -291,7 +291,7 @@ fn to_number(text: Str) -> Int { text.parse_digits(10) else fail too_many_digits
 fn too_many_digits() -> Mistake { mistake("that number has too many digits") }
 
 // Consumes the next word if it's this one, in any case.
-fn eat_word(edit input: scan.Scanner, word: Str) -> Bool {
+pub fn eat_word(edit input: scan.Scanner, word: Str) -> Bool {
   var ahead = input
   ahead.skip_while(blanks)
   if not ahead.eat_chars_while(is_word_character).equals_no_case_ascii(word) { return false }

@@ -1,7 +1,8 @@
 // Reads a survey. Each line has the form `keyword name: details`, as README.md describes.
+import scan
 import unicode
 import ./lengths { PositiveLength, Unit }
-import ./measures { Measurement, Mistake, Units, mistake }
+import ./measures { Measurement, Mistake, Units, eat_word, mistake }
 import ./surveys { Department, Entry, Growth, Run, Shelf, Survey }
 
 // `line_number` is none if the survey as a whole lacks something.
@@ -132,7 +133,7 @@ fn Reader.read_crate(edit self, name: Str, details: Str) {
   @crate_length = @read_positive(details)
 }
 
-// Reads shelves such as "4 x 900 mm, 600 mm".
+// Reads shelves such as "4 x 900 mm, 600 mm, 24 shelves of 1 m".
 fn Reader.read_cabinet(edit self, name: Str, details: Str) {
   cabinet = @cabinets.size
   var number: Size = 0
@@ -148,13 +149,21 @@ fn Reader.read_cabinet(edit self, name: Str, details: Str) {
   @cabinets.push(name)
 }
 
-// Splits "4 x 900 mm" into its count and its width. The count may be left out.
+// Splits "4 x 900 mm" or "4 shelves of 900 mm" into its count and its width. The count may be left
+// out. Without the "of", "2 shelves" is a width, in a unit of that name.
 fn split_count(group: Str) -> (u32, Str) {
-  (before, some(width)) = group.cut('x') else return (1, group)
-  digits = before.trim()
-  if not digits.bytes.all(byte => byte.is_digit()) { return (1, group) }  // as in "2 boxes"
+  var input = scan.new(group)
+  digits = input.eat_word(measures.digits)
+  if input.eat_token("x") { return (read_count(digits), input.rest) }
+
+  has_noun = eat_word(edit input, "shelves") or eat_word(edit input, "shelf")
+  if has_noun and eat_word(edit input, "of") { return (read_count(digits), input.rest) }
+  (1, group)
+}
+
+fn read_count(digits: Str) -> u32 {
   if digits.parse_digits(10) is some(number) and u32.of(number) is some(count) and count > 0 {
-    return (count, width)
+    return count
   }
 
   fail mistake("'{digits}' isn't a possible number of shelves")

@@ -22,6 +22,35 @@ test "cabinets have shelves of several widths" {
     == [(0, 1, 900 * mm), (0, 2, 900 * mm), (0, 3, 1000 * mm), (1, 1, 800 * mm), (1, 2, 12 * inch)]
 }
 
+fn widths_in_mm(shelves: Str) -> List<Int> {
+  survey = parse("unit shelf/shelves: 300 mm\ncrate: 1 m\ncabinet A: {shelves}")
+  survey.shelves.map(shelf => shelf.width / mm)
+}
+
+test "shelves can be counted in words, even where a shelf is a unit too" {
+  expect widths_in_mm(each("2 shelves of 900 mm", "2 SHELF  Of 90cm", "02shelves of 3 shelves"))
+    == [900, 900]
+  expect widths_in_mm("1 shelves of 1 m, 2 x 1 shelf, 2 shelves, 1 Shelf of 5 cm")
+    == [1000, 300, 300, 600, 50]
+}
+
+test "a count in words is a whole number of shelves, before one width" {
+  count = each("0", "4294967296", "")
+  expect complaint("cabinet A: {count} shelves of 1 m")
+    == "1: '{count}' isn't a possible number of shelves"
+  shelves = each(
+    "2.5 shelves of 1 m",
+    "1,200 shelves of 1 m",
+    "2 shelves of",
+    "2 shelves 1 m",
+    "2 x 3 shelves of 1 m",
+    "2 shelves of 900 x 300 mm",
+    "2 shelves of 1 m + 1 m",
+  )
+
+  expect complaint("unit shelf/shelves: 3 ft\ncabinet A: {shelves}").starts_with("2: ")
+}
+
 test "files belong to the run and the department above them" {
   survey = parse(
     building + """
@@ -177,7 +206,14 @@ table Separator | text: Str {
 }
 
 type Small = Int where 1 <= it <= 4
-data Shelves { separator: Separator, count: Small, measure: Measure, size: Small }
+
+data Shelves {
+  separator: Separator,
+  count: Small,
+  is_in_words: Bool,
+  measure: Measure,
+  size: Small,
+}
 
 // Every shelf is at least a foot wide, so none could be the inches of the one before it.
 fn Shelves.width(self) -> Int { @size * (12 * inch).round_up(@measure.length) }
@@ -189,7 +225,12 @@ test "a cabinet has just the shelves that were meant, or is refused" (
   var text = "crate: 1 m\ncabinet A: ", widths = List<Int>()
   for index, same in [first] + rest {
     if index > 0 { text.add(same.separator.text) }
-    if same.count > 1 { text.add("{same.count} x ") }
+    if same.is_in_words {
+      text.add("{same.count} shelves of ")
+    } else if same.count > 1 {
+      text.add("{same.count} x ")
+    }
+
     text.add(same.measure.write(same.width()))
     widths.grow_by(same.count, same.width())
   }
