@@ -180,6 +180,16 @@ test "a cabinet's shelves can be counted in words" with scenarios {
   })
 }
 
+test "a shelf's width and depth aren't taken for hundreds of shelves" with scenarios {
+  with_tool(() => {
+    survey = sales_office("from Basement: 30 m, break every 5 cm", "900 x 300 mm")
+    expect run_command("plan -", input: survey) == refused(
+      "line 4: '900' isn't a possible number of shelves before an x, where 20 is the most: "
+        + "leave out a shelf's depth, and write more shelves as in '24 shelves of 900 mm'"
+    )
+  })
+}
+
 // Changes one character of the example, or cuts it short there.
 test "a damaged survey doesn't crash or hang the program" (position: u16, new_character: Char?) {
   index = Int(position) % example.size
