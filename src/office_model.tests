@@ -83,7 +83,11 @@ pub fn Office.survey_text(self) -> Text {
   for cabinet in @slots().chunks_by(slot => slot.cabinet) {
     widths = @shelves[first..first + cabinet.size].map(shelf => shelf.width.text)
     groups = widths.chunks_by(width => width).map(same => {
-      if same.size == 1 { same[0] } else { "{same.size} x {same[0]}" }
+      match same.size {
+        1 => same[0]
+        2..=20 => "{same.size} x {same[0]}"
+        else => "{same.size} shelves of {same[0]}"
+      }
     })
 
     text.add("cabinet C{cabinet[0].cabinet}: {groups.join(", ")}\n")

@@ -88,11 +88,27 @@ fn with_cabinets(office: Office, counts: [Int]) -> Text {
   var text = office.survey_text()
   for index, count in counts {
     if count > 0 {
-      text.add("cabinet New {index}: {count} x {office.widest() / mm} mm\n")
+      text.add("cabinet New {index}: {count} shelves of {office.widest() / mm} mm\n")
     }
   }
 
   text
+}
+
+test "any number of lacking shelves can be added, in the report's own words" {
+  count = each(1, 20, 21, 1200)
+  survey = """
+    crate: 1 m
+    cabinet A: 2 ft 1/3 in
+    department Sales: shared
+    run Orders: growth 0%
+    from Rack: {2 * (count + 1)} ft, break every 2 ft
+    """
+  first_line = (advice(survey) else panic("nothing is lacking")).lines()[0]
+  (_, lacking) = figures(before(first_line, "."), ", as ")
+  expect lacking
+    == "{count.with_commas()} {if count == 1 { "shelf" } else { "shelves" }} of 618 1/15 mm"
+  expect advice("{survey}\ncabinet B: {lacking.replace(",", "")}") is none
 }
 
 fn shelves(count: Int) -> Text { counted(count, "shelf", "shelves") }

@@ -242,6 +242,25 @@ test "a cabinet has just the shelves that were meant, or is refused" (
   }
 }
 
+test "only a count that couldn't be a shelf's width may stand before an x" (
+  large: u16,
+  measure: Measure,
+  is_first: Bool,
+) {
+  count = each(1, 20, 21, 36, 90, 900, Int(large) % 2000 + 1)
+  width = measure.write(12 * inch)
+  start = "crate: 1 m\ncabinet A: {if is_first { "" } else { "20 x 1 m, " }}"
+  total = count + if is_first { 0 } else { 20 }
+  expect parse("{start}{count} shelves of {width}").shelves.size == total
+
+  text = "{start}{count}{each(" x ", "X", " × ")}{width}"
+  if count <= 20 {
+    expect parse(text).shelves.size == total
+  } else {
+    expect complaint(text).starts_with("2: ") and complaint(text).contains("shelves of")
+  }
+}
+
 test "a length that's repeated in any unit is refused, and never counted twice" (
   quarters: u8,
   measure: Measure,
