@@ -6,7 +6,6 @@
 - **May departments or cabinets be reordered to make things fit?** No. Both are taken in the survey's order, so another order could lack less shelving.
 - **How long is a drawer or a box?** They vary, so the survey has to say. There's no default.
 - **Is `1 drawer 20 in` a drawer and 20 inches more, or a drawer with 20 inches in it?** Here it's the sum.
-- **Is there a most shelves that a cabinet can have?** There's none here, so a width and depth, as in `900 x 300 mm`, is read as 900 shelves.
 - **May two lines name the same place?** Yes, and both are counted, so a line that's pasted twice isn't noticed. Labels count each line's files from their own start.
 
 ## Rules that must always hold
@@ -16,7 +15,7 @@
 4. No shelf is overfilled, even after its files have grown as expected.
 5. My files are only split where I allowed it. Where I allow breaks between boxes or drawers, none is ever split.
 6. A department that's marked separate never shares a cabinet with another.
-7. If I'm told that shelving is lacking, it really is, and adding that much is enough.
+7. If I'm told that shelving is lacking, it really is, and adding that much is enough, however many shelves it is.
 
 ## Other rules
 - A crate holds one run's files, for one shelf. Crates are numbered from 1 through the whole move.

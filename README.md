@@ -52,6 +52,8 @@ feet and inches.
 
 **Shelves** have commas between them. Each is a width, or a count and a width: `600 mm`, `4 x 900 mm`,
 `24 shelves of 900 mm` or `1 shelf of 600 mm`. A count is digits alone, so write 1,200 as `1200`.
+Before `x` or `×` it's at most 20, since `900 x 300 mm` is a catalog's width and depth. For more,
+write `shelves of`. A cabinet may total more than 20.
 
 **Breaks.** A crate or a shelf may end between any two `from` lines. To allow breaks inside a line,
 add `, break every STEP` to it or to its run, and to exempt a line, add `, no breaks`.

@@ -8,6 +8,8 @@ import ./surveys { Department, Entry, Growth, Run, Shelf, Survey }
 // `line_number` is none if the survey as a whole lacks something.
 pub data InvalidSurvey { line_number: Size?, message: Text }
 
+const max_count_before_x = 20
+
 type Keyword = unit | crate | cabinet | department | run | from
 
 // The distance between the permitted breaks in a line's files.
@@ -154,11 +156,24 @@ fn Reader.read_cabinet(edit self, name: Str, details: Str) {
 fn split_count(group: Str) -> (u32, Str) {
   var input = scan.new(group)
   digits = input.eat_word(measures.digits)
-  if input.eat_token("x") { return (read_count(digits), input.rest) }
+  if input.eat_token("x") { return (read_count_before_x(digits), input.rest) }
 
   has_noun = eat_word(edit input, "shelves") or eat_word(edit input, "shelf")
   if has_noun and eat_word(edit input, "of") { return (read_count(digits), input.rest) }
   (1, group)
+}
+
+// A larger number is likely to be a width, since a catalog gives one shelf as "900 x 300 mm".
+fn read_count_before_x(digits: Str) -> u32 {
+  number = digits.parse_digits(10)  // none if there are no digits, or too many
+  if digits.is_empty() or (number is some(count) and count <= max_count_before_x) {
+    return read_count(digits)
+  }
+
+  fail mistake(
+    "'{digits}' isn't a possible number of shelves before an x, where {max_count_before_x} is the "
+      + "most: leave out a shelf's depth, and write more shelves as in '24 shelves of 900 mm'"
+  )
 }
 
 fn read_count(digits: Str) -> u32 {

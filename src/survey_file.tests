@@ -89,8 +89,11 @@ test "a survey needs crates and shelves" {
   expect complaint(each("crate: 0 m", "cabinet A: 2 x 0 mm", "unit box: 0 in"))
     == "1: that length can't be zero"
   expect complaint("cabinet A: 0 x 1 m") == "1: '0' isn't a possible number of shelves"
-  expect complaint("cabinet A: 9999999999 x 1 m")
-    == "1: '9999999999' isn't a possible number of shelves"
+  count = each("9999999999", "99999999999999999999")
+  expect complaint("cabinet A: {count} shelves of 1 m")
+    == "1: '{count}' isn't a possible number of shelves"
+  expect complaint("cabinet A: {count} x 1 m")
+    .starts_with("1: '{count}' isn't a possible number of shelves before an x, where 20 is")
   expect complaint("cabinet A: 2 x 1,200 mm") == "1: expected a unit after '1'"
   expect complaint("{building}crate: 2 m").starts_with("3: there's one size of crate")
 }
