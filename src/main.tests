@@ -190,6 +190,14 @@ test "a shelf's width and depth aren't taken for hundreds of shelves" with scena
   })
 }
 
+test "a drawer and what it holds aren't added up" with scenarios {
+  with_tool(() => {
+    survey = sales_office("from Room 4: 1 drawer 20 in, break every 2 in")
+    expect run_command("plan -", input: survey)
+      == refused("line 7: that's two lengths: give one, or put a + between them to add them up")
+  })
+}
+
 // Changes one character of the example, or cuts it short there.
 test "a damaged survey doesn't crash or hang the program" (position: u16, new_character: Char?) {
   index = Int(position) % example.size
