@@ -42,7 +42,7 @@ pub table Thing | words: Str    | singular: Str | plural: Str | length: Int {
   meter         | "metres"      | "m"           | "m"         | 1000 * mm
 }
 
-const own_units = """
+pub const own_units = """
   unit drawer: 26 1/2 in
   unit box: 40.5 cm
   unit shelf/shelves: 2 ft 10 in
@@ -70,7 +70,7 @@ fn mixed(whole: Int, part: Part, words: Str, unit: Unit) -> Measure {
   Measure { text: "{whole}{part.words}{words}", length, unit }
 }
 
-fn Term.measure(self) -> Measure {
+pub fn Term.measure(self) -> Measure {
   match self {
     :millimeters(whole, part) => mixed(whole, part, " mm", plain("mm", mm))
     :centimeters(count) => {

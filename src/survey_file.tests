@@ -1,5 +1,5 @@
 import ./lengths { inch, mm }
-import ./measured_office { Cellar, MeasuredOffice }
+import ./measured_office { Cellar, Container, Count, Fullness, MeasuredOffice, Term, own_units }
 import ./office_model { Office }
 
 const building = "crate: 1 m\ncabinet A: 900 mm\n"
@@ -281,6 +281,28 @@ test "a length that's repeated in any unit is refused, and never counted twice" 
   line = "{start.lines().size}: "
   expect not complaint("{start} {first.write(length)}").starts_with(line)
   expect complaint("{start} {first.write(length)} {second.write(length)}").starts_with(line)
+}
+
+test "boxes and any other amount need a + between them, wherever a length is read" (
+  count: Count,
+  container: Container,
+  fullness: Fullness,
+  other: Term,
+) {
+  boxes = Term.things(count, container, fullness).measure().text
+  (first, second) = each((boxes, other.measure().text), (other.measure().text, boxes))
+  start = own_units + each(
+    "crate:",
+    "unit tray:",
+    "{up_to_a_run}from Desk:",
+    "{up_to_a_run}from Desk: 1 m, break every",
+    "{up_to_a_run}run Deeds: growth 0%, break every",
+  )
+
+  line = "{start.lines().size}: "
+  expect not complaint("{start} {first} + {second}").starts_with(line)
+  expect complaint("{start} {first} {second}")
+    == "{line}that's two lengths: give one, or put a + between them to add them up"
 }
 
 // Returns the step that a line of files gets, or the survey's mistake.
