@@ -5,7 +5,6 @@
 - **What does spreading room for growth mean?** Here, every shelf keeps free the growth of the files that stand on it. Shelving that's left over after that stays empty at the end, and isn't shared out.
 - **May departments or cabinets be reordered to make things fit?** No. Both are taken in the survey's order, so another order could lack less shelving.
 - **How long is a drawer or a box?** They vary, so the survey has to say. There's no default.
-- **Is `1 drawer 20 in` a drawer and 20 inches more, or a drawer with 20 inches in it?** Here it's the sum.
 - **May two lines name the same place?** Yes, and both are counted, so a line that's pasted twice isn't noticed. Labels count each line's files from their own start.
 
 ## Rules that must always hold
@@ -28,7 +27,7 @@
 - Lengths of files are printed exactly, with a fraction where a decimal won't do, as in 220 2/15 mm. Growth is rounded up to a millimeter, and spare room and positions on a shelf are rounded down.
 - The total growth is rounded up once, so it can be less than the sum of the shelves' rounded figures.
 - A length that can't be kept exactly is refused, never rounded. Six decimals of an inch or a millimeter always can, as can a third, seventh, ninth or 64th. One length is at most 1,000 km, and growth has at most two decimals.
-- "3 drawers half full" means that all three are, and "2 ft 6 in half full" is half of 30 in. A fullness doesn't reach back past a `+`, or past one of the survey's own units.
+- "3 drawers half full" means that all three are, and "2 ft 6 in half full" is half of 30 in. A fullness doesn't reach back past a `+`.
 - Where a step counts boxes, the rest that follows the whole boxes moves in one piece, even if it's several small ones, as in `2 boxes + 2 boxes 40% full`.
 - A `from` line of length zero is accepted and gets no crate, and a department with no files takes no cabinet.
 - Two cabinets, two departments, or two runs of one department can't have the same name, whatever its case, the kind or number of spaces between its words, or any invisible characters.

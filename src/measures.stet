@@ -176,10 +176,7 @@ fn Units.read_terms(self, text: Str, advice: Str) -> List<Term> {
   loop {
     follows_plus = not terms.is_empty() and input.eat("+")
     term = @read_term(edit input)
-    if not follows_plus
-        and terms.last() is some(before)
-        and before.built_in is not none
-        and term.built_in is not none {
+    if not follows_plus and terms.last() is some(before) {
       if not is_remainder(term, before) { fail mistake(advice) }
 
       // In "2 ft 6 in half full", the feet are half full too.

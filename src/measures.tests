@@ -26,9 +26,19 @@ test "feet and inches add up" {
 
 test "lengths that aren't parts of one need a plus between them" {
   expect convert(
-    each("3 ft 2 ft", "2 ft 914 mm", "1 m 1 in", "1 ft 12 in", "1.5 ft 1 in", "1 in 1 ft")
+    each(
+      "3 ft 2 ft",
+      "2 ft 914 mm",
+      "1 m 1 in",
+      "1 ft 12 in",
+      "1.5 ft 1 in",
+      "1 in 1 ft",
+      "2 boxes 30 in",
+      "2 boxes 3/4 full 1 in",
+    )
   ) == "that's two lengths: give one, or put a + between them to add them up"
-  expect convert(each("3 ft + 2 ft", "1 yd 1 ft + 12 in", "4 boxes", "2 boxes 30 in")) == "1524 mm"
+  expect convert(each("3 ft + 2 ft", "1 yd 1 ft + 12 in", "4 boxes", "2 boxes + 30 in"))
+    == "1524 mm"
 }
 
 test "drawers and boxes may be partly full" {
@@ -37,7 +47,7 @@ test "drawers and boxes may be partly full" {
   expect convert(each("3 drawers half-full", "1 drawer + 1 drawer 50% full", "1 1/2 Drawers"))
     == "990.6 mm"
   expect convert("1 drawer 1/3 full") == "220 2/15 mm"
-  expect convert("2 boxes 3/4 full 1 in") == "596.9 mm"
+  expect convert("2 boxes 3/4 full + 1 in") == "596.9 mm"
   expect convert("2 shelves") == "1828.8 mm"
 }
 
@@ -131,7 +141,7 @@ test "a fullness covers all of its length, however that's written, and no other 
   text = "{shelf.text()} {percent}% full"
   length = shelf.length() * percent / 100
   expect convert(text) == lengths.write_mm(length)
-  expect convert("1 box {text}") == lengths.write_mm(15 * inch + length)
+  expect convert("1 box + {text}") == lengths.write_mm(15 * inch + length)
   expect convert(each("{other.text()} + {text}", "{text} + {other.text()}"))
     == lengths.write_mm(other.length() + length)
 }
