@@ -28,6 +28,7 @@
 - The total growth is rounded up once, so it can be less than the sum of the shelves' rounded figures.
 - A length that can't be kept exactly is refused, never rounded. Six decimals of an inch or a millimeter always can, as can a third, seventh, ninth or 64th. One length is at most 1,000 km, and growth has at most two decimals.
 - "3 drawers half full" means that all three are, and "2 ft 6 in half full" is half of 30 in. A fullness doesn't reach back past a `+`.
+- `1 full box` is `1 box` in a step too, so it counts boxes. `1 box 100% full` gives a fullness, so it's a length.
 - Where a step counts boxes, the rest that follows the whole boxes moves in one piece, even if it's several small ones, as in `2 boxes + 2 boxes 40% full`.
 - A `from` line of length zero is accepted and gets no crate, and a department with no files takes no cabinet.
 - Two cabinets, two departments, or two runs of one department can't have the same name, whatever its case, the kind or number of spaces between its words, or any invisible characters.

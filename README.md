@@ -48,7 +48,9 @@ A name can't have a colon in it. Indentation is ignored, and so is a line that b
 **Lengths** are in mm, cm, m, in, ft, yd or your own units: `1.2 m`, `2' 6 1/2"`, `12 linear feet`,
 `1/3 drawer`, `3 half-full drawers`, `2 boxes + 1 box 80% full`. Two amounts need a `+` between them,
 so `1 drawer 20 in` is refused, unless they're parts of one length, as in `2 ft 6 in` or `1 m 20 cm`.
-A shelf's width is never a sum: it's one figure, or feet and inches.
+A shelf's width is never a sum: it's one figure, or feet and inches. `3 full drawers` is `3 drawers`,
+and `3 half full drawers` is `3 half-full drawers`. Both need a whole number first, since
+`2 1/2 full drawers` could mean two things.
 
 **Shelves** have commas between them. Each is a width, or a count and a width: `600 mm`, `4 x 900 mm`,
 `24 shelves of 900 mm` or `1 shelf of 600 mm`. A count is digits alone, so write 1,200 as `1200`.

@@ -198,6 +198,59 @@ test "a drawer and what it holds aren't added up" with scenarios {
   })
 }
 
+test "drawers may be counted as full or half full" with scenarios {
+  survey = sales_office(
+    """
+      from Room 4: 3 half full drawers + 6 in
+      from Room 5: 2 full drawers
+      run Quotes: growth 10%, break every 1/4 drawer
+      from Room 5: 2 drawers 3/4 full
+      """,
+    "4 shelves of 1.2 m",
+  ).replace("growth 0%", "growth 0%, break every 1 drawer")
+  stdout = """
+    ------------------------------------------------------------------------
+    CRATE 1 of 6
+    Files  Sales: Orders, 660.4 mm
+    From   Room 4, the first 2 part-full drawers (660.4 mm)
+    To     cabinet A, shelf 1, at the left end
+    ------------------------------------------------------------------------
+    CRATE 2 of 6
+    Files  Sales: Orders, 482.6 mm
+    From   Room 4, from 2 part-full drawers to the end (482.6 mm)
+    To     cabinet A, shelf 1, after crate 1, 660 mm from the left
+    ------------------------------------------------------------------------
+    CRATE 3 of 6
+    Files  Sales: Orders, 660.4 mm
+    From   Room 5, the first 1 drawer (660.4 mm)
+    To     cabinet A, shelf 2, at the left end
+    ------------------------------------------------------------------------
+    CRATE 4 of 6
+    Files  Sales: Orders, 660.4 mm
+    From   Room 5, from 1 drawer to the end (660.4 mm)
+    To     cabinet A, shelf 3, at the left end
+    ------------------------------------------------------------------------
+    CRATE 5 of 6
+    Files  Sales: Quotes, 330.2 mm
+    From   Room 5, the first 330.2 mm (330.2 mm)
+    To     cabinet A, shelf 3, after crate 4, 660 mm from the left
+    ------------------------------------------------------------------------
+    CRATE 6 of 6
+    Files  Sales: Quotes, 660.4 mm
+    From   Room 5, from 330.2 mm to the end (660.4 mm)
+    To     cabinet A, shelf 4, at the left end
+    ------------------------------------------------------------------------
+
+    """
+  with_tool(() => {
+    expect run_command("labels -", input: survey) == CommandResult { stdout }
+    unclear = sales_office("from Room 4: 2 1/2 full drawers, break every 2 in")
+    expect run_command("plan -", input: unclear) == refused(
+      "line 7: that could mean two things: write as in '2 1/2 drawers' or '2 drawers 1/2 full'"
+    )
+  })
+}
+
 // Changes one character of the example, or cuts it short there.
 test "a damaged survey doesn't crash or hang the program" (position: u16, new_character: Char?) {
   index = Int(position) % example.size

@@ -50,7 +50,15 @@ pub const own_units = """
   """
 
 pub type Percent = Int where 20 <= it <= 100
-pub type Fullness = full | half_full_first | half_full | two_thirds_full | percent_full(Percent)
+
+pub type Fullness =
+  | full
+  | full_first
+  | half_full_first
+  | half_and_full_first
+  | half_full
+  | two_thirds_full
+  | percent_full(Percent)
 
 pub type Millimeters = Int where 50 <= it <= 700
 pub type Inches = Int where 2 <= it <= 11
@@ -92,8 +100,12 @@ pub fn Term.measure(self) -> Measure {
 
 fn count_things(count: Count, thing: Thing, fullness: Fullness) -> Measure {
   (words, length) = match fullness {
-    :full => ("{thing.words}", thing.length)
-    :half_full_first => ("half-full {thing.words}", share(thing.length, 1, 2))
+    :full_first if count.below == 1 => ("full {thing.words}", thing.length)
+    :half_and_full_first if count.below == 1 =>
+      ("half full {thing.words}", share(thing.length, 1, 2))
+    :full | :full_first => ("{thing.words}", thing.length)
+    :half_full_first | :half_and_full_first =>
+      ("half-full {thing.words}", share(thing.length, 1, 2))
     :half_full => ("{thing.words} half full", share(thing.length, 1, 2))
     :two_thirds_full => ("{thing.words} 2/3 full", share(thing.length, 2, 3))
     :percent_full(percent) => ("{thing.words} {percent}% full", share(thing.length, percent, 100))
@@ -110,7 +122,7 @@ fn count_things(count: Count, thing: Thing, fullness: Fullness) -> Measure {
     Pile { length: min(length, total - index * length), container, capacity: length }
   })
 
-  is_plain = container is not none and fullness is :full and count.below == 1
+  is_plain = container is not none and fullness is :full | :full_first and count.below == 1
   plain_count: Int? = if is_plain { count.above } else { none }
   Measure { text: "{count.words} {words}", length: total, unit, piles, plain_count }
 }

@@ -201,15 +201,21 @@ fn is_remainder(term: Term, before: Term) -> Bool {
 }
 
 fn Units.read_term(self, edit input: scan.Scanner) -> Term {
+  start = input.offset()
   amount = read_number(edit input) else fail expected("a number", input)
-  is_half_full = eat_word(edit input, "half-full")
-  _ = eat_word(edit input, "linear")
+  is_whole_number = amount.is_whole() and not input.text_since(start).has('/')
+  adjective = read_adjective(edit input)
+  if adjective is some(given) and given.needs_whole_number and not is_whole_number {
+    fail mistake("that could mean two things: write as in '2 1/2 drawers' or '2 drawers 1/2 full'")
+  }
+
   KnownUnit { unit, built_in } = @read_unit(edit input)
-  fullness = if is_half_full { one_half } else { read_fullness(edit input) }
+  fullness = if adjective is some(given) { given.fullness } else { @read_fullness(edit input) }
   Term { amount, unit, built_in, fullness }
 }
 
 fn Units.read_unit(self, edit input: scan.Scanner) -> KnownUnit {
+  _ = eat_word(edit input, "linear")
   input.skip_while(blanks)
   if input.peek() is some(mark) and not is_word_character(mark) {
     unit = @by_name.get("{mark}") else fail expected("a unit", input)
@@ -223,18 +229,40 @@ fn Units.read_unit(self, edit input: scan.Scanner) -> KnownUnit {
     else fail mistake("'{name}' isn't a unit yet: define it above, as in 'unit drawer: 26 in'")
 }
 
+fn Units.is_unit_next(self, input: scan.Scanner) -> Bool {
+  var ahead = input
+  _ = @read_unit(edit ahead) catch _ { return false }
+  true
+}
+
 const one = Fraction { numerator: 1, denominator: 1 }
 const one_half = Fraction { numerator: 1, denominator: 2 }
 
+// What may come between a number and its unit. "3 full drawers" says no more than "3 drawers".
+table Adjective | fullness: Fraction? | needs_whole_number: Bool {
+  full          | none                | true
+  half_full     | one_half            | true
+  hyphenated    | one_half            | false
+}
+
+fn read_adjective(edit input: scan.Scanner) -> Adjective? {
+  if eat_word(edit input, "full") { return :full }
+  if eat_word(edit input, "half-full") { return :hyphenated }
+  var ahead = input
+  if not (eat_word(edit ahead, "half") and eat_word(edit ahead, "full")) { return none }
+  input = ahead
+  :half_full
+}
+
 // Reads "half full", "3/4 full" or "80% full". Returns none if none of them comes next.
-fn read_fullness(edit input: scan.Scanner) -> Fraction? {
+fn Units.read_fullness(self, edit input: scan.Scanner) -> Fraction? {
   if eat_word(edit input, "half-full") { return one_half }
 
-  // A number here may also begin the next term, as in 2 ft 6 in.
+  // A number here may also begin the next term, as in "2 ft 6 in" or "1 box 3 full drawers".
   var ahead = input
   share = try read_number(edit ahead)
   is_percent = ahead.eat_token("%")
-  if not eat_word(edit ahead, "full") { return none }
+  if not eat_word(edit ahead, "full") or (not is_percent and @is_unit_next(ahead)) { return none }
   input = ahead
 
   denominator =

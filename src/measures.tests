@@ -51,6 +51,19 @@ test "drawers and boxes may be partly full" {
   expect convert("2 shelves") == "1828.8 mm"
 }
 
+test "full and half full may come between a whole number and its unit" {
+  expect convert(each("3 full drawers", "3 FULL drawers", "1 full drawer + 2 drawers"))
+    == "1981.2 mm"
+  expect convert(each("3 half full drawers", "3 Half  Full drawers")) == "990.6 mm"
+  expect convert("2 1/2 half-full drawers") == "825.5 mm"
+  expect convert(
+    "{each("2 1/2", "2.5", "3/4", "half", "2 4/4")} {each("full", "half full")} drawers"
+  ) == "that could mean two things: write as in '2 1/2 drawers' or '2 drawers 1/2 full'"
+  expect office_units().read(
+    each("full drawers", "3 half drawers", "3 full drawers half full", "3 full half-full drawers")
+  ) fails Mistake { .. }
+}
+
 test "a shelf that's measured in two units and half full holds half of both" {
   expect convert(each("30 in half full", "2 ft 6 in half full", "2' 6\" 1/2 full")) == "381 mm"
   expect convert("1 m 20 cm 50% full") == "600 mm"

@@ -314,7 +314,7 @@ fn step_of(details: Str) -> Text {
 
 test "a whole number of boxes counts the boxes that are there" {
   line = each("4 half-full boxes", "4 1/2 boxes 50% full", "4 boxes half full + 2 cm + 30 mm")
-  expect step_of("{line}, break every 3 BOXES") == "150 mm"
+  expect step_of("{line}, break every {each("3 BOXES", "3 full boxes")}") == "150 mm"
   line_of_full =
     each("2 1/2 boxes", "2 boxes + 1 box 80% full", "2 boxes + 1 box", "0 boxes + 1 cm")
   expect step_of("{line_of_full}, break every 1 box") == "100 mm"
