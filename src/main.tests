@@ -251,6 +251,18 @@ test "drawers may be counted as full or half full" with scenarios {
   })
 }
 
+test "a line that's pasted twice isn't counted twice" with scenarios {
+  survey = sales_office("""
+    from Room 4, drawer 1: 1 drawer
+    from Room 4, drawer 2: 1 drawer
+    from room 4,  Drawer 1: 1 drawer
+    """)
+  with_tool(() => {
+    expect run_command("plan -", input: survey)
+      == refused("line 9: place room 4,  Drawer 1 is already on line 7")
+  })
+}
+
 // Changes one character of the example, or cuts it short there.
 test "a damaged survey doesn't crash or hang the program" (position: u16, new_character: Char?) {
   index = Int(position) % example.size
