@@ -123,6 +123,7 @@ test "no kind of space or invisible character makes a new name" {
     ("cabinet", "1 m"),
     ("department", "shared"),
     ("department Legal: shared\nrun", "growth 0%"),
+    ("department Legal: shared\nrun Wills: growth 0%\nfrom", "1 in"),
   )
 
   first = "{start} North 1: {details}\n{start.lines().last() else start}"
@@ -141,6 +142,37 @@ test "no kind of space or invisible character makes a new name" {
       expect complaint("{first} {name}: {details}").contains(" is already on ")
     }
   }
+}
+
+// There are so few places that they're often repeated.
+type Place = desk | safe | rack | tray
+type NextLine = files(Place, is_empty: Bool, is_in_capitals: Bool) | new_run | new_department
+
+test "a run names each place once, and other runs may name it again" (lines: List<NextLine>) {
+  var text = up_to_a_run, in_run = List<(Place, Int)>(), entries = 0
+  for line in lines {
+    number = text.lines().size + 1
+    match line {
+      :files(place, is_empty, is_in_capitals) => {
+        name = if is_in_capitals { place.name.upper_ascii() } else { copy place.name }
+        next = "from {name}: {if is_empty { 0 } else { 1 }} in\n"
+        if in_run.first_where(earlier => earlier.0 == place) is some((_, first)) {
+          expect complaint(text + next) == "{number}: place {name} is already on line {first}"
+          continue
+        }
+
+        text.add(next)
+        in_run.push((place, number))
+        if not is_empty { entries += 1 }
+      }
+      :new_run => text.add("run R{number}: growth 0%\n")
+      :new_department => text.add("department D{number}: shared\nrun Wills: growth 0%\n")
+    }
+
+    if line is :new_run | :new_department { in_run.clear() }
+  }
+
+  expect parse(text).entries.size == entries
 }
 
 test "runs of different departments aren't taken for one another" {
