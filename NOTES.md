@@ -5,7 +5,6 @@
 - **What does spreading room for growth mean?** Here, every shelf keeps free the growth of the files that stand on it. Shelving that's left over after that stays empty at the end, and isn't shared out.
 - **May departments or cabinets be reordered to make things fit?** No. Both are taken in the survey's order, so another order could lack less shelving.
 - **How long is a drawer or a box?** They vary, so the survey has to say. There's no default.
-- **May two lines name the same place?** Yes, and both are counted, so a line that's pasted twice isn't noticed. Labels count each line's files from their own start.
 
 ## Rules that must always hold
 1. My files stay in their order, from the old shelf through the crates to the new shelves.
@@ -31,5 +30,5 @@
 - `1 full box` is `1 box` in a step too, so it counts boxes. `1 box 100% full` gives a fullness, so it's a length.
 - Where a step counts boxes, the rest that follows the whole boxes moves in one piece, even if it's several small ones, as in `2 boxes + 2 boxes 40% full`.
 - A `from` line of length zero is accepted and gets no crate, and a department with no files takes no cabinet.
-- Two cabinets, two departments, or two runs of one department can't have the same name, whatever its case, the kind or number of spaces between its words, or any invisible characters.
+- Two cabinets, two departments, two runs of one department, or two places in one run can't have the same name, whatever its case, the kind or number of spaces between its words, or any invisible characters.
 - Reading stops at the survey's first mistake, and gives its line.

@@ -41,7 +41,7 @@ A survey is a text file, with a line `keyword name: details` for each thing.
 | `cabinet NAME: WIDTHS` | A new cabinet's shelves. Cabinets and shelves are filled in the order given. |
 | `department NAME: separate` | Starts a department that has its cabinets to itself. For any other, write `shared`. |
 | `run NAME: growth N%` | Starts an ordered run of that department's files. |
-| `from PLACE: LENGTH` | The run's next files, and where they are now. |
+| `from PLACE: LENGTH` | The run's next files, and where they are now. A run names each place once, even if it's empty. Other runs may name it too. |
 
 A name can't have a colon in it. Indentation is ignored, and so is a line that begins with `#`.
 
@@ -115,8 +115,8 @@ Only tested:
 - That the printed shortage is the proved one. Small offices are compared with an exhaustive search,
   and planned again with the printed cabinets added.
 - That each crate is filled as far as it can be, and which files are listed as too long, and by how much.
-- That two cabinets or departments can't have the same name. The proofs tell cabinets apart by their
-  place in the survey, while movers go by the name.
+- That two cabinets or departments, or two places in a run, can't have the same name. The proofs tell
+  them apart by their order in the survey, while movers go by the name.
 - The program's output streams and exit code, and the messages for a survey's mistakes. These have
   fixed examples only.
 - That the program doesn't crash. Overflow and indexes that aren't proved are checked as it runs.

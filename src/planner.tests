@@ -37,8 +37,8 @@ test "every shelf keeps its own room for growth" {
 }
 
 test "thirds fill a shelf exactly, and a hair more doesn't fit" {
-  start =
-    "crate: 1 m\ncabinet A: 2 x 1 m\n{sales}run Orders: growth 0%\n" + "from a: 1/3 m\n".repeat(2)
+  start = "crate: 1 m\ncabinet A: 2 x 1 m\n{sales}run Orders: growth 0%\n"
+    + "from a1: 1/3 m\nfrom a2: 1/3 m\n"
   expect pieces_of("{start}from b: 1/3 m")[2] == "b 0-333 1/1"
   expect pieces_of("{start}from b: 1/3 m + 0.000001 mm")[2] == "b 0-333 2/2"
 }

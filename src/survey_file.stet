@@ -36,6 +36,7 @@ type Reader {
   department: Department? = none,
   open_run: OpenRun? = none,
   first_lines: Map<(Keyword, Text, Text?), Size> = Map(),  // where each name was introduced
+  place_lines: Map<Text, Size> = Map(),                    // the same for the open run's places
 }
 
 pub fn parse(text: Str) -> Survey {
@@ -109,6 +110,13 @@ fn Reader.introduce(
   }
 
   @first_lines[key] = line_number
+}
+
+// Refuses a place that the run has already. Its files would be counted twice, or its labels
+// wouldn't say which ones are meant.
+fn Reader.introduce_place(edit self, origin: Str, line_number: Size) {
+  first = @place_lines.get_or_insert(as_seen(origin), line_number)
+  if first != line_number { fail mistake("place {origin} is already on line {first}") }
 }
 
 // Reduces a name to what a reader would tell it by: its visible words, in any case.
@@ -207,6 +215,7 @@ fn Reader.read_run(edit self, name: Str, details: Str, line_number: Size) {
   run = Run { department, name, growth: read_growth(percent) }
   step = if break_clause is some(clause) { @read_step(clause) } else { none }
   @open_run = OpenRun { run: Frozen.of(run), step }
+  @place_lines = Map()
 }
 
 fn read_growth(text: Str) -> Growth {
@@ -227,6 +236,7 @@ fn Reader.read_step(self, clause: Str) -> Step? {
 // Reads a length, which may be followed by its own rule for breaks.
 fn Reader.read_entry(edit self, origin: Str, details: Str, line_number: Size) {
   open_run = @open_run else fail mistake("files need a run line above them")
+  @introduce_place(origin, line_number)
   (length_text, break_clause) = details.cut(',')
   measurement = @units.read(length_text)
   var given_step = if break_clause is some(clause) { @read_step(clause) } else { open_run.step }
