@@ -33,3 +33,19 @@ code=0
 test "$code" = 1
 grep -q "^$total" plan
 grep -q 'of shelving is lacking' plan
+
+# One run of 200,000 places, which breaks between drawers. Each drawer takes a crate and a shelf.
+awk 'BEGIN {
+  print "unit drawer: 26 in\ncrate: 600 mm\ncabinet A: 600 mm"
+  print "department D: shared\nrun R: growth 0%, break every 1 drawer"
+  for (i = 0; i < 200000; i++) print "from Room " i ": 2 drawers 2/3 full"
+}' > rooms.txt
+code=0
+"$PROGRAM" labels rooms.txt 2> lacking || code=$?
+test "$code" = 1
+grep -q 'as 399,999 shelves of 600 mm' lacking
+
+echo 'cabinet B: 399999 shelves of 600 mm' >> rooms.txt
+"$PROGRAM" labels rooms.txt > labels
+grep -q '^CRATE 400000 of 400000$' labels
+tail -n 4 labels | grep -q 'Room 199999, from 1 part-full drawer to the end'
