@@ -1,10 +1,7 @@
 # Notes
 
 ## Open questions about the spec
-- **Which points are permitted breaks?** The spec doesn't say. A break is allowed between two lines of the survey, and inside a line only where the surveyor says so, with `break every 2 in`.
-- **What does spreading room for growth mean?** Here, every shelf keeps free the growth of the files that stand on it. Shelving that's left over after that stays empty at the end, and isn't shared out.
-- **May departments or cabinets be reordered to make things fit?** No. Both are taken in the survey's order, so another order could lack less shelving.
-- **How long is a drawer or a box?** They vary, so the survey has to say. There's no default.
+None.
 
 ## Rules that must always hold
 1. My files stay in their order, from the old shelf through the crates to the new shelves.
@@ -16,16 +13,25 @@
 7. If I'm told that shelving is lacking, it really is, and adding that much is enough, however many shelves it is.
 
 ## Other rules
+The owner has settled these:
+- A break is permitted between two lines of the survey, and inside a line only where the surveyor says so.
+- Every shelf keeps free the growth of the files that stand on it. Shelving that's left over stays empty at the end, and isn't shared out.
+- A drawer or a box has no default length, so the survey has to give it.
+- Departments and cabinets are taken in the survey's order, even where another order would lack less shelving.
+- What's lacking is counted in whole shelves, as wide as the building's widest, in new cabinets after the last. Adding shelves to an earlier cabinet may take fewer.
+- Files with no break that are too long for a crate or for every shelf are all listed, and no plan is made.
+- Lengths of files are printed exactly, with a fraction where a decimal won't do, as in 220 2/15 mm. Growth is rounded up to a millimeter, and spare room and positions on a shelf are rounded down.
+- The total growth is rounded up once, so it can be less than the sum of the shelves' rounded figures.
+- A length that can't be kept exactly is refused, never rounded. Six decimals of an inch or a millimeter always can, as can a third, seventh, ninth or 64th. One length is at most 1,000 km, and growth has at most two decimals.
+- A name with a right-to-left mark is refused.
+- A unit's name is taken as its singular, so `unit boxes` gives labels such as "2 boxeses".
+
+Besides those:
 - A crate holds one run's files, for one shelf. Crates are numbered from 1 through the whole move.
 - Runs may share a shelf, and so may shared departments. Each run's room for growth comes straight after its files.
 - Files that fit a shelf today, but wouldn't after their growth, don't go on it.
 - A shelf that's too narrow for the next files stays empty, since later files can't jump ahead.
-- What's lacking is counted in whole shelves, as wide as the building's widest, in new cabinets after the last. Adding shelves to an earlier cabinet may take fewer.
-- Files with no break that are too long for a crate or for every shelf are all listed, and no plan is made.
 - `labels` says what's lacking on standard error, and `plan` says it on standard output.
-- Lengths of files are printed exactly, with a fraction where a decimal won't do, as in 220 2/15 mm. Growth is rounded up to a millimeter, and spare room and positions on a shelf are rounded down.
-- The total growth is rounded up once, so it can be less than the sum of the shelves' rounded figures.
-- A length that can't be kept exactly is refused, never rounded. Six decimals of an inch or a millimeter always can, as can a third, seventh, ninth or 64th. One length is at most 1,000 km, and growth has at most two decimals.
 - "3 drawers half full" means that all three are, and "2 ft 6 in half full" is half of 30 in. A fullness doesn't reach back past a `+`.
 - `1 full box` is `1 box` in a step too, so it counts boxes. `1 box 100% full` gives a fullness, so it's a length.
 - Where a step counts boxes, the rest that follows the whole boxes moves in one piece, even if it's several small ones, as in `2 boxes + 2 boxes 40% full`.

@@ -12,8 +12,10 @@ and all are fixed:
 4. Two cabinets could both be called `A 1`, with different kinds of space.
 5. `unit BOX` had the plural `BOXs`, so `3 BOXES` was refused.
 
-### For the owner to decide
-Each was tried, and left as it is. Most are also in NOTES.md.
+### Put to the owner, and since decided
+The table shows the program as it was reviewed. The owner chose the alternative for the first four
+rows, and to accept `1 full drawer` and `1 half full drawer`. The rest stays as it is. README.md and
+NOTES.md give today's rules.
 
 | Input | What happens | The alternative |
 |-|-|-|
