@@ -81,7 +81,7 @@ pub fn Measurement.step_between_boxes(self, step: Measurement) -> Measurement? {
     fail mistake("to break between {counted.unit.plural} here, give each part its own line")
   }
 
-  fullness = try @terms[0].fullness
+  fullness = try @terms[0].fullness  // For full boxes, the step's length is right already.
   add_up([Term { ..counted, fullness }])
 }
 
