@@ -9,8 +9,10 @@ None.
 3. No crate is overfilled.
 4. No shelf is overfilled, even after its files have grown as expected.
 5. My files are only split where I allowed it. Where I allow breaks between boxes or drawers, none is ever split.
-6. A department that's marked separate never shares a cabinet with another.
-7. If I'm told that shelving is lacking, it really is, and adding that much is enough, however many shelves it is.
+6. A department that's marked separate never shares a cabinet with another, in any room.
+7. If I'm told that shelving is lacking, it really is, and adding that much is enough, however many shelves it is. If a room is said to lack it, adding it in that room is enough.
+8. Files only ever go to the room that I sent them to, and stand there in their surveyed order.
+9. No two crates have the same number, and the crates in number order hold all of my files in order.
 
 ## Other rules
 The owner has settled these:
@@ -18,10 +20,11 @@ The owner has settled these:
 - Every shelf keeps free the growth of the files that stand on it. Shelving that's left over stays empty at the end, and isn't shared out.
 - A drawer or a box has no default length, so the survey has to give it.
 - Departments and cabinets are taken in the survey's order, even where another order would lack less shelving.
-- What's lacking is counted in whole shelves, as wide as the building's widest, in new cabinets after the last. Adding shelves to an earlier cabinet may take fewer.
-- Files with no break that are too long for a crate or for every shelf are all listed, and no plan is made.
+- Each room is shelved as if its cabinets and the runs sent to it were the whole survey. Files never spill into another room.
+- What's lacking is counted for each room in whole shelves, as wide as its own widest, in new cabinets after its own last. A survey with no rooms is one room. Adding shelves to an earlier cabinet may take fewer.
+- Files with no break that are too long for a crate or for every shelf of their room are all listed in the survey's order, and no plan is made.
 - Lengths of files are printed exactly, with a fraction where a decimal won't do, as in 220 2/15 mm. Growth is rounded up to a millimeter, and spare room and positions on a shelf are rounded down.
-- The total growth is rounded up once, so it can be less than the sum of the shelves' rounded figures.
+- The total growth is rounded up once, so it can be less than the sum of the shelves' or the rooms' rounded figures.
 - A length that can't be kept exactly is refused, never rounded. Six decimals of an inch or a millimeter always can, as can a third, seventh, ninth or 64th. One length is at most 1,000 km, and growth has at most two decimals.
 - A name with a right-to-left mark is refused.
 - A unit's name is taken as its singular, so `unit boxes` gives labels such as "2 boxeses".
@@ -36,5 +39,7 @@ Besides those:
 - `1 full box` is `1 box` in a step too, so it counts boxes. `1 box 100% full` gives a fullness, so it's a length.
 - Where a step counts boxes, the rest that follows the whole boxes moves in one piece, even if it's several small ones, as in `2 boxes + 2 boxes 40% full`.
 - A `from` line of length zero is accepted and gets no crate, and a department with no files takes no cabinet.
-- Two cabinets, two departments, two runs of one department, or two places in one run can't have the same name, whatever its case, the kind or number of spaces between its words, or any invisible characters.
-- Reading stops at the survey's first mistake, and gives its line.
+- Two rooms, two cabinets of one room, two departments, two runs of one department, or two places in one run can't have the same name, whatever its case, the kind or number of spaces between its words, or any invisible characters.
+- Reading stops at the survey's first mistake, and gives its line. A room is only known to have no cabinet at the next room line or at the end, so a mistake before then is given first.
+- A run with no room above the first room line isn't the mistake that's given. That room line is, since a department comes before it.
+- Like a cabinet line, a room line doesn't end the department or the run above it.
