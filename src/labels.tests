@@ -6,7 +6,7 @@ import ./survey_file
 
 // The office has to have enough shelves.
 fn check_labels(office: Office) {
-  survey = survey_file.parse(office.survey_text())
+  survey = survey_file.parse(office.survey_text()).surveys()[0]
   crates = movers.follow_labels(office, write(survey, planner.plan(survey)))
   expect crates.flat_map(crate => crate.blocks) == office.blocks()
   expect crates.map(crate => crate.slot).is_sorted()
@@ -97,6 +97,7 @@ test "each run on a shelf stands clear of the growth of all the runs before it" 
     run Quotes: growth 12.5%
     from Rack: 200 mm, break every 100 mm
     """)
+    .surveys()[0]
   expect write(survey, planner.plan(survey)).lines().filter(line => line.starts_with("To")) == [
     "To     cabinet A, shelf 1, at the left end",
     "To     cabinet A, shelf 1, after crate 1, 100 mm from the left",
@@ -115,6 +116,7 @@ test "partly full boxes are counted as the movers see them" {
     run Orders: growth 0%
     from Cellar: 3 half-full boxes, break every 1 half-full box
     """)
+    .surveys()[0]
   expect write(survey, planner.plan(survey)).lines().filter(line => line.starts_with("From")) == [
     "From   Cellar, the first 2 part-full boxes (406.4 mm)",
     "From   Cellar, from 2 part-full boxes to the end (203.2 mm)",
@@ -131,6 +133,7 @@ test "a label doesn't count full boxes where the boxes are partly full" {
     from Cellar: 5 boxes 80% full
     from Attic: 2 boxes + 1 box 80% full
     """)
+    .surveys()[0]
   expect write(survey, planner.plan(survey)).lines().filter(line => line.starts_with("From")) == [
     "From   Cellar, the first 762 mm (762 mm)",
     "From   Cellar, from 762 mm to the end (762 mm)",

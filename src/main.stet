@@ -69,11 +69,12 @@ fn main() -> u8 {
   }
 
   text = bytes.utf8() else return report_error(bad_input, "the survey isn't UTF-8 text")
-  survey = survey_file.parse(text) catch e {
+  move = survey_file.parse(text) catch e {
     place = if e.line_number is some(number) { "line {number}: " } else { "" }
     return report_error(bad_input, "{place}{e.message}")
   }
 
+  survey = move.surveys()[0]
   outcome = match command {
     :plan(_) => show_plan(survey)
     :labels(_) => show_labels(survey)

@@ -269,7 +269,7 @@ test "a damaged survey doesn't crash or hang the program" (position: u16, new_ch
   rest = if new_character is some(c) { "{c}{example[index + 1..]}" } else { "" }
   text = "{example[..index]}{rest}"
   _ = tasks.isolated(limits: tasks.Limits { cpu: :total(5s), memory: 1 << 28 }, () => {
-    survey = survey_file.parse(text) catch _ { return bad_input }
+    survey = (survey_file.parse(text) catch _ { return bad_input }).surveys()[0]
     max(show_plan(survey).exit_code, show_labels(survey).exit_code)
   })
 }

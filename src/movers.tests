@@ -17,7 +17,7 @@ pub fn Crate.sole_owner(self) -> Text {
 // Gives the office more shelves than it could lack, and follows the labels that it then gets.
 pub fn move_with_room_to_spare(office: Office) -> List<Crate> {
   roomy = office.with_more_shelves(office.blocks().size)
-  survey = survey_file.parse(roomy.survey_text())
+  survey = survey_file.parse(roomy.survey_text()).surveys()[0]
   follow_labels(roomy, labels.write(survey, planner.plan(survey)))
 }
 

@@ -42,7 +42,7 @@ fn check_row(line: Str, cabinet: Str, number: Int, width: Int, crates: [Crate]) 
 // The table has to describe what movers would leave on the shelves, once any that lack are added.
 fn check_table(office: Office) {
   crates = movers.move_with_room_to_spare(office)
-  survey = survey_file.parse(office.survey_text())
+  survey = survey_file.parse(office.survey_text()).surveys()[0]
   text = write(survey, planner.plan(survey))
   lines = text.lines()
   slots = office.slots()
@@ -88,6 +88,7 @@ test "a hair of growth takes a whole millimeter from the spare room" {
     from Over: 500.000001 mm
     from Under: 499.999999 mm
     """)
+    .surveys()[0]
   expect write(survey, planner.plan(survey)) == """
     Cabinet  Shelf    Width          Files  Growth   Spare  Crates  Holds
     A            1  1000 mm         500 mm  100 mm  400 mm  1       Sales: Orders

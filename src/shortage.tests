@@ -5,7 +5,7 @@ import ./small_office { SmallOffice }
 import ./survey_file
 
 fn advice(text: Str) -> Text? {
-  survey = survey_file.parse(text)
+  survey = survey_file.parse(text).surveys()[0]
   pieces = planner.plan(survey) catch e { return report_too_long(survey, e) }
   report(survey, pieces)
 }

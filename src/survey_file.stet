@@ -3,7 +3,7 @@ import scan
 import unicode
 import ./lengths { PositiveLength, Unit }
 import ./measures { Measurement, Mistake, Units, eat_word, mistake }
-import ./surveys { Department, Entry, Growth, Run, Shelf, Survey }
+import ./surveys { Department, Entry, Growth, Move, Room, Run, Shelf }
 
 // `line_number` is none if the survey as a whole lacks something.
 pub data InvalidSurvey { line_number: Size?, message: Text }
@@ -39,7 +39,7 @@ type Reader {
   place_lines: Map<Text, Size> = Map(),                    // the same for the open run's places
 }
 
-pub fn parse(text: Str) -> Survey {
+pub fn parse(text: Str) -> Move {
   var reader = Reader { units: Units.new() }
   for index, line in text.lines() {
     reader.read_line(line, index + 1) catch e {
@@ -49,12 +49,8 @@ pub fn parse(text: Str) -> Survey {
 
   crate_length = reader.crate_length else fail lacks("the crates' length, as in 'crate: 1 m'")
   if reader.shelves.is_empty() { fail lacks("a new cabinet, as in 'cabinet A: 5 x 900 mm'") }
-  Survey {
-    crate_length,
-    cabinets: take reader.cabinets,
-    shelves: take reader.shelves,
-    entries: take reader.entries,
-  }
+  room = Room { name: none, cabinets: take reader.cabinets, shelves: take reader.shelves }
+  Move { crate_length, rooms: [room], entries: take reader.entries }
 }
 
 fn lacks(what: Str) -> InvalidSurvey {
@@ -212,7 +208,7 @@ fn Reader.read_run(edit self, name: Str, details: Str, line_number: Size) {
   (growth_clause, break_clause) = details.cut(',')
   percent =
     strip_words(growth_clause, "growth") else fail mistake("expected growth, as in 'growth 20%'")
-  run = Run { department, name, growth: read_growth(percent) }
+  run = Run { department, name, growth: read_growth(percent), destination: 0 }
   step = if break_clause is some(clause) { @read_step(clause) } else { none }
   @open_run = OpenRun { run: Frozen.of(run), step }
   @place_lines = Map()

@@ -17,14 +17,14 @@ test "cabinets have shelves of several widths" {
   survey =
     parse("unit box: 1 ft\ncrate: 2 boxes\ncabinet A: 2 x 900 mm, 1 m\nCabinet B 2: 1×80cm, 1 box")
   expect survey.crate_length == 24 * inch
-  expect survey.cabinets == ["A", "B 2"]
-  expect survey.shelves.map(shelf => (shelf.cabinet, shelf.number, shelf.width))
+  expect survey.rooms[0].cabinets == ["A", "B 2"]
+  expect survey.rooms[0].shelves.map(shelf => (shelf.cabinet, shelf.number, shelf.width))
     == [(0, 1, 900 * mm), (0, 2, 900 * mm), (0, 3, 1000 * mm), (1, 1, 800 * mm), (1, 2, 12 * inch)]
 }
 
 fn widths_in_mm(shelves: Str) -> List<Int> {
   survey = parse("unit shelf/shelves: 300 mm\ncrate: 1 m\ncabinet A: {shelves}")
-  survey.shelves.map(shelf => shelf.width / mm)
+  survey.rooms[0].shelves.map(shelf => shelf.width / mm)
 }
 
 test "shelves can be counted in words, even where a shelf is a unit too" {
@@ -75,8 +75,10 @@ test "files belong to the run and the department above them" {
     ]
   legal = Department { name: "Legal", is_separate: true }
   sales = Department { name: "Sales", is_separate: false }
-  expect survey.entries[1].run.value == Run { department: legal, name: "Wills", growth: 1250 }
-  expect survey.entries[2].run.value == Run { department: sales, name: "Wills", growth: 0 }
+  expect survey.entries[1].run.value
+    == Run { department: legal, name: "Wills", growth: 1250, destination: 0 }
+  expect survey.entries[2].run.value
+    == Run { department: sales, name: "Wills", growth: 0, destination: 0 }
 }
 
 test "a file from Windows or a spreadsheet is read" {
@@ -271,7 +273,7 @@ test "a cabinet has just the shelves that were meant, or is refused" (
   }
 
   if rest.all(same => same.separator is :comma) {
-    expect parse(text).shelves.map(shelf => Int(shelf.width)) == widths
+    expect parse(text).rooms[0].shelves.map(shelf => Int(shelf.width)) == widths
   } else {
     expect complaint(text).starts_with("2: ")
   }
@@ -286,11 +288,11 @@ test "only a count that couldn't be a shelf's width may stand before an x" (
   width = measure.write(12 * inch)
   start = "crate: 1 m\ncabinet A: {if is_first { "" } else { "20 x 1 m, " }}"
   total = count + if is_first { 0 } else { 20 }
-  expect parse("{start}{count} shelves of {width}").shelves.size == total
+  expect parse("{start}{count} shelves of {width}").rooms[0].shelves.size == total
 
   text = "{start}{count}{each(" x ", "X", " × ")}{width}"
   if count <= 20 {
-    expect parse(text).shelves.size == total
+    expect parse(text).rooms[0].shelves.size == total
   } else {
     expect complaint(text).starts_with("2: ") and complaint(text).contains("shelves of")
   }

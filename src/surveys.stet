@@ -7,8 +7,9 @@ pub data Department { name: Text, is_separate: Bool }
 pub type Growth = u32
 pub const hundred_percent = 10_000
 
-// An ordered series of files, such as contracts from A to Z.
-pub data Run { department: Department, name: Text, growth: Growth }
+// An ordered series of files, such as contracts from A to Z. `destination` is an index into the
+// move's rooms.
+pub data Run { department: Department, name: Text, growth: Growth, destination: Size }
 
 // The files at one place in the old office, which are one line of the survey. They may be split at
 // each multiple of `step` from their start, and nowhere else. If they can't be split, `step` is at
@@ -22,15 +23,38 @@ pub data Entry {
   step_unit: Frozen<Unit>,  // Labels give the points where it's split in this unit.
 }
 
-// `cabinet` is an index into the survey's cabinets, and `number` counts from 1 in that cabinet.
+// `cabinet` is an index into the room's cabinets, and `number` counts from 1 in that cabinet.
 pub data Shelf { cabinet: Size, number: Size, width: PositiveLength }
 
 // A cabinet's shelves are next to each other in the list.
 pub type Shelves = List<Shelf> where every i in 1..it.size { it[i - 1].cabinet <= it[i].cabinet }
 
+// A survey that gives no rooms has just one, with no name.
+pub data Room { name: Text?, cabinets: List<Text>, shelves: Shelves }
+
+// All that was surveyed. The entries are in filing order, whichever rooms they go to.
+pub data Move { crate_length: PositiveLength, rooms: List<Room>, entries: List<Entry> }
+  where every entry in entries { entry.run.destination < rooms.size }
+
+// One room's cabinets and the files that are sent to it, as if they were the whole survey.
 pub data Survey {
+  room_name: Text?,
   crate_length: PositiveLength,
   cabinets: List<Text>,
   shelves: Shelves,      // in the order that they're filled
   entries: List<Entry>,  // in filing order
+}
+
+// Returns the survey of each room.
+pub fn Move.surveys(self) -> List<Survey> {
+  var surveys = @rooms.map(room => Survey {
+    room_name: room.name,
+    crate_length: @crate_length,
+    cabinets: room.cabinets,
+    shelves: room.shelves,
+    entries: [],
+  })
+
+  for entry in @entries { surveys[entry.run.destination].entries.push(entry) }
+  surveys
 }
