@@ -74,7 +74,7 @@ fn main() -> u8 {
     return report_error(bad_input, "{place}{e.message}")
   }
 
-  survey = move.surveys()[0]
+  [survey] = move.surveys() else return report_error(bad_input, "only one room can be planned yet")
   outcome = match command {
     :plan(_) => show_plan(survey)
     :labels(_) => show_labels(survey)

@@ -10,7 +10,7 @@ pub data InvalidSurvey { line_number: Size?, message: Text }
 
 const max_count_before_x = 20
 
-type Keyword = unit | crate | cabinet | department | run | from
+type Keyword = unit | crate | room | cabinet | department | run | from
 
 // The distance between the permitted breaks in a line's files.
 data Step { length: PositiveLength, unit: Frozen<Unit>, as_written: Frozen<Measurement> }
@@ -26,14 +26,21 @@ fn Step.new(take measurement: Measurement) -> Step {
 // The run that `from` lines are added to, and its step for the lines that give none.
 data OpenRun { run: Frozen<Run>, step: Step? }
 
+// The room that `cabinet` lines are added to.
+data OpenRoom { name: Text, line_number: Size }
+
 type Reader {
   units: Units,
   millimeters: Frozen<Unit> = Frozen.of(Unit { singular: "mm", plural: "mm", length: lengths.mm }),
   crate_length: PositiveLength? = none,
-  cabinets: List<Text> = [],
+  rooms: List<Room> = [],  // those before the open room
+  room_indexes: Map<Text, Size> = Map(),
+  open_room: OpenRoom? = none,
+  cabinets: List<Text> = [],  // those of the open room
   shelves: List<Shelf> = [],
   entries: List<Entry> = [],
   department: Department? = none,
+  department_destination: Size? = none,
   open_run: OpenRun? = none,
   first_lines: Map<(Keyword, Text, Text?), Size> = Map(),  // where each name was introduced
   place_lines: Map<Text, Size> = Map(),                    // the same for the open run's places
@@ -42,15 +49,15 @@ type Reader {
 pub fn parse(text: Str) -> Move {
   var reader = Reader { units: Units.new() }
   for index, line in text.lines() {
-    reader.read_line(line, index + 1) catch e {
+    reader.read_line(line, index + 1) catch Mistake(e) {
       fail InvalidSurvey { line_number: index + 1, message: e.message }
     }
   }
 
+  reader.close_room()
   crate_length = reader.crate_length else fail lacks("the crates' length, as in 'crate: 1 m'")
-  if reader.shelves.is_empty() { fail lacks("a new cabinet, as in 'cabinet A: 5 x 900 mm'") }
-  room = Room { name: none, cabinets: take reader.cabinets, shelves: take reader.shelves }
-  Move { crate_length, rooms: [room], entries: take reader.entries }
+  if reader.rooms.is_empty() { fail lacks("a new cabinet, as in 'cabinet A: 5 x 900 mm'") }
+  Move { crate_length, rooms: take reader.rooms, entries: take reader.entries }
 }
 
 fn lacks(what: Str) -> InvalidSurvey {
@@ -70,15 +77,16 @@ fn Reader.read_line(edit self, raw_line: Str, line_number: Size) {
   (head, some(details)) = line.cut(':') else fail mistake("expected 'keyword name: details'")
   (first_word, rest) = head.cut(' ')
   keyword = Keyword.from_name(first_word.lower_ascii())
-    else fail mistake("a line begins with unit, crate, cabinet, department, run or from")
+    else fail mistake("a line begins with unit, crate, room, cabinet, department, run or from")
   name = unicode.trim(rest else "")
   if keyword is not :crate and name.is_empty() { fail mistake("expected a name before the colon") }
 
   match keyword {
     :unit => @units.define(name, @read_positive(details))
     :crate => @read_crate(name, details)
+    :room => @read_room(name, details, line_number)
     :cabinet => {
-      @introduce(keyword, name, line_number)
+      @introduce(keyword, name, line_number, owner: @open_room.map(room => "room {room.name}"))
       @read_cabinet(name, details)
     }
     :department => {
@@ -91,7 +99,8 @@ fn Reader.read_line(edit self, raw_line: Str, line_number: Size) {
 }
 
 // Refuses a name that's used twice. Two cabinets with one name would be one cabinet to the movers.
-// A run's name only has to differ from the others of its `owner`, which is its department.
+// A run's name only has to differ from the others of its `owner`, which is its department,
+// and a cabinet's from the others of its room.
 fn Reader.introduce(
   edit self,
   keyword: Keyword,
@@ -101,7 +110,7 @@ fn Reader.introduce(
 ) {
   key = (keyword, as_seen(name), owner)
   if @first_lines.get(key) is some(first) {
-    whose = if owner is some(department) { " of {department}" } else { "" }
+    whose = if owner is some(owner_name) { " of {owner_name}" } else { "" }
     fail mistake("{keyword.name} {name}{whose} is already on line {first}")
   }
 
@@ -137,6 +146,57 @@ fn Reader.read_crate(edit self, name: Str, details: Str) {
   }
 
   @crate_length = @read_positive(details)
+}
+
+fn Reader.read_room(edit self, name: Str, details: Str, line_number: Size) {
+  if @open_room is none and (not @cabinets.is_empty() or @department is not none) {
+    fail mistake("the first room has to come before any cabinet or department")
+  }
+
+  @close_room()
+  if not details.is_blank() {
+    fail mistake("a room's line ends at its colon, as in 'room 214:'")
+  }
+
+  @introduce(:room, name, line_number)
+  @room_indexes[as_seen(name)] = @rooms.size
+  @open_room = OpenRoom { name, line_number }
+}
+
+// Makes a room of the cabinets since the last room line, or of them all if there's no such line.
+fn Reader.close_room(edit self) {
+  if @cabinets.is_empty() {
+    room = @open_room else return
+    message = "room {room.name} needs a cabinet below it, as in 'cabinet A: 5 x 900 mm'"
+    fail InvalidSurvey { line_number: room.line_number, message }
+  }
+
+  @rooms.push(Room {
+    name: @open_room?.name,
+    cabinets: replace(edit @cabinets, []),
+    shelves: replace(edit @shelves, []),
+  })
+}
+
+// Splits off a last clause such as ", to room Basement, east", and returns the details before it
+// and that room's index.
+fn Reader.split_destination(self, details: Str) -> (Str, Size?) {
+  from details
+
+  for at, byte in details.bytes {
+    if byte != ',' { continue }
+    var input = scan.new(details[at + 1..])
+    if eat_word(edit input, "to") and eat_word(edit input, "room") {
+      return (details[..at], @find_room(unicode.trim(input.rest)))
+    }
+  }
+
+  (details, none)
+}
+
+fn Reader.find_room(self, name: Str) -> Size {
+  if name.is_empty() { fail mistake("expected a name after 'to room'") }
+  @room_indexes.get(as_seen(name)) else fail mistake("no room above this line is called '{name}'")
 }
 
 // Reads shelves such as "4 x 900 mm, 600 mm, 24 shelves of 1 m".
@@ -189,27 +249,39 @@ fn read_count(digits: Str) -> u32 {
 }
 
 fn Reader.read_department(edit self, name: Str, details: Str) {
+  (sharing, destination) = @split_destination(details)
+
   // There's no default, so that a slip can't put private files in a shared cabinet.
-  is_separate = match details.trim().lower_ascii() {
+  is_separate = match sharing.trim().lower_ascii() {
     "separate" => true
     "shared" => false
     else => fail mistake("a department is either 'separate' or 'shared'")
   }
 
   @department = Department { name, is_separate }
+  @department_destination = destination
   @open_run = none
 }
 
-// Reads "growth 20%", which may be followed by ", break every 2 in".
+// Reads "growth 20%", which may be followed by ", break every 2 in" and then by ", to room 214".
 fn Reader.read_run(edit self, name: Str, details: Str, line_number: Size) {
   department = copy (@department else fail mistake("a run needs a department line above it"))
   @introduce(:run, name, line_number, owner: department.name)
 
-  (growth_clause, break_clause) = details.cut(',')
+  (clauses, own_destination) = @split_destination(details)
+  (growth_clause, break_clause) = clauses.cut(',')
   percent =
     strip_words(growth_clause, "growth") else fail mistake("expected growth, as in 'growth 20%'")
-  run = Run { department, name, growth: read_growth(percent), destination: 0 }
+  growth = read_growth(percent)
   step = if break_clause is some(clause) { @read_step(clause) } else { none }
+
+  // A survey with no room lines has just the one room.
+  given = own_destination else @department_destination
+  if given is none and @open_room is not none {
+    fail mistake("the run needs a room: end its line or its department's with ', to room NAME'")
+  }
+
+  run = Run { department, name, growth, destination: given else 0 }
   @open_run = OpenRun { run: Frozen.of(run), step }
   @place_lines = Map()
 }
