@@ -3,12 +3,12 @@ import cli
 import io
 import system
 import ./labels
-import ./planner
+import ./move_planner
 import ./rules
 import ./shelf_list
 import ./shortage
 import ./survey_file
-import ./surveys { Survey }
+import ./surveys { Move }
 
 // Moves surveyed paper files into numbered crates and onto metric shelves.
 type Command =
@@ -24,37 +24,36 @@ const output_lost: u8 = 3
 // What a run prints on standard output and on standard error, and its exit code.
 data Outcome { output: Text = "", complaint: Text? = none, exit_code: u8 = 0 }
 
-fn show_plan(survey: Survey) -> Outcome {
-  claim result.exit_code == if rules.can_fit(survey) { 0 } else { does_not_fit }
+fn show_plan(move: Move) -> Outcome {
+  claim result.exit_code == if rules.can_all_fit(move) { 0 } else { does_not_fit }
 
-  pieces = planner.plan(survey) catch too_long {
-    return Outcome { output: shortage.report_too_long(survey, too_long), exit_code: does_not_fit }
+  rooms = move_planner.plan(move) catch too_long {
+    return Outcome { output: shortage.report_too_long(move, too_long), exit_code: does_not_fit }
   }
 
-  list = shelf_list.write(survey, pieces)
-  lacking = shortage.report(survey, pieces) else return Outcome { output: list }
+  list = shelf_list.write(rooms)
+  lacking = shortage.report(rooms) else return Outcome { output: list }
   Outcome { output: "{list}\n{lacking}", exit_code: does_not_fit }
 }
 
 // No label is printed until everything fits, since more shelves could change them. The reason goes
 // to standard error, to keep it away from the printer.
-fn show_labels(survey: Survey) -> Outcome {
-  claim result.exit_code == if rules.can_fit(survey) { 0 } else { does_not_fit }
-  claim (result.complaint is none) == rules.can_fit(survey)
-  claim rules.can_fit(survey) or result.output.is_empty()
+fn show_labels(move: Move) -> Outcome {
+  claim result.exit_code == if rules.can_all_fit(move) { 0 } else { does_not_fit }
+  claim (result.complaint is none) == rules.can_all_fit(move)
+  claim rules.can_all_fit(move) or result.output.is_empty()
 
-  pieces = planner.plan(survey) catch too_long {
-    return Outcome {
-      complaint: shortage.report_too_long(survey, too_long),
-      exit_code: does_not_fit,
-    }
+  rooms = move_planner.plan(move) catch too_long {
+    return Outcome { complaint: shortage.report_too_long(move, too_long), exit_code: does_not_fit }
   }
 
-  if shortage.report(survey, pieces) is some(lacking) {
+  if shortage.report(rooms) is some(lacking) {
     return Outcome { complaint: lacking, exit_code: does_not_fit }
   }
 
-  Outcome { output: labels.write(survey, pieces) }
+  [room] = rooms
+    else return Outcome { complaint: "labels can't name rooms yet", exit_code: bad_input }
+  Outcome { output: labels.write(room.survey, room.pieces) }
 }
 
 fn report_error(exit_code: u8, message: Str) -> u8 {
@@ -74,10 +73,9 @@ fn main() -> u8 {
     return report_error(bad_input, "{place}{e.message}")
   }
 
-  [survey] = move.surveys() else return report_error(bad_input, "only one room can be planned yet")
   outcome = match command {
-    :plan(_) => show_plan(survey)
-    :labels(_) => show_labels(survey)
+    :plan(_) => show_plan(move)
+    :labels(_) => show_labels(move)
   }
 
   io.with_stdout(add => add(outcome.output)) catch e {

@@ -5,6 +5,8 @@ import server/scenarios { CommandResult, run_command, start_command }
 const example: Str = embed "../examples/office.txt"
 const example_plan: Str = embed "../test/office.plan"
 const example_labels: Str = embed "../test/office.labels"
+const rooms_example: Str = embed "../examples/rooms.txt"
+const rooms_plan: Str = embed "../test/rooms.plan"
 
 const too_small = """
   crate: 1 m
@@ -263,13 +265,135 @@ test "a line that's pasted twice isn't counted twice" with scenarios {
   })
 }
 
+test "a plan gives every room, and then the whole move" with scenarios {
+  with_tool(() => {
+    expect run_command("plan -", input: rooms_example) == CommandResult { stdout: rooms_plan }
+  })
+}
+
+const two_rooms_too_small = """
+  crate: 600 mm
+  room North:
+    cabinet A: 1 x 600 mm
+  room Store:
+    cabinet A: 3 x 1200 mm
+  room South:
+    cabinet A: 1 x 900 mm
+  department HR: separate, to room South
+    run Staff: growth 0%, break every 100 mm
+      from Office 1: 500 mm
+  department Sales: shared, to room North
+    run Orders: growth 0%, break every 100 mm
+      from Office 2: 1300 mm
+    run Quotes: growth 50%, break every 100 mm, to room South
+      from Office 3: 400 mm
+  """
+
+const two_rooms_lacking = """
+  The files don't fit in room North: 1200 mm of shelving is lacking, as 2 shelves of 600 mm.
+  700 mm of files have no shelf, and need 700 mm with their growth.
+  They begin on line 13: Office 2, from 600 mm to 1200 mm.
+  Add new cabinets after the last one in room North, with:
+    2 shelves for Sales
+
+  The files don't fit in room South: 900 mm of shelving is lacking, as 1 shelf of 900 mm.
+  400 mm of files have no shelf, and need 600 mm with their growth.
+  They begin on line 15: Office 3.
+  Add new cabinets after the last one in room South, with:
+    1 shelf for Sales
+
+  """
+
+test "a plan ends with what each room lacks" with scenarios {
+  tables = """
+    Room North
+    Cabinet    Shelf   Width   Files  Growth   Spare  Crates  Holds
+    A              1  600 mm  600 mm    0 mm    0 mm  2       Sales: Orders
+    (lacking)      1  600 mm  600 mm    0 mm    0 mm  3       Sales: Orders
+    (lacking)      2  600 mm  100 mm    0 mm  500 mm  4       Sales: Orders
+
+    1300 mm of files and 0 mm of growth take 3 crates and 3 shelves.
+    The room has 1 shelf, 600 mm in all.
+
+    Room Store
+    Cabinet  Shelf    Width  Files  Growth    Spare  Crates  Holds
+    A            1  1200 mm   0 mm    0 mm  1200 mm  none
+    A            2  1200 mm   0 mm    0 mm  1200 mm  none
+    A            3  1200 mm   0 mm    0 mm  1200 mm  none
+
+    0 mm of files and 0 mm of growth take 0 crates and 0 shelves.
+    The room has 3 shelves, 3600 mm in all.
+
+    Room South
+    Cabinet    Shelf   Width   Files  Growth   Spare  Crates  Holds
+    A              1  900 mm  500 mm    0 mm  400 mm  1       HR: Staff
+    (lacking)      1  900 mm  400 mm  200 mm  300 mm  5       Sales: Quotes
+
+    900 mm of files and 200 mm of growth take 2 crates and 2 shelves.
+    The room has 1 shelf, 900 mm in all.
+
+    Whole move
+    2200 mm of files and 200 mm of growth take 5 crates and 5 shelves.
+    The building has 5 shelves, 5100 mm in all.
+
+    """
+  with_tool(() => {
+    expect run_command("plan -", input: two_rooms_too_small)
+      == CommandResult { exit_code: 1, stdout: "{tables}\n{two_rooms_lacking}" }
+  })
+}
+
+test "files are too long for their own room's shelves, however wide the others are" with scenarios {
+  survey = """
+    crate: 800 mm
+    room North:
+      cabinet A: 2 x 600 mm
+    room Store:
+      cabinet A: 2 x 1200 mm
+    department Sales: shared, to room Store
+      run Maps: growth 0%
+        from Chest: 900 mm
+        from Rack: 700 mm
+      run Ledgers: growth 10%, to room North
+        from Safe: 700 mm
+    """
+  stdout = """
+    The files don't fit. Allow more breaks in these, or get longer crates or shelves:
+      line 8: Chest: 900 mm without a break is 100 mm too long for a crate
+      line 11: Safe: 700 mm without a break needs a shelf of 770 mm with its growth, and the widest in room North is 600 mm
+
+    """
+  with_tool(() => {
+    expect run_command("plan -", input: survey) == CommandResult { exit_code: 1, stdout }
+  })
+}
+
+test "a run with no room, an unknown room and a room with no cabinet are mistakes" with scenarios {
+  north = "crate: 600 mm\nroom North:\n  cabinet A: 2 x 900 mm\n"
+  orders = "  run Orders: growth 0%\n    from Rack: 300 mm\n"
+  empty_south = "room South:\nroom West:\n  cabinet A: 1 x 900 mm\n"
+  with_tool(() => {
+    expect run_command("plan -", input: "{north}department Sales: shared\n{orders}") == refused(
+      "line 5: the run needs a room: end its line or its department's with ', to room NAME'"
+    )
+    expect run_command(
+      "labels -",
+      input: "{north}department Sales: shared, to room Nroth\n{orders}",
+    ) == refused("line 4: no room above this line is called 'Nroth'")
+    expect run_command(
+      "plan -",
+      input: "{north}{empty_south}department Sales: shared, to room North\n{orders}",
+    ) == refused("line 4: room South needs a cabinet below it, as in 'cabinet A: 5 x 900 mm'")
+  })
+}
+
 // Changes one character of the example, or cuts it short there.
 test "a damaged survey doesn't crash or hang the program" (position: u16, new_character: Char?) {
   index = Int(position) % example.size
   rest = if new_character is some(c) { "{c}{example[index + 1..]}" } else { "" }
   text = "{example[..index]}{rest}"
   _ = tasks.isolated(limits: tasks.Limits { cpu: :total(5s), memory: 1 << 28 }, () => {
-    survey = (survey_file.parse(text) catch _ { return bad_input }).surveys()[0]
-    max(show_plan(survey).exit_code, show_labels(survey).exit_code)
+    move = survey_file.parse(text) catch _ { return bad_input }
+    max(show_plan(move).exit_code, show_labels(move).exit_code)
   })
 }

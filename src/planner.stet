@@ -30,13 +30,13 @@ pub fn room_on(width: Length) -> i128 { i128(width) * hundred_percent }
 
 pub fn longest_block(entry: Entry) -> PositiveLength { min(entry.step, entry.length) }
 
-pub fn widest_shelf(survey: Survey) -> Length {
-  claim every shelf in survey.shelves { shelf.width <= result }
-  claim result == 0 or any shelf in survey.shelves { shelf.width == result }
-  claim result == rules.widest(survey.shelves)
+pub fn widest_shelf(shelves: [Shelf]) -> Length {
+  claim every shelf in shelves { shelf.width <= result }
+  claim result == 0 or any shelf in shelves { shelf.width == result }
+  claim result == rules.widest(shelves)
 
   var widest: Length = 0
-  for shelf in survey.shelves { widest = max(widest, shelf.width) }
+  for shelf in shelves { widest = max(widest, shelf.width) }
   widest
 }
 
@@ -92,7 +92,7 @@ pub fn plan(survey: Survey) -> List<Piece> {
     every index, shelf in survey.shelves { rules.length_on_shelf(result, index) <= shelf.width }
   }
 
-  widest = widest_shelf(survey)
+  widest = widest_shelf(survey.shelves)
   too_long = find_too_long(survey, widest)
   if not too_long.is_empty() { fail TooLong { entries: too_long } }
 

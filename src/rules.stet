@@ -1,6 +1,6 @@
 // The rules that every plan is proved to keep. They share no code with the planner.
 import ./planner { Piece }
-import ./surveys { Entry, Shelf, Survey }
+import ./surveys { Entry, Move, Shelf, Survey }
 
 // The piece is some of its entry's files, and ends at a permitted break.
 pub spec fn is_permitted_part(entries: [Entry], piece: Piece) -> Bool {
@@ -216,5 +216,22 @@ pub spec fn stands_in_place(pieces: [Piece], positions: [i128]) -> Bool {
     } else {
       positions[i] == shelf_load(pieces[..i], piece.shelf)
     }
+  }
+}
+
+// The survey has this room's shelves, and just the files that were sent there, in their order.
+pub spec fn is_survey_of(move: Move, room: Int, survey: Survey) -> Bool {
+  0 <= room < move.rooms.size
+    and survey.crate_length == move.crate_length
+    and survey.room_name == move.rooms[room].name
+    and identical(survey.cabinets, move.rooms[room].cabinets)
+    and identical(survey.shelves, move.rooms[room].shelves)
+    and identical(survey.entries, move.entries.filter(entry => entry.run.destination == room))
+}
+
+// In every room, there's some way to fit the files that were sent there.
+pub spec fn can_all_fit(move: Move) -> Bool {
+  every room in 0..move.rooms.size {
+    any survey: Survey { is_survey_of(move, room, survey) and can_fit(survey) }
   }
 }

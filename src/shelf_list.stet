@@ -1,6 +1,7 @@
 // Lists what each new shelf will hold, and the totals.
 import unicode
 import ./lengths { Length, write_mm }
+import ./move_planner { RoomPlan }
 import ./planner { Piece }
 import ./surveys { Survey }
 import ./wording { room_rounded_down, room_rounded_up, shelf_count }
@@ -9,7 +10,18 @@ const headings: List<Text> = [
   "Cabinet", "Shelf", "Width", "Files", "Growth", "Spare", "Crates", "Holds",
 ]
 
-pub fn write(survey: Survey, pieces: [Piece]) -> Text {
+pub fn write(rooms: [RoomPlan]) -> Text {
+  var text = ""
+  for index, room in rooms {
+    shelves = shelf_table(room.survey, room.pieces)
+    name = room.survey.room_name else return "{shelves}\n{totals(rooms, "building")}"
+    text.add("Room {name}\n{shelves}\n{totals(rooms[index..index + 1], "room")}\n")
+  }
+
+  text + "Whole move\n{totals(rooms, "building")}"
+}
+
+fn shelf_table(survey: Survey, pieces: [Piece]) -> Text {
   var rows: List<List<Text>> = [headings], next = 0
   for index, shelf in survey.shelves {
     start = next
@@ -19,13 +31,12 @@ pub fn write(survey: Survey, pieces: [Piece]) -> Text {
     )
   }
 
-  widest = planner.widest_shelf(survey)
+  widest = planner.widest_shelf(survey.shelves)
   for index, contents in pieces[next..].chunks_by(piece => piece.shelf) {
     rows.push(row("(lacking)", "{index + 1}", widest, contents))
   }
 
-  table = unicode.format_table(rows, [:left, :right, :right, :right, :right, :right])
-  "{table}\n{totals(survey, pieces)}"
+  unicode.format_table(rows, [:left, :right, :right, :right, :right, :right])
 }
 
 fn row(cabinet: Str, number: Str, width: Length, contents: [Piece]) -> List<Text> {
@@ -38,30 +49,43 @@ fn row(cabinet: Str, number: Str, width: Length, contents: [Piece]) -> List<Text
     number,
     write_mm(width),
     wording.total_length(contents),
-    growth(contents),
+    room_rounded_up(growth_of(contents)),
     room_rounded_down(spare),
-    crate_range(contents),
+    crate_ranges(contents),
     runs.join("; "),
   ]
 }
 
-fn growth(pieces: [Piece]) -> Text {
-  room_rounded_up(pieces.sum(piece => piece.room() - planner.room_on(piece.length())))
+fn growth_of(pieces: [Piece]) -> i128 {
+  pieces.sum(piece => piece.room() - planner.room_on(piece.length()))
 }
 
-fn crate_range(pieces: [Piece]) -> Text {
-  first = pieces.first() else return "none"
-  last = pieces[pieces.size - 1]
-  if first.crate == last.crate { "{first.crate}" } else { "{first.crate}-{last.crate}" }
+// Joins consecutive numbers, as in "1-2, 5".
+fn crate_ranges(pieces: [Piece]) -> Text {
+  if pieces.is_empty() { return "none" }
+
+  var text = "", first = pieces[0].crate
+  for index, piece in pieces {
+    next = pieces.get(index + 1)?.crate
+    if next == piece.crate or next == piece.crate + 1 { continue }
+    text.add(if first == piece.crate { "{first}" } else { "{first}-{piece.crate}" })
+    first = next else break
+    text.add(", ")
+  }
+
+  text
 }
 
-fn totals(survey: Survey, pieces: [Piece]) -> Text {
-  crates = (pieces.last()?.crate else 0).with_noun("crate")
-  filled = shelf_count(pieces.chunks_by(piece => piece.shelf).size)
-  shelving = write_mm(survey.shelves.sum(shelf => i128(shelf.width)))
+// `place` is what these rooms make up, as in "The room has".
+fn totals(rooms: [RoomPlan], place: Str) -> Text {
+  files = write_mm(rooms.sum(room => room.pieces.sum(piece => i128(piece.length()))))
+  growth = room_rounded_up(rooms.sum(room => growth_of(room.pieces)))
+  crates = rooms.sum(room => room.pieces.chunks_by(piece => piece.crate).size).with_noun("crate")
+  filled = shelf_count(rooms.sum(room => room.pieces.chunks_by(piece => piece.shelf).size))
+  shelves = shelf_count(rooms.sum(room => room.survey.shelves.size))
+  shelving = write_mm(rooms.sum(room => room.survey.shelves.sum(shelf => i128(shelf.width))))
 
-  var text = "{wording.total_length(pieces)} of files and {growth(pieces)} of growth "
-  text.add("take {crates} and {filled}.\n")
-  text.add("The building has {shelf_count(survey.shelves.size)}, {shelving} in all.\n")
+  var text = "{files} of files and {growth} of growth take {crates} and {filled}.\n"
+  text.add("The {place} has {shelves}, {shelving} in all.\n")
   text
 }

@@ -42,8 +42,7 @@ fn check_row(line: Str, cabinet: Str, number: Int, width: Int, crates: [Crate]) 
 // The table has to describe what movers would leave on the shelves, once any that lack are added.
 fn check_table(office: Office) {
   crates = movers.move_with_room_to_spare(office)
-  survey = survey_file.parse(office.survey_text()).surveys()[0]
-  text = write(survey, planner.plan(survey))
+  text = write(move_planner.plan(survey_file.parse(office.survey_text())))
   lines = text.lines()
   slots = office.slots()
   row_count = max(slots.size, crates.last().map(crate => crate.slot + 1) else 0)
@@ -79,7 +78,7 @@ test "the table agrees with the survey and the labels in any units" (measured: M
 }
 
 test "a hair of growth takes a whole millimeter from the spare room" {
-  survey = survey_file.parse("""
+  move = survey_file.parse("""
     crate: 1 m
     cabinet A: 3 x 1 m
     department Sales: shared
@@ -88,8 +87,7 @@ test "a hair of growth takes a whole millimeter from the spare room" {
     from Over: 500.000001 mm
     from Under: 499.999999 mm
     """)
-    .surveys()[0]
-  expect write(survey, planner.plan(survey)) == """
+  expect write(move_planner.plan(move)) == """
     Cabinet  Shelf    Width          Files  Growth   Spare  Crates  Holds
     A            1  1000 mm         500 mm  100 mm  400 mm  1       Sales: Orders
     A            2  1000 mm  500.000001 mm  101 mm  399 mm  2       Sales: Orders
@@ -99,4 +97,24 @@ test "a hair of growth takes a whole millimeter from the spare room" {
     The building has 3 shelves, 3000 mm in all.
 
     """
+}
+
+test "the whole move's growth is rounded up once, and not for each room" {
+  move = survey_file.parse("""
+    crate: 1 m
+    room North:
+    cabinet A: 1 m
+    room South:
+    cabinet A: 1 m
+    department Sales: shared
+    run Orders: growth 10%, to room North
+    from Desk: 101 mm
+    run Quotes: growth 10%, to room South
+    from Desk: 101 mm
+    """)
+  expect write(move_planner.plan(move)).lines().filter(line => line.contains(" of growth ")) == [
+    "101 mm of files and 11 mm of growth take 1 crate and 1 shelf.",
+    "101 mm of files and 11 mm of growth take 1 crate and 1 shelf.",
+    "202 mm of files and 21 mm of growth take 2 crates and 2 shelves.",
+  ]
 }

@@ -2,12 +2,13 @@
 part proofs/shortage
 
 import ./lengths { Length, write_mm }
-import ./planner { Piece, TooLong }
+import ./move_planner { RoomPlan, TooLong }
+import ./planner { Piece }
 import ./rules
-import ./surveys { Survey }
+import ./surveys { Move, Survey }
 import ./wording { room_rounded_up, shelf_count }
 
-// The building lacks `count` shelves of this width, for the pieces from `start` on.
+// The room lacks `count` shelves of this width, for the pieces from `start` on.
 data Shortage { start: Size, count: Int, width: Length, cabinets: List<NewCabinet> }
 
 // A cabinet to add: how many shelves it has, and the pieces that go on them.
@@ -15,7 +16,7 @@ data NewCabinet { size: Int, pieces: [Piece] }
 
 spec fn Shortage.cabinet_sizes(self) -> [Int] { @cabinets.map(cabinet => cabinet.size) }
 
-// Returns none if every piece has one of the building's shelves.
+// Returns none if every piece has one of the room's shelves.
 fn find(survey: Survey, pieces: [Piece]) -> Shortage? {
   proved require rules.is_best_arrangement(survey, pieces)
   claim (result is none) == every piece in pieces { piece.shelf < survey.shelves.size }
@@ -59,13 +60,19 @@ fn find(survey: Survey, pieces: [Piece]) -> Shortage? {
   Shortage {
     start,
     count: shelves_spanned(left_over),
-    width: planner.widest_shelf(survey),
+    width: planner.widest_shelf(survey.shelves),
     cabinets,
   }
 }
 
-// Returns what to add, or none if every piece has one of the building's shelves.
-pub fn report(survey: Survey, pieces: [Piece]) -> Text? {
+// Returns what to add in each room that lacks shelving, or none if no room does.
+pub fn report(rooms: [RoomPlan]) -> Text? {
+  reports = rooms.filter_map(room => report_room(room.survey, room.pieces))
+  if reports.is_empty() { none } else { reports.join("\n") }
+}
+
+// Returns what to add, or none if every piece has one of the room's shelves.
+fn report_room(survey: Survey, pieces: [Piece]) -> Text? {
   proved require rules.is_best_arrangement(survey, pieces)
   claim (result is none) == every piece in pieces { piece.shelf < survey.shelves.size }
 
@@ -74,12 +81,13 @@ pub fn report(survey: Survey, pieces: [Piece]) -> Text? {
   files = wording.total_length(left_over)
   grown = room_rounded_up(left_over.sum(piece => piece.room()))
   line_number = survey.entries[left_over[0].entry].line_number
+  place = in_room(survey.room_name)
 
-  var text = "The files don't fit: {write_mm(i128(width) * count)} of shelving is lacking, "
+  var text = "The files don't fit{place}: {write_mm(i128(width) * count)} of shelving is lacking, "
   text.add("as {shelf_count(count)} of {write_mm(width)}.\n")
   text.add("{files} of files have no shelf, and need {grown} with their growth.\n")
   text.add("They begin on line {line_number}: {wording.origin(survey, left_over[0])}.\n")
-  text.add("Add new cabinets after the last one, with:\n")
+  text.add("Add new cabinets after the last one{place}, with:\n")
   for cabinet in cabinets {
     text.add("  {shelf_count(cabinet.size)} for {owners(cabinet.pieces)}\n")
   }
@@ -93,6 +101,8 @@ pub fn report(survey: Survey, pieces: [Piece]) -> Text? {
 
   text
 }
+
+fn in_room(name: Text?) -> Text { name.map(given => " in room {given}") else "" }
 
 // No lacking shelf is passed over, since any block of files fits on an empty one.
 fn shelves_spanned(pieces: [Piece]) -> Int { pieces[pieces.size - 1].shelf - pieces[0].shelf + 1 }
@@ -113,21 +123,22 @@ fn owners(group: [Piece]) -> Text {
 }
 
 // Explains the entries that no number of crates and shelves of these sizes would hold.
-pub fn report_too_long(survey: Survey, too_long: TooLong) -> Text {
-  widest = planner.widest_shelf(survey)
+pub fn report_too_long(move: Move, too_long: TooLong) -> Text {
+  widest_by_room = move.rooms.map(room => planner.widest_shelf(room.shelves))
   var text = "The files don't fit. Allow more breaks in these, or get longer crates or shelves:\n"
-  for index in too_long.entries {
-    entry = survey.entries[index]
+  for entry in too_long.entries {
     block = planner.longest_block(entry)
     start = "  line {entry.line_number}: {entry.origin}: {write_mm(block)} without a break"
-    if block > survey.crate_length {
-      text.add("{start} is {write_mm(block - survey.crate_length)} too long for a crate\n")
+    if block > move.crate_length {
+      text.add("{start} is {write_mm(block - move.crate_length)} too long for a crate\n")
     }
 
     room = planner.room_for(block, entry.run.value)
+    widest = widest_by_room[entry.run.destination]
     if room > planner.room_on(widest) {
+      place = in_room(move.rooms[entry.run.destination].name)
       text.add("{start} needs a shelf of {room_rounded_up(room)} with its growth, ")
-      text.add("and the widest is {write_mm(widest)}\n")
+      text.add("and the widest{place} is {write_mm(widest)}\n")
     }
   }
 

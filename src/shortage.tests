@@ -5,9 +5,9 @@ import ./small_office { SmallOffice }
 import ./survey_file
 
 fn advice(text: Str) -> Text? {
-  survey = survey_file.parse(text).surveys()[0]
-  pieces = planner.plan(survey) catch e { return report_too_long(survey, e) }
-  report(survey, pieces)
+  move = survey_file.parse(text)
+  rooms = move_planner.plan(move) catch e { return report_too_long(move, e) }
+  report(rooms)
 }
 
 test "nothing is lacking when the files just fit, or there are none" {
