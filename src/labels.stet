@@ -1,5 +1,6 @@
 // Writes a label for each crate, with where its files come from and where they go.
 import ./lengths { write_mm }
+import ./move_planner { RoomPlan }
 import ./planner { Piece }
 import ./rules
 import ./surveys { Survey }
@@ -7,18 +8,32 @@ import ./wording
 
 const cut_line = "-".repeat(72)
 
-pub fn write(survey: Survey, pieces: [Piece]) -> Text {
-  proved require rules.is_arrangement(survey, pieces)
-  proved require every piece in pieces { piece.shelf < survey.shelves.size }
+// `position` is the room between the left end of the shelf and this crate's files. `previous` is
+// the number of the last crate before it that goes to the same room.
+data Crate { survey: read Survey, pieces: [Piece], position: i128, previous: Size }
 
-  last = pieces.last() else return ""
-  positions = find_positions(survey, pieces)
-  var text = "", first = 0
-  for crate in pieces.chunks_by(piece => piece.crate) {
-    text.add(label(survey, crate, last.crate, positions[first]))
-    first += crate.size
+pub fn write(rooms: [RoomPlan]) -> Text {
+  proved require every room in rooms {
+    rules.is_arrangement(room.survey, room.pieces)
+      and every piece in room.pieces { piece.shelf < room.survey.shelves.size }
   }
 
+  var crates = List<Crate>()
+  for room in rooms {
+    positions = find_positions(room.survey, room.pieces)
+    var first = 0, previous: Size = 0
+    for pieces in room.pieces.chunks_by(piece => piece.crate) {
+      crates.push(Crate { survey: room.survey, pieces, position: positions[first], previous })
+      first += pieces.size
+      previous = pieces[0].crate
+    }
+  }
+
+  if crates.is_empty() { return "" }
+  crates.sort_by_int(crate => crate.pieces[0].crate)
+
+  var text = ""
+  for crate in crates { text.add(label(crate, crates.size)) }
   text + cut_line + "\n"
 }
 
@@ -70,25 +85,27 @@ fn find_positions(survey: Survey, pieces: [Piece]) -> List<i128> {
   positions
 }
 
-// `position` is the room between the left end of the shelf and this crate's files.
-fn label(survey: Survey, crate: [Piece], crate_count: Size, position: i128) -> Text {
-  first = crate[0]
+fn label(crate: Crate, crate_count: Size) -> Text {
+  Crate { survey, pieces, position, previous } = crate
+  first = pieces[0]
   department = first.run.department
   shelf = survey.shelves[first.shelf]
 
   var text = "{cut_line}\nCRATE {first.crate} of {crate_count}\n"
   text.add("Files  {department.name}{if department.is_separate { " (separate)" } else { "" }}: ")
-  text.add("{first.run.name}, {wording.total_length(crate)}\n")
-  for index, piece in crate {
+  text.add("{first.run.name}, {wording.total_length(pieces)}\n")
+  for index, piece in pieces {
     heading = if index == 0 { "From" } else { "then" }
     text.add("{heading}   {wording.origin(survey, piece)} ({write_mm(piece.length())})\n")
   }
 
-  text.add("To     cabinet {survey.cabinets[shelf.cabinet]}, shelf {shelf.number}, ")
+  text.add("To     ")
+  if survey.room_name is some(name) { text.add("room {name}, ") }
+  text.add("cabinet {survey.cabinets[shelf.cabinet]}, shelf {shelf.number}, ")
   if position == 0 {
     text.add("at the left end\n")
   } else {
-    text.add("after crate {first.crate - 1}, {wording.room_rounded_down(position)} from the left\n")
+    text.add("after crate {previous}, {wording.room_rounded_down(position)} from the left\n")
   }
 
   text

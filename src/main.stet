@@ -51,9 +51,7 @@ fn show_labels(move: Move) -> Outcome {
     return Outcome { complaint: lacking, exit_code: does_not_fit }
   }
 
-  [room] = rooms
-    else return Outcome { complaint: "labels can't name rooms yet", exit_code: bad_input }
-  Outcome { output: labels.write(room.survey, room.pieces) }
+  Outcome { output: labels.write(rooms) }
 }
 
 fn report_error(exit_code: u8, message: Str) -> u8 {

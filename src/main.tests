@@ -7,6 +7,7 @@ const example_plan: Str = embed "../test/office.plan"
 const example_labels: Str = embed "../test/office.labels"
 const rooms_example: Str = embed "../examples/rooms.txt"
 const rooms_plan: Str = embed "../test/rooms.plan"
+const rooms_labels: Str = embed "../test/rooms.labels"
 
 const too_small = """
   crate: 1 m
@@ -343,6 +344,30 @@ test "a plan ends with what each room lacks" with scenarios {
   })
 }
 
+test "labels name the room, and the crate that's next to the left there" with scenarios {
+  with_tool(() => {
+    expect run_command("labels -", input: rooms_example) == CommandResult { stdout: rooms_labels }
+  })
+}
+
+test "no label is printed while any room lacks shelving" with scenarios {
+  with_tool(() => {
+    expect run_command("labels -", input: two_rooms_too_small)
+      == CommandResult { exit_code: 1, stderr: two_rooms_lacking }
+
+    north_fits = two_rooms_too_small.replace("room Store:", "  cabinet B: 2 x 600 mm\nroom Store:")
+    stderr = """
+      The files don't fit in room South: 900 mm of shelving is lacking, as 1 shelf of 900 mm.
+      400 mm of files have no shelf, and need 600 mm with their growth.
+      They begin on line 16: Office 3.
+      Add new cabinets after the last one in room South, with:
+        1 shelf for Sales
+
+      """
+    expect run_command("labels -", input: north_fits) == CommandResult { exit_code: 1, stderr }
+  })
+}
+
 test "files are too long for their own room's shelves, however wide the others are" with scenarios {
   survey = """
     crate: 800 mm
@@ -365,6 +390,7 @@ test "files are too long for their own room's shelves, however wide the others a
     """
   with_tool(() => {
     expect run_command("plan -", input: survey) == CommandResult { exit_code: 1, stdout }
+    expect run_command("labels -", input: survey) == CommandResult { exit_code: 1, stderr: stdout }
   })
 }
 
@@ -387,11 +413,12 @@ test "a run with no room, an unknown room and a room with no cabinet are mistake
   })
 }
 
-// Changes one character of the example, or cuts it short there.
+// Changes one character of an example, or cuts it short there.
 test "a damaged survey doesn't crash or hang the program" (position: u16, new_character: Char?) {
-  index = Int(position) % example.size
-  rest = if new_character is some(c) { "{c}{example[index + 1..]}" } else { "" }
-  text = "{example[..index]}{rest}"
+  whole = each(example, rooms_example)
+  index = Int(position) % whole.size
+  rest = if new_character is some(c) { "{c}{whole[index + 1..]}" } else { "" }
+  text = "{whole[..index]}{rest}"
   _ = tasks.isolated(limits: tasks.Limits { cpu: :total(5s), memory: 1 << 28 }, () => {
     move = survey_file.parse(text) catch _ { return bad_input }
     max(show_plan(move).exit_code, show_labels(move).exit_code)

@@ -1,8 +1,8 @@
 // Reads printed labels as the movers would, and finds the files that they name in an office of the
 // model. The reading uses none of the program's code.
 import ./labels
+import ./move_planner
 import ./office_model { Block, Office, Pile, Unit, length_of, mm }
-import ./planner
 import ./survey_file
 
 // `slot` is an index into the office's slots, and `position` is from that shelf's left end.
@@ -17,8 +17,8 @@ pub fn Crate.sole_owner(self) -> Text {
 // Gives the office more shelves than it could lack, and follows the labels that it then gets.
 pub fn move_with_room_to_spare(office: Office) -> List<Crate> {
   roomy = office.with_more_shelves(office.blocks().size)
-  survey = survey_file.parse(roomy.survey_text()).surveys()[0]
-  follow_labels(roomy, labels.write(survey, planner.plan(survey)))
+  move = survey_file.parse(roomy.survey_text())
+  follow_labels(roomy, labels.write(move_planner.plan(move)))
 }
 
 pub fn follow_labels(office: Office, text: Str) -> List<Crate> {
