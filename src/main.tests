@@ -1,6 +1,9 @@
 // These tests run the real main on a simulated machine.
 import tasks
 import server/scenarios { CommandResult, run_command, start_command }
+import ./small_move { SmallMove, add_to_room, leading_number, name_room, room_name }
+import ./movers
+import ./measures
 
 const example: Str = embed "../examples/office.txt"
 const example_plan: Str = embed "../test/office.plan"
@@ -411,6 +414,122 @@ test "a run with no room, an unknown room and a room with no cabinet are mistake
       input: "{north}{empty_south}department Sales: shared, to room North\n{orders}",
     ) == refused("line 4: room South needs a cabinet below it, as in 'cabinet A: 5 x 900 mm'")
   })
+}
+
+fn plan_of(survey: Str) -> Outcome { show_plan(survey_file.parse(survey)) }
+
+fn labels_of(survey: Str) -> Outcome { show_labels(survey_file.parse(survey)) }
+
+// Adds the cabinets that a room's report lists, or with `short` one shelf less in that one.
+fn add_lacking(survey: Str, room: Int?, report: Str, short: Int? = none) -> Text {
+  width = leading_number(report.lines()[0].split_text(" of ").last() else "")
+  var text = copy survey
+  for index, line in report.lines().filter(line => line.starts_with("  ")) {
+    count = leading_number(line.trim()) - if short == index { 1 } else { 0 }
+    if count == 0 { continue }
+    cabinet = "cabinet New {index}: {count} shelves of {width} mm"
+    text = if room is some(given) {
+      add_to_room(text, given, cabinet)
+    } else {
+      text + "{cabinet}\n"
+    }
+  }
+
+  text
+}
+
+// Returns the labels that the rooms would get alone, once each has what it lacks.
+fn labels_alone(move: SmallMove) -> List<small_move.Label> {
+  small_move.merge_labels(move.surveys_alone().map(survey => {
+    report = labels_of(survey).complaint else return labels_of(survey).output
+    labels_of(add_lacking(survey, none, report)).output
+  }))
+}
+
+// Returns each line as its cells, whatever the widths of the columns.
+fn cells(text: Str) -> List<List<Text>> {
+  text.lines().map(line => {
+    line.split_text("  ").map(cell => copy cell.trim()).filter(cell => cell != "")
+  })
+}
+
+test "each room's plan is the one that it would have alone, but for its crates' numbers" (
+  small: SmallMove,
+) {
+  move = small.with_all_breaks()
+  labels = labels_alone(move)
+  var rows = List<List<Text>>(), reports = "", filled = 0
+  for room, survey in move.surveys_alone() {
+    parts = plan_of(survey).output.split_text("\n\n").map(part => copy part.trim_end())
+    var table = cells(parts[0])
+    for edit row in table[1..] {
+      row[6] = small_move.expected_crates(labels, room, row[6])
+      if row[6] != "none" { filled += 1 }
+    }
+
+    rows.extend(cells("Room {room_name(room)}") + table)
+    rows.extend(cells("\n{parts[1].replace("The building", "The room")}\n\n"))
+    if parts.get(2) is some(report) { reports.add("\n{name_room(report, room)}\n") }
+  }
+
+  ending = "Whole move\n{move.expected_totals(labels.size, filled)}{reports}"
+  outcome = plan_of(move.survey_text())
+  expect cells(movers.before(outcome.output, ending)) == rows
+  expect outcome.exit_code == if reports == "" { 0 } else { 1 }
+}
+
+test "each room needs just what it's said to lack, and then its labels are in the files' order" (
+  small: SmallMove,
+) {
+  move = small.with_all_breaks()
+  var survey = move.survey_text(), reports = List<(Int, Text)>()
+  for room, alone in move.surveys_alone() {
+    if labels_of(alone).complaint is some(report) { reports.push((room, name_room(report, room))) }
+  }
+
+  // Mending one room takes away its report, and leaves the others as they were.
+  for done, (room, report) in reports {
+    expect labels_of(survey).exit_code == 1 and labels_of(survey).output == ""
+    expect without_line_numbers(labels_of(survey).complaint else "")
+      == without_line_numbers(reports[done..].map(pair => pair.1).join("\n"))
+    for short in 0..report.lines().count(line => line.starts_with("  ")) {
+      complaint = labels_of(add_lacking(survey, room, report, short)).complaint else ""
+      expect complaint.starts_with("The files don't fit in room {room_name(room)}:")
+    }
+
+    survey = add_lacking(survey, room, report)
+  }
+
+  expect labels_of(survey) == Outcome { output: small_move.expected_labels(labels_alone(move)) }
+}
+
+// Added cabinets move the files' lines down.
+fn without_line_numbers(report: Str) -> List<Text> {
+  report.lines().map(line => {
+    rest = line.strip_prefix("They begin on line ") else return copy line
+    copy rest[rest.skip(0, measures.digits)..]
+  })
+}
+
+test "the files that are too long for their rooms make one list, in the survey's order" (
+  move: SmallMove,
+) {
+  heading = "The files don't fit. Allow more breaks in these, or get longer crates or shelves:\n"
+  var lines = List<Text>()
+  for room, survey in move.surveys_alone() {
+    list = plan_of(survey).output.strip_prefix(heading) else continue
+    for line in list.lines() { lines.push("{name_room(line, room)}\n") }
+  }
+
+  if lines.is_empty() {
+    expect plan_of(move.survey_text()).output.starts_with("Room North\n")
+    return
+  }
+
+  lines.sort_by(line => leading_number(movers.after(line, "  line ")))
+  report = heading + lines.join("")
+  expect plan_of(move.survey_text()) == Outcome { output: report, exit_code: 1 }
+  expect labels_of(move.survey_text()) == Outcome { complaint: report, exit_code: 1 }
 }
 
 // Changes one character of an example, or cuts it short there.
