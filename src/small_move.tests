@@ -7,7 +7,7 @@ import ./measures
 const room_names: List<Text> = ["North", "2, east", "Annex"]
 
 pub type Pick = Int where 0 <= it <= 5  // a room, counting round those that there are
-pub data Line { length: Short, step: Short? }
+pub data Line { length: Wide, step: Short? }
 pub type Lines = List<Line> where it.size <= 3
 pub data SmallRun { growth: Growth, room: Pick?, lines: Lines }
 pub type Runs = List<SmallRun> where 1 <= it.size <= 4
