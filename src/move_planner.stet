@@ -1,5 +1,8 @@
 // Plans each room by itself, and then numbers the crates through the whole move.
+part proofs/move_planner
+
 import ./planner { Piece }
+import ./rules
 import ./surveys { Entry, Move, Survey }
 
 // The pieces' entries and shelves are the room's own, and their crates' numbers are the move's.
@@ -11,16 +14,53 @@ pub data TooLong { entries: List<Entry> }
 
 // Returns a plan for each room, in the order of the rooms.
 pub fn plan(move: Move) -> List<RoomPlan> {
-  var rooms = plan_each(move.surveys())
+  claim terminates
+  claim succeeds == every entry in move.entries { rules.is_movable_to_room(move, entry) }
+  claim if succeeds {
+    result.size == move.rooms.size and every room, own in result {
+      rules.is_survey_of(move, room, own.survey)
+        and rules.is_best_arrangement(own.survey, own.pieces)
+    }
+  }
+
+  claim if succeeds {
+    any all: rules.Packing {
+      rules.is_packing(move, all.pieces) and rules.delivers(move, all.pieces, result)
+    }
+  }
+
+  // No files turn up in a room that they weren't sent to.
+  claim if succeeds {
+    every room, own in result {
+      every piece in own.pieces { piece.run.destination == room }
+    }
+  }
+
+  surveys = move.surveys()
+  proof movable_in_each_room(move, surveys)
+  var rooms = plan_each(surveys)
+  spec alone = rooms
   number_crates(move, edit rooms)
+  prove every room, own in rooms { rules.is_best_arrangement(own.survey, own.pieces) } by {
+    crates_do_not_matter(own.survey, alone[room].pieces, own.pieces)
+  }
+
   rooms
 }
 
 // Each room's crates are numbered from 1.
 fn plan_each(take surveys: List<Survey>) -> List<RoomPlan> {
+  claim terminates
+  claim succeeds == every survey in old surveys { is_all_movable(survey) }
+  claim if succeeds { are_plans_of(old surveys, result) }
+
   room_count = surveys.size
   var rooms = List<RoomPlan>(), too_long = List<Entry>()
-  for survey in take surveys {
+  for done, survey in take surveys {
+    invariant rooms.size <= done
+    invariant (rooms.size == done) == every each in (old surveys)[..done] { is_all_movable(each) }
+    invariant if rooms.size == done { are_plans_of((old surveys)[..done], rooms) }
+
     pieces = planner.plan(survey) catch e {
       for index in e.entries { too_long.push(survey.entries[index]) }
       continue
@@ -39,18 +79,64 @@ fn plan_each(take surveys: List<Survey>) -> List<RoomPlan> {
 
 // Goes through the files as the packers do, and gives each crate that they begin the next number.
 fn number_crates(move: Move, edit rooms: List<RoomPlan>) {
+  proved require is_planned(move, rooms)
+  claim terminates
+  claim is_renumbered(old rooms, rooms)
+  claim any all: rules.Packing {
+    rules.is_packing(move, all.pieces) and rules.delivers(move, all.pieces, rooms)
+  }
+
+  spec alone = rooms
+  spec var packed: [Piece] = []
   var next_pieces = List<Size>.filled(rooms.size, 0), crate_count: Size = 0
   var open_crate: (Size, Size)? = none  // its room, and the number that it had in that room
-  for entry in move.entries {
+  for index, entry in move.entries {
+    invariant has_reached(move, alone, next_pieces, packed, index, 0)
+    invariant rules.total_length(packed) == move.entries[..index].sum(each => each.length)
+    invariant is_packed_from(move, alone, next_pieces, packed)
+    invariant is_crated(move, alone, next_pieces, packed, open_crate, crate_count)
+    invariant is_numbered(alone, rooms, packed)
+
     room = entry.run.destination
-    var packed = 0
-    while packed < entry.length {
+    var from = 0
+    while from < entry.length {
+      invariant 0 <= from <= entry.length
+      invariant if from == entry.length {
+        has_reached(move, alone, next_pieces, packed, index + 1, 0)
+      } else {
+        has_reached(move, alone, next_pieces, packed, index, from)
+      }
+
+      invariant rules.total_length(packed) == move.entries[..index].sum(each => each.length) + from
+      invariant is_packed_from(move, alone, next_pieces, packed)
+      invariant is_crated(move, alone, next_pieces, packed, open_crate, crate_count)
+      invariant is_numbered(alone, rooms, packed)
+      decreases entry.length - from
+
+      proof next_piece_is_there(move, alone, next_pieces, packed, index, from)
+      spec before = rooms
+      spec next_before = next_pieces
+      spec open_before = open_crate
+      spec count_before = crate_count
       edit piece = rooms[room].pieces[next_pieces[room]]
       if open_crate != (room, piece.crate) { crate_count += 1 }
       open_crate = (room, piece.crate)
       piece.crate = crate_count
-      packed = piece.to
+      from = piece.to
       next_pieces[room] += 1
+
+      spec added = Piece { ..rooms[room].pieces[next_before[room]], entry: index }
+      proof adding_moves_on(move, alone, next_before, next_pieces, packed, added)
+      proof adding_is_packed_from(move, alone, next_before, next_pieces, packed, added)
+      proof adding_is_crated(
+        move, alone, next_before, next_pieces, packed, added, open_before, count_before, open_crate,
+      )
+      proof adding_is_numbered(alone, before, rooms, packed, added)
+      spec packed = packed + [added]
     }
   }
+
+  proof all_is_delivered(move, alone, rooms, next_pieces, packed)
+  spec all = rules.Packing { pieces: packed }
+  prove rules.is_packing(move, all.pieces) and rules.delivers(move, all.pieces, rooms)
 }

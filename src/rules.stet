@@ -1,4 +1,5 @@
 // The rules that every plan is proved to keep. They share no code with the planner.
+import ./move_planner { RoomPlan }
 import ./planner { Piece }
 import ./surveys { Entry, Move, Shelf, Survey }
 
@@ -219,19 +220,87 @@ pub spec fn stands_in_place(pieces: [Piece], positions: [i128]) -> Bool {
   }
 }
 
-// The survey has this room's shelves, and just the files that were sent there, in their order.
-pub spec fn is_survey_of(move: Move, room: Int, survey: Survey) -> Bool {
+pub spec fn sent_to(entries: [Entry], room: Int) -> [Entry] {
+  entries.filter(entry => entry.run.destination == room)
+}
+
+// The survey has the move's crates, and this room's name, cabinets and shelves.
+pub spec fn has_room(move: Move, room: Int, survey: Survey) -> Bool {
   0 <= room < move.rooms.size
     and survey.crate_length == move.crate_length
     and survey.room_name == move.rooms[room].name
     and identical(survey.cabinets, move.rooms[room].cabinets)
     and identical(survey.shelves, move.rooms[room].shelves)
-    and identical(survey.entries, move.entries.filter(entry => entry.run.destination == room))
+}
+
+// The survey is this room's, with just the files that were sent there, in their order.
+pub spec fn is_survey_of(move: Move, room: Int, survey: Survey) -> Bool {
+  has_room(move, room, survey) and identical(survey.entries, sent_to(move.entries, room))
+}
+
+// The same as `is_movable`, for the shelves of the room that the entry is sent to.
+pub spec fn is_movable_to_room(move: Move, entry: Entry) -> Bool {
+  room = move.rooms.get(entry.run.destination) else return false
+  block = min(entry.step, entry.length)
+  block <= move.crate_length
+    and any shelf in room.shelves { grown(block, entry.run.growth) <= shelf.width * 10_000 }
 }
 
 // In every room, there's some way to fit the files that were sent there.
 pub spec fn can_all_fit(move: Move) -> Bool {
   every room in 0..move.rooms.size {
     any survey: Survey { is_survey_of(move, room, survey) and can_fit(survey) }
+  }
+}
+
+// Later files never go into an earlier crate, whichever rooms they go to. A crate holds one run's
+// files, so for one room, and for one shelf there.
+pub spec fn crates_rise(pieces: [Piece]) -> Bool {
+  every i in 0..pieces.size {
+    every j in i..pieces.size {
+      pieces[i].crate <= pieces[j].crate
+        and if pieces[i].crate == pieces[j].crate {
+          pieces[i].run == pieces[j].run and pieces[i].shelf == pieces[j].shelf
+        }
+    }
+  }
+}
+
+// The pieces of every room in one list. Their entries are indexes into the move's list.
+pub spec data Packing { pieces: List<Piece> }
+
+// The crates, in the order of their numbers, hold all of the move's files in order, and none is
+// overfilled.
+pub spec fn is_packing(move: Move, packed: [Piece]) -> Bool {
+  covers_up_to(move.entries, packed, move.entries.size, 0)
+    and (every piece in packed { is_permitted_part(move.entries, piece) })
+    and total_length(packed) == move.entries.sum(entry => entry.length)
+    and numbers_crates(packed)
+    and crates_rise(packed)
+    and every crate: Int { crate_load(packed, crate) <= move.crate_length }
+}
+
+pub spec fn packed_for(packed: [Piece], room: Int) -> [Piece] {
+  packed.filter(piece => piece.run.destination == room)
+}
+
+// A piece of the move and a piece of a room's survey are the same files, for the same shelf.
+pub spec fn is_same_part(move: Move, packed: Piece, survey: Survey, own: Piece) -> Bool {
+  packed.entry < move.entries.size
+    and own.entry < survey.entries.size
+    and identical(move.entries[packed.entry], survey.entries[own.entry])
+    and packed.run == own.run
+    and packed.from == own.from
+    and packed.to == own.to
+    and packed.shelf == own.shelf
+}
+
+// Each room's plan has exactly what was packed for that room, in order and in the same crates.
+pub spec fn delivers(move: Move, packed: [Piece], plans: [RoomPlan]) -> Bool {
+  every room, plan in plans {
+    sent = packed_for(packed, room)
+    sent.size == plan.pieces.size and every i, piece in plan.pieces {
+      is_same_part(move, sent[i], plan.survey, piece) and sent[i].crate == piece.crate
+    }
   }
 }

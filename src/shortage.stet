@@ -67,6 +67,11 @@ fn find(survey: Survey, pieces: [Piece]) -> Shortage? {
 
 // Returns what to add in each room that lacks shelving, or none if no room does.
 pub fn report(rooms: [RoomPlan]) -> Text? {
+  proved require every room in rooms { rules.is_best_arrangement(room.survey, room.pieces) }
+  claim (result is none) == every room in rooms {
+    every piece in room.pieces { piece.shelf < room.survey.shelves.size }
+  }
+
   reports = rooms.filter_map(room => report_room(room.survey, room.pieces))
   if reports.is_empty() { none } else { reports.join("\n") }
 }
@@ -155,5 +160,23 @@ pub proof fn adding_is_enough(survey: Survey, larger: Survey) {
       and if planner.plan(larger) returns again {
         every piece in again { piece.shelf < larger.shelves.size }
       }
+  }
+}
+
+// The same for a whole move: whoever adds a room's cabinets in that room lacks nothing there,
+// whatever they do to the other rooms' shelves.
+pub proof fn adding_in_room_is_enough(move: Move, larger: Move, room: Size) {
+  claim if move_planner.plan(move) returns rooms
+      and move_planner.plan(larger) returns again
+      and room < rooms.size
+      and room < again.size
+      and find(rooms[room].survey, rooms[room].pieces) returns some(shortage)
+      and rules.adds_cabinets(
+        rooms[room].survey,
+        again[room].survey,
+        shortage.cabinet_sizes(),
+        shortage.width,
+      ) {
+    every piece in again[room].pieces { piece.shelf < larger.rooms[room].shelves.size }
   }
 }

@@ -1,5 +1,6 @@
 // What the planner knows about a move: the files, the crates and the new shelves.
 import ./lengths { PositiveLength, Unit }
+import ./rules
 
 pub data Department { name: Text, is_separate: Bool }
 
@@ -47,6 +48,9 @@ pub data Survey {
 
 // Returns the survey of each room.
 pub fn Move.surveys(self) -> List<Survey> {
+  claim result.size == @rooms.size
+  claim every room, survey in result { rules.is_survey_of(self, room, survey) }
+
   var surveys = @rooms.map(room => Survey {
     room_name: room.name,
     crate_length: @crate_length,
@@ -55,6 +59,15 @@ pub fn Move.surveys(self) -> List<Survey> {
     entries: [],
   })
 
-  for entry in @entries { surveys[entry.run.destination].entries.push(entry) }
+  for index, entry in @entries {
+    invariant surveys.size == @rooms.size
+    invariant every room, survey in surveys {
+      rules.has_room(self, room, survey)
+        and identical(survey.entries, rules.sent_to(@entries[..index], room))
+    }
+
+    surveys[entry.run.destination].entries.push(entry)
+  }
+
   surveys
 }
