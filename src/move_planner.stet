@@ -57,7 +57,6 @@ fn plan_each(take surveys: List<Survey>) -> List<RoomPlan> {
   room_count = surveys.size
   var rooms = List<RoomPlan>(), too_long = List<Entry>()
   for done, survey in take surveys {
-    invariant rooms.size <= done
     invariant (rooms.size == done) == every each in (old surveys)[..done] { is_all_movable(each) }
     invariant if rooms.size == done { are_plans_of((old surveys)[..done], rooms) }
 
@@ -91,6 +90,7 @@ fn number_crates(move: Move, edit rooms: List<RoomPlan>) {
   var next_pieces = List<Size>.filled(rooms.size, 0), crate_count: Size = 0
   var open_crate: (Size, Size)? = none  // its room, and the number that it had in that room
   for index, entry in move.entries {
+    // The entries before this one are packed, and each room's share of them has its new numbers.
     invariant has_reached(move, alone, next_pieces, packed, index, 0)
     invariant rules.total_length(packed) == move.entries[..index].sum(each => each.length)
     invariant is_packed_from(move, alone, next_pieces, packed)
@@ -100,7 +100,6 @@ fn number_crates(move: Move, edit rooms: List<RoomPlan>) {
     room = entry.run.destination
     var from = 0
     while from < entry.length {
-      invariant 0 <= from <= entry.length
       invariant if from == entry.length {
         has_reached(move, alone, next_pieces, packed, index + 1, 0)
       } else {
@@ -137,6 +136,8 @@ fn number_crates(move: Move, edit rooms: List<RoomPlan>) {
   }
 
   proof all_is_delivered(move, alone, rooms, next_pieces, packed)
+
+  // The pieces in the order that they were numbered are the packing that's claimed.
   spec all = rules.Packing { pieces: packed }
   prove rules.is_packing(move, all.pieces) and rules.delivers(move, all.pieces, rooms)
 }

@@ -56,28 +56,14 @@ spec fn is_renumbered(alone: [RoomPlan], rooms: [RoomPlan]) -> Bool {
   }
 }
 
-proof fn same_loads(a: [Piece], b: [Piece], shelf: Int) {
-  require differ_only_in_crates(a, b)
-  decreases a.size
-  claim rules.shelf_load(a, shelf) == rules.shelf_load(b, shelf)
-
-  if a.size > 0 { same_loads(a[..a.size - 1], b[..b.size - 1], shelf) }
-}
-
 proof fn crates_do_not_matter(survey: Survey, a: [Piece], b: [Piece]) {
   require rules.is_best_arrangement(survey, a), differ_only_in_crates(a, b)
   claim rules.is_best_arrangement(survey, b)
-
-  prove every shelf: Size { rules.shelf_load(a, shelf) == rules.shelf_load(b, shelf) } by {
-    same_loads(a, b, shelf)
-  }
 
   prove every i in 0..b.size { rules.takes_first_place(survey, b[..i], b[i]) } by {
     prove rules.takes_first_place(survey, a[..i], a[i])
     prove every shelf: Int {
       rules.shelf_load(a[..i], shelf) == rules.shelf_load(b[..i], shelf)
-    } by {
-      same_loads(a[..i], b[..i], shelf)
     }
   }
 }
@@ -102,12 +88,6 @@ proof fn entry_is_in_its_room(move: Move, index: Int) {
   prove identical(
     move.entries,
     move.entries[..index] + [move.entries[index]] + move.entries[index + 1..],
-  )
-  prove identical(
-    sent,
-    rules.sent_to(move.entries[..index], room)
-      + [move.entries[index]]
-      + rules.sent_to(move.entries[index + 1..], room),
   )
 }
 
@@ -208,8 +188,6 @@ proof fn next_piece_is_there(
     and identical(alone[room].survey.entries[piece.entry], move.entries[index])
   claim piece.run == move.entries[index].run
     and from == piece.from < piece.to <= move.entries[index].length
-
-  entry_is_in_its_room(move, index)
 }
 
 // The piece is the next of its room's, and `later` counts it too.
@@ -244,19 +222,6 @@ proof fn adding_moves_on(
   entry_is_in_its_room(move, piece.entry)
 }
 
-proof fn adding_packs_for_one_room(packed: [Piece], piece: Piece) {
-  claim every room: Int {
-    identical(
-      rules.packed_for(packed + [piece], room),
-      if room == piece.run.destination {
-        rules.packed_for(packed, room) + [piece]
-      } else {
-        rules.packed_for(packed, room)
-      },
-    )
-  }
-}
-
 proof fn adding_is_packed_from(
   move: Move,
   alone: [RoomPlan],
@@ -268,8 +233,6 @@ proof fn adding_is_packed_from(
   require is_planned(move, alone), is_next(move, alone, next, later, piece)
   require is_packed_from(move, alone, next, packed)
   claim is_packed_from(move, alone, later, packed + [piece])
-
-  adding_packs_for_one_room(packed, piece)
 }
 
 proof fn adding_is_crated(
@@ -323,8 +286,6 @@ proof fn adding_is_numbered(
   }
 
   claim is_numbered(alone, rooms, packed + [piece])
-
-  adding_packs_for_one_room(packed, piece)
 }
 
 proof fn all_is_delivered(
