@@ -49,3 +49,34 @@ echo 'cabinet B: 399999 shelves of 600 mm' >> rooms.txt
 "$PROGRAM" labels rooms.txt > labels
 grep -q '^CRATE 400000 of 400000$' labels
 tail -n 4 labels | grep -q 'Room 199999, from 1 part-full drawer to the end'
+
+# The first archive again, with each of its 2,000 runs sent to one of 1,000 rooms. The argument is
+# the number of cabinets in a room.
+spread() {
+  survey $(($1 * 1000)) | awk -v cabinets="$1" '
+    /^cabinet/ && seen++ % cabinets == 0 { print "room " rooms++ ", east:" }
+    /^run/ { $0 = $0 ", to room " runs++ * 7 % 1000 ", east" }
+    { print }'
+}
+
+spread 30 > spread.txt
+"$PROGRAM" plan spread.txt > plan
+test "$(grep -c '^Room ' plan)" = 1000
+tail -n 2 plan | grep -q "^$total"
+"$PROGRAM" labels spread.txt > labels
+crates=$(grep -c '^CRATE ' labels)
+tail -n 2 plan | tr -d , | grep -q "take $crates crates"
+
+# The crates are numbered in the order of their drawers, and each goes to its run's room.
+awk '
+  /^CRATE/ && $2 != ++crate { exit 1 }
+  /^(From|then)/ { if ($3 + 0 != drawer && $3 + 0 != drawer + 1) exit 1; drawer = $3 + 0 }
+  /^To/ && $3 + 0 != int(drawer / 100) * 7 % 1000 { exit 1 }
+  END { if (drawer != 199999) exit 1 }' labels
+
+spread 1 > spread.txt
+code=0
+"$PROGRAM" labels spread.txt > labels 2> lacking || code=$?
+test "$code" = 1
+test ! -s labels
+test "$(grep -c "^The files don't fit in room " lacking)" = 1000
