@@ -38,6 +38,7 @@ A survey is a text file, with a line `keyword name: details` for each thing.
 |-|-|
 | `unit NAME: LENGTH` | A unit for the lines below. For an irregular plural, write `unit shelf/shelves: 3 ft`. |
 | `crate: LENGTH` | The length of files that a crate holds. |
+| `room NAME:` | Starts a room of the new building, if you want to say where files go. See [Rooms](#rooms). |
 | `cabinet NAME: WIDTHS` | A new cabinet's shelves. Cabinets and shelves are filled in the order given. |
 | `department NAME: separate` | Starts a department that has its cabinets to itself. For any other, write `shared`. |
 | `run NAME: growth N%` | Starts an ordered run of that department's files. |
@@ -71,29 +72,75 @@ add `, break every STEP` to it or to its run, and to exempt a line, add `, no br
 Labels give a break in its step's unit, or in millimeters where counting the line's boxes could lead
 to another spot.
 
+## Rooms
+
+Without rooms, a department lands wherever the one before it ended. To say where files go, put the
+cabinets in rooms, and end a department's or a run's line with `, to room NAME`. examples/rooms.txt
+is a whole survey of this kind.
+
+    room 214:
+      cabinet A: 2 x 1200 mm
+    room Basement, east:
+      cabinet A: 2 x 1000 mm
+
+    department Sales: shared, to room 214
+      run Orders: growth 10%
+        from Rack 1: 400 mm
+      run Closed: growth 0%, break every 100 mm, to room Basement, east
+        from Rack 2: 700 mm
+
+- A room has the cabinet lines below it, up to the next room line, and needs at least one. Cabinets
+  in different rooms may have the same name.
+- A room's line has nothing after its colon, and no two rooms have the same name. The first room
+  comes before any cabinet or department.
+- `to room` comes last, since the name is the rest of the line, commas included. It names a room
+  that's given above, in any case or spacing.
+- A run's own room overrides its department's. If there are rooms, every run needs one, even an empty run.
+
+Each room is shelved as if its cabinets and the runs sent to it were the whole survey. So files never
+spill into another room, and a separate department has its cabinets to itself in every room. Crates are
+numbered through the whole move in the survey's order of files, as the packers meet them, so a
+shelf's crates may be `1-2, 5`.
+
+`plan` gives each room's table and totals, and then the totals for the whole move. `labels` prints in
+crate order, and "after crate 2" is the crate whose files are next to the left on that shelf:
+
+    To     room 214, cabinet A, shelf 1, after crate 2, 770 mm from the left
+
+Each room that lacks shelving gets its own report, in shelves as wide as its own widest. Add them as
+new cabinets after that room's last. No labels are printed until every room fits.
+
 ## What's proved, and what's tested
 
-Proved, for every survey once it has been read. src/rules.stet defines the terms.
+Proved, for every survey once it has been read. src/rules.stet defines the terms. A survey with no
+rooms counts as one room.
 
-Of the plan (`plan` in src/planner.stet):
-- It has all of the files once, in their order, through the crates and onto the shelves, and their
+Of the whole move (`plan` in src/move_planner.stet):
+- Each room gets just the files that were sent to it, on its own shelves or those that it lacks, in
+  their surveyed order.
+- The crates are numbered from 1 with no number left out. A number never stands for the files of two
+  runs, two rooms or two shelves. In number order, the crates hold all of the files once, in the
+  survey's order, and none is overfilled.
+
+Of each room's plan (the same, and `plan` in src/planner.stet):
+- It has all of its files once, in their order, through the crates and onto the shelves, and their
   lengths add up to exactly the surveyed total.
 - No crate is overfilled. Nor is any shelf after the expected growth, including those that are lacking.
 - Files are only split at permitted breaks.
-- A separate department never shares one of the building's cabinets, or a lacking shelf.
+- A separate department never shares one of the room's cabinets, or a lacking shelf.
 - No shelf is left behind or passed over while the next files could go on it.
 - Planning comes to an end, and only refuses a survey if some files with no break in them are too
-  long for a crate, or with their growth for every shelf.
+  long for a crate, or with their growth for every shelf of their room.
 
-Of the shelving that's lacking (src/shortage.stet, and `show_plan` and `show_labels` in src/main.stet):
+Of the shelving that a room lacks (src/shortage.stet, and `show_plan` and `show_labels` in src/main.stet):
 - It really is lacking. No way of shelving the files within these rules, wherever it breaks them,
   needs fewer added shelves. That's for the same order of files and of shelves, and for shelves
-  that are as wide as the building's widest and go in new cabinets after the last.
+  that are as wide as the room's widest and go in new cabinets after its last.
 - It's enough. The listed cabinets add up to the number of shelves, and if you add them in that order
-  after the last and plan again, everything fits. You may buy wider shelves, or several smaller
-  cabinets in place of one.
-- Both commands find that the files fit exactly when there's such a way to fit them with no added
-  shelf. Otherwise no labels are made.
+  after the room's last and plan again, everything in that room fits. You may buy wider shelves, or
+  several smaller cabinets in place of one.
+- Both commands find that the files fit exactly when there's such a way to fit them in every room
+  with no added shelf. Otherwise no labels are made.
 
 Of the positions on a shelf (`find_positions` in src/labels.stet):
 - A run begins exactly where the files before it will end once they've grown, its own files follow
@@ -110,15 +157,19 @@ Only tested:
   shortage, and each figure and its rounding is compared with a separate model. Some are in whole
   millimeters, and others mix metric units, feet and inches, fractions and partly full drawers.
   Where a label counts boxes, the model counts the ones that are there.
+- Reading which room a name means and which room a run is sent to, and printing the rooms: their
+  names, their totals, the order of the labels, and the crate that a label says is to the left. What
+  generated moves print is compared with what each of their rooms prints as a survey of its own, and
+  they're planned again with each room's cabinets added, and with one shelf less.
 - That a step which counts boxes never splits one, and which lines it refuses. The plan is proved to
   break only at multiples of a line's step, and finding that step is tested on generated rows of boxes.
 - That the printed shortage is the proved one. Small offices are compared with an exhaustive search,
   and planned again with the printed cabinets added.
 - That each crate is filled as far as it can be, and which files are listed as too long, and by how much.
-- That two cabinets or departments, or two places in a run, can't have the same name. The proofs tell
-  them apart by their order in the survey, while movers go by the name.
+- That two rooms or departments, two cabinets in a room, or two places in a run, can't have the same
+  name. The proofs tell them apart by their order in the survey, while movers go by the name.
 - The program's output streams and exit code, and the messages for a survey's mistakes. These have
   fixed examples only.
 - That the program doesn't crash. Overflow and indexes that aren't proved are checked as it runs.
-- Size: a survey of 200,000 drawers takes about a second and 200 MB. Memory grows with the number of
-  lines, shelves and crates.
+- Size: a survey of 200,000 drawers takes about a second and 200 to 250 MB, in one room or in 1,000.
+  Memory grows with the number of lines, shelves and crates.

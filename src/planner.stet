@@ -1,4 +1,4 @@
-// Decides which crate and which shelf each part of the files goes to.
+// Decides which crate and which shelf each part of one room's files goes to.
 //
 // Shelves and crates are filled in order, each as far as the rules allow. That reaches the end of
 // the files soonest, since stopping early on one shelf never leaves less for the ones after it.
@@ -10,7 +10,7 @@ import ./surveys { Department, Entry, Run, Shelf, Survey, hundred_percent }
 
 // The files between two points of an entry, which travel together. `entry` and `shelf` are indexes
 // into the survey's lists, and crates count from 1. A shelf past the end of the list is one that
-// the building lacks. It's as wide as the widest that it has.
+// the room lacks. It's as wide as the widest that it has.
 pub data Piece { entry: Size, run: Frozen<Run>, from: Length, to: Length, crate: Size, shelf: Size }
 
 pub fn Piece.length(self) -> Int { @to - @from }

@@ -82,12 +82,12 @@ pub spec fn widest(shelves: [Shelf]) -> Int {
   max(widest(shelves[..shelves.size - 1]), last.width)
 }
 
-// Past the building's last shelf come those that it lacks, each as wide as its widest.
+// Past the room's last shelf come those that it lacks, each as wide as its widest.
 pub spec fn width_at(shelves: [Shelf], shelf: Int) -> Int {
   if 0 <= shelf < shelves.size { shelves[shelf].width } else { widest(shelves) }
 }
 
-// No shelf is overfilled once its files have grown, whether the building has it or lacks it.
+// No shelf is overfilled once its files have grown, whether the room has it or lacks it.
 pub spec fn fits_shelves(shelves: [Shelf], pieces: [Piece]) -> Bool {
   every shelf: Size {
     shelf_load(pieces, shelf) <= width_at(shelves, shelf) * 10_000
@@ -166,7 +166,7 @@ pub spec fn shelves_rise(pieces: [Piece]) -> Bool {
   }
 }
 
-// Counts the shelves from the building's first to the last that's used, with any that stay empty.
+// Counts the shelves from the room's first to the last that's used, with any that stay empty.
 pub spec fn shelves_needed(pieces: [Piece]) -> Int {
   last = pieces.last() else return 0
   last.shelf + 1
@@ -201,7 +201,7 @@ pub spec fn adds_cabinets(survey: Survey, larger: Survey, sizes: [Int], width: I
     }
 }
 
-// There's some way to crate the files and to put them all on the building's own shelves.
+// There's some way to crate the files and to put them all on the room's own shelves.
 pub spec fn can_fit(survey: Survey) -> Bool {
   (every entry in survey.entries { is_movable(survey, entry) }) and any pieces: List<Piece> {
     is_arrangement(survey, pieces) and shelves_needed(pieces) <= survey.shelves.size

@@ -38,7 +38,7 @@ fn find(survey: Survey, pieces: [Piece]) -> Shortage? {
     }
   }
 
-  // The list of cabinets adds up to that figure, and the files fit any building that gets them.
+  // The list of cabinets adds up to that figure, and the files fit any room that gets them.
   claim if result is some(shortage) {
     shortage.cabinet_sizes().sum() == shortage.count
       and (every cabinet in shortage.cabinets { cabinet.size > 0 })

@@ -121,7 +121,7 @@ proof fn cabinets_are_enough(survey: Survey, pieces: [Piece], start: Int) {
       rules.is_arrangement(larger, pieces)
     }
   } by {
-    // The same pieces do for the larger building, since none of its shelves is narrower.
+    // The same pieces do for the larger room, since none of its shelves is narrower.
     prove rules.fits_shelves(larger.shelves, pieces)
     prove every i in 1..pieces.size {
       if rules.must_be_apart(pieces[i - 1], pieces[i]) {
