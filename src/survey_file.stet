@@ -174,6 +174,7 @@ fn Reader.close_room(edit self) {
   @rooms.push(Room {
     name: @open_room?.name,
     cabinets: replace(edit @cabinets, []),
+    // allow(slow-guard): each shelf is checked once, when its room is closed.
     shelves: replace(edit @shelves, []),
   })
 }
