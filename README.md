@@ -171,5 +171,5 @@ Only tested:
 - The program's output streams and exit code, and the messages for a survey's mistakes. These have
   fixed examples only.
 - That the program doesn't crash. Overflow and indexes that aren't proved are checked as it runs.
-- Size: a survey of 200,000 drawers takes about a second and 200 to 250 MB, in one room or in 1,000.
+- Size: a survey of 200,000 drawers takes about a second and under 200 MB, in one room or in 1,000.
   Memory grows with the number of lines, shelves and crates.

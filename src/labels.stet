@@ -13,9 +13,9 @@ const cut_line = "-".repeat(72)
 data Crate { survey: read Survey, pieces: [Piece], position: i128, previous: Size }
 
 pub fn write(rooms: [RoomPlan]) -> Text {
+  proved require every room in rooms { rules.is_arrangement(room.survey, room.pieces) }
   proved require every room in rooms {
-    rules.is_arrangement(room.survey, room.pieces)
-      and every piece in room.pieces { piece.shelf < room.survey.shelves.size }
+    every piece in room.pieces { piece.shelf < room.survey.shelves.size }
   }
 
   var crates = List<Crate>()
@@ -34,7 +34,8 @@ pub fn write(rooms: [RoomPlan]) -> Text {
 
   var text = ""
   for crate in crates { text.add(label(crate, crates.size)) }
-  text + cut_line + "\n"
+  text.add("{cut_line}\n")
+  text
 }
 
 // Returns the room between the left end of its shelf and each piece. A run's files stand together,
