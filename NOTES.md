@@ -1,7 +1,7 @@
 # Notes
 
 ## Open questions about the spec
-None.
+- With `mixed`, may a crate skip over files that go to another room? Say Orders and Quotes are neighbors on a shelf, and Closed, which is surveyed between them, goes to the basement. The ticket for `mixed` would put Orders and Quotes in one crate, but then the crates in number order wouldn't hold the files in order, which breaks rule 9. The ticket doesn't name that rule, so it's kept, and Quotes begins a new crate. That can cost a crate each time a department comes back to a room. Listing a department's runs room by room avoids it.
 
 ## Rules that must always hold
 1. My files stay in their order, from the old shelf through the crates to the new shelves.
@@ -13,6 +13,8 @@ None.
 7. If I'm told that shelving is lacking, it really is, and adding that much is enough, however many shelves it is. If a room is said to lack it, adding it in that room is enough.
 8. Files only ever go to the room that I sent them to, and stand there in their surveyed order.
 9. No two crates have the same number, and the crates in number order hold all of my files in order.
+10. Mixing changes only the crates. Every file gets the same shelf and the same spot as without it, and the same shelving is lacking.
+11. A crate never holds two departments' files, or files for two shelves.
 
 ## Other rules
 The owner has settled these:
@@ -30,7 +32,9 @@ The owner has settled these:
 - A unit's name is taken as its singular, so `unit boxes` gives labels such as "2 boxeses".
 
 Besides those:
-- A crate holds one run's files, for one shelf. Crates are numbered from 1 through the whole move.
+- Without `mixed`, a crate holds one run's files. Crates are numbered from 1 through the whole move.
+- With `mixed`, one department's neighbors on a shelf, lacking or not, share a crate whatever their runs. A new crate begins only where the department changes, where the files up to the next permitted break wouldn't fit, or after files for another room. A run with no files doesn't end a crate, wherever it's sent.
+- Anything but `mixed` after a comma on the crate line is reported as a mistake in the crate's length.
 - Runs may share a shelf, and so may shared departments. Each run's room for growth comes straight after its files.
 - Files that fit a shelf today, but wouldn't after their growth, don't go on it.
 - A shelf that's too narrow for the next files stays empty, since later files can't jump ahead.
