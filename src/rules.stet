@@ -228,6 +228,7 @@ pub spec fn sent_to(entries: [Entry], room: Int) -> [Entry] {
 pub spec fn has_room(move: Move, room: Int, survey: Survey) -> Bool {
   0 <= room < move.rooms.size
     and survey.crate_length == move.crate_length
+    and survey.is_mixed == move.is_mixed
     and survey.room_name == move.rooms[room].name
     and identical(survey.cabinets, move.rooms[room].cabinets)
     and identical(survey.shelves, move.rooms[room].shelves)

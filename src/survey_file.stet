@@ -33,6 +33,7 @@ type Reader {
   units: Units,
   millimeters: Frozen<Unit> = Frozen.of(Unit { singular: "mm", plural: "mm", length: lengths.mm }),
   crate_length: PositiveLength? = none,
+  is_mixed: Bool = false,
   rooms: List<Room> = [],  // those before the open room
   room_indexes: Map<Text, Size> = Map(),
   open_room: OpenRoom? = none,
@@ -57,7 +58,12 @@ pub fn parse(text: Str) -> Move {
   reader.close_room()
   crate_length = reader.crate_length else fail lacks("the crates' length, as in 'crate: 1 m'")
   if reader.rooms.is_empty() { fail lacks("a new cabinet, as in 'cabinet A: 5 x 900 mm'") }
-  Move { crate_length, rooms: take reader.rooms, entries: take reader.entries }
+  Move {
+    crate_length,
+    is_mixed: reader.is_mixed,
+    rooms: take reader.rooms,
+    entries: take reader.entries,
+  }
 }
 
 fn lacks(what: Str) -> InvalidSurvey {
@@ -140,12 +146,16 @@ fn positive(length: Int) -> PositiveLength {
   PositiveLength.of(length) else fail mistake("that length can't be zero")
 }
 
+// Reads a length, which may be followed by ", mixed".
 fn Reader.read_crate(edit self, name: Str, details: Str) {
   if not name.is_empty() or @crate_length is not none {
     fail mistake("there's one size of crate, which is given once, as in 'crate: 1 m'")
   }
 
-  @crate_length = @read_positive(details)
+  // Any other comma stays with the length, where it's a mistake.
+  (length_text, last_clause) = details.cut_last(',')
+  @is_mixed = last_clause is some(clause) and strip_words(clause, "mixed") == ""
+  @crate_length = @read_positive(if @is_mixed { length_text } else { details })
 }
 
 fn Reader.read_room(edit self, name: Str, details: Str, line_number: Size) {

@@ -34,13 +34,18 @@ pub type Shelves = List<Shelf> where every i in 1..it.size { it[i - 1].cabinet <
 pub data Room { name: Text?, cabinets: List<Text>, shelves: Shelves }
 
 // All that was surveyed. The entries are in filing order, whichever rooms they go to.
-pub data Move { crate_length: PositiveLength, rooms: List<Room>, entries: List<Entry> }
-  where every entry in entries { entry.run.destination < rooms.size }
+pub data Move {
+  crate_length: PositiveLength,
+  is_mixed: Bool,  // A department's runs may share a crate.
+  rooms: List<Room>,
+  entries: List<Entry>,
+} where every entry in entries { entry.run.destination < rooms.size }
 
 // One room's cabinets and the files that are sent to it, as if they were the whole survey.
 pub data Survey {
   room_name: Text?,
   crate_length: PositiveLength,
+  is_mixed: Bool,
   cabinets: List<Text>,
   shelves: Shelves,      // in the order that they're filled
   entries: List<Entry>,  // in filing order
@@ -54,6 +59,7 @@ pub fn Move.surveys(self) -> List<Survey> {
   var surveys = @rooms.map(room => Survey {
     room_name: room.name,
     crate_length: @crate_length,
+    is_mixed: @is_mixed,
     cabinets: room.cabinets,
     shelves: room.shelves,
     entries: [],
