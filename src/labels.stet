@@ -8,9 +8,9 @@ import ./wording
 
 const cut_line = "-".repeat(72)
 
-// `position` is the room between the left end of the shelf and this crate's files. `previous` is
+// `positions` has the room between the left end of the shelf and each of the pieces. `previous` is
 // the number of the last crate before it that goes to the same room.
-data Crate { survey: read Survey, pieces: [Piece], position: i128, previous: Size }
+data Crate { survey: read Survey, pieces: [Piece], positions: [i128], previous: Size }
 
 pub fn write(rooms: [RoomPlan]) -> Text {
   proved require every room in rooms { rules.is_arrangement(room.survey, room.pieces) }
@@ -18,12 +18,13 @@ pub fn write(rooms: [RoomPlan]) -> Text {
     every piece in room.pieces { piece.shelf < room.survey.shelves.size }
   }
 
+  positions_by_room = rooms.map(room => find_positions(room.survey, room.pieces))
   var crates = List<Crate>()
-  for room in rooms {
-    positions = find_positions(room.survey, room.pieces)
+  for index, room in rooms {
     var first = 0, previous: Size = 0
     for pieces in room.pieces.chunks_by(piece => piece.crate) {
-      crates.push(Crate { survey: room.survey, pieces, position: positions[first], previous })
+      positions = positions_by_room[index][first..first + pieces.size]
+      crates.push(Crate { survey: room.survey, pieces, positions, previous })
       first += pieces.size
       previous = pieces[0].crate
     }
@@ -87,27 +88,40 @@ fn find_positions(survey: Survey, pieces: [Piece]) -> List<i128> {
 }
 
 fn label(crate: Crate, crate_count: Size) -> Text {
-  Crate { survey, pieces, position, previous } = crate
-  first = pieces[0]
-  department = first.run.department
-  shelf = survey.shelves[first.shelf]
+  Crate { survey, pieces, positions, previous } = crate
+  var text = "{cut_line}\nCRATE {pieces[0].crate} of {crate_count}\n", first = 0
+  for of_run in pieces.chunks_by(piece => piece.run) {
+    add_files(edit text, survey, of_run)
+    shelf = survey.shelves[of_run[0].shelf]
+    text.add("To     ")
+    if survey.room_name is some(name) { text.add("room {name}, ") }
+    text.add("cabinet {survey.cabinets[shelf.cabinet]}, shelf {shelf.number}, ")
+    if positions[first] == 0 {
+      text.add("at the left end\n")
+    } else {
+      if first == 0 {
+        text.add("after crate {previous}")
+      } else {
+        text.add("after the files above")
+      }
 
-  var text = "{cut_line}\nCRATE {first.crate} of {crate_count}\n"
+      text.add(", {wording.room_rounded_down(positions[first])} from the left\n")
+    }
+
+    first += of_run.size
+  }
+
+  text
+}
+
+// Adds the lines that say whose files these pieces of one run are, and where they come from.
+fn add_files(edit text: Text, survey: Survey, pieces: [Piece]) {
+  run = pieces[0].run
+  department = run.department
   text.add("Files  {department.name}{if department.is_separate { " (separate)" } else { "" }}: ")
-  text.add("{first.run.name}, {wording.total_length(pieces)}\n")
+  text.add("{run.name}, {wording.total_length(pieces)}\n")
   for index, piece in pieces {
     heading = if index == 0 { "From" } else { "then" }
     text.add("{heading}   {wording.origin(survey, piece)} ({write_mm(piece.length())})\n")
   }
-
-  text.add("To     ")
-  if survey.room_name is some(name) { text.add("room {name}, ") }
-  text.add("cabinet {survey.cabinets[shelf.cabinet]}, shelf {shelf.number}, ")
-  if position == 0 {
-    text.add("at the left end\n")
-  } else {
-    text.add("after crate {previous}, {wording.room_rounded_down(position)} from the left\n")
-  }
-
-  text
 }

@@ -49,6 +49,11 @@ pub fn may_share_cabinet(a: Department, b: Department) -> Bool {
   a == b or not (a.is_separate or b.is_separate)
 }
 
+// `run` is the run of the next files after those of `before`.
+fn may_share_crate(survey: Survey, before: Run, run: Run) -> Bool {
+  before == run or (survey.is_mixed and before.department == run.department)
+}
+
 fn find_too_long(survey: Survey, widest: Length) -> List<Size> {
   claim result.is_empty()
     == every entry in survey.entries { can_move(entry, survey.crate_length, widest) }
@@ -67,7 +72,7 @@ pub fn plan(survey: Survey) -> List<Piece> {
   claim succeeds == every entry in survey.entries { rules.is_movable(survey, entry) }
   claim if succeeds {
     rules.covers_up_to(survey.entries, result, survey.entries.size, 0)
-      and rules.keeps_order(result)
+      and rules.keeps_order(result, survey.is_mixed)
       and rules.numbers_crates(result)
   }
 
@@ -155,10 +160,10 @@ fn Packer.add_piece(edit self, survey: Survey, widest: Length, index: Size, from
   last = @pieces.last()
   (shelf, on_shelf) = find_shelf(survey, widest, last, @on_shelf, entry.run.value, block)
 
-  // A crate holds one run's files for one shelf, so that it's unpacked in one place.
+  // A crate holds files for one shelf, so that it's unpacked in one place.
   is_same_crate = last is some(before)
     and before.shelf == shelf
-    and before.run == entry.run
+    and may_share_crate(survey, before.run.value, entry.run.value)
     and @in_crate + block <= survey.crate_length
   last_crate = last?.crate else 0
   crate = if is_same_crate { last_crate } else { last_crate + 1 }
@@ -168,7 +173,7 @@ fn Packer.add_piece(edit self, survey: Survey, widest: Length, index: Size, from
   to = find_end(entry, from, survey.crate_length - in_crate, free_room)
   piece = Piece { entry: index, run: entry.run, from, to, crate, shelf }
 
-  proof adding_fits_crate(@pieces, piece, in_crate, survey.crate_length)
+  proof adding_fits_crate(survey, @pieces, piece, in_crate)
   proof adding_fits_shelf(survey.shelves, @pieces, piece, on_shelf)
   proof adding_keeps_apart(survey.shelves, @pieces, piece)
   proof adding_wastes_no_shelf(survey, @pieces, piece, @on_shelf)

@@ -32,20 +32,23 @@ pub spec fn covers_up_to(entries: [Entry], pieces: [Piece], entry: Int, from: In
     }
 }
 
-// Later files never go into an earlier crate or onto an earlier shelf, and a crate holds one run's
-// files for one shelf.
-pub spec fn keeps_order(pieces: [Piece]) -> Bool {
+// Later files never go into an earlier crate or onto an earlier shelf, and only files that belong
+// together are in one crate.
+pub spec fn keeps_order(pieces: [Piece], is_mixed: Bool) -> Bool {
   every i in 0..pieces.size {
-    every j in i..pieces.size { is_in_order(pieces[i], pieces[j]) }
+    every j in i..pieces.size { is_in_order(pieces[i], pieces[j], is_mixed) }
   }
 }
 
-pub spec fn is_in_order(earlier: Piece, later: Piece) -> Bool {
+pub spec fn is_in_order(earlier: Piece, later: Piece, is_mixed: Bool) -> Bool {
   earlier.crate <= later.crate
     and earlier.shelf <= later.shelf
-    and if earlier.crate == later.crate {
-      earlier.shelf == later.shelf and earlier.run == later.run
-    }
+    and if earlier.crate == later.crate { belong_together(earlier, later, is_mixed) }
+}
+
+// A crate holds one department's files for one shelf. Unless crates are mixed, they're one run's.
+pub spec fn belong_together(a: Piece, b: Piece, is_mixed: Bool) -> Bool {
+  a.shelf == b.shelf and a.run.department == b.run.department and (is_mixed or a.run == b.run)
 }
 
 // The crates are numbered from 1, and no number is left out.
@@ -254,14 +257,15 @@ pub spec fn can_all_fit(move: Move) -> Bool {
   }
 }
 
-// Later files never go into an earlier crate, whichever rooms they go to. A crate holds one run's
-// files, so for one room, and for one shelf there.
-pub spec fn crates_rise(pieces: [Piece]) -> Bool {
+// Later files never go into an earlier crate, whichever rooms they go to. A crate's files go to
+// one room, and belong together there.
+pub spec fn crates_rise(pieces: [Piece], is_mixed: Bool) -> Bool {
   every i in 0..pieces.size {
     every j in i..pieces.size {
       pieces[i].crate <= pieces[j].crate
         and if pieces[i].crate == pieces[j].crate {
-          pieces[i].run == pieces[j].run and pieces[i].shelf == pieces[j].shelf
+          pieces[i].run.destination == pieces[j].run.destination
+            and belong_together(pieces[i], pieces[j], is_mixed)
         }
     }
   }
@@ -277,7 +281,7 @@ pub spec fn is_packing(move: Move, packed: [Piece]) -> Bool {
     and (every piece in packed { is_permitted_part(move.entries, piece) })
     and total_length(packed) == move.entries.sum(entry => entry.length)
     and numbers_crates(packed)
-    and crates_rise(packed)
+    and crates_rise(packed, move.is_mixed)
     and every crate: Int { crate_load(packed, crate) <= move.crate_length }
 }
 

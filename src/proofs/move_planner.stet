@@ -23,7 +23,7 @@ proof fn movable_in_each_room(move: Move, surveys: [Survey]) {
 // What's needed of the plan that a room gets alone.
 spec fn is_sound(own: RoomPlan) -> Bool {
   rules.is_best_arrangement(own.survey, own.pieces)
-    and rules.keeps_order(own.pieces)
+    and rules.keeps_order(own.pieces, own.survey.is_mixed)
     and every crate: Int {
       rules.crate_load(own.pieces, crate) <= own.survey.crate_length
     }
@@ -139,7 +139,7 @@ spec fn is_crated(
   count: Int,
 ) -> Bool {
   rules.numbers_crates(packed)
-    and rules.crates_rise(packed)
+    and rules.crates_rise(packed, move.is_mixed)
     and (every crate: Int { rules.crate_load(packed, crate) <= move.crate_length })
     and if packed.last() is some(last) {
       room = last.run.destination

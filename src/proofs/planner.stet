@@ -4,7 +4,7 @@ part of planner
 // The pieces so far keep the rules, and the packer's running totals are right.
 spec fn is_sound(packer: Packer, survey: Survey) -> Bool {
   pieces = packer.pieces
-  rules.keeps_order(pieces)
+  rules.keeps_order(pieces, survey.is_mixed)
     and rules.numbers_crates(pieces)
     and rules.keeps_apart(survey.shelves, pieces)
     and rules.wastes_no_shelf(survey, pieces)
@@ -21,16 +21,16 @@ spec fn fits_crates(pieces: [Piece], crate_length: Int) -> Bool {
   every crate: Int { rules.crate_load(pieces, crate) <= crate_length }
 }
 
-proof fn adding_fits_crate(pieces: [Piece], piece: Piece, load: Int, crate_length: Int) {
-  require rules.keeps_order(pieces), fits_crates(pieces, crate_length)
+proof fn adding_fits_crate(survey: Survey, pieces: [Piece], piece: Piece, load: Int) {
+  require rules.keeps_order(pieces, survey.is_mixed), fits_crates(pieces, survey.crate_length)
   require if pieces.last() is some(last) and last.crate >= piece.crate {
     load == rules.crate_load(pieces, piece.crate)
   } else {
     load == 0
   }
 
-  require load + piece.to - piece.from <= crate_length
-  claim fits_crates(pieces + [piece], crate_length)
+  require load + piece.to - piece.from <= survey.crate_length
+  claim fits_crates(pieces + [piece], survey.crate_length)
   claim rules.crate_load(pieces + [piece], piece.crate) == load + piece.to - piece.from
 
   prove load == rules.crate_load(pieces, piece.crate)
@@ -39,7 +39,7 @@ proof fn adding_fits_crate(pieces: [Piece], piece: Piece, load: Int, crate_lengt
 proof fn adding_fits_shelf(shelves: [Shelf], pieces: [Piece], piece: Piece, load: Int) {
   spec new_load = load + rules.grown(piece.to - piece.from, piece.run.growth)
 
-  require rules.keeps_order(pieces), rules.fits_shelves(shelves, pieces)
+  require rules.shelves_rise(pieces), rules.fits_shelves(shelves, pieces)
   require if pieces.last() is some(last) and last.shelf >= piece.shelf {
     load == rules.shelf_load(pieces, piece.shelf)
   } else {
@@ -87,7 +87,7 @@ spec fn is_closed(
 proof fn adding_wastes_no_shelf(survey: Survey, pieces: [Piece], piece: Piece, taken: Int) {
   spec room = rules.least_room(survey.entries, piece)
 
-  require rules.keeps_order(pieces), rules.wastes_no_shelf(survey, pieces)
+  require rules.shelves_rise(pieces), rules.wastes_no_shelf(survey, pieces)
   require if pieces.last() is some(last) { taken == rules.shelf_load(pieces, last.shelf) }
   require every shelf in (pieces.last()?.shelf else 0)..piece.shelf {
     is_closed(survey, pieces.last(), taken, piece.run.value, room, shelf)
