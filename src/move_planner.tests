@@ -16,8 +16,8 @@ const three_rooms = """
 
 // Returns each room's pieces as "origin from-to crate/shelf", in millimeters and with shelves from
 // 1.
-fn pieces_of(files: Str) -> List<Text> {
-  plan(survey_file.parse(three_rooms + files)).map(room => {
+fn pieces_of(files: Str, building: Str = three_rooms) -> List<Text> {
+  plan(survey_file.parse("{building}{files}")).map(room => {
     pieces = room.pieces.map(piece => {
       origin = room.survey.entries[piece.entry].origin
       "{origin} {piece.from / mm}-{piece.to / mm} {piece.crate}/{piece.shelf + 1}"
@@ -85,4 +85,42 @@ test "files that are too long for their own room are named in the survey's order
     """) fails TooLong {
     entries: [Entry { origin: "a", .. }, Entry { origin: "b", .. }, Entry { origin: "c", .. }],
   }
+}
+
+fn mixed_pieces_of(files: Str) -> List<Text> {
+  pieces_of(files, three_rooms.replace("crate: 500 mm", "crate: 500 mm, mixed"))
+}
+
+test "after files for another room, a mixed crate is begun and filled afresh" {
+  expect mixed_pieces_of("""
+    department Sales: shared, to room South
+    run Orders: growth 0%
+    from a: 300 mm
+    run Closed: growth 0%, to room North
+    from b: 100 mm
+    run Quotes: growth 0%
+    from c: 100 mm
+    from d: 300 mm, break every 100 mm
+    run Returns: growth 0%
+    from e: 100 mm
+    """)
+    == ["b 0-100 2/1", "", "a 0-300 1/1, c 0-100 3/1, d 0-300 3/1, e 0-100 3/1"]
+}
+
+test "a run with no files doesn't end a mixed crate, or hide the files before it" {
+  expect mixed_pieces_of("""
+    department Sales: shared, to room South
+    run Orders: growth 0%
+    from a: 100 mm
+    run Empty: growth 0%, to room Store
+    from nothing: 0 mm
+    run Quotes: growth 0%
+    from b: 100 mm
+    run Closed: growth 0%, to room North
+    from c: 100 mm
+    run Unused: growth 0%
+    run Returns: growth 0%
+    from d: 400 mm, break every 100 mm
+    """)
+    == ["c 0-100 2/1", "", "a 0-100 1/1, b 0-100 1/1, d 0-400 3/1"]
 }

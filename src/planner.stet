@@ -49,9 +49,11 @@ pub fn may_share_cabinet(a: Department, b: Department) -> Bool {
   a == b or not (a.is_separate or b.is_separate)
 }
 
-// `run` is the run of the next files after those of `before`.
+// `run` is the run of the next files after those of `before`. A crate doesn't skip over files for
+// another room, or the move's crates wouldn't hold the files in order.
 fn may_share_crate(survey: Survey, before: Run, run: Run) -> Bool {
-  before == run or (survey.is_mixed and before.department == run.department)
+  before == run
+    or (survey.is_mixed and before.department == run.department and not run.follows_other_room)
 }
 
 fn find_too_long(survey: Survey, widest: Length) -> List<Size> {

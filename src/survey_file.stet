@@ -292,7 +292,9 @@ fn Reader.read_run(edit self, name: Str, details: Str, line_number: Size) {
     fail mistake("the run needs a room: end its line or its department's with ', to room NAME'")
   }
 
-  run = Run { department, name, growth, destination: given else 0 }
+  destination = given else 0
+  follows_other_room = @entries.last() is some(last) and last.run.destination != destination
+  run = Run { department, name, growth, destination, follows_other_room }
   @open_run = OpenRun { run: Frozen.of(run), step }
   @place_lines = Map()
 }

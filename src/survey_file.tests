@@ -75,10 +75,21 @@ test "files belong to the run and the department above them" {
     ]
   legal = Department { name: "Legal", is_separate: true }
   sales = Department { name: "Sales", is_separate: false }
-  expect survey.entries[1].run.value
-    == Run { department: legal, name: "Wills", growth: 1250, destination: 0 }
-  expect survey.entries[2].run.value
-    == Run { department: sales, name: "Wills", growth: 0, destination: 0 }
+  expect survey.entries[1].run.value == Run {
+    department: legal,
+    name: "Wills",
+    growth: 1250,
+    destination: 0,
+    follows_other_room: false,
+  }
+
+  expect survey.entries[2].run.value == Run {
+    department: sales,
+    name: "Wills",
+    growth: 0,
+    destination: 0,
+    follows_other_room: false,
+  }
 }
 
 test "a file from Windows or a spreadsheet is read" {

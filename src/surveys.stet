@@ -10,7 +10,13 @@ pub const hundred_percent = 10_000
 
 // An ordered series of files, such as contracts from A to Z. `destination` is an index into the
 // move's rooms.
-pub data Run { department: Department, name: Text, growth: Growth, destination: Size }
+pub data Run {
+  department: Department,
+  name: Text,
+  growth: Growth,
+  destination: Size,
+  follows_other_room: Bool,  // The files just before it in the survey go to another room.
+}
 
 // The files at one place in the old office, which are one line of the survey. They may be split at
 // each multiple of `step` from their start, and nowhere else. If they can't be split, `step` is at
