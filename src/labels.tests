@@ -15,25 +15,28 @@ fn check_labels(office: Office) {
   var shelved = List.filled(slots.size, List<office_model.Block>())
   for crate in crates {
     expect length_of(crate.blocks) <= office.crate.length
+    expect crate.blocks.all(block => office.may_travel_together(crate.blocks[0], block))
+  }
 
-    // A crate follows its own run's files directly, and stands clear of any other run's growth.
-    before = shelved[crate.slot]
-    run = crate.blocks[0].run
+  for bundle in crates.flat_map(crate => crate.bundles) {
+    // Files follow their own run's directly, and stand clear of any other run's growth.
+    before = shelved[bundle.slot]
+    run = bundle.blocks[0].run
     start = grown(before.filter(block => block.run != run))
       + length_of(before.filter(block => block.run == run)) * 10_000
-    expect crate.is_at_left_end == before.is_empty()
-    expect crate.position == start / (10_000 * mm) * mm
+    expect bundle.is_at_left_end == before.is_empty()
+    expect bundle.position == start / (10_000 * mm) * mm
 
     // However the label's figure is rounded, the files and their growth end inside the shelf.
-    expect crate.position * 10_000 + grown(crate.blocks) <= slots[crate.slot].width * 10_000
-    shelved[crate.slot].extend(crate.blocks)
+    expect bundle.position * 10_000 + grown(bundle.blocks) <= slots[bundle.slot].width * 10_000
+    shelved[bundle.slot].extend(bundle.blocks)
   }
 
   // No crate is begun while the one before could take the next files to the same shelf.
   for index in 1..crates.size {
     full = crates[index - 1]
     next = crates[index].blocks[0]
-    if full.slot == crates[index].slot and full.blocks[0].run == next.run {
+    if full.slot == crates[index].slot and office.may_travel_together(full.blocks[0], next) {
       expect length_of(full.blocks) + next.length > office.crate.length
     }
   }

@@ -181,7 +181,7 @@ pub data MeasuredRun { owner: Owner, growth: Hundredths, step: Term?, lines: Lin
 pub data SameShelves { starts_cabinet: Bool, count: Copies, width: Width }
 pub type Runs = List<MeasuredRun> where it.size <= 5
 pub type Shelving = List<SameShelves> where 1 <= it.size <= 8
-pub data MeasuredOffice { crate: CrateLength, shelving: Shelving, runs: Runs }
+pub data MeasuredOffice { crate: CrateLength, is_mixed: Bool, shelving: Shelving, runs: Runs }
 
 // Any place that's uneven, or too long for a crate or for every shelf, is left empty.
 pub fn MeasuredOffice.office(self) -> Office { @as_drawn().without_uneven().without_too_long() }
@@ -192,7 +192,7 @@ pub fn MeasuredOffice.as_drawn(self) -> Office {
   }))
 
   files = @runs.flat_map(run => run.files())
-  Office { units: own_units, crate: @crate.measure(), shelves, files }
+  Office { units: own_units, crate: @crate.measure(), is_mixed: @is_mixed, shelves, files }
 }
 
 fn MeasuredRun.files(self) -> List<Files> {

@@ -5,8 +5,12 @@ import ./move_planner
 import ./office_model { Block, Office, Pile, Unit, length_of, mm }
 import ./survey_file
 
-// `slot` is an index into the office's slots, and `position` is from that shelf's left end.
-pub data Crate { number: Int, blocks: List<Block>, slot: Int, is_at_left_end: Bool, position: Int }
+// One run's files in a crate. `slot` is an index into the office's slots, and `position` is from
+// that shelf's left end.
+pub data Bundle { blocks: List<Block>, slot: Int, is_at_left_end: Bool, position: Int }
+
+// `blocks` and `slot` are those of all of its bundles.
+pub data Crate { number: Int, blocks: List<Block>, slot: Int, bundles: List<Bundle> }
 
 // Returns the crate's department if that's separate, and otherwise "".
 pub fn Crate.sole_owner(self) -> Text {
@@ -23,39 +27,58 @@ pub fn move_with_room_to_spare(office: Office) -> List<Crate> {
 
 pub fn follow_labels(office: Office, text: Str) -> List<Crate> {
   blocks = office.blocks()
-  slots = office.slots()
   printed = text.split_text("{"-".repeat(72)}\n").filter(label => label != "")
   var crates = List<Crate>()
   for index, label in printed {
     lines = label.lines()
     expect lines[0] == "CRATE {index + 1} of {printed.size}"
 
-    var packed = List<Block>()
-    for line in lines[2..lines.size - 1] {
-      expect line.starts_with(if packed.is_empty() { "From   " } else { "then   " })
-      packed.extend(fetch(office, blocks, line[7..]))
+    var bundles = List<Bundle>(), start = 1
+    for end, line in lines {
+      if not line.starts_with("To ") { continue }
+      neighbor = if bundles.is_empty() { "crate {index}" } else { "the files above" }
+      bundles.push(read_bundle(office, blocks, lines[start..end + 1], neighbor))
+      start = end + 1
     }
 
-    run = packed[0].run
-    expect packed.all(block => block.run == run)
-    title = "{run.department}{if run.is_separate { " (separate)" } else { "" }}: {run.name}"
-    expect read_mm(after(lines[1], "Files  {title}, ")) == length_of(packed)
-
-    destination = after(lines[lines.size - 1], "To     ")
-    slot = slots.find_where(each => destination.starts_with(each.address()))
-      else panic("no shelf is {destination}")
-    place = after(destination, slots[slot].address())
-    is_at_left_end = place == "at the left end"
-    position = if is_at_left_end {
-      0
-    } else {
-      read_mm(before(after(place, "after crate {index}, "), " from the left"))
-    }
-
-    crates.push(Crate { number: index + 1, blocks: packed, slot, is_at_left_end, position })
+    // Each run has its lines once, and they all name one shelf.
+    expect start == lines.size
+    expect Set.of(bundles.map(bundle => bundle.blocks[0].run.name)).size == bundles.size
+    slot = bundles[0].slot
+    expect bundles.all(bundle => bundle.slot == slot)
+    packed = bundles.flat_map(bundle => bundle.blocks)
+    crates.push(Crate { number: index + 1, blocks: packed, slot, bundles })
   }
 
   crates
+}
+
+// Reads a run's lines on a label, from "Files" to "To". `neighbor` is what stands to their left.
+fn read_bundle(office: Office, blocks: [Block], lines: [Str], neighbor: Str) -> Bundle {
+  var packed = List<Block>()
+  for line in lines[1..lines.size - 1] {
+    expect line.starts_with(if packed.is_empty() { "From   " } else { "then   " })
+    packed.extend(fetch(office, blocks, line[7..]))
+  }
+
+  run = packed[0].run
+  expect packed.all(block => block.run == run)
+  title = "{run.department}{if run.is_separate { " (separate)" } else { "" }}: {run.name}"
+  expect read_mm(after(lines[0], "Files  {title}, ")) == length_of(packed)
+
+  slots = office.slots()
+  destination = after(lines[lines.size - 1], "To     ")
+  slot = slots.find_where(each => destination.starts_with(each.address()))
+    else panic("no shelf is {destination}")
+  place = after(destination, slots[slot].address())
+  is_at_left_end = place == "at the left end"
+  position = if is_at_left_end {
+    0
+  } else {
+    read_mm(before(after(place, "after {neighbor}, "), " from the left"))
+  }
+
+  Bundle { blocks: packed, slot, is_at_left_end, position }
 }
 
 // Returns the blocks that a line such as "P3, from 2 mm to the end (4 mm)" names. It has to begin

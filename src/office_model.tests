@@ -65,7 +65,13 @@ pub data Files { start: Start, measure: Measure, breaks: Breaks }
 pub data NewShelf { starts_cabinet: Bool, width: Measure }
 
 // `units` is the lines that define the office's own units.
-pub data Office { units: Text = "", crate: Measure, shelves: List<NewShelf>, files: List<Files> }
+pub data Office {
+  units: Text = "",
+  crate: Measure,
+  is_mixed: Bool = false,
+  shelves: List<NewShelf>,
+  files: List<Files>,
+}
 
 pub data Run { department: Text, is_separate: Bool, name: Text, growth: Int }
 
@@ -78,7 +84,7 @@ pub data Slot { cabinet: Int, number: Int, width: Int }
 pub fn Slot.address(self) -> Text { "cabinet C{@cabinet}, shelf {@number}, " }
 
 pub fn Office.survey_text(self) -> Text {
-  var text = "{@units}crate: {@crate.text}\n"
+  var text = "{@units}crate: {@crate.text}{if @is_mixed { ", mixed" } else { "" }}\n"
   var first = 0
   for cabinet in @slots().chunks_by(slot => slot.cabinet) {
     widths = @shelves[first..first + cabinet.size].map(shelf => shelf.width.text)
@@ -212,6 +218,10 @@ pub fn fits_shelf(blocks: [Block], width: Int) -> Bool { grown(blocks) <= width 
 
 pub fn fits_cabinet(blocks: [Block]) -> Bool {
   blocks.all(a => not a.run.is_separate or blocks.all(b => b.run.department == a.run.department))
+}
+
+pub fn Office.may_travel_together(self, a: Block, b: Block) -> Bool {
+  if @is_mixed { a.run.department == b.run.department } else { a.run == b.run }
 }
 
 pub fn Office.is_too_long(self, block: Block) -> Bool {

@@ -16,14 +16,19 @@ pub data SmallFiles { start: Start, length: Wide, step: Short? }
 pub data SmallShelf { starts_cabinet: Bool, width: Wide }
 pub type SomeFiles = List<SmallFiles> where it.size <= 8
 pub type SomeShelves = List<SmallShelf> where 1 <= it.size <= 12
-pub data SmallOffice { crate: Wide, shelves: SomeShelves, files: SomeFiles }
+pub data SmallOffice { crate: Wide, is_mixed: Bool, shelves: SomeShelves, files: SomeFiles }
 
 pub fn SmallOffice.office(self) -> Office {
   shelves = @shelves.map(shelf => {
     NewShelf { starts_cabinet: shelf.starts_cabinet, width: whole_mm(shelf.width) }
   })
 
-  Office { crate: whole_mm(@crate), shelves, files: @files.map(each => each.files()) }
+  Office {
+    crate: whole_mm(@crate),
+    is_mixed: @is_mixed,
+    shelves,
+    files: @files.map(each => each.files()),
+  }
 }
 
 fn SmallFiles.files(self) -> Files {
