@@ -1,7 +1,9 @@
 // These tests run the real main on a simulated machine.
 import tasks
 import server/scenarios { CommandResult, run_command, start_command }
-import ./small_move { SmallMove, add_to_room, leading_number, name_room, room_name }
+import ./small_move {
+  SmallMove, add_to_room, leading_number, name_room, room_name, with_mixed_crates,
+}
 import ./movers
 import ./measures
 
@@ -709,9 +711,62 @@ test "the files that are too long for their rooms make one list, in the survey's
   expect labels_of(move.survey_text()) == Outcome { complaint: report, exit_code: 1 }
 }
 
+// Leaves out a plan's Crates column, and the numbers of crates in its totals.
+fn without_crates(plan: Str) -> List<List<Text>> {
+  cells(plan).map(row => {
+    if row.size > 6 { return row[..6] + row[7..] }
+    if row is [totals] and totals.cut_text(" take ") is (files, some(taken)) {
+      return [copy files, copy taken.cut_text(" and ").1 else panic("no shelves in {totals}")]
+    }
+
+    row
+  })
+}
+
+// Follows the labels, and returns a line for each millimeter of files, in the order of the crates,
+// with its run, its place in the old office, its shelf and its spot there.
+fn spots(labels: Str) -> List<Text> {
+  var found = List<Text>(), run = "", origins = List<Text>()
+  for line in labels.lines() {
+    if line.strip_prefix("Files  ") is some(files) {
+      run = files.cut(',').0
+    } else if line.starts_with("From") or line.starts_with("then") {
+      place = leading_number(movers.after(line[7..], "P"))
+      start = line.cut_text(", from ").1.map(rest => leading_number(rest)) else 0
+      length = leading_number(line.cut('(').1 else panic("no length in {line}"))
+      for at in start..start + length { origins.push("{run}, P{place} at {at}") }
+    } else if line.strip_prefix("To     ") is some(destination) {
+      parts = destination.split_text(", ").list()
+      is_at_left_end = parts[parts.size - 1] == "at the left end"
+      shelf = parts[..parts.size - if is_at_left_end { 1 } else { 2 }].join(", ")
+      start = if is_at_left_end { 0 } else { leading_number(parts[parts.size - 1]) }
+      for index, origin in origins { found.push("{origin} to {shelf} at {start + index}") }
+      origins.clear()
+    }
+  }
+
+  found
+}
+
+test "mixing changes only the crates in what's printed" (small: SmallMove) {
+  move = small.with_all_breaks()
+  var survey = move.survey_text()
+  mixed = plan_of(with_mixed_crates(survey))
+  expect without_crates(mixed.output) == without_crates(plan_of(survey).output)
+  expect mixed.exit_code == plan_of(survey).exit_code
+  expect labels_of(with_mixed_crates(survey)).complaint == labels_of(survey).complaint
+
+  for room, alone in move.surveys_alone() {
+    if labels_of(alone).complaint is some(report) { survey = add_lacking(survey, room, report) }
+  }
+
+  labels = labels_of(with_mixed_crates(survey))
+  expect labels.exit_code == 0 and spots(labels.output) == spots(labels_of(survey).output)
+}
+
 // Changes one character of an example, or cuts it short there.
 test "a damaged survey doesn't crash or hang the program" (position: u16, new_character: Char?) {
-  whole = each(example, rooms_example)
+  whole = each(example, rooms_example, projects)
   index = Int(position) % whole.size
   rest = if new_character is some(c) { "{c}{whole[index + 1..]}" } else { "" }
   text = "{whole[..index]}{rest}"

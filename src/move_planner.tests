@@ -1,4 +1,5 @@
 import ./lengths { mm }
+import ./small_move { SmallMove, with_mixed_crates }
 import ./survey_file
 
 const three_rooms = """
@@ -87,9 +88,7 @@ test "files that are too long for their own room are named in the survey's order
   }
 }
 
-fn mixed_pieces_of(files: Str) -> List<Text> {
-  pieces_of(files, three_rooms.replace("crate: 500 mm", "crate: 500 mm, mixed"))
-}
+fn mixed_pieces_of(files: Str) -> List<Text> { pieces_of(files, with_mixed_crates(three_rooms)) }
 
 test "after files for another room, a mixed crate is begun and filled afresh" {
   expect mixed_pieces_of("""
@@ -123,4 +122,68 @@ test "a run with no files doesn't end a mixed crate, or hide the files before it
     from d: 400 mm, break every 100 mm
     """)
     == ["c 0-100 2/1", "", "a 0-100 1/1, b 0-100 1/1, d 0-400 3/1"]
+}
+
+// Files with no permitted break inside them, and where they go.
+data Block {
+  line_number: Int,
+  from: Int,
+  length: Int,
+  department: Text,
+  room: Int,
+  shelf: Int,
+  crate: Int,
+}
+
+// Returns the blocks of every room, in the survey's order.
+fn blocks_of(survey: Str) -> List<Block> {
+  var blocks = List<Block>()
+  for room, own in plan(survey_file.parse(survey)) {
+    for piece in own.pieces {
+      entry = own.survey.entries[piece.entry]
+      var from: Int = piece.from
+      while from < piece.to {
+        blocks.push(Block {
+          line_number: entry.line_number,
+          from,
+          length: min(entry.step, piece.to - from),
+          department: entry.run.department.name,
+          room,
+          shelf: piece.shelf,
+          crate: piece.crate,
+        })
+
+        from += entry.step
+      }
+    }
+  }
+
+  blocks.sorted_by(block => (block.line_number, block.from))
+}
+
+test "mixed crates are filled in the files' order, for the shelves that they had" (
+  small: SmallMove,
+) {
+  move = each(small, small.with_all_breaks())
+  mixed = with_mixed_crates(move.survey_text())
+  unmixed = blocks_of(move.survey_text()) catch TooLong(_) {
+    expect blocks_of(mixed) fails TooLong { .. }
+    return
+  }
+
+  var expected = List<Block>(), crate = 0
+  for neighbors in unmixed.chunks_by(block => (block.room, block.shelf, block.department)) {
+    var free = 0
+    for block in neighbors {
+      if block.length > free {
+        crate += 1
+        free = move.crate * mm
+      }
+
+      free -= block.length
+      expected.push(Block { ..block, crate })
+    }
+  }
+
+  expect blocks_of(mixed) == expected
 }

@@ -80,6 +80,12 @@ pub fn SmallMove.with_all_breaks(self) -> SmallMove {
   move
 }
 
+// The crate line is the first of a move's survey.
+pub fn with_mixed_crates(survey: Str) -> Text {
+  (crate_line, rest) = survey.cut('\n')
+  "{crate_line}, mixed\n{rest else ""}"
+}
+
 // Adds a line to a survey, after the last cabinet of this room.
 pub fn add_to_room(survey: Str, room: Int, line: Str) -> Text {
   var lines = survey.lines().map(each => copy each)
