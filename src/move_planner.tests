@@ -1,5 +1,6 @@
 import ./lengths { mm }
 import ./small_move { SmallMove, with_mixed_crates }
+import ./small_office { Short }
 import ./survey_file
 
 const three_rooms = """
@@ -165,8 +166,25 @@ test "mixed crates are filled in the files' order, for the shelves that they had
   small: SmallMove,
 ) {
   move = each(small, small.with_all_breaks())
-  mixed = with_mixed_crates(move.survey_text())
-  unmixed = blocks_of(move.survey_text()) catch TooLong(_) {
+  check_mixing(move.survey_text(), move.crate * mm)
+}
+
+// Moves in general seldom have a department that leaves a shelf and comes back to it.
+test "a department that goes to and fro between rooms fills its crates in order" (
+  runs: List<(Bool, Short)>,
+) {
+  var survey = "{three_rooms}department Sales: shared\n"
+  for index, (goes_north, decimeters) in runs {
+    survey.add("run R{index}: growth 10%, to room {if goes_north { "North" } else { "Store" }}\n")
+    survey.add("from Desk: {decimeters}00 mm, break every 100 mm\n")
+  }
+
+  check_mixing(survey, 500 * mm)
+}
+
+fn check_mixing(survey: Str, crate_length: Int) {
+  mixed = with_mixed_crates(survey)
+  unmixed = blocks_of(survey) catch TooLong(_) {
     expect blocks_of(mixed) fails TooLong { .. }
     return
   }
@@ -177,7 +195,7 @@ test "mixed crates are filled in the files' order, for the shelves that they had
     for block in neighbors {
       if block.length > free {
         crate += 1
-        free = move.crate * mm
+        free = crate_length
       }
 
       free -= block.length
