@@ -1,9 +1,11 @@
 // Writes a label for each crate, with where its files come from and where they go.
+part proofs/labels
+
 import ./lengths { write_mm }
 import ./move_planner { RoomPlan }
 import ./planner { Piece }
 import ./rules
-import ./surveys { Survey }
+import ./surveys { Move, Survey }
 import ./wording
 
 const cut_line = "-".repeat(72)
@@ -123,5 +125,29 @@ fn add_files(edit text: Text, survey: Survey, pieces: [Piece]) {
   for index, piece in pieces {
     heading = if index == 0 { "From" } else { "then" }
     text.add("{heading}   {wording.origin(survey, piece)} ({write_mm(piece.length())})\n")
+  }
+}
+
+// Mixing the crates moves no file to another shelf, or to another spot on its shelf.
+pub proof fn mixing_moves_no_file(move: Move, mixed: Move, room: Size) {
+  require rules.differ_only_in_mixing(move, mixed), room < move.rooms.size
+  claim if move_planner.plan(move) returns rooms
+      and move_planner.plan(mixed) returns again
+      and find_positions(rooms[room].survey, rooms[room].pieces) returns positions
+      and find_positions(again[room].survey, again[room].pieces) returns mixed_positions {
+    rules.stand_alike(rooms[room].pieces, positions, again[room].pieces, mixed_positions)
+  }
+
+  if move_planner.plan(move) returns rooms
+      and move_planner.plan(mixed) returns again
+      and find_positions(rooms[room].survey, rooms[room].pieces) returns positions
+      and find_positions(again[room].survey, again[room].pieces) returns mixed_positions {
+    best_plans_stand_alike(
+      rooms[room].survey,
+      rooms[room].pieces,
+      positions,
+      again[room].pieces,
+      mixed_positions,
+    )
   }
 }

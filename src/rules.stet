@@ -223,6 +223,32 @@ pub spec fn stands_in_place(pieces: [Piece], positions: [i128]) -> Bool {
   }
 }
 
+// Some files are in both pieces.
+pub spec fn overlap(a: Piece, b: Piece) -> Bool {
+  a.entry == b.entry and a.from < b.to and b.from < a.to
+}
+
+// At these positions, the files that are in both pieces are at the same spot on the same shelf.
+pub spec fn is_same_spot(a: Piece, a_position: Int, b: Piece, b_position: Int) -> Bool {
+  a.shelf == b.shelf and a_position - a.from * 10_000 == b_position - b.from * 10_000
+}
+
+// Two plans put every file at the same spot, wherever each of them splits the files.
+pub spec fn stand_alike(a: [Piece], a_positions: [i128], b: [Piece], b_positions: [i128]) -> Bool {
+  a_positions.size == a.size and b_positions.size == b.size and every i in 0..a.size {
+    every j in 0..b.size {
+      if overlap(a[i], b[j]) { is_same_spot(a[i], a_positions[i], b[j], b_positions[j]) }
+    }
+  }
+}
+
+// The moves have the same files, rooms and length of crate. Either of them may mix its crates.
+pub spec fn differ_only_in_mixing(a: Move, b: Move) -> Bool {
+  a.crate_length == b.crate_length
+    and identical(a.rooms, b.rooms)
+    and identical(a.entries, b.entries)
+}
+
 pub spec fn sent_to(entries: [Entry], room: Int) -> [Entry] {
   entries.filter(entry => entry.run.destination == room)
 }

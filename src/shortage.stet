@@ -180,3 +180,20 @@ pub proof fn adding_in_room_is_enough(move: Move, larger: Move, room: Size) {
     every piece in again[room].pieces { piece.shelf < larger.rooms[room].shelves.size }
   }
 }
+
+// Mixing the crates makes no files too long, and leaves each room lacking what it did.
+pub proof fn mixing_lacks_the_same(move: Move, mixed: Move, room: Size) {
+  require rules.differ_only_in_mixing(move, mixed), room < move.rooms.size
+
+  // `plan` accepts just the moves whose entries are all movable.
+  claim every entry in move.entries {
+    rules.is_movable_to_room(mixed, entry) == rules.is_movable_to_room(move, entry)
+  }
+
+  claim if move_planner.plan(move) returns rooms
+      and move_planner.plan(mixed) returns again
+      and find(rooms[room].survey, rooms[room].pieces) returns lacking
+      and find(again[room].survey, again[room].pieces) returns mixed_lacking {
+    mixed_lacking?.count == lacking?.count and mixed_lacking?.width == lacking?.width
+  }
+}

@@ -18,11 +18,6 @@ proof fn wasting_none_needs_fewest(survey: Survey, ours: [Piece]) {
   }
 }
 
-// Some files are in both pieces.
-spec fn overlap(a: Piece, b: Piece) -> Bool {
-  a.entry == b.entry and a.from < b.to and b.from < a.to
-}
-
 // Returns the room that's taken on the shelf of pieces[i], up to a point in that piece's entry.
 pub spec fn taken_at(pieces: [Piece], i: Int, point: Int) -> Int {
   piece = pieces.get(i) else return 0
@@ -40,7 +35,7 @@ spec fn is_level_or_ahead(ours: [Piece], rival: [Piece], i: Int, j: Int, point: 
 proof fn never_behind(survey: Survey, ours: [Piece], rival: [Piece], i: Int, j: Int) {
   require rules.is_arrangement(survey, ours), rules.wastes_no_shelf(survey, ours)
   require rules.is_arrangement(survey, rival)
-  require 0 <= i < ours.size, 0 <= j < rival.size, overlap(ours[i], rival[j])
+  require 0 <= i < ours.size, 0 <= j < rival.size, rules.overlap(ours[i], rival[j])
   decreases i + j
   claim is_level_or_ahead(ours, rival, i, j, min(ours[i].to, rival[j].to))
 
@@ -79,7 +74,19 @@ proof fn never_behind(survey: Survey, ours: [Piece], rival: [Piece], i: Int, j: 
   prove is_level_or_ahead(ours, rival, i, j, point)
 }
 
-proof fn follows_the_one_before(survey: Survey, pieces: [Piece], i: Int) {
+// So if neither of two plans wastes a shelf, they're level wherever they have the same files.
+pub proof fn always_level(survey: Survey, a: [Piece], b: [Piece], i: Int, j: Int) {
+  require rules.is_best_arrangement(survey, a), rules.is_best_arrangement(survey, b)
+  require 0 <= i < a.size, 0 <= j < b.size, rules.overlap(a[i], b[j])
+
+  spec point = max(a[i].from, b[j].from)
+  claim a[i].shelf == b[j].shelf and taken_at(a, i, point) == taken_at(b, j, point)
+
+  never_behind(survey, a, b, i, j)
+  never_behind(survey, b, a, j, i)
+}
+
+pub proof fn follows_the_one_before(survey: Survey, pieces: [Piece], i: Int) {
   require rules.is_arrangement(survey, pieces), 0 <= i < pieces.size
   claim rules.is_permitted_part(survey.entries, pieces[i])
   claim pieces[i].from % survey.entries[pieces[i].entry].step == 0
