@@ -72,8 +72,6 @@ pub fn Move.surveys(self) -> List<Survey> {
   })
 
   for index, entry in @entries {
-    invariant surveys.size == @rooms.size
-
     // Each room has its share of the entries so far.
     invariant every room, survey in surveys {
       rules.has_room(self, room, survey)

@@ -50,8 +50,6 @@ proof fn adding_fits_shelf(shelves: [Shelf], pieces: [Piece], piece: Piece, load
 
   claim rules.fits_shelves(shelves, pieces + [piece])
   claim rules.shelf_load(pieces + [piece], piece.shelf) == new_load
-
-  prove load == rules.shelf_load(pieces, piece.shelf)
 }
 
 // Any piece in the new piece's cabinet shares it with the last piece too, so the last piece is the
@@ -94,15 +92,6 @@ proof fn adding_wastes_no_shelf(survey: Survey, pieces: [Piece], piece: Piece, t
   }
 
   claim rules.wastes_no_shelf(survey, pieces + [piece])
-
-  prove every shelf in (pieces.last()?.shelf else 0)..piece.shelf {
-    rules.has_no_place(survey, pieces, piece, shelf)
-  } by {
-    prove is_closed(survey, pieces.last(), taken, piece.run.value, room, shelf)
-    prove if pieces.last() is some(last) and shelf > last.shelf {
-      rules.shelf_load(pieces, shelf) == 0
-    }
-  }
 }
 
 pub proof fn neighbors_apart_is_enough(shelves: surveys.Shelves, pieces: [Piece]) {
