@@ -80,3 +80,31 @@ code=0
 test "$code" = 1
 test ! -s labels
 test "$(grep -c "^The files don't fit in room " lacking)" = 1000
+
+# 200,000 projects of 40 to 200 mm, each a run of its own. Their mixed crates are counted here
+# too: a project has no break inside it, so a shelf or a crate ends where the next wouldn't fit.
+awk 'BEGIN {
+  print "crate: 800 mm, mixed\ncabinet A: 30000 shelves of 1.2 m" > "mixed.txt"
+  for (i = 0; i < 200000; i++) {
+    size = 40 + i * 37 % 161
+    if (i % 1000 == 0) print "department D" i ": shared" > "mixed.txt"
+    print "run R" i ": growth 25%\nfrom Desk " i ": " size " mm" > "mixed.txt"
+    if (on_shelf + size * 1.25 > 1200) on_shelf = 0
+    if (on_shelf == 0 || i % 1000 == 0 || in_crate + size > 800) { crates++; in_crate = 0 }
+    on_shelf += size * 1.25
+    in_crate += size
+  }
+  print crates
+}' > expected
+crates=$(cat expected)
+"$PROGRAM" plan mixed.txt > plan
+tail -n 2 plan | tr -d , | grep -q "take $crates crates"
+"$PROGRAM" labels mixed.txt > labels
+test "$(grep -c '^CRATE ' labels)" = "$crates"
+
+# Without mixing, each project has a crate, and goes to the same spot.
+sed '1s/, mixed//' mixed.txt | "$PROGRAM" labels - > unmixed
+test "$(grep -c '^CRATE ' unmixed)" = 200000
+spots() { grep -v -e '^CRATE ' -e '^---' "$1" | sed 's/ after [^,]*,//'; }
+spots labels > mixed.spots
+spots unmixed | cmp - mixed.spots
