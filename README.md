@@ -37,7 +37,7 @@ A survey is a text file, with a line `keyword name: details` for each thing.
 | Line | What it gives |
 |-|-|
 | `unit NAME: LENGTH` | A unit for the lines below. For an irregular plural, write `unit shelf/shelves: 3 ft`. |
-| `crate: LENGTH` | The length of files that a crate holds. |
+| `crate: LENGTH` | The length of files that a crate holds. To let runs share one, add `, mixed`. See [Mixed crates](#mixed-crates). |
 | `room NAME:` | Starts a room of the new building, if you want to say where files go. See [Rooms](#rooms). |
 | `cabinet NAME: WIDTHS` | A new cabinet's shelves. Cabinets and shelves are filled in the order given. |
 | `department NAME: separate` | Starts a department that has its cabinets to itself. For any other, write `shared`. |
@@ -110,6 +110,34 @@ crate order, and "after crate 2" is the crate whose files are next to the left o
 Each room that lacks shelving gets its own report, in shelves as wide as its own widest. Add them as
 new cabinets after that room's last. No labels are printed until every room fits.
 
+## Mixed crates
+
+A crate normally holds one run's files, so many short runs take many crates. To let a department's
+runs share them, end the crate line with `, mixed`, in any case. Nothing else may follow a comma there.
+
+    crate: 800 mm, mixed
+
+One department's files that are neighbors on a shelf then travel together, whatever their runs. Along
+each shelf from the left, lacking shelves included, a new crate begins only where the department
+changes, or where the files up to the next permitted break wouldn't fit in the open crate. Growth
+takes no room in a crate, and a crate may be exactly full.
+
+With rooms, a new crate also begins where the survey has files for another room between two neighbors,
+so that the crates in number order still hold all of the files in order. To avoid those extra crates,
+list a department's runs room by room.
+
+Mixing changes only the crates. Every file gets the same shelf and spot as without it, and the same
+shelving is lacking. `plan` counts the mixed crates. On a label, each run has its own lines and its
+own position, since its room for growth still comes straight after it:
+
+    CRATE 1 of 1
+    Files  Design: Bridge, 200 mm
+    From   Desk 1 (200 mm)
+    To     cabinet A, shelf 1, at the left end
+    Files  Design: Depot, 100 mm
+    From   Desk 3 (100 mm)
+    To     cabinet A, shelf 1, after the files above, 300 mm from the left
+
 ## What's proved, and what's tested
 
 Proved, for every survey once it has been read. src/rules.stet defines the terms. A survey with no
@@ -119,8 +147,8 @@ Of the whole move (`plan` in src/move_planner.stet):
 - Each room gets just the files that were sent to it, on its own shelves or those that it lacks, in
   their surveyed order.
 - The crates are numbered from 1 with no number left out. A number never stands for the files of two
-  runs, two rooms or two shelves. In number order, the crates hold all of the files once, in the
-  survey's order, and none is overfilled.
+  departments, two rooms or two shelves, or without `mixed` for those of two runs. In number order,
+  the crates hold all of the files once, in the survey's order, and none is overfilled.
 
 Of each room's plan (the same, and `plan` in src/planner.stet):
 - It has all of its files once, in their order, through the crates and onto the shelves, and their
@@ -146,6 +174,11 @@ Of the positions on a shelf (`find_positions` in src/labels.stet):
 - A run begins exactly where the files before it will end once they've grown, its own files follow
   one another with no gap, and nothing overhangs the shelf.
 
+Of mixing (`mixing_moves_no_file` in src/labels.stet, and `mixing_lacks_the_same` in src/shortage.stet):
+- Every file gets the same shelf and the same spot with it as without it.
+- A survey that gets a plan without it gets one with it, and the other way round. Each room lacks as
+  many shelves, of the same width.
+
 It's also proved that multiplying a unit by an amount never rounds.
 
 The proofs start after the survey is read, and stop before a figure is rounded or put into words. A
@@ -166,10 +199,13 @@ Only tested:
 - That the printed shortage is the proved one. Small offices are compared with an exhaustive search,
   and planned again with the printed cabinets added.
 - That each crate is filled as far as it can be, and which files are listed as too long, and by how much.
+- That `mixed` is read, that runs then do share their crates, and each run's lines on a label. Generated
+  moves are compared with a model that fills the crates one break at a time. What they print with and
+  without `mixed` is compared too: each millimeter's spot, the table, and the cabinets to add.
 - That two rooms or departments, two cabinets in a room, or two places in a run, can't have the same
   name. The proofs tell them apart by their order in the survey, while movers go by the name.
 - The program's output streams and exit code, and the messages for a survey's mistakes. These have
   fixed examples only.
 - That the program doesn't crash. Overflow and indexes that aren't proved are checked as it runs.
 - Size: a survey of 200,000 drawers takes about a second and under 200 MB, in one room or in 1,000.
-  Memory grows with the number of lines, shelves and crates.
+  So do 200,000 short runs in mixed crates. Memory grows with the number of lines, shelves and crates.
