@@ -29,3 +29,69 @@ NOTES.md give today's rules.
 | A run that ends at 100.9 mm | The next label says 100 mm from the left. | Round up, which could overhang the shelf. |
 | `1 full drawer`, `1 half full drawer`, `660.4000000000001 mm`, or a name with a right-to-left mark | It's refused, with its line. | Accept them. |
 | `unit boxes: 15 in` | Labels say "2 boxeses", unless it's written `unit box`. | Guess the singular. |
+
+## 2027-01-07: second independent review, after rooms and mixed crates
+Read the spec, the code and the claims, and ran the built program on:
+- 5,000 random moves with rooms, mixed crates, separate departments and part-full boxes. Their tables,
+  lacking shelves, and labels' crates, lengths and positions all matched a separate exact model.
+- Nearly 10,000 damaged surveys, about 100 odd lengths, widths and steps, and the largest length and
+  growth. Nothing panicked.
+- A byte-order mark, CR LF, a link, a pipe, a full disk, and a survey given twice or cut short.
+- 200,000 drawers, runs or departments, 100,000 rooms, and one line of 1,000 km. None took over 2 s.
+
+No fault was found in the planner, the rooms or mixing. Two bugs were, and neither is fixed yet.
+
+### 1. `cabinet A: 3 shelves` is one shelf, three times as wide
+The unit is README.md's own example.
+
+    unit shelf/shelves: 3 ft
+    crate: 1 m
+    cabinet A: 3 shelves
+    department Sales: shared
+    run Orders: growth 0%, break every 600 mm
+    from Rack: 2400 mm
+
+**Right answer:** a refusal of line 3, or what `3 shelves of 3 ft` gives: exit 1, with one shelf of
+914.4 mm lacking. Nobody who writes "3 shelves" means one shelf, and no shelf may be overfilled (rules
+4 and 7).
+
+**What it did:** exit 0 with no warning. All four labels say "cabinet A, shelf 1", the last at
+"1800 mm from the left" of a shelf that's 914.4 mm wide. Only `plan` shows the one shelf of 2743.2 mm.
+`cabinet A: 4 drawers` likewise makes one shelf of 2641.6 mm. A test in src/survey_file.tests expects
+this reading, but no ticket asked for it, and neither README.md nor NOTES.md mentions it.
+
+### 2. A label counts drawers of a kind that isn't there
+
+    unit drawer: 26 in
+    unit wide-drawer: 36 in
+    crate: 800 mm
+    cabinet A: 4 x 900 mm
+    department Sales: shared
+    run Orders: growth 0%, break every 1 drawer
+    from Hall: 2 wide-drawers
+
+**Right answer:** "Hall, the first 660.4 mm", and so on. README.md says that labels give a break "in
+millimeters where counting the line's boxes could lead to another spot".
+
+**What it did:** exit 0, with three labels for the Hall's two drawers:
+
+    From   Hall, the first 1 drawer (660.4 mm)
+    From   Hall, from 1 drawer to 2 drawers (660.4 mm)
+    From   Hall, from 2 drawers to the end (508 mm)
+
+Movers who count the drawers get 914.4 mm for each of the first two crates, too much for the crate and
+for its shelf, and nothing for the third. Only the figure in parentheses is right. `6 small-boxes` in
+a run that breaks every `1 box` goes the same way.
+
+### For the owner to decide
+None of these is counted as a bug.
+
+| Input | What happens | The alternative |
+|-|-|-|
+| A run with `break every 1 drawer`, and a line of `4 boxes` or `2 wide-drawers` | The step is a length there, as README.md says, so a box or a drawer is split with no warning. Rule 5 reads as if none could be. | Refuse the line, or break between the ones that it has. |
+| `cabinet A: 900 m`, a slip for `900 mm` | One shelf of 900 m, so everything fits. | Refuse a shelf or a crate above some length. |
+| `cabinet A: 12 x 36 in`, meant as depth and width | 12 shelves, since that's under the limit of 20. | Require `shelves of` for every count. |
+| Two runs that each have `from Rack: 3 ft` and break every foot | Each run gets a label for "Rack, the first 2 ft". Only the run's name says where to measure from. | Say "of this run's files" where a place is shared. |
+| With `mixed`, Orders and Quotes of 100 mm for one shelf, and Closed between them for another room | Orders and Quotes take two crates. This is the open question in NOTES.md. | Let them share one, and give up rule 9's order between rooms. |
+| `break every 1 half-full box` on a line of `5 ft` | The label says "the first 4 part-full boxes (762 mm)", and not how full. | Give it in millimeters. |
+| A `#` line with a right-to-left mark or a form feed in it | It's refused, with its line, though README.md says that such a line is ignored. | Ignore it. |
