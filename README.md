@@ -140,17 +140,21 @@ own position, since its room for growth still comes straight after it:
 
 ## What's proved, and what's tested
 
-Proved, for every survey once it has been read. src/rules.stet defines the terms. A survey with no
-rooms counts as one room.
+The proofs hold for every survey as the program has read it, and stop before a figure is rounded or
+put into words. So a line that's misread, or a label that's badly worded, can still overfill a crate
+or a shelf. REVIEWS.md lists the known cases.
 
-Of the whole move (`plan` in src/move_planner.stet):
+A survey with no rooms counts as one room, and src/rules.stet defines the terms.
+
+Proved of the whole move (`plan` in src/move_planner.stet):
 - Each room gets just the files that were sent to it, on its own shelves or those that it lacks, in
   their surveyed order.
-- The crates are numbered from 1 with no number left out. A number never stands for the files of two
-  departments, two rooms or two shelves, or without `mixed` for those of two runs. In number order,
-  the crates hold all of the files once, in the survey's order, and none is overfilled.
+- The crates are numbered from 1 with no number left out. In number order, they hold all of the files
+  once, in the survey's order, and none is overfilled.
+- A crate never holds two departments' files, or files for two rooms or two shelves. Without `mixed`,
+  it holds one run's.
 
-Of each room's plan (the same, and `plan` in src/planner.stet):
+Proved of each room's plan (`plan` in src/move_planner.stet and in src/planner.stet):
 - It has all of its files once, in their order, through the crates and onto the shelves, and their
   lengths add up to exactly the surveyed total.
 - No crate is overfilled. Nor is any shelf after the expected growth, including those that are lacking.
@@ -160,29 +164,27 @@ Of each room's plan (the same, and `plan` in src/planner.stet):
 - Planning comes to an end, and only refuses a survey if some files with no break in them are too
   long for a crate, or with their growth for every shelf of their room.
 
-Of the shelving that a room lacks (src/shortage.stet, and `show_plan` and `show_labels` in src/main.stet):
-- It really is lacking. No way of shelving the files within these rules, wherever it breaks them,
-  needs fewer added shelves. That's for the same order of files and of shelves, and for shelves
-  that are as wide as the room's widest and go in new cabinets after its last.
-- It's enough. The listed cabinets add up to the number of shelves, and if you add them in that order
-  after the room's last and plan again, everything in that room fits. You may buy wider shelves, or
-  several smaller cabinets in place of one.
-- Both commands find that the files fit exactly when there's such a way to fit them in every room
-  with no added shelf. Otherwise no labels are made.
+Proved of lacking shelves (src/shortage.stet, and `show_plan` and `show_labels` in src/main.stet):
+- They really are lacking. No choice of permitted breaks needs fewer added shelves, if those are as
+  wide as the room's widest and go in new cabinets after its last. Reordering the files or the
+  cabinets, or adding shelves to an earlier cabinet, may need fewer.
+- They're enough. The listed cabinets add up to the number of shelves, and if you add them in that
+  order after the room's last and plan again, everything in that room fits. The shelves may be wider,
+  but not narrower, and one cabinet's shelves may be split among several cabinets.
+- Both commands find that the files fit if every room's files can be crated and shelved in order
+  within these rules, with no added shelf. If they can't, neither does, and no labels are made.
 
-Of the positions on a shelf (`find_positions` in src/labels.stet):
+Proved of the positions on a shelf (`find_positions` in src/labels.stet):
 - A run begins exactly where the files before it will end once they've grown, its own files follow
-  one another with no gap, and nothing overhangs the shelf.
+  one another with no gap, and nothing overhangs the shelf. A label's position is rounded down, so it
+  can be up to a millimeter short.
 
-Of mixing (`mixing_moves_no_file` in src/labels.stet, and `mixing_lacks_the_same` in src/shortage.stet):
+Proved of mixing (`mixing_moves_no_file` in src/labels.stet, and `mixing_lacks_the_same` in src/shortage.stet):
 - Every file gets the same shelf and the same spot with it as without it.
-- A survey that gets a plan without it gets one with it, and the other way round. Each room lacks as
-  many shelves, of the same width.
+- It doesn't change whether a survey gets a plan, or the number and width of the shelves that each
+  room lacks.
 
-It's also proved that multiplying a unit by an amount never rounds.
-
-The proofs start after the survey is read, and stop before a figure is rounded or put into words. A
-label's position is rounded down, so it can be up to a millimeter short of the proved one.
+Of reading the survey, just one thing is proved: multiplying a unit by an amount never rounds.
 
 Only tested:
 - Reading the survey, with the sizes of the units, and printing the labels, the table, the totals and
@@ -202,10 +204,12 @@ Only tested:
 - That `mixed` is read, that runs then do share their crates, and each run's lines on a label. Generated
   moves are compared with a model that fills the crates one break at a time. What they print with and
   without `mixed` is compared too: each millimeter's spot, the table, and the cabinets to add.
-- That two rooms or departments, two cabinets in a room, or two places in a run, can't have the same
-  name. The proofs tell them apart by their order in the survey, while movers go by the name.
+- That two rooms or departments, two cabinets in a room, two runs of a department, or two places in a
+  run, can't have the same name. Movers go by the names. So do the proofs, for departments and runs,
+  so keeping those apart relies on this check.
 - The program's output streams and exit code, and the messages for a survey's mistakes. These have
   fixed examples only.
 - That the program doesn't crash. Overflow and indexes that aren't proved are checked as it runs.
-- Size: a survey of 200,000 drawers takes about a second and under 200 MB, in one room or in 1,000.
-  So do 200,000 short runs in mixed crates. Memory grows with the number of lines, shelves and crates.
+- Size: 200,000 drawers in one room or in 1,000, and 200,000 short runs in mixed crates. Measured by
+  hand, each takes about a second and 200 MB. Memory grows with the number of lines, shelves and
+  crates, and with the length of the names.
