@@ -95,3 +95,64 @@ None of these is counted as a bug.
 | With `mixed`, Orders and Quotes of 100 mm for one shelf, and Closed between them for another room | Orders and Quotes take two crates. This is the open question in NOTES.md. | Let them share one, and give up rule 9's order between rooms. |
 | `break every 1 half-full box` on a line of `5 ft` | The label says "the first 4 part-full boxes (762 mm)", and not how full. | Give it in millimeters. |
 | A `#` line with a right-to-left mark or a form feed in it | It's refused, with its line, though README.md says that such a line is ignored. | Ignore it. |
+
+## 2027-01-07: third independent review, where the second didn't look
+The code hasn't changed since, so the second review's two bugs are still open. This one tried:
+- About 24,000 random lines of boxes, drawers, sums and steps, with movers who follow each label's
+  words by counting the real boxes. The only fault was the second review's bug 2.
+- 4,000 random moves with rooms and odd widths. Each shortage report's figures were compared with the
+  table, and its cabinets were pasted into the survey as printed. Everything then fitted.
+- Units made of other units, units in other alphabets, names that look alike, line separators inside
+  comments, and the gaps that NOTES.md names.
+- Wrong arguments, closed streams, a slow pipe, a limit on file size, UTF-16, and its own output as input.
+- 200,000 units, 200,000 runs in one crate, 50,000 rooms that all lack shelving, a million shelves, and
+  a sum of 40,000 amounts. None took over 2 s, and nothing panicked.
+
+Two more bugs were found, and neither is fixed yet.
+
+### 1. A label miscounts part-full boxes that are inside another unit
+
+    unit box: 15 in
+    unit stack: 5 boxes 80% full
+    crate: 800 mm
+    cabinet A: 3 x 900 mm
+    department Sales: shared
+    run Orders: growth 0%, break every 1 box
+    from Cellar: 1 stack
+
+**Right answer:** the three crates that `from Cellar: 5 boxes 80% full` gives, or at least "Cellar, the
+first 762 mm". README.md says that labels give a break "in millimeters where counting the line's boxes
+could lead to another spot".
+
+**What it did:** exit 0, with two labels:
+
+    From   Cellar, the first 2 boxes (762 mm)
+    From   Cellar, from 2 boxes to the end (762 mm)
+
+The first two boxes hold 609.6 mm. Movers who count them are left with 914.4 mm for an 800 mm crate and
+a 900 mm shelf, and those who measure split the third box. `1 cabinet 3/4 full`, with `unit cabinet: 4
+drawers` and `break every 1 drawer`, goes the same way. This is close to the second review's bug 2, but
+here the boxes are of the step's own kind, so check both after a fix.
+
+### 2. A unit with a separate accent can be defined, but not used as it was written
+This one is minor, since it's a refusal. `ó` is here `o` and then U+0301, as in some pasted text.
+
+    printf 'unit cajo\314\201n/cajones: 26 in\ncrate: 800 mm\ncabinet A: 900 mm
+    department Sales: shared\nrun Orders: growth 0%%\nfrom Hall: 1 cajo\314\201n\n' | tmp/main labels -
+
+**Right answer:** one crate of 660.4 mm. Line 1 was accepted, and line 6 spells the unit with the same
+bytes. That's what it gives if line 6 has `ó` as one character.
+
+**What it did:** exit 2, with "line 6: 'cajo' isn't a unit yet: define it above".
+
+### For the owner to decide
+None of these is counted as a bug.
+
+| Input | What happens | The alternative |
+|-|-|-|
+| `2 boxes + 2 boxes 40% full`, of 15 in, with `break every 1 box`, a crate of 1 m, and shelves of 950 and 200 mm | The last two boxes move in one piece, as NOTES.md says, so a 950 mm shelf is said to be lacking. With a break between them, everything fits. The ticket put breaks between "the boxes that are there". | Break between those too, or ask for a line of their own. |
+| `cabinet A: 351/2 in` or `11/2 drawers`, which have lost the space in `35 1/2` and `1 1/2` | A shelf of 4457.7 mm, so 3 m of files fit on it. The drawers are 5 1/2. | Refuse a fraction that's more than one. |
+| `from Hall: 1.200 mm`, with a point between the thousands | 1.2 mm of files, so 1200 mm are sent to a 900 mm shelf with no warning. `1,200 mm` is refused. | Refuse millimeters with exactly three decimals. |
+| A run that's written under `room Vault:` and its cabinets, after a department that goes to room 214 | It goes to room 214 with no warning, since a room line doesn't end the department, as NOTES.md says. | Require a department line or `to room` after a room line. |
+| Cabinets `A-1` and `A‑1`, with a no-break hyphen, or a Latin and a Cyrillic `A` | They're two cabinets whose labels look the same, so movers can put a separate department with another. A name that's only a zero-width space is accepted too, and prints as nothing. | Compare all dashes as one, and refuse a name with nothing visible. |
+| `cabinet A: 3 x 900 mm half full`, for a cabinet that's in use | Three empty shelves of 450 mm, and labels that say "at the left end", where other files may stand. | Refuse a fullness in a width. |
