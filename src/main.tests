@@ -198,6 +198,18 @@ test "a shelf's width and depth aren't taken for hundreds of shelves" with scena
   })
 }
 
+test "three shelves aren't taken for one that's three times as wide" with scenarios {
+  (unit, shelves) =
+    each(("unit shelf/shelves: 3 ft", "3 shelves"), ("", "3 shelves"), ("", "4 drawers"))
+  survey = "{unit}\n" + sales_office("from Rack: 2400 mm, break every 600 mm", shelves)
+  with_tool(() => {
+    expect run_command("labels -", input: survey) == refused(
+      "line 5: that could be a count or a width: give both, as in '3 shelves of 900 mm' or "
+        + "'1 shelf of 3 boxes'"
+    )
+  })
+}
+
 test "a drawer and what it holds aren't added up" with scenarios {
   with_tool(() => {
     survey = sales_office("from Room 4: 1 drawer 20 in, break every 2 in")
