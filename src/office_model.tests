@@ -87,12 +87,14 @@ pub fn Office.survey_text(self) -> Text {
   var text = "{@units}crate: {@crate.text}{if @is_mixed { ", mixed" } else { "" }}\n"
   var first = 0
   for cabinet in @slots().chunks_by(slot => slot.cabinet) {
-    widths = @shelves[first..first + cabinet.size].map(shelf => shelf.width.text)
-    groups = widths.chunks_by(width => width).map(same => {
+    shelves = @shelves[first..first + cabinet.size]
+    groups = shelves.chunks_by(shelf => shelf.width.text).map(same => {
+      width = same[0].width
+      is_built_in = width.unit.container is none
       match same.size {
-        1 => same[0]
-        2..=20 => "{same.size} x {same[0]}"
-        else => "{same.size} shelves of {same[0]}"
+        1 if is_built_in => width.text
+        2..=20 if is_built_in => "{same.size} x {width.text}"
+        else => "{same.size} shelves of {width.text}"
       }
     })
 

@@ -1,5 +1,7 @@
 import ./lengths { inch, mm }
-import ./measured_office { Cellar, Container, Count, Fullness, MeasuredOffice, Term, own_units }
+import ./measured_office {
+  Cellar, Container, Count, Fullness, MeasuredOffice, Term, Thing, own_units,
+}
 import ./office_model { Office }
 
 const building = "crate: 1 m\ncabinet A: 900 mm\n"
@@ -324,6 +326,35 @@ test "only a count that couldn't be a shelf's width may stand before an x" (
   } else {
     expect complaint(text).starts_with("2: ") and complaint(text).contains("shelves of")
   }
+}
+
+test "nothing that's counted is taken for a width, unless it follows 'shelves of'" (
+  count: Count,
+  thing: Thing,
+  fullness: Fullness,
+  is_first: Bool,
+) {
+  width = Term.things(count, thing, fullness).measure()
+  start = "{own_units}crate: 1 m\ncabinet A: {if is_first { "" } else { "1 shelf of 1 box, " }}"
+  (words, shelves) = each(("", 1), ("2 x ", 2), ("1×", 1), ("2 shelves of ", 2), ("1 SHELF OF ", 1))
+  text = "{start}{words}{width.text}"
+  if width.unit.container is not none and not words.lower_ascii().contains("of") {
+    expect complaint(text).starts_with("{start.lines().size}: ")
+    expect complaint(text).contains("'3 shelves of 900 mm'")
+    return
+  }
+
+  widths = parse(text).rooms[0].shelves.map(shelf => shelf.width * (office_model.mm / mm))
+  expect widths[if is_first { 0 } else { 1 }..] == List.filled(shelves, width.length)
+}
+
+test "a count of shelves is shown 'shelves of', whether or not a shelf is a unit" {
+  unit = each("", "unit shelf/shelves: 3 ft")
+  shelves = each("3 shelves", "1 SHELF", "2 x 3 shelves", "3 full shelves", "3 shelves 900 mm")
+  message = complaint("{unit}\ncabinet A: {shelves}")
+  expect message.starts_with("2: ") and message.contains("'3 shelves of 900 mm'")
+  expect complaint("cabinet A: {each("900 mmm", "2 shelves of 3 shelves")}")
+    .contains("isn't a unit yet")
 }
 
 test "a length that's repeated in any unit is refused, and never counted twice" (
