@@ -15,6 +15,7 @@
 9. No two crates have the same number, and the crates in number order hold all of my files in order.
 10. Mixing changes only the crates. Every file gets the same shelf and the same spot as without it, and the same shelving is lacking.
 11. A crate never holds two departments' files, or files for two shelves.
+12. A count of shelves is never taken for one shelf's width.
 
 ## Other rules
 The owner has settled these:

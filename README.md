@@ -56,7 +56,9 @@ and `3 half full drawers` is `3 half-full drawers`. Both need a whole number fir
 **Shelves** have commas between them. Each is a width, or a count and a width: `600 mm`, `4 x 900 mm`,
 `24 shelves of 900 mm` or `1 shelf of 600 mm`. A count is digits alone, so write 1,200 as `1200`.
 Before `x` or `×` it's at most 20, since `900 x 300 mm` is a catalog's width and depth. For more,
-write `shelves of`. A cabinet may total more than 20.
+write `shelves of`. A cabinet may total more than 20. A width in one of your own units has to follow
+`shelves of` or `shelf of`, as in `5 shelves of 3 boxes`. So `3 shelves`, `4 drawers` and `2 x 3 boxes`
+are refused.
 
 **Breaks.** A crate or a shelf may end between any two `from` lines. To allow breaks inside a line,
 add `, break every STEP` to it or to its run, and to exempt a line, add `, no breaks`.

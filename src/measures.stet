@@ -146,6 +146,15 @@ pub fn Units.read_width(self, text: Str) -> Length {
   add_up(terms).length
 }
 
+// The text begins with a number of one of the survey's own units, or of shelves, which needn't be
+// a unit.
+pub fn Units.begins_with_count(self, text: Str) -> Bool {
+  var input = scan.new(text)
+  if read_number(edit input) is none { return false }
+  _ = read_adjective(edit input)
+  eat_shelves(edit input) or @read_unit(edit input).built_in is none
+}
+
 fn add_up(take terms: List<Term>) -> Measurement {
   {
     var total: Length = 0
@@ -322,6 +331,10 @@ pub fn eat_word(edit input: scan.Scanner, word: Str) -> Bool {
   if not ahead.eat_chars_while(is_word_character).equals_no_case_ascii(word) { return false }
   input = ahead
   true
+}
+
+pub fn eat_shelves(edit input: scan.Scanner) -> Bool {
+  eat_word(edit input, "shelves") or eat_word(edit input, "shelf")
 }
 
 fn is_word_character(c: Char) -> Bool { unicode.is_letter(c) or c == '-' }

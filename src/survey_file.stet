@@ -215,7 +215,7 @@ fn Reader.read_cabinet(edit self, name: Str, details: Str) {
   cabinet = @cabinets.size
   var number: Size = 0
   for group in details.replace("×", "x").lower_ascii().split(',') {
-    (count, width_text) = split_count(group)
+    (count, width_text) = @split_count(group)
     width = positive(@units.read_width(width_text))
     for _ in 0..count {
       number += 1
@@ -227,15 +227,26 @@ fn Reader.read_cabinet(edit self, name: Str, details: Str) {
 }
 
 // Splits "4 x 900 mm" or "4 shelves of 900 mm" into its count and its width. The count may be left
-// out. Without the "of", "2 shelves" is a width, in a unit of that name.
-fn split_count(group: Str) -> (u32, Str) {
+// out. Only "shelves of" shows that "3 boxes" or "3 shelves" is one shelf's width.
+fn Reader.split_count(self, group: Str) -> (Int, Str) {
+  from group
+
   var input = scan.new(group)
   digits = input.eat_word(measures.digits)
-  if input.eat_token("x") { return (read_count_before_x(digits), input.rest) }
+  has_x = input.eat_token("x")
+  if not has_x and measures.eat_shelves(edit input) and eat_word(edit input, "of") {
+    return (read_count(digits), input.rest)
+  }
 
-  has_noun = eat_word(edit input, "shelves") or eat_word(edit input, "shelf")
-  if has_noun and eat_word(edit input, "of") { return (read_count(digits), input.rest) }
-  (1, group)
+  (count, width_text) = if has_x { (read_count_before_x(digits), input.rest) } else { (1, group) }
+  if @units.begins_with_count(width_text) {
+    fail mistake(
+      "that could be a count or a width: give both, as in '3 shelves of 900 mm' or "
+        + "'1 shelf of 3 boxes'"
+    )
+  }
+
+  (count, width_text)
 }
 
 // A larger number is likely to be a width, since a catalog gives one shelf as "900 x 300 mm".

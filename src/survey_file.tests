@@ -16,8 +16,12 @@ fn complaint(text: Str) -> Text {
 }
 
 test "cabinets have shelves of several widths" {
-  survey =
-    parse("unit box: 1 ft\ncrate: 2 boxes\ncabinet A: 2 x 900 mm, 1 m\nCabinet B 2: 1×80cm, 1 box")
+  survey = parse("""
+    unit box: 1 ft
+    crate: 2 boxes
+    cabinet A: 2 x 900 mm, 1 m
+    Cabinet B 2: 1×80cm, 1 shelf of 1 box
+    """)
   expect survey.crate_length == 24 * inch
   expect survey.rooms[0].cabinets == ["A", "B 2"]
   expect survey.rooms[0].shelves.map(shelf => (shelf.cabinet, shelf.number, shelf.width))
@@ -32,8 +36,9 @@ fn widths_in_mm(shelves: Str) -> List<Int> {
 test "shelves can be counted in words, even where a shelf is a unit too" {
   expect widths_in_mm(each("2 shelves of 900 mm", "2 SHELF  Of 90cm", "02shelves of 3 shelves"))
     == [900, 900]
-  expect widths_in_mm("1 shelves of 1 m, 2 x 1 shelf, 2 shelves, 1 Shelf of 5 cm")
-    == [1000, 300, 300, 600, 50]
+  expect widths_in_mm(
+    "1 shelves of 1 m, 2 shelves of 1 shelf, 1 shelf of 2 shelves, 1 Shelf of 5 cm"
+  ) == [1000, 300, 300, 600, 50]
 }
 
 test "a count in words is a whole number of shelves, before one width" {
