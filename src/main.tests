@@ -158,6 +158,93 @@ test "boxes that no one step would keep whole are refused" with scenarios {
   })
 }
 
+const larger_units = """
+  unit wide-drawer: 36 in
+  unit stack: 5 boxes 80% full
+  unit tower: 4 drawers
+
+  """
+
+test "a step that counts boxes is refused on a line of something else" with scenarios {
+  (line, step, things) = each(
+    ("2 wide-drawers", "1 drawer", "drawers"),
+    ("1 stack", "1 box", "boxes"),
+    ("1 tower 3/4 full", "1 drawer", "drawers"),
+  )
+
+  survey =
+    sales_office("{larger_units}run Quotes: growth 0%, break every {step}\nfrom Hall: {line}")
+  with_tool(() => {
+    expect run_command("labels -", input: survey) == refused(
+      "line 11: the step counts {things}, but this line doesn't: give it its own 'break every', "
+        + "or 'no breaks'"
+    )
+  })
+}
+
+test "a label counts the drawers of a tower, and none that aren't there" with scenarios {
+  survey = sales_office(
+    larger_units + """
+      from Office: 1 tower
+      from Desk: 1 box
+      from Hall: 2 wide-drawers, break every 1/4 drawer
+      """,
+    "7 shelves of 3 boxes",
+  ).replace("growth 0%", "growth 0%, break every 1 drawer")
+  stdout = """
+    ------------------------------------------------------------------------
+    CRATE 1 of 9
+    Files  Sales: Orders, 660.4 mm
+    From   Office, the first 1 drawer (660.4 mm)
+    To     cabinet A, shelf 1, at the left end
+    ------------------------------------------------------------------------
+    CRATE 2 of 9
+    Files  Sales: Orders, 660.4 mm
+    From   Office, from 1 drawer to 2 drawers (660.4 mm)
+    To     cabinet A, shelf 2, at the left end
+    ------------------------------------------------------------------------
+    CRATE 3 of 9
+    Files  Sales: Orders, 660.4 mm
+    From   Office, from 2 drawers to 3 drawers (660.4 mm)
+    To     cabinet A, shelf 3, at the left end
+    ------------------------------------------------------------------------
+    CRATE 4 of 9
+    Files  Sales: Orders, 660.4 mm
+    From   Office, from 3 drawers to the end (660.4 mm)
+    To     cabinet A, shelf 4, at the left end
+    ------------------------------------------------------------------------
+    CRATE 5 of 9
+    Files  Sales: Orders, 381 mm
+    From   Desk (381 mm)
+    To     cabinet A, shelf 4, after crate 4, 660 mm from the left
+    ------------------------------------------------------------------------
+    CRATE 6 of 9
+    Files  Sales: Orders, 660.4 mm
+    From   Hall, the first 660.4 mm (660.4 mm)
+    To     cabinet A, shelf 5, at the left end
+    ------------------------------------------------------------------------
+    CRATE 7 of 9
+    Files  Sales: Orders, 330.2 mm
+    From   Hall, from 660.4 mm to 990.6 mm (330.2 mm)
+    To     cabinet A, shelf 5, after crate 6, 660 mm from the left
+    ------------------------------------------------------------------------
+    CRATE 8 of 9
+    Files  Sales: Orders, 660.4 mm
+    From   Hall, from 990.6 mm to 1651 mm (660.4 mm)
+    To     cabinet A, shelf 6, at the left end
+    ------------------------------------------------------------------------
+    CRATE 9 of 9
+    Files  Sales: Orders, 177.8 mm
+    From   Hall, from 1651 mm to the end (177.8 mm)
+    To     cabinet A, shelf 6, after crate 8, 660 mm from the left
+    ------------------------------------------------------------------------
+
+    """
+  with_tool(() => {
+    expect run_command("labels -", input: survey) == CommandResult { stdout }
+  })
+}
+
 test "a cabinet's shelves can be counted in words" with scenarios {
   survey = "unit shelf/shelves: 3 ft\n" + sales_office(
     "from Rack: 2 shelves half full, break every 1 shelf",
