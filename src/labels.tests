@@ -64,7 +64,7 @@ test "the labels hold exactly what was surveyed, whatever its units" (measured: 
 }
 
 test "movers who count the boxes on a label get the right files" (cellar: Cellar) {
-  for office in [cellar.office()] + cellar.between_boxes() { check_labels(office.without_uneven()) }
+  for office in cellar.offices() { check_labels(office.without_refused()) }
 }
 
 test "a break in the loose files after some boxes isn't given as one more box" {

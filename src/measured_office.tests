@@ -37,6 +37,8 @@ pub table Thing | words: Str    | singular: Str | plural: Str | length: Int {
   drawer        | "drawers"     | "drawer"      | "drawers"   | 53 * inch / 2
   box           | "Box"         | "box"         | "boxes"     | 405 * mm
   shelf         | "shelves"     | "shelf"       | "shelves"   | 34 * inch
+  tower         | "towers"      | "tower"       | "towers"    | 53 * inch
+  stack         | "stacks"      | "stack"       | "stacks"    | 648 * mm
   foot          | "linear feet" | "ft"          | "ft"        | 12 * inch
   yard          | "yd"          | "yd"          | "yd"        | 36 * inch
   meter         | "metres"      | "m"           | "m"         | 1000 * mm
@@ -46,6 +48,8 @@ pub const own_units = """
   unit drawer: 26 1/2 in
   unit box: 40.5 cm
   unit shelf/shelves: 2 ft 10 in
+  unit tower: 2 drawers
+  unit stack: 2 boxes 80% full
 
   """
 
@@ -112,19 +116,29 @@ fn count_things(count: Count, thing: Thing, fullness: Fullness) -> Measure {
   }
 
   prefix = if length < thing.length { "part-full " } else { "" }
-  container: Text? = if thing is :drawer | :box | :shelf { thing.singular } else { none }
+  container: Text? = if Container.of(thing) is not none { thing.singular } else { none }
   singular = "{prefix}{thing.singular}"
   unit = Unit { singular, plural: "{prefix}{thing.plural}", length, container }
 
-  // One and a half boxes are two boxes to the movers.
   total = share(length, count.above, count.below)
-  piles = List.filled_by(total.ceil_div(length), index => {
-    Pile { length: min(length, total - index * length), container, capacity: length }
-  })
+  piles = fill(total, container, length)
+  has_fullness = fullness is not :full | :full_first
+  inside: List<Pile> = if thing is :tower and not has_fullness {
+    fill(total, "drawer", Thing.drawer.length)
+  } else {
+    []
+  }
 
-  is_plain = container is not none and fullness is :full | :full_first and count.below == 1
+  is_plain = container is not none and not has_fullness and count.below == 1
   plain_count: Int? = if is_plain { count.above } else { none }
-  Measure { text: "{count.words} {words}", length: total, unit, piles, plain_count }
+  Measure { text: "{count.words} {words}", length: total, unit, piles, inside, plain_count }
+}
+
+// One and a half boxes are two boxes to the movers.
+fn fill(total: Int, container: Text?, capacity: Int) -> List<Pile> {
+  List.filled_by(total.ceil_div(capacity), index => {
+    Pile { length: min(capacity, total - index * capacity), container, capacity }
+  })
 }
 
 pub data Sum { first: Term, second: Term? }
@@ -183,8 +197,8 @@ pub type Runs = List<MeasuredRun> where it.size <= 5
 pub type Shelving = List<SameShelves> where 1 <= it.size <= 8
 pub data MeasuredOffice { crate: CrateLength, is_mixed: Bool, shelving: Shelving, runs: Runs }
 
-// Any place that's uneven, or too long for a crate or for every shelf, is left empty.
-pub fn MeasuredOffice.office(self) -> Office { @as_drawn().without_uneven().without_too_long() }
+// Any place that's refused, or too long for a crate or for every shelf, is left empty.
+pub fn MeasuredOffice.office(self) -> Office { @as_drawn().without_refused().without_too_long() }
 
 pub fn MeasuredOffice.as_drawn(self) -> Office {
   shelves = @shelving.flat_map(same => List.filled_by(same.count, index => {
@@ -223,7 +237,7 @@ fn MeasuredRun.files(self) -> List<Files> {
 pub data Boxes { count: Count, fullness: Fullness }
 pub type Stored = boxes(Boxes) | full_boxes(Count) | other(Term)
 pub type Stores = List<Stored> where it.size <= 3
-pub type Container = Thing where it is :box | :drawer | :shelf
+pub type Container = Thing where it is :box | :drawer | :shelf | :tower | :stack
 
 pub data Cellar {
   first: Stored,
@@ -241,11 +255,12 @@ fn Stored.measure(self, container: Container) -> Measure {
   }
 }
 
+pub fn Cellar.office(self) -> Office { @with_step(@step.measure(@container)) }
+
 // A crate holds just one step, so that every permitted break is on a label.
-pub fn Cellar.office(self) -> Office {
+fn Cellar.with_step(self, step: Measure) -> Office {
   var measure = @first.measure(@container)
   for stored in @rest { measure = plus(measure, stored.measure(@container)) }
-  step = @step.measure(@container)
   crate = if measure.boxes_in(step) is some(count) {
     length = count * measure.amounts()[0].unit.length
     Measure { text: "{length}/{mm} mm", length, unit: plain("mm", mm) }
@@ -267,7 +282,17 @@ pub fn Cellar.office(self) -> Office {
   }
 }
 
-// The same place, with breaks allowed after each box, or after every second or third.
+fn containers() -> List<Container> { Thing.all.filter_map(thing => Container.of(thing)) }
+
+// The same place, with breaks allowed after each box, or after every second or third, and the same
+// for every other container, whether it's there or not.
 pub fn Cellar.between_boxes(self) -> List<Office> {
-  [Count.one, :two, :three].map(count => Cellar { ..self, step: :full_boxes(count) }.office())
+  containers().flat_map(container => {
+    [Count.one, :two, :three].map(count => @with_step(count_things(count, container, :full)))
+  })
+}
+
+// Those, and the same place with its step in each container.
+pub fn Cellar.offices(self) -> List<Office> {
+  @between_boxes() + containers().map(container => @with_step(@step.measure(container)))
 }

@@ -2,7 +2,7 @@
 // model. The reading uses none of the program's code.
 import ./labels
 import ./move_planner
-import ./office_model { Block, Office, Pile, Unit, length_of, mm }
+import ./office_model { Block, Office, Pile, Unit, has_containers, length_of, mm }
 import ./survey_file
 
 // One run's files in a crate. `slot` is an index into the office's slots, and `position` is from
@@ -88,7 +88,7 @@ fn fetch(office: Office, blocks: [Block], line: Str) -> List<Block> {
   (place, part) = source.cut_text(", ")
   here = blocks.filter(block => "P{block.place}" == place)
   unit = here[0].unit
-  piles = office.files[here[0].place].measure.piles
+  piles = office.files[here[0].place].measure.piles_for(unit.container)
   var from = 0, to = length_of(here)
   if part is some(words) {
     if words.strip_prefix("the first ") is some(end) {
@@ -106,12 +106,10 @@ fn fetch(office: Office, blocks: [Block], line: Str) -> List<Block> {
   taken
 }
 
-// Returns the length of the files before a point such as "2 boxes". If the place has boxes, movers
-// count those, however much is in them.
+// Returns the length of the files before a point such as "2 boxes". If the place has any
+// containers, movers count the boxes, however much is in them.
 fn find_point(text: Str, unit: Unit, piles: [Pile]) -> Int {
-  if unit.container is none or not piles.any(pile => pile.container == unit.container) {
-    return read_in(text, unit)
-  }
+  if unit.container is none or not has_containers(piles) { return read_in(text, unit) }
 
   // They should only have to measure if there's something besides a row of the step's boxes.
   if text.ends_with(" mm") {

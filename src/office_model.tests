@@ -16,12 +16,28 @@ pub data Measure {
   length: Int,
   unit: Unit,
   piles: List<Pile> = [],
+  inside: List<Pile> = [],    // the smaller containers in those, if a whole number fill each
   parts: List<Measure> = [],  // what's added up, if it's a sum
   plain_count: Int? = none,   // if it's just a whole number of containers, with no fullness
 }
 
 pub fn Measure.amounts(self) -> List<Measure> {
   if @parts.is_empty() { [self] } else { @parts }
+}
+
+// Returns what movers find when they look for this container.
+pub fn Measure.piles_for(self, container: Text?) -> List<Pile> {
+  if @inside.any(pile => pile.container == container) { @inside } else { @piles }
+}
+
+pub fn has_containers(piles: [Pile]) -> Bool { piles.any(pile => pile.container is not none) }
+
+// The step is in containers, and the line has only others. A step that counts them finds those
+// inside too.
+fn Measure.has_only_others(self, step: Measure) -> Bool {
+  container = step.unit.container else return false
+  piles = if step.plain_count is none { @piles } else { @piles_for(container) }
+  has_containers(piles) and piles.all(pile => pile.container != container)
 }
 
 // Returns how many of a line's containers go between two breaks, or none if the step is a length.
@@ -38,11 +54,25 @@ fn Measure.is_row_of(self, container: Text?) -> Bool {
         and @length - first.length <= first.piles[0].length))
 }
 
+// Returns the advice that ends the line's refusal, or none if it may have this step.
+fn Measure.advice_for(self, step: Measure) -> Text? {
+  if @boxes_in(step) is not none and not @is_row_of(step.unit.container) {
+    return "give each part its own line"
+  }
+
+  if step.plain_count is not none and @has_only_others(step) and @length > step.length {
+    return "give it its own 'break every', or 'no breaks'"
+  }
+
+  none
+}
+
 // Returns the lengths between a line's permitted breaks, and the unit that labels count them in.
 fn Measure.split(self, step: Measure) -> (List<Int>, Unit) {
   count = @boxes_in(step) else {
     size = @length.ceil_div(step.length)
-    return (List.filled_by(size, i => min(step.length, @length - i * step.length)), step.unit)
+    unit = if @has_only_others(step) { whole_mm(1).unit } else { step.unit }
+    return (List.filled_by(size, i => min(step.length, @length - i * step.length)), unit)
   }
 
   first = @amounts()[0]
@@ -149,7 +179,7 @@ pub fn Office.slot(self, index: Int) -> Slot {
 }
 
 // Returns each place's step, or none where it has no breaks.
-fn Office.steps(self) -> List<Measure?> {
+pub fn Office.steps(self) -> List<Measure?> {
   var steps = List<Measure?>(), run_step: Measure? = none
   for files in @files {
     if files.start is :new_run(line) | :new_department(line, _) { run_step = line.step }
@@ -163,24 +193,21 @@ fn Office.steps(self) -> List<Measure?> {
   steps
 }
 
-// Returns the places whose step counts boxes, but which aren't a row of them.
-pub fn Office.uneven_places(self) -> List<Int> {
-  var places = List<Int>()
+// Returns the places that can't have their step, each with the advice that it gets.
+pub fn Office.refused_places(self) -> List<(Int, Text)> {
+  var places = List<(Int, Text)>()
   for place, given in @steps() {
     step = given else continue
-    line = @files[place].measure
-    if line.boxes_in(step) is not none and not line.is_row_of(step.unit.container) {
-      places.push(place)
-    }
+    if @files[place].measure.advice_for(step) is some(advice) { places.push((place, advice)) }
   }
 
   places
 }
 
-// Empties the places that would be refused as uneven, so that the survey can be read.
-pub fn Office.without_uneven(self) -> Office {
+// Empties the places that would be refused, so that the survey can be read.
+pub fn Office.without_refused(self) -> Office {
   var office = self
-  for place in @uneven_places() { office.files[place].measure = whole_mm(0) }
+  for (place, _) in @refused_places() { office.files[place].measure = whole_mm(0) }
   office
 }
 

@@ -166,7 +166,7 @@ test "the report agrees with the survey and the labels in any units" (measured: 
 }
 
 test "files that are too long are all listed, with the right figures" (measured: MeasuredOffice) {
-  office = measured.as_drawn().without_uneven()
+  office = measured.as_drawn().without_refused()
   survey = office.survey_text()
   places = office.blocks().chunks_by(block => block.place).map(same => same[0])
   too_long = places.filter(block => office.is_too_long(block))

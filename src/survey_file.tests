@@ -439,8 +439,9 @@ test "boxes that aren't in one row need lines of their own, unless there are no 
 // This goes by the boxes that are there, and not by the rule for which lines are accepted.
 test "where breaks are allowed between boxes, none is inside one" (cellar: Cellar) {
   office = each(cellar.between_boxes())
-  piles = office.files[0].measure.piles
-  if not piles.any(pile => pile.container == cellar.container.singular) { return }
+  counted = office.steps()[0]?.unit.container else panic("the step counts no container")
+  piles = office.files[0].measure.piles_for(counted)
+  if not office_model.has_containers(piles) { return }
 
   survey = parse(office.survey_text()) catch _ { return }
   step = survey.entries[0].step * (office_model.mm / mm)
@@ -452,9 +453,9 @@ test "where breaks are allowed between boxes, none is inside one" (cellar: Cella
   }
 }
 
-fn check_uneven(office: Office) {
+fn check_refusal(office: Office) {
   text = office.survey_text()
-  place = office.uneven_places().first() else {
+  (place, advice) = office.refused_places().first() else {
     expect complaint(text) == "accepted"
     return
   }
@@ -462,16 +463,14 @@ fn check_uneven(office: Office) {
   index = text.lines().find_where(line => line.starts_with("from P{place}:"))
     else panic("no line has P{place}")
   message = complaint(text)
-  expect message.starts_with("{index + 1}: ") and message.ends_with("give each part its own line")
+  expect message.starts_with("{index + 1}: ") and message.ends_with(advice)
 }
 
-test "a line is refused just when its step counts boxes and it isn't a row of them" (
+test "a line is refused just when its step counts boxes and it isn't a row of them, or has others" (
   cellar: Cellar,
   measured: MeasuredOffice,
 ) {
-  for office in [cellar.office(), measured.as_drawn()] + cellar.between_boxes() {
-    check_uneven(office)
-  }
+  for office in [measured.as_drawn()] + cellar.offices() { check_refusal(office) }
 }
 
 const two_rooms = """
