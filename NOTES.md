@@ -16,6 +16,7 @@
 10. Mixing changes only the crates. Every file gets the same shelf and the same spot as without it, and the same shelving is lacking.
 11. A crate never holds two departments' files, or files for two shelves.
 12. A count of shelves is never taken for one shelf's width.
+13. On a line of boxes or drawers, movers who count as its label says take the right length.
 
 ## Other rules
 The owner has settled these:
@@ -43,6 +44,8 @@ Besides those:
 - "3 drawers half full" means that all three are, and "2 ft 6 in half full" is half of 30 in. A fullness doesn't reach back past a `+`.
 - `1 full box` is `1 box` in a step too, so it counts boxes. `1 box 100% full` gives a fullness, so it's a length.
 - Where a step counts boxes, the rest that follows the whole boxes moves in one piece, even if it's several small ones, as in `2 boxes + 2 boxes 40% full`.
+- Breaking between a unit's drawers goes one level deep. With `unit wall: 3 towers`, `1 wall` breaks between towers, but is refused at every `1 drawer`.
+- A step that's a sum is in its last unit. So `1 drawer + 2 in` gives labels in inches, on any line.
 - A `from` line of length zero is accepted and gets no crate, and a department with no files takes no cabinet.
 - Two rooms, two cabinets of one room, two departments, two runs of one department, or two places in one run can't have the same name, whatever its case, the kind or number of spaces between its words, or any invisible characters.
 - Reading stops at the survey's first mistake, and gives its line. A room is only known to have no cabinet at the next room line or at the end, so a mistake before then is given first.

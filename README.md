@@ -68,11 +68,16 @@ add `, break every STEP` to it or to its run, and to exempt a line, add `, no br
   is, or a whole number of it and then a rest that's no longer than the files in one of them, as in
   `2 boxes + 1 box 80% full`. Any other is refused unless its length is zero, so give each part of
   `6 in + 2 boxes` its own line.
+- Such a step is **refused on a line that has only other units of yours**, if the line is longer than
+  one step. So in a run that breaks every `1 drawer`, give `2 wide-drawers` its own `break every`, or
+  `no breaks`. The exception is a single amount, with no fullness, of a unit that's defined as just a
+  whole number of the step's. With `unit tower: 4 drawers`, `1 tower` breaks between its drawers, but
+  `1 tower 3/4 full` is refused. So is `1 stack` at every `1 box`, with `unit stack: 5 boxes 80% full`.
 - Any other step is **a length of files**, counted from the start of the line's: `2 in`, `1/4 drawer`,
   `1 half-full box`, or `1 box` on a line in feet.
 
 Labels give a break in its step's unit, or in millimeters where counting the line's boxes could lead
-to another spot.
+to another spot. That includes a step such as `1/4 drawer` on a line of wide drawers or of towers.
 
 ## Rooms
 

@@ -23,8 +23,9 @@ const reserved_words = ["full", "half", "half-full", "linear"]
 pub const digits = ascii_set("0123456789")
 const blanks = ascii_set(" \t")
 
-// `built_in` is none for one of the survey's own units, such as a drawer.
-data KnownUnit { unit: Unit, built_in: BuiltIn? }
+// `built_in` is none for one of the survey's own units, such as a drawer. `made_of` is the drawer,
+// for a tower that's defined as just a whole number of them.
+data KnownUnit { unit: Unit, built_in: BuiltIn?, made_of: Unit? = none }
 
 // The units that a survey can use, by each of their names.
 pub type Units { by_name: Map<Text, KnownUnit> }
@@ -42,7 +43,7 @@ pub fn Units.new() -> Units {
 }
 
 // Adds a unit. `names` is a word, or a word and its irregular plural, as in shelf/shelves.
-pub fn Units.define(edit self, names: Str, length: PositiveLength) {
+pub fn Units.define(edit self, names: Str, length: PositiveLength, made_of: Unit? = none) {
   (first, second) = names.cut('/')
   singular = first.trim()
   plural = if second is some(given) { copy given.trim() } else { regular_plural(singular) }
@@ -58,7 +59,7 @@ pub fn Units.define(edit self, names: Str, length: PositiveLength) {
   }
 
   unit = Unit { singular, plural, length }
-  for key in keys { @by_name[key] = KnownUnit { unit, built_in: none } }
+  for key in keys { @by_name[key] = KnownUnit { unit, built_in: none, made_of } }
 }
 
 fn regular_plural(word: Str) -> Text {
@@ -69,14 +70,27 @@ fn regular_plural(word: Str) -> Text {
 // A length, and the last unit that it was written in.
 pub type Measurement { pub length: Length, pub unit: Unit, terms: List<Term> }
 
+// Returns the unit, if this is just a whole number of one of the survey's own, with no fullness.
+pub fn Measurement.counted(self) -> Unit? {
+  if @terms is [only] and only.is_plain_count() { only.unit } else { none }
+}
+
 // Where a step counts these files' boxes, returns that many of them, as full as they are here.
 // Returns none if the step is right as a length. Breaks are evenly spaced, so it fails unless the
-// files are a row of like boxes.
+// files are a row of like boxes. It also fails if a break could fall inside something else.
 pub fn Measurement.step_between_boxes(self, step: Measurement) -> Measurement? {
   require @length > 0
 
   [counted] = step.terms[..] else return none
-  if not counted.is_plain_count() or not @uses(counted.unit) { return none }
+  if not counted.is_plain_count() { return none }
+  if @length > step.length and @has_only_other_boxes(step) {
+    fail mistake(
+      "the step counts {counted.unit.plural}, but this line doesn't: "
+        + "give it its own 'break every', or 'no breaks'"
+    )
+  }
+
+  if not @uses(counted.unit) { return none }
   if not @is_row_of(counted.unit) {
     fail mistake("to break between {counted.unit.plural} here, give each part its own line")
   }
@@ -86,6 +100,18 @@ pub fn Measurement.step_between_boxes(self, step: Measurement) -> Measurement? {
 }
 
 fn Measurement.uses(self, unit: Unit) -> Bool { @terms.any(term => term.unit == unit) }
+
+// The step is in one of the survey's own units, and these files are in others. The exception is a
+// step that counts drawers, in full towers that are made of them.
+fn Measurement.has_only_other_boxes(self, step: Measurement) -> Bool {
+  last = step.terms[step.terms.size - 1]
+  if last.built_in is not none or @uses(last.unit) { return false }
+  if @terms is [only] and only.fullness is none and only.made_of == last.unit {
+    return step.counted() is none
+  }
+
+  @terms.any(term => term.built_in is none)
+}
 
 // It's one amount of the unit, or a whole number of it and a rest that's no more than one holds.
 fn Measurement.is_row_of(self, unit: Unit) -> Bool {
@@ -98,10 +124,12 @@ fn Measurement.is_row_of(self, unit: Unit) -> Bool {
 }
 
 // A step of half a box is a length. So "the first 2 boxes" would mislead movers if, up to the last
-// break, these files' boxes are filled differently from the step's or follow other files.
+// break, these files' boxes are another kind, are filled differently from the step's, or follow
+// other files.
 pub fn Measurement.would_be_miscounted_in(self, step: Measurement) -> Bool {
   require @length > 0, step.length > 0
 
+  if @has_only_other_boxes(step) { return true }
   counted = step.terms[step.terms.size - 1]
   if counted.built_in is not none or not @uses(counted.unit) { return false }
 
@@ -121,7 +149,7 @@ pub fn Measurement.would_be_miscounted_in(self, step: Measurement) -> Bool {
 }
 
 // One amount of one unit, such as "3 boxes half full" or the "6 in" of "2 ft 6 in".
-data Term { amount: Fraction, unit: Unit, built_in: BuiltIn?, fullness: Fraction? }
+data Term { amount: Fraction, unit: Unit, built_in: BuiltIn?, made_of: Unit?, fullness: Fraction? }
 
 // It's a whole number of one of the survey's own units, and doesn't say how full they are.
 fn Term.is_plain_count(self) -> Bool {
@@ -218,9 +246,9 @@ fn Units.read_term(self, edit input: scan.Scanner) -> Term {
     fail mistake("that could mean two things: write as in '2 1/2 drawers' or '2 drawers 1/2 full'")
   }
 
-  KnownUnit { unit, built_in } = @read_unit(edit input)
+  KnownUnit { unit, built_in, made_of } = @read_unit(edit input)
   fullness = if adjective is some(given) { given.fullness } else { @read_fullness(edit input) }
-  Term { amount, unit, built_in, fullness }
+  Term { amount, unit, built_in, made_of, fullness }
 }
 
 fn Units.read_unit(self, edit input: scan.Scanner) -> KnownUnit {

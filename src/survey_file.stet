@@ -88,7 +88,10 @@ fn Reader.read_line(edit self, raw_line: Str, line_number: Size) {
   if keyword is not :crate and name.is_empty() { fail mistake("expected a name before the colon") }
 
   match keyword {
-    :unit => @units.define(name, @read_positive(details))
+    :unit => {
+      measurement = @units.read(details)
+      @units.define(name, positive(measurement.length), made_of: measurement.counted())
+    }
     :crate => @read_crate(name, details)
     :room => @read_room(name, details, line_number)
     :cabinet => {

@@ -404,8 +404,9 @@ test "boxes and any other amount need a + between them, wherever a length is rea
 }
 
 // Returns the step that a line of files gets, or the survey's mistake.
-fn step_of(details: Str) -> Text {
-  text = "unit box: 100 mm\nunit drawer: 500 mm\n{up_to_a_run}from Cellar: {details}"
+fn step_of(details: Str, pile: Str = "3 boxes") -> Text {
+  units = "unit box: 100 mm\nunit drawer: 500 mm\nunit pile: {pile}\nunit wall: 2 piles\n"
+  text = "{units}{up_to_a_run}from Cellar: {details}"
   entry = (parse(text) catch e { return e.message }).entries.first() else return "no files"
   lengths.write_mm(entry.step)
 }
@@ -421,7 +422,26 @@ test "a whole number of boxes counts the boxes that are there" {
 test "any other step is a length of files" {
   step = each("1 box 100% full", "2 half-full boxes", "1/5 drawer", "1 box + 0 mm", "10 cm")
   expect step_of("6 in + 2 boxes half full + 1 drawer, break every {step}") == "100 mm"
-  expect step_of("{each("3 ft", "2 drawers half full")}, break every 1 box") == "100 mm"
+  expect step_of("3 ft, break every 1 box") == "100 mm"
+}
+
+const other_boxes =
+  "the step counts boxes, but this line doesn't: give it its own 'break every', or 'no breaks'"
+
+test "a line of something else can't have a step that counts boxes, if it would get a break" {
+  line = each("2 drawers half full", "1/5 drawer + 0.001 mm", "3 ft + 0 drawers")
+  expect step_of("{line}, break every 1 box") == other_boxes
+  expect step_of("1 drawer, break every 5 boxes") == "500 mm"
+}
+
+test "a unit breaks between its boxes only if it's a whole number of them, and alone and full" {
+  expect step_of("{each("1 pile", "2 full piles", "1 1/3 piles")}, break every 2 boxes") == "200 mm"
+  expect step_of("1 pile, break every 1 box", pile: "3 full boxes") == "100 mm"
+  line = each("1 pile 100% full", "2 half-full piles", "1 pile + 1 pile", "1 pile + 1 mm")
+  expect step_of("{line}, break every 1 box") == other_boxes
+  pile = each("300 mm", "2 1/2 boxes", "3 boxes 100% full", "2 boxes + 1 box", "2 drawers")
+  expect step_of("1 pile, break every 1 box", pile) == other_boxes
+  expect step_of("1 wall, break every 1 box") == other_boxes
 }
 
 test "boxes that aren't in one row need lines of their own, unless there are no files" {
