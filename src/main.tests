@@ -297,6 +297,20 @@ test "three shelves aren't taken for one that's three times as wide" with scenar
   })
 }
 
+test "a fraction that has lost its space isn't taken for a much longer length" with scenarios {
+  (line, survey) = each(
+    (4, sales_office("from Rack: 3 m, break every 500 mm", "351/2 in")),
+    (7, sales_office("from Rack: 11/2 drawers, break every 500 mm")),
+  )
+
+  with_tool(() => {
+    expect run_command("plan -", input: survey) == refused(
+      "line {line}: a fraction's top can't be greater than its bottom: "
+        + "put a space after the whole number, as in '35 1/2'"
+    )
+  })
+}
+
 test "a drawer and what it holds aren't added up" with scenarios {
   with_tool(() => {
     survey = sales_office("from Room 4: 1 drawer 20 in, break every 2 in")
