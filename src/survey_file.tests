@@ -1,6 +1,6 @@
 import ./lengths { inch, mm }
 import ./measured_office {
-  Cellar, Container, Count, Fullness, MeasuredOffice, Term, Thing, own_units,
+  Cellar, Container, Count, Fullness, MeasuredOffice, Part, Term, Thing, own_units,
 }
 import ./office_model { Office }
 
@@ -379,6 +379,33 @@ test "a length that's repeated in any unit is refused, and never counted twice" 
   line = "{start.lines().size}: "
   expect not complaint("{start} {first.write(length)}").starts_with(line)
   expect complaint("{start} {first.write(length)} {second.write(length)}").starts_with(line)
+}
+
+type Top = Int where 1 <= it <= 400
+
+test "no fraction is more than one, wherever a number is read" (top: Top, part: Part) {
+  (start, end) = each(
+    ("unit tray: ", " in"),
+    ("crate: ", " m, mixed"),
+    ("cabinet A: ", " in"),
+    ("cabinet A: 1 m, 2 x 2 ft ", " in"),
+    ("cabinet A: 2 shelves of ", " boxes"),
+    ("{up_to_a_run}run Deeds: growth 0%, break every ", " in"),
+    ("{up_to_a_run}from Desk: 3 ", " drawers"),
+    ("{up_to_a_run}from Desk: 1 m + ", " half-full boxes"),
+    ("{up_to_a_run}from Desk: 1 box ", " full"),
+    ("{up_to_a_run}from Desk: 1 box 12 ", "% full"),
+    ("{up_to_a_run}from Desk: 1 m, break every ", " drawer"),
+    ("{up_to_a_run}run Deeds: growth ", "%"),
+  )
+
+  line = "{(own_units + start).lines().size}: "
+  for above in [top, part.below, part.below + 1] {
+    message = complaint("{own_units}{start}{above}/{part.below}{end}")
+    expect (message.starts_with(line) and message.contains("'35 1/2'")) == (above > part.below)
+  }
+
+  expect not complaint("{own_units}{start}{each("1/2", "4/4")}{end}").starts_with(line)
 }
 
 test "boxes and any other amount need a + between them, wherever a length is read" (
