@@ -51,7 +51,11 @@ A name can't have a colon in it. Indentation is ignored, and so is a line that b
 so `1 drawer 20 in` is refused, unless they're parts of one length, as in `2 ft 6 in` or `1 m 20 cm`.
 A shelf's width is never a sum: it's one figure, or feet and inches. `3 full drawers` is `3 drawers`,
 and `3 half full drawers` is `3 half-full drawers`. Both need a whole number first, since
-`2 1/2 full drawers` could mean two things.
+`2 1/2 full drawers` could mean two things. A fraction's top can't be greater than its bottom, in a
+length or anywhere else, since `351/2 in` is likely to be `35 1/2 in` that has lost its space.
+
+Check your figures, because other slips are taken as written, with no warning. `900 m` is 900 meters
+even if you meant `900 mm`, `1.200 mm` is 1.2 mm and not 1200, and `11/16 in` isn't `1 1/16 in`.
 
 **Shelves** have commas between them. Each is a width, or a count and a width: `600 mm`, `4 x 900 mm`,
 `24 shelves of 900 mm` or `1 shelf of 600 mm`. A count is digits alone, so write 1,200 as `1200`.

@@ -263,7 +263,7 @@ fn Cellar.with_step(self, step: Measure) -> Office {
   for stored in @rest { measure = plus(measure, stored.measure(@container)) }
   crate = if measure.boxes_in(step) is some(count) {
     length = count * measure.amounts()[0].unit.length
-    Measure { text: "{length}/{mm} mm", length, unit: plain("mm", mm) }
+    Measure { text: "{length / mm} {length % mm}/{mm} mm", length, unit: plain("mm", mm) }
   } else {
     step
   }

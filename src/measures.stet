@@ -344,8 +344,18 @@ fn read_simple_fraction(edit input: scan.Scanner) -> Fraction? {
   below = ahead.eat_while(digits)
   if below.is_empty() { fail expected("a digit", ahead) }
   denominator = lengths.Denominator.of(to_number(below)) else fail mistake("that divides by zero")
+  numerator = to_number(above)
+
+  // 351/2 is likely to be 35 1/2 that has lost its space.
+  if numerator > denominator {
+    fail mistake(
+      "a fraction's top can't be greater than its bottom: "
+        + "put a space after the whole number, as in '35 1/2'"
+    )
+  }
+
   input = ahead
-  Fraction { numerator: to_number(above), denominator }
+  Fraction { numerator, denominator }
 }
 
 fn to_number(text: Str) -> Int { text.parse_digits(10) else fail too_many_digits() }

@@ -19,7 +19,7 @@ test "metric and imperial lengths" {
 }
 
 test "feet and inches add up" {
-  expect convert(each("2 ft 6 1/2 in", "2' 6.5\"", "2′6 1/2\u{2033}", "2ft + 13/2 in"))
+  expect convert(each("2 ft 6 1/2 in", "2' 6.5\"", "2′6 1/2\u{2033}", "2ft + 6 1/2 in"))
     == "774.7 mm"
   expect convert("2 ft 1/2 in") == "622.3 mm"
 }
