@@ -311,6 +311,34 @@ test "a fraction that has lost its space isn't taken for a much longer length" w
   })
 }
 
+test "a unit's accent may be a character of its own" with scenarios {
+  survey = sales_office(
+    """
+      unit {each("cajo\u{301}n", "caj\u{f3}n")}/cajones: 26 in
+      from Hall: 1 cajo\u{301}n
+      from Loft: 1 caj\u{f3}n
+      """,
+    "2 x 35 1/2 in",
+  ).replace("growth 0%", "growth 0%, break every 1 m")
+  stdout = """
+    ------------------------------------------------------------------------
+    CRATE 1 of 2
+    Files  Sales: Orders, 660.4 mm
+    From   Hall (660.4 mm)
+    To     cabinet A, shelf 1, at the left end
+    ------------------------------------------------------------------------
+    CRATE 2 of 2
+    Files  Sales: Orders, 660.4 mm
+    From   Loft (660.4 mm)
+    To     cabinet A, shelf 2, at the left end
+    ------------------------------------------------------------------------
+
+    """
+  with_tool(() => {
+    expect run_command("labels -", input: survey) == CommandResult { stdout }
+  })
+}
+
 test "a drawer and what it holds aren't added up" with scenarios {
   with_tool(() => {
     survey = sales_office("from Room 4: 1 drawer 20 in, break every 2 in")
