@@ -112,6 +112,19 @@ test "a unit has the same plural in any case" {
   expect units.read("3 {plural}").length == 3 * mm
 }
 
+test "any unit that can be defined can be used, however its accents are written" {
+  for code in 0..=0x10ffff {
+    c = Char.of(u32(code)) else continue
+    if c == '/' or unicode.category(c) is :unassigned | :private_use { continue }
+    name = "o{c}o"
+    var units = Units { by_name: Map() }
+    units.define(name, mm) catch _ { continue }
+    for spelling in [name, unicode.nfc(name), unicode.nfd(name)] {
+      expect units.read("1 {spelling} + 2 {spelling}s").length == 3 * mm
+    }
+  }
+}
+
 test "a percentage needs its sign" {
   expect read_percent("12.5 %") == Fraction { numerator: 125, denominator: 10 }
   expect read_percent(each("12", "%", "-5%", "5% a year")) fails Mistake { .. }
