@@ -36,7 +36,7 @@ A survey is a text file, with a line `keyword name: details` for each thing.
 
 | Line | What it gives |
 |-|-|
-| `unit NAME: LENGTH` | A unit for the lines below. For an irregular plural, write `unit shelf/shelves: 3 ft`. |
+| `unit NAME: LENGTH` | A unit for the lines below. For an irregular plural, write `unit shelf/shelves: 3 ft`. An accented letter is the same whether it's typed as one character or two. |
 | `crate: LENGTH` | The length of files that a crate holds. To let runs share one, add `, mixed`. See [Mixed crates](#mixed-crates). |
 | `room NAME:` | Starts a room of the new building, if you want to say where files go. See [Rooms](#rooms). |
 | `cabinet NAME: WIDTHS` | A new cabinet's shelves. Cabinets and shelves are filled in the order given. |

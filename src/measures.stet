@@ -49,7 +49,7 @@ pub fn Units.define(edit self, names: Str, length: PositiveLength, made_of: Unit
   plural = if second is some(given) { copy given.trim() } else { regular_plural(singular) }
   keys = [unicode.name_key(singular), unicode.name_key(plural)]
   for key in keys {
-    if key.is_empty() or not key.char_list().all(is_word_character) {
+    if key.is_empty() or not key.char_list().all(is_letter_or_hyphen) {
       fail mistake("a unit's name is one word, of letters and hyphens")
     }
 
@@ -375,7 +375,12 @@ pub fn eat_shelves(edit input: scan.Scanner) -> Bool {
   eat_word(edit input, "shelves") or eat_word(edit input, "shelf")
 }
 
-fn is_word_character(c: Char) -> Bool { unicode.is_letter(c) or c == '-' }
+fn is_letter_or_hyphen(c: Char) -> Bool { unicode.is_letter(c) or c == '-' }
+
+// As it's typed, a word may have an accent apart from its letter. `unicode.name_key` joins them.
+fn is_word_character(c: Char) -> Bool {
+  is_letter_or_hyphen(c) or unicode.category(c) is :nonspacing_mark | :spacing_mark
+}
 
 fn expected(what: Str, input: scan.Scanner) -> Mistake {
   place = if input.rest.is_blank() {
