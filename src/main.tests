@@ -905,6 +905,30 @@ test "mixing changes only the crates in what's printed" (small: SmallMove) {
   expect labels.exit_code == 0 and spots(labels.output) == spots(labels_of(survey).output)
 }
 
+test "a slip that makes a survey huge is refused, before it takes much time or memory" {
+  (survey, reason) = each(
+    (
+      sales_office("from Cellar: 2 boxes, break every 1 box", "4000000000 shelves of 1 m"),
+      "it lists over 1,000,000 shelves",
+    ),
+    (
+      sales_office("from Archive: 900000 m, break every 1 mm").replace("800 mm", "1 mm"),
+      "its files are longer than 1,000,000 crates",
+    ),
+    (
+      sales_office("from Archive: 90000 m, break every 1 mm", "1 mm"),
+      "its files with their growth are longer than 1,000,000 shelves",
+    ),
+  )
+
+  message = tasks.isolated(limits: tasks.Limits { cpu: :total(5s), memory: 1 << 26 }, () => {
+    move = survey_file.parse(survey) catch e { return e.message }
+    "exit {show_labels(move).exit_code}"
+  })
+
+  expect message == "the survey is too large: {reason}"
+}
+
 // Changes one character of an example, or cuts it short there.
 test "a damaged survey doesn't crash or hang the program" (position: u16, new_character: Char?) {
   whole = each(example, rooms_example, projects)
