@@ -3,6 +3,7 @@ import ./measured_office {
   Cellar, Container, Count, Fullness, MeasuredOffice, Part, Term, Thing, own_units,
 }
 import ./office_model { Office }
+import ./small_office
 
 const building = "crate: 1 m\ncabinet A: 900 mm\n"
 const up_to_a_run = "{building}department Legal: separate\nrun Wills: growth 0%\n"
@@ -620,4 +621,71 @@ test "where there are rooms, every run needs one, and a line of files can't name
   expect complaint(
     "{start}from Desk: 1 ft{each("", ", no breaks", ", break every 1 in")}, to room 214"
   ).starts_with("8: ")
+}
+
+const too_many_shelves = "the survey is too large: it lists over 1,000,000 shelves"
+const too_many_crates = "the survey is too large: its files are longer than 1,000,000 crates"
+
+const too_much_shelving =
+  "the survey is too large: its files with their growth are longer than 1,000,000 shelves"
+
+test "a survey may list a million shelves in all, and no more" {
+  between = each(", ", "\ncabinet B: ", "\nroom South:\ncabinet A: ")
+  text = "crate: 1 m\nroom North:\ncabinet A: 999998 shelves of 1 m{between}2 x 1 m"
+  expect complaint(text) == "accepted"
+  expect complaint("{text}, 1 m") == too_many_shelves
+}
+
+// A room whose files come to a good part of a limit. Its other shelf is half as wide.
+type Meters = Int where 0 <= it <= 1200
+data Archive { widest: Small, growth: small_office.Growth, meters: Meters }
+type Archives = List<Archive> where 1 <= it.size <= 3
+
+// Each room's files are in two runs, of which only the first grows.
+fn archives_text(crate: Int, archives: [Archive]) -> Text {
+  var text = "crate: {crate} mm\n"
+  for room, archive in archives {
+    text.add("""
+      room {room}:
+      cabinet A: {archive.widest} mm half full, {archive.widest} mm
+      department D{room}: shared, to room {room}
+      run Open: growth {archive.growth.percent}%, break every 0.5 mm
+      from Rack: {archive.meters} m half full
+      run Closed: growth 0%
+      from Rack: {archive.meters} m half full
+
+      """)
+  }
+
+  text
+}
+
+test "a survey is refused just when its files are too long for a million crates or shelves" (
+  crate: Small,
+  archives: Archives,
+) {
+  shelves =
+    archives.sum(each => (each.meters * (1000 + 5 * each.growth.percent)).ceil_div(each.widest))
+  expected = if archives.sum(each => each.meters * 1000) > 1_000_000 * crate {
+    too_many_crates
+  } else if shelves > 1_000_000 {
+    too_much_shelving
+  } else {
+    "accepted"
+  }
+
+  expect complaint(archives_text(crate, archives)) == expected
+}
+
+test "files may be exactly as long as a million crates or shelves, and no longer" {
+  (crate, widest, meters, reason) =
+    each((1, 4, 1000, too_many_crates), (4, 3, 2400, too_much_shelving))
+  text = archives_text(crate, List.filled(2, Archive { widest, growth: :fast, meters: meters / 2 }))
+  expect complaint(text) == "accepted"
+  expect complaint("{text}from Desk: 0.000001 mm") == reason
+}
+
+test "each room's shelves are rounded up before they're added" {
+  thirds = List.filled(3, Archive { widest: 3, growth: :still, meters: 1000 })
+  expect complaint(archives_text(3, thirds)) == too_much_shelving
 }
