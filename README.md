@@ -83,6 +83,12 @@ add `, break every STEP` to it or to its run, and to exempt a line, add `, no br
 Labels give a break in its step's unit, or in millimeters where counting the line's boxes could lead
 to another spot. That includes a step such as `1/4 drawer` on a line of wide drawers or of towers.
 
+**Size.** A survey is refused as too large if:
+- it lists over 1,000,000 shelves in all, or
+- its files are longer than 1,000,000 crates, or
+- its files with their growth are longer than 1,000,000 shelves in all. Each room's are counted in its
+  own widest shelf, and rounded up.
+
 ## Rooms
 
 Without rooms, a department lands wherever the one before it ended. To say where files go, put the

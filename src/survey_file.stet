@@ -3,6 +3,7 @@ import scan
 import unicode
 import ./lengths { PositiveLength, Unit }
 import ./measures { Measurement, Mistake, Units, eat_word, mistake }
+import ./size_limits { Excess }
 import ./surveys { Department, Entry, Growth, Move, Room, Run, Shelf }
 
 // `line_number` is none if the survey as a whole lacks something.
@@ -39,6 +40,7 @@ type Reader {
   open_room: OpenRoom? = none,
   cabinets: List<Text> = [],  // those of the open room
   shelves: List<Shelf> = [],
+  shelves_left: Int = size_limits.limit,  // how many more the survey may list, in any room
   entries: List<Entry> = [],
   department: Department? = none,
   department_destination: Size? = none,
@@ -58,12 +60,18 @@ pub fn parse(text: Str) -> Move {
   reader.close_room()
   crate_length = reader.crate_length else fail lacks("the crates' length, as in 'crate: 1 m'")
   if reader.rooms.is_empty() { fail lacks("a new cabinet, as in 'cabinet A: 5 x 900 mm'") }
-  Move {
+  move = Move {
     crate_length,
     is_mixed: reader.is_mixed,
     rooms: take reader.rooms,
     entries: take reader.entries,
   }
+
+  if size_limits.find_excess(move) is some(excess) {
+    fail InvalidSurvey { line_number: none, message: excess.message() }
+  }
+
+  move
 }
 
 fn lacks(what: Str) -> InvalidSurvey {
@@ -220,6 +228,8 @@ fn Reader.read_cabinet(edit self, name: Str, details: Str) {
   for group in details.replace("×", "x").lower_ascii().split(',') {
     (count, width_text) = @split_count(group)
     width = positive(@units.read_width(width_text))
+    if count > @shelves_left { fail mistake(Excess.listed.message()) }
+    @shelves_left -= count
     for _ in 0..count {
       number += 1
       @shelves.push(Shelf { cabinet, number, width })
@@ -253,7 +263,7 @@ fn Reader.split_count(self, group: Str) -> (Int, Str) {
 }
 
 // A larger number is likely to be a width, since a catalog gives one shelf as "900 x 300 mm".
-fn read_count_before_x(digits: Str) -> u32 {
+fn read_count_before_x(digits: Str) -> Int {
   number = digits.parse_digits(10)  // none if there are no digits, or too many
   if digits.is_empty() or (number is some(count) and count <= max_count_before_x) {
     return read_count(digits)
@@ -265,12 +275,12 @@ fn read_count_before_x(digits: Str) -> u32 {
   )
 }
 
-fn read_count(digits: Str) -> u32 {
-  if digits.parse_digits(10) is some(number) and u32.of(number) is some(count) and count > 0 {
-    return count
+fn read_count(digits: Str) -> Int {
+  if digits.bytes.all(digit => digit == '0') {
+    fail mistake("'{digits}' isn't a possible number of shelves")
   }
 
-  fail mistake("'{digits}' isn't a possible number of shelves")
+  digits.parse_digits(10) else fail mistake(Excess.listed.message())
 }
 
 fn Reader.read_department(edit self, name: Str, details: Str) {

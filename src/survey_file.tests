@@ -43,7 +43,7 @@ test "shelves can be counted in words, even where a shelf is a unit too" {
 }
 
 test "a count in words is a whole number of shelves, before one width" {
-  count = each("0", "4294967296", "")
+  count = each("0", "00", "")
   expect complaint("cabinet A: {count} shelves of 1 m")
     == "1: '{count}' isn't a possible number of shelves"
   shelves = each(
@@ -110,9 +110,8 @@ test "a survey needs crates and shelves" {
   expect complaint(each("crate: 0 m", "cabinet A: 2 x 0 mm", "unit box: 0 in"))
     == "1: that length can't be zero"
   expect complaint("cabinet A: 0 x 1 m") == "1: '0' isn't a possible number of shelves"
-  count = each("9999999999", "99999999999999999999")
-  expect complaint("cabinet A: {count} shelves of 1 m")
-    == "1: '{count}' isn't a possible number of shelves"
+  count = each("4294967296", "9999999999", "99999999999999999999")
+  expect complaint("cabinet A: {count} shelves of 1 m") == "1: {too_many_shelves}"
   expect complaint("cabinet A: {count} x 1 m")
     .starts_with("1: '{count}' isn't a possible number of shelves before an x, where 20 is")
   expect complaint("cabinet A: 2 x 1,200 mm") == "1: expected a unit after '1'"
@@ -633,7 +632,7 @@ test "a survey may list a million shelves in all, and no more" {
   between = each(", ", "\ncabinet B: ", "\nroom South:\ncabinet A: ")
   text = "crate: 1 m\nroom North:\ncabinet A: 999998 shelves of 1 m{between}2 x 1 m"
   expect complaint(text) == "accepted"
-  expect complaint("{text}, 1 m") == too_many_shelves
+  expect complaint("{text}, 1 m") == "{text.lines().size}: {too_many_shelves}"
 }
 
 // A room whose files come to a good part of a limit. Its other shelf is half as wide.
