@@ -1,7 +1,7 @@
 # Notes
 
 ## Open questions about the spec
-- With `mixed`, may a crate skip over files that go to another room? Say Orders and Quotes are neighbors on a shelf, and Closed, which is surveyed between them, goes to the basement. The ticket for `mixed` would put Orders and Quotes in one crate, but then the crates in number order wouldn't hold the files in order, which breaks rule 9. The ticket doesn't name that rule, so it's kept, and Quotes begins a new crate. That can cost a crate each time a department comes back to a room. Listing a department's runs room by room avoids it.
+- May a survey list over 1,000,000 shelves if it was told to add them? Say it lists 999,999 and lacks 2. The ticket for the limit would refuse it once those are added, which breaks rule 7. The ticket doesn't name that rule, so it's kept: a room's last cabinets don't count toward the limit if they're just what it would lack without them. That is, each of their shelves gets files and is as wide as the widest before it, and no files are left over. The alternative is to refuse the first survey as too large, in place of saying what it lacks.
 
 ## Rules that must always hold
 1. My files stay in their order, from the old shelf through the crates to the new shelves.

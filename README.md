@@ -89,6 +89,9 @@ to another spot. That includes a step such as `1/4 drawer` on a line of wide dra
 - its files with their growth are longer than 1,000,000 shelves in all. Each room's are counted in its
   own widest shelf, and rounded up.
 
+Adding just the cabinets that you're told are lacking never makes a survey too large, even if it then
+lists over 1,000,000 shelves.
+
 ## Rooms
 
 Without rooms, a department lands wherever the one before it ended. To say where files go, put the

@@ -823,6 +823,31 @@ test "each room needs just what it's said to lack, and then its labels are in th
   expect labels_of(survey) == Outcome { output: small_move.expected_labels(labels_alone(move)) }
 }
 
+fn is_too_large(survey: Str, limit: Int) -> Bool {
+  _ = survey_file.parse(survey, limit) catch e {
+    expect e.message.starts_with("the survey is too large")
+    return true
+  }
+
+  false
+}
+
+test "adding what a room lacks never makes a survey too large, but spare shelves can" (
+  small: SmallMove,
+) {
+  move = small.with_all_breaks()
+  var survey = move.survey_text(), limit = 1
+  while is_too_large(survey, limit) { limit += 1 }
+  for room, alone in move.surveys_alone() {
+    if labels_of(alone).complaint is some(report) { survey = add_lacking(survey, room, report) }
+    expect not is_too_large(survey, limit)
+  }
+
+  for room in 0..move.rooms.size { survey = add_to_room(survey, room, "cabinet Spare: 12 mm") }
+  listed = survey_file.parse(survey).rooms.sum(room => room.shelves.size)
+  expect is_too_large(survey, limit) == (listed > limit)
+}
+
 // Added cabinets move the files' lines down.
 fn without_line_numbers(report: Str) -> List<Text> {
   report.lines().map(line => {

@@ -1,10 +1,11 @@
 // Finds a survey that's too large. One slip in a count or a length could otherwise have the planner
 // take all of the machine's memory.
+import ./move_planner { RoomPlan }
 import ./planner
 import ./surveys { Move }
 
 // The most shelves that a survey may list, and the most crates or shelves that its files may fill.
-pub const limit = 1_000_000
+pub const usual_limit = 1_000_000
 
 pub table Excess | subject: Str                                  | noun: Str {
   listed         | "it lists over"                               | "shelves"
@@ -12,16 +13,28 @@ pub table Excess | subject: Str                                  | noun: Str {
   shelving       | "its files with their growth are longer than" | "shelves"
 }
 
-pub fn Excess.message(self) -> Text {
+pub fn Excess.message(self, limit: Int) -> Text {
   "the survey is too large: {@subject} {limit.with_commas()} {@noun}"
 }
 
-pub fn find_excess(move: Move) -> Excess? {
+// Returns a number of shelves that no survey of this many lines can pass and still be accepted, so
+// that reading can stop there. Besides the limit, it allows for those that were lacking. Two of
+// those in a row hold more than one's width, unless a department that's kept apart begins between
+// them.
+pub fn most_shelves_to_read(limit: Int, line_count: Size) -> Int { limit + 2 * limit + line_count }
+
+pub fn find_excess(move: Move, limit: Int) -> Excess? {
   if move.entries.sum(entry => i128(entry.length)) > i128(move.crate_length) * limit {
     return :crates
   }
 
-  if length_in_shelves(move) > limit { :shelving } else { none }
+  if length_in_shelves(move) > limit { return :shelving }
+
+  // Adding the shelves that are lacking has to be enough, however many they are.
+  listed = move.rooms.sum(room => room.shelves.size)
+  if listed <= limit { return none }
+  rooms = move_planner.plan(move) catch move_planner.TooLong(_) { return :listed }
+  if listed - rooms.sum(room => count_added(room)) > limit { :listed } else { none }
 }
 
 // Counts each room's grown files in its own widest shelves, rounded up.
@@ -37,4 +50,20 @@ fn length_in_shelves(move: Move) -> i128 {
   }
 
   count
+}
+
+// Counts the shelves of the room's last cabinets, if they're just what it would lack without them:
+// they all get files and leave none over, and they're as wide as the widest before them.
+fn count_added(room: RoomPlan) -> Int {
+  shelves = room.survey.shelves
+  filled = Set.of(room.pieces.map(piece => piece.shelf))
+  if filled.has(shelves.size) { return 0 }
+
+  var widest = 0, last_own_cabinet = 0
+  for index, shelf in shelves {
+    if shelf.width != widest or not filled.has(index) { last_own_cabinet = shelf.cabinet }
+    widest = max(widest, shelf.width)
+  }
+
+  shelves.count(shelf => shelf.cabinet > last_own_cabinet)
 }

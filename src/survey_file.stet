@@ -32,6 +32,8 @@ data OpenRoom { name: Text, line_number: Size }
 
 type Reader {
   units: Units,
+  limit: Int,
+  shelves_left: Int,  // how many more may be read, in any room
   millimeters: Frozen<Unit> = Frozen.of(Unit { singular: "mm", plural: "mm", length: lengths.mm }),
   crate_length: PositiveLength? = none,
   is_mixed: Bool = false,
@@ -40,7 +42,6 @@ type Reader {
   open_room: OpenRoom? = none,
   cabinets: List<Text> = [],  // those of the open room
   shelves: List<Shelf> = [],
-  shelves_left: Int = size_limits.limit,  // how many more the survey may list, in any room
   entries: List<Entry> = [],
   department: Department? = none,
   department_destination: Size? = none,
@@ -49,9 +50,12 @@ type Reader {
   place_lines: Map<Text, Size> = Map(),                    // the same for the open run's places
 }
 
-pub fn parse(text: Str) -> Move {
-  var reader = Reader { units: Units.new() }
-  for index, line in text.lines() {
+// `limit` is for the survey's size.
+pub fn parse(text: Str, limit: Int = size_limits.usual_limit) -> Move {
+  lines = text.lines()
+  shelves_left = size_limits.most_shelves_to_read(limit, lines.size)
+  var reader = Reader { units: Units.new(), limit, shelves_left }
+  for index, line in lines {
     reader.read_line(line, index + 1) catch Mistake(e) {
       fail InvalidSurvey { line_number: index + 1, message: e.message }
     }
@@ -67,8 +71,8 @@ pub fn parse(text: Str) -> Move {
     entries: take reader.entries,
   }
 
-  if size_limits.find_excess(move) is some(excess) {
-    fail InvalidSurvey { line_number: none, message: excess.message() }
+  if size_limits.find_excess(move, limit) is some(excess) {
+    fail InvalidSurvey { line_number: none, message: excess.message(limit) }
   }
 
   move
@@ -228,7 +232,7 @@ fn Reader.read_cabinet(edit self, name: Str, details: Str) {
   for group in details.replace("×", "x").lower_ascii().split(',') {
     (count, width_text) = @split_count(group)
     width = positive(@units.read_width(width_text))
-    if count > @shelves_left { fail mistake(Excess.listed.message()) }
+    if count > @shelves_left { fail mistake(Excess.listed.message(@limit)) }
     @shelves_left -= count
     for _ in 0..count {
       number += 1
@@ -248,10 +252,10 @@ fn Reader.split_count(self, group: Str) -> (Int, Str) {
   digits = input.eat_word(measures.digits)
   has_x = input.eat_token("x")
   if not has_x and measures.eat_shelves(edit input) and eat_word(edit input, "of") {
-    return (read_count(digits), input.rest)
+    return (@read_count(digits), input.rest)
   }
 
-  (count, width_text) = if has_x { (read_count_before_x(digits), input.rest) } else { (1, group) }
+  (count, width_text) = if has_x { (@read_count_before_x(digits), input.rest) } else { (1, group) }
   if @units.begins_with_count(width_text) {
     fail mistake(
       "that could be a count or a width: give both, as in '3 shelves of 900 mm' or "
@@ -263,10 +267,10 @@ fn Reader.split_count(self, group: Str) -> (Int, Str) {
 }
 
 // A larger number is likely to be a width, since a catalog gives one shelf as "900 x 300 mm".
-fn read_count_before_x(digits: Str) -> Int {
+fn Reader.read_count_before_x(self, digits: Str) -> Int {
   number = digits.parse_digits(10)  // none if there are no digits, or too many
   if digits.is_empty() or (number is some(count) and count <= max_count_before_x) {
-    return read_count(digits)
+    return @read_count(digits)
   }
 
   fail mistake(
@@ -275,12 +279,12 @@ fn read_count_before_x(digits: Str) -> Int {
   )
 }
 
-fn read_count(digits: Str) -> Int {
+fn Reader.read_count(self, digits: Str) -> Int {
   if digits.bytes.all(digit => digit == '0') {
     fail mistake("'{digits}' isn't a possible number of shelves")
   }
 
-  digits.parse_digits(10) else fail mistake(Excess.listed.message())
+  digits.parse_digits(10) else fail mistake(Excess.listed.message(@limit))
 }
 
 fn Reader.read_department(edit self, name: Str, details: Str) {

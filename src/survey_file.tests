@@ -8,8 +8,8 @@ import ./small_office
 const building = "crate: 1 m\ncabinet A: 900 mm\n"
 const up_to_a_run = "{building}department Legal: separate\nrun Wills: growth 0%\n"
 
-fn complaint(text: Str) -> Text {
-  _ = parse(text) catch e {
+fn complaint(text: Str, limit: Int = size_limits.usual_limit) -> Text {
+  _ = parse(text, limit) catch e {
     return if e.line_number is some(number) { "{number}: {e.message}" } else { e.message }
   }
 
@@ -632,7 +632,37 @@ test "a survey may list a million shelves in all, and no more" {
   between = each(", ", "\ncabinet B: ", "\nroom South:\ncabinet A: ")
   text = "crate: 1 m\nroom North:\ncabinet A: 999998 shelves of 1 m{between}2 x 1 m"
   expect complaint(text) == "accepted"
-  expect complaint("{text}, 1 m") == "{text.lines().size}: {too_many_shelves}"
+  expect complaint("{text}, 1 m") == too_many_shelves
+}
+
+// Each 51 mm of these files takes a shelf to itself.
+fn loosely_shelved(cabinets: Str, count: Int) -> Text {
+  """
+    crate: 1 m
+    cabinet A: {cabinets}
+    department Sales: shared
+    run Orders: growth 0%, break every 51 mm
+    from Rack: {count * 51} mm
+    """
+}
+
+test "only the shelves that were lacking may take a survey over the limit" {
+  expect complaint(loosely_shelved("2 x 100 mm\ncabinet B: 3 x 100 mm", 5), limit: 4) == "accepted"
+  (cabinets, count) = each(
+    ("2 x 100 mm\ncabinet B: 3 x 100 mm", each(4, 6)),
+    ("2 x 100 mm\ncabinet B: 3 x {each(99, 101)} mm", 5),
+    ("5 x 100 mm", 5),
+    ("5 x 100 mm\ncabinet B: 100 mm", 6),
+    ("5 x 50 mm", 1),
+  )
+
+  expect complaint(loosely_shelved(cabinets, count), limit: 4)
+    == "the survey is too large: it lists over 4 shelves"
+}
+
+test "a survey that's at both limits of shelves can still have its lacking ones added" {
+  cabinets = "100 mm, 999 shelves of 1 mm\ncabinet B: 1959 shelves of 100 mm"
+  expect complaint(loosely_shelved(cabinets, 1960), limit: 1000) == "accepted"
 }
 
 // A room whose files come to a good part of a limit. Its other shelf is half as wide.
