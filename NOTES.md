@@ -30,7 +30,7 @@ The owner has settled these:
 - Lengths of files are printed exactly, with a fraction where a decimal won't do, as in 220 2/15 mm. Growth is rounded up to a millimeter, and spare room and positions on a shelf are rounded down.
 - The total growth is rounded up once, so it can be less than the sum of the shelves' or the rooms' rounded figures.
 - A length that can't be kept exactly is refused, never rounded. Six decimals of an inch or a millimeter always can, as can a third, seventh, ninth or 64th. One length is at most 1,000 km, and growth has at most two decimals.
-- A name with a right-to-left mark is refused.
+- A mixed crate never skips over files for another room, even where that costs a crate.
 - A unit's name is taken as its singular, so `unit boxes` gives labels such as "2 boxeses".
 
 Besides those:
@@ -49,5 +49,6 @@ Besides those:
 - A `from` line of length zero is accepted and gets no crate, and a department with no files takes no cabinet.
 - Two rooms, two cabinets of one room, two departments, two runs of one department, or two places in one run can't have the same name, whatever its case, the kind or number of spaces between its words, or any invisible characters.
 - Reading stops at the survey's first mistake, and gives its line. A room is only known to have no cabinet at the next room line or at the end, so a mistake before then is given first.
+- A survey that's too large is refused even if some of its files are too long to move. That's checked after its last line, except that reading stops at a cabinet that takes it far over the limit of shelves.
 - A run with no room above the first room line isn't the mistake that's given. That room line is, since a department comes before it.
 - Like a cabinet line, a room line doesn't end the department or the run above it.

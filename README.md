@@ -18,7 +18,7 @@ Name `-` to read the survey from standard input. A label looks like this:
 
 If the files don't fit, both commands say how many shelves to add and for which departments, and no
 labels are printed. The exit code is 0 if they fit, 1 if they don't, 2 for a survey or a command line
-that can't be read, and 3 if the output couldn't be written.
+that can't be read or is refused, and 3 if the output couldn't be written.
 
 ## The survey
 
@@ -45,6 +45,11 @@ A survey is a text file, with a line `keyword name: details` for each thing.
 | `from PLACE: LENGTH` | The run's next files, and where they are now. A run names each place once, even if it's empty. Other runs may name it too. |
 
 A name can't have a colon in it. Indentation is ignored, and so is a line that begins with `#`.
+But even a `#` line can't have these characters in it:
+- a control character other than a tab, such as an escape, a form feed or a lone carriage return
+- a line or paragraph separator (U+2028, U+2029)
+- a mark that sets the direction of text (U+061C, U+200E, U+200F, U+202A to U+202E, U+2066 to U+2069)
+- the private-use characters U+10FE80 to U+10FEFF
 
 **Lengths** are in mm, cm, m, in, ft, yd or your own units: `1.2 m`, `2' 6 1/2"`, `12 linear feet`,
 `1/3 drawer`, `3 half-full drawers`, `2 boxes + 1 box 80% full`. Two amounts need a `+` between them,
@@ -160,9 +165,9 @@ own position, since its room for growth still comes straight after it:
 
 ## What's proved, and what's tested
 
-The proofs hold for every survey as the program has read it, and stop before a figure is rounded or
-put into words. So a line that's misread, or a label that's badly worded, can still overfill a crate
-or a shelf. REVIEWS.md lists the known cases.
+The proofs hold for every survey that the program accepts, as it has read it, and stop before a figure
+is rounded or put into words. So a line that's misread, or a label that's badly worded, can still
+overfill a crate or a shelf. REVIEWS.md lists the slips that are known to be taken as written.
 
 A survey with no rooms counts as one room, and src/rules.stet defines the terms.
 
@@ -190,7 +195,8 @@ Proved of lacking shelves (src/shortage.stet, and `show_plan` and `show_labels` 
   cabinets, or adding shelves to an earlier cabinet, may need fewer.
 - They're enough. The listed cabinets add up to the number of shelves, and if you add them in that
   order after the room's last and plan again, everything in that room fits. The shelves may be wider,
-  but not narrower, and one cabinet's shelves may be split among several cabinets.
+  but not narrower, and one cabinet's shelves may be split among several cabinets. That the
+  larger survey isn't refused as too large is only tested, for shelves of just the listed width.
 - Both commands find that the files fit if every room's files can be crated and shelved in order
   within these rules, with no added shelf. If they can't, neither does, and no labels are made.
 
@@ -212,12 +218,16 @@ Only tested:
   shortage, and each figure and its rounding is compared with a separate model. Some are in whole
   millimeters, and others mix metric units, feet and inches, fractions and partly full drawers.
   Where a label counts boxes, the model counts the ones that are there.
+- That a count of shelves or boxes is never taken for a width, that no fraction is more than one, and
+  that a unit can be used with either spelling of its accents.
 - Reading which room a name means and which room a run is sent to, and printing the rooms: their
   names, their totals, the order of the labels, and the crate that a label says is to the left. What
   generated moves print is compared with what each of their rooms prints as a survey of its own, and
   they're planned again with each room's cabinets added, and with one shelf less.
 - That a step which counts boxes never splits one, and which lines it refuses. The plan is proved to
-  break only at multiples of a line's step, and finding that step is tested on generated rows of boxes.
+  break only at multiples of a line's step, and finding that step is tested on generated rows of boxes,
+  drawers, towers and stacks, with a step in each of those.
+- Which surveys are too large, on generated rooms and at each limit exactly.
 - That the printed shortage is the proved one. Small offices are compared with an exhaustive search,
   and planned again with the printed cabinets added.
 - That each crate is filled as far as it can be, and which files are listed as too long, and by how much.
@@ -232,4 +242,5 @@ Only tested:
 - That the program doesn't crash. Overflow and indexes that aren't proved are checked as it runs.
 - Size: 200,000 drawers in one room or in 1,000, and 200,000 short runs in mixed crates. Measured by
   hand, each takes about a second and 200 MB. Memory grows with the number of lines, shelves and
-  crates, and with the length of the names.
+  crates, and with the length of the names. A million crates on a million shelves take about a second
+  and 500 MB. With two million half-empty shelves added to a million others, it's 5 seconds and 1.4 GB.

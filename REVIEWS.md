@@ -39,7 +39,7 @@ Read the spec, the code and the claims, and ran the built program on:
 - A byte-order mark, CR LF, a link, a pipe, a full disk, and a survey given twice or cut short.
 - 200,000 drawers, runs or departments, 100,000 rooms, and one line of 1,000 km. None took over 2 s.
 
-No fault was found in the planner, the rooms or mixing. Two bugs were, and neither is fixed yet.
+No fault was found in the planner, the rooms or mixing. Two bugs were, and both have since been fixed.
 
 ### 1. `cabinet A: 3 shelves` is one shelf, three times as wide
 The unit is README.md's own example.
@@ -83,8 +83,9 @@ Movers who count the drawers get 914.4 mm for each of the first two crates, too 
 for its shelf, and nothing for the third. Only the figure in parentheses is right. `6 small-boxes` in
 a run that breaks every `1 box` goes the same way.
 
-### For the owner to decide
-None of these is counted as a bug.
+### Put to the owner, and since decided
+The table shows the program as it was reviewed. The first row's line is now refused, and the rest
+stays as it is.
 
 | Input | What happens | The alternative |
 |-|-|-|
@@ -92,12 +93,12 @@ None of these is counted as a bug.
 | `cabinet A: 900 m`, a slip for `900 mm` | One shelf of 900 m, so everything fits. | Refuse a shelf or a crate above some length. |
 | `cabinet A: 12 x 36 in`, meant as depth and width | 12 shelves, since that's under the limit of 20. | Require `shelves of` for every count. |
 | Two runs that each have `from Rack: 3 ft` and break every foot | Each run gets a label for "Rack, the first 2 ft". Only the run's name says where to measure from. | Say "of this run's files" where a place is shared. |
-| With `mixed`, Orders and Quotes of 100 mm for one shelf, and Closed between them for another room | Orders and Quotes take two crates. This is the open question in NOTES.md. | Let them share one, and give up rule 9's order between rooms. |
+| With `mixed`, Orders and Quotes of 100 mm for one shelf, and Closed between them for another room | Orders and Quotes take two crates. | Let them share one, and give up rule 9's order between rooms. |
 | `break every 1 half-full box` on a line of `5 ft` | The label says "the first 4 part-full boxes (762 mm)", and not how full. | Give it in millimeters. |
 | A `#` line with a right-to-left mark or a form feed in it | It's refused, with its line, though README.md says that such a line is ignored. | Ignore it. |
 
 ## 2027-01-07: third independent review, where the second didn't look
-The code hasn't changed since, so the second review's two bugs are still open. This one tried:
+The code hadn't changed since, so the second review's two bugs were still open. This one tried:
 - About 24,000 random lines of boxes, drawers, sums and steps, with movers who follow each label's
   words by counting the real boxes. The only fault was the second review's bug 2.
 - 4,000 random moves with rooms and odd widths. Each shortage report's figures were compared with the
@@ -108,7 +109,7 @@ The code hasn't changed since, so the second review's two bugs are still open. T
 - 200,000 units, 200,000 runs in one crate, 50,000 rooms that all lack shelving, a million shelves, and
   a sum of 40,000 amounts. None took over 2 s, and nothing panicked.
 
-Two more bugs were found, and neither is fixed yet.
+Two more bugs were found, and both have since been fixed. The owner chose to refuse the first one's line.
 
 ### 1. A label miscounts part-full boxes that are inside another unit
 
@@ -145,8 +146,9 @@ bytes. That's what it gives if line 6 has `ó` as one character.
 
 **What it did:** exit 2, with "line 6: 'cajo' isn't a unit yet: define it above".
 
-### For the owner to decide
-None of these is counted as a bug.
+### Put to the owner, and since decided
+The table shows the program as it was reviewed. The second row's fractions are now refused, and the
+rest stays as it is.
 
 | Input | What happens | The alternative |
 |-|-|-|
