@@ -17,10 +17,9 @@ pub fn Excess.message(self, limit: Int) -> Text {
   "the survey is too large: {@subject} {limit.with_commas()} {@noun}"
 }
 
-// Returns a number of shelves that no survey of this many lines can pass and still be accepted, so
-// that reading can stop there. Besides the limit, it allows for those that were lacking. Two of
-// those in a row hold more than one's width, unless a department that's kept apart begins between
-// them.
+// No survey of this many lines is accepted with more shelves than this, so reading can stop there.
+// It may have the limit, and those that it lacked. It can lack twice the limit, since two neighbors
+// hold more than one's width, and one more for each department that has to begin a new cabinet.
 pub fn most_shelves_to_read(limit: Int, line_count: Size) -> Int { limit + 2 * limit + line_count }
 
 pub fn find_excess(move: Move, limit: Int) -> Excess? {

@@ -6,7 +6,7 @@ import ./measures { Measurement, Mistake, Units, eat_word, mistake }
 import ./size_limits { Excess }
 import ./surveys { Department, Entry, Growth, Move, Room, Run, Shelf }
 
-// `line_number` is none if the survey as a whole lacks something.
+// `line_number` is none if the survey as a whole lacks something, or is too large.
 pub data InvalidSurvey { line_number: Size?, message: Text }
 
 const max_count_before_x = 20
@@ -50,7 +50,7 @@ type Reader {
   place_lines: Map<Text, Size> = Map(),                    // the same for the open run's places
 }
 
-// `limit` is for the survey's size.
+// `limit` is in shelves and in crates. Tests pass a small one, so that small surveys reach it.
 pub fn parse(text: Str, limit: Int = size_limits.usual_limit) -> Move {
   lines = text.lines()
   shelves_left = size_limits.most_shelves_to_read(limit, lines.size)
