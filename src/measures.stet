@@ -25,7 +25,7 @@ const blanks = ascii_set(" \t")
 
 // `built_in` is none for one of the survey's own units, such as a drawer. `made_of` is the drawer,
 // for a tower that's defined as just a whole number of them.
-data KnownUnit { unit: Unit, built_in: BuiltIn?, made_of: Unit? = none }
+data KnownUnit { unit: Frozen<Unit>, built_in: BuiltIn?, made_of: Frozen<Unit>? = none }
 
 // The units that a survey can use, by each of their names.
 pub type Units { by_name: Map<Text, KnownUnit> }
@@ -34,7 +34,7 @@ pub fn Units.new() -> Units {
   var by_name = Map<Text, KnownUnit>()
   for built_in in BuiltIn.all {
     symbol = if built_in is :inch { "in" } else { built_in.name }
-    unit = Unit { singular: symbol, plural: symbol, length: built_in.ticks }
+    unit = Frozen.of(Unit { singular: symbol, plural: symbol, length: built_in.ticks })
     by_name[symbol] = KnownUnit { unit, built_in }
     for name in built_in.other_names.words() { by_name[name] = KnownUnit { unit, built_in } }
   }
@@ -43,7 +43,7 @@ pub fn Units.new() -> Units {
 }
 
 // Adds a unit. `names` is a word, or a word and its irregular plural, as in shelf/shelves.
-pub fn Units.define(edit self, names: Str, length: PositiveLength, made_of: Unit? = none) {
+pub fn Units.define(edit self, names: Str, length: PositiveLength, made_of: Frozen<Unit>? = none) {
   (first, second) = names.cut('/')
   singular = first.trim()
   plural = if second is some(given) { copy given.trim() } else { regular_plural(singular) }
@@ -58,7 +58,7 @@ pub fn Units.define(edit self, names: Str, length: PositiveLength, made_of: Unit
     }
   }
 
-  unit = Unit { singular, plural, length }
+  unit = Frozen.of(Unit { singular, plural, length })
   for key in keys { @by_name[key] = KnownUnit { unit, built_in: none, made_of } }
 }
 
@@ -67,12 +67,41 @@ fn regular_plural(word: Str) -> Text {
   if ["s", "x", "ch", "sh"].any(end => lower.ends_with(end)) { "{word}es" } else { "{word}s" }
 }
 
-// A length, and the last unit that it was written in.
-pub type Measurement { pub length: Length, pub unit: Unit, terms: List<Term> }
+// One number of one unit as it's written, such as "3 boxes half full" or the "6 in" of "2 ft 6 in".
+data Amount { number: Fraction, known: KnownUnit, fullness: Fraction? }
+
+// An amount with its length worked out. `length_of_one` is the files in one of its boxes.
+data Term { amount: Amount, length_of_one: Length, length: Length }
+
+fn Term.new(take amount: Amount) -> Term {
+  length_of_one = lengths.scale(amount.known.unit.length, amount.fullness else one)
+  length = lengths.scale(length_of_one, amount.number)
+  Term { amount, length_of_one, length }
+}
+
+fn Term.is_in(self, unit: Frozen<Unit>) -> Bool { @amount.known.unit == unit }
+
+fn Term.is_in_own_unit(self) -> Bool { @amount.known.built_in is none }
+
+// Returns the unit, at this term's fullness.
+fn Term.filled_unit(self) -> Frozen<Unit> {
+  unit = @amount.known.unit
+  if @length_of_one == 0 or @length_of_one == unit.length { return unit }
+
+  // Otherwise, a label would call the first of several half-full boxes "the first 0.5 boxes".
+  singular = "part-full {unit.singular}"
+  Frozen.of(Unit { singular, plural: "part-full {unit.plural}", length: @length_of_one })
+}
+
+// A length, the last unit that it was written in, and the terms that add up to it.
+pub type Measurement { pub length: Length, pub unit: Frozen<Unit>, terms: List<Term> }
 
 // Returns the unit, if this is just a whole number of one of the survey's own, with no fullness.
-pub fn Measurement.counted(self) -> Unit? {
-  if @terms is [only] and only.is_plain_count() { only.unit } else { none }
+pub fn Measurement.counted(self) -> Frozen<Unit>? {
+  [only] = @terms[..] else return none
+  is_count =
+    only.is_in_own_unit() and only.amount.number.is_whole() and only.amount.fullness is none
+  if is_count { @unit } else { none }
 }
 
 // Where a step counts these files' boxes, returns that many of them, as full as they are here.
@@ -81,46 +110,42 @@ pub fn Measurement.counted(self) -> Unit? {
 pub fn Measurement.step_between_boxes(self, step: Measurement) -> Measurement? {
   require @length > 0
 
-  [counted] = step.terms[..] else return none
-  if not counted.is_plain_count() { return none }
+  box = try step.counted()
   if @length > step.length and @has_only_other_boxes(step) {
     fail mistake(
-      "the step counts {counted.unit.plural}, but this line doesn't: "
+      "the step counts {box.plural}, but this line doesn't: "
         + "give it its own 'break every', or 'no breaks'"
     )
   }
 
-  if not @uses(counted.unit) { return none }
-  if not @is_row_of(counted.unit) {
-    fail mistake("to break between {counted.unit.plural} here, give each part its own line")
+  if not @uses(box) { return none }
+  if not @is_row_of(box) {
+    fail mistake("to break between {box.plural} here, give each part its own line")
   }
 
-  fullness = try @terms[0].fullness  // For full boxes, the step's length is right already.
-  add_up([Term { ..counted, fullness }])
+  fullness = try @terms[0].amount.fullness  // For full boxes, the step's length is right already.
+  add_up([Amount { ..step.terms[0].amount, fullness }])
 }
 
-fn Measurement.uses(self, unit: Unit) -> Bool { @terms.any(term => term.unit == unit) }
+fn Measurement.uses(self, unit: Frozen<Unit>) -> Bool { @terms.any(term => term.is_in(unit)) }
 
 // The step is in one of the survey's own units, and these files are in others. The exception is a
 // step that counts drawers, in full towers that are made of them.
 fn Measurement.has_only_other_boxes(self, step: Measurement) -> Bool {
-  last = step.terms[step.terms.size - 1]
+  last = step.terms[step.terms.size - 1].amount.known
   if last.built_in is not none or @uses(last.unit) { return false }
-  if @terms is [only] and only.fullness is none and only.made_of == last.unit {
+  if @terms is [only] and only.amount.fullness is none and only.amount.known.made_of == last.unit {
     return step.counted() is none
   }
 
-  @terms.any(term => term.built_in is none)
+  @terms.any(term => term.is_in_own_unit())
 }
 
 // It's one amount of the unit, or a whole number of it and a rest that's no more than one holds.
-fn Measurement.is_row_of(self, unit: Unit) -> Bool {
+fn Measurement.is_row_of(self, unit: Frozen<Unit>) -> Bool {
   row = @terms[0]
-  if row.unit != unit { return false }
-  if @terms.size == 1 { return true }
-  (row.amount.is_whole() and @length - row.length() <= row.length_of_one()) catch _ {
-    panic("a measurement's terms have been added up once already")
-  }
+  if not row.is_in(unit) { return false }
+  @terms.size == 1 or (row.amount.number.is_whole() and @length - row.length <= row.length_of_one)
 }
 
 // A step of half a box is a length. So "the first 2 boxes" would mislead movers if, up to the last
@@ -130,48 +155,39 @@ pub fn Measurement.would_be_miscounted_in(self, step: Measurement) -> Bool {
   require @length > 0, step.length > 0
 
   if @has_only_other_boxes(step) { return true }
-  counted = step.terms[step.terms.size - 1]
-  if counted.built_in is not none or not @uses(counted.unit) { return false }
+  last = step.terms[step.terms.size - 1]
+  box = last.amount.known.unit
+  if not last.is_in_own_unit() or not @uses(box) { return false }
 
   var countable = 0
-  {
-    for term in @terms {
-      if term.unit != counted.unit or term.length_of_one() != counted.length_of_one() { break }
-      countable += term.length()
-      if not term.amount.is_whole() { break }
-    }
-  } catch _ {
-    panic("a measurement's terms have been added up once already")
+  for term in @terms {
+    if not term.is_in(box) or term.length_of_one != last.length_of_one { break }
+    countable += term.length
+    if not term.amount.number.is_whole() { break }
   }
 
   last_break = (@length - 1) / step.length * step.length
   last_break > countable
 }
 
-// One amount of one unit, such as "3 boxes half full" or the "6 in" of "2 ft 6 in".
-data Term { amount: Fraction, unit: Unit, built_in: BuiltIn?, made_of: Unit?, fullness: Fraction? }
-
-// It's a whole number of one of the survey's own units, and doesn't say how full they are.
-fn Term.is_plain_count(self) -> Bool {
-  @built_in is none and @amount.is_whole() and @fullness is none
-}
-
 // Reads one or more amounts with their units, and adds them up.
 pub fn Units.read(self, text: Str) -> Measurement {
-  add_up(@read_terms(text, "that's two lengths: give one, or put a + between them to add them up"))
+  add_up(
+    @read_amounts(text, "that's two lengths: give one, or put a + between them to add them up")
+  )
 }
 
 // Reads one shelf's width. That's never a sum, or a lost comma would make two shelves a wide one.
 pub fn Units.read_width(self, text: Str) -> Length {
   advice = "put a comma between shelves, and give each one width, as in '1.2 m, 2 ft 6 in'"
-  terms = @read_terms(text, advice)
-  is_feet_and_inches = terms is [feet, inches]
-    and feet.built_in == :ft
-    and inches.built_in == :inch
+  amounts = @read_amounts(text, advice)
+  is_feet_and_inches = amounts is [feet, inches]
+    and feet.known.built_in == :ft
+    and inches.known.built_in == :inch
     and is_remainder(inches, feet)
-  if terms.size > 1 and not is_feet_and_inches { fail mistake(advice) }
+  if amounts.size > 1 and not is_feet_and_inches { fail mistake(advice) }
 
-  add_up(terms).length
+  add_up(amounts).length
 }
 
 // The text begins with a number of one of the survey's own units, or of shelves, which needn't be
@@ -183,72 +199,66 @@ pub fn Units.begins_with_count(self, text: Str) -> Bool {
   eat_shelves(edit input) or @read_unit(edit input).built_in is none
 }
 
-fn add_up(take terms: List<Term>) -> Measurement {
+fn add_up(take amounts: List<Amount>) -> Measurement {
   {
-    var total: Length = 0
-    for term in terms { total = lengths.add(total, term.length()) }
-    unit = terms[terms.size - 1].counted_unit()
+    var terms = List<Term>(), total: Length = 0
+    for amount in take amounts {
+      term = Term(amount)
+      total = lengths.add(total, term.length)
+      terms.push(term)
+    }
+
+    unit = terms[terms.size - 1].filled_unit()
     Measurement { length: total, unit, terms }
   } catch why {
     fail mistake(why.message)
   }
 }
 
-fn Term.length_of_one(self) -> Length { lengths.scale(@unit.length, @fullness else one) }
-
-fn Term.length(self) -> Length { lengths.scale(@length_of_one(), @amount) }
-
-fn Term.counted_unit(self) -> Unit {
-  length = @length_of_one()
-  if length == 0 or length == @unit.length { return @unit }
-
-  // Otherwise, a label would call the first of several half-full boxes "the first 0.5 boxes".
-  Unit { singular: "part-full {@unit.singular}", plural: "part-full {@unit.plural}", length }
-}
-
 // `advice` is the message for two lengths that stand side by side and aren't parts of one.
-fn Units.read_terms(self, text: Str, advice: Str) -> List<Term> {
-  var input = scan.new(text), terms = List<Term>()
-  var start = 0  // the first of the terms that make up one length, as 2 ft and 6 in do
+fn Units.read_amounts(self, text: Str, advice: Str) -> List<Amount> {
+  var input = scan.new(text), amounts = List<Amount>()
+  var start = 0  // the first of the amounts that make up one length, as 2 ft and 6 in do
   loop {
-    follows_plus = not terms.is_empty() and input.eat("+")
-    term = @read_term(edit input)
-    if not follows_plus and terms.last() is some(before) {
-      if not is_remainder(term, before) { fail mistake(advice) }
+    follows_plus = not amounts.is_empty() and input.eat("+")
+    amount = @read_amount(edit input)
+    if not follows_plus and amounts.last() is some(before) {
+      if not is_remainder(amount, before) { fail mistake(advice) }
 
       // In "2 ft 6 in half full", the feet are half full too.
-      for edit earlier in terms[start..] { earlier.fullness = term.fullness }
+      for edit earlier in amounts[start..] { earlier.fullness = amount.fullness }
     } else {
-      start = terms.size
+      start = amounts.size
     }
 
-    terms.push(term)
-    if input.skip_to_token() is none { return terms }
+    amounts.push(amount)
+    if input.skip_to_token() is none { return amounts }
   }
 }
 
-// The term is what's left over after a whole number of a larger unit, as in 2 ft 6 in or 1 m 20 cm.
-fn is_remainder(term: Term, before: Term) -> Bool {
-  (some(small), some(large)) = (term.built_in, before.built_in) else return false
+// The amount is what's left over after a whole number of a larger unit, as in 2 ft 6 in or 1 m 20
+// cm.
+fn is_remainder(amount: Amount, before: Amount) -> Bool {
+  (some(small), some(large)) = (amount.known.built_in, before.known.built_in) else return false
   small.system == large.system
     and small.ticks < large.ticks
-    and before.amount.is_whole()
+    and before.number.is_whole()
     and (before.fullness else one) == one
-    and term.amount.numerator / term.amount.denominator < large.ticks / small.ticks
+    and amount.number.numerator / amount.number.denominator < large.ticks / small.ticks
 }
 
-fn Units.read_term(self, edit input: scan.Scanner) -> Term {
+fn Units.read_amount(self, edit input: scan.Scanner) -> Amount {
   start = input.offset()
-  amount = read_number(edit input) else fail expected("a number", input)
-  is_whole_number = amount.is_whole() and not input.text_since(start).has('/')
+  number = read_number(edit input) else fail expected("a number", input)
+  is_whole_number = number.is_whole() and not input.text_since(start).has('/')
   adjective = read_adjective(edit input)
   if adjective is some(given) and given.needs_whole_number and not is_whole_number {
     fail mistake("that could mean two things: write as in '2 1/2 drawers' or '2 drawers 1/2 full'")
   }
 
-  KnownUnit { unit, built_in, made_of } = @read_unit(edit input)
+  known = @read_unit(edit input)
   fullness = if adjective is some(given) { given.fullness } else { @read_fullness(edit input) }
-  Term { amount, unit, built_in, made_of, fullness }
+  Amount { number, known, fullness }
 }
 
 fn Units.read_unit(self, edit input: scan.Scanner) -> KnownUnit {
@@ -295,7 +305,7 @@ fn read_adjective(edit input: scan.Scanner) -> Adjective? {
 fn Units.read_fullness(self, edit input: scan.Scanner) -> Fraction? {
   if eat_word(edit input, "half-full") { return one_half }
 
-  // A number here may also begin the next term, as in "2 ft 6 in" or "1 box 3 full drawers".
+  // A number here may also begin the next amount, as in "2 ft 6 in" or "1 box 3 full drawers".
   var ahead = input
   share = try read_number(edit ahead)
   is_percent = ahead.eat_token("%")

@@ -19,7 +19,7 @@ data Step { length: PositiveLength, unit: Frozen<Unit>, as_written: Frozen<Measu
 fn Step.new(take measurement: Measurement) -> Step {
   Step {
     length: positive(measurement.length),
-    unit: Frozen.of(measurement.unit),
+    unit: measurement.unit,
     as_written: Frozen.of(measurement),
   }
 }
