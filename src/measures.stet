@@ -8,6 +8,12 @@ pub data Mistake { message: Text }
 
 pub fn mistake(message: Str) -> Mistake { Mistake { message } }
 
+pub fn zero_length() -> Mistake { mistake("that length can't be zero") }
+
+pub fn positive(length: Length) -> PositiveLength {
+  PositiveLength.of(length) else fail zero_length()
+}
+
 type System = metric | imperial
 
 table BuiltIn | ticks: PositiveLength | system: System | other_names: Str {
@@ -42,6 +48,10 @@ pub fn Units.new() -> Units {
   Units { by_name }
 }
 
+pub fn Units.millimeters(self) -> Frozen<Unit> {
+  @by_name.get("mm")?.unit else panic("mm is built in")
+}
+
 // Adds a unit. `names` is a word, or a word and its irregular plural, as in shelf/shelves.
 pub fn Units.define(edit self, names: Str, length: PositiveLength, made_of: Frozen<Unit>? = none) {
   (first, second) = names.cut('/')
@@ -71,7 +81,7 @@ fn regular_plural(word: Str) -> Text {
 data Amount { number: Fraction, known: KnownUnit, fullness: Fraction? }
 
 // An amount with its length worked out. `length_of_one` is the files in one of its boxes.
-data Term { amount: Amount, length_of_one: Length, length: Length }
+pub type Term { amount: Amount, pub length_of_one: Length, pub length: Length }
 
 fn Term.new(take amount: Amount) -> Term {
   length_of_one = lengths.scale(amount.known.unit.length, amount.fullness else one)
@@ -79,13 +89,20 @@ fn Term.new(take amount: Amount) -> Term {
   Term { amount, length_of_one, length }
 }
 
-fn Term.is_in(self, unit: Frozen<Unit>) -> Bool { @amount.known.unit == unit }
+pub fn Term.unit(self) -> Frozen<Unit> { @amount.known.unit }
 
-fn Term.is_in_own_unit(self) -> Bool { @amount.known.built_in is none }
+pub fn Term.made_of(self) -> Frozen<Unit>? { @amount.known.made_of }
+
+// Any of the survey's own units is a kind of box, be it a drawer or a tower.
+pub fn Term.is_boxes(self) -> Bool { @amount.known.built_in is none }
+
+pub fn Term.is_whole(self) -> Bool { @amount.number.is_whole() }
+
+pub fn Term.has_fullness(self) -> Bool { @amount.fullness is not none }
 
 // Returns the unit, at this term's fullness.
-fn Term.filled_unit(self) -> Frozen<Unit> {
-  unit = @amount.known.unit
+pub fn Term.filled_unit(self) -> Frozen<Unit> {
+  unit = @unit()
   if @length_of_one == 0 or @length_of_one == unit.length { return unit }
 
   // Otherwise, a label would call the first of several half-full boxes "the first 0.5 boxes".
@@ -94,80 +111,12 @@ fn Term.filled_unit(self) -> Frozen<Unit> {
 }
 
 // A length, the last unit that it was written in, and the terms that add up to it.
-pub type Measurement { pub length: Length, pub unit: Frozen<Unit>, terms: List<Term> }
+pub type Measurement { pub length: Length, pub unit: Frozen<Unit>, pub terms: List<Term> }
 
 // Returns the unit, if this is just a whole number of one of the survey's own, with no fullness.
 pub fn Measurement.counted(self) -> Frozen<Unit>? {
   [only] = @terms[..] else return none
-  is_count =
-    only.is_in_own_unit() and only.amount.number.is_whole() and only.amount.fullness is none
-  if is_count { @unit } else { none }
-}
-
-// Where a step counts these files' boxes, returns that many of them, as full as they are here.
-// Returns none if the step is right as a length. Breaks are evenly spaced, so it fails unless the
-// files are a row of like boxes. It also fails if a break could fall inside something else.
-pub fn Measurement.step_between_boxes(self, step: Measurement) -> Measurement? {
-  require @length > 0
-
-  box = try step.counted()
-  if @length > step.length and @has_only_other_boxes(step) {
-    fail mistake(
-      "the step counts {box.plural}, but this line doesn't: "
-        + "give it its own 'break every', or 'no breaks'"
-    )
-  }
-
-  if not @uses(box) { return none }
-  if not @is_row_of(box) {
-    fail mistake("to break between {box.plural} here, give each part its own line")
-  }
-
-  fullness = try @terms[0].amount.fullness  // For full boxes, the step's length is right already.
-  add_up([Amount { ..step.terms[0].amount, fullness }])
-}
-
-fn Measurement.uses(self, unit: Frozen<Unit>) -> Bool { @terms.any(term => term.is_in(unit)) }
-
-// The step is in one of the survey's own units, and these files are in others. The exception is a
-// step that counts drawers, in full towers that are made of them.
-fn Measurement.has_only_other_boxes(self, step: Measurement) -> Bool {
-  last = step.terms[step.terms.size - 1].amount.known
-  if last.built_in is not none or @uses(last.unit) { return false }
-  if @terms is [only] and only.amount.fullness is none and only.amount.known.made_of == last.unit {
-    return step.counted() is none
-  }
-
-  @terms.any(term => term.is_in_own_unit())
-}
-
-// It's one amount of the unit, or a whole number of it and a rest that's no more than one holds.
-fn Measurement.is_row_of(self, unit: Frozen<Unit>) -> Bool {
-  row = @terms[0]
-  if not row.is_in(unit) { return false }
-  @terms.size == 1 or (row.amount.number.is_whole() and @length - row.length <= row.length_of_one)
-}
-
-// A step of half a box is a length. So "the first 2 boxes" would mislead movers if, up to the last
-// break, these files' boxes are another kind, are filled differently from the step's, or follow
-// other files.
-pub fn Measurement.would_be_miscounted_in(self, step: Measurement) -> Bool {
-  require @length > 0, step.length > 0
-
-  if @has_only_other_boxes(step) { return true }
-  last = step.terms[step.terms.size - 1]
-  box = last.amount.known.unit
-  if not last.is_in_own_unit() or not @uses(box) { return false }
-
-  var countable = 0
-  for term in @terms {
-    if not term.is_in(box) or term.length_of_one != last.length_of_one { break }
-    countable += term.length
-    if not term.amount.number.is_whole() { break }
-  }
-
-  last_break = (@length - 1) / step.length * step.length
-  last_break > countable
+  if only.is_boxes() and only.is_whole() and not only.has_fullness() { only.unit() } else { none }
 }
 
 // Reads one or more amounts with their units, and adds them up.

@@ -1,9 +1,10 @@
 // Reads a survey. Each line has the form `keyword name: details`, as README.md describes.
 import scan
 import unicode
-import ./lengths { PositiveLength, Unit }
-import ./measures { Measurement, Mistake, Units, eat_word, mistake }
+import ./lengths { PositiveLength }
+import ./measures { Mistake, Units, eat_word, mistake, positive }
 import ./size_limits { Excess }
+import ./steps { Step }
 import ./surveys { Department, Entry, Growth, Move, Room, Run, Shelf }
 
 // `line_number` is none if the survey as a whole lacks something, or is too large.
@@ -13,19 +14,8 @@ const max_count_before_x = 20
 
 type Keyword = unit | crate | room | cabinet | department | run | from
 
-// The distance between the permitted breaks in a line's files.
-data Step { length: PositiveLength, unit: Frozen<Unit>, as_written: Frozen<Measurement> }
-
-fn Step.new(take measurement: Measurement) -> Step {
-  Step {
-    length: positive(measurement.length),
-    unit: measurement.unit,
-    as_written: Frozen.of(measurement),
-  }
-}
-
 // The run that `from` lines are added to, and its step for the lines that give none.
-data OpenRun { run: Frozen<Run>, step: Step? }
+data OpenRun { run: Frozen<Run>, step: Frozen<Step>? }
 
 // The room that `cabinet` lines are added to.
 data OpenRoom { name: Text, line_number: Size }
@@ -34,7 +24,6 @@ type Reader {
   units: Units,
   limit: Int,
   shelves_left: Int,  // how many more may be read, in any room
-  millimeters: Frozen<Unit> = Frozen.of(Unit { singular: "mm", plural: "mm", length: lengths.mm }),
   crate_length: PositiveLength? = none,
   is_mixed: Bool = false,
   rooms: List<Room> = [],  // those before the open room
@@ -156,10 +145,6 @@ fn as_seen(name: Str) -> Text {
 }
 
 fn Reader.read_positive(self, text: Str) -> PositiveLength { positive(@units.read(text).length) }
-
-fn positive(length: Int) -> PositiveLength {
-  PositiveLength.of(length) else fail mistake("that length can't be zero")
-}
 
 // Reads a length, which may be followed by ", mixed".
 fn Reader.read_crate(edit self, name: Str, details: Str) {
@@ -335,11 +320,11 @@ fn read_growth(text: Str) -> Growth {
 }
 
 // Reads "break every 2 in", or "no breaks", which gives none.
-fn Reader.read_step(self, clause: Str) -> Step? {
+fn Reader.read_step(self, clause: Str) -> Frozen<Step>? {
   if strip_words(clause, "no breaks") == "" { return none }
   text = strip_words(clause, "break every")
     else fail mistake("after the comma, expected 'no breaks' or a step, as in 'break every 2 in'")
-  Step(@units.read(text))
+  Frozen.of(Step.of(@units.read(text)) else fail measures.zero_length())
 }
 
 // Reads a length, which may be followed by its own rule for breaks.
@@ -347,30 +332,19 @@ fn Reader.read_entry(edit self, origin: Str, details: Str, line_number: Size) {
   open_run = @open_run else fail mistake("files need a run line above them")
   @introduce_place(origin, line_number)
   (length_text, break_clause) = details.cut(',')
-  measurement = @units.read(length_text)
-  var given_step = if break_clause is some(clause) { @read_step(clause) } else { open_run.step }
+  files = @units.read(length_text)
+  step = if break_clause is some(clause) { @read_step(clause) } else { open_run.step }
 
   // An empty drawer has nothing to move.
-  length = PositiveLength.of(measurement.length) else return
-  if given_step is some(step)
-      and measurement.step_between_boxes(step.as_written.value) is some(boxes) {
-    given_step = Step(boxes)
-  }
-
-  step_unit = if given_step is some(step)
-      and not measurement.would_be_miscounted_in(step.as_written.value) {
-    step.unit
-  } else {
-    @millimeters
-  }
-
+  length = PositiveLength.of(files.length) else return
+  breaks = steps.decide(files, step, @units.millimeters())
   @entries.push(Entry {
     run: open_run.run,
     origin,
     line_number,
     length,
-    step: given_step?.length else length,
-    step_unit,
+    step: breaks.step,
+    step_unit: breaks.unit,
   })
 }
 

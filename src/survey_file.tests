@@ -1,4 +1,4 @@
-import ./lengths { inch, mm }
+import ./lengths { Unit, inch, mm }
 import ./measured_office {
   Cellar, Container, Count, Fullness, MeasuredOffice, Part, Term, Thing, own_units,
 }
