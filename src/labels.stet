@@ -5,28 +5,28 @@ import ./lengths { write_mm }
 import ./move_planner { RoomPlan }
 import ./planner { Piece }
 import ./rules
-import ./surveys { Move, Survey }
+import ./surveys { RoomShare, Survey }
 import ./wording
 
 const cut_line = "-".repeat(72)
 
 // `positions` has the room between the left end of the shelf and each of the pieces. `previous` is
 // the number of the last crate before it that goes to the same room.
-data Crate { survey: read Survey, pieces: [Piece], positions: [i128], previous: Size }
+data Crate { share: read RoomShare, pieces: [Piece], positions: [i128], previous: Size }
 
 pub fn write(rooms: [RoomPlan]) -> Text {
-  proved require every room in rooms { rules.is_arrangement(room.survey, room.pieces) }
+  proved require every room in rooms { rules.is_arrangement(room.share, room.pieces) }
   proved require every room in rooms {
-    every piece in room.pieces { piece.shelf < room.survey.shelves.size }
+    every piece in room.pieces { piece.shelf < room.share.shelves.size }
   }
 
-  positions_by_room = rooms.map(room => find_positions(room.survey, room.pieces))
+  positions_by_room = rooms.map(room => find_positions(room.share, room.pieces))
   var crates = List<Crate>()
   for index, room in rooms {
     var first = 0, previous: Size = 0
     for pieces in room.pieces.chunks_by(piece => piece.crate) {
       positions = positions_by_room[index][first..first + pieces.size]
-      crates.push(Crate { survey: room.survey, pieces, positions, previous })
+      crates.push(Crate { share: room.share, pieces, positions, previous })
       first += pieces.size
       previous = pieces[0].crate
     }
@@ -43,15 +43,15 @@ pub fn write(rooms: [RoomPlan]) -> Text {
 
 // Returns the room between the left end of its shelf and each piece. A run's files stand together,
 // and the room for their growth comes after them.
-fn find_positions(survey: Survey, pieces: [Piece]) -> List<i128> {
-  proved require rules.is_arrangement(survey, pieces)
+fn find_positions(share: RoomShare, pieces: [Piece]) -> List<i128> {
+  proved require rules.is_arrangement(share, pieces)
   claim rules.stands_in_place(pieces, result)
 
   // Nobody is sent to a spot where the files would overhang the shelf, today or once they've grown.
   claim every i, piece in pieces {
     0 <= result[i]
       and result[i] + rules.grown(piece.to - piece.from, piece.run.growth)
-        <= rules.width_at(survey.shelves, piece.shelf) * 10_000
+        <= rules.width_at(share.shelves, piece.shelf) * 10_000
   }
 
   var positions = List<i128>(), files_end: i128 = 0, growth_end: i128 = 0
@@ -81,23 +81,23 @@ fn find_positions(survey: Survey, pieces: [Piece]) -> List<i128> {
 
   prove every i, piece in pieces {
     positions[i] + rules.grown(piece.to - piece.from, piece.run.growth)
-      <= rules.width_at(survey.shelves, piece.shelf) * 10_000
+      <= rules.width_at(share.shelves, piece.shelf) * 10_000
   } by {
-    planner.fits_so_far(survey, pieces, i)
+    planner.fits_so_far(share, pieces, i)
   }
 
   positions
 }
 
 fn label(crate: Crate, crate_count: Size) -> Text {
-  Crate { survey, pieces, positions, previous } = crate
+  Crate { share, pieces, positions, previous } = crate
   var text = "{cut_line}\nCRATE {pieces[0].crate} of {crate_count}\n", first = 0
   for of_run in pieces.chunks_by(piece => piece.run) {
-    add_files(edit text, survey, of_run)
-    shelf = survey.shelves[of_run[0].shelf]
+    add_files(edit text, share, of_run)
+    shelf = share.shelves[of_run[0].shelf]
     text.add("To     ")
-    if survey.room_name is some(name) { text.add("room {name}, ") }
-    text.add("cabinet {survey.cabinets[shelf.cabinet]}, shelf {shelf.number}, ")
+    if share.room_name is some(name) { text.add("room {name}, ") }
+    text.add("cabinet {share.cabinets[shelf.cabinet]}, shelf {shelf.number}, ")
     if positions[first] == 0 {
       text.add("at the left end\n")
     } else {
@@ -117,33 +117,33 @@ fn label(crate: Crate, crate_count: Size) -> Text {
 }
 
 // Adds the lines that say whose files these pieces of one run are, and where they come from.
-fn add_files(edit text: Text, survey: Survey, pieces: [Piece]) {
+fn add_files(edit text: Text, share: RoomShare, pieces: [Piece]) {
   run = pieces[0].run
   department = run.department
   text.add("Files  {department.name}{if department.is_separate { " (separate)" } else { "" }}: ")
   text.add("{run.name}, {wording.total_length(pieces)}\n")
   for index, piece in pieces {
     heading = if index == 0 { "From" } else { "then" }
-    text.add("{heading}   {wording.origin(survey, piece)} ({write_mm(piece.length())})\n")
+    text.add("{heading}   {wording.origin(share, piece)} ({write_mm(piece.length())})\n")
   }
 }
 
 // Mixing the crates moves no file to another shelf, or to another spot on its shelf.
-pub proof fn mixing_moves_no_file(move: Move, mixed: Move, room: Size) {
-  require rules.differ_only_in_mixing(move, mixed), room < move.rooms.size
-  claim if move_planner.plan(move) returns rooms
+pub proof fn mixing_moves_no_file(survey: Survey, mixed: Survey, room: Size) {
+  require rules.differ_only_in_mixing(survey, mixed), room < survey.rooms.size
+  claim if move_planner.plan(survey) returns rooms
       and move_planner.plan(mixed) returns again
-      and find_positions(rooms[room].survey, rooms[room].pieces) returns positions
-      and find_positions(again[room].survey, again[room].pieces) returns mixed_positions {
+      and find_positions(rooms[room].share, rooms[room].pieces) returns positions
+      and find_positions(again[room].share, again[room].pieces) returns mixed_positions {
     rules.stand_alike(rooms[room].pieces, positions, again[room].pieces, mixed_positions)
   }
 
-  if move_planner.plan(move) returns rooms
+  if move_planner.plan(survey) returns rooms
       and move_planner.plan(mixed) returns again
-      and find_positions(rooms[room].survey, rooms[room].pieces) returns positions
-      and find_positions(again[room].survey, again[room].pieces) returns mixed_positions {
+      and find_positions(rooms[room].share, rooms[room].pieces) returns positions
+      and find_positions(again[room].share, again[room].pieces) returns mixed_positions {
     best_plans_stand_alike(
-      rooms[room].survey,
+      rooms[room].share,
       rooms[room].pieces,
       positions,
       again[room].pieces,

@@ -6,8 +6,8 @@ import ./survey_file
 
 // The office has to have enough shelves.
 fn check_labels(office: Office) {
-  move = survey_file.parse(office.survey_text())
-  crates = movers.follow_labels(office, write(move_planner.plan(move)))
+  survey = survey_file.parse(office.survey_text())
+  crates = movers.follow_labels(office, write(move_planner.plan(survey)))
   expect crates.flat_map(crate => crate.blocks) == office.blocks()
   expect crates.map(crate => crate.slot).is_sorted()
 
@@ -88,7 +88,7 @@ test "three quarters of a fuller box isn't counted as a half-full box" {
 }
 
 test "each run on a shelf stands clear of the growth of all the runs before it" {
-  move = survey_file.parse("""
+  survey = survey_file.parse("""
     crate: 100 mm
     cabinet A: 1 m
     department Sales: shared
@@ -100,7 +100,7 @@ test "each run on a shelf stands clear of the growth of all the runs before it" 
     run Quotes: growth 12.5%
     from Rack: 200 mm, break every 100 mm
     """)
-  expect write(move_planner.plan(move)).lines().filter(line => line.starts_with("To")) == [
+  expect write(move_planner.plan(survey)).lines().filter(line => line.starts_with("To")) == [
     "To     cabinet A, shelf 1, at the left end",
     "To     cabinet A, shelf 1, after crate 1, 100 mm from the left",
     "To     cabinet A, shelf 1, after crate 2, 300 mm from the left",
@@ -110,7 +110,7 @@ test "each run on a shelf stands clear of the growth of all the runs before it" 
 }
 
 test "partly full boxes are counted as the movers see them" {
-  move = survey_file.parse("""
+  survey = survey_file.parse("""
     unit box: 16 in
     crate: 16 in
     cabinet A: 1 m
@@ -118,14 +118,14 @@ test "partly full boxes are counted as the movers see them" {
     run Orders: growth 0%
     from Cellar: 3 half-full boxes, break every 1 half-full box
     """)
-  expect write(move_planner.plan(move)).lines().filter(line => line.starts_with("From")) == [
+  expect write(move_planner.plan(survey)).lines().filter(line => line.starts_with("From")) == [
     "From   Cellar, the first 2 part-full boxes (406.4 mm)",
     "From   Cellar, from 2 part-full boxes to the end (203.2 mm)",
   ]
 }
 
 test "a label doesn't count full boxes where the boxes are partly full" {
-  move = survey_file.parse("""
+  survey = survey_file.parse("""
     unit box: 15 in
     crate: 800 mm
     cabinet A: 3 m
@@ -134,7 +134,7 @@ test "a label doesn't count full boxes where the boxes are partly full" {
     from Cellar: 5 boxes 80% full
     from Attic: 2 boxes + 1 box 80% full
     """)
-  expect write(move_planner.plan(move)).lines().filter(line => line.starts_with("From")) == [
+  expect write(move_planner.plan(survey)).lines().filter(line => line.starts_with("From")) == [
     "From   Cellar, the first 762 mm (762 mm)",
     "From   Cellar, from 762 mm to the end (762 mm)",
     "From   Attic, the first 2 boxes (762 mm)",

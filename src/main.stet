@@ -8,7 +8,7 @@ import ./rules
 import ./shelf_list
 import ./shortage
 import ./survey_file
-import ./surveys { Move }
+import ./surveys { Survey }
 
 // Moves surveyed paper files into numbered crates and onto metric shelves.
 type Command =
@@ -24,11 +24,11 @@ const output_lost: u8 = 3
 // What a run prints on standard output and on standard error, and its exit code.
 data Outcome { output: Text = "", complaint: Text? = none, exit_code: u8 = 0 }
 
-fn show_plan(move: Move) -> Outcome {
-  claim result.exit_code == if rules.can_all_fit(move) { 0 } else { does_not_fit }
+fn show_plan(survey: Survey) -> Outcome {
+  claim result.exit_code == if rules.can_all_fit(survey) { 0 } else { does_not_fit }
 
-  rooms = move_planner.plan(move) catch too_long {
-    return Outcome { output: shortage.report_too_long(move, too_long), exit_code: does_not_fit }
+  rooms = move_planner.plan(survey) catch too_long {
+    return Outcome { output: shortage.report_too_long(survey, too_long), exit_code: does_not_fit }
   }
 
   list = shelf_list.write(rooms)
@@ -38,13 +38,16 @@ fn show_plan(move: Move) -> Outcome {
 
 // No label is printed until everything fits, since more shelves could change them. The reason goes
 // to standard error, to keep it away from the printer.
-fn show_labels(move: Move) -> Outcome {
-  claim result.exit_code == if rules.can_all_fit(move) { 0 } else { does_not_fit }
-  claim (result.complaint is none) == rules.can_all_fit(move)
-  claim rules.can_all_fit(move) or result.output.is_empty()
+fn show_labels(survey: Survey) -> Outcome {
+  claim result.exit_code == if rules.can_all_fit(survey) { 0 } else { does_not_fit }
+  claim (result.complaint is none) == rules.can_all_fit(survey)
+  claim rules.can_all_fit(survey) or result.output.is_empty()
 
-  rooms = move_planner.plan(move) catch too_long {
-    return Outcome { complaint: shortage.report_too_long(move, too_long), exit_code: does_not_fit }
+  rooms = move_planner.plan(survey) catch too_long {
+    return Outcome {
+      complaint: shortage.report_too_long(survey, too_long),
+      exit_code: does_not_fit,
+    }
   }
 
   if shortage.report(rooms) is some(lacking) {
@@ -66,14 +69,14 @@ fn main() -> u8 {
   }
 
   text = bytes.utf8() else return report_error(bad_input, "the survey isn't UTF-8 text")
-  move = survey_file.parse(text) catch e {
+  survey = survey_file.parse(text) catch e {
     place = if e.line_number is some(number) { "line {number}: " } else { "" }
     return report_error(bad_input, "{place}{e.message}")
   }
 
   outcome = match command {
-    :plan(_) => show_plan(move)
-    :labels(_) => show_labels(move)
+    :plan(_) => show_plan(survey)
+    :labels(_) => show_labels(survey)
   }
 
   io.with_stdout(add => add(outcome.output)) catch e {

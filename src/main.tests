@@ -931,7 +931,7 @@ test "mixing changes only the crates in what's printed" (small: SmallMove) {
 }
 
 test "a slip that makes a survey huge is refused, before it takes much time or memory" {
-  (survey, reason) = each(
+  (text, reason) = each(
     (
       sales_office("from Cellar: 2 boxes, break every 1 box", "4000000000 shelves of 1 m"),
       "it lists over 1,000,000 shelves",
@@ -947,8 +947,8 @@ test "a slip that makes a survey huge is refused, before it takes much time or m
   )
 
   message = tasks.isolated(limits: tasks.Limits { cpu: :total(5s), memory: 1 << 26 }, () => {
-    move = survey_file.parse(survey) catch e { return e.message }
-    "exit {show_labels(move).exit_code}"
+    survey = survey_file.parse(text) catch e { return e.message }
+    "exit {show_labels(survey).exit_code}"
   })
 
   expect message == "the survey is too large: {reason}"
@@ -961,7 +961,7 @@ test "a damaged survey doesn't crash or hang the program" (position: u16, new_ch
   rest = if new_character is some(c) { "{c}{whole[index + 1..]}" } else { "" }
   text = "{whole[..index]}{rest}"
   _ = tasks.isolated(limits: tasks.Limits { cpu: :total(5s), memory: 1 << 28 }, () => {
-    move = survey_file.parse(text) catch _ { return bad_input }
-    max(show_plan(move).exit_code, show_labels(move).exit_code)
+    survey = survey_file.parse(text) catch _ { return bad_input }
+    max(show_plan(survey).exit_code, show_labels(survey).exit_code)
   })
 }

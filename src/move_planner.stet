@@ -3,29 +3,29 @@ part proofs/move_planner
 
 import ./planner { Piece }
 import ./rules
-import ./surveys { Entry, Move, Survey }
+import ./surveys { Entry, RoomShare, Survey }
 
 // The pieces' entries and shelves are the room's own, and their crates' numbers are the move's.
-pub data RoomPlan { survey: Survey, pieces: List<Piece> }
+pub data RoomPlan { share: RoomShare, pieces: List<Piece> }
 
 // The files that can't be split small enough for a crate or for any shelf in their room, in the
 // survey's order.
 pub data TooLong { entries: List<Entry> }
 
 // Returns a plan for each room, in the order of the rooms.
-pub fn plan(move: Move) -> List<RoomPlan> {
+pub fn plan(survey: Survey) -> List<RoomPlan> {
   claim terminates
-  claim succeeds == every entry in move.entries { rules.is_movable_to_room(move, entry) }
+  claim succeeds == every entry in survey.entries { rules.is_movable_to_room(survey, entry) }
   claim if succeeds {
-    result.size == move.rooms.size and every room, own in result {
-      rules.is_survey_of(move, room, own.survey)
-        and rules.is_best_arrangement(own.survey, own.pieces)
+    result.size == survey.rooms.size and every room, own in result {
+      rules.is_share_of(survey, room, own.share)
+        and rules.is_best_arrangement(own.share, own.pieces)
     }
   }
 
   claim if succeeds {
     any all: rules.Packing {
-      rules.is_packing(move, all.pieces) and rules.delivers(move, all.pieces, result)
+      rules.is_packing(survey, all.pieces) and rules.delivers(survey, all.pieces, result)
     }
   }
 
@@ -36,36 +36,36 @@ pub fn plan(move: Move) -> List<RoomPlan> {
     }
   }
 
-  surveys = move.surveys()
-  proof movable_in_each_room(move, surveys)
-  var rooms = plan_each(surveys)
+  shares = survey.shares()
+  proof movable_in_each_room(survey, shares)
+  var rooms = plan_each(shares)
   spec alone = rooms
-  number_crates(move, edit rooms)
-  prove every room, own in rooms { rules.is_best_arrangement(own.survey, own.pieces) } by {
-    crates_do_not_matter(own.survey, alone[room].pieces, own.pieces)
+  number_crates(survey, edit rooms)
+  prove every room, own in rooms { rules.is_best_arrangement(own.share, own.pieces) } by {
+    crates_do_not_matter(own.share, alone[room].pieces, own.pieces)
   }
 
   rooms
 }
 
 // Each room's crates are numbered from 1.
-fn plan_each(take surveys: List<Survey>) -> List<RoomPlan> {
+fn plan_each(take shares: List<RoomShare>) -> List<RoomPlan> {
   claim terminates
-  claim succeeds == every survey in old surveys { is_all_movable(survey) }
-  claim if succeeds { are_plans_of(old surveys, result) }
+  claim succeeds == every share in old shares { is_all_movable(share) }
+  claim if succeeds { are_plans_of(old shares, result) }
 
-  room_count = surveys.size
+  room_count = shares.size
   var rooms = List<RoomPlan>(), too_long = List<Entry>()
-  for done, survey in take surveys {
-    invariant (rooms.size == done) == every each in (old surveys)[..done] { is_all_movable(each) }
-    invariant if rooms.size == done { are_plans_of((old surveys)[..done], rooms) }
+  for done, share in take shares {
+    invariant (rooms.size == done) == every each in (old shares)[..done] { is_all_movable(each) }
+    invariant if rooms.size == done { are_plans_of((old shares)[..done], rooms) }
 
-    pieces = planner.plan(survey) catch e {
-      for index in e.entries { too_long.push(survey.entries[index]) }
+    pieces = planner.plan(share) catch e {
+      for index in e.entries { too_long.push(share.entries[index]) }
       continue
     }
 
-    rooms.push(RoomPlan { survey, pieces })
+    rooms.push(RoomPlan { share, pieces })
   }
 
   if rooms.size < room_count {
@@ -77,42 +77,43 @@ fn plan_each(take surveys: List<Survey>) -> List<RoomPlan> {
 }
 
 // Goes through the files as the packers do, and gives each crate that they begin the next number.
-fn number_crates(move: Move, edit rooms: List<RoomPlan>) {
-  proved require is_planned(move, rooms)
+fn number_crates(survey: Survey, edit rooms: List<RoomPlan>) {
+  proved require is_planned(survey, rooms)
   claim terminates
   claim is_renumbered(old rooms, rooms)
   claim any all: rules.Packing {
-    rules.is_packing(move, all.pieces) and rules.delivers(move, all.pieces, rooms)
+    rules.is_packing(survey, all.pieces) and rules.delivers(survey, all.pieces, rooms)
   }
 
   spec alone = rooms
   spec var packed: [Piece] = []
   var next_pieces = List<Size>.filled(rooms.size, 0), crate_count: Size = 0
   var open_crate: (Size, Size)? = none  // its room, and the number that it had in that room
-  for index, entry in move.entries {
+  for index, entry in survey.entries {
     // The entries before this one are packed, and each room's share of them has its new numbers.
-    invariant has_reached(move, alone, next_pieces, packed, index, 0)
-    invariant rules.total_length(packed) == move.entries[..index].sum(each => each.length)
-    invariant is_packed_from(move, alone, next_pieces, packed)
-    invariant is_crated(move, alone, next_pieces, packed, open_crate, crate_count)
+    invariant has_reached(survey, alone, next_pieces, packed, index, 0)
+    invariant rules.total_length(packed) == survey.entries[..index].sum(each => each.length)
+    invariant is_packed_from(survey, alone, next_pieces, packed)
+    invariant is_crated(survey, alone, next_pieces, packed, open_crate, crate_count)
     invariant is_numbered(alone, rooms, packed)
 
     room = entry.run.destination
     var from = 0
     while from < entry.length {
       invariant if from == entry.length {
-        has_reached(move, alone, next_pieces, packed, index + 1, 0)
+        has_reached(survey, alone, next_pieces, packed, index + 1, 0)
       } else {
-        has_reached(move, alone, next_pieces, packed, index, from)
+        has_reached(survey, alone, next_pieces, packed, index, from)
       }
 
-      invariant rules.total_length(packed) == move.entries[..index].sum(each => each.length) + from
-      invariant is_packed_from(move, alone, next_pieces, packed)
-      invariant is_crated(move, alone, next_pieces, packed, open_crate, crate_count)
+      invariant rules.total_length(packed)
+        == survey.entries[..index].sum(each => each.length) + from
+      invariant is_packed_from(survey, alone, next_pieces, packed)
+      invariant is_crated(survey, alone, next_pieces, packed, open_crate, crate_count)
       invariant is_numbered(alone, rooms, packed)
       decreases entry.length - from
 
-      proof next_piece_is_there(move, alone, next_pieces, packed, index, from)
+      proof next_piece_is_there(survey, alone, next_pieces, packed, index, from)
       spec before = rooms
       spec next_before = next_pieces
       spec open_before = open_crate
@@ -125,19 +126,20 @@ fn number_crates(move: Move, edit rooms: List<RoomPlan>) {
       next_pieces[room] += 1
 
       spec added = Piece { ..rooms[room].pieces[next_before[room]], entry: index }
-      proof adding_moves_on(move, alone, next_before, next_pieces, packed, added)
-      proof adding_is_packed_from(move, alone, next_before, next_pieces, packed, added)
+      proof adding_moves_on(survey, alone, next_before, next_pieces, packed, added)
+      proof adding_is_packed_from(survey, alone, next_before, next_pieces, packed, added)
       proof adding_is_crated(
-        move, alone, next_before, next_pieces, packed, added, open_before, count_before, open_crate,
+        survey, alone, next_before, next_pieces, packed, added, open_before, count_before,
+        open_crate,
       )
       proof adding_is_numbered(alone, before, rooms, packed, added)
       spec packed = packed + [added]
     }
   }
 
-  proof all_is_delivered(move, alone, rooms, next_pieces, packed)
+  proof all_is_delivered(survey, alone, rooms, next_pieces, packed)
 
   // The pieces in the order that they were numbered are the packing that's claimed.
   spec all = rules.Packing { pieces: packed }
-  prove rules.is_packing(move, all.pieces) and rules.delivers(move, all.pieces, rooms)
+  prove rules.is_packing(survey, all.pieces) and rules.delivers(survey, all.pieces, rooms)
 }

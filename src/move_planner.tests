@@ -21,7 +21,7 @@ const three_rooms = """
 fn pieces_of(files: Str, building: Str = three_rooms) -> List<Text> {
   plan(survey_file.parse("{building}{files}")).map(room => {
     pieces = room.pieces.map(piece => {
-      origin = room.survey.entries[piece.entry].origin
+      origin = room.share.entries[piece.entry].origin
       "{origin} {piece.from / mm}-{piece.to / mm} {piece.crate}/{piece.shelf + 1}"
     })
 
@@ -141,7 +141,7 @@ fn blocks_of(survey: Str) -> List<Block> {
   var blocks = List<Block>()
   for room, own in plan(survey_file.parse(survey)) {
     for piece in own.pieces {
-      entry = own.survey.entries[piece.entry]
+      entry = own.share.entries[piece.entry]
       var from: Int = piece.from
       while from < piece.to {
         blocks.push(Block {

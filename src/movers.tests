@@ -21,8 +21,8 @@ pub fn Crate.sole_owner(self) -> Text {
 // Gives the office more shelves than it could lack, and follows the labels that it then gets.
 pub fn move_with_room_to_spare(office: Office) -> List<Crate> {
   roomy = office.with_more_shelves(office.blocks().size)
-  move = survey_file.parse(roomy.survey_text())
-  follow_labels(roomy, labels.write(move_planner.plan(move)))
+  survey = survey_file.parse(roomy.survey_text())
+  follow_labels(roomy, labels.write(move_planner.plan(survey)))
 }
 
 pub fn follow_labels(office: Office, text: Str) -> List<Crate> {

@@ -6,11 +6,11 @@ part proofs/planner, proofs/fewest_shelves
 
 import ./lengths { Length, PositiveLength }
 import ./rules
-import ./surveys { Department, Entry, Run, Shelf, Survey, hundred_percent }
+import ./surveys { Department, Entry, RoomShare, Run, Shelf, hundred_percent }
 
 // The files between two points of an entry, which travel together. `entry` and `shelf` are indexes
-// into the survey's lists, and crates count from 1. A shelf past the end of the list is one that
-// the room lacks. It's as wide as the widest that it has.
+// into a room's share, and crates count from 1. A shelf past the end of the list is one that the
+// room lacks. It's as wide as the widest that it has.
 pub data Piece { entry: Size, run: Frozen<Run>, from: Length, to: Length, crate: Size, shelf: Size }
 
 pub fn Piece.length(self) -> Int { @to - @from }
@@ -51,91 +51,91 @@ pub fn may_share_cabinet(a: Department, b: Department) -> Bool {
 
 // `run` is the run of the next files after those of `before`. A crate doesn't skip over files for
 // another room, or the move's crates wouldn't hold the files in order.
-fn may_share_crate(survey: Survey, before: Run, run: Run) -> Bool {
+fn may_share_crate(share: RoomShare, before: Run, run: Run) -> Bool {
   before == run
-    or (survey.is_mixed and before.department == run.department and not run.follows_other_room)
+    or (share.is_mixed and before.department == run.department and not run.follows_other_room)
 }
 
-fn find_too_long(survey: Survey, widest: Length) -> List<Size> {
+fn find_too_long(share: RoomShare, widest: Length) -> List<Size> {
   claim result.is_empty()
-    == every entry in survey.entries { can_move(entry, survey.crate_length, widest) }
+    == every entry in share.entries { can_move(entry, share.crate_length, widest) }
 
   var too_long = List<Size>()
-  for index, entry in survey.entries {
-    if not can_move(entry, survey.crate_length, widest) { too_long.push(index) }
+  for index, entry in share.entries {
+    if not can_move(entry, share.crate_length, widest) { too_long.push(index) }
   }
 
   too_long
 }
 
 // Returns the pieces in filing order.
-pub fn plan(survey: Survey) -> List<Piece> {
+pub fn plan(share: RoomShare) -> List<Piece> {
   claim terminates
-  claim succeeds == every entry in survey.entries { rules.is_movable(survey, entry) }
+  claim succeeds == every entry in share.entries { rules.is_movable(share, entry) }
   claim if succeeds {
-    rules.covers_up_to(survey.entries, result, survey.entries.size, 0)
-      and rules.keeps_order(result, survey.is_mixed)
+    rules.covers_up_to(share.entries, result, share.entries.size, 0)
+      and rules.keeps_order(result, share.is_mixed)
       and rules.numbers_crates(result)
   }
 
   claim if succeeds {
-    every piece in result { rules.is_permitted_part(survey.entries, piece) }
+    every piece in result { rules.is_permitted_part(share.entries, piece) }
   }
 
   claim if succeeds {
-    rules.total_length(result) == survey.entries.sum(entry => entry.length)
+    rules.total_length(result) == share.entries.sum(entry => entry.length)
   }
 
   claim if succeeds {
-    every crate: Int { rules.crate_load(result, crate) <= survey.crate_length }
+    every crate: Int { rules.crate_load(result, crate) <= share.crate_length }
   }
 
-  claim if succeeds { rules.fits_shelves(survey.shelves, result) }
-  claim if succeeds { rules.keeps_apart(survey.shelves, result) }
-  claim if succeeds { rules.is_best_arrangement(survey, result) }
+  claim if succeeds { rules.fits_shelves(share.shelves, result) }
+  claim if succeeds { rules.keeps_apart(share.shelves, result) }
+  claim if succeeds { rules.is_best_arrangement(share, result) }
 
   // However growth is counted, nobody arrives with files that are too long for their shelf today.
   claim if succeeds {
-    every index, shelf in survey.shelves { rules.length_on_shelf(result, index) <= shelf.width }
+    every index, shelf in share.shelves { rules.length_on_shelf(result, index) <= shelf.width }
   }
 
-  widest = widest_shelf(survey.shelves)
-  too_long = find_too_long(survey, widest)
+  widest = widest_shelf(share.shelves)
+  too_long = find_too_long(share, widest)
   if not too_long.is_empty() { fail TooLong { entries: too_long } }
 
   var packer = Packer {}
-  for index, entry in survey.entries {
-    invariant is_sound(packer, survey)
+  for index, entry in share.entries {
+    invariant is_sound(packer, share)
 
     // The pieces so far are exactly the entries before this one.
-    invariant rules.covers_up_to(survey.entries, packer.pieces, index, 0)
-    invariant rules.total_length(packer.pieces) == survey.entries[..index].sum(each => each.length)
+    invariant rules.covers_up_to(share.entries, packer.pieces, index, 0)
+    invariant rules.total_length(packer.pieces) == share.entries[..index].sum(each => each.length)
 
     var from: Length = 0
     while from < entry.length {
-      invariant is_sound(packer, survey)
+      invariant is_sound(packer, share)
       invariant from == entry.length or (from < entry.length and from % entry.step == 0)
       invariant if from == entry.length {
-        rules.covers_up_to(survey.entries, packer.pieces, index + 1, 0)
+        rules.covers_up_to(share.entries, packer.pieces, index + 1, 0)
       } else {
-        rules.covers_up_to(survey.entries, packer.pieces, index, from)
+        rules.covers_up_to(share.entries, packer.pieces, index, from)
       }
 
       invariant rules.total_length(packer.pieces)
-        == survey.entries[..index].sum(each => each.length) + from
+        == share.entries[..index].sum(each => each.length) + from
 
-      piece = packer.add_piece(survey, widest, index, from)
+      piece = packer.add_piece(share, widest, index, from)
       from = piece.to
     }
   }
 
-  prove every index, shelf in survey.shelves {
+  prove every index, shelf in share.shelves {
     rules.length_on_shelf(packer.pieces, index) <= shelf.width
   } by {
     growth_only_adds(packer.pieces, index)
   }
 
-  proof wasting_none_needs_fewest(survey, packer.pieces)
+  proof wasting_none_needs_fewest(share, packer.pieces)
   take packer.pieces
 }
 
@@ -146,39 +146,45 @@ type Packer {
 }
 
 // Adds and returns the longest piece of an entry that can start at `from`.
-fn Packer.add_piece(edit self, survey: Survey, widest: Length, index: Size, from: Length) -> Piece {
-  proved require is_sound(self, survey), index < survey.entries.size
-  proved require widest == rules.widest(survey.shelves)
-  proved require from < survey.entries[index].length and from % survey.entries[index].step == 0
-  proved require can_move(survey.entries[index], survey.crate_length, widest)
+fn Packer.add_piece(
+  edit self,
+  share: RoomShare,
+  widest: Length,
+  index: Size,
+  from: Length,
+) -> Piece {
+  proved require is_sound(self, share), index < share.entries.size
+  proved require widest == rules.widest(share.shelves)
+  proved require from < share.entries[index].length and from % share.entries[index].step == 0
+  proved require can_move(share.entries[index], share.crate_length, widest)
   claim terminates
-  claim is_sound(self, survey) and @pieces == old @pieces + [result]
+  claim is_sound(self, share) and @pieces == old @pieces + [result]
   claim result.entry == index
     and result.from == from
-    and rules.is_permitted_part(survey.entries, result)
+    and rules.is_permitted_part(share.entries, result)
 
-  entry = survey.entries[index]
+  entry = share.entries[index]
   block = min(entry.step, entry.length - from)
   last = @pieces.last()
-  (shelf, on_shelf) = find_shelf(survey, widest, last, @on_shelf, entry.run.value, block)
+  (shelf, on_shelf) = find_shelf(share, widest, last, @on_shelf, entry.run.value, block)
 
   // A crate holds files for one shelf, so that it's unpacked in one place.
   is_same_crate = last is some(before)
     and before.shelf == shelf
-    and may_share_crate(survey, before.run.value, entry.run.value)
-    and @in_crate + block <= survey.crate_length
+    and may_share_crate(share, before.run.value, entry.run.value)
+    and @in_crate + block <= share.crate_length
   last_crate = last?.crate else 0
   crate = if is_same_crate { last_crate } else { last_crate + 1 }
   in_crate = if is_same_crate { @in_crate } else { 0 }
 
-  free_room = room_on(width_of(survey, widest, shelf)) - on_shelf
-  to = find_end(entry, from, survey.crate_length - in_crate, free_room)
+  free_room = room_on(width_of(share, widest, shelf)) - on_shelf
+  to = find_end(entry, from, share.crate_length - in_crate, free_room)
   piece = Piece { entry: index, run: entry.run, from, to, crate, shelf }
 
-  proof adding_fits_crate(survey, @pieces, piece, in_crate)
-  proof adding_fits_shelf(survey.shelves, @pieces, piece, on_shelf)
-  proof adding_keeps_apart(survey.shelves, @pieces, piece)
-  proof adding_wastes_no_shelf(survey, @pieces, piece, @on_shelf)
+  proof adding_fits_crate(share, @pieces, piece, in_crate)
+  proof adding_fits_shelf(share.shelves, @pieces, piece, on_shelf)
+  proof adding_keeps_apart(share.shelves, @pieces, piece)
+  proof adding_wastes_no_shelf(share, @pieces, piece, @on_shelf)
   @pieces.push(piece)
   @in_crate = in_crate + piece.length()
   @on_shelf = on_shelf + piece.room()
@@ -188,28 +194,28 @@ fn Packer.add_piece(edit self, survey: Survey, widest: Length, index: Size, from
 // Returns the first shelf that can take a block of a run's files after the piece `last`, and the
 // room that's already taken on it. `taken` is the room that's taken on the shelf of `last`.
 fn find_shelf(
-  survey: Survey,
+  share: RoomShare,
   widest: Length,
   last: Piece?,
   taken: i128,
   run: Run,
   block: Int,
 ) -> (Size, i128) {
-  proved require widest == rules.widest(survey.shelves)
+  proved require widest == rules.widest(share.shelves)
   proved require rules.grown(block, run.growth) <= widest * 10_000
   claim terminates
-  claim result.1 + rules.grown(block, run.growth) <= width_of(survey, widest, result.0) * 10_000
+  claim result.1 + rules.grown(block, run.growth) <= width_of(share, widest, result.0) * 10_000
   claim if last is some(before) {
     result.0 >= before.shelf
       and result.1 == (if result.0 == before.shelf { taken } else { 0 })
       and (may_share_cabinet(before.run.department, run.department)
-        or not rules.is_in_cabinet_with(survey.shelves, before.shelf, result.0))
+        or not rules.is_in_cabinet_with(share.shelves, before.shelf, result.0))
   } else {
     result.1 == 0
   }
 
   claim every passed in (last?.shelf else 0)..result.0 {
-    is_closed(survey, last, taken, run, rules.grown(block, run.growth), passed)
+    is_closed(share, last, taken, run, rules.grown(block, run.growth), passed)
   }
 
   var shelf: Size = 0, on_shelf: i128 = 0
@@ -218,12 +224,12 @@ fn find_shelf(
       shelf = before.shelf
       on_shelf = taken
     } else {
-      shelf = next_cabinet(survey.shelves, before.shelf)
+      shelf = next_cabinet(share.shelves, before.shelf)
     }
   }
 
-  while on_shelf + room_for(block, run) > room_on(width_of(survey, widest, shelf)) {
-    decreases (max(survey.shelves.size - shelf, 0), if on_shelf == 0 { 0 } else { 1 })
+  while on_shelf + room_for(block, run) > room_on(width_of(share, widest, shelf)) {
+    decreases (max(share.shelves.size - shelf, 0), if on_shelf == 0 { 0 } else { 1 })
 
     shelf += 1
     on_shelf = 0
@@ -245,8 +251,8 @@ fn find_end(entry: Entry, from: Length, free_in_crate: Int, free_room: i128) -> 
   if limit >= entry.length { entry.length } else { limit - limit % entry.step }
 }
 
-fn width_of(survey: Survey, widest: Length, shelf: Size) -> Length {
-  if shelf < survey.shelves.size { survey.shelves[shelf].width } else { widest }
+fn width_of(share: RoomShare, widest: Length, shelf: Size) -> Length {
+  if shelf < share.shelves.size { share.shelves[shelf].width } else { widest }
 }
 
 // Returns the first shelf after this one's cabinet. Each lacking shelf counts as a cabinet.

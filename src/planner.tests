@@ -5,9 +5,9 @@ import ./survey_file
 
 // Returns each piece as "origin from-to crate/shelf", in millimeters and with shelves from 1.
 fn pieces_of(text: Str) -> List<Text> {
-  survey = survey_file.parse(text).surveys()[0]
-  plan(survey).map(piece => {
-    origin = survey.entries[piece.entry].origin
+  share = survey_file.parse(text).shares()[0]
+  plan(share).map(piece => {
+    origin = share.entries[piece.entry].origin
     "{origin} {piece.from / mm}-{piece.to / mm} {piece.crate}/{piece.shelf + 1}"
   })
 }
@@ -107,8 +107,8 @@ test "the largest lengths and growth don't overflow" {
 test "a plan keeps every rule, and no other arrangement needs fewer shelves" (small: SmallOffice) {
   office = small.office()
   blocks = office.blocks()
-  survey = survey_file.parse(office.survey_text()).surveys()[0]
-  pieces = plan(survey) catch e {
+  share = survey_file.parse(office.survey_text()).shares()[0]
+  pieces = plan(share) catch e {
     var too_long = blocks.filter(block => office.is_too_long(block)).map(block => block.place)
     too_long.dedup()
     expect e.entries.map(index => Int(index)) == too_long

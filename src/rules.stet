@@ -1,7 +1,7 @@
 // The rules that every plan is proved to keep. They share no code with the planner.
 import ./move_planner { RoomPlan }
 import ./planner { Piece }
-import ./surveys { Entry, Move, Shelf, Survey }
+import ./surveys { Entry, RoomShare, Shelf, Survey }
 
 // The piece is some of its entry's files, and ends at a permitted break.
 pub spec fn is_permitted_part(entries: [Entry], piece: Piece) -> Bool {
@@ -128,39 +128,39 @@ pub spec fn must_be_apart(a: Piece, b: Piece) -> Bool {
 }
 
 // After the pieces `before`, not even the start of this piece may go on the shelf.
-pub spec fn has_no_place(survey: Survey, before: [Piece], piece: Piece, shelf: Int) -> Bool {
-  needed = shelf_load(before, shelf) + least_room(survey.entries, piece)
-  needed > width_at(survey.shelves, shelf) * 10_000
+pub spec fn has_no_place(share: RoomShare, before: [Piece], piece: Piece, shelf: Int) -> Bool {
+  needed = shelf_load(before, shelf) + least_room(share.entries, piece)
+  needed > width_at(share.shelves, shelf) * 10_000
     or (before.last() is some(last)
       and must_be_apart(last, piece)
-      and is_in_cabinet_with(survey.shelves, last.shelf, shelf))
+      and is_in_cabinet_with(share.shelves, last.shelf, shelf))
 }
 
 // No shelf is left behind, or passed over, while the next files could go on it.
-pub spec fn wastes_no_shelf(survey: Survey, pieces: [Piece]) -> Bool {
-  every i in 0..pieces.size { takes_first_place(survey, pieces[..i], pieces[i]) }
+pub spec fn wastes_no_shelf(share: RoomShare, pieces: [Piece]) -> Bool {
+  every i in 0..pieces.size { takes_first_place(share, pieces[..i], pieces[i]) }
 }
 
-pub spec fn takes_first_place(survey: Survey, before: [Piece], piece: Piece) -> Bool {
+pub spec fn takes_first_place(share: RoomShare, before: [Piece], piece: Piece) -> Bool {
   start = before.last()?.shelf else 0
-  every shelf in start..piece.shelf { has_no_place(survey, before, piece, shelf) }
+  every shelf in start..piece.shelf { has_no_place(share, before, piece, shelf) }
 }
 
 // The entry's longest stretch without a break fits a crate, and fits some shelf once it has grown.
-pub spec fn is_movable(survey: Survey, entry: Entry) -> Bool {
+pub spec fn is_movable(share: RoomShare, entry: Entry) -> Bool {
   block = min(entry.step, entry.length)
-  block <= survey.crate_length
-    and any shelf in survey.shelves { grown(block, entry.run.growth) <= shelf.width * 10_000 }
+  block <= share.crate_length
+    and any shelf in share.shelves { grown(block, entry.run.growth) <= shelf.width * 10_000 }
 }
 
 // The pieces are a way to shelve all of the files, in order and within the rules. Anyone may have
 // made it: it may split the files at other breaks, leave gaps and ignore the crates.
-pub spec fn is_arrangement(survey: Survey, pieces: [Piece]) -> Bool {
-  covers_up_to(survey.entries, pieces, survey.entries.size, 0)
-    and (every piece in pieces { is_permitted_part(survey.entries, piece) })
+pub spec fn is_arrangement(share: RoomShare, pieces: [Piece]) -> Bool {
+  covers_up_to(share.entries, pieces, share.entries.size, 0)
+    and (every piece in pieces { is_permitted_part(share.entries, piece) })
     and shelves_rise(pieces)
-    and fits_shelves(survey.shelves, pieces)
-    and keeps_apart(survey.shelves, pieces)
+    and fits_shelves(share.shelves, pieces)
+    and keeps_apart(share.shelves, pieces)
 }
 
 pub spec fn shelves_rise(pieces: [Piece]) -> Bool {
@@ -176,27 +176,27 @@ pub spec fn shelves_needed(pieces: [Piece]) -> Int {
 }
 
 // No arrangement of the files needs fewer shelves than these pieces do.
-pub spec fn needs_fewest_shelves(survey: Survey, pieces: [Piece]) -> Bool {
+pub spec fn needs_fewest_shelves(share: RoomShare, pieces: [Piece]) -> Bool {
   every rival: List<Piece> {
-    if is_arrangement(survey, rival) { shelves_needed(pieces) <= shelves_needed(rival) }
+    if is_arrangement(share, rival) { shelves_needed(pieces) <= shelves_needed(rival) }
   }
 }
 
-pub spec fn is_best_arrangement(survey: Survey, pieces: [Piece]) -> Bool {
-  is_arrangement(survey, pieces)
-    and wastes_no_shelf(survey, pieces)
-    and needs_fewest_shelves(survey, pieces)
+pub spec fn is_best_arrangement(share: RoomShare, pieces: [Piece]) -> Bool {
+  is_arrangement(share, pieces)
+    and wastes_no_shelf(share, pieces)
+    and needs_fewest_shelves(share, pieces)
 }
 
-// `larger` is the same survey with new cabinets after the last, which have these numbers of
+// `larger` is the same share with new cabinets after the last, which have these numbers of
 // shelves. Their shelves may be wider than `width`, and any of them may be bought as several
 // smaller cabinets.
-pub spec fn adds_cabinets(survey: Survey, larger: Survey, sizes: [Int], width: Int) -> Bool {
-  first = survey.shelves.size
-  identical(larger.entries, survey.entries)
-    and larger.crate_length == survey.crate_length
+pub spec fn adds_cabinets(share: RoomShare, larger: RoomShare, sizes: [Int], width: Int) -> Bool {
+  first = share.shelves.size
+  identical(larger.entries, share.entries)
+    and larger.crate_length == share.crate_length
     and larger.shelves.size >= first + sizes.sum()
-    and survey.shelves.is_prefix_of(larger.shelves)
+    and share.shelves.is_prefix_of(larger.shelves)
     and (every shelf in first..larger.shelves.size { larger.shelves[shelf].width >= width })
     and every k in 0..sizes.size {
       shelf = first + sizes[..k].sum()
@@ -205,9 +205,9 @@ pub spec fn adds_cabinets(survey: Survey, larger: Survey, sizes: [Int], width: I
 }
 
 // There's some way to crate the files and to put them all on the room's own shelves.
-pub spec fn can_fit(survey: Survey) -> Bool {
-  (every entry in survey.entries { is_movable(survey, entry) }) and any pieces: List<Piece> {
-    is_arrangement(survey, pieces) and shelves_needed(pieces) <= survey.shelves.size
+pub spec fn can_fit(share: RoomShare) -> Bool {
+  (every entry in share.entries { is_movable(share, entry) }) and any pieces: List<Piece> {
+    is_arrangement(share, pieces) and shelves_needed(pieces) <= share.shelves.size
   }
 }
 
@@ -242,8 +242,8 @@ pub spec fn stand_alike(a: [Piece], a_positions: [i128], b: [Piece], b_positions
   }
 }
 
-// The moves have the same files, rooms and length of crate. Either of them may mix its crates.
-pub spec fn differ_only_in_mixing(a: Move, b: Move) -> Bool {
+// The surveys have the same files, rooms and length of crate. Either of them may mix its crates.
+pub spec fn differ_only_in_mixing(a: Survey, b: Survey) -> Bool {
   a.crate_length == b.crate_length
     and identical(a.rooms, b.rooms)
     and identical(a.entries, b.entries)
@@ -253,33 +253,33 @@ pub spec fn sent_to(entries: [Entry], room: Int) -> [Entry] {
   entries.filter(entry => entry.run.destination == room)
 }
 
-// The survey has the move's crates, and this room's name, cabinets and shelves.
-pub spec fn has_room(move: Move, room: Int, survey: Survey) -> Bool {
-  0 <= room < move.rooms.size
-    and survey.crate_length == move.crate_length
-    and survey.is_mixed == move.is_mixed
-    and survey.room_name == move.rooms[room].name
-    and identical(survey.cabinets, move.rooms[room].cabinets)
-    and identical(survey.shelves, move.rooms[room].shelves)
+// The share has the survey's crates, and this room's name, cabinets and shelves.
+pub spec fn has_room(survey: Survey, room: Int, share: RoomShare) -> Bool {
+  0 <= room < survey.rooms.size
+    and share.crate_length == survey.crate_length
+    and share.is_mixed == survey.is_mixed
+    and share.room_name == survey.rooms[room].name
+    and identical(share.cabinets, survey.rooms[room].cabinets)
+    and identical(share.shelves, survey.rooms[room].shelves)
 }
 
-// The survey is this room's, with just the files that were sent there, in their order.
-pub spec fn is_survey_of(move: Move, room: Int, survey: Survey) -> Bool {
-  has_room(move, room, survey) and identical(survey.entries, sent_to(move.entries, room))
+// The share is this room's, with just the files that were sent there, in their order.
+pub spec fn is_share_of(survey: Survey, room: Int, share: RoomShare) -> Bool {
+  has_room(survey, room, share) and identical(share.entries, sent_to(survey.entries, room))
 }
 
 // The same as `is_movable`, for the shelves of the room that the entry is sent to.
-pub spec fn is_movable_to_room(move: Move, entry: Entry) -> Bool {
-  room = move.rooms.get(entry.run.destination) else return false
+pub spec fn is_movable_to_room(survey: Survey, entry: Entry) -> Bool {
+  room = survey.rooms.get(entry.run.destination) else return false
   block = min(entry.step, entry.length)
-  block <= move.crate_length
+  block <= survey.crate_length
     and any shelf in room.shelves { grown(block, entry.run.growth) <= shelf.width * 10_000 }
 }
 
 // In every room, there's some way to fit the files that were sent there.
-pub spec fn can_all_fit(move: Move) -> Bool {
-  every room in 0..move.rooms.size {
-    any survey: Survey { is_survey_of(move, room, survey) and can_fit(survey) }
+pub spec fn can_all_fit(survey: Survey) -> Bool {
+  every room in 0..survey.rooms.size {
+    any share: RoomShare { is_share_of(survey, room, share) and can_fit(share) }
   }
 }
 
@@ -297,29 +297,29 @@ pub spec fn crates_rise(pieces: [Piece], is_mixed: Bool) -> Bool {
   }
 }
 
-// The pieces of every room in one list. Their entries are indexes into the move's list.
+// The pieces of every room in one list. Their entries are indexes into the survey's list.
 pub spec data Packing { pieces: List<Piece> }
 
-// The crates, in the order of their numbers, hold all of the move's files in order, and none is
+// The crates, in the order of their numbers, hold all of the survey's files in order, and none is
 // overfilled.
-pub spec fn is_packing(move: Move, packed: [Piece]) -> Bool {
-  covers_up_to(move.entries, packed, move.entries.size, 0)
-    and (every piece in packed { is_permitted_part(move.entries, piece) })
-    and total_length(packed) == move.entries.sum(entry => entry.length)
+pub spec fn is_packing(survey: Survey, packed: [Piece]) -> Bool {
+  covers_up_to(survey.entries, packed, survey.entries.size, 0)
+    and (every piece in packed { is_permitted_part(survey.entries, piece) })
+    and total_length(packed) == survey.entries.sum(entry => entry.length)
     and numbers_crates(packed)
-    and crates_rise(packed, move.is_mixed)
-    and every crate: Int { crate_load(packed, crate) <= move.crate_length }
+    and crates_rise(packed, survey.is_mixed)
+    and every crate: Int { crate_load(packed, crate) <= survey.crate_length }
 }
 
 pub spec fn packed_for(packed: [Piece], room: Int) -> [Piece] {
   packed.filter(piece => piece.run.destination == room)
 }
 
-// A piece of the move and a piece of a room's survey are the same files, for the same shelf.
-pub spec fn is_same_part(move: Move, packed: Piece, survey: Survey, own: Piece) -> Bool {
-  packed.entry < move.entries.size
-    and own.entry < survey.entries.size
-    and identical(move.entries[packed.entry], survey.entries[own.entry])
+// A piece of the survey and a piece of a room's share are the same files, for the same shelf.
+pub spec fn is_same_part(survey: Survey, packed: Piece, share: RoomShare, own: Piece) -> Bool {
+  packed.entry < survey.entries.size
+    and own.entry < share.entries.size
+    and identical(survey.entries[packed.entry], share.entries[own.entry])
     and packed.run == own.run
     and packed.from == own.from
     and packed.to == own.to
@@ -327,11 +327,11 @@ pub spec fn is_same_part(move: Move, packed: Piece, survey: Survey, own: Piece) 
 }
 
 // Each room's plan has exactly what was packed for that room, in order and in the same crates.
-pub spec fn delivers(move: Move, packed: [Piece], plans: [RoomPlan]) -> Bool {
+pub spec fn delivers(survey: Survey, packed: [Piece], plans: [RoomPlan]) -> Bool {
   every room, plan in plans {
     sent = packed_for(packed, room)
     sent.size == plan.pieces.size and every i, piece in plan.pieces {
-      is_same_part(move, sent[i], plan.survey, piece) and sent[i].crate == piece.crate
+      is_same_part(survey, sent[i], plan.share, piece) and sent[i].crate == piece.crate
     }
   }
 }

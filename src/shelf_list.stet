@@ -3,7 +3,7 @@ import unicode
 import ./lengths { Length, write_mm }
 import ./move_planner { RoomPlan }
 import ./planner { Piece }
-import ./surveys { Survey }
+import ./surveys { RoomShare }
 import ./wording { room_rounded_down, room_rounded_up, shelf_count }
 
 const headings: List<Text> = [
@@ -13,25 +13,25 @@ const headings: List<Text> = [
 pub fn write(rooms: [RoomPlan]) -> Text {
   var text = ""
   for index, room in rooms {
-    shelves = shelf_table(room.survey, room.pieces)
-    name = room.survey.room_name else return "{shelves}\n{totals(rooms, "building")}"
+    shelves = shelf_table(room.share, room.pieces)
+    name = room.share.room_name else return "{shelves}\n{totals(rooms, "building")}"
     text.add("Room {name}\n{shelves}\n{totals(rooms[index..index + 1], "room")}\n")
   }
 
   text + "Whole move\n{totals(rooms, "building")}"
 }
 
-fn shelf_table(survey: Survey, pieces: [Piece]) -> Text {
+fn shelf_table(share: RoomShare, pieces: [Piece]) -> Text {
   var rows: List<List<Text>> = [headings], next = 0
-  for index, shelf in survey.shelves {
+  for index, shelf in share.shelves {
     start = next
     while next < pieces.size and pieces[next].shelf == index { next += 1 }
     rows.push(
-      row(survey.cabinets[shelf.cabinet], "{shelf.number}", shelf.width, pieces[start..next])
+      row(share.cabinets[shelf.cabinet], "{shelf.number}", shelf.width, pieces[start..next])
     )
   }
 
-  widest = planner.widest_shelf(survey.shelves)
+  widest = planner.widest_shelf(share.shelves)
   for index, contents in pieces[next..].chunks_by(piece => piece.shelf) {
     rows.push(row("(lacking)", "{index + 1}", widest, contents))
   }
@@ -82,8 +82,8 @@ fn totals(rooms: [RoomPlan], place: Str) -> Text {
   growth = room_rounded_up(rooms.sum(room => growth_of(room.pieces)))
   crates = rooms.sum(room => room.pieces.chunks_by(piece => piece.crate).size).with_noun("crate")
   filled = shelf_count(rooms.sum(room => room.pieces.chunks_by(piece => piece.shelf).size))
-  shelves = shelf_count(rooms.sum(room => room.survey.shelves.size))
-  shelving = write_mm(rooms.sum(room => room.survey.shelves.sum(shelf => i128(shelf.width))))
+  shelves = shelf_count(rooms.sum(room => room.share.shelves.size))
+  shelving = write_mm(rooms.sum(room => room.share.shelves.sum(shelf => i128(shelf.width))))
 
   var text = "{files} of files and {growth} of growth take {crates} and {filled}.\n"
   text.add("The {place} has {shelves}, {shelving} in all.\n")

@@ -78,7 +78,7 @@ test "the table agrees with the survey and the labels in any units" (measured: M
 }
 
 test "a hair of growth takes a whole millimeter from the spare room" {
-  move = survey_file.parse("""
+  survey = survey_file.parse("""
     crate: 1 m
     cabinet A: 3 x 1 m
     department Sales: shared
@@ -87,7 +87,7 @@ test "a hair of growth takes a whole millimeter from the spare room" {
     from Over: 500.000001 mm
     from Under: 499.999999 mm
     """)
-  expect write(move_planner.plan(move)) == """
+  expect write(move_planner.plan(survey)) == """
     Cabinet  Shelf    Width          Files  Growth   Spare  Crates  Holds
     A            1  1000 mm         500 mm  100 mm  400 mm  1       Sales: Orders
     A            2  1000 mm  500.000001 mm  101 mm  399 mm  2       Sales: Orders
@@ -100,7 +100,7 @@ test "a hair of growth takes a whole millimeter from the spare room" {
 }
 
 test "the whole move's growth is rounded up once, and not for each room" {
-  move = survey_file.parse("""
+  survey = survey_file.parse("""
     crate: 1 m
     room North:
     cabinet A: 1 m
@@ -112,7 +112,7 @@ test "the whole move's growth is rounded up once, and not for each room" {
     run Quotes: growth 10%, to room South
     from Desk: 101 mm
     """)
-  expect write(move_planner.plan(move)).lines().filter(line => line.contains(" of growth ")) == [
+  expect write(move_planner.plan(survey)).lines().filter(line => line.contains(" of growth ")) == [
     "101 mm of files and 11 mm of growth take 1 crate and 1 shelf.",
     "101 mm of files and 11 mm of growth take 1 crate and 1 shelf.",
     "202 mm of files and 21 mm of growth take 2 crates and 2 shelves.",

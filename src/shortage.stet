@@ -5,7 +5,7 @@ import ./lengths { Length, write_mm }
 import ./move_planner { RoomPlan, TooLong }
 import ./planner { Piece }
 import ./rules
-import ./surveys { Move, Survey }
+import ./surveys { RoomShare, Survey }
 import ./wording { room_rounded_up, shelf_count }
 
 // The room lacks `count` shelves of this width, for the pieces from `start` on.
@@ -17,23 +17,21 @@ data NewCabinet { size: Int, pieces: [Piece] }
 spec fn Shortage.cabinet_sizes(self) -> [Int] { @cabinets.map(cabinet => cabinet.size) }
 
 // Returns none if every piece has one of the room's shelves.
-fn find(survey: Survey, pieces: [Piece]) -> Shortage? {
-  proved require rules.is_best_arrangement(survey, pieces)
-  claim (result is none) == every piece in pieces { piece.shelf < survey.shelves.size }
+fn find(share: RoomShare, pieces: [Piece]) -> Shortage? {
+  proved require rules.is_best_arrangement(share, pieces)
+  claim (result is none) == every piece in pieces { piece.shelf < share.shelves.size }
   claim if result is some(shortage) {
-    shortage.width == rules.widest(survey.shelves)
-      and shortage.count == rules.shelves_needed(pieces) - survey.shelves.size
+    shortage.width == rules.widest(share.shelves)
+      and shortage.count == rules.shelves_needed(pieces) - share.shelves.size
       and shortage.start < pieces.size
-      and every i, piece in pieces {
-        (i >= shortage.start) == (piece.shelf >= survey.shelves.size)
-      }
+      and every i, piece in pieces { (i >= shortage.start) == (piece.shelf >= share.shelves.size) }
   }
 
   // Nobody is told to buy a shelf that they could do without.
   claim if result is some(shortage) {
     shortage.count > 0 and every rival: List<Piece> {
-      if rules.is_arrangement(survey, rival) {
-        rules.shelves_needed(rival) >= survey.shelves.size + shortage.count
+      if rules.is_arrangement(share, rival) {
+        rules.shelves_needed(rival) >= share.shelves.size + shortage.count
       }
     }
   }
@@ -42,62 +40,62 @@ fn find(survey: Survey, pieces: [Piece]) -> Shortage? {
   claim if result is some(shortage) {
     shortage.cabinet_sizes().sum() == shortage.count
       and (every cabinet in shortage.cabinets { cabinet.size > 0 })
-      and every larger: Survey {
-        if rules.adds_cabinets(survey, larger, shortage.cabinet_sizes(), shortage.width) {
+      and every larger: RoomShare {
+        if rules.adds_cabinets(share, larger, shortage.cabinet_sizes(), shortage.width) {
           rules.is_arrangement(larger, pieces)
             and rules.shelves_needed(pieces) <= larger.shelves.size
         }
       }
   }
 
-  start = try pieces.find_where(piece => piece.shelf >= survey.shelves.size)
+  start = try pieces.find_where(piece => piece.shelf >= share.shelves.size)
   left_over = pieces[start..]
   cabinets = cabinet_groups(left_over)
     .map(group => NewCabinet { size: shelves_spanned(group), pieces: group })
-  proof uses_each_lacking_shelf(survey, pieces, start)
+  proof uses_each_lacking_shelf(share, pieces, start)
   prove identical(cabinets.map(cabinet => cabinet.size), group_sizes(left_over))
-  proof cabinets_are_enough(survey, pieces, start)
+  proof cabinets_are_enough(share, pieces, start)
   Shortage {
     start,
     count: shelves_spanned(left_over),
-    width: planner.widest_shelf(survey.shelves),
+    width: planner.widest_shelf(share.shelves),
     cabinets,
   }
 }
 
 // Returns what to add in each room that lacks shelving, or none if no room does.
 pub fn report(rooms: [RoomPlan]) -> Text? {
-  proved require every room in rooms { rules.is_best_arrangement(room.survey, room.pieces) }
+  proved require every room in rooms { rules.is_best_arrangement(room.share, room.pieces) }
   claim (result is none) == every room in rooms {
-    every piece in room.pieces { piece.shelf < room.survey.shelves.size }
+    every piece in room.pieces { piece.shelf < room.share.shelves.size }
   }
 
-  reports = rooms.filter_map(room => report_room(room.survey, room.pieces))
+  reports = rooms.filter_map(room => report_room(room.share, room.pieces))
   if reports.is_empty() { none } else { reports.join("\n") }
 }
 
 // Returns what to add, or none if every piece has one of the room's shelves.
-fn report_room(survey: Survey, pieces: [Piece]) -> Text? {
-  proved require rules.is_best_arrangement(survey, pieces)
-  claim (result is none) == every piece in pieces { piece.shelf < survey.shelves.size }
+fn report_room(share: RoomShare, pieces: [Piece]) -> Text? {
+  proved require rules.is_best_arrangement(share, pieces)
+  claim (result is none) == every piece in pieces { piece.shelf < share.shelves.size }
 
-  Shortage { start, count, width, cabinets } = try find(survey, pieces)
+  Shortage { start, count, width, cabinets } = try find(share, pieces)
   left_over = pieces[start..]
   files = wording.total_length(left_over)
   grown = room_rounded_up(left_over.sum(piece => piece.room()))
-  line_number = survey.entries[left_over[0].entry].line_number
-  place = in_room(survey.room_name)
+  line_number = share.entries[left_over[0].entry].line_number
+  place = in_room(share.room_name)
 
   var text = "The files don't fit{place}: {write_mm(i128(width) * count)} of shelving is lacking, "
   text.add("as {shelf_count(count)} of {write_mm(width)}.\n")
   text.add("{files} of files have no shelf, and need {grown} with their growth.\n")
-  text.add("They begin on line {line_number}: {wording.origin(survey, left_over[0])}.\n")
+  text.add("They begin on line {line_number}: {wording.origin(share, left_over[0])}.\n")
   text.add("Add new cabinets after the last one{place}, with:\n")
   for cabinet in cabinets {
     text.add("  {shelf_count(cabinet.size)} for {owners(cabinet.pieces)}\n")
   }
 
-  empty = survey.shelves.size - pieces[..start].chunks_by(piece => piece.shelf).size
+  empty = share.shelves.size - pieces[..start].chunks_by(piece => piece.shelf).size
   if empty > 0 {
     text.add(
       "Left empty, for being too narrow or to keep departments apart: {shelf_count(empty)}.\n"
@@ -128,20 +126,20 @@ fn owners(group: [Piece]) -> Text {
 }
 
 // Explains the entries that no number of crates and shelves of these sizes would hold.
-pub fn report_too_long(move: Move, too_long: TooLong) -> Text {
-  widest_by_room = move.rooms.map(room => planner.widest_shelf(room.shelves))
+pub fn report_too_long(survey: Survey, too_long: TooLong) -> Text {
+  widest_by_room = survey.rooms.map(room => planner.widest_shelf(room.shelves))
   var text = "The files don't fit. Allow more breaks in these, or get longer crates or shelves:\n"
   for entry in too_long.entries {
     block = planner.longest_block(entry)
     start = "  line {entry.line_number}: {entry.origin}: {write_mm(block)} without a break"
-    if block > move.crate_length {
-      text.add("{start} is {write_mm(block - move.crate_length)} too long for a crate\n")
+    if block > survey.crate_length {
+      text.add("{start} is {write_mm(block - survey.crate_length)} too long for a crate\n")
     }
 
     room = planner.room_for(block, entry.run.value)
     widest = widest_by_room[entry.run.destination]
     if room > planner.room_on(widest) {
-      place = in_room(move.rooms[entry.run.destination].name)
+      place = in_room(survey.rooms[entry.run.destination].name)
       text.add("{start} needs a shelf of {room_rounded_up(room)} with its growth, ")
       text.add("and the widest{place} is {write_mm(widest)}\n")
     }
@@ -151,11 +149,11 @@ pub fn report_too_long(move: Move, too_long: TooLong) -> Text {
 }
 
 // Whoever adds the cabinets that they were told to, and runs the program again, lacks nothing.
-pub proof fn adding_is_enough(survey: Survey, larger: Survey) {
-  claim if planner.plan(survey) returns pieces
-      and find(survey, pieces) returns some(shortage)
-      and rules.adds_cabinets(survey, larger, shortage.cabinet_sizes(), shortage.width) {
-    // `plan` accepts every survey whose entries are movable.
+pub proof fn adding_is_enough(share: RoomShare, larger: RoomShare) {
+  claim if planner.plan(share) returns pieces
+      and find(share, pieces) returns some(shortage)
+      and rules.adds_cabinets(share, larger, shortage.cabinet_sizes(), shortage.width) {
+    // `plan` accepts every share whose entries are movable.
     (every entry in larger.entries { rules.is_movable(larger, entry) })
       and if planner.plan(larger) returns again {
         every piece in again { piece.shelf < larger.shelves.size }
@@ -163,17 +161,17 @@ pub proof fn adding_is_enough(survey: Survey, larger: Survey) {
   }
 }
 
-// The same for a whole move: whoever adds a room's cabinets in that room lacks nothing there,
+// The same for a whole survey: whoever adds a room's cabinets in that room lacks nothing there,
 // whatever they do to the other rooms' shelves.
-pub proof fn adding_in_room_is_enough(move: Move, larger: Move, room: Size) {
-  claim if move_planner.plan(move) returns rooms
+pub proof fn adding_in_room_is_enough(survey: Survey, larger: Survey, room: Size) {
+  claim if move_planner.plan(survey) returns rooms
       and move_planner.plan(larger) returns again
       and room < rooms.size
       and room < again.size
-      and find(rooms[room].survey, rooms[room].pieces) returns some(shortage)
+      and find(rooms[room].share, rooms[room].pieces) returns some(shortage)
       and rules.adds_cabinets(
-        rooms[room].survey,
-        again[room].survey,
+        rooms[room].share,
+        again[room].share,
         shortage.cabinet_sizes(),
         shortage.width,
       ) {
@@ -182,18 +180,18 @@ pub proof fn adding_in_room_is_enough(move: Move, larger: Move, room: Size) {
 }
 
 // Mixing the crates makes no files too long, and leaves each room lacking what it did.
-pub proof fn mixing_lacks_the_same(move: Move, mixed: Move, room: Size) {
-  require rules.differ_only_in_mixing(move, mixed), room < move.rooms.size
+pub proof fn mixing_lacks_the_same(survey: Survey, mixed: Survey, room: Size) {
+  require rules.differ_only_in_mixing(survey, mixed), room < survey.rooms.size
 
-  // `plan` accepts just the moves whose entries are all movable.
-  claim every entry in move.entries {
-    rules.is_movable_to_room(mixed, entry) == rules.is_movable_to_room(move, entry)
+  // `plan` accepts just the surveys whose entries are all movable.
+  claim every entry in survey.entries {
+    rules.is_movable_to_room(mixed, entry) == rules.is_movable_to_room(survey, entry)
   }
 
-  claim if move_planner.plan(move) returns rooms
+  claim if move_planner.plan(survey) returns rooms
       and move_planner.plan(mixed) returns again
-      and find(rooms[room].survey, rooms[room].pieces) returns lacking
-      and find(again[room].survey, again[room].pieces) returns mixed_lacking {
+      and find(rooms[room].share, rooms[room].pieces) returns lacking
+      and find(again[room].share, again[room].pieces) returns mixed_lacking {
     mixed_lacking?.count == lacking?.count and mixed_lacking?.width == lacking?.width
   }
 }

@@ -5,8 +5,8 @@ import ./small_office { SmallOffice }
 import ./survey_file
 
 fn advice(text: Str) -> Text? {
-  move = survey_file.parse(text)
-  rooms = move_planner.plan(move) catch e { return report_too_long(move, e) }
+  survey = survey_file.parse(text)
+  rooms = move_planner.plan(survey) catch e { return report_too_long(survey, e) }
   report(rooms)
 }
 

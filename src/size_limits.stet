@@ -2,7 +2,7 @@
 // take all of the machine's memory.
 import ./move_planner { RoomPlan }
 import ./planner
-import ./surveys { Move }
+import ./surveys { Survey }
 
 // The most shelves that a survey may list, and the most crates or shelves that its files may fill.
 pub const usual_limit = 1_000_000
@@ -22,28 +22,28 @@ pub fn Excess.message(self, limit: Int) -> Text {
 // hold more than one's width, and one more for each department that has to begin a new cabinet.
 pub fn most_shelves_to_read(limit: Int, line_count: Size) -> Int { limit + 2 * limit + line_count }
 
-pub fn find_excess(move: Move, limit: Int) -> Excess? {
-  if move.entries.sum(entry => i128(entry.length)) > i128(move.crate_length) * limit {
+pub fn find_excess(survey: Survey, limit: Int) -> Excess? {
+  if survey.entries.sum(entry => i128(entry.length)) > i128(survey.crate_length) * limit {
     return :crates
   }
 
-  if length_in_shelves(move) > limit { return :shelving }
+  if length_in_shelves(survey) > limit { return :shelving }
 
   // Adding the shelves that are lacking has to be enough, however many they are.
-  listed = move.rooms.sum(room => room.shelves.size)
+  listed = survey.rooms.sum(room => room.shelves.size)
   if listed <= limit { return none }
-  rooms = move_planner.plan(move) catch move_planner.TooLong(_) { return :listed }
+  rooms = move_planner.plan(survey) catch move_planner.TooLong(_) { return :listed }
   if listed - rooms.sum(room => count_added(room)) > limit { :listed } else { none }
 }
 
 // Counts each room's grown files in its own widest shelves, rounded up.
-fn length_in_shelves(move: Move) -> i128 {
-  var needed = List<i128>.filled(move.rooms.size, 0), count: i128 = 0
-  for entry in move.entries {
+fn length_in_shelves(survey: Survey) -> i128 {
+  var needed = List<i128>.filled(survey.rooms.size, 0), count: i128 = 0
+  for entry in survey.entries {
     needed[entry.run.destination] += planner.room_for(entry.length, entry.run.value)
   }
 
-  for index, room in move.rooms {
+  for index, room in survey.rooms {
     on_one = planner.room_on(planner.widest_shelf(room.shelves))
     count += (needed[index] + on_one - 1) / on_one
   }
@@ -54,7 +54,7 @@ fn length_in_shelves(move: Move) -> i128 {
 // Counts the shelves of the room's last cabinets, if they're just what it would lack without them:
 // they all get files and leave none over, and they're as wide as the widest before them.
 fn count_added(room: RoomPlan) -> Int {
-  shelves = room.survey.shelves
+  shelves = room.share.shelves
   filled = Set.of(room.pieces.map(piece => piece.shelf))
   if filled.has(shelves.size) { return 0 }
 

@@ -5,7 +5,7 @@ import ./lengths { PositiveLength }
 import ./measures { Mistake, Units, eat_word, mistake, positive }
 import ./size_limits { Excess }
 import ./steps { Step }
-import ./surveys { Department, Entry, Growth, Move, Room, Run, Shelf }
+import ./surveys { Department, Entry, Growth, Room, Run, Shelf, Survey }
 
 // `line_number` is none if the survey as a whole lacks something, or is too large.
 pub data InvalidSurvey { line_number: Size?, message: Text }
@@ -40,7 +40,7 @@ type Reader {
 }
 
 // `limit` is in shelves and in crates. Tests pass a small one, so that small surveys reach it.
-pub fn parse(text: Str, limit: Int = size_limits.usual_limit) -> Move {
+pub fn parse(text: Str, limit: Int = size_limits.usual_limit) -> Survey {
   lines = text.lines()
   shelves_left = size_limits.most_shelves_to_read(limit, lines.size)
   var reader = Reader { units: Units.new(), limit, shelves_left }
@@ -53,18 +53,18 @@ pub fn parse(text: Str, limit: Int = size_limits.usual_limit) -> Move {
   reader.close_room()
   crate_length = reader.crate_length else fail lacks("the crates' length, as in 'crate: 1 m'")
   if reader.rooms.is_empty() { fail lacks("a new cabinet, as in 'cabinet A: 5 x 900 mm'") }
-  move = Move {
+  survey = Survey {
     crate_length,
     is_mixed: reader.is_mixed,
     rooms: take reader.rooms,
     entries: take reader.entries,
   }
 
-  if size_limits.find_excess(move, limit) is some(excess) {
+  if size_limits.find_excess(survey, limit) is some(excess) {
     fail InvalidSurvey { line_number: none, message: excess.message(limit) }
   }
 
-  move
+  survey
 }
 
 fn lacks(what: Str) -> InvalidSurvey {

@@ -530,7 +530,7 @@ const two_rooms = """
   """
 
 test "a room has the cabinets below it, wherever they stand, up to the next room" {
-  move = parse("""
+  survey = parse("""
     {two_rooms}department Sales: shared, to room 214
     run Orders: growth 0%
     cabinet B: 1 m
@@ -538,15 +538,15 @@ test "a room has the cabinets below it, wherever they stand, up to the next room
     from Desk: 1 in
     cabinet B: 1 m
     """)
-  expect move.rooms.map(room => room.name else "") == ["214", "Basement, east", "Annex"]
-  expect move.rooms.map(room => room.cabinets.join(" ")) == ["A", "A B", "B"]
-  expect move.rooms[1].shelves.map(shelf => (shelf.cabinet, shelf.number))
+  expect survey.rooms.map(room => room.name else "") == ["214", "Basement, east", "Annex"]
+  expect survey.rooms.map(room => room.cabinets.join(" ")) == ["A", "A B", "B"]
+  expect survey.rooms[1].shelves.map(shelf => (shelf.cabinet, shelf.number))
     == [(0, 1), (0, 2), (1, 1)]
-  expect move.surveys().map(survey => survey.entries.size) == [1, 0, 0]
+  expect survey.shares().map(share => share.entries.size) == [1, 0, 0]
 }
 
 test "a run goes to its own room, or else to its department's" {
-  move = parse("""
+  survey = parse("""
     {two_rooms}department Sales: shared, to room Basement, east
     run Orders: growth 0%
     from Desk: 1 ft
@@ -558,21 +558,21 @@ test "a run goes to its own room, or else to its department's" {
     run Wills: growth 0%,TO  Room  basement,\u{2009}EA\u{200b}ST
     from Safe: 1 ft
     """)
-  expect move.entries.map(entry => (entry.run.destination, entry.step / inch))
+  expect survey.entries.map(entry => (entry.run.destination, entry.step / inch))
     == [(1, 12), (0, 1), (1, 12), (1, 12)]
-  expect move.entries[3].run.department.is_separate
+  expect survey.entries[3].run.department.is_separate
 }
 
 test "a room's name is the rest of the line, even where that looks like another clause" {
   name = each("214, no breaks", "214, to room 214", "room 214")
-  move = parse("""
+  survey = parse("""
     {two_rooms}room {name}:
     cabinet A: 1 m
     department Sales: shared
     run Orders: growth 0%, to room {name}
     from Desk: 1 ft
     """)
-  expect move.entries[0].run.destination == 2
+  expect survey.entries[0].run.destination == 2
 }
 
 test "a room's line has a new name, and nothing after its colon" {

@@ -9,7 +9,7 @@ pub type Growth = u32
 pub const hundred_percent = 10_000
 
 // An ordered series of files, such as contracts from A to Z. `destination` is an index into the
-// move's rooms.
+// survey's rooms.
 pub data Run {
   department: Department,
   name: Text,
@@ -39,8 +39,8 @@ pub type Shelves = List<Shelf> where every i in 1..it.size { it[i - 1].cabinet <
 // A survey that gives no rooms has just one, with no name.
 pub data Room { name: Text?, cabinets: List<Text>, shelves: Shelves }
 
-// All that was surveyed. The entries are in filing order, whichever rooms they go to.
-pub data Move {
+// The whole of a survey file. The entries are in filing order, whichever rooms they go to.
+pub data Survey {
   crate_length: PositiveLength,
   is_mixed: Bool,  // A department's runs may share a crate.
   rooms: List<Room>,
@@ -48,7 +48,7 @@ pub data Move {
 } where every entry in entries { entry.run.destination < rooms.size }
 
 // One room's cabinets and the files that are sent to it, as if they were the whole survey.
-pub data Survey {
+pub data RoomShare {
   room_name: Text?,
   crate_length: PositiveLength,
   is_mixed: Bool,
@@ -57,12 +57,12 @@ pub data Survey {
   entries: List<Entry>,  // in filing order
 }
 
-// Returns the survey of each room.
-pub fn Move.surveys(self) -> List<Survey> {
+// Returns each room's share, in the order of the rooms.
+pub fn Survey.shares(self) -> List<RoomShare> {
   claim result.size == @rooms.size
-  claim every room, survey in result { rules.is_survey_of(self, room, survey) }
+  claim every room, share in result { rules.is_share_of(self, room, share) }
 
-  var surveys = @rooms.map(room => Survey {
+  var shares = @rooms.map(room => RoomShare {
     room_name: room.name,
     crate_length: @crate_length,
     is_mixed: @is_mixed,
@@ -73,13 +73,13 @@ pub fn Move.surveys(self) -> List<Survey> {
 
   for index, entry in @entries {
     // Each room has its share of the entries so far.
-    invariant every room, survey in surveys {
-      rules.has_room(self, room, survey)
-        and identical(survey.entries, rules.sent_to(@entries[..index], room))
+    invariant every room, share in shares {
+      rules.has_room(self, room, share)
+        and identical(share.entries, rules.sent_to(@entries[..index], room))
     }
 
-    surveys[entry.run.destination].entries.push(entry)
+    shares[entry.run.destination].entries.push(entry)
   }
 
-  surveys
+  shares
 }

@@ -1,11 +1,11 @@
 // Phrases that the labels and the reports share.
 import ./lengths { mm }
 import ./planner { Piece }
-import ./surveys { Survey }
+import ./surveys { RoomShare }
 
 // Says where a piece's files are in the old office, as in "Rack 1, from 2 ft to 4 ft".
-pub fn origin(survey: Survey, piece: Piece) -> Text {
-  entry = survey.entries[piece.entry]
+pub fn origin(share: RoomShare, piece: Piece) -> Text {
+  entry = share.entries[piece.entry]
   from = entry.step_unit.write(piece.from)
   to = entry.step_unit.write(piece.to)
   match (piece.from == 0, piece.to == entry.length) {

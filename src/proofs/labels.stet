@@ -3,14 +3,14 @@
 part of labels
 
 proof fn best_plans_stand_alike(
-  survey: Survey,
+  share: RoomShare,
   a: [Piece],
   a_positions: [i128],
   b: [Piece],
   b_positions: [i128],
 ) {
-  require rules.is_best_arrangement(survey, a), rules.stands_in_place(a, a_positions)
-  require rules.is_best_arrangement(survey, b), rules.stands_in_place(b, b_positions)
+  require rules.is_best_arrangement(share, a), rules.stands_in_place(a, a_positions)
+  require rules.is_best_arrangement(share, b), rules.stands_in_place(b, b_positions)
   claim rules.stand_alike(a, a_positions, b, b_positions)
 
   prove every i in 0..a.size {
@@ -20,12 +20,12 @@ proof fn best_plans_stand_alike(
       }
     }
   } by {
-    overlap_stands_alike(survey, a, a_positions, b, b_positions, i, j)
+    overlap_stands_alike(share, a, a_positions, b, b_positions, i, j)
   }
 }
 
 proof fn overlap_stands_alike(
-  survey: Survey,
+  share: RoomShare,
   a: [Piece],
   a_positions: [i128],
   b: [Piece],
@@ -33,21 +33,21 @@ proof fn overlap_stands_alike(
   i: Int,
   j: Int,
 ) {
-  require rules.is_best_arrangement(survey, a), rules.stands_in_place(a, a_positions)
-  require rules.is_best_arrangement(survey, b), rules.stands_in_place(b, b_positions)
+  require rules.is_best_arrangement(share, a), rules.stands_in_place(a, a_positions)
+  require rules.is_best_arrangement(share, b), rules.stands_in_place(b, b_positions)
   require 0 <= i < a.size, 0 <= j < b.size, rules.overlap(a[i], b[j])
   decreases i + j
   claim rules.is_same_spot(a[i], a_positions[i], b[j], b_positions[j])
 
   point = max(a[i].from, b[j].from)
-  planner.follows_the_one_before(survey, a, i)
-  planner.follows_the_one_before(survey, b, j)
-  planner.always_level(survey, a, b, i, j)
+  planner.follows_the_one_before(share, a, i)
+  planner.follows_the_one_before(share, b, j)
+  planner.always_level(share, a, b, i, j)
 
   // The files just before the point are in these pieces.
   a_last = if a[i].from == point { i - 1 } else { i }
   b_last = if b[j].from == point { j - 1 } else { j }
   if a_last >= 0 {
-    overlap_stands_alike(survey, a, a_positions, b, b_positions, a_last, b_last)
+    overlap_stands_alike(share, a, a_positions, b, b_positions, a_last, b_last)
   }
 }

@@ -3,40 +3,40 @@
 // of each room's pieces have been numbered.
 part of move_planner
 
-spec fn is_all_movable(survey: Survey) -> Bool {
-  every entry in survey.entries { rules.is_movable(survey, entry) }
+spec fn is_all_movable(share: RoomShare) -> Bool {
+  every entry in share.entries { rules.is_movable(share, entry) }
 }
 
-proof fn movable_in_each_room(move: Move, surveys: [Survey]) {
-  require surveys.size == move.rooms.size
-  require every room, survey in surveys { rules.is_survey_of(move, room, survey) }
-  claim (every survey in surveys { is_all_movable(survey) })
-    == every entry in move.entries { rules.is_movable_to_room(move, entry) }
+proof fn movable_in_each_room(survey: Survey, shares: [RoomShare]) {
+  require shares.size == survey.rooms.size
+  require every room, share in shares { rules.is_share_of(survey, room, share) }
+  claim (every share in shares { is_all_movable(share) })
+    == every entry in survey.entries { rules.is_movable_to_room(survey, entry) }
 
-  prove every index, entry in move.entries {
-    if is_all_movable(surveys[entry.run.destination]) { rules.is_movable_to_room(move, entry) }
+  prove every index, entry in survey.entries {
+    if is_all_movable(shares[entry.run.destination]) { rules.is_movable_to_room(survey, entry) }
   } by {
-    entry_is_in_its_room(move, index)
+    entry_is_in_its_room(survey, index)
   }
 }
 
 // What's needed of the plan that a room gets alone.
 spec fn is_sound(own: RoomPlan) -> Bool {
-  rules.is_best_arrangement(own.survey, own.pieces)
-    and rules.keeps_order(own.pieces, own.survey.is_mixed)
+  rules.is_best_arrangement(own.share, own.pieces)
+    and rules.keeps_order(own.pieces, own.share.is_mixed)
     and every crate: Int {
-      rules.crate_load(own.pieces, crate) <= own.survey.crate_length
+      rules.crate_load(own.pieces, crate) <= own.share.crate_length
     }
 }
 
-spec fn are_plans_of(surveys: [Survey], plans: [RoomPlan]) -> Bool {
-  plans.size == surveys.size
-    and every room, own in plans { identical(own.survey, surveys[room]) and is_sound(own) }
+spec fn are_plans_of(shares: [RoomShare], plans: [RoomPlan]) -> Bool {
+  plans.size == shares.size
+    and every room, own in plans { identical(own.share, shares[room]) and is_sound(own) }
 }
 
-spec fn is_planned(move: Move, alone: [RoomPlan]) -> Bool {
-  alone.size == move.rooms.size
-    and every room, own in alone { rules.is_survey_of(move, room, own.survey) and is_sound(own) }
+spec fn is_planned(survey: Survey, alone: [RoomPlan]) -> Bool {
+  alone.size == survey.rooms.size
+    and every room, own in alone { rules.is_share_of(survey, room, own.share) and is_sound(own) }
 }
 
 spec fn differ_only_in_crates(a: [Piece], b: [Piece]) -> Bool {
@@ -51,17 +51,17 @@ spec fn differ_only_in_crates(a: [Piece], b: [Piece]) -> Bool {
 
 spec fn is_renumbered(alone: [RoomPlan], rooms: [RoomPlan]) -> Bool {
   rooms.size == alone.size and every room, own in rooms {
-    identical(own.survey, alone[room].survey)
+    identical(own.share, alone[room].share)
       and differ_only_in_crates(alone[room].pieces, own.pieces)
   }
 }
 
-proof fn crates_do_not_matter(survey: Survey, a: [Piece], b: [Piece]) {
-  require rules.is_best_arrangement(survey, a), differ_only_in_crates(a, b)
-  claim rules.is_best_arrangement(survey, b)
+proof fn crates_do_not_matter(share: RoomShare, a: [Piece], b: [Piece]) {
+  require rules.is_best_arrangement(share, a), differ_only_in_crates(a, b)
+  claim rules.is_best_arrangement(share, b)
 
-  prove every i in 0..b.size { rules.takes_first_place(survey, b[..i], b[i]) } by {
-    prove rules.takes_first_place(survey, a[..i], a[i])
+  prove every i in 0..b.size { rules.takes_first_place(share, b[..i], b[i]) } by {
+    prove rules.takes_first_place(share, a[..i], a[i])
     prove every shelf: Int {
       rules.shelf_load(a[..i], shelf) == rules.shelf_load(b[..i], shelf)
     }
@@ -69,25 +69,29 @@ proof fn crates_do_not_matter(survey: Survey, a: [Piece], b: [Piece]) {
 }
 
 // Counts the entries before this one that go to the room.
-spec fn sent_before(move: Move, index: Int, room: Int) -> Int {
-  if 0 <= index <= move.entries.size { rules.sent_to(move.entries[..index], room).size } else { 0 }
+spec fn sent_before(survey: Survey, index: Int, room: Int) -> Int {
+  if 0 <= index <= survey.entries.size {
+    rules.sent_to(survey.entries[..index], room).size
+  } else {
+    0
+  }
 }
 
-proof fn entry_is_in_its_room(move: Move, index: Int) {
-  require 0 <= index < move.entries.size
+proof fn entry_is_in_its_room(survey: Survey, index: Int) {
+  require 0 <= index < survey.entries.size
 
-  spec room = move.entries[index].run.destination
-  spec sent = rules.sent_to(move.entries, room)
-  claim sent_before(move, index, room) < sent.size
-  claim identical(sent[sent_before(move, index, room)], move.entries[index])
+  spec room = survey.entries[index].run.destination
+  spec sent = rules.sent_to(survey.entries, room)
+  claim sent_before(survey, index, room) < sent.size
+  claim identical(sent[sent_before(survey, index, room)], survey.entries[index])
   claim every other: Int {
-    sent_before(move, index + 1, other)
-      == sent_before(move, index, other) + if other == room { 1 } else { 0 }
+    sent_before(survey, index + 1, other)
+      == sent_before(survey, index, other) + if other == room { 1 } else { 0 }
   }
 
   prove identical(
-    move.entries,
-    move.entries[..index] + [move.entries[index]] + move.entries[index + 1..],
+    survey.entries,
+    survey.entries[..index] + [survey.entries[index]] + survey.entries[index + 1..],
   )
 }
 
@@ -96,13 +100,13 @@ spec fn goes_on_at(own: RoomPlan, count: Int, entry: Int, from: Int) -> Bool {
   if 0 <= count < own.pieces.size {
     own.pieces[count].entry == entry and own.pieces[count].from == from
   } else {
-    count == own.pieces.size and entry == own.survey.entries.size and from == 0
+    count == own.pieces.size and entry == own.share.entries.size and from == 0
   }
 }
 
-// The files before `from` in this entry of the move are packed, and every room is as far as that.
+// The files before `from` in this entry of the survey are packed, and every room is as far as that.
 spec fn has_reached(
-  move: Move,
+  survey: Survey,
   alone: [RoomPlan],
   next: [Size],
   packed: [Piece],
@@ -110,28 +114,28 @@ spec fn has_reached(
   from: Int,
 ) -> Bool {
   next.size == alone.size
-    and rules.covers_up_to(move.entries, packed, index, from)
+    and rules.covers_up_to(survey.entries, packed, index, from)
     and every room, own in alone {
-      is_open = move.entries.get(index) is some(entry) and entry.run.destination == room
-      goes_on_at(own, next[room], sent_before(move, index, room), if is_open { from } else { 0 })
+      is_open = survey.entries.get(index) is some(entry) and entry.run.destination == room
+      goes_on_at(own, next[room], sent_before(survey, index, room), if is_open { from } else { 0 })
     }
 }
 
 // What's packed for each room is that room's first pieces.
-spec fn is_packed_from(move: Move, alone: [RoomPlan], next: [Size], packed: [Piece]) -> Bool {
+spec fn is_packed_from(survey: Survey, alone: [RoomPlan], next: [Size], packed: [Piece]) -> Bool {
   next.size == alone.size
-    and (every piece in packed { rules.is_permitted_part(move.entries, piece) })
+    and (every piece in packed { rules.is_permitted_part(survey.entries, piece) })
     and every room, own in alone {
       sent = rules.packed_for(packed, room)
-      sent.size == next[room]
-        and next[room] <= own.pieces.size
-        and every i in 0..sent.size { rules.is_same_part(move, sent[i], own.survey, own.pieces[i]) }
+      sent.size == next[room] and next[room] <= own.pieces.size and every i in 0..sent.size {
+        rules.is_same_part(survey, sent[i], own.share, own.pieces[i])
+      }
     }
 }
 
 // The crates keep their rules, and the last holds no more than it does in its room's plan.
 spec fn is_crated(
-  move: Move,
+  survey: Survey,
   alone: [RoomPlan],
   next: [Size],
   packed: [Piece],
@@ -139,8 +143,8 @@ spec fn is_crated(
   count: Int,
 ) -> Bool {
   rules.numbers_crates(packed)
-    and rules.crates_rise(packed, move.is_mixed)
-    and (every crate: Int { rules.crate_load(packed, crate) <= move.crate_length })
+    and rules.crates_rise(packed, survey.is_mixed)
+    and (every crate: Int { rules.crate_load(packed, crate) <= survey.crate_length })
     and if packed.last() is some(last) {
       room = last.run.destination
       count == last.crate
@@ -171,72 +175,78 @@ spec fn is_numbered(alone: [RoomPlan], rooms: [RoomPlan], packed: [Piece]) -> Bo
 }
 
 proof fn next_piece_is_there(
-  move: Move,
+  survey: Survey,
   alone: [RoomPlan],
   next: [Size],
   packed: [Piece],
   index: Int,
   from: Int,
 ) {
-  require is_planned(move, alone), 0 <= index < move.entries.size
-  require has_reached(move, alone, next, packed, index, from)
+  require is_planned(survey, alone), 0 <= index < survey.entries.size
+  require has_reached(survey, alone, next, packed, index, from)
 
-  spec room = move.entries[index].run.destination
+  spec room = survey.entries[index].run.destination
   claim room < alone.size and next[room] < alone[room].pieces.size
   spec piece = alone[room].pieces[next[room]]
-  claim piece.entry < alone[room].survey.entries.size
-    and identical(alone[room].survey.entries[piece.entry], move.entries[index])
-  claim piece.run == move.entries[index].run
-    and from == piece.from < piece.to <= move.entries[index].length
+  claim piece.entry < alone[room].share.entries.size
+    and identical(alone[room].share.entries[piece.entry], survey.entries[index])
+  claim piece.run == survey.entries[index].run
+    and from == piece.from < piece.to <= survey.entries[index].length
 }
 
 // The piece is the next of its room's, and `later` counts it too.
-spec fn is_next(move: Move, alone: [RoomPlan], next: [Size], later: [Size], piece: Piece) -> Bool {
+spec fn is_next(
+  survey: Survey,
+  alone: [RoomPlan],
+  next: [Size],
+  later: [Size],
+  piece: Piece,
+) -> Bool {
   room = piece.run.destination
   room < alone.size
     and next.size == alone.size
     and later.size == alone.size
     and next[room] < alone[room].pieces.size
-    and rules.is_same_part(move, piece, alone[room].survey, alone[room].pieces[next[room]])
+    and rules.is_same_part(survey, piece, alone[room].share, alone[room].pieces[next[room]])
     and every other in 0..next.size {
       later[other] == next[other] + if other == room { 1 } else { 0 }
     }
 }
 
 proof fn adding_moves_on(
-  move: Move,
+  survey: Survey,
   alone: [RoomPlan],
   next: [Size],
   later: [Size],
   packed: [Piece],
   piece: Piece,
 ) {
-  require is_planned(move, alone), is_next(move, alone, next, later, piece)
-  require has_reached(move, alone, next, packed, piece.entry, piece.from)
-  claim if piece.to == move.entries[piece.entry].length {
-    has_reached(move, alone, later, packed + [piece], piece.entry + 1, 0)
+  require is_planned(survey, alone), is_next(survey, alone, next, later, piece)
+  require has_reached(survey, alone, next, packed, piece.entry, piece.from)
+  claim if piece.to == survey.entries[piece.entry].length {
+    has_reached(survey, alone, later, packed + [piece], piece.entry + 1, 0)
   } else {
-    has_reached(move, alone, later, packed + [piece], piece.entry, piece.to)
+    has_reached(survey, alone, later, packed + [piece], piece.entry, piece.to)
   }
 
-  entry_is_in_its_room(move, piece.entry)
+  entry_is_in_its_room(survey, piece.entry)
 }
 
 proof fn adding_is_packed_from(
-  move: Move,
+  survey: Survey,
   alone: [RoomPlan],
   next: [Size],
   later: [Size],
   packed: [Piece],
   piece: Piece,
 ) {
-  require is_planned(move, alone), is_next(move, alone, next, later, piece)
-  require is_packed_from(move, alone, next, packed)
-  claim is_packed_from(move, alone, later, packed + [piece])
+  require is_planned(survey, alone), is_next(survey, alone, next, later, piece)
+  require is_packed_from(survey, alone, next, packed)
+  claim is_packed_from(survey, alone, later, packed + [piece])
 }
 
 proof fn adding_is_crated(
-  move: Move,
+  survey: Survey,
   alone: [RoomPlan],
   next: [Size],
   later: [Size],
@@ -246,8 +256,8 @@ proof fn adding_is_crated(
   count: Int,
   now_open: (Size, Size)?,
 ) {
-  require is_planned(move, alone), is_next(move, alone, next, later, piece)
-  require is_crated(move, alone, next, packed, open_crate, count)
+  require is_planned(survey, alone), is_next(survey, alone, next, later, piece)
+  require is_crated(survey, alone, next, packed, open_crate, count)
 
   spec room = piece.run.destination
   spec own = alone[room].pieces
@@ -256,7 +266,7 @@ proof fn adding_is_crated(
   require now_open == (room, own[at].crate)
   require piece.crate == if now_open == open_crate { count } else { count + 1 }
 
-  claim is_crated(move, alone, later, packed + [piece], now_open, piece.crate)
+  claim is_crated(survey, alone, later, packed + [piece], now_open, piece.crate)
 
   prove is_sound(alone[room])
   prove rules.crate_load(own[..at], own[at].crate) >= 0
@@ -289,15 +299,16 @@ proof fn adding_is_numbered(
 }
 
 proof fn all_is_delivered(
-  move: Move,
+  survey: Survey,
   alone: [RoomPlan],
   rooms: [RoomPlan],
   next: [Size],
   packed: [Piece],
 ) {
-  require is_planned(move, alone), has_reached(move, alone, next, packed, move.entries.size, 0)
-  require is_packed_from(move, alone, next, packed), is_numbered(alone, rooms, packed)
-  claim rules.delivers(move, packed, rooms)
+  require is_planned(survey, alone),
+    has_reached(survey, alone, next, packed, survey.entries.size, 0)
+  require is_packed_from(survey, alone, next, packed), is_numbered(alone, rooms, packed)
+  claim rules.delivers(survey, packed, rooms)
 
   prove every room, own in alone { next[room] == own.pieces.size }
 }

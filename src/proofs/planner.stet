@@ -2,15 +2,15 @@
 part of planner
 
 // The pieces so far keep the rules, and the packer's running totals are right.
-spec fn is_sound(packer: Packer, survey: Survey) -> Bool {
+spec fn is_sound(packer: Packer, share: RoomShare) -> Bool {
   pieces = packer.pieces
-  rules.keeps_order(pieces, survey.is_mixed)
+  rules.keeps_order(pieces, share.is_mixed)
     and rules.numbers_crates(pieces)
-    and rules.keeps_apart(survey.shelves, pieces)
-    and rules.wastes_no_shelf(survey, pieces)
-    and (every piece in pieces { rules.is_permitted_part(survey.entries, piece) })
-    and fits_crates(pieces, survey.crate_length)
-    and rules.fits_shelves(survey.shelves, pieces)
+    and rules.keeps_apart(share.shelves, pieces)
+    and rules.wastes_no_shelf(share, pieces)
+    and (every piece in pieces { rules.is_permitted_part(share.entries, piece) })
+    and fits_crates(pieces, share.crate_length)
+    and rules.fits_shelves(share.shelves, pieces)
     and if pieces.last() is some(last) {
       packer.in_crate == rules.crate_load(pieces, last.crate)
         and packer.on_shelf == rules.shelf_load(pieces, last.shelf)
@@ -21,16 +21,16 @@ spec fn fits_crates(pieces: [Piece], crate_length: Int) -> Bool {
   every crate: Int { rules.crate_load(pieces, crate) <= crate_length }
 }
 
-proof fn adding_fits_crate(survey: Survey, pieces: [Piece], piece: Piece, load: Int) {
-  require rules.keeps_order(pieces, survey.is_mixed), fits_crates(pieces, survey.crate_length)
+proof fn adding_fits_crate(share: RoomShare, pieces: [Piece], piece: Piece, load: Int) {
+  require rules.keeps_order(pieces, share.is_mixed), fits_crates(pieces, share.crate_length)
   require if pieces.last() is some(last) and last.crate >= piece.crate {
     load == rules.crate_load(pieces, piece.crate)
   } else {
     load == 0
   }
 
-  require load + piece.to - piece.from <= survey.crate_length
-  claim fits_crates(pieces + [piece], survey.crate_length)
+  require load + piece.to - piece.from <= share.crate_length
+  claim fits_crates(pieces + [piece], share.crate_length)
   claim rules.crate_load(pieces + [piece], piece.crate) == load + piece.to - piece.from
 
   prove load == rules.crate_load(pieces, piece.crate)
@@ -68,30 +68,30 @@ proof fn adding_keeps_apart(shelves: surveys.Shelves, pieces: [Piece], piece: Pi
 // A run's files that need this room can't go on the shelf, going only by the last piece and the
 // room that's taken on its shelf.
 spec fn is_closed(
-  survey: Survey,
+  share: RoomShare,
   last: Piece?,
   taken: Int,
   run: Run,
   room: Int,
   shelf: Int,
 ) -> Bool {
-  width = rules.width_at(survey.shelves, shelf) * 10_000
+  width = rules.width_at(share.shelves, shelf) * 10_000
   before = last else return room > width
   (if shelf == before.shelf { taken } else { 0 }) + room > width
     or (not may_share_cabinet(before.run.department, run.department)
-      and rules.is_in_cabinet_with(survey.shelves, before.shelf, shelf))
+      and rules.is_in_cabinet_with(share.shelves, before.shelf, shelf))
 }
 
-proof fn adding_wastes_no_shelf(survey: Survey, pieces: [Piece], piece: Piece, taken: Int) {
-  spec room = rules.least_room(survey.entries, piece)
+proof fn adding_wastes_no_shelf(share: RoomShare, pieces: [Piece], piece: Piece, taken: Int) {
+  spec room = rules.least_room(share.entries, piece)
 
-  require rules.shelves_rise(pieces), rules.wastes_no_shelf(survey, pieces)
+  require rules.shelves_rise(pieces), rules.wastes_no_shelf(share, pieces)
   require if pieces.last() is some(last) { taken == rules.shelf_load(pieces, last.shelf) }
   require every shelf in (pieces.last()?.shelf else 0)..piece.shelf {
-    is_closed(survey, pieces.last(), taken, piece.run.value, room, shelf)
+    is_closed(share, pieces.last(), taken, piece.run.value, room, shelf)
   }
 
-  claim rules.wastes_no_shelf(survey, pieces + [piece])
+  claim rules.wastes_no_shelf(share, pieces + [piece])
 }
 
 pub proof fn neighbors_apart_is_enough(shelves: surveys.Shelves, pieces: [Piece]) {

@@ -2,21 +2,21 @@
 part of shortage
 
 // A piece on a lacking shelf would fit any other that's empty, so it never passes over one.
-proof fn uses_each_lacking_shelf(survey: Survey, pieces: [Piece], i: Int) {
-  require rules.is_arrangement(survey, pieces), rules.wastes_no_shelf(survey, pieces)
+proof fn uses_each_lacking_shelf(share: RoomShare, pieces: [Piece], i: Int) {
+  require rules.is_arrangement(share, pieces), rules.wastes_no_shelf(share, pieces)
   require 0 <= i < pieces.size
 
   spec next = if i == 0 {
-    survey.shelves.size
+    share.shelves.size
   } else {
-    max(pieces[i - 1].shelf + 1, survey.shelves.size)
+    max(pieces[i - 1].shelf + 1, share.shelves.size)
   }
 
   claim pieces[i].shelf <= next
 
   if pieces[i].shelf > next {
-    prove rules.has_no_place(survey, pieces[..i], pieces[i], next)
-    planner.start_fits_shelf(survey, pieces, i)
+    prove rules.has_no_place(share, pieces[..i], pieces[i], next)
+    planner.start_fits_shelf(share, pieces, i)
   }
 }
 
@@ -84,40 +84,40 @@ proof fn group_begins(pieces: [Piece], i: Int) {
 }
 
 // The pieces from `start` on are those that lack a shelf.
-spec fn lacks_from(survey: Survey, pieces: [Piece], start: Int) -> Bool {
-  rules.is_arrangement(survey, pieces)
-    and rules.wastes_no_shelf(survey, pieces)
+spec fn lacks_from(share: RoomShare, pieces: [Piece], start: Int) -> Bool {
+  rules.is_arrangement(share, pieces)
+    and rules.wastes_no_shelf(share, pieces)
     and 0 <= start < pieces.size
-    and every i, piece in pieces { (i >= start) == (piece.shelf >= survey.shelves.size) }
+    and every i, piece in pieces { (i >= start) == (piece.shelf >= share.shelves.size) }
 }
 
-proof fn left_over_has_no_gaps(survey: Survey, pieces: [Piece], start: Int) {
-  require lacks_from(survey, pieces, start)
-  claim has_no_gaps(pieces[start..]) and pieces[start].shelf == survey.shelves.size
+proof fn left_over_has_no_gaps(share: RoomShare, pieces: [Piece], start: Int) {
+  require lacks_from(share, pieces, start)
+  claim has_no_gaps(pieces[start..]) and pieces[start].shelf == share.shelves.size
 
   // The first lacking shelf is used, and none after it is passed over.
-  uses_each_lacking_shelf(survey, pieces, start)
+  uses_each_lacking_shelf(share, pieces, start)
   prove every i in start + 1..pieces.size { pieces[i].shelf <= pieces[i - 1].shelf + 1 } by {
-    uses_each_lacking_shelf(survey, pieces, i)
+    uses_each_lacking_shelf(share, pieces, i)
   }
 }
 
-proof fn cabinets_are_enough(survey: Survey, pieces: [Piece], start: Int) {
-  require lacks_from(survey, pieces, start)
+proof fn cabinets_are_enough(share: RoomShare, pieces: [Piece], start: Int) {
+  require lacks_from(share, pieces, start)
 
   spec sizes = group_sizes(pieces[start..])
-  claim survey.shelves.size + sizes.sum() == rules.shelves_needed(pieces)
+  claim share.shelves.size + sizes.sum() == rules.shelves_needed(pieces)
   claim every size in sizes { size > 0 }
-  claim every larger: Survey {
-    if rules.adds_cabinets(survey, larger, sizes, rules.widest(survey.shelves)) {
+  claim every larger: RoomShare {
+    if rules.adds_cabinets(share, larger, sizes, rules.widest(share.shelves)) {
       rules.is_arrangement(larger, pieces)
     }
   }
 
-  left_over_has_no_gaps(survey, pieces, start)
+  left_over_has_no_gaps(share, pieces, start)
   groups_span_shelves(pieces[start..])
-  prove every larger: Survey {
-    if rules.adds_cabinets(survey, larger, sizes, rules.widest(survey.shelves)) {
+  prove every larger: RoomShare {
+    if rules.adds_cabinets(share, larger, sizes, rules.widest(share.shelves)) {
       rules.is_arrangement(larger, pieces)
     }
   } by {
@@ -128,26 +128,32 @@ proof fn cabinets_are_enough(survey: Survey, pieces: [Piece], start: Int) {
         not rules.is_in_cabinet_with(larger.shelves, pieces[i - 1].shelf, pieces[i].shelf)
       }
     } by {
-      neighbors_stay_apart(survey, larger, pieces, start, i)
+      neighbors_stay_apart(share, larger, pieces, start, i)
     }
 
     planner.neighbors_apart_is_enough(larger.shelves, pieces)
   }
 }
 
-proof fn neighbors_stay_apart(survey: Survey, larger: Survey, pieces: [Piece], start: Int, i: Int) {
-  require lacks_from(survey, pieces, start)
+proof fn neighbors_stay_apart(
+  share: RoomShare,
+  larger: RoomShare,
+  pieces: [Piece],
+  start: Int,
+  i: Int,
+) {
+  require lacks_from(share, pieces, start)
   require rules.adds_cabinets(
-    survey,
+    share,
     larger,
     group_sizes(pieces[start..]),
-    rules.widest(survey.shelves),
+    rules.widest(share.shelves),
   )
   require 0 < i < pieces.size, rules.must_be_apart(pieces[i - 1], pieces[i])
   claim not rules.is_in_cabinet_with(larger.shelves, pieces[i - 1].shelf, pieces[i].shelf)
 
   if i >= start {
-    left_over_has_no_gaps(survey, pieces, start)
+    left_over_has_no_gaps(share, pieces, start)
     if i > start {
       group_begins(pieces[start..], i - start)
     } else {
