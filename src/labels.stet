@@ -14,19 +14,19 @@ const cut_line = "-".repeat(72)
 // the number of the last crate before it that goes to the same room.
 data Crate { share: read RoomShare, pieces: [Piece], positions: [i128], previous: Size }
 
-pub fn write(rooms: [RoomPlan]) -> Text {
-  proved require every room in rooms { rules.is_arrangement(room.share, room.pieces) }
-  proved require every room in rooms {
-    every piece in room.pieces { piece.shelf < room.share.shelves.size }
+pub fn write(plans: [RoomPlan]) -> Text {
+  proved require every plan in plans { rules.is_arrangement(plan.share, plan.pieces) }
+  proved require every plan in plans {
+    every piece in plan.pieces { piece.shelf < plan.share.room.shelves.size }
   }
 
-  positions_by_room = rooms.map(room => find_positions(room.share, room.pieces))
+  positions_by_room = plans.map(plan => find_positions(plan.share, plan.pieces))
   var crates = List<Crate>()
-  for index, room in rooms {
+  for index, plan in plans {
     var first = 0, previous: Size = 0
-    for pieces in room.pieces.chunks_by(piece => piece.crate) {
+    for pieces in plan.pieces.chunks_by(piece => piece.crate) {
       positions = positions_by_room[index][first..first + pieces.size]
-      crates.push(Crate { share: room.share, pieces, positions, previous })
+      crates.push(Crate { share: plan.share, pieces, positions, previous })
       first += pieces.size
       previous = pieces[0].crate
     }
@@ -51,7 +51,7 @@ fn find_positions(share: RoomShare, pieces: [Piece]) -> List<i128> {
   claim every i, piece in pieces {
     0 <= result[i]
       and result[i] + rules.grown(piece.to - piece.from, piece.run.growth)
-        <= rules.width_at(share.shelves, piece.shelf) * 10_000
+        <= rules.width_at(share.room.shelves, piece.shelf) * 10_000
   }
 
   var positions = List<i128>(), files_end: i128 = 0, growth_end: i128 = 0
@@ -81,7 +81,7 @@ fn find_positions(share: RoomShare, pieces: [Piece]) -> List<i128> {
 
   prove every i, piece in pieces {
     positions[i] + rules.grown(piece.to - piece.from, piece.run.growth)
-      <= rules.width_at(share.shelves, piece.shelf) * 10_000
+      <= rules.width_at(share.room.shelves, piece.shelf) * 10_000
   } by {
     planner.fits_so_far(share, pieces, i)
   }
@@ -94,10 +94,10 @@ fn label(crate: Crate, crate_count: Size) -> Text {
   var text = "{cut_line}\nCRATE {pieces[0].crate} of {crate_count}\n", first = 0
   for of_run in pieces.chunks_by(piece => piece.run) {
     add_files(edit text, share, of_run)
-    shelf = share.shelves[of_run[0].shelf]
+    shelf = share.room.shelves[of_run[0].shelf]
     text.add("To     ")
-    if share.room_name is some(name) { text.add("room {name}, ") }
-    text.add("cabinet {share.cabinets[shelf.cabinet]}, shelf {shelf.number}, ")
+    if share.room.name is some(name) { text.add("room {name}, ") }
+    text.add("cabinet {share.room.cabinets[shelf.cabinet]}, shelf {shelf.number}, ")
     if positions[first] == 0 {
       text.add("at the left end\n")
     } else {
@@ -131,20 +131,20 @@ fn add_files(edit text: Text, share: RoomShare, pieces: [Piece]) {
 // Mixing the crates moves no file to another shelf, or to another spot on its shelf.
 pub proof fn mixing_moves_no_file(survey: Survey, mixed: Survey, room: Size) {
   require rules.differ_only_in_mixing(survey, mixed), room < survey.rooms.size
-  claim if move_planner.plan(survey) returns rooms
+  claim if move_planner.plan(survey) returns plans
       and move_planner.plan(mixed) returns again
-      and find_positions(rooms[room].share, rooms[room].pieces) returns positions
+      and find_positions(plans[room].share, plans[room].pieces) returns positions
       and find_positions(again[room].share, again[room].pieces) returns mixed_positions {
-    rules.stand_alike(rooms[room].pieces, positions, again[room].pieces, mixed_positions)
+    rules.stand_alike(plans[room].pieces, positions, again[room].pieces, mixed_positions)
   }
 
-  if move_planner.plan(survey) returns rooms
+  if move_planner.plan(survey) returns plans
       and move_planner.plan(mixed) returns again
-      and find_positions(rooms[room].share, rooms[room].pieces) returns positions
+      and find_positions(plans[room].share, plans[room].pieces) returns positions
       and find_positions(again[room].share, again[room].pieces) returns mixed_positions {
     best_plans_stand_alike(
-      rooms[room].share,
-      rooms[room].pieces,
+      plans[room].share,
+      plans[room].pieces,
       positions,
       again[room].pieces,
       mixed_positions,

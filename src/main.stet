@@ -27,12 +27,12 @@ data Outcome { output: Text = "", complaint: Text? = none, exit_code: u8 = 0 }
 fn show_plan(survey: Survey) -> Outcome {
   claim result.exit_code == if rules.can_all_fit(survey) { 0 } else { does_not_fit }
 
-  rooms = move_planner.plan(survey) catch too_long {
+  plans = move_planner.plan(survey) catch too_long {
     return Outcome { output: shortage.report_too_long(survey, too_long), exit_code: does_not_fit }
   }
 
-  list = shelf_list.write(rooms)
-  lacking = shortage.report(rooms) else return Outcome { output: list }
+  list = shelf_list.write(plans)
+  lacking = shortage.report(plans) else return Outcome { output: list }
   Outcome { output: "{list}\n{lacking}", exit_code: does_not_fit }
 }
 
@@ -43,18 +43,18 @@ fn show_labels(survey: Survey) -> Outcome {
   claim (result.complaint is none) == rules.can_all_fit(survey)
   claim rules.can_all_fit(survey) or result.output.is_empty()
 
-  rooms = move_planner.plan(survey) catch too_long {
+  plans = move_planner.plan(survey) catch too_long {
     return Outcome {
       complaint: shortage.report_too_long(survey, too_long),
       exit_code: does_not_fit,
     }
   }
 
-  if shortage.report(rooms) is some(lacking) {
+  if shortage.report(plans) is some(lacking) {
     return Outcome { complaint: lacking, exit_code: does_not_fit }
   }
 
-  Outcome { output: labels.write(rooms) }
+  Outcome { output: labels.write(plans) }
 }
 
 fn report_error(exit_code: u8, message: Str) -> u8 {

@@ -38,14 +38,14 @@ pub fn plan(survey: Survey) -> List<RoomPlan> {
 
   shares = survey.shares()
   proof movable_in_each_room(survey, shares)
-  var rooms = plan_each(shares)
-  spec alone = rooms
-  number_crates(survey, edit rooms)
-  prove every room, own in rooms { rules.is_best_arrangement(own.share, own.pieces) } by {
+  var plans = plan_each(shares)
+  spec alone = plans
+  number_crates(survey, edit plans)
+  prove every room, own in plans { rules.is_best_arrangement(own.share, own.pieces) } by {
     crates_do_not_matter(own.share, alone[room].pieces, own.pieces)
   }
 
-  rooms
+  plans
 }
 
 // Each room's crates are numbered from 1.
@@ -55,39 +55,39 @@ fn plan_each(take shares: List<RoomShare>) -> List<RoomPlan> {
   claim if succeeds { are_plans_of(old shares, result) }
 
   room_count = shares.size
-  var rooms = List<RoomPlan>(), too_long = List<Entry>()
+  var plans = List<RoomPlan>(), too_long = List<Entry>()
   for done, share in take shares {
-    invariant (rooms.size == done) == every each in (old shares)[..done] { is_all_movable(each) }
-    invariant if rooms.size == done { are_plans_of((old shares)[..done], rooms) }
+    invariant (plans.size == done) == every each in (old shares)[..done] { is_all_movable(each) }
+    invariant if plans.size == done { are_plans_of((old shares)[..done], plans) }
 
     pieces = planner.plan(share) catch e {
       for index in e.entries { too_long.push(share.entries[index]) }
       continue
     }
 
-    rooms.push(RoomPlan { share, pieces })
+    plans.push(RoomPlan { share, pieces })
   }
 
-  if rooms.size < room_count {
+  if plans.size < room_count {
     too_long.sort_by_int(entry => entry.line_number)
     fail TooLong { entries: too_long }
   }
 
-  rooms
+  plans
 }
 
 // Goes through the files as the packers do, and gives each crate that they begin the next number.
-fn number_crates(survey: Survey, edit rooms: List<RoomPlan>) {
-  proved require is_planned(survey, rooms)
+fn number_crates(survey: Survey, edit plans: List<RoomPlan>) {
+  proved require is_planned(survey, plans)
   claim terminates
-  claim is_renumbered(old rooms, rooms)
+  claim is_renumbered(old plans, plans)
   claim any all: rules.Packing {
-    rules.is_packing(survey, all.pieces) and rules.delivers(survey, all.pieces, rooms)
+    rules.is_packing(survey, all.pieces) and rules.delivers(survey, all.pieces, plans)
   }
 
-  spec alone = rooms
+  spec alone = plans
   spec var packed: [Piece] = []
-  var next_pieces = List<Size>.filled(rooms.size, 0), crate_count: Size = 0
+  var next_pieces = List<Size>.filled(plans.size, 0), crate_count: Size = 0
   var open_crate: (Size, Size)? = none  // its room, and the number that it had in that room
   for index, entry in survey.entries {
     // The entries before this one are packed, and each room's share of them has its new numbers.
@@ -95,7 +95,7 @@ fn number_crates(survey: Survey, edit rooms: List<RoomPlan>) {
     invariant rules.total_length(packed) == survey.entries[..index].sum(each => each.length)
     invariant is_packed_from(survey, alone, next_pieces, packed)
     invariant is_crated(survey, alone, next_pieces, packed, open_crate, crate_count)
-    invariant is_numbered(alone, rooms, packed)
+    invariant is_numbered(alone, plans, packed)
 
     room = entry.run.destination
     var from = 0
@@ -110,36 +110,36 @@ fn number_crates(survey: Survey, edit rooms: List<RoomPlan>) {
         == survey.entries[..index].sum(each => each.length) + from
       invariant is_packed_from(survey, alone, next_pieces, packed)
       invariant is_crated(survey, alone, next_pieces, packed, open_crate, crate_count)
-      invariant is_numbered(alone, rooms, packed)
+      invariant is_numbered(alone, plans, packed)
       decreases entry.length - from
 
       proof next_piece_is_there(survey, alone, next_pieces, packed, index, from)
-      spec before = rooms
+      spec before = plans
       spec next_before = next_pieces
       spec open_before = open_crate
       spec count_before = crate_count
-      edit piece = rooms[room].pieces[next_pieces[room]]
+      edit piece = plans[room].pieces[next_pieces[room]]
       if open_crate != (room, piece.crate) { crate_count += 1 }
       open_crate = (room, piece.crate)
       piece.crate = crate_count
       from = piece.to
       next_pieces[room] += 1
 
-      spec added = Piece { ..rooms[room].pieces[next_before[room]], entry: index }
+      spec added = Piece { ..plans[room].pieces[next_before[room]], entry: index }
       proof adding_moves_on(survey, alone, next_before, next_pieces, packed, added)
       proof adding_is_packed_from(survey, alone, next_before, next_pieces, packed, added)
       proof adding_is_crated(
         survey, alone, next_before, next_pieces, packed, added, open_before, count_before,
         open_crate,
       )
-      proof adding_is_numbered(alone, before, rooms, packed, added)
+      proof adding_is_numbered(alone, before, plans, packed, added)
       spec packed = packed + [added]
     }
   }
 
-  proof all_is_delivered(survey, alone, rooms, next_pieces, packed)
+  proof all_is_delivered(survey, alone, plans, next_pieces, packed)
 
   // The pieces in the order that they were numbered are the packing that's claimed.
   spec all = rules.Packing { pieces: packed }
-  prove rules.is_packing(survey, all.pieces) and rules.delivers(survey, all.pieces, rooms)
+  prove rules.is_packing(survey, all.pieces) and rules.delivers(survey, all.pieces, plans)
 }

@@ -90,16 +90,16 @@ pub fn plan(share: RoomShare) -> List<Piece> {
     every crate: Int { rules.crate_load(result, crate) <= share.crate_length }
   }
 
-  claim if succeeds { rules.fits_shelves(share.shelves, result) }
-  claim if succeeds { rules.keeps_apart(share.shelves, result) }
+  claim if succeeds { rules.fits_shelves(share.room.shelves, result) }
+  claim if succeeds { rules.keeps_apart(share.room.shelves, result) }
   claim if succeeds { rules.is_best_arrangement(share, result) }
 
   // However growth is counted, nobody arrives with files that are too long for their shelf today.
   claim if succeeds {
-    every index, shelf in share.shelves { rules.length_on_shelf(result, index) <= shelf.width }
+    every index, shelf in share.room.shelves { rules.length_on_shelf(result, index) <= shelf.width }
   }
 
-  widest = widest_shelf(share.shelves)
+  widest = widest_shelf(share.room.shelves)
   too_long = find_too_long(share, widest)
   if not too_long.is_empty() { fail TooLong { entries: too_long } }
 
@@ -129,7 +129,7 @@ pub fn plan(share: RoomShare) -> List<Piece> {
     }
   }
 
-  prove every index, shelf in share.shelves {
+  prove every index, shelf in share.room.shelves {
     rules.length_on_shelf(packer.pieces, index) <= shelf.width
   } by {
     growth_only_adds(packer.pieces, index)
@@ -154,7 +154,7 @@ fn Packer.add_piece(
   from: Length,
 ) -> Piece {
   proved require is_sound(self, share), index < share.entries.size
-  proved require widest == rules.widest(share.shelves)
+  proved require widest == rules.widest(share.room.shelves)
   proved require from < share.entries[index].length and from % share.entries[index].step == 0
   proved require can_move(share.entries[index], share.crate_length, widest)
   claim terminates
@@ -182,8 +182,8 @@ fn Packer.add_piece(
   piece = Piece { entry: index, run: entry.run, from, to, crate, shelf }
 
   proof adding_fits_crate(share, @pieces, piece, in_crate)
-  proof adding_fits_shelf(share.shelves, @pieces, piece, on_shelf)
-  proof adding_keeps_apart(share.shelves, @pieces, piece)
+  proof adding_fits_shelf(share.room.shelves, @pieces, piece, on_shelf)
+  proof adding_keeps_apart(share.room.shelves, @pieces, piece)
   proof adding_wastes_no_shelf(share, @pieces, piece, @on_shelf)
   @pieces.push(piece)
   @in_crate = in_crate + piece.length()
@@ -201,7 +201,7 @@ fn find_shelf(
   run: Run,
   block: Int,
 ) -> (Size, i128) {
-  proved require widest == rules.widest(share.shelves)
+  proved require widest == rules.widest(share.room.shelves)
   proved require rules.grown(block, run.growth) <= widest * 10_000
   claim terminates
   claim result.1 + rules.grown(block, run.growth) <= width_of(share, widest, result.0) * 10_000
@@ -209,7 +209,7 @@ fn find_shelf(
     result.0 >= before.shelf
       and result.1 == (if result.0 == before.shelf { taken } else { 0 })
       and (may_share_cabinet(before.run.department, run.department)
-        or not rules.is_in_cabinet_with(share.shelves, before.shelf, result.0))
+        or not rules.is_in_cabinet_with(share.room.shelves, before.shelf, result.0))
   } else {
     result.1 == 0
   }
@@ -224,12 +224,12 @@ fn find_shelf(
       shelf = before.shelf
       on_shelf = taken
     } else {
-      shelf = next_cabinet(share.shelves, before.shelf)
+      shelf = next_cabinet(share.room.shelves, before.shelf)
     }
   }
 
   while on_shelf + room_for(block, run) > room_on(width_of(share, widest, shelf)) {
-    decreases (max(share.shelves.size - shelf, 0), if on_shelf == 0 { 0 } else { 1 })
+    decreases (max(share.room.shelves.size - shelf, 0), if on_shelf == 0 { 0 } else { 1 })
 
     shelf += 1
     on_shelf = 0
@@ -252,7 +252,7 @@ fn find_end(entry: Entry, from: Length, free_in_crate: Int, free_room: i128) -> 
 }
 
 fn width_of(share: RoomShare, widest: Length, shelf: Size) -> Length {
-  if shelf < share.shelves.size { share.shelves[shelf].width } else { widest }
+  if shelf < share.room.shelves.size { share.room.shelves[shelf].width } else { widest }
 }
 
 // Returns the first shelf after this one's cabinet. Each lacking shelf counts as a cabinet.

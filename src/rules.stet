@@ -130,10 +130,10 @@ pub spec fn must_be_apart(a: Piece, b: Piece) -> Bool {
 // After the pieces `before`, not even the start of this piece may go on the shelf.
 pub spec fn has_no_place(share: RoomShare, before: [Piece], piece: Piece, shelf: Int) -> Bool {
   needed = shelf_load(before, shelf) + least_room(share.entries, piece)
-  needed > width_at(share.shelves, shelf) * 10_000
+  needed > width_at(share.room.shelves, shelf) * 10_000
     or (before.last() is some(last)
       and must_be_apart(last, piece)
-      and is_in_cabinet_with(share.shelves, last.shelf, shelf))
+      and is_in_cabinet_with(share.room.shelves, last.shelf, shelf))
 }
 
 // No shelf is left behind, or passed over, while the next files could go on it.
@@ -150,7 +150,7 @@ pub spec fn takes_first_place(share: RoomShare, before: [Piece], piece: Piece) -
 pub spec fn is_movable(share: RoomShare, entry: Entry) -> Bool {
   block = min(entry.step, entry.length)
   block <= share.crate_length
-    and any shelf in share.shelves { grown(block, entry.run.growth) <= shelf.width * 10_000 }
+    and any shelf in share.room.shelves { grown(block, entry.run.growth) <= shelf.width * 10_000 }
 }
 
 // The pieces are a way to shelve all of the files, in order and within the rules. Anyone may have
@@ -159,8 +159,8 @@ pub spec fn is_arrangement(share: RoomShare, pieces: [Piece]) -> Bool {
   covers_up_to(share.entries, pieces, share.entries.size, 0)
     and (every piece in pieces { is_permitted_part(share.entries, piece) })
     and shelves_rise(pieces)
-    and fits_shelves(share.shelves, pieces)
-    and keeps_apart(share.shelves, pieces)
+    and fits_shelves(share.room.shelves, pieces)
+    and keeps_apart(share.room.shelves, pieces)
 }
 
 pub spec fn shelves_rise(pieces: [Piece]) -> Bool {
@@ -192,22 +192,24 @@ pub spec fn is_best_arrangement(share: RoomShare, pieces: [Piece]) -> Bool {
 // shelves. Their shelves may be wider than `width`, and any of them may be bought as several
 // smaller cabinets.
 pub spec fn adds_cabinets(share: RoomShare, larger: RoomShare, sizes: [Int], width: Int) -> Bool {
-  first = share.shelves.size
+  first = share.room.shelves.size
   identical(larger.entries, share.entries)
     and larger.crate_length == share.crate_length
-    and larger.shelves.size >= first + sizes.sum()
-    and share.shelves.is_prefix_of(larger.shelves)
-    and (every shelf in first..larger.shelves.size { larger.shelves[shelf].width >= width })
+    and larger.room.shelves.size >= first + sizes.sum()
+    and share.room.shelves.is_prefix_of(larger.room.shelves)
+    and (every shelf in first..larger.room.shelves.size {
+      larger.room.shelves[shelf].width >= width
+    })
     and every k in 0..sizes.size {
       shelf = first + sizes[..k].sum()
-      not is_in_cabinet_with(larger.shelves, shelf - 1, shelf)
+      not is_in_cabinet_with(larger.room.shelves, shelf - 1, shelf)
     }
 }
 
 // There's some way to crate the files and to put them all on the room's own shelves.
 pub spec fn can_fit(share: RoomShare) -> Bool {
   (every entry in share.entries { is_movable(share, entry) }) and any pieces: List<Piece> {
-    is_arrangement(share, pieces) and shelves_needed(pieces) <= share.shelves.size
+    is_arrangement(share, pieces) and shelves_needed(pieces) <= share.room.shelves.size
   }
 }
 
@@ -253,14 +255,12 @@ pub spec fn sent_to(entries: [Entry], room: Int) -> [Entry] {
   entries.filter(entry => entry.run.destination == room)
 }
 
-// The share has the survey's crates, and this room's name, cabinets and shelves.
+// The share has the survey's crates, and this room.
 pub spec fn has_room(survey: Survey, room: Int, share: RoomShare) -> Bool {
   0 <= room < survey.rooms.size
     and share.crate_length == survey.crate_length
     and share.is_mixed == survey.is_mixed
-    and share.room_name == survey.rooms[room].name
-    and identical(share.cabinets, survey.rooms[room].cabinets)
-    and identical(share.shelves, survey.rooms[room].shelves)
+    and identical(share.room, survey.rooms[room])
 }
 
 // The share is this room's, with just the files that were sent there, in their order.

@@ -10,28 +10,28 @@ const headings: List<Text> = [
   "Cabinet", "Shelf", "Width", "Files", "Growth", "Spare", "Crates", "Holds",
 ]
 
-pub fn write(rooms: [RoomPlan]) -> Text {
+pub fn write(plans: [RoomPlan]) -> Text {
   var text = ""
-  for index, room in rooms {
-    shelves = shelf_table(room.share, room.pieces)
-    name = room.share.room_name else return "{shelves}\n{totals(rooms, "building")}"
-    text.add("Room {name}\n{shelves}\n{totals(rooms[index..index + 1], "room")}\n")
+  for index, plan in plans {
+    shelves = shelf_table(plan.share, plan.pieces)
+    name = plan.share.room.name else return "{shelves}\n{totals(plans, "building")}"
+    text.add("Room {name}\n{shelves}\n{totals(plans[index..index + 1], "room")}\n")
   }
 
-  text + "Whole move\n{totals(rooms, "building")}"
+  text + "Whole move\n{totals(plans, "building")}"
 }
 
 fn shelf_table(share: RoomShare, pieces: [Piece]) -> Text {
   var rows: List<List<Text>> = [headings], next = 0
-  for index, shelf in share.shelves {
+  for index, shelf in share.room.shelves {
     start = next
     while next < pieces.size and pieces[next].shelf == index { next += 1 }
     rows.push(
-      row(share.cabinets[shelf.cabinet], "{shelf.number}", shelf.width, pieces[start..next])
+      row(share.room.cabinets[shelf.cabinet], "{shelf.number}", shelf.width, pieces[start..next])
     )
   }
 
-  widest = planner.widest_shelf(share.shelves)
+  widest = planner.widest_shelf(share.room.shelves)
   for index, contents in pieces[next..].chunks_by(piece => piece.shelf) {
     rows.push(row("(lacking)", "{index + 1}", widest, contents))
   }
@@ -77,13 +77,13 @@ fn crate_ranges(pieces: [Piece]) -> Text {
 }
 
 // `place` is what these rooms make up, as in "The room has".
-fn totals(rooms: [RoomPlan], place: Str) -> Text {
-  files = write_mm(rooms.sum(room => room.pieces.sum(piece => i128(piece.length()))))
-  growth = room_rounded_up(rooms.sum(room => growth_of(room.pieces)))
-  crates = rooms.sum(room => room.pieces.chunks_by(piece => piece.crate).size).with_noun("crate")
-  filled = shelf_count(rooms.sum(room => room.pieces.chunks_by(piece => piece.shelf).size))
-  shelves = shelf_count(rooms.sum(room => room.share.shelves.size))
-  shelving = write_mm(rooms.sum(room => room.share.shelves.sum(shelf => i128(shelf.width))))
+fn totals(plans: [RoomPlan], place: Str) -> Text {
+  files = write_mm(plans.sum(plan => plan.pieces.sum(piece => i128(piece.length()))))
+  growth = room_rounded_up(plans.sum(plan => growth_of(plan.pieces)))
+  crates = plans.sum(plan => plan.pieces.chunks_by(piece => piece.crate).size).with_noun("crate")
+  filled = shelf_count(plans.sum(plan => plan.pieces.chunks_by(piece => piece.shelf).size))
+  shelves = shelf_count(plans.sum(plan => plan.share.room.shelves.size))
+  shelving = write_mm(plans.sum(plan => plan.share.room.shelves.sum(shelf => i128(shelf.width))))
 
   var text = "{files} of files and {growth} of growth take {crates} and {filled}.\n"
   text.add("The {place} has {shelves}, {shelving} in all.\n")

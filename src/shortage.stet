@@ -19,19 +19,21 @@ spec fn Shortage.cabinet_sizes(self) -> [Int] { @cabinets.map(cabinet => cabinet
 // Returns none if every piece has one of the room's shelves.
 fn find(share: RoomShare, pieces: [Piece]) -> Shortage? {
   proved require rules.is_best_arrangement(share, pieces)
-  claim (result is none) == every piece in pieces { piece.shelf < share.shelves.size }
+  claim (result is none) == every piece in pieces { piece.shelf < share.room.shelves.size }
   claim if result is some(shortage) {
-    shortage.width == rules.widest(share.shelves)
-      and shortage.count == rules.shelves_needed(pieces) - share.shelves.size
+    shortage.width == rules.widest(share.room.shelves)
+      and shortage.count == rules.shelves_needed(pieces) - share.room.shelves.size
       and shortage.start < pieces.size
-      and every i, piece in pieces { (i >= shortage.start) == (piece.shelf >= share.shelves.size) }
+      and every i, piece in pieces {
+        (i >= shortage.start) == (piece.shelf >= share.room.shelves.size)
+      }
   }
 
   // Nobody is told to buy a shelf that they could do without.
   claim if result is some(shortage) {
     shortage.count > 0 and every rival: List<Piece> {
       if rules.is_arrangement(share, rival) {
-        rules.shelves_needed(rival) >= share.shelves.size + shortage.count
+        rules.shelves_needed(rival) >= share.room.shelves.size + shortage.count
       }
     }
   }
@@ -43,12 +45,12 @@ fn find(share: RoomShare, pieces: [Piece]) -> Shortage? {
       and every larger: RoomShare {
         if rules.adds_cabinets(share, larger, shortage.cabinet_sizes(), shortage.width) {
           rules.is_arrangement(larger, pieces)
-            and rules.shelves_needed(pieces) <= larger.shelves.size
+            and rules.shelves_needed(pieces) <= larger.room.shelves.size
         }
       }
   }
 
-  start = try pieces.find_where(piece => piece.shelf >= share.shelves.size)
+  start = try pieces.find_where(piece => piece.shelf >= share.room.shelves.size)
   left_over = pieces[start..]
   cabinets = cabinet_groups(left_over)
     .map(group => NewCabinet { size: shelves_spanned(group), pieces: group })
@@ -58,33 +60,33 @@ fn find(share: RoomShare, pieces: [Piece]) -> Shortage? {
   Shortage {
     start,
     count: shelves_spanned(left_over),
-    width: planner.widest_shelf(share.shelves),
+    width: planner.widest_shelf(share.room.shelves),
     cabinets,
   }
 }
 
 // Returns what to add in each room that lacks shelving, or none if no room does.
-pub fn report(rooms: [RoomPlan]) -> Text? {
-  proved require every room in rooms { rules.is_best_arrangement(room.share, room.pieces) }
-  claim (result is none) == every room in rooms {
-    every piece in room.pieces { piece.shelf < room.share.shelves.size }
+pub fn report(plans: [RoomPlan]) -> Text? {
+  proved require every plan in plans { rules.is_best_arrangement(plan.share, plan.pieces) }
+  claim (result is none) == every plan in plans {
+    every piece in plan.pieces { piece.shelf < plan.share.room.shelves.size }
   }
 
-  reports = rooms.filter_map(room => report_room(room.share, room.pieces))
+  reports = plans.filter_map(plan => report_room(plan.share, plan.pieces))
   if reports.is_empty() { none } else { reports.join("\n") }
 }
 
 // Returns what to add, or none if every piece has one of the room's shelves.
 fn report_room(share: RoomShare, pieces: [Piece]) -> Text? {
   proved require rules.is_best_arrangement(share, pieces)
-  claim (result is none) == every piece in pieces { piece.shelf < share.shelves.size }
+  claim (result is none) == every piece in pieces { piece.shelf < share.room.shelves.size }
 
   Shortage { start, count, width, cabinets } = try find(share, pieces)
   left_over = pieces[start..]
   files = wording.total_length(left_over)
   grown = room_rounded_up(left_over.sum(piece => piece.room()))
   line_number = share.entries[left_over[0].entry].line_number
-  place = in_room(share.room_name)
+  place = in_room(share.room.name)
 
   var text = "The files don't fit{place}: {write_mm(i128(width) * count)} of shelving is lacking, "
   text.add("as {shelf_count(count)} of {write_mm(width)}.\n")
@@ -95,7 +97,7 @@ fn report_room(share: RoomShare, pieces: [Piece]) -> Text? {
     text.add("  {shelf_count(cabinet.size)} for {owners(cabinet.pieces)}\n")
   }
 
-  empty = share.shelves.size - pieces[..start].chunks_by(piece => piece.shelf).size
+  empty = share.room.shelves.size - pieces[..start].chunks_by(piece => piece.shelf).size
   if empty > 0 {
     text.add(
       "Left empty, for being too narrow or to keep departments apart: {shelf_count(empty)}.\n"
@@ -156,7 +158,7 @@ pub proof fn adding_is_enough(share: RoomShare, larger: RoomShare) {
     // `plan` accepts every share whose entries are movable.
     (every entry in larger.entries { rules.is_movable(larger, entry) })
       and if planner.plan(larger) returns again {
-        every piece in again { piece.shelf < larger.shelves.size }
+        every piece in again { piece.shelf < larger.room.shelves.size }
       }
   }
 }
@@ -164,13 +166,13 @@ pub proof fn adding_is_enough(share: RoomShare, larger: RoomShare) {
 // The same for a whole survey: whoever adds a room's cabinets in that room lacks nothing there,
 // whatever they do to the other rooms' shelves.
 pub proof fn adding_in_room_is_enough(survey: Survey, larger: Survey, room: Size) {
-  claim if move_planner.plan(survey) returns rooms
+  claim if move_planner.plan(survey) returns plans
       and move_planner.plan(larger) returns again
-      and room < rooms.size
+      and room < plans.size
       and room < again.size
-      and find(rooms[room].share, rooms[room].pieces) returns some(shortage)
+      and find(plans[room].share, plans[room].pieces) returns some(shortage)
       and rules.adds_cabinets(
-        rooms[room].share,
+        plans[room].share,
         again[room].share,
         shortage.cabinet_sizes(),
         shortage.width,
@@ -188,9 +190,9 @@ pub proof fn mixing_lacks_the_same(survey: Survey, mixed: Survey, room: Size) {
     rules.is_movable_to_room(mixed, entry) == rules.is_movable_to_room(survey, entry)
   }
 
-  claim if move_planner.plan(survey) returns rooms
+  claim if move_planner.plan(survey) returns plans
       and move_planner.plan(mixed) returns again
-      and find(rooms[room].share, rooms[room].pieces) returns lacking
+      and find(plans[room].share, plans[room].pieces) returns lacking
       and find(again[room].share, again[room].pieces) returns mixed_lacking {
     mixed_lacking?.count == lacking?.count and mixed_lacking?.width == lacking?.width
   }

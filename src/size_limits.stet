@@ -32,8 +32,8 @@ pub fn find_excess(survey: Survey, limit: Int) -> Excess? {
   // Adding the shelves that are lacking has to be enough, however many they are.
   listed = survey.rooms.sum(room => room.shelves.size)
   if listed <= limit { return none }
-  rooms = move_planner.plan(survey) catch move_planner.TooLong(_) { return :listed }
-  if listed - rooms.sum(room => count_added(room)) > limit { :listed } else { none }
+  plans = move_planner.plan(survey) catch move_planner.TooLong(_) { return :listed }
+  if listed - plans.sum(plan => count_added(plan)) > limit { :listed } else { none }
 }
 
 // Counts each room's grown files in its own widest shelves, rounded up.
@@ -53,9 +53,9 @@ fn length_in_shelves(survey: Survey) -> i128 {
 
 // Counts the shelves of the room's last cabinets, if they're just what it would lack without them:
 // they all get files and leave none over, and they're as wide as the widest before them.
-fn count_added(room: RoomPlan) -> Int {
-  shelves = room.share.shelves
-  filled = Set.of(room.pieces.map(piece => piece.shelf))
+fn count_added(plan: RoomPlan) -> Int {
+  shelves = plan.share.room.shelves
+  filled = Set.of(plan.pieces.map(piece => piece.shelf))
   if filled.has(shelves.size) { return 0 }
 
   var widest = 0, last_own_cabinet = 0

@@ -33,7 +33,7 @@ pub data Entry {
 // `cabinet` is an index into the room's cabinets, and `number` counts from 1 in that cabinet.
 pub data Shelf { cabinet: Size, number: Size, width: PositiveLength }
 
-// A cabinet's shelves are next to each other in the list.
+// These are in the order that they're filled, so a cabinet's shelves are next to each other.
 pub type Shelves = List<Shelf> where every i in 1..it.size { it[i - 1].cabinet <= it[i].cabinet }
 
 // A survey that gives no rooms has just one, with no name.
@@ -49,11 +49,9 @@ pub data Survey {
 
 // One room's cabinets and the files that are sent to it, as if they were the whole survey.
 pub data RoomShare {
-  room_name: Text?,
+  room: Room,
   crate_length: PositiveLength,
   is_mixed: Bool,
-  cabinets: List<Text>,
-  shelves: Shelves,      // in the order that they're filled
   entries: List<Entry>,  // in filing order
 }
 
@@ -62,13 +60,8 @@ pub fn Survey.shares(self) -> List<RoomShare> {
   claim result.size == @rooms.size
   claim every room, share in result { rules.is_share_of(self, room, share) }
 
-  var shares = @rooms.map(room => RoomShare {
-    room_name: room.name,
-    crate_length: @crate_length,
-    is_mixed: @is_mixed,
-    cabinets: room.cabinets,
-    shelves: room.shelves,
-    entries: [],
+  var shares = @rooms.map(room => {
+    RoomShare { room, crate_length: @crate_length, is_mixed: @is_mixed, entries: [] }
   })
 
   for index, entry in @entries {

@@ -61,9 +61,9 @@ proof fn never_behind(share: RoomShare, ours: [Piece], rival: [Piece], i: Int, j
       <= taken_at(rival, j, rival[j].to)
     if our_last >= 0 {
       // Nor did a department close that shelf to ours, or it would have closed it to the rival.
-      cabinets_rise(share.shelves)
+      cabinets_rise(share.room.shelves)
       prove if rules.must_be_apart(ours[our_last], ours[i]) {
-        not rules.is_in_cabinet_with(share.shelves, rival[their_last].shelf, rival[j].shelf)
+        not rules.is_in_cabinet_with(share.room.shelves, rival[their_last].shelf, rival[j].shelf)
       }
     }
 
@@ -115,7 +115,8 @@ proof fn load_before(share: RoomShare, pieces: [Piece], i: Int, shelf: Int) {
 // A shelf that holds all of its pieces also holds them as far as this one.
 pub proof fn fits_so_far(share: RoomShare, pieces: [Piece], i: Int) {
   require rules.is_arrangement(share, pieces), 0 <= i < pieces.size
-  claim taken_at(pieces, i, pieces[i].to) <= rules.width_at(share.shelves, pieces[i].shelf) * 10_000
+  claim taken_at(pieces, i, pieces[i].to)
+    <= rules.width_at(share.room.shelves, pieces[i].shelf) * 10_000
 
   prove rules.shelf_load(pieces[i + 1..], pieces[i].shelf) >= 0
 }
@@ -128,7 +129,7 @@ proof fn reaches_next_break(from: Int, to: Int, entry: Entry) {
 pub proof fn start_fits_shelf(share: RoomShare, pieces: [Piece], i: Int) {
   require rules.is_arrangement(share, pieces), 0 <= i < pieces.size
   claim rules.least_room(share.entries, pieces[i])
-    <= rules.width_at(share.shelves, pieces[i].shelf) * 10_000
+    <= rules.width_at(share.room.shelves, pieces[i].shelf) * 10_000
 
   follows_the_one_before(share, pieces, i)
   load_before(share, pieces, i, pieces[i].shelf)

@@ -49,8 +49,8 @@ spec fn differ_only_in_crates(a: [Piece], b: [Piece]) -> Bool {
   }
 }
 
-spec fn is_renumbered(alone: [RoomPlan], rooms: [RoomPlan]) -> Bool {
-  rooms.size == alone.size and every room, own in rooms {
+spec fn is_renumbered(alone: [RoomPlan], plans: [RoomPlan]) -> Bool {
+  plans.size == alone.size and every room, own in plans {
     identical(own.share, alone[room].share)
       and differ_only_in_crates(alone[room].pieces, own.pieces)
   }
@@ -165,8 +165,8 @@ spec fn is_crated(
 }
 
 // The pieces that are packed have their new numbers, and the rest still have their old ones.
-spec fn is_numbered(alone: [RoomPlan], rooms: [RoomPlan], packed: [Piece]) -> Bool {
-  is_renumbered(alone, rooms) and every room, own in rooms {
+spec fn is_numbered(alone: [RoomPlan], plans: [RoomPlan], packed: [Piece]) -> Bool {
+  is_renumbered(alone, plans) and every room, own in plans {
     sent = rules.packed_for(packed, room)
     every i, piece in own.pieces {
       piece.crate == if i < sent.size { sent[i].crate } else { alone[room].pieces[i].crate }
@@ -280,35 +280,35 @@ proof fn adding_is_crated(
 proof fn adding_is_numbered(
   alone: [RoomPlan],
   before: [RoomPlan],
-  rooms: [RoomPlan],
+  plans: [RoomPlan],
   packed: [Piece],
   piece: Piece,
 ) {
   spec room = piece.run.destination
   spec at = rules.packed_for(packed, room).size
 
-  require is_numbered(alone, before, packed), is_renumbered(alone, rooms)
-  require every other, own in rooms {
+  require is_numbered(alone, before, packed), is_renumbered(alone, plans)
+  require every other, own in plans {
     every i, each in own.pieces {
       each.crate
         == if other == room and i == at { piece.crate } else { before[other].pieces[i].crate }
     }
   }
 
-  claim is_numbered(alone, rooms, packed + [piece])
+  claim is_numbered(alone, plans, packed + [piece])
 }
 
 proof fn all_is_delivered(
   survey: Survey,
   alone: [RoomPlan],
-  rooms: [RoomPlan],
+  plans: [RoomPlan],
   next: [Size],
   packed: [Piece],
 ) {
   require is_planned(survey, alone),
     has_reached(survey, alone, next, packed, survey.entries.size, 0)
-  require is_packed_from(survey, alone, next, packed), is_numbered(alone, rooms, packed)
-  claim rules.delivers(survey, packed, rooms)
+  require is_packed_from(survey, alone, next, packed), is_numbered(alone, plans, packed)
+  claim rules.delivers(survey, packed, plans)
 
   prove every room, own in alone { next[room] == own.pieces.size }
 }

@@ -6,11 +6,11 @@ spec fn is_sound(packer: Packer, share: RoomShare) -> Bool {
   pieces = packer.pieces
   rules.keeps_order(pieces, share.is_mixed)
     and rules.numbers_crates(pieces)
-    and rules.keeps_apart(share.shelves, pieces)
+    and rules.keeps_apart(share.room.shelves, pieces)
     and rules.wastes_no_shelf(share, pieces)
     and (every piece in pieces { rules.is_permitted_part(share.entries, piece) })
     and fits_crates(pieces, share.crate_length)
-    and rules.fits_shelves(share.shelves, pieces)
+    and rules.fits_shelves(share.room.shelves, pieces)
     and if pieces.last() is some(last) {
       packer.in_crate == rules.crate_load(pieces, last.crate)
         and packer.on_shelf == rules.shelf_load(pieces, last.shelf)
@@ -75,11 +75,11 @@ spec fn is_closed(
   room: Int,
   shelf: Int,
 ) -> Bool {
-  width = rules.width_at(share.shelves, shelf) * 10_000
+  width = rules.width_at(share.room.shelves, shelf) * 10_000
   before = last else return room > width
   (if shelf == before.shelf { taken } else { 0 }) + room > width
     or (not may_share_cabinet(before.run.department, run.department)
-      and rules.is_in_cabinet_with(share.shelves, before.shelf, shelf))
+      and rules.is_in_cabinet_with(share.room.shelves, before.shelf, shelf))
 }
 
 proof fn adding_wastes_no_shelf(share: RoomShare, pieces: [Piece], piece: Piece, taken: Int) {

@@ -7,9 +7,9 @@ proof fn uses_each_lacking_shelf(share: RoomShare, pieces: [Piece], i: Int) {
   require 0 <= i < pieces.size
 
   spec next = if i == 0 {
-    share.shelves.size
+    share.room.shelves.size
   } else {
-    max(pieces[i - 1].shelf + 1, share.shelves.size)
+    max(pieces[i - 1].shelf + 1, share.room.shelves.size)
   }
 
   claim pieces[i].shelf <= next
@@ -88,12 +88,12 @@ spec fn lacks_from(share: RoomShare, pieces: [Piece], start: Int) -> Bool {
   rules.is_arrangement(share, pieces)
     and rules.wastes_no_shelf(share, pieces)
     and 0 <= start < pieces.size
-    and every i, piece in pieces { (i >= start) == (piece.shelf >= share.shelves.size) }
+    and every i, piece in pieces { (i >= start) == (piece.shelf >= share.room.shelves.size) }
 }
 
 proof fn left_over_has_no_gaps(share: RoomShare, pieces: [Piece], start: Int) {
   require lacks_from(share, pieces, start)
-  claim has_no_gaps(pieces[start..]) and pieces[start].shelf == share.shelves.size
+  claim has_no_gaps(pieces[start..]) and pieces[start].shelf == share.room.shelves.size
 
   // The first lacking shelf is used, and none after it is passed over.
   uses_each_lacking_shelf(share, pieces, start)
@@ -106,10 +106,10 @@ proof fn cabinets_are_enough(share: RoomShare, pieces: [Piece], start: Int) {
   require lacks_from(share, pieces, start)
 
   spec sizes = group_sizes(pieces[start..])
-  claim share.shelves.size + sizes.sum() == rules.shelves_needed(pieces)
+  claim share.room.shelves.size + sizes.sum() == rules.shelves_needed(pieces)
   claim every size in sizes { size > 0 }
   claim every larger: RoomShare {
-    if rules.adds_cabinets(share, larger, sizes, rules.widest(share.shelves)) {
+    if rules.adds_cabinets(share, larger, sizes, rules.widest(share.room.shelves)) {
       rules.is_arrangement(larger, pieces)
     }
   }
@@ -117,21 +117,21 @@ proof fn cabinets_are_enough(share: RoomShare, pieces: [Piece], start: Int) {
   left_over_has_no_gaps(share, pieces, start)
   groups_span_shelves(pieces[start..])
   prove every larger: RoomShare {
-    if rules.adds_cabinets(share, larger, sizes, rules.widest(share.shelves)) {
+    if rules.adds_cabinets(share, larger, sizes, rules.widest(share.room.shelves)) {
       rules.is_arrangement(larger, pieces)
     }
   } by {
     // The same pieces do for the larger room, since none of its shelves is narrower.
-    prove rules.fits_shelves(larger.shelves, pieces)
+    prove rules.fits_shelves(larger.room.shelves, pieces)
     prove every i in 1..pieces.size {
       if rules.must_be_apart(pieces[i - 1], pieces[i]) {
-        not rules.is_in_cabinet_with(larger.shelves, pieces[i - 1].shelf, pieces[i].shelf)
+        not rules.is_in_cabinet_with(larger.room.shelves, pieces[i - 1].shelf, pieces[i].shelf)
       }
     } by {
       neighbors_stay_apart(share, larger, pieces, start, i)
     }
 
-    planner.neighbors_apart_is_enough(larger.shelves, pieces)
+    planner.neighbors_apart_is_enough(larger.room.shelves, pieces)
   }
 }
 
@@ -147,10 +147,10 @@ proof fn neighbors_stay_apart(
     share,
     larger,
     group_sizes(pieces[start..]),
-    rules.widest(share.shelves),
+    rules.widest(share.room.shelves),
   )
   require 0 < i < pieces.size, rules.must_be_apart(pieces[i - 1], pieces[i])
-  claim not rules.is_in_cabinet_with(larger.shelves, pieces[i - 1].shelf, pieces[i].shelf)
+  claim not rules.is_in_cabinet_with(larger.room.shelves, pieces[i - 1].shelf, pieces[i].shelf)
 
   if i >= start {
     left_over_has_no_gaps(share, pieces, start)
@@ -160,6 +160,6 @@ proof fn neighbors_stay_apart(
       prove group_sizes(pieces[start..])[..0].sum() == 0
     }
 
-    prove not rules.is_in_cabinet_with(larger.shelves, pieces[i].shelf - 1, pieces[i].shelf)
+    prove not rules.is_in_cabinet_with(larger.room.shelves, pieces[i].shelf - 1, pieces[i].shelf)
   }
 }
