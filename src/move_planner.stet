@@ -1,16 +1,12 @@
 // Plans each room by itself, and then numbers the crates through the whole move.
 part proofs/move_planner
 
-import ./planner { Piece }
+import ./planner { Piece, TooLong }
 import ./rules
 import ./surveys { Entry, RoomShare, Survey }
 
 // The pieces' entries and shelves are the room's own, and their crates' numbers are the move's.
 pub data RoomPlan { share: RoomShare, pieces: List<Piece> }
-
-// The files that can't be split small enough for a crate or for any shelf in their room, in the
-// survey's order.
-pub data TooLong { entries: List<Entry> }
 
 // Returns a plan for each room, in the order of the rooms.
 pub fn plan(survey: Survey) -> List<RoomPlan> {
@@ -61,7 +57,7 @@ fn plan_each(take shares: List<RoomShare>) -> List<RoomPlan> {
     invariant if plans.size == done { are_plans_of((old shares)[..done], plans) }
 
     pieces = planner.plan(share) catch e {
-      for index in e.entries { too_long.push(share.entries[index]) }
+      too_long.extend(e.entries)
       continue
     }
 

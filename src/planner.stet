@@ -17,8 +17,9 @@ pub fn Piece.length(self) -> Int { @to - @from }
 
 pub fn Piece.room(self) -> i128 { room_for(@length(), @run.value) }
 
-// The entries that can't be split small enough for a crate or for any shelf, by their indexes.
-pub data TooLong { entries: List<Size> }
+// The entries that can't be split small enough for a crate or for any shelf in their room, in the
+// survey's order.
+pub data TooLong { entries: List<Entry> }
 
 // Returns the room that files take once they have grown. Room is counted in ten-thousandths of a
 // tick, so that growth is exact too.
@@ -56,18 +57,6 @@ fn may_share_crate(share: RoomShare, before: Run, run: Run) -> Bool {
     or (share.is_mixed and before.department == run.department and not run.follows_other_room)
 }
 
-fn find_too_long(share: RoomShare, widest: Length) -> List<Size> {
-  claim result.is_empty()
-    == every entry in share.entries { can_move(entry, share.crate_length, widest) }
-
-  var too_long = List<Size>()
-  for index, entry in share.entries {
-    if not can_move(entry, share.crate_length, widest) { too_long.push(index) }
-  }
-
-  too_long
-}
-
 // Returns the pieces in filing order.
 pub fn plan(share: RoomShare) -> List<Piece> {
   claim terminates
@@ -100,7 +89,7 @@ pub fn plan(share: RoomShare) -> List<Piece> {
   }
 
   widest = widest_shelf(share.room.shelves)
-  too_long = find_too_long(share, widest)
+  too_long = share.entries.filter(entry => not can_move(entry, share.crate_length, widest))
   if not too_long.is_empty() { fail TooLong { entries: too_long } }
 
   var packer = Packer {}

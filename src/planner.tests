@@ -89,7 +89,7 @@ test "files that can't be split to fit a crate or any shelf are all named" {
     run Quotes: growth 20%
     from fits: 750 mm
     from wide: 751 mm
-    """) fails TooLong { entries: [1, 3] }
+    """) fails TooLong { entries: [Entry { origin: "long", .. }, Entry { origin: "wide", .. }] }
 }
 
 test "the largest lengths and growth don't overflow" {
@@ -111,7 +111,7 @@ test "a plan keeps every rule, and no other arrangement needs fewer shelves" (sm
   pieces = plan(share) catch e {
     var too_long = blocks.filter(block => office.is_too_long(block)).map(block => block.place)
     too_long.dedup()
-    expect e.entries.map(index => Int(index)) == too_long
+    expect e.entries.map(entry => entry.origin) == too_long.map(place => "P{place}")
     return
   }
 

@@ -2,8 +2,8 @@
 part proofs/shortage
 
 import ./lengths { Length, write_mm }
-import ./move_planner { RoomPlan, TooLong }
-import ./planner { Piece }
+import ./move_planner { RoomPlan }
+import ./planner { Piece, TooLong }
 import ./rules
 import ./surveys { RoomShare, Survey }
 import ./wording { room_rounded_up, shelf_count }

@@ -32,7 +32,7 @@ pub fn find_excess(survey: Survey, limit: Int) -> Excess? {
   // Adding the shelves that are lacking has to be enough, however many they are.
   listed = survey.rooms.sum(room => room.shelves.size)
   if listed <= limit { return none }
-  plans = move_planner.plan(survey) catch move_planner.TooLong(_) { return :listed }
+  plans = move_planner.plan(survey) catch planner.TooLong(_) { return :listed }
   if listed - plans.sum(plan => count_added(plan)) > limit { :listed } else { none }
 }
 
