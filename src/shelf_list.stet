@@ -3,7 +3,7 @@ import unicode
 import ./lengths { Length, write_mm }
 import ./move_planner { RoomPlan }
 import ./planner { Piece }
-import ./surveys { RoomShare }
+import ./surveys { Room }
 import ./wording { room_rounded_down, room_rounded_up, shelf_count }
 
 const headings: List<Text> = [
@@ -11,27 +11,32 @@ const headings: List<Text> = [
 ]
 
 pub fn write(plans: [RoomPlan]) -> Text {
+  building = totals(plans, "building")
+
+  // A survey without rooms has one table, and no headings.
+  if plans is [only] and only.share.room.name is none {
+    return "{shelf_table(only.share.room, only.pieces)}\n{building}"
+  }
+
   var text = ""
   for index, plan in plans {
-    shelves = shelf_table(plan.share, plan.pieces)
-    name = plan.share.room.name else return "{shelves}\n{totals(plans, "building")}"
-    text.add("Room {name}\n{shelves}\n{totals(plans[index..index + 1], "room")}\n")
+    name = plan.share.room.name else panic("where a survey has rooms, they all have names")
+    text.add("Room {name}\n{shelf_table(plan.share.room, plan.pieces)}\n")
+    text.add("{totals(plans[index..index + 1], "room")}\n")
   }
 
-  text + "Whole move\n{totals(plans, "building")}"
+  text + "Whole move\n{building}"
 }
 
-fn shelf_table(share: RoomShare, pieces: [Piece]) -> Text {
+fn shelf_table(room: Room, pieces: [Piece]) -> Text {
   var rows: List<List<Text>> = [headings], next = 0
-  for index, shelf in share.room.shelves {
+  for index, shelf in room.shelves {
     start = next
     while next < pieces.size and pieces[next].shelf == index { next += 1 }
-    rows.push(
-      row(share.room.cabinets[shelf.cabinet], "{shelf.number}", shelf.width, pieces[start..next])
-    )
+    rows.push(row(room.cabinets[shelf.cabinet], "{shelf.number}", shelf.width, pieces[start..next]))
   }
 
-  widest = planner.widest_shelf(share.room.shelves)
+  widest = planner.widest_shelf(room.shelves)
   for index, contents in pieces[next..].chunks_by(piece => piece.shelf) {
     rows.push(row("(lacking)", "{index + 1}", widest, contents))
   }
