@@ -31,7 +31,9 @@ const blanks = ascii_set(" \t")
 
 // `built_in` is none for one of the survey's own units, such as a drawer. `made_of` is the drawer,
 // for a tower that's defined as just a whole number of them.
-data KnownUnit { unit: Frozen<Unit>, built_in: BuiltIn?, made_of: Frozen<Unit>? = none }
+pub type KnownUnit { unit: Frozen<Unit>, built_in: BuiltIn?, made_of: Frozen<Unit>? = none }
+
+pub fn KnownUnit.is_own(self) -> Bool { @built_in is none }
 
 // The units that a survey can use, by each of their names.
 pub type Units { by_name: Map<Text, KnownUnit> }
@@ -94,7 +96,7 @@ pub fn Term.unit(self) -> Frozen<Unit> { @amount.known.unit }
 pub fn Term.made_of(self) -> Frozen<Unit>? { @amount.known.made_of }
 
 // Any of the survey's own units is a kind of box, be it a drawer or a tower.
-pub fn Term.is_boxes(self) -> Bool { @amount.known.built_in is none }
+pub fn Term.is_boxes(self) -> Bool { @amount.known.is_own() }
 
 pub fn Term.is_whole(self) -> Bool { @amount.number.is_whole() }
 
@@ -126,9 +128,8 @@ pub fn Units.read(self, text: Str) -> Measurement {
   )
 }
 
-// Reads one shelf's width. That's never a sum, or a lost comma would make two shelves a wide one.
-pub fn Units.read_width(self, text: Str) -> Length {
-  advice = "put a comma between shelves, and give each one width, as in '1.2 m, 2 ft 6 in'"
+// Reads one figure, or feet and inches. `advice` is the message for any other sum.
+pub fn Units.read_single(self, text: Str, advice: Str) -> Length {
   amounts = @read_amounts(text, advice)
   is_feet_and_inches = amounts is [feet, inches]
     and feet.known.built_in == :ft
@@ -137,15 +138,6 @@ pub fn Units.read_width(self, text: Str) -> Length {
   if amounts.size > 1 and not is_feet_and_inches { fail mistake(advice) }
 
   add_up(amounts).length
-}
-
-// The text begins with a number of one of the survey's own units, or of shelves, which needn't be
-// a unit.
-pub fn Units.begins_with_count(self, text: Str) -> Bool {
-  var input = scan.new(text)
-  if read_number(edit input) is none { return false }
-  _ = read_adjective(edit input)
-  eat_shelves(edit input) or @read_unit(edit input).built_in is none
 }
 
 fn add_up(take amounts: List<Amount>) -> Measurement {
@@ -210,7 +202,7 @@ fn Units.read_amount(self, edit input: scan.Scanner) -> Amount {
   Amount { number, known, fullness }
 }
 
-fn Units.read_unit(self, edit input: scan.Scanner) -> KnownUnit {
+pub fn Units.read_unit(self, edit input: scan.Scanner) -> KnownUnit {
   _ = eat_word(edit input, "linear")
   input.skip_while(blanks)
   if input.peek() is some(mark) and not is_word_character(mark) {
@@ -248,6 +240,13 @@ fn read_adjective(edit input: scan.Scanner) -> Adjective? {
   if not (eat_word(edit ahead, "half") and eat_word(edit ahead, "full")) { return none }
   input = ahead
   :half_full
+}
+
+// Consumes what comes before a unit, as "3 half full" does. Returns false if no number comes next.
+pub fn eat_quantity(edit input: scan.Scanner) -> Bool {
+  if read_number(edit input) is none { return false }
+  _ = read_adjective(edit input)
+  true
 }
 
 // Reads "half full", "3/4 full" or "80% full". Returns none if none of them comes next.
@@ -328,10 +327,6 @@ pub fn eat_word(edit input: scan.Scanner, word: Str) -> Bool {
   if not ahead.eat_chars_while(is_word_character).equals_no_case_ascii(word) { return false }
   input = ahead
   true
-}
-
-pub fn eat_shelves(edit input: scan.Scanner) -> Bool {
-  eat_word(edit input, "shelves") or eat_word(edit input, "shelf")
 }
 
 fn is_letter_or_hyphen(c: Char) -> Bool { unicode.is_letter(c) or c == '-' }

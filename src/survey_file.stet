@@ -1,6 +1,7 @@
 // Reads a survey. Each line has the form `keyword name: details`, as README.md describes.
 import scan
 import unicode
+import ./cabinets
 import ./lengths { PositiveLength }
 import ./measures { Mistake, Units, eat_word, mistake, positive }
 import ./size_limits { Excess }
@@ -9,8 +10,6 @@ import ./surveys { Department, Entry, Growth, Room, Run, Shelf, Survey }
 
 // `line_number` is none if the survey as a whole lacks something, or is too large.
 pub data InvalidSurvey { line_number: Size?, message: Text }
-
-const max_count_before_x = 20
 
 type Keyword = unit | crate | room | cabinet | department | run | from
 
@@ -210,66 +209,20 @@ fn Reader.find_room(self, name: Str) -> Size {
   @room_indexes.get(as_seen(name)) else fail mistake("no room above this line is called '{name}'")
 }
 
-// Reads shelves such as "4 x 900 mm, 600 mm, 24 shelves of 1 m".
 fn Reader.read_cabinet(edit self, name: Str, details: Str) {
+  groups = cabinets.read_shelves(@units, details, most: @shelves_left)
+    else fail mistake(Excess.listed.message(@limit))
   cabinet = @cabinets.size
   var number: Size = 0
-  for group in details.replace("×", "x").lower_ascii().split(',') {
-    (count, width_text) = @split_count(group)
-    width = positive(@units.read_width(width_text))
-    if count > @shelves_left { fail mistake(Excess.listed.message(@limit)) }
-    @shelves_left -= count
-    for _ in 0..count {
+  for group in groups {
+    @shelves_left -= group.count
+    for _ in 0..group.count {
       number += 1
-      @shelves.push(Shelf { cabinet, number, width })
+      @shelves.push(Shelf { cabinet, number, width: group.width })
     }
   }
 
   @cabinets.push(name)
-}
-
-// Splits "4 x 900 mm" or "4 shelves of 900 mm" into its count and its width. The count may be left
-// out. Only "shelves of" shows that "3 boxes" or "3 shelves" is one shelf's width.
-fn Reader.split_count(self, group: Str) -> (Int, Str) {
-  from group
-
-  var input = scan.new(group)
-  digits = input.eat_word(measures.digits)
-  has_x = input.eat_token("x")
-  if not has_x and measures.eat_shelves(edit input) and eat_word(edit input, "of") {
-    return (@read_count(digits), input.rest)
-  }
-
-  (count, width_text) = if has_x { (@read_count_before_x(digits), input.rest) } else { (1, group) }
-  if @units.begins_with_count(width_text) {
-    fail mistake(
-      "that could be a count or a width: give both, as in '3 shelves of 900 mm' or "
-        + "'1 shelf of 3 boxes'"
-    )
-  }
-
-  (count, width_text)
-}
-
-// A larger number is likely to be a width, since a catalog gives one shelf as "900 x 300 mm".
-fn Reader.read_count_before_x(self, digits: Str) -> Int {
-  number = digits.parse_digits(10)  // none if there are no digits, or too many
-  if digits.is_empty() or (number is some(count) and count <= max_count_before_x) {
-    return @read_count(digits)
-  }
-
-  fail mistake(
-    "'{digits}' isn't a possible number of shelves before an x, where {max_count_before_x} is the "
-      + "most: leave out a shelf's depth, and write more shelves as in '24 shelves of 900 mm'"
-  )
-}
-
-fn Reader.read_count(self, digits: Str) -> Int {
-  if digits.bytes.all(digit => digit == '0') {
-    fail mistake("'{digits}' isn't a possible number of shelves")
-  }
-
-  digits.parse_digits(10) else fail mistake(Excess.listed.message(@limit))
 }
 
 fn Reader.read_department(edit self, name: Str, details: Str) {
