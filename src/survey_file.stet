@@ -4,6 +4,7 @@ import unicode
 import ./cabinets
 import ./lengths { PositiveLength }
 import ./measures { Mistake, Units, eat_word, mistake, positive }
+import ./names { Names, as_seen }
 import ./size_limits { Excess }
 import ./steps { Step }
 import ./surveys { Department, Entry, Growth, Room, Run, Shelf, Survey }
@@ -13,8 +14,11 @@ pub data InvalidSurvey { line_number: Size?, message: Text }
 
 type Keyword = unit | crate | room | cabinet | department | run | from
 
+// The department that `run` lines are added to, and its room for the runs that give none.
+data OpenDepartment { department: Department, destination: Size?, run_names: Names }
+
 // The run that `from` lines are added to, and its step for the lines that give none.
-data OpenRun { run: Frozen<Run>, step: Frozen<Step>? }
+data OpenRun { run: Frozen<Run>, step: Frozen<Step>?, place_names: Names }
 
 // The room that `cabinet` lines are added to.
 data OpenRoom { name: Text, line_number: Size }
@@ -31,11 +35,11 @@ type Reader {
   cabinets: List<Text> = [],  // those of the open room
   shelves: List<Shelf> = [],
   entries: List<Entry> = [],
-  department: Department? = none,
-  department_destination: Size? = none,
+  open_department: OpenDepartment? = none,
   open_run: OpenRun? = none,
-  first_lines: Map<(Keyword, Text, Text?), Size> = Map(),  // where each name was introduced
-  place_lines: Map<Text, Size> = Map(),                    // the same for the open run's places
+  room_names: Names = Names(),
+  cabinet_names: Names = Names(),  // those of the open room
+  department_names: Names = Names(),
 }
 
 // `limit` is in shelves and in crates. Tests pass a small one, so that small surveys reach it.
@@ -94,53 +98,11 @@ fn Reader.read_line(edit self, raw_line: Str, line_number: Size) {
     }
     :crate => @read_crate(name, details)
     :room => @read_room(name, details, line_number)
-    :cabinet => {
-      @introduce(keyword, name, line_number, owner: @open_room.map(room => "room {room.name}"))
-      @read_cabinet(name, details)
-    }
-    :department => {
-      @introduce(keyword, name, line_number)
-      @read_department(name, details)
-    }
+    :cabinet => @read_cabinet(name, details, line_number)
+    :department => @read_department(name, details, line_number)
     :run => @read_run(name, details, line_number)
     :from => @read_entry(name, details, line_number)
   }
-}
-
-// Refuses a name that's used twice. Two cabinets with one name would be one cabinet to the movers.
-// A run's name only has to differ from the others of its `owner`, which is its department,
-// and a cabinet's from the others of its room.
-fn Reader.introduce(
-  edit self,
-  keyword: Keyword,
-  name: Str,
-  line_number: Size,
-  take owner: Text? = none,
-) {
-  key = (keyword, as_seen(name), owner)
-  if @first_lines.get(key) is some(first) {
-    whose = if owner is some(owner_name) { " of {owner_name}" } else { "" }
-    fail mistake("{keyword.name} {name}{whose} is already on line {first}")
-  }
-
-  @first_lines[key] = line_number
-}
-
-// Refuses a place that the run has already. Its files would be counted twice, or its labels
-// wouldn't say which ones are meant.
-fn Reader.introduce_place(edit self, origin: Str, line_number: Size) {
-  first = @place_lines.get_or_insert(as_seen(origin), line_number)
-  if first != line_number { fail mistake("place {origin} is already on line {first}") }
-}
-
-// Reduces a name to what a reader would tell it by: its visible words, in any case.
-fn as_seen(name: Str) -> Text {
-  var visible = ""
-  for c in name.chars {
-    if not unicode.is_default_ignorable(c) { visible.push_char(c) }
-  }
-
-  unicode.name_key(unicode.words(visible).join(" "))
 }
 
 fn Reader.read_positive(self, text: Str) -> PositiveLength { positive(@units.read(text).length) }
@@ -158,7 +120,7 @@ fn Reader.read_crate(edit self, name: Str, details: Str) {
 }
 
 fn Reader.read_room(edit self, name: Str, details: Str, line_number: Size) {
-  if @open_room is none and (not @cabinets.is_empty() or @department is not none) {
+  if @open_room is none and (not @cabinets.is_empty() or @open_department is not none) {
     fail mistake("the first room has to come before any cabinet or department")
   }
 
@@ -167,7 +129,8 @@ fn Reader.read_room(edit self, name: Str, details: Str, line_number: Size) {
     fail mistake("a room's line ends at its colon, as in 'room 214:'")
   }
 
-  @introduce(:room, name, line_number)
+  @room_names.introduce("room", name, line_number)
+  @cabinet_names = Names()
   @room_indexes[as_seen(name)] = @rooms.size
   @open_room = OpenRoom { name, line_number }
 }
@@ -209,7 +172,9 @@ fn Reader.find_room(self, name: Str) -> Size {
   @room_indexes.get(as_seen(name)) else fail mistake("no room above this line is called '{name}'")
 }
 
-fn Reader.read_cabinet(edit self, name: Str, details: Str) {
+fn Reader.read_cabinet(edit self, name: Str, details: Str, line_number: Size) {
+  owner = @open_room.map(room => "room {room.name}")
+  @cabinet_names.introduce("cabinet", name, line_number, owner)
   groups = cabinets.read_shelves(@units, details, most: @shelves_left)
     else fail mistake(Excess.listed.message(@limit))
   cabinet = @cabinets.size
@@ -225,7 +190,8 @@ fn Reader.read_cabinet(edit self, name: Str, details: Str) {
   @cabinets.push(name)
 }
 
-fn Reader.read_department(edit self, name: Str, details: Str) {
+fn Reader.read_department(edit self, name: Str, details: Str, line_number: Size) {
+  @department_names.introduce("department", name, line_number)
   (sharing, destination) = @split_destination(details)
 
   // There's no default, so that a slip can't put private files in a shared cabinet.
@@ -235,25 +201,27 @@ fn Reader.read_department(edit self, name: Str, details: Str) {
     else => fail mistake("a department is either 'separate' or 'shared'")
   }
 
-  @department = Department { name, is_separate }
-  @department_destination = destination
+  department = Department { name, is_separate }
+  @open_department = OpenDepartment { department, destination, run_names: Names() }
   @open_run = none
 }
 
 // Reads "growth 20%", which may be followed by ", break every 2 in" and then by ", to room 214".
 fn Reader.read_run(edit self, name: Str, details: Str, line_number: Size) {
-  department = copy (@department else fail mistake("a run needs a department line above it"))
-  @introduce(:run, name, line_number, owner: department.name)
+  edit owner = @open_department else fail mistake("a run needs a department line above it")
+  owner.run_names.introduce("run", name, line_number, owner: owner.department.name)
+  department = copy owner.department
+  usual_destination = owner.destination
 
   (clauses, own_destination) = @split_destination(details)
   (growth_clause, break_clause) = clauses.cut(',')
   percent =
     strip_words(growth_clause, "growth") else fail mistake("expected growth, as in 'growth 20%'")
   growth = read_growth(percent)
-  step = if break_clause is some(clause) { @read_step(clause) } else { none }
+  step = if break_clause is some(clause) { read_step(@units, clause) } else { none }
 
   // A survey with no room lines has just the one room.
-  given = own_destination else @department_destination
+  given = own_destination else usual_destination
   if given is none and @open_room is not none {
     fail mistake("the run needs a room: end its line or its department's with ', to room NAME'")
   }
@@ -261,8 +229,7 @@ fn Reader.read_run(edit self, name: Str, details: Str, line_number: Size) {
   destination = given else 0
   follows_other_room = @entries.last() is some(last) and last.run.destination != destination
   run = Run { department, name, growth, destination, follows_other_room }
-  @open_run = OpenRun { run: Frozen.of(run), step }
-  @place_lines = Map()
+  @open_run = OpenRun { run: Frozen.of(run), step, place_names: Names() }
 }
 
 fn read_growth(text: Str) -> Growth {
@@ -273,20 +240,20 @@ fn read_growth(text: Str) -> Growth {
 }
 
 // Reads "break every 2 in", or "no breaks", which gives none.
-fn Reader.read_step(self, clause: Str) -> Frozen<Step>? {
+fn read_step(units: Units, clause: Str) -> Frozen<Step>? {
   if strip_words(clause, "no breaks") == "" { return none }
   text = strip_words(clause, "break every")
     else fail mistake("after the comma, expected 'no breaks' or a step, as in 'break every 2 in'")
-  Frozen.of(Step.of(@units.read(text)) else fail measures.zero_length())
+  Frozen.of(Step.of(units.read(text)) else fail measures.zero_length())
 }
 
 // Reads a length, which may be followed by its own rule for breaks.
 fn Reader.read_entry(edit self, origin: Str, details: Str, line_number: Size) {
-  open_run = @open_run else fail mistake("files need a run line above them")
-  @introduce_place(origin, line_number)
+  edit open_run = @open_run else fail mistake("files need a run line above them")
+  open_run.place_names.introduce("place", origin, line_number)
   (length_text, break_clause) = details.cut(',')
   files = @units.read(length_text)
-  step = if break_clause is some(clause) { @read_step(clause) } else { open_run.step }
+  step = if break_clause is some(clause) { read_step(@units, clause) } else { open_run.step }
 
   // An empty drawer has nothing to move.
   length = PositiveLength.of(files.length) else return
