@@ -22,6 +22,7 @@ pub fn Excess.message(self, limit: Int) -> Text {
 // hold more than one's width, and one more for each department that has to begin a new cabinet.
 pub fn most_shelves_to_read(limit: Int, line_count: Size) -> Int { limit + 2 * limit + line_count }
 
+// A survey that lists too many shelves is planned here, to see whether it would lack them.
 pub fn find_excess(survey: Survey, limit: Int) -> Excess? {
   if survey.entries.sum(entry => i128(entry.length)) > i128(survey.crate_length) * limit {
     return :crates

@@ -1,15 +1,16 @@
 // Reads a survey. Each line has the form `keyword name: details`, as README.md describes.
 import scan
 import unicode
-import ./cabinets
 import ./lengths { PositiveLength }
 import ./measures { Mistake, Units, eat_word, mistake, positive }
-import ./names { Names, as_seen }
+import ./names { Names }
+import ./room_reader { EmptyRoom, RoomReader }
 import ./size_limits { Excess }
 import ./steps { Step }
-import ./surveys { Department, Entry, Growth, Room, Run, Shelf, Survey }
+import ./surveys { Department, Entry, Growth, Run, Survey }
 
-// `line_number` is none if the survey as a whole lacks something, or is too large.
+// `line_number` is none if the whole survey is at fault, as when it has no crate or is too large.
+// But a cabinet that takes it far over the limit of shelves stops the reading, and gives its line.
 pub data InvalidSurvey { line_number: Size?, message: Text }
 
 type Keyword = unit | crate | room | cabinet | department | run | from
@@ -20,59 +21,57 @@ data OpenDepartment { department: Department, destination: Size?, run_names: Nam
 // The run that `from` lines are added to, and its step for the lines that give none.
 data OpenRun { run: Frozen<Run>, step: Frozen<Step>?, place_names: Names }
 
-// The room that `cabinet` lines are added to.
-data OpenRoom { name: Text, line_number: Size }
+data CrateLine { length: PositiveLength, is_mixed: Bool }
 
 type Reader {
-  units: Units,
-  limit: Int,
-  shelves_left: Int,  // how many more may be read, in any room
-  crate_length: PositiveLength? = none,
-  is_mixed: Bool = false,
-  rooms: List<Room> = [],  // those before the open room
-  room_indexes: Map<Text, Size> = Map(),
-  open_room: OpenRoom? = none,
-  cabinets: List<Text> = [],  // those of the open room
-  shelves: List<Shelf> = [],
-  entries: List<Entry> = [],
+  units: Units = Units(),
+  crate: CrateLine? = none,
+  rooms: RoomReader,
+  department_names: Names = Names(),
   open_department: OpenDepartment? = none,
   open_run: OpenRun? = none,
-  room_names: Names = Names(),
-  cabinet_names: Names = Names(),  // those of the open room
-  department_names: Names = Names(),
+  entries: List<Entry> = [],
 }
 
+// Reads a survey, and refuses one that's too large. If it lists over `limit` shelves, that means
+// planning the whole move, to see whether the excess is just what it would lack.
+//
 // `limit` is in shelves and in crates. Tests pass a small one, so that small surveys reach it.
 pub fn parse(text: Str, limit: Int = size_limits.usual_limit) -> Survey {
   lines = text.lines()
-  shelves_left = size_limits.most_shelves_to_read(limit, lines.size)
-  var reader = Reader { units: Units.new(), limit, shelves_left }
-  for index, line in lines {
-    reader.read_line(line, index + 1) catch Mistake(e) {
-      fail InvalidSurvey { line_number: index + 1, message: e.message }
+  var reader = Reader { rooms: RoomReader(size_limits.most_shelves_to_read(limit, lines.size)) }
+  var line_number: Size? = none
+  {
+    for index, line in lines {
+      line_number = index + 1
+      reader.read_line(line, index + 1)
+    }
+
+    line_number = none
+    survey = reader.finish()
+    if size_limits.find_excess(survey, limit) is some(excess) { fail excess }
+    survey
+  } catch e {
+    fail match e {
+      Mistake(wrong) => InvalidSurvey { line_number, message: wrong.message }
+      Excess(excess) => InvalidSurvey { line_number, message: excess.message(limit) }
+      EmptyRoom(room) => InvalidSurvey {
+        line_number: room.line.line_number,
+        message: room.message(),
+      }
     }
   }
-
-  reader.close_room()
-  crate_length = reader.crate_length else fail lacks("the crates' length, as in 'crate: 1 m'")
-  if reader.rooms.is_empty() { fail lacks("a new cabinet, as in 'cabinet A: 5 x 900 mm'") }
-  survey = Survey {
-    crate_length,
-    is_mixed: reader.is_mixed,
-    rooms: take reader.rooms,
-    entries: take reader.entries,
-  }
-
-  if size_limits.find_excess(survey, limit) is some(excess) {
-    fail InvalidSurvey { line_number: none, message: excess.message(limit) }
-  }
-
-  survey
 }
 
-fn lacks(what: Str) -> InvalidSurvey {
-  InvalidSurvey { line_number: none, message: "the survey needs {what}" }
+fn Reader.finish(take self) -> Survey {
+  Reader { crate, rooms, entries, .. } = take self
+  building = rooms.finish()
+  CrateLine { length, is_mixed } = crate else fail needs("the crates' length, as in 'crate: 1 m'")
+  if building.is_empty() { fail needs("a new cabinet, as in 'cabinet A: 5 x 900 mm'") }
+  Survey { crate_length: length, is_mixed, rooms: building, entries }
 }
+
+fn needs(what: Str) -> Mistake { mistake("the survey needs {what}") }
 
 fn Reader.read_line(edit self, raw_line: Str, line_number: Size) {
   // Spreadsheets and word processors put tabs and no-break spaces where people see a space.
@@ -98,101 +97,53 @@ fn Reader.read_line(edit self, raw_line: Str, line_number: Size) {
     }
     :crate => @read_crate(name, details)
     :room => @read_room(name, details, line_number)
-    :cabinet => @read_cabinet(name, details, line_number)
+    :cabinet => @rooms.read_cabinet(@units, name, details, line_number)
     :department => @read_department(name, details, line_number)
     :run => @read_run(name, details, line_number)
     :from => @read_entry(name, details, line_number)
   }
 }
 
-fn Reader.read_positive(self, text: Str) -> PositiveLength { positive(@units.read(text).length) }
-
 // Reads a length, which may be followed by ", mixed".
 fn Reader.read_crate(edit self, name: Str, details: Str) {
-  if not name.is_empty() or @crate_length is not none {
+  if not name.is_empty() or @crate is not none {
     fail mistake("there's one size of crate, which is given once, as in 'crate: 1 m'")
   }
 
   // Any other comma stays with the length, where it's a mistake.
   (length_text, last_clause) = details.cut_last(',')
-  @is_mixed = last_clause is some(clause) and strip_words(clause, "mixed") == ""
-  @crate_length = @read_positive(if @is_mixed { length_text } else { details })
+  is_mixed = last_clause is some(clause) and strip_words(clause, "mixed") == ""
+  length = positive(@units.read(if is_mixed { length_text } else { details }).length)
+  @crate = CrateLine { length, is_mixed }
 }
 
 fn Reader.read_room(edit self, name: Str, details: Str, line_number: Size) {
-  if @open_room is none and (not @cabinets.is_empty() or @open_department is not none) {
+  if not @rooms.has_room_line() and (@rooms.has_cabinet() or @open_department is not none) {
     fail mistake("the first room has to come before any cabinet or department")
   }
 
-  @close_room()
-  if not details.is_blank() {
-    fail mistake("a room's line ends at its colon, as in 'room 214:'")
-  }
-
-  @room_names.introduce("room", name, line_number)
-  @cabinet_names = Names()
-  @room_indexes[as_seen(name)] = @rooms.size
-  @open_room = OpenRoom { name, line_number }
-}
-
-// Makes a room of the cabinets since the last room line, or of them all if there's no such line.
-fn Reader.close_room(edit self) {
-  if @cabinets.is_empty() {
-    room = @open_room else return
-    message = "room {room.name} needs a cabinet below it, as in 'cabinet A: 5 x 900 mm'"
-    fail InvalidSurvey { line_number: room.line_number, message }
-  }
-
-  @rooms.push(Room {
-    name: @open_room?.name,
-    cabinets: replace(edit @cabinets, []),
-    // allow(slow-guard): each shelf is checked once, when its room is closed.
-    shelves: replace(edit @shelves, []),
-  })
+  @rooms.read_room(name, details, line_number)
 }
 
 // Splits off a last clause such as ", to room Basement, east", and returns the details before it
 // and that room's index.
-fn Reader.split_destination(self, details: Str) -> (Str, Size?) {
+fn split_destination(rooms: RoomReader, details: Str) -> (Str, Size?) {
   from details
 
   for at, byte in details.bytes {
     if byte != ',' { continue }
     var input = scan.new(details[at + 1..])
     if eat_word(edit input, "to") and eat_word(edit input, "room") {
-      return (details[..at], @find_room(unicode.trim(input.rest)))
+      return (details[..at], rooms.find(unicode.trim(input.rest)))
     }
   }
 
   (details, none)
 }
 
-fn Reader.find_room(self, name: Str) -> Size {
-  if name.is_empty() { fail mistake("expected a name after 'to room'") }
-  @room_indexes.get(as_seen(name)) else fail mistake("no room above this line is called '{name}'")
-}
-
-fn Reader.read_cabinet(edit self, name: Str, details: Str, line_number: Size) {
-  owner = @open_room.map(room => "room {room.name}")
-  @cabinet_names.introduce("cabinet", name, line_number, owner)
-  groups = cabinets.read_shelves(@units, details, most: @shelves_left)
-    else fail mistake(Excess.listed.message(@limit))
-  cabinet = @cabinets.size
-  var number: Size = 0
-  for group in groups {
-    @shelves_left -= group.count
-    for _ in 0..group.count {
-      number += 1
-      @shelves.push(Shelf { cabinet, number, width: group.width })
-    }
-  }
-
-  @cabinets.push(name)
-}
-
 fn Reader.read_department(edit self, name: Str, details: Str, line_number: Size) {
   @department_names.introduce("department", name, line_number)
-  (sharing, destination) = @split_destination(details)
+  (sharing, destination) = split_destination(@rooms, details)
 
   // There's no default, so that a slip can't put private files in a shared cabinet.
   is_separate = match sharing.trim().lower_ascii() {
@@ -208,12 +159,10 @@ fn Reader.read_department(edit self, name: Str, details: Str, line_number: Size)
 
 // Reads "growth 20%", which may be followed by ", break every 2 in" and then by ", to room 214".
 fn Reader.read_run(edit self, name: Str, details: Str, line_number: Size) {
-  edit owner = @open_department else fail mistake("a run needs a department line above it")
-  owner.run_names.introduce("run", name, line_number, owner: owner.department.name)
-  department = copy owner.department
-  usual_destination = owner.destination
+  edit open = @open_department else fail mistake("a run needs a department line above it")
+  open.run_names.introduce("run", name, line_number, owner: open.department.name)
 
-  (clauses, own_destination) = @split_destination(details)
+  (clauses, own_destination) = split_destination(@rooms, details)
   (growth_clause, break_clause) = clauses.cut(',')
   percent =
     strip_words(growth_clause, "growth") else fail mistake("expected growth, as in 'growth 20%'")
@@ -221,14 +170,14 @@ fn Reader.read_run(edit self, name: Str, details: Str, line_number: Size) {
   step = if break_clause is some(clause) { read_step(@units, clause) } else { none }
 
   // A survey with no room lines has just the one room.
-  given = own_destination else usual_destination
-  if given is none and @open_room is not none {
+  given = own_destination else open.destination
+  if given is none and @rooms.has_room_line() {
     fail mistake("the run needs a room: end its line or its department's with ', to room NAME'")
   }
 
   destination = given else 0
   follows_other_room = @entries.last() is some(last) and last.run.destination != destination
-  run = Run { department, name, growth, destination, follows_other_room }
+  run = Run { department: open.department, name, growth, destination, follows_other_room }
   @open_run = OpenRun { run: Frozen.of(run), step, place_names: Names() }
 }
 
