@@ -1,7 +1,7 @@
-import ./measured_office { Boxes, Cellar, MeasuredOffice }
-import ./movers
-import ./office_model { Office, fits_cabinet, fits_shelf, grown, length_of, mm }
-import ./small_office { SmallOffice }
+import ./testing/measured_office { Boxes, Cellar, MeasuredOffice }
+import ./testing/movers
+import ./testing/office_model { Office, fits_cabinet, fits_shelf, grown, length_of, mm }
+import ./testing/small_office { SmallOffice }
 import ./survey_file
 
 // The office has to have enough shelves.

@@ -1,10 +1,10 @@
 // These tests run the real main on a simulated machine.
 import tasks
 import server/scenarios { CommandResult, run_command, start_command }
-import ./small_move {
+import ./testing/small_move {
   SmallMove, add_to_room, leading_number, name_room, room_name, with_mixed_crates,
 }
-import ./movers
+import ./testing/movers
 import ./measures
 
 const example: Str = embed "../examples/office.txt"

@@ -1,6 +1,6 @@
 import ./lengths { mm }
-import ./small_move { SmallMove, with_mixed_crates }
-import ./small_office { Short }
+import ./testing/small_move { SmallMove, with_mixed_crates }
+import ./testing/small_office { Short }
 import ./survey_file
 
 const three_rooms = """

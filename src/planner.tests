@@ -1,6 +1,6 @@
 import ./lengths { mm }
-import ./office_model { fits_cabinet, fits_shelf }
-import ./small_office { SmallOffice }
+import ./testing/office_model { fits_cabinet, fits_shelf }
+import ./testing/small_office { SmallOffice }
 import ./survey_file
 
 // Returns each piece as "origin from-to crate/shelf", in millimeters and with shelves from 1.

@@ -1,7 +1,7 @@
-import ./measured_office { MeasuredOffice }
-import ./movers { Crate, after, before, counted, read_mm }
-import ./office_model { Block, Office, grown, length_of, mm }
-import ./small_office { SmallOffice }
+import ./testing/measured_office { MeasuredOffice }
+import ./testing/movers { Crate, after, before, counted, read_mm }
+import ./testing/office_model { Block, Office, grown, length_of, mm }
+import ./testing/small_office { SmallOffice }
 import ./survey_file
 
 fn cells(line: Str) -> List<Str> {

@@ -1,7 +1,7 @@
-import ./measured_office { MeasuredOffice }
-import ./movers { after, before, counted, read_mm }
-import ./office_model { Office, grown, length_of, mm }
-import ./small_office { SmallOffice }
+import ./testing/measured_office { MeasuredOffice }
+import ./testing/movers { after, before, counted, read_mm }
+import ./testing/office_model { Office, grown, length_of, mm }
+import ./testing/small_office { SmallOffice }
 import ./survey_file
 
 fn advice(text: Str) -> Text? {

@@ -1,9 +1,9 @@
 import ./lengths { Unit, inch, mm }
-import ./measured_office {
+import ./testing/measured_office {
   Cellar, Container, Count, Fullness, MeasuredOffice, Part, Term, Thing, own_units,
 }
-import ./office_model { Office }
-import ./small_office
+import ./testing/office_model { Office }
+import ./testing/small_office
 
 const building = "crate: 1 m\ncabinet A: 900 mm\n"
 const up_to_a_run = "{building}department Legal: separate\nrun Wills: growth 0%\n"

@@ -1,9 +1,9 @@
 // Reads printed labels as the movers would, and finds the files that they name in an office of the
 // model. The reading uses none of the program's code.
-import ./labels
-import ./move_planner
+import ../labels
+import ../move_planner
 import ./office_model { Block, Office, Pile, Unit, has_containers, length_of, mm }
-import ./survey_file
+import ../survey_file
 
 // One run's files in a crate. `slot` is an index into the office's slots, and `position` is from
 // that shelf's left end.

@@ -2,7 +2,7 @@
 // what each room prints as a survey with no rooms, which other tests compare with the office model.
 import ./movers { after, counted }
 import ./small_office { Growth, Short, Wide }
-import ./measures
+import ../measures
 
 const room_names: List<Text> = ["North", "2, east", "Annex"]
 
