@@ -1,11 +1,8 @@
 // These tests run the real main on a simulated machine.
 import tasks
 import server/scenarios { CommandResult, run_command, start_command }
-import ./testing/small_move {
-  SmallMove, add_to_room, leading_number, name_room, room_name, with_mixed_crates,
-}
-import ./testing/movers
-import ./measures
+import ./testing/small_move { SmallMove, add_to_room, name_room, room_name, with_mixed_crates }
+import ./testing/printed { after, after_number, before, leading_number, rows }
 
 const example: Str = embed "../examples/office.txt"
 const example_plan: Str = embed "../test/office.plan"
@@ -766,35 +763,28 @@ fn labels_alone(move: SmallMove) -> List<small_move.Label> {
   }))
 }
 
-// Returns each line as its cells, whatever the widths of the columns.
-fn cells(text: Str) -> List<List<Text>> {
-  text.lines().map(line => {
-    line.split_text("  ").map(cell => copy cell.trim()).filter(cell => cell != "")
-  })
-}
-
 test "each room's plan is the one that it would have alone, but for its crates' numbers" (
   small: SmallMove,
 ) {
   move = small.with_all_breaks()
   labels = labels_alone(move)
-  var rows = List<List<Text>>(), reports = "", filled = 0
+  var expected = List<List<Text>>(), reports = "", filled = 0
   for room, survey in move.surveys_alone() {
     parts = plan_of(survey).output.split_text("\n\n").map(part => copy part.trim_end())
-    var table = cells(parts[0])
+    var table = rows(parts[0])
     for edit row in table[1..] {
       row[6] = small_move.expected_crates(labels, room, row[6])
       if row[6] != "none" { filled += 1 }
     }
 
-    rows.extend(cells("Room {room_name(room)}") + table)
-    rows.extend(cells("\n{parts[1].replace("The building", "The room")}\n\n"))
+    expected.extend(rows("Room {room_name(room)}") + table)
+    expected.extend(rows("\n{parts[1].replace("The building", "The room")}\n\n"))
     if parts.get(2) is some(report) { reports.add("\n{name_room(report, room)}\n") }
   }
 
   ending = "Whole move\n{move.expected_totals(labels.size, filled)}{reports}"
   outcome = plan_of(move.survey_text())
-  expect cells(movers.before(outcome.output, ending)) == rows
+  expect rows(before(outcome.output, ending)) == expected
   expect outcome.exit_code == if reports == "" { 0 } else { 1 }
 }
 
@@ -852,7 +842,7 @@ test "adding what a room lacks never makes a survey too large, but spare shelves
 fn without_line_numbers(report: Str) -> List<Text> {
   report.lines().map(line => {
     rest = line.strip_prefix("They begin on line ") else return copy line
-    copy rest[rest.skip(0, measures.digits)..]
+    copy after_number(rest)
   })
 }
 
@@ -871,7 +861,7 @@ test "the files that are too long for their rooms make one list, in the survey's
     return
   }
 
-  lines.sort_by(line => leading_number(movers.after(line, "  line ")))
+  lines.sort_by(line => leading_number(after(line, "  line ")))
   report = heading + lines.join("")
   expect plan_of(move.survey_text()) == Outcome { output: report, exit_code: 1 }
   expect labels_of(move.survey_text()) == Outcome { complaint: report, exit_code: 1 }
@@ -879,7 +869,7 @@ test "the files that are too long for their rooms make one list, in the survey's
 
 // Leaves out a plan's Crates column, and the numbers of crates in its totals.
 fn without_crates(plan: Str) -> List<List<Text>> {
-  cells(plan).map(row => {
+  rows(plan).map(row => {
     if row.size > 6 { return row[..6] + row[7..] }
     if row is [totals] and totals.cut_text(" take ") is (files, some(taken)) {
       return [copy files, copy taken.cut_text(" and ").1 else panic("no shelves in {totals}")]
@@ -897,7 +887,7 @@ fn spots(labels: Str) -> List<Text> {
     if line.strip_prefix("Files  ") is some(files) {
       run = files.cut(',').0
     } else if line.starts_with("From") or line.starts_with("then") {
-      place = leading_number(movers.after(line[7..], "P"))
+      place = leading_number(after(line[7..], "P"))
       start = line.cut_text(", from ").1.map(rest => leading_number(rest)) else 0
       length = leading_number(line.cut('(').1 else panic("no length in {line}"))
       for at in start..start + length { origins.push("{run}, P{place} at {at}") }

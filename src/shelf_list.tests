@@ -1,12 +1,9 @@
 import ./testing/measured_office { MeasuredOffice }
-import ./testing/movers { Crate, after, before, counted, read_mm }
+import ./testing/movers { Crate, read_mm }
 import ./testing/office_model { Block, Office, grown, length_of, mm }
+import ./testing/printed { after, before, cells, counted }
 import ./testing/small_office { SmallOffice }
 import ./survey_file
-
-fn cells(line: Str) -> List<Str> {
-  line.split_text("  ").map(cell => cell.trim()).filter(cell => cell != "")
-}
 
 // Growth is a whole number of millimeters: the least that's enough.
 fn check_growth(text: Str, blocks: [Block]) {

@@ -1,6 +1,7 @@
 import ./testing/measured_office { MeasuredOffice }
-import ./testing/movers { after, before, counted, read_mm }
+import ./testing/movers { read_mm }
 import ./testing/office_model { Office, grown, length_of, mm }
+import ./testing/printed { after, around, before, counted }
 import ./testing/small_office { SmallOffice }
 import ./survey_file
 
@@ -105,7 +106,7 @@ test "any number of lacking shelves can be added, in the report's own words" {
     from Rack: {2 * (count + 1)} ft, break every 2 ft
     """
   first_line = (advice(survey) else panic("nothing is lacking")).lines()[0]
-  (_, lacking) = figures(before(first_line, "."), ", as ")
+  (_, lacking) = around(before(first_line, "."), ", as ")
   expect lacking
     == "{count.with_commas()} {if count == 1 { "shelf" } else { "shelves" }} of 618 1/15 mm"
   expect advice("{survey}\ncabinet B: {lacking.replace(",", "")}") is none
@@ -179,15 +180,15 @@ test "files that are too long are all listed, with the right figures" (measured:
       else panic("no line has P{block.place}")
     start = "  line {index + 1}: P{block.place}: "
     if block.length > office.crate.length {
-      (length, excess) = figures(after(lines[next], start), " without a break is ")
+      (length, excess) = around(after(lines[next], start), " without a break is ")
       expect read_mm(length) == block.length
       expect read_mm(before(excess, " too long for a crate")) == block.length - office.crate.length
       next += 1
     }
 
     if grown([block]) > office.widest() * 10_000 {
-      (length, rest) = figures(after(lines[next], start), " without a break needs a shelf of ")
-      (needed, widest) = figures(rest, " with its growth, and the widest is ")
+      (length, rest) = around(after(lines[next], start), " without a break needs a shelf of ")
+      (needed, widest) = around(rest, " with its growth, and the widest is ")
       expect read_mm(length) == block.length and read_mm(widest) == office.widest()
       expect read_mm(needed) == grown([block]).ceil_div(10_000 * mm) * mm
       next += 1
@@ -195,9 +196,4 @@ test "files that are too long are all listed, with the right figures" (measured:
   }
 
   expect next == lines.size
-}
-
-fn figures(text: Str, between: Str) -> (Text, Text) {
-  (first, some(second)) = text.cut_text(between) else panic("'{text}' has no '{between}'")
-  (first, second)
 }

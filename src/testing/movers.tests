@@ -4,6 +4,7 @@ import ../labels
 import ../move_planner
 import ./office_model { Block, Office, Pile, Unit, has_containers, length_of, mm }
 import ../survey_file
+import ./printed { after, before, cut_labels }
 
 // One run's files in a crate. `slot` is an index into the office's slots, and `position` is from
 // that shelf's left end.
@@ -27,11 +28,10 @@ pub fn move_with_room_to_spare(office: Office) -> List<Crate> {
 
 pub fn follow_labels(office: Office, text: Str) -> List<Crate> {
   blocks = office.blocks()
-  printed = text.split_text("{"-".repeat(72)}\n").filter(label => label != "")
+  all = cut_labels(text)
   var crates = List<Crate>()
-  for index, label in printed {
-    lines = label.lines()
-    expect lines[0] == "CRATE {index + 1} of {printed.size}"
+  for index, lines in all {
+    expect lines[0] == "CRATE {index + 1} of {all.size}"
 
     var bundles = List<Bundle>(), start = 1
     for end, line in lines {
@@ -134,10 +134,6 @@ fn find_point(text: Str, unit: Unit, piles: [Pile]) -> Int {
   panic("there aren't {text}")
 }
 
-pub fn counted(count: Int, one: Str, many: Str) -> Text {
-  "{count} {if count == 1 { one } else { many }}"
-}
-
 fn read_in(text: Str, unit: Unit) -> Int {
   if text == "1 {unit.singular}" { return unit.length }
   times(before(text, " {unit.plural}"), unit.length)
@@ -162,15 +158,3 @@ fn times(number: Str, unit: Int) -> Int {
 }
 
 fn digits(text: Str) -> Int { text.parse_digits(10) else panic("'{text}' isn't a number") }
-
-pub fn after(text: Str, start: Str) -> Str {
-  from text
-
-  text.strip_prefix(start) else panic("'{text}' doesn't begin with '{start}'")
-}
-
-pub fn before(text: Str, end: Str) -> Str {
-  from text
-
-  text.strip_suffix(end) else panic("'{text}' doesn't end with '{end}'")
-}

@@ -1,8 +1,7 @@
 // Moves of a few whole millimeters into several rooms. What a move should print is worked out from
 // what each room prints as a survey with no rooms, which other tests compare with the office model.
-import ./movers { after, counted }
+import ./printed { after, counted, cut_labels, cut_line, leading_number }
 import ./small_office { Growth, Short, Wide }
-import ../measures
 
 const room_names: List<Text> = ["North", "2, east", "Annex"]
 
@@ -95,21 +94,15 @@ pub fn add_to_room(survey: Str, room: Int, line: Str) -> Text {
   lines.join("\n")
 }
 
-pub fn leading_number(text: Str) -> Int {
-  text[..text.skip(0, measures.digits)].to_int() else panic("'{text}' begins with no number")
-}
-
-const cut_line = "{"-".repeat(72)}\n"
-
 // A label of one room alone. `lines` doesn't have its first line, which gave its number there.
 pub data Label { room: Int, number_alone: Int, lines: List<Text> }
 
 // Returns the labels that the rooms get alone, in the order that the packers meet their files.
-pub fn merge_labels(printed: [Text]) -> List<Label> {
+pub fn merge_labels(by_room: [Text]) -> List<Label> {
   var labels = List<Label>()
-  for room, text in printed {
-    for index, label in text.split_text(cut_line).filter(label => label != "") {
-      lines = label.lines()[1..].map(line => copy line)
+  for room, text in by_room {
+    for index, label in cut_labels(text) {
+      lines = label[1..].map(line => copy line)
       labels.push(Label { room, number_alone: index + 1, lines })
     }
   }
