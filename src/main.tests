@@ -2,6 +2,7 @@
 import tasks
 import server/scenarios { CommandResult, run_command, start_command }
 import ./testing/small_move { SmallMove, add_to_room, name_room, room_name, with_mixed_crates }
+import ./testing/buyer { add_lacking, cabinet_sizes }
 import ./testing/printed { after, after_number, before, leading_number, rows }
 
 const example: Str = embed "../examples/office.txt"
@@ -737,24 +738,6 @@ fn plan_of(survey: Str) -> Outcome { show_plan(survey_file.parse(survey)) }
 
 fn labels_of(survey: Str) -> Outcome { show_labels(survey_file.parse(survey)) }
 
-// Adds the cabinets that a room's report lists, or with `short` one shelf less in that one.
-fn add_lacking(survey: Str, room: Int?, report: Str, short: Int? = none) -> Text {
-  width = leading_number(report.lines()[0].split_text(" of ").last() else "")
-  var text = copy survey
-  for index, line in report.lines().filter(line => line.starts_with("  ")) {
-    count = leading_number(line.trim()) - if short == index { 1 } else { 0 }
-    if count == 0 { continue }
-    cabinet = "cabinet New {index}: {count} shelves of {width} mm"
-    text = if room is some(given) {
-      add_to_room(text, given, cabinet)
-    } else {
-      text + "{cabinet}\n"
-    }
-  }
-
-  text
-}
-
 // Returns the labels that the rooms would get alone, once each has what it lacks.
 fn labels_alone(move: SmallMove) -> List<small_move.Label> {
   small_move.merge_labels(move.surveys_alone().map(survey => {
@@ -802,7 +785,7 @@ test "each room needs just what it's said to lack, and then its labels are in th
     expect labels_of(survey).exit_code == 1 and labels_of(survey).output == ""
     expect without_line_numbers(labels_of(survey).complaint else "")
       == without_line_numbers(reports[done..].map(pair => pair.1).join("\n"))
-    for short in 0..report.lines().count(line => line.starts_with("  ")) {
+    for short in 0..cabinet_sizes(report).size {
       complaint = labels_of(add_lacking(survey, room, report, short)).complaint else ""
       expect complaint.starts_with("The files don't fit in room {room_name(room)}:")
     }

@@ -16,21 +16,14 @@ const three_rooms = """
 
   """
 
-// Returns each room's pieces as "origin from-to crate/shelf", in millimeters and with shelves from
-// 1.
-fn pieces_of(files: Str, building: Str = three_rooms) -> List<Text> {
-  plan(survey_file.parse("{building}{files}")).map(room => {
-    pieces = room.pieces.map(piece => {
-      origin = room.share.entries[piece.entry].origin
-      "{origin} {piece.from / mm}-{piece.to / mm} {piece.crate}/{piece.shelf + 1}"
-    })
-
-    pieces.join(", ")
-  })
+// Returns a line for each room, which describes its pieces.
+fn rooms_of(files: Str, building: Str = three_rooms) -> List<Text> {
+  plans = plan(survey_file.parse("{building}{files}"))
+  plans.map(own => planner.describe(own.share, own.pieces).join(", "))
 }
 
 test "crates are numbered in the order of the files, and not of the rooms" {
-  expect pieces_of("""
+  expect rooms_of("""
     department Sales: shared, to room South
     run Orders: growth 0%
     from a: 100 mm
@@ -46,7 +39,7 @@ test "crates are numbered in the order of the files, and not of the rooms" {
 }
 
 test "a separate department has its cabinets to itself in every room" {
-  expect pieces_of("""
+  expect rooms_of("""
     department Sales: shared, to room North
     run Orders: growth 0%
     from a: 10 mm
@@ -65,7 +58,7 @@ test "a separate department has its cabinets to itself in every room" {
 }
 
 test "what's left goes past its own room's last shelf, however empty the others are" {
-  expect pieces_of("""
+  expect rooms_of("""
     department Sales: shared, to room North
     run Orders: growth 0%
     from a: 2 m, break every 400 mm
@@ -74,7 +67,7 @@ test "what's left goes past its own room's last shelf, however empty the others 
 }
 
 test "files that are too long for their own room are named in the survey's order" {
-  expect pieces_of("""
+  expect rooms_of("""
     department Sales: shared
     run Orders: growth 100%, to room South
     from a: 451 mm
@@ -89,10 +82,10 @@ test "files that are too long for their own room are named in the survey's order
   }
 }
 
-fn mixed_pieces_of(files: Str) -> List<Text> { pieces_of(files, with_mixed_crates(three_rooms)) }
+fn mixed_rooms_of(files: Str) -> List<Text> { rooms_of(files, with_mixed_crates(three_rooms)) }
 
 test "after files for another room, a mixed crate is begun and filled afresh" {
-  expect mixed_pieces_of("""
+  expect mixed_rooms_of("""
     department Sales: shared, to room South
     run Orders: growth 0%
     from a: 300 mm
@@ -108,7 +101,7 @@ test "after files for another room, a mixed crate is begun and filled afresh" {
 }
 
 test "a run with no files doesn't end a mixed crate, or hide the files before it" {
-  expect mixed_pieces_of("""
+  expect mixed_rooms_of("""
     department Sales: shared, to room South
     run Orders: growth 0%
     from a: 100 mm

@@ -4,12 +4,16 @@ import ./testing/small_office { SmallOffice }
 import ./survey_file
 
 // Returns each piece as "origin from-to crate/shelf", in millimeters and with shelves from 1.
-fn pieces_of(text: Str) -> List<Text> {
-  share = survey_file.parse(text).shares()[0]
-  plan(share).map(piece => {
+pub fn describe(share: RoomShare, pieces: [Piece]) -> List<Text> {
+  pieces.map(piece => {
     origin = share.entries[piece.entry].origin
     "{origin} {piece.from / mm}-{piece.to / mm} {piece.crate}/{piece.shelf + 1}"
   })
+}
+
+fn pieces_of(text: Str) -> List<Text> {
+  share = survey_file.parse(text).shares()[0]
+  describe(share, plan(share))
 }
 
 const sales = "department Sales: shared\n"

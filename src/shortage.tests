@@ -1,3 +1,4 @@
+import ./testing/buyer { add_lacking, cabinet_sizes }
 import ./testing/measured_office { MeasuredOffice }
 import ./testing/movers { read_mm }
 import ./testing/office_model { Office, grown, length_of, mm }
@@ -10,6 +11,8 @@ fn advice(text: Str) -> Text? {
   rooms = move_planner.plan(survey) catch e { return report_too_long(survey, e) }
   report(rooms)
 }
+
+fn shelves(count: Int) -> Text { counted(count, "shelf", "shelves") }
 
 test "nothing is lacking when the files just fit, or there are none" {
   start = "crate: 1 m\ncabinet A: 600 mm\ndepartment Sales: shared\nrun Orders: growth 20%\n"
@@ -69,31 +72,15 @@ test "adding what's reported is enough, and any one shelf less isn't" (small: Sm
     return
   }
 
+  width = office.widest() / mm
   expect text.contains(
-    ": {lacking * office.widest() / mm} mm of shelving is lacking, as {lacking} shel"
+    ": {lacking * width} mm of shelving is lacking, as {shelves(lacking)} of {width} mm."
   )
-  counts = text.lines().filter(line => line.starts_with("  ")).map(line => {
-    line.words().first()?.to_int() else panic("each line of the list begins with a count")
-  })
-
-  expect counts.sum() == lacking
-  expect advice(with_cabinets(office, counts)) is none
-  for index in 0..counts.size {
-    var fewer = copy counts
-    fewer[index] -= 1
-    expect advice(with_cabinets(office, fewer)) is not none
+  expect cabinet_sizes(text).sum() == lacking
+  expect advice(add_lacking(office.survey_text(), none, text)) is none
+  for short in 0..cabinet_sizes(text).size {
+    expect advice(add_lacking(office.survey_text(), none, text, short)) is not none
   }
-}
-
-fn with_cabinets(office: Office, counts: [Int]) -> Text {
-  var text = office.survey_text()
-  for index, count in counts {
-    if count > 0 {
-      text.add("cabinet New {index}: {count} shelves of {office.widest() / mm} mm\n")
-    }
-  }
-
-  text
 }
 
 test "any number of lacking shelves can be added, in the report's own words" {
@@ -111,8 +98,6 @@ test "any number of lacking shelves can be added, in the report's own words" {
     == "{count.with_commas()} {if count == 1 { "shelf" } else { "shelves" }} of 618 1/15 mm"
   expect advice("{survey}\ncabinet B: {lacking.replace(",", "")}") is none
 }
-
-fn shelves(count: Int) -> Text { counted(count, "shelf", "shelves") }
 
 // The report has to describe what movers would put on the added shelves.
 fn check_report(office: Office) {
@@ -135,10 +120,8 @@ fn check_report(office: Office) {
   expect read_mm(files) == length_of(blocks)
   expect read_mm(before(room, " with their growth.")) == grown(blocks).ceil_div(10_000 * mm) * mm
 
-  place = "P{blocks[0].place}"
-  index = office.survey_text().lines().find_where(line => line.starts_with("from {place}:"))
-    else panic("no line has {place}")
-  expect lines[2].starts_with("They begin on line {index + 1}: {place}")
+  place = blocks[0].place
+  expect lines[2].starts_with("They begin on line {office.line_of(place)}: P{place}")
 
   var rest: List<Text> = ["Add new cabinets after the last one, with:"]
   for group in left_over.chunks_by(crate => crate.sole_owner()) {
@@ -176,9 +159,7 @@ test "files that are too long are all listed, with the right figures" (measured:
   lines = (advice(survey) else panic("nothing is reported")).lines()
   var next = 1
   for block in too_long {
-    index = survey.lines().find_where(line => line.starts_with("from P{block.place}:"))
-      else panic("no line has P{block.place}")
-    start = "  line {index + 1}: P{block.place}: "
+    start = "  line {office.line_of(block.place)}: P{block.place}: "
     if block.length > office.crate.length {
       (length, excess) = around(after(lines[next], start), " without a break is ")
       expect read_mm(length) == block.length

@@ -507,10 +507,8 @@ fn check_refusal(office: Office) {
     return
   }
 
-  index = text.lines().find_where(line => line.starts_with("from P{place}:"))
-    else panic("no line has P{place}")
   message = complaint(text)
-  expect message.starts_with("{index + 1}: ") and message.ends_with(advice)
+  expect message.starts_with("{office.line_of(place)}: ") and message.ends_with(advice)
 }
 
 test "a line is refused just when its step counts boxes and it isn't a row of them, or has others" (

@@ -156,6 +156,12 @@ pub fn Office.survey_text(self) -> Text {
   text
 }
 
+// Returns the number of the survey's line that has this place's files.
+pub fn Office.line_of(self, place: Int) -> Int {
+  index = @survey_text().lines().find_where(line => line.starts_with("from P{place}:"))
+  (index else panic("no line has P{place}")) + 1
+}
+
 pub fn Office.slots(self) -> List<Slot> {
   var slots = List<Slot>(), cabinet = 0, number = 0
   for index, shelf in @shelves {
