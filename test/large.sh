@@ -1,6 +1,7 @@
 #!/bin/sh
 # Moves an archive of 200,000 drawers, 110 km of files, through both commands.
 set -eu
+. "$(dirname "$0")/helpers.sh"
 
 # Writes a survey with this many cabinets of six shelves.
 survey() {
@@ -28,27 +29,23 @@ grep -q "^CRATE $crates of $crates\$" labels
 tail -n 4 labels | grep -q 'Drawer 199999'
 
 survey 100 > tight.txt
-code=0
-"$PROGRAM" plan tight.txt > plan || code=$?
-test "$code" = 1
-grep -q "^$total" plan
-grep -q 'of shelving is lacking' plan
+expect_exit 1 "$PROGRAM" plan tight.txt
+grep -q "^$total" out
+grep -q 'of shelving is lacking' out
 
 # One run of 200,000 places, which breaks between drawers. Each drawer takes a crate and a shelf.
 awk 'BEGIN {
   print "unit drawer: 26 in\ncrate: 600 mm\ncabinet A: 600 mm"
   print "department D: shared\nrun R: growth 0%, break every 1 drawer"
-  for (i = 0; i < 200000; i++) print "from Room " i ": 2 drawers 2/3 full"
-}' > rooms.txt
-code=0
-"$PROGRAM" labels rooms.txt 2> lacking || code=$?
-test "$code" = 1
-grep -q 'as 399,999 shelves of 600 mm' lacking
+  for (i = 0; i < 200000; i++) print "from Place " i ": 2 drawers 2/3 full"
+}' > places.txt
+expect_exit 1 "$PROGRAM" labels places.txt
+expect_text err 'as 399,999 shelves of 600 mm'
 
-echo 'cabinet B: 399999 shelves of 600 mm' >> rooms.txt
-"$PROGRAM" labels rooms.txt > labels
+echo 'cabinet B: 399999 shelves of 600 mm' >> places.txt
+"$PROGRAM" labels places.txt > labels
 grep -q '^CRATE 400000 of 400000$' labels
-tail -n 4 labels | grep -q 'Room 199999, from 1 part-full drawer to the end'
+tail -n 4 labels | grep -q 'Place 199999, from 1 part-full drawer to the end'
 
 # The first archive again, with each of its 2,000 runs sent to one of 1,000 rooms. The argument is
 # the number of cabinets in a room.
@@ -75,11 +72,9 @@ awk '
   END { if (drawer != 199999) exit 1 }' labels
 
 spread 1 > spread.txt
-code=0
-"$PROGRAM" labels spread.txt > labels 2> lacking || code=$?
-test "$code" = 1
-test ! -s labels
-test "$(grep -c "^The files don't fit in room " lacking)" = 1000
+expect_exit 1 "$PROGRAM" labels spread.txt
+test ! -s out
+test "$(grep -c "^The files don't fit in room " err)" = 1000
 
 # 200,000 projects of 40 to 200 mm, each a run of its own. Their mixed crates are counted here
 # too: a project has no break inside it, so a shelf or a crate ends where the next wouldn't fit.
