@@ -1,11 +1,11 @@
-import ./testing/measured_office { Boxes, Cellar, MeasuredOffice }
+import ./testing/measured_office { MeasuredOffice }
 import ./testing/movers
 import ./testing/office_model { Office, fits_cabinet, fits_shelf, grown, length_of, mm }
 import ./testing/small_office { SmallOffice }
 import ./survey_file
 
-// The office has to have enough shelves.
-fn check_labels(office: Office) {
+// Follows the labels as movers would, and checks every rule. The office has to have enough shelves.
+pub fn check_labels(office: Office) {
   survey = survey_file.parse(office.survey_text())
   crates = movers.follow_labels(office, write(move_planner.plan(survey)))
   expect crates.flat_map(crate => crate.blocks) == office.blocks()
@@ -63,30 +63,6 @@ test "the labels hold exactly what was surveyed, whatever its units" (measured: 
   check_labels(office.with_more_shelves(office.blocks().size))
 }
 
-test "movers who count the boxes on a label get the right files" (cellar: Cellar) {
-  for office in cellar.offices() { check_labels(office.without_refused()) }
-}
-
-test "a break in the loose files after some boxes isn't given as one more box" {
-  check_labels(
-    Cellar {
-      first: :full_boxes(:two),
-      rest: [:other(:centimeters(406))],
-      step: :boxes(Boxes { count: :one, fullness: :percent_full(100) }),
-    }.office()
-  )
-}
-
-test "three quarters of a fuller box isn't counted as a half-full box" {
-  cellar = Cellar {
-    first: :boxes(Boxes { count: :two, fullness: :half_full }),
-    rest: [:boxes(Boxes { count: :decimal, fullness: :two_thirds_full })],
-    step: :boxes(Boxes { count: :half, fullness: :half_full }),
-  }
-
-  check_labels(cellar.office())
-}
-
 test "each run on a shelf stands clear of the growth of all the runs before it" {
   survey = survey_file.parse("""
     crate: 100 mm
@@ -106,38 +82,5 @@ test "each run on a shelf stands clear of the growth of all the runs before it" 
     "To     cabinet A, shelf 1, after crate 2, 300 mm from the left",
     "To     cabinet A, shelf 1, after crate 3, 412 mm from the left",
     "To     cabinet A, shelf 1, after crate 4, 512 mm from the left",
-  ]
-}
-
-test "partly full boxes are counted as the movers see them" {
-  survey = survey_file.parse("""
-    unit box: 16 in
-    crate: 16 in
-    cabinet A: 1 m
-    department Sales: shared
-    run Orders: growth 0%
-    from Cellar: 3 half-full boxes, break every 1 half-full box
-    """)
-  expect write(move_planner.plan(survey)).lines().filter(line => line.starts_with("From")) == [
-    "From   Cellar, the first 2 part-full boxes (406.4 mm)",
-    "From   Cellar, from 2 part-full boxes to the end (203.2 mm)",
-  ]
-}
-
-test "a label doesn't count full boxes where the boxes are partly full" {
-  survey = survey_file.parse("""
-    unit box: 15 in
-    crate: 800 mm
-    cabinet A: 3 m
-    department Sales: shared
-    run Orders: growth 0%, break every 1 box 100% full
-    from Cellar: 5 boxes 80% full
-    from Attic: 2 boxes + 1 box 80% full
-    """)
-  expect write(move_planner.plan(survey)).lines().filter(line => line.starts_with("From")) == [
-    "From   Cellar, the first 762 mm (762 mm)",
-    "From   Cellar, from 762 mm to the end (762 mm)",
-    "From   Attic, the first 2 boxes (762 mm)",
-    "From   Attic, from 2 boxes to the end (304.8 mm)",
   ]
 }

@@ -2,6 +2,7 @@
 import tasks
 import server/scenarios { CommandResult, run_command, start_command }
 import ./testing/small_move { SmallMove, add_to_room, name_room, room_name, with_mixed_crates }
+import ./testing/samples { sales_office }
 import ./testing/buyer { add_lacking, cabinet_sizes }
 import ./testing/printed { after, after_number, before, leading_number, rows }
 
@@ -20,7 +21,7 @@ const too_small = """
   from Rack: 4 ft, break every 1 ft
   """
 
-fn with_tool(scene: fn()) {
+pub fn with_tool(scene: fn()) {
   scenarios.run(main, autostart: false, files: [("office.txt", example)], scene)
 }
 
@@ -82,7 +83,7 @@ test "a plan that doesn't fit says what's lacking" with scenarios {
   })
 }
 
-fn refused(message: Str) -> CommandResult {
+pub fn refused(message: Str) -> CommandResult {
   CommandResult { exit_code: 2, stderr: "reshelve: {message}\n" }
 }
 
@@ -105,141 +106,6 @@ test "a reader that goes away ends the tool with 141" with scenarios {
     process = start_command("labels office.txt")
     process.close_output()
     expect process.wait_for_exit(1m) == 141
-  })
-}
-
-// Returns a survey whose files begin on line 7.
-fn sales_office(files: Str, shelves: Str = "3 x 900 mm") -> Text {
-  """
-    unit drawer: 26 in
-    unit box: 15 in
-    crate: 800 mm
-    cabinet A: {shelves}
-    department Sales: shared
-    run Orders: growth 0%
-    {files}
-    """
-}
-
-test "boxes that are partly full go into the crates whole" with scenarios {
-  stdout = """
-    ------------------------------------------------------------------------
-    CRATE 1 of 3
-    Files  Sales: Orders, 609.6 mm
-    From   Basement, the first 2 part-full boxes (609.6 mm)
-    To     cabinet A, shelf 1, at the left end
-    ------------------------------------------------------------------------
-    CRATE 2 of 3
-    Files  Sales: Orders, 609.6 mm
-    From   Basement, from 2 part-full boxes to 4 part-full boxes (609.6 mm)
-    To     cabinet A, shelf 2, at the left end
-    ------------------------------------------------------------------------
-    CRATE 3 of 3
-    Files  Sales: Orders, 304.8 mm
-    From   Basement, from 4 part-full boxes to the end (304.8 mm)
-    To     cabinet A, shelf 3, at the left end
-    ------------------------------------------------------------------------
-
-    """
-  with_tool(() => {
-    survey =
-      sales_office("from Basement: 5 boxes 80% full, break every {each("1 box", "1 box 80% full")}")
-    expect run_command("labels -", input: survey) == CommandResult { stdout }
-  })
-}
-
-test "boxes that no one step would keep whole are refused" with scenarios {
-  with_tool(() => {
-    survey = sales_office("from Basement: 1 box half full + 2 boxes, break every 1 box")
-    expect run_command("labels -", input: survey)
-      == refused("line 7: to break between boxes here, give each part its own line")
-  })
-}
-
-const larger_units = """
-  unit wide-drawer: 36 in
-  unit stack: 5 boxes 80% full
-  unit tower: 4 drawers
-
-  """
-
-test "a step that counts boxes is refused on a line of something else" with scenarios {
-  (line, step, things) = each(
-    ("2 wide-drawers", "1 drawer", "drawers"),
-    ("1 stack", "1 box", "boxes"),
-    ("1 tower 3/4 full", "1 drawer", "drawers"),
-  )
-
-  survey =
-    sales_office("{larger_units}run Quotes: growth 0%, break every {step}\nfrom Hall: {line}")
-  with_tool(() => {
-    expect run_command("labels -", input: survey) == refused(
-      "line 11: the step counts {things}, but this line doesn't: give it its own 'break every', "
-        + "or 'no breaks'"
-    )
-  })
-}
-
-test "a label counts the drawers of a tower, and none that aren't there" with scenarios {
-  survey = sales_office(
-    larger_units + """
-      from Office: 1 tower
-      from Desk: 1 box
-      from Hall: 2 wide-drawers, break every 1/4 drawer
-      """,
-    "7 shelves of 3 boxes",
-  ).replace("growth 0%", "growth 0%, break every 1 drawer")
-  stdout = """
-    ------------------------------------------------------------------------
-    CRATE 1 of 9
-    Files  Sales: Orders, 660.4 mm
-    From   Office, the first 1 drawer (660.4 mm)
-    To     cabinet A, shelf 1, at the left end
-    ------------------------------------------------------------------------
-    CRATE 2 of 9
-    Files  Sales: Orders, 660.4 mm
-    From   Office, from 1 drawer to 2 drawers (660.4 mm)
-    To     cabinet A, shelf 2, at the left end
-    ------------------------------------------------------------------------
-    CRATE 3 of 9
-    Files  Sales: Orders, 660.4 mm
-    From   Office, from 2 drawers to 3 drawers (660.4 mm)
-    To     cabinet A, shelf 3, at the left end
-    ------------------------------------------------------------------------
-    CRATE 4 of 9
-    Files  Sales: Orders, 660.4 mm
-    From   Office, from 3 drawers to the end (660.4 mm)
-    To     cabinet A, shelf 4, at the left end
-    ------------------------------------------------------------------------
-    CRATE 5 of 9
-    Files  Sales: Orders, 381 mm
-    From   Desk (381 mm)
-    To     cabinet A, shelf 4, after crate 4, 660 mm from the left
-    ------------------------------------------------------------------------
-    CRATE 6 of 9
-    Files  Sales: Orders, 660.4 mm
-    From   Hall, the first 660.4 mm (660.4 mm)
-    To     cabinet A, shelf 5, at the left end
-    ------------------------------------------------------------------------
-    CRATE 7 of 9
-    Files  Sales: Orders, 330.2 mm
-    From   Hall, from 660.4 mm to 990.6 mm (330.2 mm)
-    To     cabinet A, shelf 5, after crate 6, 660 mm from the left
-    ------------------------------------------------------------------------
-    CRATE 8 of 9
-    Files  Sales: Orders, 660.4 mm
-    From   Hall, from 990.6 mm to 1651 mm (660.4 mm)
-    To     cabinet A, shelf 6, at the left end
-    ------------------------------------------------------------------------
-    CRATE 9 of 9
-    Files  Sales: Orders, 177.8 mm
-    From   Hall, from 1651 mm to the end (177.8 mm)
-    To     cabinet A, shelf 6, after crate 8, 660 mm from the left
-    ------------------------------------------------------------------------
-
-    """
-  with_tool(() => {
-    expect run_command("labels -", input: survey) == CommandResult { stdout }
   })
 }
 
@@ -342,59 +208,6 @@ test "a drawer and what it holds aren't added up" with scenarios {
     survey = sales_office("from Room 4: 1 drawer 20 in, break every 2 in")
     expect run_command("plan -", input: survey)
       == refused("line 7: that's two lengths: give one, or put a + between them to add them up")
-  })
-}
-
-test "drawers may be counted as full or half full" with scenarios {
-  survey = sales_office(
-    """
-      from Room 4: 3 half full drawers + 6 in
-      from Room 5: 2 full drawers
-      run Quotes: growth 10%, break every 1/4 drawer
-      from Room 5: 2 drawers 3/4 full
-      """,
-    "4 shelves of 1.2 m",
-  ).replace("growth 0%", "growth 0%, break every 1 drawer")
-  stdout = """
-    ------------------------------------------------------------------------
-    CRATE 1 of 6
-    Files  Sales: Orders, 660.4 mm
-    From   Room 4, the first 2 part-full drawers (660.4 mm)
-    To     cabinet A, shelf 1, at the left end
-    ------------------------------------------------------------------------
-    CRATE 2 of 6
-    Files  Sales: Orders, 482.6 mm
-    From   Room 4, from 2 part-full drawers to the end (482.6 mm)
-    To     cabinet A, shelf 1, after crate 1, 660 mm from the left
-    ------------------------------------------------------------------------
-    CRATE 3 of 6
-    Files  Sales: Orders, 660.4 mm
-    From   Room 5, the first 1 drawer (660.4 mm)
-    To     cabinet A, shelf 2, at the left end
-    ------------------------------------------------------------------------
-    CRATE 4 of 6
-    Files  Sales: Orders, 660.4 mm
-    From   Room 5, from 1 drawer to the end (660.4 mm)
-    To     cabinet A, shelf 3, at the left end
-    ------------------------------------------------------------------------
-    CRATE 5 of 6
-    Files  Sales: Quotes, 330.2 mm
-    From   Room 5, the first 330.2 mm (330.2 mm)
-    To     cabinet A, shelf 3, after crate 4, 660 mm from the left
-    ------------------------------------------------------------------------
-    CRATE 6 of 6
-    Files  Sales: Quotes, 660.4 mm
-    From   Room 5, from 330.2 mm to the end (660.4 mm)
-    To     cabinet A, shelf 4, at the left end
-    ------------------------------------------------------------------------
-
-    """
-  with_tool(() => {
-    expect run_command("labels -", input: survey) == CommandResult { stdout }
-    unclear = sales_office("from Room 4: 2 1/2 full drawers, break every 2 in")
-    expect run_command("plan -", input: unclear) == refused(
-      "line 7: that could mean two things: write as in '2 1/2 drawers' or '2 drawers 1/2 full'"
-    )
   })
 }
 

@@ -3,12 +3,11 @@ import ./testing/measured_office {
   Cellar, Container, Count, Fullness, MeasuredOffice, Part, Term, Thing, own_units,
 }
 import ./testing/office_model { Office }
+import ./testing/samples { building, up_to_a_run }
 import ./testing/small_office
 
-const building = "crate: 1 m\ncabinet A: 900 mm\n"
-const up_to_a_run = "{building}department Legal: separate\nrun Wills: growth 0%\n"
-
-fn complaint(text: Str, limit: Int = size_limits.usual_limit) -> Text {
+// Returns the survey's mistake, after its line's number if it has one.
+pub fn complaint(text: Str, limit: Int = size_limits.usual_limit) -> Text {
   _ = parse(text, limit) catch e {
     return if e.line_number is some(number) { "{number}: {e.message}" } else { e.message }
   }
@@ -428,94 +427,6 @@ test "boxes and any other amount need a + between them, wherever a length is rea
   expect not complaint("{start} {first} + {second}").starts_with(line)
   expect complaint("{start} {first} {second}")
     == "{line}that's two lengths: give one, or put a + between them to add them up"
-}
-
-// Returns the step that a line of files gets, or the survey's mistake.
-fn step_of(details: Str, pile: Str = "3 boxes") -> Text {
-  units = "unit box: 100 mm\nunit drawer: 500 mm\nunit pile: {pile}\nunit wall: 2 piles\n"
-  text = "{units}{up_to_a_run}from Cellar: {details}"
-  entry = (parse(text) catch e { return e.message }).entries.first() else return "no files"
-  lengths.write_mm(entry.step)
-}
-
-test "a whole number of boxes counts the boxes that are there" {
-  line = each("4 half-full boxes", "4 1/2 boxes 50% full", "4 boxes half full + 2 cm + 30 mm")
-  expect step_of("{line}, break every {each("3 BOXES", "3 full boxes")}") == "150 mm"
-  line_of_full =
-    each("2 1/2 boxes", "2 boxes + 1 box 80% full", "2 boxes + 1 box", "0 boxes + 1 cm")
-  expect step_of("{line_of_full}, break every 1 box") == "100 mm"
-}
-
-test "any other step is a length of files" {
-  step = each("1 box 100% full", "2 half-full boxes", "1/5 drawer", "1 box + 0 mm", "10 cm")
-  expect step_of("6 in + 2 boxes half full + 1 drawer, break every {step}") == "100 mm"
-  expect step_of("3 ft, break every 1 box") == "100 mm"
-}
-
-const other_boxes =
-  "the step counts boxes, but this line doesn't: give it its own 'break every', or 'no breaks'"
-
-test "a line of something else can't have a step that counts boxes, if it would get a break" {
-  line = each("2 drawers half full", "1/5 drawer + 0.001 mm", "3 ft + 0 drawers")
-  expect step_of("{line}, break every 1 box") == other_boxes
-  expect step_of("1 drawer, break every 5 boxes") == "500 mm"
-}
-
-test "a unit breaks between its boxes only if it's a whole number of them, and alone and full" {
-  expect step_of("{each("1 pile", "2 full piles", "1 1/3 piles")}, break every 2 boxes") == "200 mm"
-  expect step_of("1 pile, break every 1 box", pile: "3 full boxes") == "100 mm"
-  line = each("1 pile 100% full", "2 half-full piles", "1 pile + 1 pile", "1 pile + 1 mm")
-  expect step_of("{line}, break every 1 box") == other_boxes
-  pile = each("300 mm", "2 1/2 boxes", "3 boxes 100% full", "2 boxes + 1 box", "2 drawers")
-  expect step_of("1 pile, break every 1 box", pile) == other_boxes
-  expect step_of("1 wall, break every 1 box") == other_boxes
-}
-
-test "boxes that aren't in one row need lines of their own, unless there are no files" {
-  line = each(
-    "6 in + 2 boxes",
-    "2 boxes half full + 50.001 mm",
-    "1 1/2 boxes + 1 mm",
-    "2 boxes 0% full + 1 mm",
-  )
-  expect step_of("{line}, break every 1 box")
-    == "to break between boxes here, give each part its own line"
-  expect step_of("{each("0 in + 0 boxes", "3 boxes 0% full")}, break every 1 box") == "no files"
-}
-
-// This goes by the boxes that are there, and not by the rule for which lines are accepted.
-test "where breaks are allowed between boxes, none is inside one" (cellar: Cellar) {
-  office = each(cellar.between_boxes())
-  counted = office.steps()[0]?.unit.container else panic("the step counts no container")
-  piles = office.files[0].measure.piles_for(counted)
-  if not office_model.has_containers(piles) { return }
-
-  survey = parse(office.survey_text()) catch _ { return }
-  step = survey.entries[0].step * (office_model.mm / mm)
-  var start = 0
-  for pile in piles {
-    next_break = (start / step + 1) * step
-    expect next_break >= start + pile.length
-    start += pile.length
-  }
-}
-
-fn check_refusal(office: Office) {
-  text = office.survey_text()
-  (place, advice) = office.refused_places().first() else {
-    expect complaint(text) == "accepted"
-    return
-  }
-
-  message = complaint(text)
-  expect message.starts_with("{office.line_of(place)}: ") and message.ends_with(advice)
-}
-
-test "a line is refused just when its step counts boxes and it isn't a row of them, or has others" (
-  cellar: Cellar,
-  measured: MeasuredOffice,
-) {
-  for office in [measured.as_drawn()] + cellar.offices() { check_refusal(office) }
 }
 
 const two_rooms = """
