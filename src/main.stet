@@ -22,7 +22,7 @@ const bad_input: u8 = 2
 const output_lost: u8 = 3
 
 // What a run prints on standard output and on standard error, and its exit code.
-data Outcome { output: Text = "", complaint: Text? = none, exit_code: u8 = 0 }
+pub data Outcome { output: Text = "", complaint: Text? = none, exit_code: u8 = 0 }
 
 fn show_plan(survey: Survey) -> Outcome {
   claim result.exit_code == if rules.can_all_fit(survey) { 0 } else { does_not_fit }

@@ -547,9 +547,10 @@ test "a crate can't be shared as a department is" with scenarios {
   })
 }
 
-fn plan_of(survey: Str) -> Outcome { show_plan(survey_file.parse(survey)) }
+// These two give what a command would print, without the simulated machine, which is slower.
+pub fn plan_of(survey: Str) -> Outcome { show_plan(survey_file.parse(survey)) }
 
-fn labels_of(survey: Str) -> Outcome { show_labels(survey_file.parse(survey)) }
+pub fn labels_of(survey: Str) -> Outcome { show_labels(survey_file.parse(survey)) }
 
 // Returns the labels that the rooms would get alone, once each has what it lacks.
 fn labels_alone(move: SmallMove) -> List<small_move.Label> {
@@ -607,31 +608,6 @@ test "each room needs just what it's said to lack, and then its labels are in th
   }
 
   expect labels_of(survey) == Outcome { output: small_move.expected_labels(labels_alone(move)) }
-}
-
-fn is_too_large(survey: Str, limit: Int) -> Bool {
-  _ = survey_file.parse(survey, limit) catch e {
-    expect e.message.starts_with("the survey is too large")
-    return true
-  }
-
-  false
-}
-
-test "adding what a room lacks never makes a survey too large, but spare shelves can" (
-  small: SmallMove,
-) {
-  move = small.with_all_breaks()
-  var survey = move.survey_text(), limit = 1
-  while is_too_large(survey, limit) { limit += 1 }
-  for room, alone in move.surveys_alone() {
-    if labels_of(alone).complaint is some(report) { survey = add_lacking(survey, room, report) }
-    expect not is_too_large(survey, limit)
-  }
-
-  for room in 0..move.rooms.size { survey = add_to_room(survey, room, "cabinet Spare: 12 mm") }
-  listed = survey_file.parse(survey).rooms.sum(room => room.shelves.size)
-  expect is_too_large(survey, limit) == (listed > limit)
 }
 
 // Added cabinets move the files' lines down.
@@ -714,30 +690,6 @@ test "mixing changes only the crates in what's printed" (small: SmallMove) {
 
   labels = labels_of(with_mixed_crates(survey))
   expect labels.exit_code == 0 and spots(labels.output) == spots(labels_of(survey).output)
-}
-
-test "a slip that makes a survey huge is refused, before it takes much time or memory" {
-  (text, reason) = each(
-    (
-      sales_office("from Cellar: 2 boxes, break every 1 box", "4000000000 shelves of 1 m"),
-      "it lists over 1,000,000 shelves",
-    ),
-    (
-      sales_office("from Archive: 900000 m, break every 1 mm").replace("800 mm", "1 mm"),
-      "its files are longer than 1,000,000 crates",
-    ),
-    (
-      sales_office("from Archive: 90000 m, break every 1 mm", "1 mm"),
-      "its files with their growth are longer than 1,000,000 shelves",
-    ),
-  )
-
-  message = tasks.isolated(limits: tasks.Limits { cpu: :total(5s), memory: 1 << 26 }, () => {
-    survey = survey_file.parse(text) catch e { return e.message }
-    "exit {show_labels(survey).exit_code}"
-  })
-
-  expect message == "the survey is too large: {reason}"
 }
 
 // Changes one character of an example, or cuts it short there.
