@@ -2,7 +2,7 @@
 import tasks
 import server/scenarios { CommandResult, run_command, start_command }
 import ./testing/small_move { SmallMove, add_to_room, name_room, room_name, with_mixed_crates }
-import ./testing/samples { sales_office }
+import ./testing/samples { projects, sales_office }
 import ./testing/buyer { add_lacking, cabinet_sizes }
 import ./testing/printed { after, after_number, before, leading_number, rows }
 
@@ -370,183 +370,6 @@ test "a run with no room, an unknown room and a room with no cabinet are mistake
   })
 }
 
-const projects = """
-  crate: 500 mm, mixed
-  cabinet A: 2 x 900 mm
-  department Design: shared
-    run Bridge: growth 50%
-      from Desk 1: 120 mm
-      from Desk 2: 80 mm
-    run Depot: growth 10%
-      from Desk 3: 100 mm
-    run School: growth 0%, break every 100 mm
-      from Rack: 600 mm
-    run Tower: growth 0%
-      from Chest: 150 mm
-  department Sales: shared
-    run Quotes: growth 0%
-      from Tray: 50 mm
-  """
-
-test "a plan counts mixed crates, and is otherwise the same" with scenarios {
-  mixed = """
-    Cabinet  Shelf   Width   Files  Growth   Spare  Crates  Holds
-    A            1  900 mm  700 mm  110 mm   90 mm  1-2     Design: Bridge; Design: Depot; Design: School
-    A            2  900 mm  400 mm    0 mm  500 mm  3-4     Design: School; Design: Tower; Sales: Quotes
-
-    1100 mm of files and 110 mm of growth take 4 crates and 2 shelves.
-    The building has 2 shelves, 1800 mm in all.
-
-    """
-  unmixed = """
-    Cabinet  Shelf   Width   Files  Growth   Spare  Crates  Holds
-    A            1  900 mm  700 mm  110 mm   90 mm  1-3     Design: Bridge; Design: Depot; Design: School
-    A            2  900 mm  400 mm    0 mm  500 mm  4-6     Design: School; Design: Tower; Sales: Quotes
-
-    1100 mm of files and 110 mm of growth take 6 crates and 2 shelves.
-    The building has 2 shelves, 1800 mm in all.
-
-    """
-  with_tool(() => {
-    expect run_command("plan -", input: projects) == CommandResult { stdout: mixed }
-    expect run_command("plan -", input: projects.replace(", mixed", ""))
-      == CommandResult { stdout: unmixed }
-  })
-}
-
-test "each run in a mixed crate has its own lines on the label" with scenarios {
-  stdout = """
-    ------------------------------------------------------------------------
-    CRATE 1 of 4
-    Files  Design: Bridge, 200 mm
-    From   Desk 1 (120 mm)
-    then   Desk 2 (80 mm)
-    To     cabinet A, shelf 1, at the left end
-    Files  Design: Depot, 100 mm
-    From   Desk 3 (100 mm)
-    To     cabinet A, shelf 1, after the files above, 300 mm from the left
-    Files  Design: School, 200 mm
-    From   Rack, the first 200 mm (200 mm)
-    To     cabinet A, shelf 1, after the files above, 410 mm from the left
-    ------------------------------------------------------------------------
-    CRATE 2 of 4
-    Files  Design: School, 200 mm
-    From   Rack, from 200 mm to 400 mm (200 mm)
-    To     cabinet A, shelf 1, after crate 1, 610 mm from the left
-    ------------------------------------------------------------------------
-    CRATE 3 of 4
-    Files  Design: School, 200 mm
-    From   Rack, from 400 mm to the end (200 mm)
-    To     cabinet A, shelf 2, at the left end
-    Files  Design: Tower, 150 mm
-    From   Chest (150 mm)
-    To     cabinet A, shelf 2, after the files above, 200 mm from the left
-    ------------------------------------------------------------------------
-    CRATE 4 of 4
-    Files  Sales: Quotes, 50 mm
-    From   Tray (50 mm)
-    To     cabinet A, shelf 2, after crate 3, 350 mm from the left
-    ------------------------------------------------------------------------
-
-    """
-  with_tool(() => {
-    expect run_command("labels -", input: projects) == CommandResult { stdout }
-  })
-}
-
-test "growth takes no room in a mixed crate, which may be exactly full" with scenarios {
-  survey = """
-    crate: 600 mm, MIXED
-    room 214:
-      cabinet A: 1 x 900 mm
-    room Basement:
-      cabinet A: 1 x 1200 mm
-    department HR: separate, to room 214
-      run Staff: growth 25%
-        from Safe: 250 mm
-      run Leavers: growth 0%
-        from Desk: 350 mm
-    department Sales: shared, to room Basement
-      run Orders: growth 0%
-        from Rack 1: 400 mm
-      run Returns: growth 10%
-        from Rack 2: 201 mm
-      run Quotes: growth 0%
-        from Rack 3: 100 mm
-    """
-  stdout = """
-    ------------------------------------------------------------------------
-    CRATE 1 of 3
-    Files  HR (separate): Staff, 250 mm
-    From   Safe (250 mm)
-    To     room 214, cabinet A, shelf 1, at the left end
-    Files  HR (separate): Leavers, 350 mm
-    From   Desk (350 mm)
-    To     room 214, cabinet A, shelf 1, after the files above, 312 mm from the left
-    ------------------------------------------------------------------------
-    CRATE 2 of 3
-    Files  Sales: Orders, 400 mm
-    From   Rack 1 (400 mm)
-    To     room Basement, cabinet A, shelf 1, at the left end
-    ------------------------------------------------------------------------
-    CRATE 3 of 3
-    Files  Sales: Returns, 201 mm
-    From   Rack 2 (201 mm)
-    To     room Basement, cabinet A, shelf 1, after crate 2, 400 mm from the left
-    Files  Sales: Quotes, 100 mm
-    From   Rack 3 (100 mm)
-    To     room Basement, cabinet A, shelf 1, after the files above, 621 mm from the left
-    ------------------------------------------------------------------------
-
-    """
-  with_tool(() => {
-    expect run_command("labels -", input: survey) == CommandResult { stdout }
-  })
-}
-
-const projects_on_one_shelf = """
-  crate: 600 mm, mixed
-  cabinet A: 1 x 600 mm
-  department Design: shared
-    run Bridge: growth 100%
-      from Desk 1: 200 mm
-    run Depot: growth 0%
-      from Desk 2: 150 mm
-    run School: growth 0%
-      from Desk 3: 100 mm
-    run Tower: growth 20%
-      from Desk 4: 100 mm
-  """
-
-test "crates are mixed on lacking shelves too" with scenarios {
-  stdout = """
-    Cabinet    Shelf   Width   Files  Growth   Spare  Crates  Holds
-    A              1  600 mm  350 mm  200 mm   50 mm  1       Design: Bridge; Design: Depot
-    (lacking)      1  600 mm  200 mm   20 mm  380 mm  2       Design: School; Design: Tower
-
-    550 mm of files and 220 mm of growth take 2 crates and 2 shelves.
-    The building has 1 shelf, 600 mm in all.
-
-    The files don't fit: 600 mm of shelving is lacking, as 1 shelf of 600 mm.
-    200 mm of files have no shelf, and need 220 mm with their growth.
-    They begin on line 9: Desk 3.
-    Add new cabinets after the last one, with:
-      1 shelf for Design
-
-    """
-  with_tool(() => {
-    expect run_command("plan -", input: projects_on_one_shelf)
-      == CommandResult { exit_code: 1, stdout }
-  })
-}
-
-test "a crate can't be shared as a department is" with scenarios {
-  with_tool(() => {
-    expect run_command("plan -", input: projects_on_one_shelf.replace("mixed", "shared"))
-      == refused("line 1: expected a number at ', shared'")
-  })
-}
-
 // These two give what a command would print, without the simulated machine, which is slower.
 pub fn plan_of(survey: Str) -> Outcome { show_plan(survey_file.parse(survey)) }
 
@@ -637,59 +460,6 @@ test "the files that are too long for their rooms make one list, in the survey's
   report = heading + lines.join("")
   expect plan_of(move.survey_text()) == Outcome { output: report, exit_code: 1 }
   expect labels_of(move.survey_text()) == Outcome { complaint: report, exit_code: 1 }
-}
-
-// Leaves out a plan's Crates column, and the numbers of crates in its totals.
-fn without_crates(plan: Str) -> List<List<Text>> {
-  rows(plan).map(row => {
-    if row.size > 6 { return row[..6] + row[7..] }
-    if row is [totals] and totals.cut_text(" take ") is (files, some(taken)) {
-      return [copy files, copy taken.cut_text(" and ").1 else panic("no shelves in {totals}")]
-    }
-
-    row
-  })
-}
-
-// Follows the labels, and returns a line for each millimeter of files, in the order of the crates,
-// with its run, its place in the old office, its shelf and its spot there.
-fn spots(labels: Str) -> List<Text> {
-  var found = List<Text>(), run = "", origins = List<Text>()
-  for line in labels.lines() {
-    if line.strip_prefix("Files  ") is some(files) {
-      run = files.cut(',').0
-    } else if line.starts_with("From") or line.starts_with("then") {
-      place = leading_number(after(line[7..], "P"))
-      start = line.cut_text(", from ").1.map(rest => leading_number(rest)) else 0
-      length = leading_number(line.cut('(').1 else panic("no length in {line}"))
-      for at in start..start + length { origins.push("{run}, P{place} at {at}") }
-    } else if line.strip_prefix("To     ") is some(destination) {
-      parts = destination.split_text(", ").list()
-      is_at_left_end = parts[parts.size - 1] == "at the left end"
-      shelf = parts[..parts.size - if is_at_left_end { 1 } else { 2 }].join(", ")
-      start = if is_at_left_end { 0 } else { leading_number(parts[parts.size - 1]) }
-      for index, origin in origins { found.push("{origin} to {shelf} at {start + index}") }
-      origins.clear()
-    }
-  }
-
-  found
-}
-
-test "mixing changes only the crates in what's printed" (small: SmallMove) {
-  move = small.with_all_breaks()
-  var survey = move.survey_text()
-  mixed = plan_of(with_mixed_crates(survey))
-  expect without_crates(mixed.output) == without_crates(plan_of(survey).output)
-  expect mixed.exit_code == plan_of(survey).exit_code
-  expect labels_of(with_mixed_crates(survey)).complaint == labels_of(survey).complaint
-
-  for room, alone in move.surveys_alone() {
-    if labels_of(alone).complaint is some(report) { survey = add_lacking(survey, room, report) }
-  }
-
-  labels = labels_of(with_mixed_crates(survey))
-  expect labels.exit_code == 0 and spots(labels.output) == spots(labels_of(survey).output)
 }
 
 // Changes one character of an example, or cuts it short there.

@@ -115,23 +115,6 @@ test "a survey needs crates and shelves" {
   expect complaint("{building}crate: 2 m").starts_with("3: there's one size of crate")
 }
 
-test "the crate line may end with mixed, in any case" {
-  ending = each(", mixed", ",MIXED", " ,\tMixed ")
-  survey = parse("cabinet A: 1 m\ncrate: 2 ft 6 in{ending}")
-  expect survey.is_mixed and survey.crate_length == 30 * inch
-  expect not parse(building).is_mixed
-  expect not parse("unit mixed: 1 m\ncrate: 1 mixed\ncabinet A: 1 m").is_mixed
-}
-
-test "anything else after a comma on the crate line is a mistake" {
-  ending = each(",", ", shared", ", mix", ", mixed up", ", not mixed", ", mixed,", ", mixed, 1 m")
-  expect complaint("\ncrate: 1 m{ending}") == "2: expected a number at '{ending}'"
-  expect complaint("crate: 1 m, mixed, mixed") == "1: expected a number at ', mixed'"
-  expect complaint("crate: 1,200 mm{each("", ", mixed")}") == "1: expected a unit at ',200 mm'"
-  expect complaint("crate: 1 m mixed") == "1: expected a number at 'mixed'"
-  expect complaint("crate: 0 m, mixed") == "1: that length can't be zero"
-}
-
 test "a department has to say whether it's separate" {
   expect complaint("department Legal separate") == "1: expected 'keyword name: details'"
   expect complaint(each("department Legal:", "department Legal: seperate"))

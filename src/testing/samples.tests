@@ -15,3 +15,34 @@ pub fn sales_office(files: Str, shelves: Str = "3 x 900 mm") -> Text {
     {files}
     """
 }
+
+pub const three_rooms = """
+  crate: 500 mm
+  room North:
+  cabinet A: 2 x 600 mm
+  cabinet B: 600 mm
+  room Store:
+  cabinet A: 2 x 2 m
+  room South:
+  cabinet A: 2 x 900 mm
+  cabinet B: 900 mm
+
+  """
+
+pub const projects = """
+  crate: 500 mm, mixed
+  cabinet A: 2 x 900 mm
+  department Design: shared
+    run Bridge: growth 50%
+      from Desk 1: 120 mm
+      from Desk 2: 80 mm
+    run Depot: growth 10%
+      from Desk 3: 100 mm
+    run School: growth 0%, break every 100 mm
+      from Rack: 600 mm
+    run Tower: growth 0%
+      from Chest: 150 mm
+  department Sales: shared
+    run Quotes: growth 0%
+      from Tray: 50 mm
+  """
