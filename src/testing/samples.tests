@@ -1,5 +1,7 @@
 // Surveys, and beginnings of surveys, that the tests of several subjects use.
 
+pub const rooms_example: Str = embed "../../examples/rooms.txt"
+
 pub const building = "crate: 1 m\ncabinet A: 900 mm\n"
 pub const up_to_a_run = "{building}department Legal: separate\nrun Wills: growth 0%\n"
 
