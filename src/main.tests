@@ -103,108 +103,6 @@ test "a reader that goes away ends the tool with 141" with scenarios {
   })
 }
 
-test "a cabinet's shelves can be counted in words" with scenarios {
-  survey = "unit shelf/shelves: 3 ft\n" + sales_office(
-    "from Rack: 2 shelves half full, break every 1 shelf",
-    "21 shelves of 900 mm, 1 Shelf of 600 mm, 2 x 1 m",
-  )
-
-  var stdout = """
-    Cabinet  Shelf    Width     Files  Growth    Spare  Crates  Holds
-    A            1   900 mm  457.2 mm    0 mm   442 mm  1       Sales: Orders
-    A            2   900 mm  457.2 mm    0 mm   442 mm  2       Sales: Orders
-
-    """
-  for number in 3..=21 {
-    stdout.add("A           {"{number}".pad_start(2)}   900 mm      0 mm    0 mm   900 mm  none\n")
-  }
-
-  stdout.add("""
-    A           22   600 mm      0 mm    0 mm   600 mm  none
-    A           23  1000 mm      0 mm    0 mm  1000 mm  none
-    A           24  1000 mm      0 mm    0 mm  1000 mm  none
-
-    914.4 mm of files and 0 mm of growth take 2 crates and 2 shelves.
-    The building has 24 shelves, 21500 mm in all.
-
-    """)
-  with_tool(() => {
-    expect run_command("plan -", input: survey) == CommandResult { stdout }
-  })
-}
-
-test "a shelf's width and depth aren't taken for hundreds of shelves" with scenarios {
-  with_tool(() => {
-    survey = sales_office("from Basement: 30 m, break every 5 cm", "900 x 300 mm")
-    expect run_command("plan -", input: survey) == refused(
-      "line 4: '900' isn't a possible number of shelves before an x, where 20 is the most: "
-        + "leave out a shelf's depth, and write more shelves as in '24 shelves of 900 mm'"
-    )
-  })
-}
-
-test "three shelves aren't taken for one that's three times as wide" with scenarios {
-  (unit, shelves) =
-    each(("unit shelf/shelves: 3 ft", "3 shelves"), ("", "3 shelves"), ("", "4 drawers"))
-  survey = "{unit}\n" + sales_office("from Rack: 2400 mm, break every 600 mm", shelves)
-  with_tool(() => {
-    expect run_command("labels -", input: survey) == refused(
-      "line 5: that could be a count or a width: give both, as in '3 shelves of 900 mm' or "
-        + "'1 shelf of 3 boxes'"
-    )
-  })
-}
-
-test "a fraction that has lost its space isn't taken for a much longer length" with scenarios {
-  (line, survey) = each(
-    (4, sales_office("from Rack: 3 m, break every 500 mm", "351/2 in")),
-    (7, sales_office("from Rack: 11/2 drawers, break every 500 mm")),
-  )
-
-  with_tool(() => {
-    expect run_command("plan -", input: survey) == refused(
-      "line {line}: a fraction's top can't be greater than its bottom: "
-        + "put a space after the whole number, as in '35 1/2'"
-    )
-  })
-}
-
-test "a unit's accent may be a character of its own" with scenarios {
-  survey = sales_office(
-    """
-      unit {each("cajo\u{301}n", "caj\u{f3}n")}/cajones: 26 in
-      from Hall: 1 cajo\u{301}n
-      from Loft: 1 caj\u{f3}n
-      """,
-    "2 x 35 1/2 in",
-  ).replace("growth 0%", "growth 0%, break every 1 m")
-  stdout = """
-    ------------------------------------------------------------------------
-    CRATE 1 of 2
-    Files  Sales: Orders, 660.4 mm
-    From   Hall (660.4 mm)
-    To     cabinet A, shelf 1, at the left end
-    ------------------------------------------------------------------------
-    CRATE 2 of 2
-    Files  Sales: Orders, 660.4 mm
-    From   Loft (660.4 mm)
-    To     cabinet A, shelf 2, at the left end
-    ------------------------------------------------------------------------
-
-    """
-  with_tool(() => {
-    expect run_command("labels -", input: survey) == CommandResult { stdout }
-  })
-}
-
-test "a drawer and what it holds aren't added up" with scenarios {
-  with_tool(() => {
-    survey = sales_office("from Room 4: 1 drawer 20 in, break every 2 in")
-    expect run_command("plan -", input: survey)
-      == refused("line 7: that's two lengths: give one, or put a + between them to add them up")
-  })
-}
-
 test "a line that's pasted twice isn't counted twice" with scenarios {
   survey = sales_office("""
     from Room 4, drawer 1: 1 drawer

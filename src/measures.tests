@@ -1,3 +1,9 @@
+import server/scenarios { CommandResult, run_command }
+import ./main { refused, with_tool }
+import ./survey_file { complaint }
+import ./testing/measured_office { Part, own_units }
+import ./testing/samples { sales_office, up_to_a_run }
+
 fn office_units() -> Units {
   var units = Units.new()
   units.define("drawer", 26 * inch)
@@ -170,4 +176,141 @@ test "a fullness covers all of its length, however that's written, and no other 
   expect convert("1 box + {text}") == lengths.write_mm(15 * inch + length)
   expect convert(each("{other.text()} + {text}", "{text} + {other.text()}"))
     == lengths.write_mm(other.length() + length)
+}
+
+// The remaining tests go through a whole survey, since each kind of line reads its own lengths.
+
+pub table Measure | word: Str | length: Int {
+  millimeters     | "mm"      | mm
+  centimeters     | "cm"      | 10 * mm
+  meters          | "m"       | 1000 * mm
+  inches          | "in"      | inch
+  feet            | "ft"      | 12 * inch
+  yards           | "yd"      | 36 * inch
+}
+
+pub fn Measure.write(self, length: Int) -> Text {
+  Unit { singular: @word, plural: @word, length: @length }.write(length)
+}
+
+test "two sizes of crate aren't taken for one long crate" {
+  expect complaint("crate: 800 mm 600 mm\ncabinet A: 1 m").starts_with("1: ")
+}
+
+test "a length that's repeated in any unit is refused, and never counted twice" (
+  quarters: u8,
+  measure: Measure,
+  first: Measure,
+  second: Measure,
+) {
+  length = (Int(quarters) + 1) * measure.length / 4
+  start = each(
+    "crate:",
+    "unit box:",
+    "{up_to_a_run}from Desk:",
+    "{up_to_a_run}from Desk: 1 m, break every",
+  )
+
+  line = "{start.lines().size}: "
+  expect not complaint("{start} {first.write(length)}").starts_with(line)
+  expect complaint("{start} {first.write(length)} {second.write(length)}").starts_with(line)
+}
+
+type Top = Int where 1 <= it <= 400
+
+test "no fraction is more than one, wherever a number is read" (top: Top, part: Part) {
+  (start, end) = each(
+    ("unit tray: ", " in"),
+    ("crate: ", " m, mixed"),
+    ("cabinet A: ", " in"),
+    ("cabinet A: 1 m, 2 x 2 ft ", " in"),
+    ("cabinet A: 2 shelves of ", " boxes"),
+    ("{up_to_a_run}run Deeds: growth 0%, break every ", " in"),
+    ("{up_to_a_run}from Desk: 3 ", " drawers"),
+    ("{up_to_a_run}from Desk: 1 m + ", " half-full boxes"),
+    ("{up_to_a_run}from Desk: 1 box ", " full"),
+    ("{up_to_a_run}from Desk: 1 box 12 ", "% full"),
+    ("{up_to_a_run}from Desk: 1 m, break every ", " drawer"),
+    ("{up_to_a_run}run Deeds: growth ", "%"),
+  )
+
+  line = "{(own_units + start).lines().size}: "
+  for above in [top, part.below, part.below + 1] {
+    message = complaint("{own_units}{start}{above}/{part.below}{end}")
+    expect (message.starts_with(line) and message.contains("'35 1/2'")) == (above > part.below)
+  }
+
+  expect not complaint("{own_units}{start}{each("1/2", "4/4")}{end}").starts_with(line)
+}
+
+test "boxes and any other amount need a + between them, wherever a length is read" (
+  count: measured_office.Count,
+  container: measured_office.Container,
+  fullness: measured_office.Fullness,
+  other: measured_office.Term,
+) {
+  boxes = measured_office.Term.things(count, container, fullness).measure().text
+  (first, second) = each((boxes, other.measure().text), (other.measure().text, boxes))
+  start = own_units + each(
+    "crate:",
+    "unit tray:",
+    "{up_to_a_run}from Desk:",
+    "{up_to_a_run}from Desk: 1 m, break every",
+    "{up_to_a_run}run Deeds: growth 0%, break every",
+  )
+
+  line = "{start.lines().size}: "
+  expect not complaint("{start} {first} + {second}").starts_with(line)
+  expect complaint("{start} {first} {second}")
+    == "{line}that's two lengths: give one, or put a + between them to add them up"
+}
+
+test "a fraction that has lost its space isn't taken for a much longer length" with scenarios {
+  (line, survey) = each(
+    (4, sales_office("from Rack: 3 m, break every 500 mm", "351/2 in")),
+    (7, sales_office("from Rack: 11/2 drawers, break every 500 mm")),
+  )
+
+  with_tool(() => {
+    expect run_command("plan -", input: survey) == refused(
+      "line {line}: a fraction's top can't be greater than its bottom: "
+        + "put a space after the whole number, as in '35 1/2'"
+    )
+  })
+}
+
+test "a unit's accent may be a character of its own" with scenarios {
+  survey = sales_office(
+    """
+      unit {each("cajo\u{301}n", "caj\u{f3}n")}/cajones: 26 in
+      from Hall: 1 cajo\u{301}n
+      from Loft: 1 caj\u{f3}n
+      """,
+    "2 x 35 1/2 in",
+  ).replace("growth 0%", "growth 0%, break every 1 m")
+  stdout = """
+    ------------------------------------------------------------------------
+    CRATE 1 of 2
+    Files  Sales: Orders, 660.4 mm
+    From   Hall (660.4 mm)
+    To     cabinet A, shelf 1, at the left end
+    ------------------------------------------------------------------------
+    CRATE 2 of 2
+    Files  Sales: Orders, 660.4 mm
+    From   Loft (660.4 mm)
+    To     cabinet A, shelf 2, at the left end
+    ------------------------------------------------------------------------
+
+    """
+  with_tool(() => {
+    expect run_command("labels -", input: survey) == CommandResult { stdout }
+  })
+}
+
+test "a drawer and what it holds aren't added up" with scenarios {
+  with_tool(() => {
+    survey = sales_office("from Room 4: 1 drawer 20 in, break every 2 in")
+    expect run_command("plan -", input: survey)
+      == refused("line 7: that's two lengths: give one, or put a + between them to add them up")
+  })
 }

@@ -5,7 +5,7 @@ import ./survey_file { complaint }
 import ./testing/buyer { add_lacking }
 import ./testing/samples { sales_office }
 import ./testing/small_move { SmallMove, add_to_room }
-import ./testing/small_office
+import ./testing/small_office { Small }
 
 const too_many_shelves = "the survey is too large: it lists over 1,000,000 shelves"
 const too_many_crates = "the survey is too large: its files are longer than 1,000,000 crates"
@@ -54,8 +54,6 @@ test "a survey that's at both limits of shelves can still have its lacking ones 
   cabinets = "100 mm, 999 shelves of 1 mm\ncabinet B: 1959 shelves of 100 mm"
   expect complaint(loosely_shelved(cabinets, 1960), limit: 1000) == "accepted"
 }
-
-type Small = Int where 1 <= it <= 4
 
 // A room whose files come to a good part of a limit. Its other shelf is half as wide.
 type Meters = Int where 0 <= it <= 1200

@@ -2,6 +2,7 @@
 // tried.
 import ./office_model { Files, NewShelf, Office, RunLine, whole_mm }
 
+pub type Small = Int where 1 <= it <= 4
 pub type Short = Int where 1 <= it <= 6
 pub type Wide = Int where 3 <= it <= 12
 
