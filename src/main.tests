@@ -1,11 +1,25 @@
-// These tests run the real main on a simulated machine.
+// The command itself: its arguments, streams and exit codes. with_tool runs the real main on a
+// simulated machine, for the tests of other subjects too.
 import tasks
 import server/scenarios { CommandResult, run_command, start_command }
-import ./testing/samples { projects, rooms_example, sales_office }
+import ./testing/samples { projects, rooms_example }
 
 const example: Str = embed "../examples/office.txt"
 const example_plan: Str = embed "../test/office.plan"
 const example_labels: Str = embed "../test/office.labels"
+
+pub fn with_tool(scene: fn()) {
+  scenarios.run(main, autostart: false, files: [("office.txt", example)], scene)
+}
+
+pub fn refused(message: Str) -> CommandResult {
+  CommandResult { exit_code: 2, stderr: "reshelve: {message}\n" }
+}
+
+// These two give what a command would print, without the simulated machine, which is slower.
+pub fn plan_of(survey: Str) -> Outcome { show_plan(survey_file.parse(survey)) }
+
+pub fn labels_of(survey: Str) -> Outcome { show_labels(survey_file.parse(survey)) }
 
 const too_small = """
   crate: 1 m
@@ -14,10 +28,6 @@ const too_small = """
   run Orders: growth 0%
   from Rack: 4 ft, break every 1 ft
   """
-
-pub fn with_tool(scene: fn()) {
-  scenarios.run(main, autostart: false, files: [("office.txt", example)], scene)
-}
 
 test "labels are printed from a file or from standard input" with scenarios {
   with_tool(() => {
@@ -77,10 +87,6 @@ test "a plan that doesn't fit says what's lacking" with scenarios {
   })
 }
 
-pub fn refused(message: Str) -> CommandResult {
-  CommandResult { exit_code: 2, stderr: "reshelve: {message}\n" }
-}
-
 test "a survey that can't be read exits with 2" with scenarios {
   with_tool(() => {
     expect run_command("labels x") == refused("\"x\": no such file or folder")
@@ -102,23 +108,6 @@ test "a reader that goes away ends the tool with 141" with scenarios {
     expect process.wait_for_exit(1m) == 141
   })
 }
-
-test "a line that's pasted twice isn't counted twice" with scenarios {
-  survey = sales_office("""
-    from Room 4, drawer 1: 1 drawer
-    from Room 4, drawer 2: 1 drawer
-    from room 4,  Drawer 1: 1 drawer
-    """)
-  with_tool(() => {
-    expect run_command("plan -", input: survey)
-      == refused("line 9: place room 4,  Drawer 1 is already on line 7")
-  })
-}
-
-// These two give what a command would print, without the simulated machine, which is slower.
-pub fn plan_of(survey: Str) -> Outcome { show_plan(survey_file.parse(survey)) }
-
-pub fn labels_of(survey: Str) -> Outcome { show_labels(survey_file.parse(survey)) }
 
 // Changes one character of an example, or cuts it short there.
 test "a damaged survey doesn't crash or hang the program" (position: u16, new_character: Char?) {
