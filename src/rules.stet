@@ -283,16 +283,21 @@ pub spec fn can_all_fit(survey: Survey) -> Bool {
   }
 }
 
-// Later files never go into an earlier crate, whichever rooms they go to. A crate's files go to
-// one room, and belong together there.
-pub spec fn crates_rise(pieces: [Piece], is_mixed: Bool) -> Bool {
+// Later files never go into an earlier crate, whichever rooms they go to.
+pub spec fn crates_rise(pieces: [Piece]) -> Bool {
+  every i in 0..pieces.size {
+    every j in i..pieces.size { pieces[i].crate <= pieces[j].crate }
+  }
+}
+
+// A crate's files go to one room, and belong together there.
+pub spec fn crate_mates_belong_together(pieces: [Piece], is_mixed: Bool) -> Bool {
   every i in 0..pieces.size {
     every j in i..pieces.size {
-      pieces[i].crate <= pieces[j].crate
-        and if pieces[i].crate == pieces[j].crate {
-          pieces[i].run.destination == pieces[j].run.destination
-            and belong_together(pieces[i], pieces[j], is_mixed)
-        }
+      if pieces[i].crate == pieces[j].crate {
+        pieces[i].run.destination == pieces[j].run.destination
+          and belong_together(pieces[i], pieces[j], is_mixed)
+      }
     }
   }
 }
@@ -307,7 +312,8 @@ pub spec fn is_packing(survey: Survey, packed: [Piece]) -> Bool {
     and (every piece in packed { is_permitted_part(survey.entries, piece) })
     and total_length(packed) == survey.entries.sum(entry => entry.length)
     and numbers_crates(packed)
-    and crates_rise(packed, survey.is_mixed)
+    and crates_rise(packed)
+    and crate_mates_belong_together(packed, survey.is_mixed)
     and every crate: Int { crate_load(packed, crate) <= survey.crate_length }
 }
 

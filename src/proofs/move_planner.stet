@@ -143,7 +143,8 @@ spec fn is_crated(
   count: Int,
 ) -> Bool {
   rules.numbers_crates(packed)
-    and rules.crates_rise(packed, survey.is_mixed)
+    and rules.crates_rise(packed)
+    and rules.crate_mates_belong_together(packed, survey.is_mixed)
     and (every crate: Int { rules.crate_load(packed, crate) <= survey.crate_length })
     and if packed.last() is some(last) {
       room = last.run.destination
