@@ -1,6 +1,8 @@
 # Notes
 
 ## Rules that must always hold
+The top of src/rules.stet says where to find each of these in the code, by its number.
+
 1. My files stay in their order, from the old shelf through the crates to the new shelves of their room. No two crates have the same number, and the crates in number order hold all of my files in order.
 2. Nothing is lost or gained: the crates hold exactly the length that I surveyed, whatever its units.
 3. No crate is overfilled.

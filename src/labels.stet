@@ -47,7 +47,8 @@ fn find_positions(share: RoomShare, pieces: [Piece]) -> List<i128> {
   proved require rules.is_arrangement(share, pieces)
   claim rules.stands_in_place(pieces, result)
 
-  // Nobody is sent to a spot where the files would overhang the shelf, today or once they've grown.
+  // Rule 4: nobody is sent to a spot where the files would overhang the shelf, today or once
+  // they've grown.
   claim every i, piece in pieces {
     0 <= result[i]
       and result[i] + rules.grown(piece.to - piece.from, piece.run.growth)
@@ -128,7 +129,7 @@ fn add_files(edit text: Text, share: RoomShare, pieces: [Piece]) {
   }
 }
 
-// Mixing the crates moves no file to another shelf, or to another spot on its shelf.
+// Rule 9: mixing the crates moves no file to another shelf, or to another spot on its shelf.
 pub proof fn mixing_moves_no_file(survey: Survey, mixed: Survey, room: Size) {
   require rules.differ_only_in_mixing(survey, mixed), room < survey.rooms.size
   claim if move_planner.plan(survey) returns plans

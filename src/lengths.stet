@@ -22,6 +22,7 @@ pub table Inexact | message: Str {
 
 // Multiplies a length by a fraction. It fails rather than round.
 pub fn scale(length: Length, factor: Fraction) -> Length {
+  // Rule 2: converting a unit loses nothing.
   claim if succeeds { result * factor.denominator == length * factor.numerator }
   claim succeeds
     == (length * factor.numerator % factor.denominator == 0

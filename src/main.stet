@@ -25,6 +25,7 @@ const output_lost: u8 = 3
 pub data Outcome { output: Text = "", complaint: Text? = none, exit_code: u8 = 0 }
 
 fn show_plan(survey: Survey) -> Outcome {
+  // Rule 7: the files are said not to fit just when there's no way to fit them.
   claim result.exit_code == if rules.can_all_fit(survey) { 0 } else { does_not_fit }
 
   plans = move_planner.plan(survey) catch too_long {
@@ -39,6 +40,7 @@ fn show_plan(survey: Survey) -> Outcome {
 // No label is printed until everything fits, since more shelves could change them. The reason goes
 // to standard error, to keep it away from the printer.
 fn show_labels(survey: Survey) -> Outcome {
+  // Rule 7: the files are said not to fit just when there's no way to fit them.
   claim result.exit_code == if rules.can_all_fit(survey) { 0 } else { does_not_fit }
   claim (result.complaint is none) == rules.can_all_fit(survey)
   claim rules.can_all_fit(survey) or result.output.is_empty()

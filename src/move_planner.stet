@@ -12,6 +12,8 @@ pub data RoomPlan { share: RoomShare, pieces: List<Piece> }
 pub fn plan(survey: Survey) -> List<RoomPlan> {
   claim terminates
   claim succeeds == every entry in survey.entries { rules.is_movable_to_room(survey, entry) }
+
+  // Rule 8: each room gets just its own files. Its best arrangement includes rules 4, 5 and 6.
   claim if succeeds {
     result.size == survey.rooms.size and every room, own in result {
       rules.is_share_of(survey, room, own.share)
@@ -19,13 +21,14 @@ pub fn plan(survey: Survey) -> List<RoomPlan> {
     }
   }
 
+  // Rules 1, 2, 3 and 10, for the crates of all the rooms together.
   claim if succeeds {
     any all: rules.Packing {
       rules.is_packing(survey, all.pieces) and rules.delivers(survey, all.pieces, result)
     }
   }
 
-  // No files turn up in a room that they weren't sent to.
+  // Rule 8 again: no files turn up in a room that they weren't sent to.
   claim if succeeds {
     every room, own in result {
       every piece in own.pieces { piece.run.destination == room }

@@ -61,32 +61,44 @@ fn may_share_crate(share: RoomShare, before: Run, run: Run) -> Bool {
 pub fn plan(share: RoomShare) -> List<Piece> {
   claim terminates
   claim succeeds == every entry in share.entries { rules.is_movable(share, entry) }
+
+  // Rules 1 and 10: the files are in order, and a crate's files belong together.
   claim if succeeds {
     rules.covers_up_to(share.entries, result, share.entries.size, 0)
       and rules.keeps_order(result, share.is_mixed)
       and rules.numbers_crates(result)
   }
 
-  claim if succeeds {
-    every piece in result { rules.is_permitted_part(share.entries, piece) }
-  }
-
+  // Rule 2: nothing is lost or gained.
   claim if succeeds {
     rules.total_length(result) == share.entries.sum(entry => entry.length)
   }
 
+  // Rule 3: no crate is overfilled.
   claim if succeeds {
     every crate: Int { rules.crate_load(result, crate) <= share.crate_length }
   }
 
+  // Rule 4: no shelf is overfilled once its files have grown.
   claim if succeeds { rules.fits_shelves(share.room.shelves, result) }
-  claim if succeeds { rules.keeps_apart(share.room.shelves, result) }
-  claim if succeeds { rules.is_best_arrangement(share, result) }
 
   // However growth is counted, nobody arrives with files that are too long for their shelf today.
   claim if succeeds {
     every index, shelf in share.room.shelves { rules.length_on_shelf(result, index) <= shelf.width }
   }
+
+  // Rule 5: files are only split at permitted breaks.
+  claim if succeeds {
+    every piece in result { rules.is_permitted_part(share.entries, piece) }
+  }
+
+  // Rule 6: a separate department has its cabinets to itself.
+  claim if succeeds { rules.keeps_apart(share.room.shelves, result) }
+
+  // Rule 7 rests on this: no shelf is wasted, and no arrangement needs fewer. It also includes
+  // covers_up_to, fits_shelves, is_permitted_part and keeps_apart, as one term for callers to pass
+  // on. Those are claimed above as well, so that each rule has a claim of its own.
+  claim if succeeds { rules.is_best_arrangement(share, result) }
 
   widest = widest_shelf(share.room.shelves)
   too_long = share.entries.filter(entry => not can_move(entry, share.crate_length, widest))

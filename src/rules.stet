@@ -1,7 +1,25 @@
-// The rules that every plan is proved to keep. They share no code with the planner.
+// The terms that the claims are written in. They share no code with the planner.
+//
+// This is where each rule in NOTES.md is claimed. A comment there gives the rule's number.
+//
+//    1  order              planner.plan for one room, and move_planner.plan for the whole move
+//    2  total length       the same two, and lengths.scale for converting a unit
+//    3  crates             the same two
+//    4  shelves            planner.plan, and labels.find_positions for the spots on a shelf
+//    5  breaks             planner.plan. That a step splits no box is only tested, in steps.tests
+//    6  separate           planner.plan
+//    7  lacking shelves    shortage.find, adding_is_enough and adding_in_room_is_enough, and
+//                          main.show_plan and show_labels
+//    8  rooms              move_planner.plan
+//    9  mixing             labels.mixing_moves_no_file and shortage.mixing_lacks_the_same
+//   10  sharing a crate    planner.plan and move_planner.plan
+//   11  counts of shelves  only tested, in cabinets.tests
+//   12  counting boxes     only tested, in steps.tests
 import ./move_planner { RoomPlan }
 import ./planner { Piece }
 import ./surveys { Entry, RoomShare, Shelf, Survey }
+
+// --- One room's files: all of them, in order, split at permitted breaks (rules 1, 2 and 5) ---
 
 // The piece is some of its entry's files, and ends at a permitted break.
 pub spec fn is_permitted_part(entries: [Entry], piece: Piece) -> Bool {
@@ -32,6 +50,10 @@ pub spec fn covers_up_to(entries: [Entry], pieces: [Piece], entry: Int, from: In
     }
 }
 
+pub spec fn total_length(pieces: [Piece]) -> Int { pieces.sum(piece => piece.to - piece.from) }
+
+// --- One room's crates (rules 1, 3 and 10) ---
+
 // Later files never go into an earlier crate or onto an earlier shelf, and only files that belong
 // together are in one crate.
 pub spec fn keeps_order(pieces: [Piece], is_mixed: Bool) -> Bool {
@@ -58,11 +80,11 @@ pub spec fn numbers_crates(pieces: [Piece]) -> Bool {
   }
 }
 
-pub spec fn total_length(pieces: [Piece]) -> Int { pieces.sum(piece => piece.to - piece.from) }
-
 pub spec fn crate_load(pieces: [Piece], crate: Int) -> Int {
   pieces.sum(piece => if piece.crate == crate { piece.to - piece.from } else { 0 })
 }
+
+// --- One room's shelves, and growth (rule 4) ---
 
 pub spec fn length_on_shelf(pieces: [Piece], shelf: Int) -> Int {
   pieces.sum(piece => if piece.shelf == shelf { piece.to - piece.from } else { 0 })
@@ -97,6 +119,8 @@ pub spec fn fits_shelves(shelves: [Shelf], pieces: [Piece]) -> Bool {
   }
 }
 
+// --- Separate departments (rule 6) ---
+
 // Each lacking shelf counts as a cabinet of its own.
 pub spec fn is_in_cabinet_with(shelves: [Shelf], a: Int, b: Int) -> Bool {
   a == b
@@ -115,6 +139,8 @@ pub spec fn keeps_apart(shelves: [Shelf], pieces: [Piece]) -> Bool {
     }
   }
 }
+
+// --- Using as few shelves as possible, and what's lacking (rule 7) ---
 
 // Returns the room that the piece's files need as far as their first permitted break.
 pub spec fn least_room(entries: [Entry], piece: Piece) -> Int {
@@ -213,6 +239,8 @@ pub spec fn can_fit(share: RoomShare) -> Bool {
   }
 }
 
+// --- Positions on a shelf (rule 4) ---
+
 // Each piece follows its own run's files directly. Any other run begins where all the files before
 // it on the shelf will end once they've grown. Positions are 10,000 times a length.
 pub spec fn stands_in_place(pieces: [Piece], positions: [i128]) -> Bool {
@@ -224,6 +252,8 @@ pub spec fn stands_in_place(pieces: [Piece], positions: [i128]) -> Bool {
     }
   }
 }
+
+// --- Mixing (rule 9) ---
 
 // Some files are in both pieces.
 pub spec fn overlap(a: Piece, b: Piece) -> Bool {
@@ -250,6 +280,8 @@ pub spec fn differ_only_in_mixing(a: Survey, b: Survey) -> Bool {
     and identical(a.rooms, b.rooms)
     and identical(a.entries, b.entries)
 }
+
+// --- Each room's share of the survey (rules 7 and 8) ---
 
 pub spec fn sent_to(entries: [Entry], room: Int) -> [Entry] {
   entries.filter(entry => entry.run.destination == room)
@@ -282,6 +314,8 @@ pub spec fn can_all_fit(survey: Survey) -> Bool {
     any share: RoomShare { is_share_of(survey, room, share) and can_fit(share) }
   }
 }
+
+// --- The crates of the whole move (rules 1, 2, 3, 5, 8 and 10) ---
 
 // Later files never go into an earlier crate, whichever rooms they go to.
 pub spec fn crates_rise(pieces: [Piece]) -> Bool {

@@ -29,7 +29,7 @@ fn find(share: RoomShare, pieces: [Piece]) -> Shortage? {
       }
   }
 
-  // Nobody is told to buy a shelf that they could do without.
+  // Rule 7: nobody is told to buy a shelf that they could do without.
   claim if result is some(shortage) {
     shortage.count > 0 and every rival: List<Piece> {
       if rules.is_arrangement(share, rival) {
@@ -38,7 +38,7 @@ fn find(share: RoomShare, pieces: [Piece]) -> Shortage? {
     }
   }
 
-  // The list of cabinets adds up to that figure, and the files fit any room that gets them.
+  // Rule 7: the list of cabinets adds up to that figure, and the files fit any room that gets them.
   claim if result is some(shortage) {
     shortage.cabinet_sizes().sum() == shortage.count
       and (every cabinet in shortage.cabinets { cabinet.size > 0 })
@@ -150,7 +150,7 @@ pub fn report_too_long(survey: Survey, too_long: TooLong) -> Text {
   text
 }
 
-// Whoever adds the cabinets that they were told to, and runs the program again, lacks nothing.
+// Rule 7: whoever adds the cabinets that they were told to, and plans again, lacks nothing.
 pub proof fn adding_is_enough(share: RoomShare, larger: RoomShare) {
   claim if planner.plan(share) returns pieces
       and find(share, pieces) returns some(shortage)
@@ -163,7 +163,7 @@ pub proof fn adding_is_enough(share: RoomShare, larger: RoomShare) {
   }
 }
 
-// The same for a whole survey: whoever adds a room's cabinets in that room lacks nothing there,
+// Rule 7 for a whole survey: whoever adds a room's cabinets in that room lacks nothing there,
 // whatever they do to the other rooms' shelves.
 pub proof fn adding_in_room_is_enough(survey: Survey, larger: Survey, room: Size) {
   claim if move_planner.plan(survey) returns plans
@@ -181,7 +181,7 @@ pub proof fn adding_in_room_is_enough(survey: Survey, larger: Survey, room: Size
   }
 }
 
-// Mixing the crates makes no files too long, and leaves each room lacking what it did.
+// Rule 9: mixing the crates makes no files too long, and leaves each room lacking what it did.
 pub proof fn mixing_lacks_the_same(survey: Survey, mixed: Survey, room: Size) {
   require rules.differ_only_in_mixing(survey, mixed), room < survey.rooms.size
 
