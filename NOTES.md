@@ -20,11 +20,10 @@ The top of src/rules.stet says where to find each of these in the code, by its n
 - A drawer or a box has no default length. A unit's name is taken as its singular, so `unit boxes` gives labels such as "2 boxeses".
 - A length that can't be kept exactly is refused, never rounded. Six decimals of an inch or a millimeter always can, as can a third, seventh, ninth or 64th. One length is at most 1,000 km, and growth has at most two decimals.
 - "3 drawers half full" means that all three are, and "2 ft 6 in half full" is half of 30 in. A fullness doesn't reach back past a `+`.
-- As a step, `1 full box` is `1 box`, so it counts boxes. `1 box 100% full` gives a fullness, so it's a length. A sum is in its last unit, so `1 drawer + 2 in` gives labels in inches, on any line.
+- As a step, `1 full box` is `1 box`, so it counts boxes. `1 box 100% full` gives a fullness, so it's a length. A sum is in its last unit, so `1 drawer + 2 in` gives labels in inches, on any line. A step in part-full boxes on a line in feet gives labels such as "the first 4 part-full boxes", which don't say how full.
 - Where a step counts boxes, the rest that follows the whole boxes moves in one piece, even if it's several small ones, as in `2 boxes + 2 boxes 40% full`.
 - Breaking between a unit's drawers goes one level deep. With `unit wall: 3 towers`, `1 wall` breaks between towers, but is refused at every `1 drawer`.
 - Two rooms, two cabinets of one room, two departments, two runs of one department, or two places in one run can't have the same name, whatever its case, the kind or number of spaces between its words, or any invisible characters.
-- Like a cabinet line, a room line doesn't end the department or the run above it.
 - Reading stops at the survey's first mistake, and gives its line. A room is only known to have no cabinet at the next room line or at the end, so a mistake before then is given first. If a run with no room stands above the first room line, the mistake is that room line, since a department comes before it.
 - A survey that's too large is refused even if some of its files are too long to move. That's checked after its last line, except that reading stops at a cabinet that takes it far over the limit of shelves.
 - A room's last cabinets don't count toward the limit of shelves if they're just what it would lack without them: each of their shelves gets files and is as wide as the widest before it, and no files are left over.

@@ -1,38 +1,72 @@
 # reshelve
 
-Converts an office's paper files, measured in drawers, boxes and linear feet, into numbered crates
-and metric shelves. It keeps their order, leaves room for growth on every shelf, prints crate labels,
-and says how much shelving is lacking if the files won't fit.
+reshelve plans the move of an office's paper files into a new building. You measure the files in
+whatever is handy, such as drawers, boxes or feet, and list the new shelves. It then shares the files
+out among numbered crates and shelves, in their order and with room to grow. It prints a label for
+each crate, or tells you how much shelving is lacking if the files won't fit.
 
-    stet build -o tmp/reshelve
-    tmp/reshelve plan examples/office.txt      # each shelf's files, growth and spare room
-    tmp/reshelve labels examples/office.txt    # a label for each crate
+## A first move
 
-Name `-` to read the survey from standard input. A label looks like this:
-
-    CRATE 5 of 8
-    Files  Sales: Orders, 685.8 mm
-    From   Basement, from 2 boxes to the end (381 mm)
-    then   Corridor rack, the first 1 ft (304.8 mm)
-    To     cabinet B, shelf 2, at the left end
-
-If the files don't fit, both commands say how many shelves to add and for which departments, and no
-labels are printed. The exit code is 0 if they fit, 1 if they don't, 2 for a survey or a command line
-that can't be read or is refused, and 3 if the output couldn't be written.
-
-## The survey
-
-A survey is a text file, with a line `keyword name: details` for each thing.
+You describe the move in a text file, which is called a survey. This one is examples/first.txt:
 
     unit drawer: 26 in
     crate: 800 mm
-    cabinet A: 4 x 900 mm, 600 mm
+    cabinet A: 2 x 900 mm
 
-    department Legal: separate
-      run Contracts: growth 20%, break every 2 in
-        from Room 12, drawer 1: 1 drawer
-        from Room 12, drawer 2: 1 drawer half full
-        from Safe: 1 ft 4 1/2 in, no breaks
+    department Sales: shared
+      run Orders: growth 10%
+        from Front office: 1 drawer
+        from Corridor rack: 2 ft, break every 4 in
+
+It says that a drawer holds 26 inches of files, that a crate holds 800 mm, and that the new cabinet has
+two shelves of 900 mm. Sales has one ordered run of files, which is expected to grow by 10%. The
+drawer's files have to stay together, but the rack's may be split every 4 inches.
+
+Build the program, and ask it what each shelf will hold:
+
+    stet build -o tmp/reshelve
+    tmp/reshelve plan examples/first.txt
+
+It prints this table:
+
+    Cabinet  Shelf   Width   Files  Growth   Spare  Crates  Holds
+    A            1  900 mm  762 mm   77 mm   61 mm  1       Sales: Orders
+    A            2  900 mm  508 mm   51 mm  341 mm  2       Sales: Orders
+
+    1270 mm of files and 127 mm of growth take 2 crates and 2 shelves.
+    The building has 2 shelves, 1800 mm in all.
+
+Then ask for the crates' labels:
+
+    tmp/reshelve labels examples/first.txt
+
+Each label says where the crate's files are now, and where they go:
+
+    ------------------------------------------------------------------------
+    CRATE 1 of 2
+    Files  Sales: Orders, 762 mm
+    From   Front office (660.4 mm)
+    then   Corridor rack, the first 4 in (101.6 mm)
+    To     cabinet A, shelf 1, at the left end
+    ------------------------------------------------------------------------
+    CRATE 2 of 2
+    Files  Sales: Orders, 508 mm
+    From   Corridor rack, from 4 in to the end (508 mm)
+    To     cabinet A, shelf 2, at the left end
+    ------------------------------------------------------------------------
+
+If the files don't fit, both commands say how many shelves to add and for which departments, and no
+labels are printed. The exit code is 0 if they fit, 1 if they don't, 2 for a survey or a command line
+that can't be read or is refused, and 3 if the output couldn't be written. To read the survey from
+standard input, give `-` in place of its name.
+
+The rest of this page is a reference. It covers [the survey](#the-survey), [rooms](#rooms) and
+[mixed crates](#mixed-crates), and then [what's proved and what's only tested](#whats-proved-and-whats-tested).
+NOTES.md has the finer rules.
+
+## The survey
+
+A survey has a line `keyword name: details` for each thing. examples/office.txt is a longer one.
 
 | Line | What it gives |
 |-|-|
@@ -51,7 +85,9 @@ But even a `#` line can't have these characters in it:
 - a mark that sets the direction of text (U+061C, U+200E, U+200F, U+202A to U+202E, U+2066 to U+2069)
 - the private-use characters U+10FE80 to U+10FEFF
 
-**Lengths** are in mm, cm, m, in, ft, yd or your own units: `1.2 m`, `2' 6 1/2"`, `12 linear feet`,
+### Lengths
+
+Lengths are in mm, cm, m, in, ft, yd or your own units: `1.2 m`, `2' 6 1/2"`, `12 linear feet`,
 `1/3 drawer`, `3 half-full drawers`, `2 boxes + 1 box 80% full`. Two amounts need a `+` between them,
 so `1 drawer 20 in` is refused, unless they're parts of one length, as in `2 ft 6 in` or `1 m 20 cm`.
 A shelf's width is never a sum: it's one figure, or feet and inches. `3 full drawers` is `3 drawers`,
@@ -59,17 +95,18 @@ and `3 half full drawers` is `3 half-full drawers`. Both need a whole number fir
 `2 1/2 full drawers` could mean two things. A fraction's top can't be greater than its bottom, in a
 length or anywhere else, since `351/2 in` is likely to be `35 1/2 in` that has lost its space.
 
-Check your figures, because other slips are taken as written, with no warning. `900 m` is 900 meters
-even if you meant `900 mm`, `1.200 mm` is 1.2 mm and not 1200, and `11/16 in` isn't `1 1/16 in`.
+### Shelves
 
-**Shelves** have commas between them. Each is a width, or a count and a width: `600 mm`, `4 x 900 mm`,
+Shelves have commas between them. Each is a width, or a count and a width: `600 mm`, `4 x 900 mm`,
 `24 shelves of 900 mm` or `1 shelf of 600 mm`. A count is digits alone, so write 1,200 as `1200`.
 Before `x` or `×` it's at most 20, since `900 x 300 mm` is a catalog's width and depth. For more,
 write `shelves of`. A cabinet may total more than 20. A width in one of your own units has to follow
 `shelves of` or `shelf of`, as in `5 shelves of 3 boxes`. So `3 shelves`, `4 drawers` and `2 x 3 boxes`
 are refused.
 
-**Breaks.** A crate or a shelf may end between any two `from` lines. To allow breaks inside a line,
+### Breaks
+
+A crate or a shelf may end between any two `from` lines. To allow breaks inside a line,
 add `, break every STEP` to it or to its run, and to exempt a line, add `, no breaks`.
 - A step **counts boxes** if it's just a whole number of one of your own units, with no fullness, and
   the line's length uses that unit. So `5 boxes 80% full, break every 1 box` breaks between the five
@@ -88,7 +125,9 @@ add `, break every STEP` to it or to its run, and to exempt a line, add `, no br
 Labels give a break in its step's unit, or in millimeters where counting the line's boxes could lead
 to another spot. That includes a step such as `1/4 drawer` on a line of wide drawers or of towers.
 
-**Size.** A survey is refused as too large if:
+### Size
+
+A survey is refused as too large if:
 - it lists over 1,000,000 shelves in all, or
 - its files are longer than 1,000,000 crates, or
 - its files with their growth are longer than 1,000,000 shelves in all. Each room's are counted in its
@@ -97,12 +136,36 @@ to another spot. That includes a step such as `1/4 drawer` on a line of wide dra
 Adding just the cabinets that you're told are lacking never makes a survey too large, even if it then
 lists over 1,000,000 shelves.
 
+Measured by hand, 200,000 lines of files take about a second and 200 MB. Memory grows with the number
+of lines, shelves and crates, and with the length of the names. A million crates on a million shelves
+take about a second and 500 MB. With two million half-empty shelves added to a million others, it
+takes up to 5 seconds and 1.4 GB.
+
+### Slips that are taken as written
+
+Check your survey, because the program gives no warning of these slips:
+- **A wrong unit, or a lost space.** `900 m` is 900 meters even if you meant `900 mm`, and `11/16 in`
+  isn't `1 1/16 in`.
+- **A point between the thousands.** `1.200 mm` is 1.2 mm, and not 1200.
+- **A shelf's depth and width.** `12 x 36 in` is 12 shelves of 36 inches, and not one that's 12 deep.
+- **A fullness in a shelf's width.** `3 x 900 mm half full` is three empty shelves of 450 mm, and not a
+  cabinet that's in use. Labels will say "at the left end", where other files may stand.
+- **Names that only look alike.** `A-1` with a plain hyphen and with a no-break hyphen are two
+  cabinets, and so are a Latin and a Cyrillic `A`. Their labels look the same, so movers could put a
+  separate department with another. A name that's only an invisible character prints as nothing.
+- **A run that's written under a room.** A room or a cabinet line doesn't end the department or the run
+  above it. So a run below `room Vault:` still goes to its department's room, unless it says
+  `to room Vault`.
+- **One place in two runs.** Each run's part of `Rack` is measured from its own start, so both can get
+  a label for "Rack, the first 2 ft". Only the run's name tells them apart.
+
 ## Rooms
 
 Without rooms, a department lands wherever the one before it ended. To say where files go, put the
 cabinets in rooms, and end a department's or a run's line with `, to room NAME`. examples/rooms.txt
-is a whole survey of this kind.
+is a longer survey of this kind.
 
+    crate: 800 mm
     room 214:
       cabinet A: 2 x 1200 mm
     room Basement, east:
@@ -128,9 +191,10 @@ numbered through the whole move in the survey's order of files, as the packers m
 shelf's crates may be `1-2, 5`.
 
 `plan` gives each room's table and totals, and then the totals for the whole move. `labels` prints in
-crate order, and "after crate 2" is the crate whose files are next to the left on that shelf:
+crate order, and "after crate 2" is the crate whose files are next to the left on that shelf. A label
+names its room, as this line does for the first crate of the survey above:
 
-    To     room 214, cabinet A, shelf 1, after crate 2, 770 mm from the left
+    To     room 214, cabinet A, shelf 1, at the left end
 
 Each room that lacks shelving gets its own report, in shelves as wide as its own widest. Add them as
 new cabinets after that room's last. No labels are printed until every room fits.
@@ -141,6 +205,13 @@ A crate normally holds one run's files, so many short runs take many crates. To 
 runs share them, end the crate line with `, mixed`, in any case. Nothing else may follow a comma there.
 
     crate: 800 mm, mixed
+    cabinet A: 900 mm
+
+    department Design: shared
+      run Bridge: growth 50%
+        from Desk 1: 200 mm
+      run Depot: growth 0%
+        from Desk 3: 100 mm
 
 One department's files that are neighbors on a shelf then travel together, whatever their runs. Along
 each shelf from the left, lacking shelves included, a new crate begins only where the department
@@ -153,8 +224,9 @@ list a department's runs room by room.
 
 Mixing changes only the crates. Every file gets the same shelf and spot as without it, and the same
 shelving is lacking. `plan` counts the mixed crates. On a label, each run has its own lines and its
-own position, since its room for growth still comes straight after it:
+own position, since its room for growth still comes straight after it. The survey above gets this label:
 
+    ------------------------------------------------------------------------
     CRATE 1 of 1
     Files  Design: Bridge, 200 mm
     From   Desk 1 (200 mm)
@@ -162,12 +234,13 @@ own position, since its room for growth still comes straight after it:
     Files  Design: Depot, 100 mm
     From   Desk 3 (100 mm)
     To     cabinet A, shelf 1, after the files above, 300 mm from the left
+    ------------------------------------------------------------------------
 
 ## What's proved, and what's tested
 
 The proofs hold for every survey that the program accepts, as it has read it, and stop before a figure
 is rounded or put into words. So a line that's misread, or a label that's badly worded, can still
-overfill a crate or a shelf. REVIEWS.md lists the slips that are known to be taken as written.
+overfill a crate or a shelf. See [the slips that are taken as written](#slips-that-are-taken-as-written).
 
 A survey with no rooms counts as one room, and src/rules.stet defines the terms.
 
