@@ -238,82 +238,74 @@ own position, since its room for growth still comes straight after it. The surve
 
 ## What's proved, and what's tested
 
+In short, the planning is proved, while reading the survey and printing the results are only tested.
+
 The proofs hold for every survey that the program accepts, as it has read it, and stop before a figure
-is rounded or put into words. So a line that's misread, or a label that's badly worded, can still
-overfill a crate or a shelf. See [the slips that are taken as written](#slips-that-are-taken-as-written).
+is rounded or put into words. So a line that's misread, a label that's badly worded, or
+[a slip in the survey](#slips-that-are-taken-as-written) can still overfill a crate or a shelf.
 
-A survey with no rooms counts as one room, and src/rules.stet defines the terms.
+### What's proved
 
-Proved of the whole move (`plan` in src/move_planner.stet):
-- Each room gets just the files that were sent to it, on its own shelves or those that it lacks, in
-  their surveyed order.
+A survey with no rooms counts as one room here. The top of src/rules.stet says where each claim is.
+
+**The files keep their order, and none is lost.**
+- Each room gets just the files that were sent to it, once each and in their surveyed order, on its own
+  shelves or those that it lacks. Their lengths add up to exactly the surveyed total.
 - The crates are numbered from 1 with no number left out. In number order, they hold all of the files
-  once, in the survey's order, and none is overfilled.
+  once, in the survey's order.
+- Files are only split between lines, or at multiples of a line's step.
+- Multiplying a unit by an amount never rounds. Nothing else about reading the survey is proved.
+
+**Nothing is overfilled.**
+- No crate is overfilled. Nor is any shelf after the expected growth, including those that are lacking.
+- On a shelf, a run begins exactly where the files before it will end once they've grown, its own files
+  follow one another with no gap, and nothing overhangs. A label's position is rounded down, so it can
+  be up to a millimeter short.
+
+**Files that should be apart stay apart.**
+- A separate department never shares one of a room's cabinets, or a lacking shelf.
 - A crate never holds two departments' files, or files for two rooms or two shelves. Without `mixed`,
   it holds one run's.
 
-Proved of each room's plan (`plan` in src/move_planner.stet and in src/planner.stet):
-- It has all of its files once, in their order, through the crates and onto the shelves, and their
-  lengths add up to exactly the surveyed total.
-- No crate is overfilled. Nor is any shelf after the expected growth, including those that are lacking.
-- Files are only split at permitted breaks.
-- A separate department never shares one of the room's cabinets, or a lacking shelf.
+**Files that can fit do fit.**
+- Planning comes to an end, and only refuses a survey if some files with no break in them are too long
+  for a crate, or with their growth for every shelf of their room.
 - No shelf is left behind or passed over while the next files could go on it.
-- Planning comes to an end, and only refuses a survey if some files with no break in them are too
-  long for a crate, or with their growth for every shelf of their room.
+- Both commands find that the files fit if every room's files can be crated and shelved in order within
+  these rules, with no added shelf. If they can't, neither does, and no labels are made.
 
-Proved of lacking shelves (src/shortage.stet, and `show_plan` and `show_labels` in src/main.stet):
-- They really are lacking. No choice of permitted breaks needs fewer added shelves, if those are as
-  wide as the room's widest and go in new cabinets after its last. Reordering the files or the
-  cabinets, or adding shelves to an earlier cabinet, may need fewer.
-- They're enough. The listed cabinets add up to the number of shelves, and if you add them in that
-  order after the room's last and plan again, everything in that room fits. The shelves may be wider,
-  but not narrower, and one cabinet's shelves may be split among several cabinets. That the
-  larger survey isn't refused as too large is only tested, for shelves of just the listed width.
-- Both commands find that the files fit if every room's files can be crated and shelved in order
-  within these rules, with no added shelf. If they can't, neither does, and no labels are made.
+**The shelves that are said to be lacking are needed, and are enough.**
+- No choice of permitted breaks needs fewer added shelves, if those are as wide as the room's widest
+  and go in new cabinets after its last. Reordering the files or the cabinets, or adding shelves to an
+  earlier cabinet, may need fewer.
+- The listed cabinets add up to the number of shelves. If you add them in that order after the room's
+  last and plan again, everything in that room fits. The shelves may be wider, but not narrower, and
+  one cabinet's shelves may be split among several cabinets.
 
-Proved of the positions on a shelf (`find_positions` in src/labels.stet):
-- A run begins exactly where the files before it will end once they've grown, its own files follow
-  one another with no gap, and nothing overhangs the shelf. A label's position is rounded down, so it
-  can be up to a millimeter short.
-
-Proved of mixing (`mixing_moves_no_file` in src/labels.stet, and `mixing_lacks_the_same` in src/shortage.stet):
+**Mixing moves no file.**
 - Every file gets the same shelf and the same spot with it as without it.
 - It doesn't change whether a survey gets a plan, or the number and width of the shelves that each
   room lacks.
 
-Of reading the survey, just one thing is proved: multiplying a unit by an amount never rounds.
+### What's only tested
 
-Only tested:
-- Reading the survey, with the sizes of the units, and printing the labels, the table, the totals and
-  the reports. Generated offices are followed from the survey's text to the printed labels, table and
-  shortage, and each figure and its rounding is compared with a separate model. Some are in whole
-  millimeters, and others mix metric units, feet and inches, fractions and partly full drawers.
-  Where a label counts boxes, the model counts the ones that are there.
-- That a count of shelves or boxes is never taken for a width, that no fraction is more than one, and
-  that a unit can be used with either spelling of its accents.
-- Reading which room a name means and which room a run is sent to, and printing the rooms: their
-  names, their totals, the order of the labels, and the crate that a label says is to the left. What
-  generated moves print is compared with what each of their rooms prints as a survey of its own, and
-  they're planned again with each room's cabinets added, and with one shelf less.
-- That a step which counts boxes never splits one, and which lines it refuses. The plan is proved to
-  break only at multiples of a line's step, and finding that step is tested on generated rows of boxes,
-  drawers, towers and stacks, with a step in each of those.
-- Which surveys are too large, on generated rooms and at each limit exactly.
-- That the printed shortage is the proved one. Small offices are compared with an exhaustive search,
-  and planned again with the printed cabinets added.
-- That each crate is filled as far as it can be, and which files are listed as too long, and by how much.
-- That `mixed` is read, that runs then do share their crates, and each run's lines on a label. Generated
-  moves are compared with a model that fills the crates one break at a time. What they print with and
-  without `mixed` is compared too: each millimeter's spot, the table, and the cabinets to add.
-- That two rooms or departments, two cabinets in a room, two runs of a department, or two places in a
-  run, can't have the same name. Movers go by the names. So do the proofs, for departments and runs,
-  so keeping those apart relies on this check.
-- The program's output streams and exit code, and the messages for a survey's mistakes. These have
-  fixed examples only.
-- That the program doesn't crash. Overflow and indexes that aren't proved are checked as it runs.
-- Size: 200,000 drawers in one room or in 1,000, and 200,000 short runs in mixed crates. Measured by
-  hand, each takes about a second and 200 MB. Memory grows with the number of lines, shelves and
-  crates, and with the length of the names. A million crates on a million shelves take about a second
-  and 500 MB. With two million half-empty shelves added to a million others, it's 5 seconds and 1.4 GB.
+Most of these tests generate surveys, follow them from their text to what's printed, and compare that
+with a separate model. The last column names the .tests files in src/.
+
+| What isn't proved | How it's tested | Where |
+|-|-|-|
+| The survey is read correctly, with the sizes of its units, and the labels, table, totals and reports are printed correctly. | Each figure and its rounding is compared with the model. Some offices are in whole millimeters, and others mix metric units, feet and inches, fractions and partly full drawers. | labels, shelf_list, shortage |
+| A count of shelves or boxes is never taken for a width, no fraction is more than one, and a unit's accents can be spelled either way. | Generated lines are read, and so is a unit with each possible letter. | cabinets, measures |
+| A step that counts boxes never splits one, the right lines are refused, and labels count the boxes that are there. | Generated rows of boxes, drawers, towers and stacks get a step in each of those. | steps |
+| No name is used twice. Movers go by the names, and so do the proofs for departments and runs, so keeping those apart relies on this. | Names are repeated in other cases, and with every kind of space. | names |
+| Each run goes to the room that it names, and the rooms' names, totals, order of labels and "after crate" are printed correctly. | Reading has fixed examples. What a move prints is compared with what each room prints alone, and it's planned again with each room's cabinets added, and with one shelf less. | room_reader, rooms |
+| Each crate is filled as far as it can be, and the right files are listed as too long, by the right amount. | Generated offices are compared with the model. | labels, planner, shortage |
+| The printed shortage is the proved one. | Small offices are compared with an exhaustive search, and planned again with the printed cabinets added. | shortage |
+| `mixed` is read, runs then do share their crates, and each has its lines on the label. | A model fills the crates one break at a time. Each millimeter's spot, the table and the cabinets to add are compared with and without `mixed`. | mixing, labels |
+| The right surveys are too large, and adding the lacking shelves never makes one so. | Generated rooms are tried, and so is each limit exactly. The added shelves have just the listed width. | size_limits |
+| The output streams, the exit code and the messages for mistakes are right. | These have fixed examples only. | main, survey_file |
+| The program doesn't crash. | Damaged surveys are tried. Overflow and indexes that aren't proved are checked as it runs. | main |
+
+The scripts in test/ run the built program on 200,000 drawers in one room or in 1,000, on 200,000 short
+runs in mixed crates, and at the limits of size. To check everything, run `stet prove --thorough` and
+then `stet test --thorough --scripts`.
