@@ -177,8 +177,7 @@ fn Units.read_amounts(self, text: Str, advice: Str) -> List<Amount> {
   }
 }
 
-// The amount is what's left over after a whole number of a larger unit, as in 2 ft 6 in or 1 m 20
-// cm.
+// It's what's left over after a whole number of a larger unit, as in 2 ft 6 in or 1 m 20 cm.
 fn is_remainder(amount: Amount, before: Amount) -> Bool {
   (some(small), some(large)) = (amount.known.built_in, before.known.built_in) else return false
   small.system == large.system
