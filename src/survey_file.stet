@@ -68,6 +68,8 @@ fn Reader.finish(take self) -> Survey {
   building = rooms.finish()
   CrateLine { length, is_mixed } = crate else fail needs("the crates' length, as in 'crate: 1 m'")
   if building.is_empty() { fail needs("a new cabinet, as in 'cabinet A: 5 x 900 mm'") }
+
+  // allow(slow-guard): each entry's room is checked once, when the survey has been read.
   Survey { crate_length: length, is_mixed, rooms: building, entries }
 }
 
