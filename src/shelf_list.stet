@@ -11,11 +11,9 @@ const headings: List<Text> = [
 ]
 
 pub fn write(plans: [RoomPlan]) -> Text {
-  building = totals(plans, "building")
-
   // A survey without rooms has one table, and no headings.
   if plans is [only] and only.share.room.name is none {
-    return "{shelf_table(only.share.room, only.pieces)}\n{building}"
+    return "{shelf_table(only.share.room, only.pieces)}\n{totals(plans, "building")}"
   }
 
   var text = ""
@@ -25,7 +23,7 @@ pub fn write(plans: [RoomPlan]) -> Text {
     text.add("{totals(plans[index..index + 1], "room")}\n")
   }
 
-  text + "Whole move\n{building}"
+  text + "Whole move\n{totals(plans, "building")}"
 }
 
 fn shelf_table(room: Room, pieces: [Piece]) -> Text {
